@@ -1,0 +1,53 @@
+// A schedule of yearly interest rates, and how much it earns between two dates.
+import time { Date }
+import ./money { Percent }
+
+// A yearly rate, which is in force from its date until the next rate's.
+pub data Rate { from: Date, percent: Percent }
+
+// The days from `first` up to, but not including, `end`.
+data Period { first: time.DayNumber, end: time.DayNumber, percent: Percent }
+
+pub type Schedule { periods: List<Period> }
+
+// Principal times an accrual, divided by this, is interest. Every year counts as 365 days.
+pub const accrual_scale = money.whole * 365
+
+const last_day: time.DayNumber = 2_932_896  // 9999-12-31
+
+// The rates may be in any order. With none, nothing earns interest.
+pub fn Schedule.new(rates: [Rate]) -> Schedule {
+  sorted = rates.sorted_by(rate => rate.from)
+  var periods = List<Period>()
+  for at, rate in sorted {
+    end = if sorted.get(at + 1) is some(next) { next.from.day_number() } else { last_day }
+    periods.push(Period { first: rate.from.day_number(), end, percent: rate.percent })
+  }
+
+  Schedule { periods }
+}
+
+fn Period.accrual(self, from: Date, until: Date) -> Int {
+  days = min(@end, until.day_number()) - max(@first, from.day_number())
+  @percent.units * max(days, 0)
+}
+
+pub spec fn accrual_of(schedule: Schedule, from: Date, until: Date) -> Int {
+  claim result >= 0
+  claim if until <= from { result == 0 }
+
+  schedule.periods.sum(period => period.accrual(from, until))
+}
+
+// Adds up the rate in force on each day from `from` up to, but not including, `until`.
+pub fn Schedule.accrual(self, from: Date, until: Date) -> Int {
+  claim result == accrual_of(self, from, until)
+
+  @periods.sum(period => period.accrual(from, until))
+}
+
+pub proof fn accrual_grows(schedule: Schedule, from: Date, earlier: Date, later: Date) {
+  require earlier <= later
+
+  claim accrual_of(schedule, from, earlier) <= accrual_of(schedule, from, later)
+}
