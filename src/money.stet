@@ -1,6 +1,7 @@
 // Exact amounts and percentages.
 
 pub type Money = Decimal(2)
+pub type NonNegative = Money where it >= 0
 
 // Money is a 64-bit count of cents. This much still fits after it has earned 100% a year over the
 // whole calendar, so no case that's accepted can overflow.

@@ -1,0 +1,107 @@
+// One sum that one party owes another, with its interest and what's been paid on it.
+import time { Date }
+import ./money { Money, NonNegative }
+import ./rates { Schedule, accrual_of, accrual_scale }
+
+pub data Terms {
+  debtor: Text,
+  creditor: Text,
+  category: Text?,  // The damages that this is a share of. A repayment has none.
+  amount: NonNegative,
+  interest_from: Date,
+}
+
+pub type Part = interest | principal
+
+// What one payment took off one part of a debt.
+pub data Credit { date: Date, payer: Text, part: Part, amount: NonNegative }
+
+pub type Debt {
+  pub readonly terms: Terms,
+  pub readonly schedule: Frozen<Schedule>,
+  pub readonly as_of: Date,
+  pub readonly credits: List<Credit> = [],
+  pub readonly interest: Money = 0,  // All that it has earned by `as_of`, paid or not.
+  pub readonly interest_paid: Money = 0,
+  pub readonly principal_paid: Money = 0,
+  stopped: i128 = 0,  // The unrounded interest on the principal that's been paid.
+}
+  // Nobody pays more than is due.
+  claim 0 <= @principal_paid <= @terms.amount and 0 <= @interest_paid <= @interest
+  claim @principal_paid.units == @credits.sum(credit => paid_toward(credit, :principal))
+  claim @interest_paid.units == @credits.sum(credit => paid_toward(credit, :interest))
+
+  // Principal that's been paid earns interest up to the day it was paid, and only the rest earns
+  // after that. The total is rounded down once, so rounding never favors the creditor.
+  claim @stopped == @credits.sum(credit => {
+    paid_toward(credit, :principal) * accrual_of(@schedule, @terms.interest_from, credit.date)
+  })
+  claim @interest.units
+    == (
+      @stopped
+        + (@terms.amount - @principal_paid).units * accrual_of(
+          @schedule, @terms.interest_from, @as_of,
+        )
+    ) / accrual_scale
+
+pub spec fn paid_toward(credit: Credit, part: Part) -> Int {
+  if credit.part == part { credit.amount.units } else { 0 }
+}
+
+// Returns a debt on which nothing has been paid by `as_of`.
+pub fn Debt.new(take terms: Terms, take schedule: Frozen<Schedule>, as_of: Date) -> Debt {
+  claim result.terms == terms and result.as_of == as_of and result.credits.is_empty()
+
+  interest = to_cents(exact_interest(terms.amount, schedule, terms.interest_from, as_of))
+  Debt { terms, schedule, as_of, interest }
+}
+
+fn exact_interest(principal: Money, schedule: Schedule, from: Date, until: Date) -> i128 {
+  i128(principal.units) * schedule.accrual(from, until)
+}
+
+fn to_cents(exact: i128) -> Money { Money.units(Int(exact / accrual_scale)) }
+
+pub fn Debt.due(self, part: Part) -> Money {
+  match part {
+    :interest => @interest - @interest_paid
+    :principal => @terms.amount - @principal_paid
+  }
+}
+
+pub fn Debt.paid(self) -> Money { @principal_paid + @interest_paid }
+
+pub fn Debt.balance(self) -> Money { @due(:principal) + @due(:interest) }
+
+// Brings the interest up to a later date.
+pub fn Debt.advance(edit self, date: Date) {
+  require date >= @as_of
+
+  claim @as_of == date and @terms == old @terms and @credits == old @credits
+
+  proof rates.accrual_grows(@schedule, @terms.interest_from, @as_of, date)
+  running = exact_interest(@due(:principal), @schedule, @terms.interest_from, date)
+  @interest = to_cents(@stopped + running)
+  @as_of = date
+}
+
+// Takes as much of `offered` as is due on that part, on the day `as_of`, and returns what it took.
+pub fn Debt.pay(edit self, payer: Str, part: Part, offered: NonNegative) -> NonNegative {
+  claim result == min(offered, (old self).due(part))
+  claim @paid() == (old self).paid() + result
+  claim @terms == old @terms and @as_of == old @as_of and @interest == old @interest
+
+  amount = min(offered, @due(part))
+  if amount == 0 { return 0 }
+
+  match part {
+    :interest => @interest_paid += amount
+    :principal => {
+      @principal_paid += amount
+      @stopped += exact_interest(amount, @schedule, @terms.interest_from, @as_of)
+    }
+  }
+
+  @credits.push(Credit { date: @as_of, payer, part, amount })
+  amount
+}
