@@ -1,9 +1,12 @@
 // A schedule of yearly interest rates, and how much it earns between two dates.
+import json { Json }
 import time { Date }
 import ./money { Percent }
 
 // A yearly rate, which is in force from its date until the next rate's.
 pub data Rate { from: Date, percent: Percent }
+
+Rate is Json
 
 // The days from `first` up to, but not including, `end`.
 data Period { first: time.DayNumber, end: time.DayNumber, percent: Percent }

@@ -1,9 +1,35 @@
 // Helpers that the tests share.
 import time { Date }
+import ./case { Case, Damages, Payment, Rules, Ruling }
+import ./money { Amount, Percent }
+import ./rates { Rate }
 
 pub fn date(text: Str) -> Date { Date.read(text) else panic("a test has an invalid date") }
 
 // Counts from the start of 2024, which is a leap year.
 pub fn day(number: Int) -> Date {
   date("2024-01-01").plus_days(number) else panic("a test has an invalid day")
+}
+
+// Awards one category, "medical", with interest from day 0.
+pub fn ruling(amount: Amount, fault: [(Text, Percent)]) -> Ruling {
+  damages = Damages { category: "medical", amount, interest_from: day(0) }
+  Ruling { damages: [damages], fault: Map.of_pairs(fault) }
+}
+
+pub fn payment(on: Int, from: Str, to: Str, amount: Amount) -> Payment {
+  Payment { date: day(on), from, to, amount }
+}
+
+// Under the revised ruling, City owes 36,500.00 and Acme and Bolt owe half of that each. At 10% a
+// year, City's share earns 10.00 a day, and each of the others earns 5.00.
+pub fn sample_case() -> Case {
+  Case {
+    claimant: "Rivera",
+    defendants: ["City", "Acme", "Bolt"],
+    original: ruling(100_000, [("City", 80), ("Acme", 20)]),
+    revised: ruling(73_000, [("City", 50), ("Acme", 25), ("Bolt", 25)]),
+    rates: [Rate { from: day(0), percent: 10 }],
+    rules: Rules { liability: :several, settlement_credit: :fault_share },
+  }
 }

@@ -1,0 +1,190 @@
+// What the attorney supplies, and the checks that it has to pass.
+import json { Json }
+import time { Date }
+import ./money { Amount, Percent, Percentage }
+import ./rates { Rate }
+
+pub type Name = Text where not it.is_blank(), "can't be blank"
+
+pub data Case {
+  claimant: Name,
+  defendants: List<Name>,
+  original: Ruling,
+  revised: Ruling,
+  settlements: List<Settlement> = [],
+  payments: List<Payment> = [],
+  rates: List<Rate>,
+  rules: Rules,
+}
+
+// A party that `fault` leaves out has none.
+pub data Ruling { damages: List<Damages>, fault: Map<Text, Percent> }
+
+// One category of damages, before anything is taken off for fault or settlements.
+pub data Damages { category: Name, amount: Amount, interest_from: Date }
+
+// What a party that's no longer a defendant paid to be released before the judgment.
+pub data Settlement { party: Name, amount: Amount }
+
+// Money that passed between the claimant and a defendant, or between two defendants.
+pub data Payment { date: Date, from: Name, to: Name, amount: Amount }
+
+pub data Rules {
+  liability: Liability,
+  liability_by_category: Map<Text, Liability> = Map(),  // Exceptions to `liability`.
+  settlement_credit: SettlementCredit,
+  apply_payments: PaymentOrder = :interest_first,
+  refunds_earn_interest: Bool = true,         // On what the claimant must return.
+  reimbursements_earn_interest: Bool = true,  // On what defendants owe one another.
+}
+
+// Says when a defendant can be made to pay the other defendants' shares as well as its own.
+pub type Liability =
+  | several                  // Never.
+  | joint                    // If it has any fault.
+  | joint_above(Percent)     // If its fault is more than this.
+  | joint_at_least(Percent)  // If its fault is this or more.
+
+// Says who bears the gap when a party settled for less than its share of the fault.
+pub type SettlementCredit =
+  | amount_paid  // The defendants that are jointly liable do, if there are any.
+  | fault_share  // The claimant does.
+
+pub type PaymentOrder = interest_first | principal_first
+
+Case is Json
+Rules is Json
+
+pub fn Ruling.fault_of(self, party: Str) -> Percent { @fault.get(party) else 0 }
+
+pub fn Ruling.awards(self, category: Str) -> Bool {
+  @damages.any(damages => damages.category == category)
+}
+
+pub fn Case.has_settled(self, party: Str) -> Bool {
+  @settlements.any(settlement => settlement.party == party)
+}
+
+fn Case.is_litigant(self, party: Str) -> Bool { party == @claimant or @defendants.has(party) }
+
+pub type Stage = original | revised
+
+// Why a case is refused. Payments are numbered from 1, in the order that the case lists them.
+pub type Problem =
+  | no_defendants
+  | repeated_party(Text)
+  | unknown_party_at_fault(Stage, party: Text)
+  | fault_is_not_whole(Stage, total: Percentage)
+  | repeated_category(Stage, category: Text)
+  | category_left_out(Text)
+  | rule_for_unknown_category(Text)
+  | unknown_party_in_payment(number: Int, party: Text)
+  | payment_to_self(number: Int)
+  | payment_after_statement(number: Int, as_of: Date)
+  | no_rates
+  | repeated_rate(Date)
+  | total_too_large(what: Text)
+
+Problem is Shown {
+  fn text(self) -> Text {
+    match self {
+      :no_defendants => "the case has no defendants"
+      :repeated_party(party) => "\"{party}\" is named as more than one party"
+      :unknown_party_at_fault(stage, party) =>
+        "the {stage.name} ruling finds fault with \"{party}\", who isn't a party and hasn't settled"
+      :fault_is_not_whole(stage, total) =>
+        "fault in the {stage.name} ruling adds up to {money.show_percent(total)}, and not 100%"
+      :repeated_category(stage, category) => "the {stage.name} ruling lists \"{category}\" twice"
+      :category_left_out(category) =>
+        "the revised ruling leaves out \"{category}\": if that was struck, list it as 0"
+      :rule_for_unknown_category(category) =>
+        "the rules name \"{category}\", which neither ruling awards"
+      :unknown_party_in_payment(number, party) =>
+        "payment {number} names \"{party}\", who isn't the claimant or a defendant"
+      :payment_to_self(number) => "payment {number} is from a party to itself"
+      :payment_after_statement(number, as_of) => "payment {number} is dated after {as_of}"
+      :no_rates => "the case has no interest rates: for no interest, list a rate of 0"
+      :repeated_rate(date) => "two interest rates start on {date}"
+      :total_too_large(what) => "the {what} add up to more than {money.show(money.max_amount)}"
+    }
+  }
+}
+
+// Fails with the first Problem that it finds.
+pub fn Case.validate(self, as_of: Date) {
+  @validate_parties()
+  @validate_ruling(@original, :original)
+  @validate_ruling(@revised, :revised)
+  @validate_categories()
+  @validate_payments(as_of)
+  validate_total("settlements", @settlements.map(settlement => settlement.amount))
+  if @rates.is_empty() { fail Problem.no_rates }
+  if first_repeat(@rates.map(rate => rate.from)) is some(date) { fail Problem.repeated_rate(date) }
+}
+
+fn Case.validate_parties(self) {
+  if @defendants.is_empty() { fail Problem.no_defendants }
+  if first_repeat(@defendants + [@claimant]) is some(party) { fail Problem.repeated_party(party) }
+  for settlement in @settlements {
+    if @is_litigant(settlement.party) { fail Problem.repeated_party(settlement.party) }
+  }
+}
+
+fn Case.validate_ruling(self, ruling: Ruling, stage: Stage) {
+  var total: Percentage = 0
+  for party, percent in ruling.fault {
+    if not @is_litigant(party) and not @has_settled(party) {
+      fail Problem.unknown_party_at_fault(stage, party)
+    }
+
+    total += percent
+  }
+
+  if total != 100 { fail Problem.fault_is_not_whole(stage, total) }
+  if first_repeat(ruling.damages.map(damages => damages.category)) is some(category) {
+    fail Problem.repeated_category(stage, category)
+  }
+
+  validate_total("{stage.name} damages", ruling.damages.map(damages => damages.amount))
+}
+
+// Otherwise a revised ruling that listed only its changes would strike all the other damages, and
+// a misspelled rule would be ignored.
+fn Case.validate_categories(self) {
+  for damages in @original.damages {
+    if not @revised.awards(damages.category) { fail Problem.category_left_out(damages.category) }
+  }
+
+  for category, _ in @rules.liability_by_category {
+    if not @revised.awards(category) { fail Problem.rule_for_unknown_category(category) }
+  }
+}
+
+fn Case.validate_payments(self, as_of: Date) {
+  for at, payment in @payments {
+    number = at + 1
+    for party in [payment.from, payment.to] {
+      if not @is_litigant(party) { fail Problem.unknown_party_in_payment(number, party) }
+    }
+
+    if payment.from == payment.to { fail Problem.payment_to_self(number) }
+    if payment.date > as_of { fail Problem.payment_after_statement(number, as_of) }
+  }
+
+  validate_total("payments", @payments.map(payment => payment.amount))
+}
+
+fn validate_total(what: Str, amounts: [Amount]) {
+  if amounts.sum(amount => i128(amount.units)) > money.max_amount.units {
+    fail Problem.total_too_large(what)
+  }
+}
+
+fn first_repeat<T: Key + Copy + Owned>(items: [T]) -> T? {
+  var seen = Set<T>()
+  for item in items {
+    if not seen.add(item) { return item }
+  }
+
+  none
+}

@@ -1,0 +1,81 @@
+import ./samples { day, payment, ruling, sample_case }
+
+// Changes the sample case, and returns the message that it's then refused with.
+fn refusal(change: fn(edit Case)) -> Text {
+  var case = sample_case()
+  change(edit case)
+  case.validate(day(100)) catch problem { return "{problem}" }
+  "accepted"
+}
+
+test "each party has one role" {
+  expect refusal(case => case.defendants.clear()) == "the case has no defendants"
+  name = each("City", "Rivera")
+  message = "\"{name}\" is named as more than one party"
+  expect refusal(case => case.defendants.push(name)) == message
+  expect refusal(case => case.settlements.push(Settlement { party: name, amount: 1 })) == message
+}
+
+test "fault adds up to 100% among known parties" {
+  expect refusal(case => case.revised.fault["Bolt"] = 24.9999)
+    == "fault in the revised ruling adds up to 99.9999%, and not 100%"
+  expect refusal(case => case.original = ruling(1, [("city", 100)]))
+    == `the original ruling finds fault with "city", who isn't a party and hasn't settled`
+  expect refusal(case => {
+    case.settlements.push(Settlement { party: "Dunn", amount: 0 })
+    case.revised = ruling(1, [("Dunn", 60), ("Rivera", 40)])
+  }) == "accepted"
+}
+
+test "categories match across the rulings and the rules" {
+  expect refusal(case => case.revised.damages += case.original.damages)
+    == `the revised ruling lists "medical" twice`
+  expect refusal(case => case.revised.damages.clear())
+    == `the revised ruling leaves out "medical": if that was struck, list it as 0`
+  expect refusal(case => case.original.damages.clear()) == "accepted"
+  expect refusal(case => case.rules.liability_by_category["pain"] = :joint)
+    == `the rules name "pain", which neither ruling awards`
+}
+
+test "a payment passes between two parties, by the statement's date" {
+  expect refusal(case => case.payments.push(payment(100, "City", "Rivera", 1))) == "accepted"
+  expect refusal(case => case.payments.push(payment(101, "City", "Rivera", 1)))
+    == "payment 1 is dated after 2024-04-10"
+  expect refusal(case => case.payments.push(payment(1, "City", "City", 1)))
+    == "payment 1 is from a party to itself"
+  (from, to) = each(("Dunn", "City"), ("City", "Dunn"))
+  expect refusal(case => case.payments.push(payment(1, from, to, 1)))
+    == `payment 1 names "Dunn", who isn't the claimant or a defendant`
+}
+
+test "there's one rate at a time" {
+  expect refusal(case => case.rates.clear())
+    == "the case has no interest rates: for no interest, list a rate of 0"
+  expect refusal(case => case.rates.push(Rate { from: day(0), percent: 1 }))
+    == "two interest rates start on 2024-01-01"
+}
+
+test "totals stay within what can be counted" {
+  most = money.max_amount
+  limit = "add up to more than 1,000,000,000,000.00"
+  largest = payment(1, "City", "Rivera", most)
+  expect refusal(case => case.payments = [largest]) == "accepted"
+  expect refusal(case => case.payments = [largest, payment(1, "City", "Rivera", 0.01)])
+    == "the payments {limit}"
+  expect refusal(case => case.settlements =
+      List.filled(2, Settlement { party: "Dunn", amount: most }))
+    == "the settlements {limit}"
+  expect refusal(case => {
+    case.revised.damages.push(Damages { category: "pain", amount: most, interest_from: day(0) })
+  }) == "the revised damages {limit}"
+}
+
+test "rules are read from JSON" {
+  text = `{"liability":"joint","liability_by_category":{"pain":{"joint_above":50}},`
+    + `"settlement_credit":"amount_paid"}`
+  expect json.decode_strict<Rules>(text) == Rules {
+    liability: :joint,
+    liability_by_category: Map.of_pairs([("pain", :joint_above(50))]),
+    settlement_credit: :amount_paid,
+  }
+}
