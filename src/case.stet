@@ -65,7 +65,9 @@ pub fn Case.has_settled(self, party: Str) -> Bool {
   @settlements.any(settlement => settlement.party == party)
 }
 
-fn Case.is_litigant(self, party: Str) -> Bool { party == @claimant or @defendants.has(party) }
+fn Case.is_litigant(self, party: Str) -> Bool {
+  party == @claimant or @defendants.any(defendant => defendant == party)
+}
 
 pub type Stage = original | revised
 

@@ -14,6 +14,24 @@ pub type Percent = Percentage where 0 <= it <= 100
 // `Percent.units` of 100%.
 pub const whole = 1_000_000
 
+// Whether `part` is less than a cent above `weight / total_weight` of `amount`.
+pub spec fn is_within_share(part: Money, amount: Money, weight: Int, total_weight: Int) -> Bool {
+  (part.units - 1) * total_weight < amount.units * weight
+}
+
+// Divides an amount in proportion to the weights. Odd cents go to the parts that rounding cut the
+// most, and on a tie to the earlier one.
+pub fn split(amount: NonNegative, weights: [Int]) -> List<Money> {
+  require weights.all(weight => weight >= 0) and weights.sum() > 0
+
+  claim result.size == weights.size and result.sum(part => part.units) == amount.units
+  claim every at, part in result {
+    part >= 0 and is_within_share(part, amount, weights[at], weights.sum())
+  }
+
+  Money.split_by_weights(amount, weights) else panic("some weight is positive")
+}
+
 // Formats an amount as in 1,250.00.
 pub fn show(amount: Money) -> Text { amount.text().with_commas() }
 
@@ -21,3 +39,4 @@ pub fn show_percent(percent: Percentage) -> Text { "{percent.text().without_trai
 
 expect show(1250) == "1,250.00"
 expect show_percent(12.5) == "12.5%"
+expect split(1, [1, 1, 1]) == [0.34, 0.33, 0.33]

@@ -1,0 +1,63 @@
+// Divides a ruling's damages among the defendants, under the local rules.
+import ./case { Case, Damages, Liability, Rules, Ruling }
+import ./money { Money, NonNegative, Percent, is_within_share, whole }
+
+// One defendant's part of one category of damages.
+pub data Share {
+  defendant: Text,
+  fault: Percent,
+  is_joint: Bool,  // Whether it can be made to pay the category's other shares too.
+  amount: NonNegative,
+}
+
+pub type Category {
+  pub readonly damages: Damages,
+  pub readonly claimant_share: NonNegative,     // What the claimant's own fault takes off.
+  pub readonly settlement_credit: NonNegative,  // What the settlements take off.
+  pub readonly shares: List<Share>,             // In the order of the case's defendants.
+}
+  claim @claimant_share.units + @settlement_credit.units + total_of(@shares)
+    == @damages.amount.units
+
+  // A defendant that's liable only for its own share has no more than its fault's part.
+  claim every share in @shares {
+    share.is_joint or is_within_share(share.amount, @damages.amount, share.fault.units, whole)
+  }
+
+pub spec fn total_of(shares: [Share]) -> Int { shares.sum(share => share.amount.units) }
+
+pub data Award { categories: List<Category> }
+
+pub fn is_jointly_liable(rules: Rules, category: Str, fault: Percent) -> Bool {
+  // A defendant that the ruling clears is liable for nothing, whatever the rules say.
+  claim if fault == 0 { not result }
+
+  fault > 0 and match rules.liability_by_category.get(category) else rules.liability {
+    :several => false
+    :joint => true
+    :joint_above(threshold) => fault > threshold
+    :joint_at_least(threshold) => fault >= threshold
+  }
+}
+
+// The case has to be valid, and the ruling one of its two.
+pub fn Award.new(case: Case, ruling: Ruling) -> Award {
+  Award { categories: ruling.damages.map(damages => divide_by_fault(case, ruling, damages)) }
+}
+
+fn divide_by_fault(case: Case, ruling: Ruling, damages: Damages) -> Category {
+  claimant_fault = ruling.fault_of(case.claimant).units
+  defendant_faults = case.defendants.map(defendant => ruling.fault_of(defendant).units)
+  settled_fault = whole - claimant_fault - defendant_faults.sum()
+
+  // The defendants come last, so that a tie over an odd cent doesn't go against them.
+  parts = money.split(damages.amount, [claimant_fault, settled_fault] + defendant_faults)
+  shares = List.filled_by(case.defendants.size, at => {
+    defendant = case.defendants[at]
+    fault = ruling.fault_of(defendant)
+    is_joint = is_jointly_liable(case.rules, damages.category, fault)
+    Share { defendant, fault, is_joint, amount: parts[at + 2] }
+  })
+
+  Category { damages, claimant_share: parts[0], settlement_credit: parts[1], shares }
+}
