@@ -1,5 +1,5 @@
 // Divides a ruling's damages among the defendants, under the local rules.
-import ./case { Case, Damages, Liability, Rules, Ruling }
+import ./case { Case, Damages, Liability, Rules, Ruling, SettlementCredit }
 import ./money { Money, NonNegative, Percent, is_within_share, whole }
 
 // One defendant's part of one category of damages.
@@ -26,7 +26,14 @@ pub type Category {
 
 pub spec fn total_of(shares: [Share]) -> Int { shares.sum(share => share.amount.units) }
 
-pub data Award { categories: List<Category> }
+pub data Award {
+  categories: List<Category>,
+  settled: Money,             // All that the settlements paid.
+  settlement_surplus: Money,  // The part of that which is above the whole award.
+}
+
+// The damages, less what the claimant's own fault takes off.
+pub fn Category.net_award(self) -> Money { @damages.amount - @claimant_share }
 
 pub fn is_jointly_liable(rules: Rules, category: Str, fault: Percent) -> Bool {
   // A defendant that the ruling clears is liable for nothing, whatever the rules say.
@@ -42,7 +49,21 @@ pub fn is_jointly_liable(rules: Rules, category: Str, fault: Percent) -> Bool {
 
 // The case has to be valid, and the ruling one of its two.
 pub fn Award.new(case: Case, ruling: Ruling) -> Award {
-  Award { categories: ruling.damages.map(damages => divide_by_fault(case, ruling, damages)) }
+  // The shares, together with the settlement money that the claimant keeps, are within the award.
+  claim result.settled.units == case.settlements.sum(settlement => settlement.amount.units)
+  claim result.categories.sum(category => total_of(category.shares))
+      + result.settled.units
+      - result.settlement_surplus.units
+    <= result.categories.sum(category => category.net_award().units)
+
+  var categories = ruling.damages.map(damages => divide_by_fault(case, ruling, damages))
+  settled = Money.units(case.settlements.sum(settlement => settlement.amount.units))
+  paid = money.spread(settled, categories.map(category => category.net_award()))
+  for at, edit category in categories {
+    category.credit_settlements(paid[at], case.rules.settlement_credit)
+  }
+
+  Award { categories, settled, settlement_surplus: settled - paid.sum() }
 }
 
 fn divide_by_fault(case: Case, ruling: Ruling, damages: Damages) -> Category {
@@ -60,4 +81,25 @@ fn divide_by_fault(case: Case, ruling: Ruling, damages: Damages) -> Category {
   })
 
   Category { damages, claimant_share: parts[0], settlement_credit: parts[1], shares }
+}
+
+// Until this is called, the credit is the settling parties' share of the fault. `paid` is the part
+// of their money that goes to this category.
+fn Category.credit_settlements(edit self, paid: NonNegative, rule: SettlementCredit) {
+  require paid <= @net_award()
+
+  claim @settlement_credit >= paid
+  claim @damages == old @damages and @claimant_share == old @claimant_share
+
+  if paid > @settlement_credit {
+    // This applies under either rule, or the claimant would collect more than the award.
+    cuts = money.spread(paid - @settlement_credit, @shares.map(share => share.amount))
+    for at, edit share in @shares { share.amount -= cuts[at] }
+    @settlement_credit = paid
+  } else if rule is :amount_paid and @shares.any(share => share.is_joint) {
+    weights = @shares.map(share => if share.is_joint { share.fault.units } else { 0 })
+    additions = money.split(@settlement_credit - paid, weights)
+    for at, edit share in @shares { share.amount += additions[at] }
+    @settlement_credit = paid
+  }
 }

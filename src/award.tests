@@ -1,4 +1,6 @@
-import ./samples { ruling, sample_case }
+import ./case { Settlement }
+import ./money { Amount }
+import ./samples { day, ruling, sample_case }
 
 fn first_category(case: Case) -> Category { Award(case, case.revised).categories[0] }
 
@@ -43,4 +45,47 @@ test "a category's own rule overrides the general one" {
   rules.liability_by_category["pain"] = :several
   expect is_jointly_liable(rules, "medical", 1)
   expect not is_jointly_liable(rules, "pain", 100)
+}
+
+// Dunn's share of the fault comes to 200.00, and City alone is jointly liable.
+fn settled_for(amount: Amount, rule: SettlementCredit) -> Case {
+  Case {
+    ..sample_case(),
+    revised: ruling(1000, [("City", 60), ("Acme", 20), ("Dunn", 20)]),
+    settlements: [Settlement { party: "Dunn", amount }],
+    rules: Rules { liability: :joint_above(50), settlement_credit: rule },
+  }
+}
+
+test "under fault_share, the claimant bears a low settlement" {
+  expect first_category(settled_for(80, :fault_share)).amounts() == [600, 200, 0]
+}
+
+test "under amount_paid, only jointly liable defendants bear a low settlement" {
+  var case = settled_for(80, :amount_paid)
+  expect first_category(case).amounts() == [720, 200, 0]
+  case.rules.liability = :joint
+  expect first_category(case).amounts() == [690, 230, 0]
+  case.rules.liability = :several
+  expect first_category(case).amounts() == [600, 200, 0]
+}
+
+test "a high settlement reduces every share under either rule" {
+  case = settled_for(600, each(SettlementCredit.all))
+  expect first_category(case).amounts() == [300, 100, 0]
+  expect Award(case, case.revised).settlement_surplus == 0
+}
+
+test "a settlement above the award leaves a surplus" {
+  case = settled_for(1000.01, each(SettlementCredit.all))
+  expect first_category(case).amounts() == [0, 0, 0]
+  expect Award(case, case.revised).settlement_surplus == 0.01
+}
+
+test "a settlement is spread over the categories in proportion to them" {
+  var case = settled_for(80, :amount_paid)
+  case.revised.damages.push(Damages { category: "pain", amount: 3000, interest_from: day(0) })
+  case.rules.liability_by_category["pain"] = :several
+  expect Award(case, case.revised).categories.map(category => category.amounts())
+    == [[780, 200, 0], [1800, 600, 0]]
 }

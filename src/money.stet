@@ -32,6 +32,18 @@ pub fn split(amount: NonNegative, weights: [Int]) -> List<Money> {
   Money.split_by_weights(amount, weights) else panic("some weight is positive")
 }
 
+// Spreads as much of `amount` as will fit over the limits, in proportion to them.
+pub fn spread(amount: NonNegative, limits: [Money]) -> List<Money> {
+  require limits.all(limit => limit >= 0)
+
+  claim result.size == limits.size
+  claim result.sum(part => part.units) == min(amount.units, limits.sum(limit => limit.units))
+  claim every at, part in result { 0 <= part <= limits[at] }
+
+  weights = limits.map(limit => limit.units)
+  if amount.units >= weights.sum() { copy limits } else { split(amount, weights) }
+}
+
 // Formats an amount as in 1,250.00.
 pub fn show(amount: Money) -> Text { amount.text().with_commas() }
 
@@ -40,3 +52,5 @@ pub fn show_percent(percent: Percentage) -> Text { "{percent.text().without_trai
 expect show(1250) == "1,250.00"
 expect show_percent(12.5) == "12.5%"
 expect split(1, [1, 1, 1]) == [0.34, 0.33, 0.33]
+expect spread(3, [2, 0, 4]) == [1, 0, 2]
+expect spread(7, [2, 0, 4]) == [2, 0, 4]
