@@ -1,7 +1,7 @@
 // Rebuilds each debt under one ruling, and applies the payments to them again, day by day.
 import time { Date }
-import ./award { Award }
-import ./case { Case, Payment, PaymentOrder, Ruling }
+import ./award { Award, is_jointly_liable }
+import ./case { Case, Payment, PaymentOrder, Rules, Ruling }
 import ./debt { Debt, Part, Terms }
 import ./money { Money, NonNegative }
 import ./rates { Schedule }
@@ -59,17 +59,57 @@ fn advance_all(edit debts: List<Debt>, date: Date) {
 }
 
 fn Ledger.post_day(edit self, context: Context, payments: [Payment]) {
+  // Everyone's own share comes first, so nobody covers a share that its debtor paid that same day.
+  var leftovers = List<Funds>()
   for payment in payments {
-    var funds = Funds {
-      date: payment.date,
-      from: payment.from,
-      to: payment.to,
-      amount: payment.amount,
-    }
-
-    funds.amount -= pay_down(edit @shares, context, funds)
-    transfer(edit @repayments, context, funds)
+    Payment { date, from, to, amount } = payment
+    var funds = Funds { date, from, to, amount }
+    funds.amount -= pay_down(edit @shares, context, funds, from)
+    funds.amount -= pay_down(edit @repayments, context, funds, from)
+    if funds.amount > 0 { leftovers.push(funds) }
   }
+
+  for funds in leftovers {
+    covered = @cover_others(context, funds)
+    transfer(edit @repayments, context, Funds { ..funds, amount: funds.amount - covered })
+  }
+}
+
+// Spreads the funds over the other defendants, in proportion to how much of their shares the payer
+// is liable for. Each then owes the payer what was paid for it. Returns how much that took.
+fn Ledger.cover_others(edit self, context: Context, funds: Funds) -> NonNegative {
+  advance_all(edit @shares, funds.date)
+  others = context.case.defendants.filter(defendant => defendant != funds.from)
+  limits = others.map(debtor => {
+    @shares
+      .filter(debt => is_payable(context, funds, debtor, debt.terms))
+      .sum(debt => debt.balance())
+  })
+
+  portions = money.spread(funds.amount, limits)
+
+  var covered: Money = 0
+  for at, debtor in others {
+    if portions[at] == 0 { continue }
+    taken = pay_down(edit @shares, context, Funds { ..funds, amount: portions[at] }, debtor)
+    transfer(edit @repayments, context, Funds { ..funds, to: debtor, amount: taken })
+    covered += taken
+  }
+
+  covered
+}
+
+// Whether the party can be made to pay the debt.
+pub fn is_liable(rules: Rules, ruling: Ruling, party: Str, terms: Terms) -> Bool {
+  party == terms.debtor
+    or terms.category is some(category)
+      and is_jointly_liable(rules, category, ruling.fault_of(party))
+}
+
+fn is_payable(context: Context, funds: Funds, debtor: Str, terms: Terms) -> Bool {
+  terms.debtor == debtor
+    and terms.creditor == funds.to
+    and is_liable(context.case.rules, context.ruling, funds.from, terms)
 }
 
 table parts_in(order: PaymentOrder) -> [Part; 2] {
@@ -77,12 +117,13 @@ table parts_in(order: PaymentOrder) -> [Part; 2] {
   :principal_first => [:principal, :interest]
 }
 
-// Applies the funds to what the payer owes the payee, and returns how much that took.
-fn pay_down(edit debts: List<Debt>, context: Context, funds: Funds) -> NonNegative {
+// Applies the funds to what `debtor` owes the payee, as far as the payer is liable for that, and
+// returns how much it took.
+fn pay_down(edit debts: List<Debt>, context: Context, funds: Funds, debtor: Str) -> NonNegative {
   var left = funds.amount
   for part in parts_in(context.case.rules.apply_payments) {
     for edit debt in debts {
-      if debt.terms.debtor != funds.from or debt.terms.creditor != funds.to { continue }
+      if not is_payable(context, funds, debtor, debt.terms) { continue }
       debt.advance(funds.date)
       left -= debt.pay(funds.from, part, left)
     }
@@ -93,7 +134,7 @@ fn pay_down(edit debts: List<Debt>, context: Context, funds: Funds) -> NonNegati
 
 // Repays what the payer owes the payee, who then owes the rest back.
 fn transfer(edit repayments: List<Debt>, context: Context, funds: Funds) {
-  excess = funds.amount - pay_down(edit repayments, context, funds)
+  excess = funds.amount - pay_down(edit repayments, context, funds, funds.from)
   if excess == 0 { return }
 
   terms = Terms {

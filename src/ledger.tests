@@ -1,5 +1,5 @@
 import ./case { Damages }
-import ./samples { day, payment, sample_case }
+import ./samples { day, payment, ruling, sample_case }
 
 // Lists each debt that's still open on that day, with its principal and its interest.
 fn open_debts(case: Case, on: Int) -> List<Text> {
@@ -57,4 +57,59 @@ test "payments between two defendants are set off against each other" {
   expect open_debts(case, 20)[3..] == ["Acme to City: 7300.00 + 20.00"]
   case.rules.reimbursements_earn_interest = false
   expect open_debts(case, 20)[3..] == ["Acme to City: 7310.00 + 0.00"]
+}
+
+fn paid_jointly(payments: [Payment]) -> Case {
+  var case = paid(payments)
+  case.rules.liability = :joint
+  case
+}
+
+test "a jointly liable defendant's excess pays the others' shares, and they owe it that" {
+  case = paid_jointly([payment(10, "City", "Rivera", 36_600 + 7400)])
+  expect open_debts(case, 20) == [
+    "Acme to Rivera: 14600.00 + 40.00",
+    "Bolt to Rivera: 14600.00 + 40.00",
+    "Acme to City: 3700.00 + 10.13",
+    "Bolt to City: 3700.00 + 10.13",
+  ]
+}
+
+test "what's above the whole judgment comes back from the claimant" {
+  case = paid_jointly([payment(0, "City", "Rivera", 100_000)])
+  expect open_debts(case, 0) == [
+    "Acme to City: 18250.00 + 0.00",
+    "Bolt to City: 18250.00 + 0.00",
+    "Rivera to City: 27000.00 + 0.00",
+  ]
+}
+
+test "nobody covers a share that its debtor pays on the same day" {
+  case = paid_jointly([payment(0, "Acme", "Rivera", 36_500), payment(0, "City", "Rivera", 36_500)])
+  expect open_debts(case, 0) == ["Bolt to Acme: 18250.00 + 0.00"]
+}
+
+test "an excess pays only the categories that its payer is jointly liable for" {
+  var case = paid_jointly([payment(0, "City", "Rivera", 73_000 + 500 + 1)])
+  case.revised.damages.insert(0, Damages { category: "pain", amount: 1000, interest_from: day(0) })
+  case.rules.liability_by_category["pain"] = :several
+  expect open_debts(case, 0) == [
+    "Acme to Rivera: 250.00 + 0.00",
+    "Bolt to Rivera: 250.00 + 0.00",
+    "Acme to City: 18250.00 + 0.00",
+    "Bolt to City: 18250.00 + 0.00",
+    "Rivera to City: 1.00 + 0.00",
+  ]
+}
+
+test "a defendant that's cleared on appeal gets everything back" {
+  var case = paid_jointly([payment(0, "City", "Rivera", 3650)])
+  case.revised = ruling(7300, [("Acme", 100)])
+  expect open_debts(case, 10)
+    == ["Acme to Rivera: 7300.00 + 20.00", "Rivera to City: 3650.00 + 10.00"]
+}
+
+test "a reimbursement made under the original ruling is owed back if it's now too much" {
+  case = paid_jointly([payment(0, "City", "Rivera", 73_000), payment(0, "Acme", "City", 20_000)])
+  expect open_debts(case, 0) == ["City to Acme: 1750.00 + 0.00", "Bolt to City: 18250.00 + 0.00"]
 }
