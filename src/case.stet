@@ -1,7 +1,7 @@
 // What the attorney supplies, and the checks that it has to pass.
 import json { Json }
 import time { Date }
-import ./money { Amount, Percent, Percentage }
+import ./money { Amount, Money, Percent, Percentage }
 import ./rates { Rate }
 
 pub type Name = Text where not it.is_blank(), "can't be blank"
@@ -61,6 +61,14 @@ pub fn Ruling.awards(self, category: Str) -> Bool {
   @damages.any(damages => damages.category == category)
 }
 
+// Returns how much poorer the payment makes the party, which is negative for its payee.
+pub fn Payment.cost_to(self, party: Str) -> Money {
+  var cost: Money = 0
+  if @from == party { cost += @amount }
+  if @to == party { cost -= @amount }
+  cost
+}
+
 pub fn Case.has_settled(self, party: Str) -> Bool {
   @settlements.any(settlement => settlement.party == party)
 }
@@ -84,6 +92,7 @@ pub type Problem =
   | payment_to_self(number: Int)
   | payment_after_statement(number: Int, as_of: Date)
   | no_rates
+  | no_rate_on(Date)
   | repeated_rate(Date)
   | total_too_large(what: Text)
 
@@ -106,6 +115,7 @@ Problem is Shown {
       :payment_to_self(number) => "payment {number} is from a party to itself"
       :payment_after_statement(number, as_of) => "payment {number} is dated after {as_of}"
       :no_rates => "the case has no interest rates: for no interest, list a rate of 0"
+      :no_rate_on(date) => "interest runs from {date}, which is before the first rate"
       :repeated_rate(date) => "two interest rates start on {date}"
       :total_too_large(what) => "the {what} add up to more than {money.show(money.max_amount)}"
     }

@@ -30,6 +30,11 @@ pub fn Schedule.new(rates: [Rate]) -> Schedule {
   Schedule { periods }
 }
 
+// Whether there are rates, but none of them is in force yet on that date.
+pub fn Schedule.starts_after(self, date: Date) -> Bool {
+  @periods.first() is some(period) and period.first > date.day_number()
+}
+
 fn Period.accrual(self, from: Date, until: Date) -> Int {
   days = min(@end, until.day_number()) - max(@first, from.day_number())
   @percent.units * max(days, 0)

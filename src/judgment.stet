@@ -1,0 +1,127 @@
+// Recomputes a partly paid judgment after an appeal. This is the library's entry point: build a
+// Case or read one with `read_case`, and pass it to `recompute`.
+import json
+import time { Date }
+import ./award { Award }
+import ./case { Case, Problem, Ruling }
+import ./debt { Debt, Terms }
+import ./ledger { Ledger, is_liable }
+import ./money { Money, Percent }
+
+pub data Statement {
+  as_of: Date,
+  revised: Outcome,
+  original: Outcome,  // Where the same payments would have left things without the appeal.
+}
+
+// Where one ruling leaves everyone. What's owed includes interest up to the statement's date.
+pub data Outcome {
+  net_award: Money,    // The damages, less what the claimant's own fault takes off.
+  interest: Money,     // All that the defendants' shares have earned, paid or not.
+  received: Money,     // What the claimant has had from the defendants, less what it has returned.
+  still_owed: Money,   // To the claimant.
+  must_return: Money,  // By the claimant: the defendants' refunds, and any settlement surplus.
+  positions: List<Position>,
+  reimbursements: List<Reimbursement>,
+  award: Award,
+  ledger: Ledger,
+}
+
+// How one defendant stands with the claimant. A refund to one defendant is never set off against
+// what another owes, since that would charge it the other's share.
+pub data Position {
+  defendant: Text,
+  fault: Percent,
+  share: Money,
+  interest: Money,     // All that its share has earned, paid or not.
+  paid: Money,         // To the claimant, less what's been returned.
+  owes: Money,         // To the claimant, on its own debts.
+  collectible: Money,  // That, plus the others' unpaid shares that it's jointly liable for.
+  refund: Money,       // What the claimant must return to it.
+}
+
+// What one defendant owes another.
+pub data Reimbursement { from: Text, to: Text, amount: Money }
+
+// Reads a case from JSON. An unknown field is an error, so a misspelled rule isn't ignored.
+pub fn read_case(text: [u8]) -> Case { json.decode_strict<Case>(text) }
+
+// Works out who owes what on `as_of`, counting the payments made on that day, and interest up to
+// it. Fails with a Problem if the case is inconsistent.
+pub fn recompute(case: Case, as_of: Date) -> Statement {
+  case.validate(as_of)
+  Statement {
+    as_of,
+    revised: outcome_of(case, case.revised, as_of),
+    original: outcome_of(case, case.original, as_of),
+  }
+}
+
+fn outcome_of(case: Case, ruling: Ruling, as_of: Date) -> Outcome {
+  award = Award(case, ruling)
+  ledger = Ledger(case, ruling, award, as_of)
+  require_rates(ledger.shares)
+  require_rates(ledger.repayments)
+  Outcome {
+    net_award: award.categories.sum(category => category.net_award()),
+    interest: ledger.shares.sum(debt => debt.interest),
+    received: case.payments.sum(payment => -payment.cost_to(case.claimant)),
+    still_owed: balance(ledger, terms => terms.creditor == case.claimant),
+    must_return: balance(ledger, terms => terms.debtor == case.claimant) + award.settlement_surplus,
+    positions: case.defendants.map(defendant => position_of(case, ruling, ledger, defendant)),
+    reimbursements: reimbursements_in(case, ledger),
+    award,
+    ledger,
+  }
+}
+
+// Otherwise the days before the first rate would silently earn nothing. It takes the ledger to
+// tell, since an overpayment starts a debt of its own.
+fn require_rates(debts: [Debt]) {
+  for debt in debts {
+    start = debt.terms.interest_from
+    if start < debt.as_of and debt.schedule.starts_after(start) { fail Problem.no_rate_on(start) }
+  }
+}
+
+// Adds up what's unpaid on the debts that match.
+fn balance(ledger: Ledger, matches: pure fn(Terms) -> Bool) -> Money {
+  ledger.shares.sum(debt => if matches(debt.terms) { debt.balance() } else { 0 })
+    + ledger.repayments.sum(debt => if matches(debt.terms) { debt.balance() } else { 0 })
+}
+
+fn balance_between(ledger: Ledger, debtor: Str, creditor: Str) -> Money {
+  balance(ledger, terms => terms.debtor == debtor and terms.creditor == creditor)
+}
+
+fn position_of(case: Case, ruling: Ruling, ledger: Ledger, defendant: Str) -> Position {
+  own = ledger.shares.filter(debt => debt.terms.debtor == defendant)
+  with_claimant = case.payments.filter(payment => {
+    payment.from == case.claimant or payment.to == case.claimant
+  })
+
+  Position {
+    defendant,
+    fault: ruling.fault_of(defendant),
+    share: own.sum(debt => debt.terms.amount),
+    interest: own.sum(debt => debt.interest),
+    paid: with_claimant.sum(payment => payment.cost_to(defendant)),
+    owes: balance_between(ledger, defendant, case.claimant),
+    collectible: balance(ledger, terms => {
+      terms.creditor == case.claimant and is_liable(case.rules, ruling, defendant, terms)
+    }),
+    refund: balance_between(ledger, case.claimant, defendant),
+  }
+}
+
+fn reimbursements_in(case: Case, ledger: Ledger) -> List<Reimbursement> {
+  var reimbursements = List<Reimbursement>()
+  for from in case.defendants {
+    for to in case.defendants {
+      amount = balance_between(ledger, from, to)
+      if amount > 0 { reimbursements.push(Reimbursement { from, to, amount }) }
+    }
+  }
+
+  reimbursements
+}
