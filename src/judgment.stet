@@ -16,10 +16,12 @@ pub data Statement {
 
 // Where one ruling leaves everyone. What's owed includes interest up to the statement's date.
 pub data Outcome {
-  net_award: Money,    // The damages, less what the claimant's own fault takes off.
-  interest: Money,     // All that the defendants' shares have earned, paid or not.
-  received: Money,     // What the claimant has had from the defendants, less what it has returned.
-  still_owed: Money,   // To the claimant.
+  net_award: Money,  // The damages, less what the claimant's own fault takes off.
+  judgment: Money,  // That, less the credit for settlements. It's the total of the shares.
+  interest: Money,  // All that the shares have earned, paid or not.
+  received: Money,  // What the claimant has had from the defendants, less what it has returned.
+  refund_interest: Money,  // All that the defendants' refunds have earned, paid or not.
+  still_owed: Money,  // To the claimant.
   must_return: Money,  // By the claimant: the defendants' refunds, and any settlement surplus.
   positions: List<Position>,
   reimbursements: List<Reimbursement>,
@@ -64,8 +66,12 @@ fn outcome_of(case: Case, ruling: Ruling, as_of: Date) -> Outcome {
   require_rates(ledger.repayments)
   Outcome {
     net_award: award.categories.sum(category => category.net_award()),
+    judgment: ledger.shares.sum(debt => debt.terms.amount),
     interest: ledger.shares.sum(debt => debt.interest),
     received: case.payments.sum(payment => -payment.cost_to(case.claimant)),
+    refund_interest: ledger.repayments.sum(debt => {
+      if debt.terms.debtor == case.claimant { debt.interest } else { 0 }
+    }),
     still_owed: balance(ledger, terms => terms.creditor == case.claimant),
     must_return: balance(ledger, terms => terms.debtor == case.claimant) + award.settlement_surplus,
     positions: case.defendants.map(defendant => position_of(case, ruling, ledger, defendant)),

@@ -10,6 +10,7 @@ test "the claimant may owe one defendant a refund while others still owe it" {
   outcome = recompute(overpaid(), day(20)).revised
   expect (outcome.net_award, outcome.interest, outcome.received) == (73_000, 300, 44_000)
   expect (outcome.still_owed, outcome.must_return) == (36_700, 7420.27)
+  expect (outcome.judgment, outcome.refund_interest) == (73_000, 20.27)
   expect outcome.reimbursements == []
   expect outcome.positions[0] == Position {
     defendant: "City",

@@ -1,0 +1,101 @@
+// Writes a Statement for people to read. All that comes from the case goes through a table, which
+// keeps control characters in a name from forging a line.
+import unicode { Align }
+import ./case { Case }
+import ./judgment { Outcome, Statement }
+import ./money { Money, show, show_percent }
+
+pub fn summary(case: Case, statement: Statement) -> Text {
+  [
+    section(
+      "Due on {statement.as_of} under the revised ruling",
+      amounts_due(case, statement.revised),
+      1,
+    ),
+    section("The award", comparison(case, statement), 1),
+    section(
+      "Each defendant and the claimant, under the revised ruling",
+      positions(statement.revised),
+      1,
+    ),
+  ].join("\n")
+}
+
+// The first few columns hold words, and the rest hold numbers.
+fn section(title: Str, rows: [List<Text>], word_columns: Size) -> Text {
+  columns = rows.map(row => row.size).max() else 0
+  alignments = List.filled_by(columns, at => if at < word_columns { Align.left } else { :right })
+  lines = unicode.format_table(rows, alignments).lines().map(line => "  {line}\n")
+  "{title}\n{lines.join("")}"
+}
+
+fn amounts_due(case: Case, outcome: Outcome) -> List<List<Text>> {
+  var dues = List<(Text, Money)>()
+  for position in outcome.positions {
+    dues.push(("{position.defendant} owes {case.claimant}", position.owes))
+  }
+
+  for position in outcome.positions {
+    dues.push(("{case.claimant} must return to {position.defendant}", position.refund))
+  }
+
+  dues.push(
+    (
+      "{case.claimant} must return settlement money above the award",
+      outcome.award.settlement_surplus,
+    )
+  )
+  for each in outcome.reimbursements { dues.push(("{each.from} owes {each.to}", each.amount)) }
+
+  dues.retain(((_, amount)) => amount > 0)
+  if dues.is_empty() { return [["Nobody owes anything."]] }
+  dues.map(((words, amount)) => [words, show(amount)])
+}
+
+fn comparison(case: Case, statement: Statement) -> List<List<Text>> {
+  var rows: List<List<Text>> = [["", "Original", "Revised", "Change"]]
+  for damages in case.revised.damages {
+    rows.push(
+      compare(statement, damages.category, outcome => damages_in(outcome, damages.category))
+    )
+  }
+
+  rows + [
+    compare(statement, "Less the claimant's fault", outcome => {
+      -outcome.award.categories.sum(category => Money(category.claimant_share))
+    }),
+    compare(
+      statement,
+      "Less credit for settlements",
+      outcome => outcome.judgment - outcome.net_award,
+    ),
+    compare(statement, "Judgment", outcome => outcome.judgment),
+    compare(statement, "Interest", outcome => outcome.interest),
+    compare(statement, "Less payments received", outcome => -outcome.received),
+    compare(statement, "Less interest on refunds", outcome => -outcome.refund_interest),
+    compare(statement, "The claimant is still owed", outcome => outcome.still_owed),
+    compare(statement, "The claimant must return", outcome => outcome.must_return),
+  ]
+}
+
+fn compare(statement: Statement, label: Str, figure: fn(Outcome) -> Money) -> List<Text> {
+  before = figure(statement.original)
+  after = figure(statement.revised)
+  [label, show(before), show(after), show(after - before)]
+}
+
+// A category that was added on appeal was 0 in the original ruling.
+fn damages_in(outcome: Outcome, name: Str) -> Money {
+  found = outcome.award.categories.first_where(category => category.damages.category == name)
+  found?.damages.amount else 0
+}
+
+fn positions(outcome: Outcome) -> List<List<Text>> {
+  var rows: List<List<Text>> = [["", "Fault", "Share", "Interest", "Paid", "Owes", "Collectible"]]
+  for each in outcome.positions {
+    amounts = [each.share, each.interest, each.paid, each.owes, each.collectible]
+    rows.push([Text(each.defendant), show_percent(each.fault)] + amounts.map(show))
+  }
+
+  rows
+}
