@@ -10,6 +10,7 @@ import ./report
 data Options {
   case: cli.FileOrDash,  // the case, or - for standard input
   as_of: time.Date,      // the day to work out what's due on, as in 2027-01-07
+  workings: Bool,        // also show how each debt was paid
 }
 
 Options is cli.Cli { case as "CASE", as_of as "--as-of DATE" }
@@ -18,9 +19,11 @@ const refused: u8 = 1
 const unreadable: u8 = 2
 const output_lost: u8 = 3
 
-fn statement_text(input: [u8], as_of: time.Date) -> Text {
+fn statement_text(input: [u8], as_of: time.Date, has_workings: Bool) -> Text {
   case = judgment.read_case(input)
-  report.summary(case, judgment.recompute(case, as_of))
+  statement = judgment.recompute(case, as_of)
+  summary = report.summary(case, statement)
+  if has_workings { summary + report.workings(statement) } else { summary }
 }
 
 fn report_error(exit_code: u8, message: Str) -> u8 {
@@ -33,7 +36,10 @@ fn main() -> u8 {
     return report_error(unreadable, "{e}")
   }
 
-  text = statement_text(input, options.as_of) catch e { return report_error(refused, "{e}") }
+  text = statement_text(input, options.as_of, options.workings) catch e {
+    return report_error(refused, "{e}")
+  }
+
   io.with_stdout(add => add(text)) catch e {
     return report_error(output_lost, "the output is incomplete: {e}")
   }

@@ -26,6 +26,28 @@ test "the example's statement, from a file or from standard input" with scenario
   })
 }
 
+test "--workings adds each debt's payments" with scenarios {
+  with_tool(() => {
+    output = run_command("case.json --as-of 2027-01-07 --workings").stdout
+    expect output.starts_with(example_statement.utf8_lossy())
+    expect output.contains("""
+      Bolt Electric to Rivera: medical costs
+        Principal                           60,000.00
+        Interest from 2022-03-14             6,731.50
+        City paid interest on 2024-09-03    -6,731.50
+        City paid principal on 2024-09-03  -60,000.00
+        Balance                                  0.00
+      """)
+    expect output.ends_with("""
+      Rivera to City: repayment
+        Principal                 101,297.02
+        Interest from 2024-09-03   16,629.36
+        Balance                   117,926.38
+
+      """)
+  })
+}
+
 test "a case that's refused exits with 1, and says where it's wrong" with scenarios {
   with_tool(() => {
     expect run_command("case.json --as-of 2025-01-01")
@@ -71,6 +93,6 @@ test "damaged input is answered or refused, with no panic or hang" (position: u1
   if new_byte is some(byte) { input[index] = byte } else { input.truncate(index) }
   as_of = time.Date { year: 2027, month: 1, day: 7 }
   _ = tasks.isolated(limits: tasks.Limits { cpu: :total(1s), memory: 1 << 28 }, () => {
-    statement_text(input, as_of).size catch _ { 0 }
+    statement_text(input, as_of, true).size catch _ { 0 }
   })
 }

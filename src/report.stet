@@ -2,31 +2,25 @@
 // keeps control characters in a name from forging a line.
 import unicode { Align }
 import ./case { Case }
+import ./debt { Debt }
 import ./judgment { Outcome, Statement }
 import ./money { Money, show, show_percent }
 
 pub fn summary(case: Case, statement: Statement) -> Text {
+  revised = statement.revised
   [
-    section(
-      "Due on {statement.as_of} under the revised ruling",
-      amounts_due(case, statement.revised),
-      1,
-    ),
-    section("The award", comparison(case, statement), 1),
-    section(
-      "Each defendant and the claimant, under the revised ruling",
-      positions(statement.revised),
-      1,
-    ),
+    section("Due on {statement.as_of} under the revised ruling", amounts_due(case, revised)),
+    section("The award", comparison(case, statement)),
+    section("Each defendant and the claimant, under the revised ruling", positions(revised)),
   ].join("\n")
 }
 
-// The first few columns hold words, and the rest hold numbers.
-fn section(title: Str, rows: [List<Text>], word_columns: Size) -> Text {
+// Each row is a label, followed by figures.
+fn section(title: Str, rows: [List<Text>]) -> Text {
   columns = rows.map(row => row.size).max() else 0
-  alignments = List.filled_by(columns, at => if at < word_columns { Align.left } else { :right })
+  alignments = List.filled_by(columns, at => if at == 0 { Align.left } else { :right })
   lines = unicode.format_table(rows, alignments).lines().map(line => "  {line}\n")
-  "{title}\n{lines.join("")}"
+  unicode.format_table([[title]], []) + lines.join("")
 }
 
 fn amounts_due(case: Case, outcome: Outcome) -> List<List<Text>> {
@@ -98,4 +92,26 @@ fn positions(outcome: Outcome) -> List<List<Text>> {
   }
 
   rows
+}
+
+// Shows how each debt under the revised ruling was paid, so that the figures can be checked by
+// hand.
+pub fn workings(statement: Statement) -> Text {
+  ledger = statement.revised.ledger
+  (ledger.shares + ledger.repayments).map(debt => "\n" + debt_section(debt)).join("")
+}
+
+fn debt_section(debt: Debt) -> Text {
+  terms = debt.terms
+  var rows: List<List<Text>> = [
+    ["Principal", show(terms.amount)],
+    ["Interest from {terms.interest_from}", show(debt.interest)],
+  ]
+  for credit in debt.credits {
+    rows.push(["{credit.payer} paid {credit.part.name} on {credit.date}", show(-credit.amount)])
+  }
+
+  rows.push(["Balance", show(debt.balance())])
+  reason = terms.category else "repayment"
+  section("{terms.debtor} to {terms.creditor}: {reason}", rows)
 }
