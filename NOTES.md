@@ -21,4 +21,4 @@ SPEC.md is a short brief, so each of these was decided without the owner.
 3. Interest stops on any principal from the day it was paid.
 4. No cent that was paid is lost or counted twice. Once everyone pays what the statement says, each
    defendant has borne just its own debts and their interest.
-5. The answer doesn't depend on the order in which payments or rates are listed.
+5. Paying what the statement says, on its date, leaves nobody owing anything.

@@ -3,10 +3,16 @@ import time { Date }
 import ./money { Money, NonNegative }
 import ./rates { Schedule, accrual_of, accrual_scale }
 
+// Why a debt is owed.
+pub type Basis =
+  | share(category: Text)  // The ruling says so.
+  | cover                  // The creditor paid part of the debtor's share.
+  | overpayment            // The creditor paid the debtor more than it owed.
+
 pub data Terms {
   debtor: Text,
   creditor: Text,
-  category: Text?,  // The damages that this is a share of. A repayment has none.
+  basis: Basis,
   amount: NonNegative,
   interest_from: Date,
 }
@@ -73,6 +79,17 @@ pub fn Debt.paid(self) -> Money { @principal_paid + @interest_paid }
 
 pub fn Debt.balance(self) -> Money { @due(:principal) + @due(:interest) }
 
+fn Debt.interest_on(self, date: Date) -> Money {
+  to_cents(@stopped + exact_interest(@due(:principal), @schedule, @terms.interest_from, date))
+}
+
+// What the balance will be on a later date, if nothing more is paid.
+pub fn Debt.balance_on(self, date: Date) -> Money {
+  require date >= @as_of
+
+  @terms.amount + @interest_on(date) - @paid()
+}
+
 // Brings the interest up to a later date.
 pub fn Debt.advance(edit self, date: Date) {
   require date >= @as_of
@@ -80,8 +97,7 @@ pub fn Debt.advance(edit self, date: Date) {
   claim @as_of == date and @terms == old @terms and @credits == old @credits
 
   proof rates.accrual_grows(@schedule, @terms.interest_from, @as_of, date)
-  running = exact_interest(@due(:principal), @schedule, @terms.interest_from, date)
-  @interest = to_cents(@stopped + running)
+  @interest = @interest_on(date)
   @as_of = date
 }
 

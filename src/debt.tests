@@ -3,7 +3,7 @@ import ./samples { date, day }
 
 // At 10% a year, 36,500.00 earns 10.00 a day.
 fn debt_of(amount: NonNegative, interest_from: Date = day(0)) -> Debt {
-  terms = Terms { debtor: "City", creditor: "Rivera", category: none, amount, interest_from }
+  terms = Terms { debtor: "City", creditor: "Rivera", basis: :overpayment, amount, interest_from }
   Debt(terms, Frozen.of(Schedule([Rate { from: day(0), percent: 10 }])), day(0))
 }
 

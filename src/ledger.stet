@@ -1,8 +1,8 @@
-// Rebuilds each debt under one ruling, and applies the payments to them again, day by day.
+// Rebuilds each debt under one ruling, and applies the payments to them again, in order.
 import time { Date }
 import ./award { Award, is_jointly_liable }
 import ./case { Case, Payment, PaymentOrder, Rules, Ruling }
-import ./debt { Debt, Part, Terms }
+import ./debt { Basis, Debt, Part, Terms }
 import ./money { Money, NonNegative }
 import ./rates { Schedule }
 
@@ -17,19 +17,16 @@ type Context { case: read Case, ruling: read Ruling, schedule: Frozen<Schedule> 
 // The part of a payment that hasn't been applied yet.
 data Funds { date: Date, from: Text, to: Text, amount: NonNegative }
 
+fn Funds.of(self, amount: NonNegative) -> Funds { Funds { ..self, amount } }
+
 // The case has to be valid on `as_of`, and the award has to be that ruling's.
 pub fn Ledger.new(case: Case, ruling: Ruling, award: Award, as_of: Date) -> Ledger {
   context = Context { case, ruling, schedule: Frozen.of(Schedule(case.rates)) }
-
-  // The key has every field, so the order in which payments are listed can't matter.
-  payments = case.payments.sorted_by(payment => {
-    (payment.date, payment.from[..], payment.to[..], payment.amount)
-  })
-
+  payments = case.payments.sorted_by(payment => payment.date)
   opened = payments.first()?.date else as_of
   shares = share_terms(case.claimant, award).map(terms => Debt(terms, context.schedule, opened))
   var ledger = Ledger { shares, repayments: [] }
-  for same_day in payments.chunks_by(payment => payment.date) { ledger.post_day(context, same_day) }
+  for payment in payments { ledger.post(context, payment) }
 
   advance_all(edit ledger.shares, as_of)
   advance_all(edit ledger.repayments, as_of)
@@ -44,7 +41,7 @@ fn share_terms(claimant: Str, award: Award) -> List<Terms> {
       terms.push(Terms {
         debtor: share.defendant,
         creditor: claimant,
-        category: category.damages.category,
+        basis: :share(category.damages.category),
         amount: share.amount,
         interest_from: category.damages.interest_from,
       })
@@ -58,58 +55,99 @@ fn advance_all(edit debts: List<Debt>, date: Date) {
   for edit debt in debts { debt.advance(date) }
 }
 
-fn Ledger.post_day(edit self, context: Context, payments: [Payment]) {
-  // Everyone's own share comes first, so nobody covers a share that its debtor paid that same day.
-  var leftovers = List<Funds>()
-  for payment in payments {
-    Payment { date, from, to, amount } = payment
-    var funds = Funds { date, from, to, amount }
-    funds.amount -= pay_down(edit @shares, context, funds, from)
-    funds.amount -= pay_down(edit @repayments, context, funds, from)
-    if funds.amount > 0 { leftovers.push(funds) }
+// A payment never changes how an earlier one was applied, so paying what a statement says always
+// closes the case.
+fn Ledger.post(edit self, context: Context, payment: Payment) {
+  Payment { date, from, to, amount } = payment
+  var funds = Funds { date, from, to, amount }
+  if to != context.case.claimant {
+    return transfer(edit @repayments, context, funds, :overpayment)
   }
 
-  for funds in leftovers {
-    covered = @cover_others(context, funds)
-    transfer(edit @repayments, context, Funds { ..funds, amount: funds.amount - covered })
+  funds.amount -= @pay_own_debts(context, funds)
+  funds.amount -= @replace_covers(context, funds)
+  @apply_excess(context, funds)
+}
+
+// Returns how much of the funds that took.
+fn Ledger.pay_own_debts(edit self, context: Context, funds: Funds) -> NonNegative {
+  taken = pay_down(edit @shares, context, funds, funds.from)
+  taken + pay_down(edit @repayments, context, funds.of(funds.amount - taken), funds.from)
+}
+
+// Where other defendants have covered the payer's share, the funds take the place of their money,
+// which is then applied again as theirs. Otherwise a defendant that had paid less than its share
+// could be the one to get a refund. Returns how much of the funds that took.
+fn Ledger.replace_covers(edit self, context: Context, funds: Funds) -> NonNegative {
+  if funds.amount == 0 { return 0 }
+
+  defendants = context.case.defendants
+  limits = defendants.map(creditor => {
+    owed(@repayments, context, Funds { ..funds, to: creditor }, funds.from, only: :cover)
+  })
+
+  var replaced: Money = 0
+  for at, portion in money.spread(funds.amount, limits) {
+    if portion == 0 { continue }
+    repaid = Funds { ..funds, to: defendants[at], amount: portion }
+    taken = pay_down(edit @repayments, context, repaid, funds.from, only: :cover)
+    var freed = Funds { ..funds, from: defendants[at], amount: taken }
+    freed.amount -= @pay_own_debts(context, freed)
+    @apply_excess(context, freed)
+    replaced += taken
   }
+
+  replaced
 }
 
 // Spreads the funds over the other defendants, in proportion to how much of their shares the payer
-// is liable for. Each then owes the payer what was paid for it. Returns how much that took.
-fn Ledger.cover_others(edit self, context: Context, funds: Funds) -> NonNegative {
-  advance_all(edit @shares, funds.date)
-  others = context.case.defendants.filter(defendant => defendant != funds.from)
-  limits = others.map(debtor => {
-    @shares
-      .filter(debt => is_payable(context, funds, debtor, debt.terms))
-      .sum(debt => debt.balance())
-  })
+// is liable for. Each then owes the payer what was paid for it, and the claimant owes it the rest.
+fn Ledger.apply_excess(edit self, context: Context, funds: Funds) {
+  if funds.amount == 0 { return }
 
-  portions = money.spread(funds.amount, limits)
+  defendants = context.case.defendants
+  limits = defendants.map(debtor => owed(@shares, context, funds, debtor))
 
-  var covered: Money = 0
-  for at, debtor in others {
-    if portions[at] == 0 { continue }
-    taken = pay_down(edit @shares, context, Funds { ..funds, amount: portions[at] }, debtor)
-    transfer(edit @repayments, context, Funds { ..funds, to: debtor, amount: taken })
-    covered += taken
+  var left = funds.amount
+  for at, portion in money.spread(funds.amount, limits) {
+    if portion == 0 { continue }
+    taken = pay_down(edit @shares, context, funds.of(portion), defendants[at])
+    transfer(
+      edit @repayments,
+      context,
+      Funds { ..funds, to: defendants[at], amount: taken },
+      :cover,
+    )
+    left -= taken
   }
 
-  covered
+  transfer(edit @repayments, context, funds.of(left), :overpayment)
 }
 
 // Whether the party can be made to pay the debt.
 pub fn is_liable(rules: Rules, ruling: Ruling, party: Str, terms: Terms) -> Bool {
   party == terms.debtor
-    or terms.category is some(category)
+    or terms.basis is :share(category)
       and is_jointly_liable(rules, category, ruling.fault_of(party))
 }
 
-fn is_payable(context: Context, funds: Funds, debtor: Str, terms: Terms) -> Bool {
+// Whether the funds can go to the debt, when they're meant for what `debtor` owes their payee.
+fn is_payable(terms: Terms, context: Context, funds: Funds, debtor: Str, only: Basis?) -> Bool {
   terms.debtor == debtor
     and terms.creditor == funds.to
+    and (only is none or only == terms.basis)
     and is_liable(context.case.rules, context.ruling, funds.from, terms)
+}
+
+// Returns the most that `pay_down` could take.
+fn owed(debts: [Debt], context: Context, funds: Funds, debtor: Str, only: Basis? = none) -> Money {
+  debts.sum(debt => {
+    if is_payable(debt.terms, context, funds, debtor, only) {
+      debt.balance_on(funds.date)
+    } else {
+      0
+    }
+  })
 }
 
 table parts_in(order: PaymentOrder) -> [Part; 2] {
@@ -119,11 +157,17 @@ table parts_in(order: PaymentOrder) -> [Part; 2] {
 
 // Applies the funds to what `debtor` owes the payee, as far as the payer is liable for that, and
 // returns how much it took.
-fn pay_down(edit debts: List<Debt>, context: Context, funds: Funds, debtor: Str) -> NonNegative {
+fn pay_down(
+  edit debts: List<Debt>,
+  context: Context,
+  funds: Funds,
+  debtor: Str,
+  only: Basis? = none,
+) -> NonNegative {
   var left = funds.amount
   for part in parts_in(context.case.rules.apply_payments) {
     for edit debt in debts {
-      if not is_payable(context, funds, debtor, debt.terms) { continue }
+      if not is_payable(debt.terms, context, funds, debtor, only) { continue }
       debt.advance(funds.date)
       left -= debt.pay(funds.from, part, left)
     }
@@ -133,14 +177,14 @@ fn pay_down(edit debts: List<Debt>, context: Context, funds: Funds, debtor: Str)
 }
 
 // Repays what the payer owes the payee, who then owes the rest back.
-fn transfer(edit repayments: List<Debt>, context: Context, funds: Funds) {
+fn transfer(edit repayments: List<Debt>, context: Context, funds: Funds, basis: Basis) {
   excess = funds.amount - pay_down(edit repayments, context, funds, funds.from)
   if excess == 0 { return }
 
   terms = Terms {
     debtor: funds.to,
     creditor: funds.from,
-    category: none,
+    basis,
     amount: excess,
     interest_from: funds.date,
   }

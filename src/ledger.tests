@@ -84,9 +84,9 @@ test "what's above the whole judgment comes back from the claimant" {
   ]
 }
 
-test "nobody covers a share that its debtor pays on the same day" {
+test "nobody is left covering a share that its debtor pays on the same day" {
   case = paid_jointly([payment(0, "Acme", "Rivera", 36_500), payment(0, "City", "Rivera", 36_500)])
-  expect open_debts(case, 0) == ["Bolt to Acme: 18250.00 + 0.00"]
+  expect open_debts(case, 0) == ["Bolt to Acme: 6083.33 + 0.00", "Bolt to Acme: 12166.67 + 0.00"]
 }
 
 test "an excess pays only the categories that its payer is jointly liable for" {
@@ -111,5 +111,29 @@ test "a defendant that's cleared on appeal gets everything back" {
 
 test "a reimbursement made under the original ruling is owed back if it's now too much" {
   case = paid_jointly([payment(0, "City", "Rivera", 73_000), payment(0, "Acme", "City", 20_000)])
-  expect open_debts(case, 0) == ["City to Acme: 1750.00 + 0.00", "Bolt to City: 18250.00 + 0.00"]
+  expect open_debts(case, 0) == ["Bolt to City: 18250.00 + 0.00", "City to Acme: 1750.00 + 0.00"]
+}
+
+test "a later payment replaces the money that covered its payer's share" {
+  var case = paid_jointly([
+    payment(0, "City", "Rivera", 60_000),
+    payment(1, "Acme", "Rivera", 15_000),
+    payment(2, "Bolt", "Rivera", 8000),
+  ])
+  case.rates[0].percent = 0
+  expect open_debts(case, 2) == [
+    "Acme to City: 3250.00 + 0.00",
+    "Bolt to City: 3750.00 + 0.00",
+    "Bolt to City: 6500.00 + 0.00",
+    "Rivera to City: 2000.00 + 0.00",
+    "Rivera to City: 8000.00 + 0.00",
+  ]
+}
+
+test "paying the rest on the day of a cover leaves that cover as it was" {
+  var case = paid([payment(20, "Acme", "Rivera", 18_350 * 2 + 36_700 + 18_350)])
+  case.revised.damages.push(Damages { ..case.revised.damages[0], category: "pain" })
+  case.rules.liability_by_category["medical"] = :joint
+  case.payments += [payment(20, "City", "Rivera", 36_700), payment(20, "Bolt", "Rivera", 18_350)]
+  expect open_debts(case, 20) == ["City to Acme: 36700.00 + 0.00", "Bolt to Acme: 18350.00 + 0.00"]
 }

@@ -39,7 +39,7 @@ test "--workings adds each debt's payments" with scenarios {
         Balance                                  0.00
       """)
     expect output.ends_with("""
-      Rivera to City: repayment
+      Rivera to City: overpayment
         Principal                 101,297.02
         Interest from 2024-09-03   16,629.36
         Balance                   117,926.38

@@ -112,6 +112,11 @@ fn debt_section(debt: Debt) -> Text {
   }
 
   rows.push(["Balance", show(debt.balance())])
-  reason = terms.category else "repayment"
+  reason = match terms.basis {
+    :share(category) => category
+    :cover => "paid on its behalf"
+    :overpayment => "overpayment"
+  }
+
   section("{terms.debtor} to {terms.creditor}: {reason}", rows)
 }

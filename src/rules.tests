@@ -1,0 +1,99 @@
+// Tries each rule in NOTES.md on generated cases, using only what a caller of the library sees.
+import random
+import ./case { Case, Payment }
+import ./generated { generated_case, last_day }
+import ./judgment { Outcome, recompute }
+import ./money { Money, whole }
+import ./samples { day, payment }
+
+fn outcome_on(case: Case, on: Int = last_day) -> Outcome { recompute(case, day(on)).revised }
+
+// Returns the case once everyone has paid what's due on the last day.
+fn paid_in_full(case: Case) -> Case {
+  outcome = outcome_on(case)
+  var payments = case.payments
+  for each in outcome.positions {
+    payments.push(payment(last_day, each.defendant, "Rivera", each.owes))
+    payments.push(payment(last_day, "Rivera", each.defendant, each.refund))
+  }
+
+  for each in outcome.reimbursements {
+    payments.push(payment(last_day, each.from, each.to, each.amount))
+  }
+
+  Case { ..case, payments }
+}
+
+fn out_of_pocket(case: Case, party: Str) -> Money {
+  case.payments.filter(each => each.from == party).sum(each => Money(each.amount))
+    - case.payments.filter(each => each.to == party).sum(each => Money(each.amount))
+}
+
+test "the generated cases reach every kind of outcome" {
+  outcomes = List.filled_by(300, seed => outcome_on(generated_case(seed)))
+  expect outcomes.count(each => each.still_owed > 0 and each.must_return > 0) >= 10
+  expect outcomes.count(each => each.still_owed == 0) >= 10
+  expect outcomes.count(each => each.award.settlement_surplus > 0) >= 10
+  expect outcomes.count(each => {
+    each.ledger.shares.any(debt => debt.credits.any(credit => credit.payer != debt.terms.debtor))
+  }) >= 10
+}
+
+test "the claimant ends up with no more than the award plus interest" (seed: u64) {
+  case = paid_in_full(generated_case(seed))
+  outcome = outcome_on(case)
+  settled = case.settlements.sum(each => Money(each.amount))
+  kept = settled - out_of_pocket(case, "Rivera") - outcome.must_return
+  expect kept <= outcome.net_award + outcome.interest
+}
+
+test "a severally liable defendant's bill ignores what the others pay" (seed: u64) {
+  var case = generated_case(seed)
+  case.rules.liability = :several
+  case.rules.liability_by_category.clear()
+  var alone = copy case
+  alone.payments.retain(each => each.from == "City" or each.to == "City")
+
+  city = outcome_on(case).positions[0]
+  expect city == outcome_on(alone).positions[0]
+  expect city.collectible == city.owes
+}
+
+test "paying what's due closes the case, and no more interest ever runs" (seed: u64) {
+  case = paid_in_full(generated_case(seed))
+  later = outcome_on(case, last_day + 5000)
+  expect later.still_owed == 0 and later.reimbursements == []
+  expect later.must_return == later.award.settlement_surplus
+  expect later.interest == outcome_on(generated_case(seed)).interest
+}
+
+test "in the end, each defendant has borne just its own share and that share's interest" (
+  seed: u64,
+) {
+  var case = generated_case(seed)
+  case.rules.refunds_earn_interest = false
+  case.rules.reimbursements_earn_interest = false
+  closed = paid_in_full(case)
+  for each in outcome_on(closed).positions {
+    expect out_of_pocket(closed, each.defendant) == each.share + each.interest
+  }
+}
+
+test "no two parties owe each other at once" (seed: u64) {
+  outcome = outcome_on(generated_case(seed))
+  expect outcome.positions.all(each => each.owes == 0 or each.refund == 0)
+  for one in outcome.reimbursements {
+    expect not outcome.reimbursements.any(other => other.from == one.to and other.to == one.from)
+  }
+}
+
+test "the order of rates, and of payments on different days, doesn't matter" (seed: u64) {
+  case = generated_case(seed)
+  var days =
+    case.payments.sorted_by(each => each.date).chunks_by(each => each.date).map(same => copy same)
+  var shuffled = copy case, rng = random.new(seed)
+  rng.shuffle(edit days)
+  shuffled.payments = days.flat_map(same => copy same)
+  rng.shuffle(edit shuffled.rates)
+  expect recompute(shuffled, day(last_day)) == recompute(case, day(last_day))
+}
