@@ -1,0 +1,228 @@
+// A slow model of the rules in README.md and NOTES.md. It counts in cents, adds interest one day at
+// a time, and calls nothing in the library.
+import ./case { Case, Payment, Ruling }
+import ./generated { generated_case, last_day }
+import ./judgment { Outcome, recompute }
+import ./samples { day }
+
+const scale: i128 = 365_000_000
+
+type Kind = share | cover | overpayment
+
+data Owed {
+  debtor: Text,
+  creditor: Text,
+  kind: Kind,
+  payers: List<Text>,  // Who can be made to pay it.
+  first_day: Int,
+  principal: Int,
+  earns_interest: Bool = true,
+  interest: i128 = 0,  // Unpaid, in cents times `scale`.
+}
+
+fn Owed.balance(self) -> Int { @principal + Int(@interest / scale) }
+
+type Model { case: Case, debts: List<Owed> = [], surplus: Int = 0, today: Int = 0 }
+
+// The largest remainder method, a cent at a time.
+fn divide(cents: Int, weights: [Int]) -> List<Int> {
+  if cents == 0 { return weights.map(_ => 0) }
+  var parts = weights.map(weight => Int(i128(cents) * weight / weights.sum()))
+  while parts.sum() < cents {
+    gaps =
+      List.filled_by(parts.size, at => i128(cents) * weights[at] - i128(parts[at]) * weights.sum())
+    parts[gaps.find_where(gap => gaps.all(other => other <= gap)) else panic("has a largest")] += 1
+  }
+
+  parts
+}
+
+fn fault(ruling: Ruling, party: Str) -> Int { ruling.fault.get(party)?.units else 0 }
+
+fn is_joint(case: Case, category: Str, units: Int) -> Bool {
+  match case.rules.liability_by_category.get(category) else case.rules.liability {
+    :several => false
+    :joint => units >= 1
+    :joint_above(percent) => units >= percent.units + 1
+    :joint_at_least(percent) => units >= max(percent.units, 1)
+  }
+}
+
+fn Model.enter_judgment(edit self, ruling: Ruling) {
+  faults = @case.defendants.map(name => fault(ruling, name))
+  settled_fault = @case.settlements.sum(each => fault(ruling, each.party))
+  by_fault = ruling.damages.map(each => {
+    divide(each.amount.units, [fault(ruling, "Rivera"), settled_fault] + faults)
+  })
+
+  awards = by_fault.map(parts => parts[1..].sum())
+  settled = @case.settlements.sum(each => each.amount.units)
+  @surplus = max(settled - awards.sum(), 0)
+  credits = divide(settled - @surplus, awards)
+  for at, damages in ruling.damages {
+    joint = @case.defendants.filter(name => is_joint(@case, damages.category, fault(ruling, name)))
+    shares = by_fault[at][2..]
+    gap = by_fault[at][1] - credits[at]
+    changes = if gap < 0 {
+      divide(-gap, shares).map(cut => -cut)
+    } else if @case.rules.settlement_credit == :amount_paid and joint.size > 0 {
+      divide(gap, @case.defendants.map(name => if joint.has(name) {
+        fault(ruling, name)
+      } else {
+        0
+      }))
+    } else {
+      shares.map(_ => 0)
+    }
+
+    for index, name in @case.defendants {
+      @debts.push(Owed {
+        debtor: name,
+        creditor: "Rivera",
+        kind: :share,
+        payers: joint.map(each => Text(each)) + [Text(name)],
+        first_day: damages.interest_from.day_number() - day(0).day_number(),
+        principal: shares[index] + changes[index],
+      })
+    }
+  }
+
+  @debts.sort_by(debt => debt.first_day)
+}
+
+fn Model.pass_a_day(edit self) {
+  in_force = @case.rates.filter(rate => rate.from <= day(@today)).max_by(rate => rate.from)
+  rate = in_force?.percent.units else panic("the generated rates start on day 0")
+  for edit debt in @debts {
+    if debt.earns_interest and debt.first_day <= @today {
+      debt.interest += i128(debt.principal) * rate
+    }
+  }
+
+  @today += 1
+}
+
+// The debts of one kind from one party to another, as far as `payer` is liable for them.
+data Pick { payer: Text, debtor: Text, creditor: Text, kinds: List<Kind> }
+
+fn Pick.has(self, debt: Owed) -> Bool {
+  (debt.debtor, debt.creditor) == (@debtor, @creditor)
+    and @kinds.has(debt.kind)
+    and debt.payers.has(@payer)
+}
+
+fn own(debtor: Str, creditor: Str, kinds: [Kind] = Kind.all) -> Pick {
+  Pick { payer: debtor, debtor, creditor, kinds: copy kinds }
+}
+
+fn Model.total(self, pick: Pick) -> Int {
+  @debts.filter(debt => pick.has(debt)).sum(debt => debt.balance())
+}
+
+// Returns what's left over.
+fn Model.pay(edit self, pick: Pick, cents: Int) -> Int {
+  var left = cents
+  for round in 0..2 {
+    for edit debt in @debts {
+      if not pick.has(debt) { continue }
+      if (round == 0) == (@case.rules.apply_payments == :interest_first) {
+        taken = min(left, Int(debt.interest / scale))
+        debt.interest -= taken * scale
+        left -= taken
+      } else {
+        taken = min(left, debt.principal)
+        debt.principal -= taken
+        left -= taken
+      }
+    }
+  }
+
+  left
+}
+
+fn Model.hand_over(edit self, from: Str, to: Str, cents: Int, kind: Kind) {
+  principal = @pay(own(from, to), cents)
+  earns_interest = from != "Rivera"
+    and if to == "Rivera" {
+      @case.rules.refunds_earn_interest
+    } else {
+      @case.rules.reimbursements_earn_interest
+    }
+
+  @debts.push(Owed {
+    debtor: to,
+    creditor: from,
+    kind,
+    payers: [to],
+    first_day: @today,
+    principal,
+    earns_interest,
+  })
+}
+
+fn Model.prorate(self, cents: Int, picks: [Pick]) -> List<Int> {
+  totals = picks.map(pick => @total(pick))
+  divide(min(cents, totals.sum()), totals)
+}
+
+fn Model.pay_claimant(edit self, payer: Str, cents: Int, replaces_covers: Bool) {
+  var left = @pay(own(payer, "Rivera", [:overpayment]), @pay(own(payer, "Rivera", [:share]), cents))
+  if replaces_covers {
+    covers = @case.defendants.map(name => own(payer, name, [:cover]))
+    for at, part in @prorate(left, covers) {
+      left -= part - @pay(covers[at], part)
+      @pay_claimant(covers[at].creditor, part, false)
+    }
+  }
+
+  others = @case.defendants.map(name => Pick { ..own(name, "Rivera", [:share]), payer })
+  for at, part in @prorate(left, others) {
+    left -= part - @pay(others[at], part)
+    @hand_over(payer, others[at].debtor, part, :cover)
+  }
+
+  @hand_over(payer, "Rivera", left, :overpayment)
+}
+
+fn modeled(case: Case, ruling: Ruling, as_of: Int) -> Model {
+  var model = Model { case }
+  model.enter_judgment(ruling)
+  loop {
+    for each in case.payments.filter(payment => payment.date == day(model.today)) {
+      if each.to == "Rivera" {
+        model.pay_claimant(each.from, each.amount.units, true)
+      } else {
+        model.hand_over(each.from, each.to, each.amount.units, :overpayment)
+      }
+    }
+
+    if model.today == as_of { return model }
+    model.pass_a_day()
+  }
+}
+
+fn expect_same(outcome: Outcome, model: Model) {
+  names = model.case.defendants
+  expect outcome.still_owed.units == names.sum(name => model.total(own(name, "Rivera")))
+  expect outcome.must_return.units
+    == names.sum(name => model.total(own("Rivera", name))) + model.surplus
+  for at, name in names {
+    position = outcome.positions[at]
+    expect position.owes.units == model.total(own(name, "Rivera"))
+    expect position.refund.units == model.total(own("Rivera", name))
+    expect position.collectible.units
+      == names.sum(other => model.total(Pick { ..own(other, "Rivera"), payer: name }))
+    for other in names {
+      listed = outcome.reimbursements.filter(each => each.from == name and each.to == other)
+      expect listed.sum(each => each.amount.units) == model.total(own(name, other))
+    }
+  }
+}
+
+test "both rulings' outcomes match the model, to the cent" (seed: u64, days_later: u8) {
+  case = generated_case(seed)
+  as_of = last_day + Int(days_later)
+  statement = recompute(case, day(as_of))
+  expect_same(statement.revised, modeled(case, case.revised, as_of))
+  expect_same(statement.original, modeled(case, case.original, as_of))
+}
