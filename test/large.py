@@ -1,0 +1,80 @@
+#!/usr/bin/env python3
+"""Runs the built program, $PROGRAM, on a very long case and on the largest amounts and dates."""
+import datetime
+import json
+import os
+import subprocess
+
+
+def statement(case, as_of):
+    command = [os.environ["PROGRAM"], "-", "--as-of", as_of, "--workings"]
+    return subprocess.run(
+        command, input=json.dumps(case), stdout=subprocess.PIPE, text=True, check=True
+    ).stdout
+
+
+def revised_cents(text, label):
+    [line] = [line for line in text.splitlines() if line.strip().startswith(label + "  ")]
+    return int(line.split()[-2].replace(",", "").replace(".", ""))
+
+
+def case_of(defendants, damages, rates, payments):
+    ruling = {"damages": damages, "fault": {name: 100 / len(defendants) for name in defendants}}
+    return {
+        "claimant": "Rivera",
+        "defendants": defendants,
+        "original": ruling,
+        "revised": ruling,
+        "payments": payments,
+        "rates": rates,
+        "rules": {"liability": "joint", "settlement_credit": "amount_paid"},
+    }
+
+
+def day(number):
+    return str(datetime.date(1990, 1, 1) + datetime.timedelta(days=number))
+
+
+def check_largest_amounts():
+    most = 1_000_000_000_000
+    first = "0000-01-01"
+    rates = [{"from": first, "percent": 100}]
+    interest = most * 100 * 3_652_424 // 365
+    damages = [{"category": "all", "amount": most, "interest_from": first}]
+    text = statement(case_of(["City"], damages, rates, []), "9999-12-31")
+    assert revised_cents(text, "The claimant is still owed") == most * 100 + interest
+
+    payments = [{"date": first, "from": "City", "to": "Rivera", "amount": most}]
+    text = statement(case_of(["City"], [], rates, payments), "9999-12-31")
+    assert revised_cents(text, "The claimant must return") == most * 100 + interest
+
+
+def check_long_case(payment_count):
+    """Twenty defendants, one of which soon pays its own share and goes on to cover the others'."""
+    defendants = [f"Defendant {number}" for number in range(20)]
+    damages = [
+        {"category": f"category {number}", "amount": 10_000_000, "interest_from": day(number)}
+        for number in range(10)
+    ]
+    rates = [{"from": day(30 * month), "percent": 1 + month % 5} for month in range(360)]
+    payments = [
+        {
+            "date": day(10_000 * number // payment_count),
+            "from": defendants[0 if number % 2 else number // 2 % 20],
+            "to": "Rivera",
+            "amount": (300_000_000 if number % 2 else 50_000_000) // payment_count,
+        }
+        for number in range(payment_count)
+    ]
+    text = statement(case_of(defendants, damages, rates, payments), "2027-01-07")
+    assert "paid on its behalf" in text
+
+    added = ["Judgment", "Interest", "Less payments received", "Less interest on refunds"]
+    owed = revised_cents(text, "The claimant is still owed")
+    returned = revised_cents(text, "The claimant must return")
+    summary = text[: text.index("Each defendant")]
+    assert sum(revised_cents(summary, label) for label in added) == owed - returned
+
+
+check_largest_amounts()
+check_long_case(1000)
