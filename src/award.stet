@@ -38,6 +38,9 @@ pub fn Category.net_award(self) -> Money { @damages.amount - @claimant_share }
 pub fn is_jointly_liable(rules: Rules, category: Str, fault: Percent) -> Bool {
   // A defendant that the ruling clears is liable for nothing, whatever the rules say.
   claim if fault == 0 { not result }
+  claim if (rules.liability_by_category.get(category) else rules.liability) is :several {
+    not result
+  }
 
   fault > 0 and match rules.liability_by_category.get(category) else rules.liability {
     :several => false
@@ -47,8 +50,24 @@ pub fn is_jointly_liable(rules: Rules, category: Str, fault: Percent) -> Bool {
   }
 }
 
+// Whether the category takes off the claimant's fault, and has each defendant's fault and
+// liability.
+pub spec fn follows_ruling(category: Category, case: Case, ruling: Ruling) -> Bool {
+  others_fault = whole - ruling.fault_of(case.claimant).units
+  is_within_share(category.net_award(), category.damages.amount, others_fault, whole)
+    and every share in category.shares {
+      share.fault == ruling.fault_of(share.defendant)
+        and share.is_joint == is_jointly_liable(case.rules, category.damages.category, share.fault)
+    }
+}
+
 // The case has to be valid, and the ruling one of its two.
 pub fn Award.new(case: Case, ruling: Ruling) -> Award {
+  claim result.categories.size == ruling.damages.size
+  claim every at, category in result.categories {
+    category.damages == ruling.damages[at] and follows_ruling(category, case, ruling)
+  }
+
   // The shares, together with the settlement money that the claimant keeps, are within the award.
   claim result.settled.units == case.settlements.sum(settlement => settlement.amount.units)
   claim result.categories.sum(category => total_of(category.shares))
@@ -67,6 +86,8 @@ pub fn Award.new(case: Case, ruling: Ruling) -> Award {
 }
 
 fn divide_by_fault(case: Case, ruling: Ruling, damages: Damages) -> Category {
+  claim result.damages == damages and follows_ruling(result, case, ruling)
+
   claimant_fault = ruling.fault_of(case.claimant).units
   defendant_faults = case.defendants.map(defendant => ruling.fault_of(defendant).units)
   settled_fault = whole - claimant_fault - defendant_faults.sum()
@@ -90,6 +111,8 @@ fn Category.credit_settlements(edit self, paid: NonNegative, rule: SettlementCre
 
   claim @settlement_credit >= paid
   claim @damages == old @damages and @claimant_share == old @claimant_share
+  claim @shares.size == (old @shares).size
+  claim every at, share in @shares { share == Share { ..(old @shares)[at], amount: share.amount } }
 
   if paid > @settlement_credit {
     // This applies under either rule, or the claimant would collect more than the award.

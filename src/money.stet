@@ -29,6 +29,10 @@ pub fn split(amount: NonNegative, weights: [Int]) -> List<Money> {
     part >= 0 and is_within_share(part, amount, weights[at], weights.sum())
   }
 
+  claim every at, part in result {
+    is_within_share(amount - part, amount, weights.sum() - weights[at], weights.sum())
+  }
+
   Money.split_by_weights(amount, weights) else panic("some weight is positive")
 }
 
