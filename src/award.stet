@@ -26,6 +26,10 @@ pub type Category {
 
 pub spec fn total_of(shares: [Share]) -> Int { shares.sum(share => share.amount.units) }
 
+pub spec fn judgment_in(categories: [Category]) -> Int {
+  categories.sum(category => total_of(category.shares))
+}
+
 pub data Award {
   categories: List<Category>,
   settled: Money,             // All that the settlements paid.
@@ -61,18 +65,19 @@ pub spec fn follows_ruling(category: Category, case: Case, ruling: Ruling) -> Bo
     }
 }
 
-// The case has to be valid, and the ruling one of its two.
-pub fn Award.new(case: Case, ruling: Ruling) -> Award {
-  claim result.categories.size == ruling.damages.size
-  claim every at, category in result.categories {
+pub spec fn is_award_of(award: Award, case: Case, ruling: Ruling) -> Bool {
+  award.categories.size == ruling.damages.size and every at, category in award.categories {
     category.damages == ruling.damages[at] and follows_ruling(category, case, ruling)
   }
+}
+
+// The case has to be valid, and the ruling one of its two.
+pub fn Award.new(case: Case, ruling: Ruling) -> Award {
+  claim is_award_of(result, case, ruling)
 
   // The shares, together with the settlement money that the claimant keeps, are within the award.
   claim result.settled.units == case.settlements.sum(settlement => settlement.amount.units)
-  claim result.categories.sum(category => total_of(category.shares))
-      + result.settled.units
-      - result.settlement_surplus.units
+  claim judgment_in(result.categories) + result.settled.units - result.settlement_surplus.units
     <= result.categories.sum(category => category.net_award().units)
 
   var categories = ruling.damages.map(damages => divide_by_fault(case, ruling, damages))

@@ -50,6 +50,8 @@ pub type Debt {
         )
     ) / accrual_scale
 
+  claim if rates.is_interest_free(@schedule) { @stopped == 0 and @interest == 0 }
+
 pub spec fn paid_toward(credit: Credit, part: Part) -> Int {
   if credit.part == part { credit.amount.units } else { 0 }
 }

@@ -1,6 +1,8 @@
 // Rebuilds each debt under one ruling, and applies the payments to them again, in order.
+part ledger_specs
+
 import time { Date }
-import ./award { Award, is_jointly_liable }
+import ./award { Award, is_award_of, is_jointly_liable, judgment_in, total_of }
 import ./case { Case, Payment, PaymentOrder, Rules, Ruling }
 import ./debt { Basis, Debt, Part, Terms }
 import ./money { Money, NonNegative }
@@ -19,45 +21,86 @@ data Funds { date: Date, from: Text, to: Text, amount: NonNegative }
 
 fn Funds.of(self, amount: NonNegative) -> Funds { Funds { ..self, amount } }
 
-// The case has to be valid on `as_of`, and the award has to be that ruling's.
+// The case has to be valid on `as_of`.
 pub fn Ledger.new(case: Case, ruling: Ruling, award: Award, as_of: Date) -> Ledger {
+  proved require is_award_of(award, case, ruling)
+
+  // No cent that was paid is lost or counted twice, for any party.
+  claim every party: Text { cash_of(result, party) == paid_out(case.payments, party) }
+  claim principal_of(result.shares) == judgment_in(award.categories)
+  claim every debt in result.shares {
+    debt.as_of == as_of
+      and is_awarded(debt.terms, case, ruling)
+      and is_fairly_paid(debt, case, ruling)
+  }
+
+  claim every debt in result.repayments { debt.as_of == as_of and is_repayment(debt, case) }
+
   context = Context { case, ruling, schedule: Frozen.of(Schedule(case.rates)) }
   payments = case.payments.sorted_by(payment => payment.date)
   opened = payments.first()?.date else as_of
-  shares = share_terms(case.claimant, award).map(terms => Debt(terms, context.schedule, opened))
-  var ledger = Ledger { shares, repayments: [] }
-  for payment in payments { ledger.post(context, payment) }
+  var ledger = Ledger { shares: open_shares(context, award, opened), repayments: [] }
+  spec at_first = ledger.shares
+  for at, payment in payments {
+    invariant is_later(ledger.shares, at_first, context)
+      and are_repayments(ledger.repayments, context)
+    invariant every party: Text { cash_of(ledger, party) == paid_out(payments[..at], party) }
 
-  advance_all(edit ledger.shares, as_of)
-  advance_all(edit ledger.repayments, as_of)
+    ledger.post(context, payment)
+  }
+
+  advance_all(edit ledger.shares, context, as_of)
+  advance_all(edit ledger.repayments, context, as_of)
   ledger
 }
 
-fn share_terms(claimant: Str, award: Award) -> List<Terms> {
-  var terms = List<Terms>()
-  for category in award.categories {
-    for share in category.shares {
+fn open_shares(context: Context, award: Award, as_of: Date) -> List<Debt> {
+  proved require is_award_of(award, context.case, context.ruling)
+
+  claim principal_of(result) == judgment_in(award.categories)
+  claim every debt in result { is_new_share(debt, context) }
+
+  claim every party: Text { cash_in(result, party) == 0 }
+
+  var debts = List<Debt>()
+  for at, category in award.categories {
+    invariant principal_of(debts) == judgment_in(award.categories[..at])
+    invariant every debt in debts { is_new_share(debt, context) }
+
+    for index, share in category.shares {
+      invariant principal_of(debts)
+        == judgment_in(award.categories[..at]) + total_of(category.shares[..index])
+      invariant every debt in debts { is_new_share(debt, context) }
+
       if share.amount == 0 { continue }
-      terms.push(Terms {
+      terms = Terms {
         debtor: share.defendant,
-        creditor: claimant,
+        creditor: context.case.claimant,
         basis: :share(category.damages.category),
         amount: share.amount,
         interest_from: category.damages.interest_from,
-      })
+      }
+
+      debts.push(Debt(terms, context.schedule, as_of))
     }
   }
 
-  terms.sorted_by(each => each.interest_from)
+  debts.sort_by(debt => debt.terms.interest_from)
+  debts
 }
 
-fn advance_all(edit debts: List<Debt>, date: Date) {
+fn advance_all(edit debts: List<Debt>, context: Context, date: Date) {
+  claim is_later(debts, old debts, context) and every debt in debts { debt.as_of == date }
+  claim every party: Text { cash_in(debts, party) == cash_in(old debts, party) }
+
   for edit debt in debts { debt.advance(date) }
 }
 
 // A payment never changes how an earlier one was applied, so paying what a statement says always
 // closes the case.
 fn Ledger.post(edit self, context: Context, payment: Payment) {
+  claim has_applied(self, old self, context, payment.from, payment.to, payment.amount.units)
+
   Payment { date, from, to, amount } = payment
   var funds = Funds { date, from, to, amount }
   if to != context.case.claimant {
@@ -71,6 +114,8 @@ fn Ledger.post(edit self, context: Context, payment: Payment) {
 
 // Returns how much of the funds that took.
 fn Ledger.pay_own_debts(edit self, context: Context, funds: Funds) -> NonNegative {
+  claim has_applied(self, old self, context, funds.from, funds.to, result.units)
+
   taken = pay_down(edit @shares, context, funds, funds.from)
   taken + pay_down(edit @repayments, context, funds.of(funds.amount - taken), funds.from)
 }
@@ -79,6 +124,8 @@ fn Ledger.pay_own_debts(edit self, context: Context, funds: Funds) -> NonNegativ
 // which is then applied again as theirs. Otherwise a defendant that had paid less than its share
 // could be the one to get a refund. Returns how much of the funds that took.
 fn Ledger.replace_covers(edit self, context: Context, funds: Funds) -> NonNegative {
+  claim has_applied(self, old self, context, funds.from, funds.to, result.units)
+
   if funds.amount == 0 { return 0 }
 
   defendants = context.case.defendants
@@ -103,6 +150,8 @@ fn Ledger.replace_covers(edit self, context: Context, funds: Funds) -> NonNegati
 // Spreads the funds over the other defendants, in proportion to how much of their shares the payer
 // is liable for. Each then owes the payer what was paid for it, and the claimant owes it the rest.
 fn Ledger.apply_excess(edit self, context: Context, funds: Funds) {
+  claim has_applied(self, old self, context, funds.from, funds.to, funds.amount.units)
+
   if funds.amount == 0 { return }
 
   defendants = context.case.defendants
@@ -164,6 +213,12 @@ fn pay_down(
   debtor: Str,
   only: Basis? = none,
 ) -> NonNegative {
+  claim result <= funds.amount and is_later(debts, old debts, context)
+  claim every party: Text {
+    cash_in(debts, party)
+      == cash_in(old debts, party) + cost_to(party, debtor, funds.to, result.units)
+  }
+
   var left = funds.amount
   for part in parts_in(context.case.rules.apply_payments) {
     for edit debt in debts {
@@ -178,6 +233,14 @@ fn pay_down(
 
 // Repays what the payer owes the payee, who then owes the rest back.
 fn transfer(edit repayments: List<Debt>, context: Context, funds: Funds, basis: Basis) {
+  require basis is not :share(_)
+
+  claim if are_repayments(old repayments, context) { are_repayments(repayments, context) }
+  claim every party: Text {
+    cash_in(repayments, party)
+      == cash_in(old repayments, party) + cost_to(party, funds.from, funds.to, funds.amount.units)
+  }
+
   excess = funds.amount - pay_down(edit repayments, context, funds, funds.from)
   if excess == 0 { return }
 

@@ -18,8 +18,12 @@ pub const accrual_scale = money.whole * 365
 
 const last_day: time.DayNumber = 2_932_896  // 9999-12-31
 
+pub spec fn is_interest_free(schedule: Schedule) -> Bool { schedule.periods.is_empty() }
+
 // The rates may be in any order. With none, nothing earns interest.
 pub fn Schedule.new(rates: [Rate]) -> Schedule {
+  claim if rates.is_empty() { is_interest_free(result) }
+
   sorted = rates.sorted_by(rate => rate.from)
   var periods = List<Period>()
   for at, rate in sorted {
@@ -42,7 +46,7 @@ fn Period.accrual(self, from: Date, until: Date) -> Int {
 
 pub spec fn accrual_of(schedule: Schedule, from: Date, until: Date) -> Int {
   claim result >= 0
-  claim if until <= from { result == 0 }
+  claim if until <= from or is_interest_free(schedule) { result == 0 }
 
   schedule.periods.sum(period => period.accrual(from, until))
 }

@@ -1,0 +1,84 @@
+// The terms that the ledger's claims are stated in. None of this is compiled.
+part of ledger
+
+// What the debts show the party to have paid out, less what it has taken in. A repayment starts
+// with money that its debtor took in, and a share doesn't.
+pub spec fn cash_in(debts: [Debt], party: Str) -> Int { debts.sum(debt => cash_on(debt, party)) }
+
+pub spec fn cash_on(debt: Debt, party: Str) -> Int {
+  taken_in = if debt.terms.basis is :share(_) { 0 } else { debt.terms.amount.units }
+  paid = debt.principal_paid.units + debt.interest_paid.units
+  cost_to(party, debt.terms.debtor, debt.terms.creditor, paid - taken_in)
+}
+
+pub spec fn cost_to(party: Str, from: Str, to: Str, cents: Int) -> Int {
+  (if party == from { cents } else { 0 }) - (if party == to { cents } else { 0 })
+}
+
+pub spec fn paid_out(payments: [Payment], party: Str) -> Int {
+  payments.sum(payment => cost_to(party, payment.from, payment.to, payment.amount.units))
+}
+
+pub spec fn cash_of(ledger: Ledger, party: Str) -> Int {
+  cash_in(ledger.shares, party) + cash_in(ledger.repayments, party)
+}
+
+// Whether every cent paid on the debt came from a party that's liable for it.
+pub spec fn is_fairly_paid(debt: Debt, case: Case, ruling: Ruling) -> Bool {
+  every credit in debt.credits { is_liable(case.rules, ruling, credit.payer, debt.terms) }
+}
+
+// Whether the terms are those of a share that the ruling awards. If its debtor is liable only for
+// its own share, the amount is no more than its fault's part of those damages.
+pub spec fn is_awarded(terms: Terms, case: Case, ruling: Ruling) -> Bool {
+  fault = ruling.fault_of(terms.debtor)
+  terms.creditor == case.claimant and any damages in ruling.damages {
+    terms.basis == :share(damages.category)
+      and terms.interest_from == damages.interest_from
+      and (is_jointly_liable(case.rules, damages.category, fault)
+        or money.is_within_share(terms.amount, damages.amount, fault.units, money.whole))
+  }
+}
+
+spec fn is_new_share(debt: Debt, context: Context) -> Bool {
+  debt.credits.is_empty() and is_awarded(debt.terms, context.case, context.ruling)
+}
+
+pub spec fn principal_of(debts: [Debt]) -> Int { debts.sum(debt => debt.terms.amount.units) }
+
+// Whether the debt isn't a share, and can't add to what the claimant keeps.
+pub spec fn is_repayment(debt: Debt, case: Case) -> Bool {
+  debt.terms.basis is not :share(_)
+    and (debt.terms.creditor != case.claimant or rates.is_interest_free(debt.schedule))
+}
+
+// Whether the only change is that interest has run, or liable parties have paid.
+spec fn is_later(after: [Debt], before: [Debt], context: Context) -> Bool {
+  after.size == before.size and every at, debt in after {
+    debt.terms == before[at].terms
+      and debt.schedule == before[at].schedule
+      and (is_fairly_paid(debt, context.case, context.ruling)
+        or not is_fairly_paid(before[at], context.case, context.ruling))
+  }
+}
+
+spec fn are_repayments(debts: [Debt], context: Context) -> Bool {
+  every debt in debts { is_repayment(debt, context.case) }
+}
+
+// Whether the ledger went from `before` to `after` by applying that many cents of the funds.
+spec fn has_applied(
+  after: Ledger,
+  before: Ledger,
+  context: Context,
+  from: Str,
+  to: Str,
+  cents: Int,
+) -> Bool {
+  is_later(after.shares, before.shares, context)
+    and (are_repayments(after.repayments, context)
+      or not are_repayments(before.repayments, context))
+    and every party: Text {
+      cash_of(after, party) == cash_of(before, party) + cost_to(party, from, to, cents)
+    }
+}
