@@ -1,11 +1,16 @@
 // Recomputes a partly paid judgment after an appeal. This is the library's entry point: build a
 // Case or read one with `read_case`, and pass it to `recompute`.
+part judgment_specs
+
 import json
 import time { Date }
-import ./award { Award }
+import ./award { Award, is_award_of, is_jointly_liable }
 import ./case { Case, Problem, Ruling }
 import ./debt { Debt, Terms }
-import ./ledger { Ledger, is_liable }
+import ./ledger {
+  Ledger, cash_in, cash_of, is_awarded, is_fairly_paid, is_liable, is_repayment, paid_out,
+  principal_of,
+}
 import ./money { Money, Percent }
 
 pub data Statement {
@@ -51,6 +56,10 @@ pub fn read_case(text: [u8]) -> Case { json.decode_strict<Case>(text) }
 // Works out who owes what on `as_of`, counting the payments made on that day, and interest up to
 // it. Fails with a Problem if the case is inconsistent.
 pub fn recompute(case: Case, as_of: Date) -> Statement {
+  claim if succeeds { keeps_within_award(result.revised, case, case.revised) }
+  claim if succeeds { charges_only_the_liable(result.revised, case, case.revised) }
+  claim if succeeds { accounts_for_every_cent(result.revised, case, as_of) }
+
   case.validate(as_of)
   Statement {
     as_of,
@@ -60,10 +69,16 @@ pub fn recompute(case: Case, as_of: Date) -> Statement {
 }
 
 fn outcome_of(case: Case, ruling: Ruling, as_of: Date) -> Outcome {
+  claim if succeeds { keeps_within_award(result, case, ruling) }
+  claim if succeeds { charges_only_the_liable(result, case, ruling) }
+  claim if succeeds { accounts_for_every_cent(result, case, as_of) }
+
   award = Award(case, ruling)
   ledger = Ledger(case, ruling, award, as_of)
   require_rates(ledger.shares)
   require_rates(ledger.repayments)
+  proof shares_bound_the_claimant(ledger.shares, case.claimant)
+  proof repayments_add_nothing(ledger.repayments, case)
   Outcome {
     net_award: award.categories.sum(category => category.net_award()),
     judgment: ledger.shares.sum(debt => debt.terms.amount),
@@ -92,6 +107,10 @@ fn require_rates(debts: [Debt]) {
 
 // Adds up what's unpaid on the debts that match.
 fn balance(ledger: Ledger, matches: pure fn(Terms) -> Bool) -> Money {
+  claim result.units
+    == ledger.shares.sum(debt => if matches(debt.terms) { unpaid(debt) } else { 0 })
+      + ledger.repayments.sum(debt => if matches(debt.terms) { unpaid(debt) } else { 0 })
+
   ledger.shares.sum(debt => if matches(debt.terms) { debt.balance() } else { 0 })
     + ledger.repayments.sum(debt => if matches(debt.terms) { debt.balance() } else { 0 })
 }
@@ -101,6 +120,18 @@ fn balance_between(ledger: Ledger, debtor: Str, creditor: Str) -> Money {
 }
 
 fn position_of(case: Case, ruling: Ruling, ledger: Ledger, defendant: Str) -> Position {
+  proved require every debt in ledger.shares { is_awarded(debt.terms, case, ruling) }
+  proved require every debt in ledger.repayments { is_repayment(debt, case) }
+
+  claim result.defendant == defendant
+  claim if is_only_severally_liable(case, ruling, defendant) { result.collectible == result.owes }
+
+  prove if is_only_severally_liable(case, ruling, defendant) {
+    every debt in ledger.shares {
+      is_liable(case.rules, ruling, defendant, debt.terms) == (debt.terms.debtor == defendant)
+    }
+  }
+
   own = ledger.shares.filter(debt => debt.terms.debtor == defendant)
   with_claimant = case.payments.filter(payment => {
     payment.from == case.claimant or payment.to == case.claimant

@@ -1,0 +1,70 @@
+// The rules that `recompute` is proved to keep, and then the lemmas for the first. None of this is
+// compiled.
+part of judgment
+
+// What the claimant has had from anyone, plus what it's still owed, less what it must return, is no
+// more than the award and its interest.
+pub spec fn keeps_within_award(outcome: Outcome, case: Case, ruling: Ruling) -> Bool {
+  had = case.settlements.sum(settlement => settlement.amount.units)
+    - paid_out(case.payments, case.claimant)
+  award = outcome.award.categories.sum(
+    category => category.damages.amount.units - category.claimant_share.units
+  )
+  interest = outcome.ledger.shares.sum(debt => debt.interest.units)
+  is_award_of(outcome.award, case, ruling)
+    and outcome.net_award.units == award
+    and outcome.interest.units == interest
+    and outcome.still_owed >= 0
+    and had + outcome.still_owed.units - outcome.must_return.units <= award + interest
+}
+
+// A defendant's money goes only to shares that it's liable for. If that's just its own, then those
+// are within its fault's part of the damages, and the claimant can collect nothing else from it.
+pub spec fn charges_only_the_liable(outcome: Outcome, case: Case, ruling: Ruling) -> Bool {
+  (every debt in outcome.ledger.shares {
+    is_awarded(debt.terms, case, ruling) and is_fairly_paid(debt, case, ruling)
+  })
+    and every position in outcome.positions {
+      position.collectible == position.owes
+        or not is_only_severally_liable(case, ruling, position.defendant)
+    }
+}
+
+pub spec fn is_only_severally_liable(case: Case, ruling: Ruling, defendant: Str) -> Bool {
+  every damages in ruling.damages {
+    not is_jointly_liable(case.rules, damages.category, ruling.fault_of(defendant))
+  }
+}
+
+// The debts are as of that date, and show each party to have paid just what it did.
+pub spec fn accounts_for_every_cent(outcome: Outcome, case: Case, as_of: Date) -> Bool {
+  (every debt in outcome.ledger.shares + outcome.ledger.repayments { debt.as_of == as_of })
+    and every party: Text {
+      cash_of(outcome.ledger, party) == paid_out(case.payments, party)
+    }
+}
+
+spec fn unpaid(debt: Debt) -> Int {
+  debt.terms.amount.units
+    + debt.interest.units
+    - debt.principal_paid.units
+    - debt.interest_paid.units
+}
+
+// What the party has had on these debts and is still owed, less what it owes.
+spec fn gain_from(debts: [Debt], party: Str) -> Int {
+  debts.sum(debt => if debt.terms.creditor == party { unpaid(debt) } else { 0 })
+    - debts.sum(debt => if debt.terms.debtor == party { unpaid(debt) } else { 0 })
+    - cash_in(debts, party)
+}
+
+proof fn shares_bound_the_claimant(shares: [Debt], claimant: Str) {
+  claim gain_from(shares, claimant)
+    <= principal_of(shares) + shares.sum(debt => debt.interest.units)
+}
+
+proof fn repayments_add_nothing(repayments: [Debt], case: Case) {
+  require every debt in repayments { is_repayment(debt, case) }
+
+  claim gain_from(repayments, case.claimant) <= 0
+}
