@@ -15,6 +15,7 @@ The award
   Interest                       217,089.65    125,516.66   -91,572.99
   Less payments received        -800,000.00   -800,000.00         0.00
   Less interest on refunds             0.00    -16,629.36   -16,629.36
+  Less settlement surplus              0.00          0.00         0.00
   The claimant is still owed   1,117,089.65    531,813.68  -585,275.97
   The claimant must return             0.00    117,926.38   117,926.38
 

@@ -1,6 +1,7 @@
 // These tests run the real main on a simulated machine.
 import tasks
 import server/scenarios { CommandResult, run_command, start_command }
+import ./samples
 
 const example: [u8] = embed "../examples/rivera.json"
 const example_statement: [u8] = embed "../examples/rivera.txt"
@@ -46,6 +47,22 @@ test "--workings adds each debt's payments" with scenarios {
 
       """)
   })
+}
+
+test "a settlement surplus has lines of its own" with scenarios {
+  with_tool(() => {
+    output = run_edited(`"amount": 100000`, `"amount": 1300000`).stdout
+    expect output.contains("Rivera must return settlement money above the award   65,000.00\n")
+    surplus = output.lines().first_where(line => line.contains("Less settlement surplus")) else ""
+    expect surplus.words().list()[3..] == ["0.00", "-65,000.00", "-65,000.00"]
+  })
+}
+
+test "a closed case says so" {
+  var case = samples.sample_case()
+  case.revised.damages[0].amount = 0
+  summary = report.summary(case, judgment.recompute(case, samples.day(0)))
+  expect summary.lines()[1] == "  Nobody owes anything."
 }
 
 test "a case that's refused exits with 1, and says where it's wrong" with scenarios {

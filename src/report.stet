@@ -67,6 +67,7 @@ fn comparison(case: Case, statement: Statement) -> List<List<Text>> {
     compare(statement, "Interest", outcome => outcome.interest),
     compare(statement, "Less payments received", outcome => -outcome.received),
     compare(statement, "Less interest on refunds", outcome => -outcome.refund_interest),
+    compare(statement, "Less settlement surplus", outcome => -outcome.award.settlement_surplus),
     compare(statement, "The claimant is still owed", outcome => outcome.still_owed),
     compare(statement, "The claimant must return", outcome => outcome.must_return),
   ]
