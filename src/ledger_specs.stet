@@ -23,9 +23,15 @@ pub spec fn cash_of(ledger: Ledger, party: Str) -> Int {
   cash_in(ledger.shares, party) + cash_in(ledger.repayments, party)
 }
 
-// Whether every cent paid on the debt came from a party that's liable for it.
+// Whether every cent paid on the debt came from a party that's liable for it. This doesn't call
+// `is_liable`, or a slip there would change the rule along with the code.
 pub spec fn is_fairly_paid(debt: Debt, case: Case, ruling: Ruling) -> Bool {
-  every credit in debt.credits { is_liable(case.rules, ruling, credit.payer, debt.terms) }
+  every credit in debt.credits {
+    credit.payer == debt.terms.debtor or match debt.terms.basis {
+      :share(category) => is_jointly_liable(case.rules, category, ruling.fault_of(credit.payer))
+      :cover | :overpayment => false
+    }
+  }
 }
 
 // Whether the terms are those of a share that the ruling awards. If its debtor is liable only for
