@@ -14,6 +14,9 @@ SPEC.md is a short brief, so each of these was decided without the owner.
    365-day year, with one schedule of rates for the whole case.
 4. **What if a defendant can't pay?** The brief doesn't mention it, so its share isn't reallocated.
    Whoever pays that share has a claim against that defendant alone.
+5. **Does one defendant's overpayment stop the interest on another's share?** Only if the payer is
+   jointly liable for that share under the revised ruling. Otherwise the money is refunded and the
+   share keeps earning, even if the payer was jointly liable when it paid.
 
 ## Rules that must always hold
 1. The claimant never keeps more than the revised award plus interest, to the cent.
@@ -21,4 +24,31 @@ SPEC.md is a short brief, so each of these was decided without the owner.
 3. Interest stops on any principal from the day it was paid.
 4. No cent that was paid is lost or counted twice. Once everyone pays what the statement says, each
    defendant has borne just its own debts and their interest.
-5. Paying what the statement says, on its date, leaves nobody owing anything.
+5. Paying what the statement says, on its date, leaves nothing owed to or by any defendant.
+
+## Other rules
+- Interest counts its start date, and not the day of the payment or the statement.
+- Odd cents go to the shares that rounding cut the most. A tie goes against the claimant, then the
+  parties that settled, and then the defendant that's listed first.
+- A defendant with no fault is never jointly liable. A threshold is compared with its percentage as
+  the ruling gives it.
+- The claimant's own fault reduces the award in proportion, and never bars it.
+- Settlements are added together, and spread over the categories in proportion to what each awards.
+- A settlement surplus earns no interest. To record its return, lower the settlement's amount.
+- Payments are applied by date, and those of one day in the order listed.
+- A payment to the claimant goes to these, in order:
+  1. The payer's own shares, and then anything else that it owes the claimant.
+  2. What other defendants have paid toward those shares. That frees their money, which is applied
+     again as theirs on that day.
+  3. The other shares that it's jointly liable for, in proportion to what each defendant still owes.
+     Each then owes the payer that much, from that day.
+  4. A refund, which the claimant owes from that day.
+- Among one party's debts, the one whose interest starts first is paid first, and on a tie the one
+  that the ruling lists first. `apply_payments` runs through all their interest, or principal, first.
+- A refund or a reimbursement is a new debt, at the case's rates. So it earns interest on all that
+  was paid, including any part that went to interest.
+- What two defendants owe each other is set off. A refund to one defendant is never set off against
+  what another owes the claimant.
+- If the claimant returns more than it had to, that's owed to it again, without interest.
+- A case is refused if a payment is dated after the statement, or if interest under either ruling
+  would run from a day before the first rate.
