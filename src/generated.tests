@@ -1,86 +1,135 @@
-// Makes varied cases from a seed. Payments are about as large as the shares, and fall on a few
-// days, so that partial payments, overpayments and ties all come up.
+// Makes varied cases from a seed. Each case first draws its own sizes, days and scale of amounts.
+// Few days and small amounts bring up ties, and many days bring up interest between payments.
 import random { Rng }
 import ./case {
-  Case, Damages, Liability, PaymentOrder, Rules, Ruling, Settlement, SettlementCredit,
+  Case, Damages, Liability, Name, PaymentOrder, Rules, Ruling, Settlement, SettlementCredit,
 }
-import ./money { Amount, Money, Percent, Percentage }
+import ./money { Amount, Money, Percentage, whole }
 import ./rates { Rate }
 import ./samples { day, payment }
 
 // No payment is later than this day.
 pub const last_day = 400
 
-const litigants: List<Text> = ["Rivera", "City", "Acme", "Bolt"]
+const all_defendants: List<Text> = ["City", "Acme", "Bolt", "Crane", "Delta", "Ember", "Flint"]
+const all_categories: List<Text> = ["medical", "wages", "pain", "property", "care", "costs"]
+
+// What a case draws its amounts and dates from.
+type Dice { rng: Rng, scale: Int, days: List<Int> }
 
 pub fn generated_case(seed: i128) -> Case {
-  var rng = random.new(seed)
-  scale = pick(edit rng, [30, 100_000, 1_000_000_000_000])
-  settlers: List<Text> = pick(edit rng, [[], ["Dunn"], ["Dunn", "Eads"]])
+  var dice = Dice.new(seed)
+  defendants = dice.some_of(all_defendants, at_least: 1)
+  categories = dice.some_of(all_categories)
+  litigants = defendants + [Text("Rivera")]
+  settlers: List<Text> = dice.pick([[], [], ["Dunn"], ["Dunn", "Eads"], ["Dunn", "Eads", "Dunn"]])
+  original_categories = if dice.below(3) == 0 { dice.some_of(categories) } else { categories }
+  original = dice.ruling(original_categories, litigants + settlers)
+  revised = dice.ruling(categories, litigants + settlers)
   var case = Case {
     claimant: "Rivera",
-    defendants: ["City", "Acme", "Bolt"],
-    original: any_ruling(edit rng, scale, litigants + settlers),
-    revised: any_ruling(edit rng, scale, litigants + settlers),
-    rates: [],
-    rules: any_rules(edit rng),
+    defendants: defendants.map(name => Name(name)),
+    original,
+    revised,
+    rates: dice.rates(),
+    rules: dice.rules(revised),
   }
 
   for party in settlers {
-    limit = pick(edit rng, [scale / 10, scale])
-    case.settlements.push(Settlement { party, amount: any_amount(edit rng, limit) })
+    limit = dice.pick([1, dice.scale / 10, dice.scale])
+    case.settlements.push(Settlement { party, amount: dice.amount(limit) })
   }
 
-  for start in [150, 0, 201] {
-    case.rates.push(Rate { from: day(start), percent: Percentage.units(rng.below(300_000)) })
-  }
-
-  for _ in 0..rng.below(8) {
-    from = pick(edit rng, litigants)
-    to = pick(edit rng, litigants + List.filled(4, Text("Rivera")))
-    amount = any_amount(edit rng, scale)
-    if from != to {
-      case.payments.push(payment(any_day(edit rng), from, to, amount))
-    }
+  most_payments = dice.pick([3, 8, 30])
+  for _ in 0..dice.below(most_payments) {
+    from = dice.pick(litigants)
+    to = if dice.below(2) == 0 { Text("Rivera") } else { dice.pick(litigants) }
+    limit = dice.pick([dice.scale / 10, dice.scale, dice.scale])
+    amount = dice.amount(limit)
+    if from != to { case.payments.push(payment(dice.day(), from, to, amount)) }
   }
 
   case
 }
 
-fn pick<T: Copy + Owned>(edit rng: Rng, choices: [T]) -> T { choices[rng.below(choices.size)] }
-
-fn any_amount(edit rng: Rng, limit: Int) -> Amount { Money.units(rng.below(limit)) }
-
-fn any_day(edit rng: Rng) -> Int { rng.below(5) * last_day / 4 }
-
-fn any_ruling(edit rng: Rng, scale: Int, parties: [Text]) -> Ruling {
-  var ruling = Ruling { damages: [], fault: Map() }
-  for category in ["medical", "wages", "pain"] {
-    amount = if rng.below(6) == 0 { 0 } else { any_amount(edit rng, scale) }
-    ruling.damages.push(Damages { category, amount, interest_from: day(any_day(edit rng)) })
+fn Dice.new(seed: i128) -> Dice {
+  var dice = Dice { rng: random.new(seed), scale: 0, days: [0, last_day] }
+  dice.scale = dice.pick([30, 100_000, 1_000_000_000_000])
+  for _ in 0..dice.pick([0, 2, 20]) {
+    // The next day too, to show a slip of one day.
+    first = dice.below(last_day)
+    dice.days += [first, first + 1]
   }
 
-  step = pick(edit rng, [1, money.whole / 4])
-  var left = money.whole
+  dice
+}
+
+fn Dice.below(edit self, limit: Int) -> Int { @rng.below(limit) }
+
+fn Dice.pick<T: Copy + Owned>(edit self, choices: [T]) -> T { choices[@below(choices.size)] }
+
+// Returns some of the names, in any order.
+fn Dice.some_of(edit self, names: [Text], at_least: Int = 0) -> List<Text> {
+  var shuffled = copy names
+  @rng.shuffle(edit shuffled)
+  shuffled.truncate(at_least + @below(names.size - at_least + 1))
+  shuffled
+}
+
+fn Dice.amount(edit self, limit: Int) -> Amount { Money.units(@below(limit)) }
+
+fn Dice.day(edit self) -> Int { @days[@below(@days.size)] }
+
+// The first rate is in force by day 0, so that no case is refused.
+fn Dice.rates(edit self) -> List<Rate> {
+  var starts: List<Int> = [@pick([0, -30])]
+  for _ in 0..@below(6) { starts.push_unique(@day() + @below(2)) }
+  @rng.shuffle(edit starts)
+  starts.map(start => {
+    usual = @below(300_000)
+    Rate { from: day(start), percent: Percentage.units(@pick([0, whole, usual, usual, usual])) }
+  })
+}
+
+fn Dice.ruling(edit self, categories: [Text], parties: [Text]) -> Ruling {
+  var ruling = Ruling { damages: [], fault: Map() }
+  for category in categories {
+    amount = if @below(6) == 0 { 0 } else { @amount(@scale) }
+    start = if @below(10) == 0 { last_day + @below(300) } else { @day() }
+    ruling.damages.push(Damages { category, amount, interest_from: day(start) })
+  }
+
+  step = @pick([1, whole / 20, whole / 4])
+  var left = whole
   for party in parties {
-    fault = rng.below(left / 2 / step + 1) * step
-    ruling.fault[party] = Percentage.units(fault)
+    fault = @below(left / 2 / step + 1) * step
+    if fault > 0 or @below(2) == 0 { add_fault(edit ruling, party, fault) }
     left -= fault
   }
 
-  last = pick(edit rng, parties)
-  ruling.fault[last] = ruling.fault_of(last) + Percentage.units(left)
+  add_fault(edit ruling, @pick(parties), left)
   ruling
 }
 
-fn any_rules(edit rng: Rng) -> Rules {
-  liabilities = [Liability.several, :joint, :joint_above(25), :joint_at_least(25)]
+fn add_fault(edit ruling: Ruling, party: Str, units: Int) {
+  ruling.fault[party] = ruling.fault_of(party) + Percentage.units(units)
+}
+
+// A threshold is some party's fault, or the least step to either side of it.
+fn Dice.liability(edit self, ruling: Ruling) -> Liability {
+  units = @pick(ruling.fault.values()).units + @pick([-1, 0, 0, 1])
+  threshold = Percentage.units(units.clamp(0, whole))
+  @pick([Liability.several, :joint, :joint_above(threshold), :joint_at_least(threshold)])
+}
+
+fn Dice.rules(edit self, ruling: Ruling) -> Rules {
+  exceptions = @some_of(ruling.damages.map(damages => Text(damages.category)))
   Rules {
-    liability: pick(edit rng, liabilities),
-    liability_by_category: Map.of_pairs([("pain", pick(edit rng, liabilities))]),
-    settlement_credit: pick(edit rng, SettlementCredit.all),
-    apply_payments: pick(edit rng, PaymentOrder.all),
-    refunds_earn_interest: rng.below(2) == 0,
-    reimbursements_earn_interest: rng.below(2) == 0,
+    liability: @liability(ruling),
+    liability_by_category: Map.of(exceptions, category => (category, @liability(ruling))),
+    settlement_credit: @pick(SettlementCredit.all),
+    apply_payments: @pick(PaymentOrder.all),
+    refunds_earn_interest: @below(2) == 0,
+    reimbursements_earn_interest: @below(2) == 0,
   }
 }

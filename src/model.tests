@@ -50,7 +50,8 @@ fn is_joint(case: Case, category: Str, units: Int) -> Bool {
 
 fn Model.enter_judgment(edit self, ruling: Ruling) {
   faults = @case.defendants.map(name => fault(ruling, name))
-  settled_fault = @case.settlements.sum(each => fault(ruling, each.party))
+  settlers = Set.of(@case.settlements.map(each => Text(each.party))).keys()
+  settled_fault = settlers.sum(name => fault(ruling, name))
   by_fault = ruling.damages.map(each => {
     divide(each.amount.units, [fault(ruling, "Rivera"), settled_fault] + faults)
   })
@@ -92,7 +93,7 @@ fn Model.enter_judgment(edit self, ruling: Ruling) {
 
 fn Model.pass_a_day(edit self) {
   in_force = @case.rates.filter(rate => rate.from <= day(@today)).max_by(rate => rate.from)
-  rate = in_force?.percent.units else panic("the generated rates start on day 0")
+  rate = in_force?.percent.units else panic("the generated rates start by day 0")
   for edit debt in @debts {
     if debt.earns_interest and debt.first_day <= @today {
       debt.interest += i128(debt.principal) * rate

@@ -8,10 +8,11 @@ import ./samples { day, payment }
 
 fn outcome_on(case: Case, on: Int = last_day) -> Outcome { recompute(case, day(on)).revised }
 
-// Returns the case once everyone has paid what's due on the last day.
-fn paid_in_full(case: Case) -> Case {
+// Returns the case once everyone has paid what's due on the last day, in an order that the seed
+// chooses.
+fn paid_in_full(case: Case, seed: u64) -> Case {
   outcome = outcome_on(case)
-  var payments = case.payments
+  var payments = List<Payment>(), rng = random.new(seed)
   for each in outcome.positions {
     payments.push(payment(last_day, each.defendant, "Rivera", each.owes))
     payments.push(payment(last_day, "Rivera", each.defendant, each.refund))
@@ -21,12 +22,22 @@ fn paid_in_full(case: Case) -> Case {
     payments.push(payment(last_day, each.from, each.to, each.amount))
   }
 
-  Case { ..case, payments }
+  rng.shuffle(edit payments)
+  Case { ..case, payments: case.payments + payments }
 }
 
 fn out_of_pocket(case: Case, party: Str) -> Money {
   case.payments.filter(each => each.from == party).sum(each => Money(each.amount))
     - case.payments.filter(each => each.to == party).sum(each => Money(each.amount))
+}
+
+test "the generated cases come in every shape" {
+  cases = List.filled_by(300, seed => generated_case(seed))
+  expect Set.of(cases.map(case => Int(case.defendants.size))) == Set.of([1, 2, 3, 4, 5, 6, 7])
+  expect Set.of(cases.map(case => Int(case.revised.damages.size))) == Set.of([0, 1, 2, 3, 4, 5, 6])
+  expect Set.of(cases.flat_map(case => case.payments.map(each => each.date))).size >= 200
+  expect cases.count(case => case.payments.size >= 15) >= 10
+  expect cases.count(case => case.original.damages.size < case.revised.damages.size) >= 10
 }
 
 test "the generated cases reach every kind of outcome" {
@@ -37,10 +48,14 @@ test "the generated cases reach every kind of outcome" {
   expect outcomes.count(each => {
     each.ledger.shares.any(debt => debt.credits.any(credit => credit.payer != debt.terms.debtor))
   }) >= 10
+
+  expect outcomes.count(each => {
+    each.ledger.repayments.any(debt => debt.terms.basis == :cover and debt.paid() > 0)
+  }) >= 10
 }
 
 test "the claimant ends up with no more than the award plus interest" (seed: u64) {
-  case = paid_in_full(generated_case(seed))
+  case = paid_in_full(generated_case(seed), seed)
   outcome = outcome_on(case)
   settled = case.settlements.sum(each => Money(each.amount))
   kept = settled - out_of_pocket(case, "Rivera") - outcome.must_return
@@ -51,16 +66,16 @@ test "a severally liable defendant's bill ignores what the others pay" (seed: u6
   var case = generated_case(seed)
   case.rules.liability = :several
   case.rules.liability_by_category.clear()
-  var alone = copy case
-  alone.payments.retain(each => each.from == "City" or each.to == "City")
-
-  city = outcome_on(case).positions[0]
-  expect city == outcome_on(alone).positions[0]
-  expect city.collectible == city.owes
+  for at, position in outcome_on(case).positions {
+    var alone = copy case
+    alone.payments.retain(each => each.from == position.defendant or each.to == position.defendant)
+    expect position == outcome_on(alone).positions[at]
+    expect position.collectible == position.owes
+  }
 }
 
 test "paying what's due closes the case, and no more interest ever runs" (seed: u64) {
-  case = paid_in_full(generated_case(seed))
+  case = paid_in_full(generated_case(seed), seed)
   later = outcome_on(case, last_day + 5000)
   expect later.still_owed == 0 and later.reimbursements == []
   expect later.must_return == later.award.settlement_surplus
@@ -73,7 +88,7 @@ test "in the end, each defendant has borne just its own share and that share's i
   var case = generated_case(seed)
   case.rules.refunds_earn_interest = false
   case.rules.reimbursements_earn_interest = false
-  closed = paid_in_full(case)
+  closed = paid_in_full(case, seed)
   for each in outcome_on(closed).positions {
     expect out_of_pocket(closed, each.defendant) == each.share + each.interest
   }
