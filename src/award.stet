@@ -39,7 +39,22 @@ pub data Award {
 // The damages, less what the claimant's own fault takes off.
 pub fn Category.net_award(self) -> Money { @damages.amount - @claimant_share }
 
+// Joint liability as the claims state it: the fault reaches the least that the category's rule
+// asks for. This doesn't call `is_jointly_liable`, or a slip there would change the rule too.
+pub spec fn meets_joint_rule(rules: Rules, category: Str, fault: Percent) -> Bool {
+  var rule = rules.liability
+  if rules.liability_by_category.get(category) is some(exception) { rule = exception }
+  fault.units >= match rule {
+    :several => whole + 1
+    :joint => 1
+    :joint_above(threshold) => threshold.units + 1
+    :joint_at_least(threshold) => max(threshold.units, 1)
+  }
+}
+
 pub fn is_jointly_liable(rules: Rules, category: Str, fault: Percent) -> Bool {
+  claim result == meets_joint_rule(rules, category, fault)
+
   // A defendant that the ruling clears is liable for nothing, whatever the rules say.
   claim if fault == 0 { not result }
   claim if (rules.liability_by_category.get(category) else rules.liability) is :several {
@@ -61,7 +76,7 @@ pub spec fn follows_ruling(category: Category, case: Case, ruling: Ruling) -> Bo
   is_within_share(category.net_award(), category.damages.amount, others_fault, whole)
     and every share in category.shares {
       share.fault == ruling.fault_of(share.defendant)
-        and share.is_joint == is_jointly_liable(case.rules, category.damages.category, share.fault)
+        and share.is_joint == meets_joint_rule(case.rules, category.damages.category, share.fault)
     }
 }
 

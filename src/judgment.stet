@@ -4,7 +4,7 @@ part judgment_specs
 
 import json
 import time { Date }
-import ./award { Award, is_award_of, is_jointly_liable }
+import ./award { Award, is_award_of, meets_joint_rule }
 import ./case { Case, Problem, Ruling }
 import ./debt { Debt, Terms }
 import ./ledger {

@@ -32,7 +32,7 @@ pub spec fn charges_only_the_liable(outcome: Outcome, case: Case, ruling: Ruling
 
 pub spec fn is_only_severally_liable(case: Case, ruling: Ruling, defendant: Str) -> Bool {
   every damages in ruling.damages {
-    not is_jointly_liable(case.rules, damages.category, ruling.fault_of(defendant))
+    not meets_joint_rule(case.rules, damages.category, ruling.fault_of(defendant))
   }
 }
 

@@ -2,7 +2,7 @@
 part ledger_specs
 
 import time { Date }
-import ./award { Award, is_award_of, is_jointly_liable, judgment_in, total_of }
+import ./award { Award, is_award_of, is_jointly_liable, judgment_in, meets_joint_rule, total_of }
 import ./case { Case, Payment, PaymentOrder, Rules, Ruling }
 import ./debt { Basis, Debt, Part, Terms }
 import ./money { Money, NonNegative }

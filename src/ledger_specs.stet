@@ -28,7 +28,7 @@ pub spec fn cash_of(ledger: Ledger, party: Str) -> Int {
 pub spec fn is_fairly_paid(debt: Debt, case: Case, ruling: Ruling) -> Bool {
   every credit in debt.credits {
     credit.payer == debt.terms.debtor or match debt.terms.basis {
-      :share(category) => is_jointly_liable(case.rules, category, ruling.fault_of(credit.payer))
+      :share(category) => meets_joint_rule(case.rules, category, ruling.fault_of(credit.payer))
       :cover | :overpayment => false
     }
   }
@@ -41,7 +41,7 @@ pub spec fn is_awarded(terms: Terms, case: Case, ruling: Ruling) -> Bool {
   terms.creditor == case.claimant and any damages in ruling.damages {
     terms.basis == :share(damages.category)
       and terms.interest_from == damages.interest_from
-      and (is_jointly_liable(case.rules, damages.category, fault)
+      and (meets_joint_rule(case.rules, damages.category, fault)
         or money.is_within_share(terms.amount, damages.amount, fault.units, money.whole))
   }
 }
