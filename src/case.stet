@@ -1,4 +1,6 @@
 // What the attorney supplies, and the checks that it has to pass.
+part case_specs
+
 import json { Json }
 import time { Date }
 import ./money { Amount, Money, Percent, Percentage }
@@ -124,6 +126,8 @@ Problem is Shown {
 
 // Fails with the first Problem that it finds.
 pub fn Case.validate(self, as_of: Date) {
+  claim succeeds == is_valid(self, as_of)
+
   @validate_parties()
   @validate_ruling(@original, :original)
   @validate_ruling(@revised, :revised)
@@ -135,6 +139,8 @@ pub fn Case.validate(self, as_of: Date) {
 }
 
 fn Case.validate_parties(self) {
+  claim succeeds == has_valid_parties(self)
+
   if @defendants.is_empty() { fail Problem.no_defendants }
   if first_repeat(@defendants + [@claimant]) is some(party) { fail Problem.repeated_party(party) }
   for settlement in @settlements {
@@ -143,6 +149,8 @@ fn Case.validate_parties(self) {
 }
 
 fn Case.validate_ruling(self, ruling: Ruling, stage: Stage) {
+  claim succeeds == is_valid_ruling(ruling, self)
+
   var total: Percentage = 0
   for party, percent in ruling.fault {
     if not @is_litigant(party) and not @has_settled(party) {
@@ -163,6 +171,8 @@ fn Case.validate_ruling(self, ruling: Ruling, stage: Stage) {
 // Otherwise a revised ruling that listed only its changes would strike all the other damages, and
 // a misspelled rule would be ignored.
 fn Case.validate_categories(self) {
+  claim succeeds == has_valid_categories(self)
+
   for damages in @original.damages {
     if not @revised.awards(damages.category) { fail Problem.category_left_out(damages.category) }
   }
@@ -173,17 +183,21 @@ fn Case.validate_categories(self) {
 }
 
 fn Case.validate_payments(self, as_of: Date) {
+  claim succeeds == has_valid_payments(self, as_of)
+
   for at, payment in @payments {
     number = at + 1
-    for party in [payment.from, payment.to] {
-      if not @is_litigant(party) { fail Problem.unknown_party_in_payment(number, party) }
-    }
-
+    @validate_party_in_payment(number, payment.from)
+    @validate_party_in_payment(number, payment.to)
     if payment.from == payment.to { fail Problem.payment_to_self(number) }
     if payment.date > as_of { fail Problem.payment_after_statement(number, as_of) }
   }
 
   validate_total("payments", @payments.map(payment => payment.amount))
+}
+
+fn Case.validate_party_in_payment(self, number: Int, party: Str) {
+  if not @is_litigant(party) { fail Problem.unknown_party_in_payment(number, party) }
 }
 
 fn validate_total(what: Str, amounts: [Amount]) {
@@ -193,6 +207,8 @@ fn validate_total(what: Str, amounts: [Amount]) {
 }
 
 fn first_repeat<T: Key + Copy + Owned>(items: [T]) -> T? {
+  claim (result is none) == items.all_distinct(item => item)
+
   var seen = Set<T>()
   for item in items {
     if not seen.add(item) { return item }

@@ -1,0 +1,60 @@
+// The cases that `validate` accepts. None of this is compiled, and none of it calls the checks.
+part of case
+
+pub spec fn is_valid(case: Case, as_of: Date) -> Bool {
+  has_valid_parties(case)
+    and is_valid_ruling(case.original, case)
+    and is_valid_ruling(case.revised, case)
+    and has_valid_categories(case)
+    and has_valid_payments(case, as_of)
+    and is_countable(case.settlements.sum(settlement => settlement.amount.units))
+    and case.rates.size > 0
+    and case.rates.all_distinct(rate => rate.from)
+}
+
+pub spec fn is_defendant(party: Str, case: Case) -> Bool {
+  any defendant in case.defendants { defendant == party }
+}
+
+pub spec fn is_party(party: Str, case: Case) -> Bool {
+  party == case.claimant or is_defendant(party, case)
+}
+
+// Whether those are two different parties, each of them the claimant or a defendant.
+pub spec fn are_two_parties(one: Str, other: Str, case: Case) -> Bool {
+  one != other and is_party(one, case) and is_party(other, case)
+}
+
+pub spec fn has_valid_parties(case: Case) -> Bool {
+  case.defendants.size > 0
+    and case.defendants.all_distinct(defendant => defendant)
+    and not is_defendant(case.claimant, case)
+    and every settlement in case.settlements { not is_party(settlement.party, case) }
+}
+
+pub spec fn is_valid_ruling(ruling: Ruling, case: Case) -> Bool {
+  (every party, _ in ruling.fault {
+    is_party(party, case) or any settlement in case.settlements { settlement.party == party }
+  })
+    and ruling.fault.values().sum(percent => percent.units) == money.whole
+    and ruling.damages.all_distinct(damages => damages.category)
+    and is_countable(ruling.damages.sum(damages => damages.amount.units))
+}
+
+spec fn has_valid_categories(case: Case) -> Bool {
+  (every damages in case.original.damages { is_listed(damages.category, case.revised) })
+    and every category, _ in case.rules.liability_by_category { is_listed(category, case.revised) }
+}
+
+spec fn is_listed(category: Str, ruling: Ruling) -> Bool {
+  any damages in ruling.damages { damages.category == category }
+}
+
+pub spec fn has_valid_payments(case: Case, as_of: Date) -> Bool {
+  (every payment in case.payments {
+    are_two_parties(payment.from, payment.to, case) and payment.date <= as_of
+  }) and is_countable(case.payments.sum(payment => payment.amount.units))
+}
+
+// Whether a total is within a trillion.
+spec fn is_countable(cents: Int) -> Bool { cents <= 100_000_000_000_000 }
