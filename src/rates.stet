@@ -1,4 +1,6 @@
 // A schedule of yearly interest rates, and how much it earns between two dates.
+part rates_specs
+
 import json { Json }
 import time { Date }
 import ./money { Percent }
@@ -23,14 +25,18 @@ pub spec fn is_interest_free(schedule: Schedule) -> Bool { schedule.periods.is_e
 // The rates may be in any order. With none, nothing earns interest.
 pub fn Schedule.new(rates: [Rate]) -> Schedule {
   claim if rates.is_empty() { is_interest_free(result) }
+  claim if rates.all_distinct(rate => rate.from) { follows_rates(result, rates) }
 
   sorted = rates.sorted_by(rate => rate.from)
   var periods = List<Period>()
   for at, rate in sorted {
+    invariant are_periods_of(periods, sorted, at)
+
     end = if sorted.get(at + 1) is some(next) { next.from.day_number() } else { last_day }
     periods.push(Period { first: rate.from.day_number(), end, percent: rate.percent })
   }
 
+  proof periods_follow_rates(Schedule { periods }, sorted, rates)
   Schedule { periods }
 }
 
