@@ -1,7 +1,9 @@
 // One sum that one party owes another, with its interest and what's been paid on it.
+part debt_specs
+
 import time { Date }
 import ./money { Money, NonNegative }
-import ./rates { Schedule, accrual_of, accrual_scale }
+import ./rates { Rate, Schedule, accrual_of, accrual_scale, follows_rates, rate_on, rates_between }
 
 // Why a debt is owed.
 pub type Basis =
@@ -36,6 +38,7 @@ pub type Debt {
   claim 0 <= @principal_paid <= @terms.amount and 0 <= @interest_paid <= @interest
   claim @principal_paid.units == @credits.sum(credit => paid_toward(credit, :principal))
   claim @interest_paid.units == @credits.sum(credit => paid_toward(credit, :interest))
+  claim every credit in @credits { credit.date <= @as_of }
 
   // Principal that's been paid earns interest up to the day it was paid, and only the rest earns
   // after that. The total is rounded down once, so rounding never favors the creditor.

@@ -5,11 +5,11 @@ part judgment_specs
 import json
 import time { Date }
 import ./award { Award, is_award_of, meets_joint_rule }
-import ./case { Case, Problem, Ruling }
+import ./case { Case, Problem, Ruling, is_valid }
 import ./debt { Debt, Terms }
 import ./ledger {
-  Ledger, cash_in, cash_of, is_awarded, is_fairly_paid, is_liable, is_repayment, paid_out,
-  principal_of,
+  Ledger, cash_in, cash_of, earns_the_rates, is_awarded, is_fairly_paid, is_liable, is_repayment,
+  paid_out, principal_of,
 }
 import ./money { Money, Percent }
 
@@ -59,6 +59,7 @@ pub fn recompute(case: Case, as_of: Date) -> Statement {
   claim if succeeds { keeps_within_award(result.revised, case, case.revised) }
   claim if succeeds { charges_only_the_liable(result.revised, case, case.revised) }
   claim if succeeds { accounts_for_every_cent(result.revised, case, as_of) }
+  claim if succeeds { earns_the_rates(result.revised.ledger, case) }
 
   case.validate(as_of)
   Statement {
@@ -69,9 +70,12 @@ pub fn recompute(case: Case, as_of: Date) -> Statement {
 }
 
 fn outcome_of(case: Case, ruling: Ruling, as_of: Date) -> Outcome {
+  proved require is_valid(case, as_of)
+
   claim if succeeds { keeps_within_award(result, case, ruling) }
   claim if succeeds { charges_only_the_liable(result, case, ruling) }
   claim if succeeds { accounts_for_every_cent(result, case, as_of) }
+  claim if succeeds { earns_the_rates(result.ledger, case) }
 
   award = Award(case, ruling)
   ledger = Ledger(case, ruling, award, as_of)

@@ -3,10 +3,10 @@ part ledger_specs
 
 import time { Date }
 import ./award { Award, is_award_of, is_jointly_liable, judgment_in, meets_joint_rule, total_of }
-import ./case { Case, Payment, PaymentOrder, Rules, Ruling }
-import ./debt { Basis, Debt, Part, Terms }
+import ./case { Case, Payment, PaymentOrder, Rules, Ruling, is_valid }
+import ./debt { Basis, Debt, Part, Terms, daily_interest }
 import ./money { Money, NonNegative }
-import ./rates { Schedule }
+import ./rates { Schedule, follows_rates }
 
 pub data Ledger {
   shares: List<Debt>,      // What the ruling makes each defendant owe the claimant, oldest first.
@@ -15,15 +15,15 @@ pub data Ledger {
 
 // All that stays the same while the payments are applied.
 type Context { case: read Case, ruling: read Ruling, schedule: Frozen<Schedule> }
+  claim follows_rates(@schedule, @case.rates)
 
 // The part of a payment that hasn't been applied yet.
 data Funds { date: Date, from: Text, to: Text, amount: NonNegative }
 
 fn Funds.of(self, amount: NonNegative) -> Funds { Funds { ..self, amount } }
 
-// The case has to be valid on `as_of`.
 pub fn Ledger.new(case: Case, ruling: Ruling, award: Award, as_of: Date) -> Ledger {
-  proved require is_award_of(award, case, ruling)
+  proved require is_valid(case, as_of) and is_award_of(award, case, ruling)
 
   // No cent that was paid is lost or counted twice, for any party.
   claim every party: Text { cash_of(result, party) == paid_out(case.payments, party) }
@@ -35,6 +35,7 @@ pub fn Ledger.new(case: Case, ruling: Ruling, award: Award, as_of: Date) -> Ledg
   }
 
   claim every debt in result.repayments { debt.as_of == as_of and is_repayment(debt, case) }
+  claim earns_the_rates(result, case)
 
   context = Context { case, ruling, schedule: Frozen.of(Schedule(case.rates)) }
   payments = case.payments.sorted_by(payment => payment.date)
@@ -51,6 +52,7 @@ pub fn Ledger.new(case: Case, ruling: Ruling, award: Award, as_of: Date) -> Ledg
 
   advance_all(edit ledger.shares, context, as_of)
   advance_all(edit ledger.repayments, context, as_of)
+  proof schedules_give_the_rates(ledger, context)
   ledger
 }
 

@@ -47,7 +47,9 @@ pub spec fn is_awarded(terms: Terms, case: Case, ruling: Ruling) -> Bool {
 }
 
 spec fn is_new_share(debt: Debt, context: Context) -> Bool {
-  debt.credits.is_empty() and is_awarded(debt.terms, context.case, context.ruling)
+  debt.credits.is_empty()
+    and debt.schedule == context.schedule
+    and is_awarded(debt.terms, context.case, context.ruling)
 }
 
 pub spec fn principal_of(debts: [Debt]) -> Int { debts.sum(debt => debt.terms.amount.units) }
@@ -56,6 +58,38 @@ pub spec fn principal_of(debts: [Debt]) -> Int { debts.sum(debt => debt.terms.am
 pub spec fn is_repayment(debt: Debt, case: Case) -> Bool {
   debt.terms.basis is not :share(_)
     and (debt.terms.creditor != case.claimant or rates.is_interest_free(debt.schedule))
+}
+
+// Whether every debt's interest is just what the case's rates give, a day at a time.
+pub spec fn earns_the_rates(ledger: Ledger, case: Case) -> Bool {
+  (every debt in ledger.shares { debt.interest.units == daily_interest(debt, case.rates) })
+    and every debt in ledger.repayments {
+      debt.interest.units
+        == if bears_interest(debt.terms, case) { daily_interest(debt, case.rates) } else { 0 }
+    }
+}
+
+// This doesn't call `earns_interest`, or a slip there would change the rule along with the code.
+spec fn bears_interest(repayment: Terms, case: Case) -> Bool {
+  is_refund = repayment.debtor == case.claimant
+  repayment.creditor != case.claimant
+    and (is_refund and case.rules.refunds_earn_interest
+      or not is_refund and case.rules.reimbursements_earn_interest)
+}
+
+proof fn schedules_give_the_rates(ledger: Ledger, context: Context) {
+  require every debt in ledger.shares { debt.schedule == context.schedule }
+  require are_repayments(ledger.repayments, context)
+
+  claim earns_the_rates(ledger, context.case)
+
+  prove every each in ledger.shares + ledger.repayments {
+    if each.schedule == context.schedule {
+      each.interest.units == daily_interest(each, context.case.rates)
+    }
+  } by {
+    debt.interest_is_daily(each, context.case.rates)
+  }
 }
 
 // Whether the only change is that interest has run, or liable parties have paid.
@@ -69,7 +103,14 @@ spec fn is_later(after: [Debt], before: [Debt], context: Context) -> Bool {
 }
 
 spec fn are_repayments(debts: [Debt], context: Context) -> Bool {
-  every debt in debts { is_repayment(debt, context.case) }
+  every debt in debts {
+    is_repayment(debt, context.case)
+      and if bears_interest(debt.terms, context.case) {
+        debt.schedule == context.schedule
+      } else {
+        rates.is_interest_free(debt.schedule)
+      }
+  }
 }
 
 // Whether the ledger went from `before` to `after` by applying that many cents of the funds.

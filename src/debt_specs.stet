@@ -1,0 +1,93 @@
+// What a debt earns, a day at a time, and the lemmas that tie a Debt's interest to that. None of
+// this is compiled. Days are counted as `Date.day_number` counts them.
+part of debt
+
+// Each day from the start date up to `as_of` earns that day's rate on the principal that's still
+// unpaid. The total is in cents, rounded down, with 365 days to the year and 1,000,000 units to
+// 100%.
+pub spec fn daily_interest(debt: Debt, rates: [Rate]) -> Int {
+  days = range_list(debt.terms.interest_from.day_number(), debt.as_of.day_number())
+  days.sum(day => {
+    (debt.terms.amount.units - principal_paid_by(debt.credits, day)) * rate_on(rates, day)
+  }) / (365 * 1_000_000)
+}
+
+// This counts that day's own credits, so principal earns nothing on the day that it's paid.
+spec fn principal_paid_by(credits: [Credit], day: Int) -> Int {
+  credits.sum(credit => {
+    if credit.date.day_number() <= day { paid_toward(credit, :principal) } else { 0 }
+  })
+}
+
+pub proof fn interest_is_daily(debt: Debt, rates: [Rate]) {
+  require follows_rates(debt.schedule, rates)
+
+  claim debt.interest.units == daily_interest(debt, rates)
+
+  first = debt.terms.interest_from.day_number()
+  end = debt.as_of.day_number()
+  prove every credit in debt.credits {
+    accrual_of(debt.schedule, debt.terms.interest_from, credit.date)
+      == rates_between(rates, first, credit.date.day_number())
+  }
+
+  prove accrual_of(debt.schedule, debt.terms.interest_from, debt.as_of)
+    == rates_between(rates, first, end)
+  prove debt.stopped == debt.credits.sum(credit => {
+    paid_toward(credit, :principal) * rates_between(rates, first, credit.date.day_number())
+  })
+
+  credits_stop_interest(debt.terms.amount.units, debt.credits, rates, first, end)
+}
+
+// Adding up by credit, as a Debt does, gives the same total as adding up by day.
+proof fn credits_stop_interest(
+  amount: Int,
+  credits: [Credit],
+  rates: [Rate],
+  first: Int,
+  end: Int,
+) {
+  require every credit in credits { credit.date.day_number() <= end }
+
+  claim range_list(first, end)
+      .sum(day => (amount - principal_paid_by(credits, day)) * rate_on(rates, day))
+    == credits.sum(credit => {
+      paid_toward(credit, :principal) * rates_between(rates, first, credit.date.day_number())
+    })
+      + (amount - credits.sum(credit => paid_toward(credit, :principal))) * rates_between(
+        rates, first, end,
+      )
+
+  last = credits.last() else {
+    sum_scaled(
+      range_list(first, end),
+      amount,
+      day => rate_on(rates, day),
+      day => (amount - principal_paid_by(credits, day)) * rate_on(rates, day),
+    )
+    return
+  }
+
+  earlier = credits[..credits.size - 1]
+  cents = paid_toward(last, :principal)
+  paid_on = last.date.day_number()
+  credits_stop_interest(amount - cents, earlier, rates, first, end)
+  earns_until_paid(cents, paid_on, rates, first, end)
+  prove every day in first..end {
+    (amount - principal_paid_by(credits, day)) * rate_on(rates, day)
+      == (amount - cents - principal_paid_by(earlier, day)) * rate_on(rates, day)
+        + if day < paid_on { cents * rate_on(rates, day) } else { 0 }
+  }
+}
+
+proof fn earns_until_paid(cents: Int, paid_on: Int, rates: [Rate], first: Int, end: Int) {
+  claim range_list(first, end)
+      .sum(day => if day < paid_on { cents * rate_on(rates, day) } else { 0 })
+    == cents * rates_between(rates, first, min(paid_on, end))
+
+  decreases end - first
+
+  if end <= first { return }
+  earns_until_paid(cents, paid_on, rates, first, end - 1)
+}
