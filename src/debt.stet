@@ -111,6 +111,17 @@ pub fn Debt.pay(edit self, payer: Str, part: Part, offered: NonNegative) -> NonN
   claim result == min(offered, (old self).due(part))
   claim @paid() == (old self).paid() + result
   claim @terms == old @terms and @as_of == old @as_of and @interest == old @interest
+  claim @credits
+    == if result == 0 {
+      old @credits
+    } else {
+      old @credits + [Credit { date: @as_of, payer, part, amount: result }]
+    }
+
+  claim every date: Date {
+    credited_on(self, date)
+      == credited_on(old self, date) + if date == @as_of { result.units } else { 0 }
+  }
 
   amount = min(offered, @due(part))
   if amount == 0 { return 0 }

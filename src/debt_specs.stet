@@ -19,6 +19,10 @@ spec fn principal_paid_by(credits: [Credit], day: Int) -> Int {
   })
 }
 
+pub spec fn credited_on(debt: Debt, date: Date) -> Int {
+  debt.credits.sum(credit => if credit.date == date { credit.amount.units } else { 0 })
+}
+
 pub proof fn interest_is_daily(debt: Debt, rates: [Rate]) {
   require follows_rates(debt.schedule, rates)
 

@@ -8,8 +8,8 @@ import ./award { Award, is_award_of, meets_joint_rule }
 import ./case { Case, Problem, Ruling, is_valid }
 import ./debt { Debt, Terms }
 import ./ledger {
-  Ledger, cash_in, cash_of, earns_the_rates, is_awarded, is_fairly_paid, is_liable, is_repayment,
-  paid_out, principal_of,
+  Ledger, cash_in, cash_of, earns_the_rates, is_awarded, is_credited_when_paid, is_fairly_paid,
+  is_liable, is_repayment, paid_out, principal_of,
 }
 import ./money { Money, Percent }
 
@@ -60,6 +60,7 @@ pub fn recompute(case: Case, as_of: Date) -> Statement {
   claim if succeeds { charges_only_the_liable(result.revised, case, case.revised) }
   claim if succeeds { accounts_for_every_cent(result.revised, case, as_of) }
   claim if succeeds { earns_the_rates(result.revised.ledger, case) }
+  claim if succeeds { is_credited_when_paid(result.revised.ledger, case.payments) }
 
   case.validate(as_of)
   Statement {
@@ -76,6 +77,7 @@ fn outcome_of(case: Case, ruling: Ruling, as_of: Date) -> Outcome {
   claim if succeeds { charges_only_the_liable(result, case, ruling) }
   claim if succeeds { accounts_for_every_cent(result, case, as_of) }
   claim if succeeds { earns_the_rates(result.ledger, case) }
+  claim if succeeds { is_credited_when_paid(result.ledger, case.payments) }
 
   award = Award(case, ruling)
   ledger = Ledger(case, ruling, award, as_of)

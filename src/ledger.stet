@@ -4,7 +4,7 @@ part ledger_specs
 import time { Date }
 import ./award { Award, is_award_of, is_jointly_liable, judgment_in, meets_joint_rule, total_of }
 import ./case { Case, Payment, PaymentOrder, Rules, Ruling, is_valid }
-import ./debt { Basis, Debt, Part, Terms, daily_interest }
+import ./debt { Basis, Debt, Part, Terms, credited_on, daily_interest }
 import ./money { Money, NonNegative }
 import ./rates { Schedule, follows_rates }
 
@@ -27,6 +27,7 @@ pub fn Ledger.new(case: Case, ruling: Ruling, award: Award, as_of: Date) -> Ledg
 
   // No cent that was paid is lost or counted twice, for any party.
   claim every party: Text { cash_of(result, party) == paid_out(case.payments, party) }
+  claim is_credited_when_paid(result, case.payments)
   claim principal_of(result.shares) == judgment_in(award.categories)
   claim every debt in result.shares {
     debt.as_of == as_of
@@ -46,6 +47,7 @@ pub fn Ledger.new(case: Case, ruling: Ruling, award: Award, as_of: Date) -> Ledg
     invariant is_later(ledger.shares, at_first, context)
       and are_repayments(ledger.repayments, context)
     invariant every party: Text { cash_of(ledger, party) == paid_out(payments[..at], party) }
+    invariant is_credited_when_paid(ledger, payments[..at])
 
     ledger.post(context, payment)
   }
@@ -63,6 +65,7 @@ fn open_shares(context: Context, award: Award, as_of: Date) -> List<Debt> {
   claim every debt in result { is_new_share(debt, context) }
 
   claim every party: Text { cash_in(result, party) == 0 }
+  claim every party: Text, date: Date { cash_dated(result, party, date) == 0 }
 
   var debts = List<Debt>()
   for at, category in award.categories {
@@ -94,6 +97,9 @@ fn open_shares(context: Context, award: Award, as_of: Date) -> List<Debt> {
 fn advance_all(edit debts: List<Debt>, context: Context, date: Date) {
   claim is_later(debts, old debts, context) and every debt in debts { debt.as_of == date }
   claim every party: Text { cash_in(debts, party) == cash_in(old debts, party) }
+  claim every party: Text, day: Date {
+    cash_dated(debts, party, day) == cash_dated(old debts, party, day)
+  }
 
   for edit debt in debts { debt.advance(date) }
 }
@@ -101,7 +107,15 @@ fn advance_all(edit debts: List<Debt>, context: Context, date: Date) {
 // A payment never changes how an earlier one was applied, so paying what a statement says always
 // closes the case.
 fn Ledger.post(edit self, context: Context, payment: Payment) {
-  claim has_applied(self, old self, context, payment.from, payment.to, payment.amount.units)
+  claim has_applied(
+    self,
+    old self,
+    context,
+    payment.date,
+    payment.from,
+    payment.to,
+    payment.amount.units,
+  )
 
   Payment { date, from, to, amount } = payment
   var funds = Funds { date, from, to, amount }
@@ -116,7 +130,7 @@ fn Ledger.post(edit self, context: Context, payment: Payment) {
 
 // Returns how much of the funds that took.
 fn Ledger.pay_own_debts(edit self, context: Context, funds: Funds) -> NonNegative {
-  claim has_applied(self, old self, context, funds.from, funds.to, result.units)
+  claim has_applied(self, old self, context, funds.date, funds.from, funds.to, result.units)
 
   taken = pay_down(edit @shares, context, funds, funds.from)
   taken + pay_down(edit @repayments, context, funds.of(funds.amount - taken), funds.from)
@@ -126,7 +140,7 @@ fn Ledger.pay_own_debts(edit self, context: Context, funds: Funds) -> NonNegativ
 // which is then applied again as theirs. Otherwise a defendant that had paid less than its share
 // could be the one to get a refund. Returns how much of the funds that took.
 fn Ledger.replace_covers(edit self, context: Context, funds: Funds) -> NonNegative {
-  claim has_applied(self, old self, context, funds.from, funds.to, result.units)
+  claim has_applied(self, old self, context, funds.date, funds.from, funds.to, result.units)
 
   if funds.amount == 0 { return 0 }
 
@@ -137,6 +151,8 @@ fn Ledger.replace_covers(edit self, context: Context, funds: Funds) -> NonNegati
 
   var replaced: Money = 0
   for at, portion in money.spread(funds.amount, limits) {
+    invariant has_applied(self, old self, context, funds.date, funds.from, funds.to, replaced.units)
+
     if portion == 0 { continue }
     repaid = Funds { ..funds, to: defendants[at], amount: portion }
     taken = pay_down(edit @repayments, context, repaid, funds.from, only: :cover)
@@ -152,7 +168,7 @@ fn Ledger.replace_covers(edit self, context: Context, funds: Funds) -> NonNegati
 // Spreads the funds over the other defendants, in proportion to how much of their shares the payer
 // is liable for. Each then owes the payer what was paid for it, and the claimant owes it the rest.
 fn Ledger.apply_excess(edit self, context: Context, funds: Funds) {
-  claim has_applied(self, old self, context, funds.from, funds.to, funds.amount.units)
+  claim has_applied(self, old self, context, funds.date, funds.from, funds.to, funds.amount.units)
 
   if funds.amount == 0 { return }
 
@@ -161,6 +177,16 @@ fn Ledger.apply_excess(edit self, context: Context, funds: Funds) {
 
   var left = funds.amount
   for at, portion in money.spread(funds.amount, limits) {
+    invariant has_applied(
+      self,
+      old self,
+      context,
+      funds.date,
+      funds.from,
+      funds.to,
+      funds.amount.units - left.units,
+    )
+
     if portion == 0 { continue }
     taken = pay_down(edit @shares, context, funds.of(portion), defendants[at])
     transfer(
@@ -216,14 +242,31 @@ fn pay_down(
   only: Basis? = none,
 ) -> NonNegative {
   claim result <= funds.amount and is_later(debts, old debts, context)
-  claim every party: Text {
-    cash_in(debts, party)
-      == cash_in(old debts, party) + cost_to(party, debtor, funds.to, result.units)
-  }
+  claim has_moved(debts, old debts, funds.date, debtor, funds.to, result.units)
 
   var left = funds.amount
   for part in parts_in(context.case.rules.apply_payments) {
+    invariant left <= funds.amount and is_later(debts, old debts, context)
+    invariant has_moved(
+      debts,
+      old debts,
+      funds.date,
+      debtor,
+      funds.to,
+      funds.amount.units - left.units,
+    )
+
     for edit debt in debts {
+      invariant left <= funds.amount and is_later(debts, old debts, context)
+      invariant has_moved(
+        debts,
+        old debts,
+        funds.date,
+        debtor,
+        funds.to,
+        funds.amount.units - left.units,
+      )
+
       if not is_payable(debt.terms, context, funds, debtor, only) { continue }
       debt.advance(funds.date)
       left -= debt.pay(funds.from, part, left)
@@ -238,10 +281,7 @@ fn transfer(edit repayments: List<Debt>, context: Context, funds: Funds, basis: 
   require basis is not :share(_)
 
   claim if are_repayments(old repayments, context) { are_repayments(repayments, context) }
-  claim every party: Text {
-    cash_in(repayments, party)
-      == cash_in(old repayments, party) + cost_to(party, funds.from, funds.to, funds.amount.units)
-  }
+  claim has_moved(repayments, old repayments, funds.date, funds.from, funds.to, funds.amount.units)
 
   excess = funds.amount - pay_down(edit repayments, context, funds, funds.from)
   if excess == 0 { return }

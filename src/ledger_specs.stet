@@ -23,6 +23,31 @@ pub spec fn cash_of(ledger: Ledger, party: Str) -> Int {
   cash_in(ledger.shares, party) + cash_in(ledger.repayments, party)
 }
 
+// The part of `cash_in` that the debts show on that date.
+spec fn cash_dated(debts: [Debt], party: Str, date: Date) -> Int {
+  debts.sum(debt => cash_dated_on(debt, party, date))
+}
+
+spec fn cash_dated_on(debt: Debt, party: Str, date: Date) -> Int {
+  starts_then = debt.terms.basis is not :share(_) and debt.terms.interest_from == date
+  taken_in = if starts_then { debt.terms.amount.units } else { 0 }
+  cost_to(party, debt.terms.debtor, debt.terms.creditor, credited_on(debt, date) - taken_in)
+}
+
+// Whether the debts show each party's money on the very day that it was paid.
+pub spec fn is_credited_when_paid(ledger: Ledger, payments: [Payment]) -> Bool {
+  every party: Text, date: Date {
+    cash_dated(ledger.shares, party, date) + cash_dated(ledger.repayments, party, date)
+      == payments.sum(payment => {
+        if payment.date == date {
+          cost_to(party, payment.from, payment.to, payment.amount.units)
+        } else {
+          0
+        }
+      })
+  }
+}
+
 // Whether every cent paid on the debt came from a party that's liable for it. This doesn't call
 // `is_liable`, or a slip there would change the rule along with the code.
 pub spec fn is_fairly_paid(debt: Debt, case: Case, ruling: Ruling) -> Bool {
@@ -113,11 +138,31 @@ spec fn are_repayments(debts: [Debt], context: Context) -> Bool {
   }
 }
 
+// Whether the debts show that many more cents to have passed from one party to another, that day.
+spec fn has_moved(
+  after: [Debt],
+  before: [Debt],
+  paid_on: Date,
+  from: Str,
+  to: Str,
+  cents: Int,
+) -> Bool {
+  (every party: Text {
+    cash_in(after, party) == cash_in(before, party) + cost_to(party, from, to, cents)
+  })
+    and every party: Text, date: Date {
+      cash_dated(after, party, date)
+        == cash_dated(before, party, date)
+          + if date == paid_on { cost_to(party, from, to, cents) } else { 0 }
+    }
+}
+
 // Whether the ledger went from `before` to `after` by applying that many cents of the funds.
 spec fn has_applied(
   after: Ledger,
   before: Ledger,
   context: Context,
+  paid_on: Date,
   from: Str,
   to: Str,
   cents: Int,
@@ -127,5 +172,11 @@ spec fn has_applied(
       or not are_repayments(before.repayments, context))
     and every party: Text {
       cash_of(after, party) == cash_of(before, party) + cost_to(party, from, to, cents)
+    }
+    and every party: Text, date: Date {
+      cash_dated(after.shares, party, date) + cash_dated(after.repayments, party, date)
+        == cash_dated(before.shares, party, date)
+          + cash_dated(before.repayments, party, date)
+          + if date == paid_on { cost_to(party, from, to, cents) } else { 0 }
     }
 }
