@@ -74,8 +74,10 @@ pub fn is_jointly_liable(rules: Rules, category: Str, fault: Percent) -> Bool {
 pub spec fn follows_ruling(category: Category, case: Case, ruling: Ruling) -> Bool {
   others_fault = whole - ruling.fault_of(case.claimant).units
   is_within_share(category.net_award(), category.damages.amount, others_fault, whole)
-    and every share in category.shares {
-      share.fault == ruling.fault_of(share.defendant)
+    and category.shares.size == case.defendants.size
+    and every at, share in category.shares {
+      share.defendant == case.defendants[at]
+        and share.fault == ruling.fault_of(share.defendant)
         and share.is_joint == meets_joint_rule(case.rules, category.damages.category, share.fault)
     }
 }

@@ -5,11 +5,11 @@ part judgment_specs
 import json
 import time { Date }
 import ./award { Award, is_award_of, meets_joint_rule }
-import ./case { Case, Problem, Ruling, is_valid }
+import ./case { Case, Problem, Ruling, is_valid, is_valid_ruling }
 import ./debt { Debt, Terms }
 import ./ledger {
-  Ledger, cash_in, cash_of, earns_the_rates, is_awarded, is_credited_when_paid, is_fairly_paid,
-  is_liable, is_repayment, paid_out, principal_of,
+  Ledger, cash_in, cash_of, earns_the_rates, has_no_repeats, is_awarded, is_credited_when_paid,
+  is_fairly_paid, is_liable, is_repayment, paid_out, principal_of,
 }
 import ./money { Money, Percent }
 
@@ -71,7 +71,7 @@ pub fn recompute(case: Case, as_of: Date) -> Statement {
 }
 
 fn outcome_of(case: Case, ruling: Ruling, as_of: Date) -> Outcome {
-  proved require is_valid(case, as_of)
+  proved require is_valid(case, as_of) and is_valid_ruling(ruling, case)
 
   claim if succeeds { keeps_within_award(result, case, ruling) }
   claim if succeeds { charges_only_the_liable(result, case, ruling) }

@@ -18,12 +18,14 @@ pub spec fn keeps_within_award(outcome: Outcome, case: Case, ruling: Ruling) -> 
     and had + outcome.still_owed.units - outcome.must_return.units <= award + interest
 }
 
-// A defendant's money goes only to shares that it's liable for. If that's just its own, then those
-// are within its fault's part of the damages, and the claimant can collect nothing else from it.
+// A defendant's money goes only to shares that it's liable for. If that's just its own, then it
+// has one share of a category at most, which is within its fault's part of the damages, and the
+// claimant can collect nothing else from it.
 pub spec fn charges_only_the_liable(outcome: Outcome, case: Case, ruling: Ruling) -> Bool {
   (every debt in outcome.ledger.shares {
     is_awarded(debt.terms, case, ruling) and is_fairly_paid(debt, case, ruling)
   })
+    and has_no_repeats(outcome.ledger.shares)
     and every position in outcome.positions {
       position.collectible == position.owes
         or not is_only_severally_liable(case, ruling, position.defendant)

@@ -3,7 +3,10 @@ part ledger_specs
 
 import time { Date }
 import ./award { Award, is_award_of, is_jointly_liable, judgment_in, meets_joint_rule, total_of }
-import ./case { Case, Payment, PaymentOrder, Rules, Ruling, is_valid }
+import ./case {
+  Case, Payment, PaymentOrder, Rules, Ruling, has_valid_parties, is_defendant, is_party, is_valid,
+  is_valid_ruling,
+}
 import ./debt { Basis, Debt, Part, Terms, credited_on, daily_interest }
 import ./money { Money, NonNegative }
 import ./rates { Schedule, follows_rates }
@@ -15,6 +18,7 @@ pub data Ledger {
 
 // All that stays the same while the payments are applied.
 type Context { case: read Case, ruling: read Ruling, schedule: Frozen<Schedule> }
+  claim has_valid_parties(@case) and is_valid_ruling(@ruling, @case)
   claim follows_rates(@schedule, @case.rates)
 
 // The part of a payment that hasn't been applied yet.
@@ -23,12 +27,14 @@ data Funds { date: Date, from: Text, to: Text, amount: NonNegative }
 fn Funds.of(self, amount: NonNegative) -> Funds { Funds { ..self, amount } }
 
 pub fn Ledger.new(case: Case, ruling: Ruling, award: Award, as_of: Date) -> Ledger {
-  proved require is_valid(case, as_of) and is_award_of(award, case, ruling)
+  proved require is_valid(case, as_of) and is_valid_ruling(ruling, case)
+  proved require is_award_of(award, case, ruling)
 
   // No cent that was paid is lost or counted twice, for any party.
   claim every party: Text { cash_of(result, party) == paid_out(case.payments, party) }
   claim is_credited_when_paid(result, case.payments)
   claim principal_of(result.shares) == judgment_in(award.categories)
+  claim has_no_repeats(result.shares)
   claim every debt in result.shares {
     debt.as_of == as_of
       and is_awarded(debt.terms, case, ruling)
@@ -61,7 +67,7 @@ pub fn Ledger.new(case: Case, ruling: Ruling, award: Award, as_of: Date) -> Ledg
 fn open_shares(context: Context, award: Award, as_of: Date) -> List<Debt> {
   proved require is_award_of(award, context.case, context.ruling)
 
-  claim principal_of(result) == judgment_in(award.categories)
+  claim principal_of(result) == judgment_in(award.categories) and has_no_repeats(result)
   claim every debt in result { is_new_share(debt, context) }
 
   claim every party: Text { cash_in(result, party) == 0 }
@@ -71,11 +77,23 @@ fn open_shares(context: Context, award: Award, as_of: Date) -> List<Debt> {
   for at, category in award.categories {
     invariant principal_of(debts) == judgment_in(award.categories[..at])
     invariant every debt in debts { is_new_share(debt, context) }
+    invariant has_no_repeats(debts) and every debt in debts {
+      any done in 0..at {
+        debt.terms.basis == :share(context.ruling.damages[done].category)
+      }
+    }
 
     for index, share in category.shares {
       invariant principal_of(debts)
         == judgment_in(award.categories[..at]) + total_of(category.shares[..index])
       invariant every debt in debts { is_new_share(debt, context) }
+      invariant has_no_repeats(debts) and every debt in debts {
+        (any done in 0..at {
+          debt.terms.basis == :share(context.ruling.damages[done].category)
+        })
+          or debt.terms.basis == :share(context.ruling.damages[at].category)
+            and any done in 0..index { debt.terms.debtor == context.case.defendants[done] }
+      }
 
       if share.amount == 0 { continue }
       terms = Terms {
@@ -107,6 +125,8 @@ fn advance_all(edit debts: List<Debt>, context: Context, date: Date) {
 // A payment never changes how an earlier one was applied, so paying what a statement says always
 // closes the case.
 fn Ledger.post(edit self, context: Context, payment: Payment) {
+  proved require is_between_parties(payment.from, payment.to, context.case)
+
   claim has_applied(
     self,
     old self,
@@ -140,6 +160,8 @@ fn Ledger.pay_own_debts(edit self, context: Context, funds: Funds) -> NonNegativ
 // which is then applied again as theirs. Otherwise a defendant that had paid less than its share
 // could be the one to get a refund. Returns how much of the funds that took.
 fn Ledger.replace_covers(edit self, context: Context, funds: Funds) -> NonNegative {
+  proved require is_paid_to_claimant(funds, context)
+
   claim has_applied(self, old self, context, funds.date, funds.from, funds.to, result.units)
 
   if funds.amount == 0 { return 0 }
@@ -168,6 +190,8 @@ fn Ledger.replace_covers(edit self, context: Context, funds: Funds) -> NonNegati
 // Spreads the funds over the other defendants, in proportion to how much of their shares the payer
 // is liable for. Each then owes the payer what was paid for it, and the claimant owes it the rest.
 fn Ledger.apply_excess(edit self, context: Context, funds: Funds) {
+  proved require is_paid_to_claimant(funds, context)
+
   claim has_applied(self, old self, context, funds.date, funds.from, funds.to, funds.amount.units)
 
   if funds.amount == 0 { return }
@@ -279,6 +303,7 @@ fn pay_down(
 // Repays what the payer owes the payee, who then owes the rest back.
 fn transfer(edit repayments: List<Debt>, context: Context, funds: Funds, basis: Basis) {
   require basis is not :share(_)
+  proved require is_between_parties(funds.from, funds.to, context.case)
 
   claim if are_repayments(old repayments, context) { are_repayments(repayments, context) }
   claim has_moved(repayments, old repayments, funds.date, funds.from, funds.to, funds.amount.units)

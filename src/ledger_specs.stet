@@ -63,12 +63,19 @@ pub spec fn is_fairly_paid(debt: Debt, case: Case, ruling: Ruling) -> Bool {
 // its own share, the amount is no more than its fault's part of those damages.
 pub spec fn is_awarded(terms: Terms, case: Case, ruling: Ruling) -> Bool {
   fault = ruling.fault_of(terms.debtor)
-  terms.creditor == case.claimant and any damages in ruling.damages {
-    terms.basis == :share(damages.category)
-      and terms.interest_from == damages.interest_from
-      and (meets_joint_rule(case.rules, damages.category, fault)
-        or money.is_within_share(terms.amount, damages.amount, fault.units, money.whole))
-  }
+  is_defendant(terms.debtor, case)
+    and terms.creditor == case.claimant
+    and any damages in ruling.damages {
+      terms.basis == :share(damages.category)
+        and terms.interest_from == damages.interest_from
+        and (meets_joint_rule(case.rules, damages.category, fault)
+          or money.is_within_share(terms.amount, damages.amount, fault.units, money.whole))
+    }
+}
+
+// Whether each defendant has at most one share of each category.
+pub spec fn has_no_repeats(shares: [Debt]) -> Bool {
+  shares.all_distinct(debt => (debt.terms.debtor, debt.terms.basis))
 }
 
 spec fn is_new_share(debt: Debt, context: Context) -> Bool {
@@ -79,9 +86,19 @@ spec fn is_new_share(debt: Debt, context: Context) -> Bool {
 
 pub spec fn principal_of(debts: [Debt]) -> Int { debts.sum(debt => debt.terms.amount.units) }
 
-// Whether the debt isn't a share, and can't add to what the claimant keeps.
+// Whether one is a defendant, and the other is the claimant or a defendant.
+spec fn is_between_parties(one: Str, other: Str, case: Case) -> Bool {
+  is_party(one, case) and is_party(other, case) and (one != case.claimant or other != case.claimant)
+}
+
+spec fn is_paid_to_claimant(funds: Funds, context: Context) -> Bool {
+  is_defendant(funds.from, context.case) and funds.to == context.case.claimant
+}
+
+// Whether the debt is between the parties, isn't a share, and can't add to what the claimant keeps.
 pub spec fn is_repayment(debt: Debt, case: Case) -> Bool {
   debt.terms.basis is not :share(_)
+    and is_between_parties(debt.terms.debtor, debt.terms.creditor, case)
     and (debt.terms.creditor != case.claimant or rates.is_interest_free(debt.schedule))
 }
 
