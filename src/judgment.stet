@@ -1,15 +1,17 @@
 // Recomputes a partly paid judgment after an appeal. This is the library's entry point: build a
 // Case or read one with `read_case`, and pass it to `recompute`.
-part judgment_specs
+part judgment_specs, dues_specs
 
 import json
 import time { Date }
 import ./award { Award, is_award_of, meets_joint_rule }
-import ./case { Case, Problem, Ruling, is_valid, is_valid_ruling }
+import ./case {
+  Case, Name, Problem, Ruling, has_valid_parties, is_defendant, is_valid, is_valid_ruling,
+}
 import ./debt { Debt, Terms }
 import ./ledger {
-  Ledger, cash_in, cash_of, earns_the_rates, has_no_repeats, is_awarded, is_credited_when_paid,
-  is_fairly_paid, is_liable, is_repayment, paid_out, principal_of,
+  Ledger, cash_in, cash_of, earns_the_rates, has_no_repeats, is_awarded, is_between_parties,
+  is_credited_when_paid, is_fairly_paid, is_liable, is_repayment, paid_out, principal_of,
 }
 import ./money { Money, Percent }
 
@@ -61,6 +63,8 @@ pub fn recompute(case: Case, as_of: Date) -> Statement {
   claim if succeeds { accounts_for_every_cent(result.revised, case, as_of) }
   claim if succeeds { earns_the_rates(result.revised.ledger, case) }
   claim if succeeds { is_credited_when_paid(result.revised.ledger, case.payments) }
+  claim if succeeds { dues_match_the_debts(result.revised, case, case.revised) }
+  claim if succeeds { dues_add_up(result.revised) }
 
   case.validate(as_of)
   Statement {
@@ -78,11 +82,15 @@ fn outcome_of(case: Case, ruling: Ruling, as_of: Date) -> Outcome {
   claim if succeeds { accounts_for_every_cent(result, case, as_of) }
   claim if succeeds { earns_the_rates(result.ledger, case) }
   claim if succeeds { is_credited_when_paid(result.ledger, case.payments) }
+  claim if succeeds { dues_match_the_debts(result, case, ruling) }
+  claim if succeeds { dues_add_up(result) }
 
   award = Award(case, ruling)
   ledger = Ledger(case, ruling, award, as_of)
   require_rates(ledger.shares)
   require_rates(ledger.repayments)
+  positions = case.defendants.map(defendant => position_of(case, ruling, ledger, defendant))
+  proof positions_add_up(positions, ledger, case, ruling)
   proof shares_bound_the_claimant(ledger.shares, case.claimant)
   proof repayments_add_nothing(ledger.repayments, case)
   Outcome {
@@ -95,7 +103,7 @@ fn outcome_of(case: Case, ruling: Ruling, as_of: Date) -> Outcome {
     }),
     still_owed: balance(ledger, terms => terms.creditor == case.claimant),
     must_return: balance(ledger, terms => terms.debtor == case.claimant) + award.settlement_surplus,
-    positions: case.defendants.map(defendant => position_of(case, ruling, ledger, defendant)),
+    positions,
     reimbursements: reimbursements_in(case, ledger),
     award,
     ledger,
@@ -122,6 +130,8 @@ fn balance(ledger: Ledger, matches: pure fn(Terms) -> Bool) -> Money {
 }
 
 fn balance_between(ledger: Ledger, debtor: Str, creditor: Str) -> Money {
+  claim result.units == owed_in(ledger, debtor, creditor)
+
   balance(ledger, terms => terms.debtor == debtor and terms.creditor == creditor)
 }
 
@@ -129,7 +139,7 @@ fn position_of(case: Case, ruling: Ruling, ledger: Ledger, defendant: Str) -> Po
   proved require every debt in ledger.shares { is_awarded(debt.terms, case, ruling) }
   proved require every debt in ledger.repayments { is_repayment(debt, case) }
 
-  claim result.defendant == defendant
+  claim result.defendant == defendant and is_position_in(result, ledger, case, ruling)
   claim if is_only_severally_liable(case, ruling, defendant) { result.collectible == result.owes }
 
   prove if is_only_severally_liable(case, ruling, defendant) {
@@ -137,6 +147,34 @@ fn position_of(case: Case, ruling: Ruling, ledger: Ledger, defendant: Str) -> Po
       is_liable(case.rules, ruling, defendant, debt.terms) == (debt.terms.debtor == defendant)
     }
   }
+
+  prove every debt in ledger.shares {
+    is_liable(case.rules, ruling, defendant, debt.terms)
+      == (debt.terms.debtor == defendant or is_joint_for(debt.terms, defendant, case, ruling))
+  }
+
+  prove ledger.repayments.sum(
+    debt => if debt.terms.creditor == case.claimant
+        and is_liable(case.rules, ruling, defendant, debt.terms) {
+      unpaid(debt)
+    } else {
+      0
+    }
+  ) == owed_on(ledger.repayments, defendant, case.claimant)
+  prove ledger.shares.sum(
+    debt => if debt.terms.creditor == case.claimant
+        and is_liable(case.rules, ruling, defendant, debt.terms) {
+      unpaid(debt)
+    } else {
+      0
+    }
+  )
+    == owed_on(ledger.shares, defendant, case.claimant)
+      + ledger.shares.sum(debt => if is_joint_for(debt.terms, defendant, case, ruling) {
+        unpaid(debt)
+      } else {
+        0
+      })
 
   own = ledger.shares.filter(debt => debt.terms.debtor == defendant)
   with_claimant = case.payments.filter(payment => {
@@ -158,9 +196,17 @@ fn position_of(case: Case, ruling: Ruling, ledger: Ledger, defendant: Str) -> Po
 }
 
 fn reimbursements_in(case: Case, ledger: Ledger) -> List<Reimbursement> {
+  proved require has_valid_parties(case)
+
+  claim are_reimbursements_in(result, ledger, case)
+
   var reimbursements = List<Reimbursement>()
-  for from in case.defendants {
-    for to in case.defendants {
+  for row, from in case.defendants {
+    invariant are_listed_up_to(reimbursements, ledger, case, row, 0)
+
+    for column, to in case.defendants {
+      invariant are_listed_up_to(reimbursements, ledger, case, row, column)
+
       amount = balance_between(ledger, from, to)
       if amount > 0 { reimbursements.push(Reimbursement { from, to, amount }) }
     }

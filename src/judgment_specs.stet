@@ -55,9 +55,15 @@ spec fn unpaid(debt: Debt) -> Int {
 
 // What the party has had on these debts and is still owed, less what it owes.
 spec fn gain_from(debts: [Debt], party: Str) -> Int {
+  owed_to(debts, party) - owed_by(debts, party) - cash_in(debts, party)
+}
+
+spec fn owed_to(debts: [Debt], party: Str) -> Int {
   debts.sum(debt => if debt.terms.creditor == party { unpaid(debt) } else { 0 })
-    - debts.sum(debt => if debt.terms.debtor == party { unpaid(debt) } else { 0 })
-    - cash_in(debts, party)
+}
+
+spec fn owed_by(debts: [Debt], party: Str) -> Int {
+  debts.sum(debt => if debt.terms.debtor == party { unpaid(debt) } else { 0 })
 }
 
 proof fn shares_bound_the_claimant(shares: [Debt], claimant: Str) {

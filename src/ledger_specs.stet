@@ -87,7 +87,7 @@ spec fn is_new_share(debt: Debt, context: Context) -> Bool {
 pub spec fn principal_of(debts: [Debt]) -> Int { debts.sum(debt => debt.terms.amount.units) }
 
 // Whether one is a defendant, and the other is the claimant or a defendant.
-spec fn is_between_parties(one: Str, other: Str, case: Case) -> Bool {
+pub spec fn is_between_parties(one: Str, other: Str, case: Case) -> Bool {
   is_party(one, case) and is_party(other, case) and (one != case.claimant or other != case.claimant)
 }
 
