@@ -94,6 +94,8 @@ pub fn Award.new(case: Case, ruling: Ruling) -> Award {
 
   // The shares, together with the settlement money that the claimant keeps, are within the award.
   claim result.settled.units == case.settlements.sum(settlement => settlement.amount.units)
+  claim result.settlement_surplus.units
+    == max(result.settled.units - result.categories.sum(category => category.net_award().units), 0)
   claim judgment_in(result.categories) + result.settled.units - result.settlement_surplus.units
     <= result.categories.sum(category => category.net_award().units)
 

@@ -1,17 +1,18 @@
 // Recomputes a partly paid judgment after an appeal. This is the library's entry point: build a
 // Case or read one with `read_case`, and pass it to `recompute`.
-part judgment_specs, dues_specs
+part judgment_specs, dues_specs, balance_specs
 
 import json
 import time { Date }
-import ./award { Award, is_award_of, meets_joint_rule }
+import ./award { Award, is_award_of, judgment_in, meets_joint_rule }
 import ./case {
   Case, Name, Problem, Ruling, has_valid_parties, is_defendant, is_valid, is_valid_ruling,
 }
 import ./debt { Debt, Terms }
 import ./ledger {
-  Ledger, cash_in, cash_of, earns_the_rates, has_no_repeats, is_awarded, is_between_parties,
-  is_credited_when_paid, is_fairly_paid, is_liable, is_repayment, paid_out, principal_of,
+  Ledger, cash_in, cash_of, cost_to, earns_the_rates, has_no_repeats, is_awarded,
+  is_between_parties, is_credited_when_paid, is_fairly_paid, is_liable, is_repayment, paid_out,
+  principal_of,
 }
 import ./money { Money, Percent }
 
@@ -65,6 +66,8 @@ pub fn recompute(case: Case, as_of: Date) -> Statement {
   claim if succeeds { is_credited_when_paid(result.revised.ledger, case.payments) }
   claim if succeeds { dues_match_the_debts(result.revised, case, case.revised) }
   claim if succeeds { dues_add_up(result.revised) }
+  claim if succeeds { claimant_gets_the_judgment(result.revised, case) }
+  claim if succeeds { each_bears_its_own(result.revised, case) }
 
   case.validate(as_of)
   Statement {
@@ -84,12 +87,20 @@ fn outcome_of(case: Case, ruling: Ruling, as_of: Date) -> Outcome {
   claim if succeeds { is_credited_when_paid(result.ledger, case.payments) }
   claim if succeeds { dues_match_the_debts(result, case, ruling) }
   claim if succeeds { dues_add_up(result) }
+  claim if succeeds { claimant_gets_the_judgment(result, case) }
+  claim if succeeds { each_bears_its_own(result, case) }
 
   award = Award(case, ruling)
   ledger = Ledger(case, ruling, award, as_of)
   require_rates(ledger.shares)
   require_rates(ledger.repayments)
   positions = case.defendants.map(defendant => position_of(case, ruling, ledger, defendant))
+  reimbursements = reimbursements_in(case, ledger)
+  prove every position in positions { bears_its_own(position, reimbursements, ledger, case) } by {
+    defendant_bears_its_own(position, reimbursements, ledger, case, ruling)
+  }
+
+  proof claimant_gains_the_shares(ledger, case, ruling)
   proof positions_add_up(positions, ledger, case, ruling)
   proof shares_bound_the_claimant(ledger.shares, case.claimant)
   proof repayments_add_nothing(ledger.repayments, case)
@@ -104,7 +115,7 @@ fn outcome_of(case: Case, ruling: Ruling, as_of: Date) -> Outcome {
     still_owed: balance(ledger, terms => terms.creditor == case.claimant),
     must_return: balance(ledger, terms => terms.debtor == case.claimant) + award.settlement_surplus,
     positions,
-    reimbursements: reimbursements_in(case, ledger),
+    reimbursements,
     award,
     ledger,
   }
