@@ -100,6 +100,7 @@ pub fn Debt.advance(edit self, date: Date) {
   require date >= @as_of
 
   claim @as_of == date and @terms == old @terms and @credits == old @credits
+  claim if date == old @as_of or is_paid_off(old self) { @interest == old @interest }
 
   proof rates.accrual_grows(@schedule, @terms.interest_from, @as_of, date)
   @interest = @interest_on(date)

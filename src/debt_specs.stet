@@ -19,6 +19,10 @@ spec fn principal_paid_by(credits: [Credit], day: Int) -> Int {
   })
 }
 
+pub spec fn is_paid_off(debt: Debt) -> Bool {
+  debt.principal_paid == debt.terms.amount and debt.interest_paid == debt.interest
+}
+
 pub spec fn credited_on(debt: Debt, date: Date) -> Int {
   debt.credits.sum(credit => if credit.date == date { credit.amount.units } else { 0 })
 }

@@ -10,9 +10,9 @@ import ./case {
 }
 import ./debt { Debt, Terms }
 import ./ledger {
-  Ledger, cash_in, cash_of, cost_to, earns_the_rates, has_no_repeats, is_awarded,
-  is_between_parties, is_credited_when_paid, is_fairly_paid, is_liable, is_repayment, paid_out,
-  principal_of,
+  Ledger, cash_in, cash_of, cost_to, earns_the_rates, has_grounds_for_repayments, has_no_repeats,
+  is_awarded, is_between_parties, is_credited_when_paid, is_fairly_paid, is_liable, is_repayment,
+  paid_out, principal_of,
 }
 import ./money { Money, Percent }
 
@@ -64,6 +64,10 @@ pub fn recompute(case: Case, as_of: Date) -> Statement {
   claim if succeeds { accounts_for_every_cent(result.revised, case, as_of) }
   claim if succeeds { earns_the_rates(result.revised.ledger, case) }
   claim if succeeds { is_credited_when_paid(result.revised.ledger, case.payments) }
+  claim if succeeds {
+    has_grounds_for_repayments(result.revised.ledger, case, case.revised)
+  }
+
   claim if succeeds { dues_match_the_debts(result.revised, case, case.revised) }
   claim if succeeds { dues_add_up(result.revised) }
   claim if succeeds { claimant_gets_the_judgment(result.revised, case) }
@@ -85,6 +89,7 @@ fn outcome_of(case: Case, ruling: Ruling, as_of: Date) -> Outcome {
   claim if succeeds { accounts_for_every_cent(result, case, as_of) }
   claim if succeeds { earns_the_rates(result.ledger, case) }
   claim if succeeds { is_credited_when_paid(result.ledger, case.payments) }
+  claim if succeeds { has_grounds_for_repayments(result.ledger, case, ruling) }
   claim if succeeds { dues_match_the_debts(result, case, ruling) }
   claim if succeeds { dues_add_up(result) }
   claim if succeeds { claimant_gets_the_judgment(result, case) }

@@ -1,5 +1,5 @@
 // Rebuilds each debt under one ruling, and applies the payments to them again, in order.
-part ledger_specs
+part ledger_specs, repayment_specs
 
 import time { Date }
 import ./award { Award, is_award_of, is_jointly_liable, judgment_in, meets_joint_rule, total_of }
@@ -7,7 +7,7 @@ import ./case {
   Case, Payment, PaymentOrder, Rules, Ruling, has_valid_parties, is_defendant, is_party, is_valid,
   is_valid_ruling,
 }
-import ./debt { Basis, Debt, Part, Terms, credited_on, daily_interest }
+import ./debt { Basis, Debt, Part, Terms, credited_on, daily_interest, is_paid_off }
 import ./money { Money, NonNegative }
 import ./rates { Schedule, follows_rates }
 
@@ -43,6 +43,7 @@ pub fn Ledger.new(case: Case, ruling: Ruling, award: Award, as_of: Date) -> Ledg
 
   claim every debt in result.repayments { debt.as_of == as_of and is_repayment(debt, case) }
   claim earns_the_rates(result, case)
+  claim has_grounds_for_repayments(result, case, ruling)
 
   context = Context { case, ruling, schedule: Frozen.of(Schedule(case.rates)) }
   payments = case.payments.sorted_by(payment => payment.date)
@@ -54,6 +55,7 @@ pub fn Ledger.new(case: Case, ruling: Ruling, award: Award, as_of: Date) -> Ledg
       and are_repayments(ledger.repayments, context)
     invariant every party: Text { cash_of(ledger, party) == paid_out(payments[..at], party) }
     invariant is_credited_when_paid(ledger, payments[..at])
+    invariant has_grounds_for_repayments(ledger, case, ruling)
 
     ledger.post(context, payment)
   }
@@ -126,6 +128,7 @@ fn advance_all(edit debts: List<Debt>, context: Context, date: Date) {
 // closes the case.
 fn Ledger.post(edit self, context: Context, payment: Payment) {
   proved require is_between_parties(payment.from, payment.to, context.case)
+  proved require context.case.payments.has(payment) and are_owed_to_claimant(@shares, context)
 
   claim has_applied(
     self,
@@ -150,6 +153,9 @@ fn Ledger.post(edit self, context: Context, payment: Payment) {
 
 // Returns how much of the funds that took.
 fn Ledger.pay_own_debts(edit self, context: Context, funds: Funds) -> NonNegative {
+  proved require is_paid_to_claimant(funds, context) and are_owed_to_claimant(@shares, context)
+
+  claim result == funds.amount or has_paid_off(funds.from, @shares, funds.date)
   claim has_applied(self, old self, context, funds.date, funds.from, funds.to, result.units)
 
   taken = pay_down(edit @shares, context, funds, funds.from)
@@ -160,7 +166,8 @@ fn Ledger.pay_own_debts(edit self, context: Context, funds: Funds) -> NonNegativ
 // which is then applied again as theirs. Otherwise a defendant that had paid less than its share
 // could be the one to get a refund. Returns how much of the funds that took.
 fn Ledger.replace_covers(edit self, context: Context, funds: Funds) -> NonNegative {
-  proved require is_paid_to_claimant(funds, context)
+  proved require is_paid_to_claimant(funds, context) and are_owed_to_claimant(@shares, context)
+  proved require funds.amount == 0 or has_paid_off(funds.from, @shares, funds.date)
 
   claim has_applied(self, old self, context, funds.date, funds.from, funds.to, result.units)
 
@@ -190,7 +197,8 @@ fn Ledger.replace_covers(edit self, context: Context, funds: Funds) -> NonNegati
 // Spreads the funds over the other defendants, in proportion to how much of their shares the payer
 // is liable for. Each then owes the payer what was paid for it, and the claimant owes it the rest.
 fn Ledger.apply_excess(edit self, context: Context, funds: Funds) {
-  proved require is_paid_to_claimant(funds, context)
+  proved require is_paid_to_claimant(funds, context) and are_owed_to_claimant(@shares, context)
+  proved require funds.amount == 0 or has_paid_off(funds.from, @shares, funds.date)
 
   claim has_applied(self, old self, context, funds.date, funds.from, funds.to, funds.amount.units)
 
@@ -268,19 +276,24 @@ fn pay_down(
   claim result <= funds.amount and is_later(debts, old debts, context)
   claim has_moved(debts, old debts, funds.date, debtor, funds.to, result.units)
 
-  var left = funds.amount
-  for part in parts_in(context.case.rules.apply_payments) {
-    invariant left <= funds.amount and is_later(debts, old debts, context)
-    invariant has_moved(
-      debts,
-      old debts,
-      funds.date,
-      debtor,
-      funds.to,
-      funds.amount.units - left.units,
-    )
+  // It takes nothing unless something is due, and leaves nothing over until all is paid.
+  claim result == 0 or has_due(old debts, context, funds, debtor, only)
+  claim result == funds.amount or every debt in debts {
+    not is_payable(debt.terms, context, funds, debtor, only) or is_paid_off_by(debt, funds.date)
+  }
 
-    for edit debt in debts {
+  var left = funds.amount
+  parts = parts_in(context.case.rules.apply_payments)
+  for round, part in parts {
+    invariant left <= funds.amount and is_later(debts, old debts, context)
+    invariant has_moved(debts, old debts, funds.date, debtor, funds.to, (funds.amount - left).units)
+    invariant left == funds.amount or has_due(old debts, context, funds, debtor, only)
+    invariant left == 0 or every debt in debts {
+      not is_payable(debt.terms, context, funds, debtor, only)
+        or is_cleared(debt, parts[..round], funds.date)
+    }
+
+    for at, edit debt in debts {
       invariant left <= funds.amount and is_later(debts, old debts, context)
       invariant has_moved(
         debts,
@@ -288,8 +301,13 @@ fn pay_down(
         funds.date,
         debtor,
         funds.to,
-        funds.amount.units - left.units,
+        (funds.amount - left).units,
       )
+      invariant left == funds.amount or has_due(old debts, context, funds, debtor, only)
+      invariant left == 0 or every index, each in debts {
+        not is_payable(each.terms, context, funds, debtor, only)
+          or is_cleared(each, parts[..if index < at { round + 1 } else { round }], funds.date)
+      }
 
       if not is_payable(debt.terms, context, funds, debtor, only) { continue }
       debt.advance(funds.date)
@@ -306,6 +324,7 @@ fn transfer(edit repayments: List<Debt>, context: Context, funds: Funds, basis: 
   proved require is_between_parties(funds.from, funds.to, context.case)
 
   claim if are_repayments(old repayments, context) { are_repayments(repayments, context) }
+  claim adds_only(repayments, old repayments, funds, basis)
   claim has_moved(repayments, old repayments, funds.date, funds.from, funds.to, funds.amount.units)
 
   excess = funds.amount - pay_down(edit repayments, context, funds, funds.from)

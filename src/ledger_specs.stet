@@ -139,6 +139,7 @@ spec fn is_later(after: [Debt], before: [Debt], context: Context) -> Bool {
   after.size == before.size and every at, debt in after {
     debt.terms == before[at].terms
       and debt.schedule == before[at].schedule
+      and (not is_paid_off(before[at]) or is_paid_off(debt) and debt.credits == before[at].credits)
       and (is_fairly_paid(debt, context.case, context.ruling)
         or not is_fairly_paid(before[at], context.case, context.ruling))
   }
@@ -187,6 +188,8 @@ spec fn has_applied(
   is_later(after.shares, before.shares, context)
     and (are_repayments(after.repayments, context)
       or not are_repayments(before.repayments, context))
+    and (has_grounds_for_repayments(after, context.case, context.ruling)
+      or not has_grounds_for_repayments(before, context.case, context.ruling))
     and every party: Text {
       cash_of(after, party) == cash_of(before, party) + cost_to(party, from, to, cents)
     }

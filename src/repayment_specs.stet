@@ -1,0 +1,69 @@
+// When money may be owed back, and not go to its payer's shares. None of this is compiled.
+part of ledger
+
+pub spec fn has_grounds_for_repayments(ledger: Ledger, case: Case, ruling: Ruling) -> Bool {
+  every debt in ledger.repayments { has_grounds(debt.terms, ledger.shares, case, ruling) }
+}
+
+spec fn has_grounds(repayment: Terms, shares: [Debt], case: Case, ruling: Ruling) -> Bool {
+  payer = repayment.creditor
+  if repayment.debtor == case.claimant {
+    // Otherwise the payer's shares would go on earning interest after it had paid.
+    has_paid_off(payer, shares, repayment.interest_from)
+  } else if repayment.basis is :cover {
+    // Otherwise the payer's money would have gone to a share that it isn't liable for.
+    any debt in shares {
+      debt.terms.debtor == repayment.debtor
+        and debt.terms.basis is :share(category)
+        and meets_joint_rule(case.rules, category, ruling.fault_of(payer))
+    }
+  } else {
+    any payment in case.payments {
+      payment.from == payer
+        and payment.to == repayment.debtor
+        and payment.date == repayment.interest_from
+    }
+  }
+}
+
+spec fn has_paid_off(defendant: Str, shares: [Debt], date: Date) -> Bool {
+  every debt in shares { debt.terms.debtor != defendant or is_paid_off_by(debt, date) }
+}
+
+spec fn is_paid_off_by(debt: Debt, date: Date) -> Bool {
+  is_paid_off(debt) and every credit in debt.credits { credit.date <= date }
+}
+
+spec fn are_owed_to_claimant(shares: [Debt], context: Context) -> Bool {
+  every debt in shares { debt.terms.creditor == context.case.claimant }
+}
+
+// Whether the list has the same debts, and any others are owed back by the funds' payee.
+spec fn adds_only(after: [Debt], before: [Debt], funds: Funds, basis: Basis) -> Bool {
+  after.size >= before.size and every at, debt in after {
+    if at < before.size {
+      debt.terms == before[at].terms
+    } else {
+      funds.amount > 0
+        and debt.terms == Terms {
+          debtor: funds.to,
+          creditor: funds.from,
+          basis,
+          amount: debt.terms.amount,
+          interest_from: funds.date,
+        }
+    }
+  }
+}
+
+// Whether something is due on a debt that `pay_down` would apply the funds to.
+spec fn has_due(debts: [Debt], context: Context, funds: Funds, debtor: Str, only: Basis?) -> Bool {
+  any debt in debts {
+    is_payable(debt.terms, context, funds, debtor, only) and not is_paid_off(debt)
+  }
+}
+
+// Whether nothing is due on that date on any of those parts of the debt.
+spec fn is_cleared(debt: Debt, parts: [Part], date: Date) -> Bool {
+  every part in parts { debt.as_of == date and debt.due(part) == 0 }
+}
