@@ -110,7 +110,8 @@ pub fn Debt.advance(edit self, date: Date) {
 // Takes as much of `offered` as is due on that part, on the day `as_of`, and returns what it took.
 pub fn Debt.pay(edit self, payer: Str, part: Part, offered: NonNegative) -> NonNegative {
   claim result == min(offered, (old self).due(part))
-  claim @paid() == (old self).paid() + result
+  claim @principal_paid.units + @interest_paid.units
+    == (old @principal_paid).units + (old @interest_paid).units + result.units
   claim @terms == old @terms and @as_of == old @as_of and @interest == old @interest
   claim @credits
     == if result == 0 {
