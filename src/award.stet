@@ -102,10 +102,22 @@ pub fn Award.new(case: Case, ruling: Ruling) -> Award {
   var categories = ruling.damages.map(damages => divide_by_fault(case, ruling, damages))
   settled = Money.units(case.settlements.sum(settlement => settlement.amount.units))
   paid = money.spread(settled, categories.map(category => category.net_award()))
+  spec by_fault = categories
   for at, edit category in categories {
+    invariant categories.size == by_fault.size and every index, each in categories {
+      each.net_award() == by_fault[index].net_award()
+        and (index >= at or each.settlement_credit >= paid[index])
+    }
+
     category.credit_settlements(paid[at], case.rules.settlement_credit)
   }
 
+  prove every at, category in categories {
+    total_of(category.shares) + paid[at].units <= category.net_award().units
+  }
+
+  prove judgment_in(categories) + paid.sum(part => part.units)
+    <= categories.sum(category => category.net_award().units)
   Award { categories, settled, settlement_surplus: settled - paid.sum() }
 }
 
