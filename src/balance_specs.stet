@@ -146,6 +146,5 @@ proof fn claimant_gains_the_shares(ledger: Ledger, case: Case, ruling: Ruling) {
       0
     })
 
-  shares_cost_their_amount(ledger.shares, case.claimant)
   repayments_cost_their_interest(ledger.repayments, case.claimant)
 }

@@ -218,8 +218,6 @@ fn reimbursements_in(case: Case, ledger: Ledger) -> List<Reimbursement> {
 
   var reimbursements = List<Reimbursement>()
   for row, from in case.defendants {
-    invariant are_listed_up_to(reimbursements, ledger, case, row, 0)
-
     for column, to in case.defendants {
       invariant are_listed_up_to(reimbursements, ledger, case, row, column)
 

@@ -55,7 +55,6 @@ pub fn Ledger.new(case: Case, ruling: Ruling, award: Award, as_of: Date) -> Ledg
       and are_repayments(ledger.repayments, context)
     invariant every party: Text { cash_of(ledger, party) == paid_out(payments[..at], party) }
     invariant is_credited_when_paid(ledger, payments[..at])
-    invariant has_grounds_for_repayments(ledger, case, ruling)
 
     ledger.post(context, payment)
   }

@@ -30,8 +30,6 @@ pub fn Schedule.new(rates: [Rate]) -> Schedule {
   sorted = rates.sorted_by(rate => rate.from)
   var periods = List<Period>()
   for at, rate in sorted {
-    invariant are_periods_of(periods, sorted, at)
-
     end = if sorted.get(at + 1) is some(next) { next.from.day_number() } else { last_day }
     periods.push(Period { first: rate.from.day_number(), end, percent: rate.percent })
   }

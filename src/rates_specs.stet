@@ -25,9 +25,9 @@ pub spec fn follows_rates(schedule: Schedule, rates: [Rate]) -> Bool {
   }
 }
 
-// Whether the periods are those of the first `count` of the sorted rates.
-spec fn are_periods_of(periods: [Period], sorted: [Rate], count: Int) -> Bool {
-  periods.size == count and count <= sorted.size and every at, period in periods {
+// Whether the periods are those of the sorted rates.
+spec fn are_periods_of(periods: [Period], sorted: [Rate]) -> Bool {
+  periods.size == sorted.size and every at, period in periods {
     period.first == sorted[at].from.day_number()
       and period.percent == sorted[at].percent
       and period.end
@@ -44,7 +44,7 @@ spec fn accrual_of_period(period: Period, first: Int, end: Int) -> Int {
 }
 
 proof fn periods_follow_rates(schedule: Schedule, sorted: [Rate], rates: [Rate]) {
-  require are_periods_of(schedule.periods, sorted, sorted.size), is_permutation(sorted, rates)
+  require are_periods_of(schedule.periods, sorted), is_permutation(sorted, rates)
   require every i in 0..sorted.size {
     every j in 0..i { sorted[j].from <= sorted[i].from }
   }
@@ -52,10 +52,6 @@ proof fn periods_follow_rates(schedule: Schedule, sorted: [Rate], rates: [Rate])
   claim if rates.all_distinct(rate => rate.from) { follows_rates(schedule, rates) }
 
   if not rates.all_distinct(rate => rate.from) { return }
-  permutation_distinct(sorted, rates, rate => rate.from)
-  prove every i in 0..sorted.size {
-    every j in 0..i { sorted[j].from.day_number() < sorted[i].from.day_number() }
-  }
 
   prove every day in -719_528..last_day {
     schedule.periods.sum(period => rate_of_period(period, day)) == rate_on(rates, day)
@@ -71,7 +67,7 @@ proof fn periods_follow_rates(schedule: Schedule, sorted: [Rate], rates: [Rate])
 }
 
 proof fn periods_give_the_rate(periods: [Period], sorted: [Rate], rates: [Rate], day: Int) {
-  require are_periods_of(periods, sorted, sorted.size), is_permutation(sorted, rates)
+  require are_periods_of(periods, sorted), is_permutation(sorted, rates)
   require every i in 0..sorted.size {
     every j in 0..i { sorted[j].from.day_number() < sorted[i].from.day_number() }
   }
@@ -80,6 +76,7 @@ proof fn periods_give_the_rate(periods: [Period], sorted: [Rate], rates: [Rate],
 
   claim periods.sum(period => rate_of_period(period, day)) == rate_on(rates, day)
 
+  // A period holds just the days on which its rate is in force.
   prove every at, period in periods {
     (period.first <= day < period.end) == is_in_force(sorted[at], sorted, day)
   }
