@@ -66,3 +66,16 @@ test "interest never runs on a day that has no rate" {
   case.rules.refunds_earn_interest = false
   expect recompute(case, day(20)).revised.must_return == 1
 }
+
+test "a rate is needed only once a day of interest has run" {
+  var case = sample_case()
+  case.rates[0].from = day(5)
+  expect recompute(case, day(0)).revised.still_owed == 73_000
+  expect recompute(case, day(1)) fails :no_rate_on(_)
+}
+
+test "the original ruling needs its rates too" {
+  var case = sample_case()
+  case.original.damages[0].interest_from = day(-1)
+  expect recompute(case, day(20)) fails :no_rate_on(_)
+}

@@ -137,3 +137,31 @@ test "paying the rest on the day of a cover leaves that cover as it was" {
   case.payments += [payment(20, "City", "Rivera", 36_700), payment(20, "Bolt", "Rivera", 18_350)]
   expect open_debts(case, 20) == ["City to Acme: 36700.00 + 0.00", "Bolt to Acme: 18350.00 + 0.00"]
 }
+
+test "a payment to the claimant replaces a cover, and not what its payer was handed directly" {
+  case = paid_jointly([
+    payment(0, "City", "Acme", 1000),
+    payment(0, "City", "Rivera", 73_000),
+    payment(0, "Acme", "Rivera", 18_250),
+    payment(0, "Acme", "Rivera", 500),
+  ])
+  expect open_debts(case, 0) == [
+    "Acme to City: 1000.00 + 0.00",
+    "Bolt to City: 18250.00 + 0.00",
+    "Rivera to City: 18250.00 + 0.00",
+    "Rivera to Acme: 500.00 + 0.00",
+  ]
+}
+
+test "money that's freed from a cover pays its owner's debts before it covers another share" {
+  case = paid_jointly([
+    payment(0, "City", "Rivera", 36_500 + 10_000),
+    payment(0, "Rivera", "City", 2000),
+    payment(0, "Acme", "Rivera", 18_250),
+  ])
+  expect open_debts(case, 0) == [
+    "Bolt to Rivera: 10250.00 + 0.00",
+    "Bolt to City: 5000.00 + 0.00",
+    "Bolt to City: 3000.00 + 0.00",
+  ]
+}
