@@ -57,7 +57,12 @@ pub type PaymentOrder = interest_first | principal_first
 Case is Json
 Rules is Json
 
-pub fn Ruling.fault_of(self, party: Str) -> Percent { @fault.get(party) else 0 }
+pub fn Ruling.fault_of(self, party: Str) -> Percent {
+  // Other claims call this too, so a slip here wouldn't break them.
+  claim if @fault.get(party) is some(percent) { result == percent } else { result == 0 }
+
+  @fault.get(party) else 0
+}
 
 pub fn Ruling.awards(self, category: Str) -> Bool {
   @damages.any(damages => damages.category == category)
