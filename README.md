@@ -69,25 +69,61 @@ takes about 1.5 seconds, and one with 4,000 takes about 35.
 
 ## What's proved
 
-These hold for the revised ruling, in every statement that `recompute` returns.
+These hold for the revised ruling, in every statement that `recompute` returns. The proofs start at
+a `Case` and stop at the `Statement`, so they don't cover reading JSON or printing.
 
-- What the claimant has had, counting settlements, plus what it's still owed, less what it must
-  return, is never more than the revised award plus interest.
+**The claimant**
+- What it has had, counting settlements, plus what it's still owed, less what it must return, is
+  never more than the revised award plus interest.
+- Once the amounts due are paid, it has had from the defendants exactly the judgment and its
+  interest, less the interest on refunds. The settlement money that it must return is exactly what's
+  above the whole award.
+
+**Each defendant**
+- It has at most one share of each category. Where it's liable only for its own share, that's no
+  more than its percentage of the damages, rounded up to a cent.
 - Each credit on a share names that share's own defendant as its payer, or one that's jointly liable
-  for it. Where a defendant is liable only for its own share, it's given no share above its
-  percentage of the damages, rounded up to a cent. If that's so in every category, the claimant can
-  collect from it just what it owes itself.
-- On each debt, principal earns interest up to the day it's credited as paid, and none after that.
-  The total is rounded down once, and no debt is credited with more than is due.
-- For each party, the debts account for exactly what it paid and received.
+  for it under the case's rules and thresholds.
+- Another defendant comes to owe it money only if it paid that defendant directly that day, or is
+  jointly liable for one of that defendant's shares.
+- Once the amounts due are paid, it has borne exactly its own shares and their interest, give or
+  take the interest on refunds and reimbursements.
+
+**Interest**
+- Each debt's interest is exactly the sum, for each day from its start date, of the case's rate on
+  that day times the principal that's still unpaid, on a 365-day year and rounded down once. Refunds
+  and reimbursements earn it only if the rules say so, and money that the claimant returned
+  needlessly earns none. No debt is credited with more than is due.
+- Money is credited on the day it was paid: for each party and each day, the debts show exactly what
+  it paid less what it received.
+- A defendant's money becomes a refund only once its own shares are paid off, so they never earn
+  interest while the claimant holds that refund.
+
+**The amounts due**
+- What a defendant owes the claimant, its refund and each reimbursement are exactly what's unpaid on
+  the debts from that payer to that payee. None is left out or listed twice.
+- The defendants' amounts add up to `still_owed`, and with any settlement surplus, their refunds add
+  up to `must_return`.
+- What the claimant can collect from a defendant is what it owes, plus just those unpaid shares of
+  others that it's jointly liable for.
+
+It's also proved that the checks on a case's parties, fault, categories, payments, totals and list
+of rates refuse just the cases that break one of the conditions in src/case_specs.stet.
 
 ## What's only tested
 
-- That a date gets the right rate, and that each credit has the right date and payer.
-- That each defendant gets just one share of a category, and no less than its part.
-- Whether a defendant's fault meets a threshold for joint liability.
-- The exact credit for a settlement, which debt a payment goes to, and so the exact amount of each
-  refund and reimbursement. Every balance is compared with a separate day-by-day model, on generated
-  cases.
-- That paying what a statement says closes the case, with each defendant having borne its own share.
-- Which cases are refused, that no accepted case overflows or panics, and the printed statement.
+- The exact size of each share, and the exact credit for a settlement. The proofs only limit what's
+  owed from above, so they'd allow a judgment that's too small, or divided wrongly among jointly
+  liable defendants.
+- Which debt a payment goes to, whether to interest or principal, and that a jointly liable
+  defendant's excess goes to the others' shares before it's refunded. So the exact amount of each
+  refund and reimbursement is only tested, and so is the payer that a credit names.
+- That paying what a statement says, in any order, closes the case.
+- That a case is refused if interest would run before the first rate, and that every other valid
+  case gets a statement, with no overflow or panic.
+- The figures for the original ruling, each position's `fault` and `paid`, reading JSON, and the
+  printed statement.
+
+Every balance under both rulings is compared with a separate day-by-day model, on generated cases
+with up to 7 defendants, 6 categories and 29 payments. On the same kind of cases, the printed "Due"
+lines are read back and paid, and the amounts, rates and dates are stretched to their limits.
