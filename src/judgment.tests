@@ -1,4 +1,4 @@
-import ./case { Settlement }
+import ./case { Damages, Settlement }
 import ./samples { day, payment, ruling, sample_case }
 
 // City pays 44,000.00 on day 10, when its revised share and the interest come to 36,600.00.
@@ -78,4 +78,23 @@ test "the original ruling needs its rates too" {
   var case = sample_case()
   case.original.damages[0].interest_from = day(-1)
   expect recompute(case, day(20)) fails :no_rate_on(_)
+}
+
+test "interest stops once the claimant has collected the whole judgment from those liable" {
+  // Everyone is jointly liable for "medical", and only City for "pain". Acme has paid all of the
+  // first, and its own share of the second.
+  var case = Case { ..sample_case(), payments: [payment(0, "Acme", "Rivera", 73_000 + 18_250)] }
+  case.revised.damages.push(Damages { ..case.revised.damages[0], category: "pain" })
+  case.rules.liability = :joint
+  case.rules.liability_by_category["pain"] = :joint_at_least(50)
+  expect recompute(case, day(0)).revised.positions[0].collectible == 54_750
+
+  case.payments.push(payment(0, "City", "Rivera", 54_750))
+  outcome = recompute(case, day(100)).revised
+  expect (outcome.interest, outcome.still_owed, outcome.must_return) == (0, 0, 0)
+  expect outcome.reimbursements == [
+    Reimbursement { from: "City", to: "Acme", amount: 36_500 + 1000 },
+    Reimbursement { from: "Bolt", to: "City", amount: 18_250 + 500 },
+    Reimbursement { from: "Bolt", to: "Acme", amount: 18_250 + 500 },
+  ]
 }
