@@ -52,6 +52,40 @@ pub fn generated_case(seed: i128) -> Case {
   case
 }
 
+// Few cases from `generated_case` have a defendant pay after another has covered its share. These
+// are drawn so that most do, often with defendants that are jointly liable for different categories.
+pub fn covering_case(seed: i128) -> Case {
+  var dice = Dice.new(seed)
+  defendants = dice.some_of(all_defendants, at_least: 3)
+  revised = dice.ruling(dice.some_of(all_categories, at_least: 2), defendants)
+  var case = Case {
+    claimant: "Rivera",
+    defendants: defendants.map(name => Name(name)),
+    original: dice.ruling(revised.damages.map(damages => Text(damages.category)), defendants),
+    revised,
+    rates: dice.rates(),
+    rules: Rules { ..dice.rules(revised), liability: :joint, liability_by_category: Map() },
+  }
+
+  for damages in revised.damages[1..] {
+    threshold = revised.fault_of(dice.pick(defendants))
+    case.rules.liability_by_category[damages.category] = :joint_at_least(threshold)
+  }
+
+  total = revised.damages.sum(damages => damages.amount.units)
+  for _ in 0..dice.pick([1, 2, 4, 12]) {
+    (from, to) = (dice.pick(defendants), dice.pick(defendants))
+    amount = dice.amount(total / dice.pick([1, 2, 4]) + 1)
+    case.payments.push(payment(dice.day(), from, "Rivera", amount))
+    if from != to and dice.below(3) == 0 {
+      sender = dice.pick([from, "Rivera"])
+      case.payments.push(payment(dice.day(), sender, to, dice.amount(total / 8 + 1)))
+    }
+  }
+
+  case
+}
+
 fn Dice.new(seed: i128) -> Dice {
   var dice = Dice { rng: random.new(seed), scale: 0, days: [0, last_day] }
   dice.scale = dice.pick([30, 100_000, 1_000_000_000_000])

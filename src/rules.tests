@@ -1,7 +1,7 @@
 // Tries each rule in NOTES.md on generated cases, using only what a caller of the library sees.
 import random
 import ./case { Case, Payment }
-import ./generated { generated_case, last_day }
+import ./generated { covering_case, generated_case, last_day }
 import ./judgment { Outcome, recompute }
 import ./money { Money, whole }
 import ./samples { day, payment }
@@ -80,6 +80,26 @@ test "paying what's due closes the case, and no more interest ever runs" (seed: 
   expect later.still_owed == 0 and later.reimbursements == []
   expect later.must_return == later.award.settlement_surplus
   expect later.interest == outcome_on(generated_case(seed)).interest
+}
+
+// Has the claimant collect from one defendant after another, up to what the statement allows.
+fn expect_collections_to_count(case: Case, seed: i128) {
+  var collected = copy case, rng = random.new(seed)
+  for _ in 0..6 {
+    at = rng.below(case.defendants.size)
+    before = outcome_on(collected)
+    most = before.positions[at].collectible
+    amount = if rng.below(2) == 0 { most } else { Money.units(rng.below(most.units + 1)) }
+    collected.payments.push(payment(last_day, case.defendants[at], "Rivera", amount))
+    after = outcome_on(collected)
+    expect after.still_owed == before.still_owed - amount
+    expect after.must_return == before.must_return
+  }
+}
+
+test "all that's collected from a liable defendant comes off the judgment" (seed: u64) {
+  expect_collections_to_count(generated_case(seed), seed)
+  expect_collections_to_count(covering_case(seed), seed)
 }
 
 test "in the end, each defendant has borne just its own share and that share's interest" (
