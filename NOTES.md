@@ -25,6 +25,8 @@ SPEC.md is a short brief, so each of these was decided without the owner.
 4. No cent that was paid is lost or counted twice. Once everyone pays what the statement says, each
    defendant has borne just its own debts and their interest.
 5. Paying what the statement says, on its date, leaves nothing owed to or by any defendant.
+6. All that the claimant collects from a defendant, up to its Collectible figure, comes off what the
+   claimant is still owed. None of it leads to a refund.
 
 ## Other rules
 - Interest counts its start date, and not the day of the payment or the statement.
@@ -39,10 +41,12 @@ SPEC.md is a short brief, so each of these was decided without the owner.
 - A payment to the claimant goes to these, in order:
   1. The payer's own shares, and then anything else that it owes the claimant.
   2. What other defendants have paid toward those shares. That frees their money, which is applied
-     again as theirs on that day.
+     again as theirs on that day, by steps 1, 3 and 5, in the order that the defendants are listed.
+     None is freed for a refund while the payer is liable for an unpaid share.
   3. The other shares that it's jointly liable for, in proportion to what each defendant still owes.
      Each then owes the payer that much, from that day.
-  4. A refund, which the claimant owes from that day.
+  4. The rest of step 2.
+  5. A refund, which the claimant owes from that day.
 - Among one party's debts, the one whose interest starts first is paid first, and on a tie the one
   that the ruling lists first. `apply_payments` runs through all their interest, or principal, first.
 - A refund or a reimbursement is a new debt, at the case's rates. So it earns interest on all that

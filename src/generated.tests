@@ -53,7 +53,8 @@ pub fn generated_case(seed: i128) -> Case {
 }
 
 // Few cases from `generated_case` have a defendant pay after another has covered its share. These
-// are drawn so that most do, often with defendants that are jointly liable for different categories.
+// are drawn so that most do, often with defendants that are jointly liable for different
+// categories.
 pub fn covering_case(seed: i128) -> Case {
   var dice = Dice.new(seed)
   defendants = dice.some_of(all_defendants, at_least: 3)

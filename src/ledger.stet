@@ -147,7 +147,11 @@ fn Ledger.post(edit self, context: Context, payment: Payment) {
 
   funds.amount -= @pay_own_debts(context, funds)
   funds.amount -= @replace_covers(context, funds)
-  @apply_excess(context, funds)
+  funds.amount -= @cover_others(context, funds)
+
+  // If anything is left, the payer is liable for nothing more, so no cover is held back this time.
+  funds.amount -= @replace_covers(context, funds)
+  transfer(edit @repayments, context, funds, :overpayment)
 }
 
 // Returns how much of the funds that took.
@@ -182,41 +186,55 @@ fn Ledger.replace_covers(edit self, context: Context, funds: Funds) -> NonNegati
     invariant has_applied(self, old self, context, funds.date, funds.from, funds.to, replaced.units)
 
     if portion == 0 { continue }
-    repaid = Funds { ..funds, to: defendants[at], amount: portion }
+    amount = @usable_part(context, funds.of(portion), defendants[at])
+    repaid = Funds { ..funds, to: defendants[at], amount }
     taken = pay_down(edit @repayments, context, repaid, funds.from, only: :cover)
     var freed = Funds { ..funds, from: defendants[at], amount: taken }
     freed.amount -= @pay_own_debts(context, freed)
-    @apply_excess(context, freed)
+    freed.amount -= @cover_others(context, freed)
+    transfer(edit @repayments, context, freed, :overpayment)
     replaced += taken
   }
 
   replaced
 }
 
+// Returns how much of the funds may replace the creditor's cover. While the payer is liable for an
+// unpaid share that the creditor isn't, that's only what the freed money can pay off. The rest
+// would be refunded, and leave that share earning interest after the claimant had collected it.
+fn Ledger.usable_part(self, context: Context, funds: Funds, creditor: Str) -> NonNegative {
+  claim result <= funds.amount
+
+  is_liable_for_more = @shares.any(debt => {
+    debt.balance() > 0
+      and is_liable(context.case.rules, context.ruling, funds.from, debt.terms)
+      and not is_liable(context.case.rules, context.ruling, creditor, debt.terms)
+  })
+
+  if not is_liable_for_more { return funds.amount }
+
+  freed = Funds { ..funds, from: creditor }
+  shares = context.case.defendants.sum(debtor => owed(@shares, context, freed, debtor))
+  min(funds.amount, shares + owed(@repayments, context, freed, creditor))
+}
+
 // Spreads the funds over the other defendants, in proportion to how much of their shares the payer
-// is liable for. Each then owes the payer what was paid for it, and the claimant owes it the rest.
-fn Ledger.apply_excess(edit self, context: Context, funds: Funds) {
+// is liable for. Each then owes the payer what was paid for it. Returns how much of the funds that
+// took.
+fn Ledger.cover_others(edit self, context: Context, funds: Funds) -> NonNegative {
   proved require is_paid_to_claimant(funds, context) and are_owed_to_claimant(@shares, context)
   proved require funds.amount == 0 or has_paid_off(funds.from, @shares, funds.date)
 
-  claim has_applied(self, old self, context, funds.date, funds.from, funds.to, funds.amount.units)
+  claim has_applied(self, old self, context, funds.date, funds.from, funds.to, result.units)
 
-  if funds.amount == 0 { return }
+  if funds.amount == 0 { return 0 }
 
   defendants = context.case.defendants
   limits = defendants.map(debtor => owed(@shares, context, funds, debtor))
 
-  var left = funds.amount
+  var covered: Money = 0
   for at, portion in money.spread(funds.amount, limits) {
-    invariant has_applied(
-      self,
-      old self,
-      context,
-      funds.date,
-      funds.from,
-      funds.to,
-      funds.amount.units - left.units,
-    )
+    invariant has_applied(self, old self, context, funds.date, funds.from, funds.to, covered.units)
 
     if portion == 0 { continue }
     taken = pay_down(edit @shares, context, funds.of(portion), defendants[at])
@@ -226,10 +244,10 @@ fn Ledger.apply_excess(edit self, context: Context, funds: Funds) {
       Funds { ..funds, to: defendants[at], amount: taken },
       :cover,
     )
-    left -= taken
+    covered += taken
   }
 
-  transfer(edit @repayments, context, funds.of(left), :overpayment)
+  covered
 }
 
 // Whether the party can be made to pay the debt.

@@ -165,3 +165,18 @@ test "money that's freed from a cover pays its owner's debts before it covers an
     "Bolt to City: 3000.00 + 0.00",
   ]
 }
+
+test "a cover is replaced for a refund only once all that the payer is liable for is paid" {
+  // Acme has covered half of the others' medical shares, and isn't liable for their pain shares.
+  var case = paid_jointly([payment(0, "Acme", "Rivera", 36_500 + 27_375)])
+  case.revised.damages.push(Damages { ..case.revised.damages[0], category: "pain" })
+  case.rules.liability_by_category["pain"] = :joint_at_least(50)
+  case.payments.push(payment(0, "City", "Rivera", 54_750 + 9125 + 18_250 + 100))
+  expect open_debts(case, 0) == [
+    "City to Acme: 9025.00 + 0.00",
+    "Bolt to Acme: 9125.00 + 0.00",
+    "Bolt to Acme: 9125.00 + 0.00",
+    "Bolt to City: 18250.00 + 0.00",
+    "Rivera to Acme: 100.00 + 0.00",
+  ]
+}

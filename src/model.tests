@@ -166,23 +166,38 @@ fn Model.prorate(self, cents: Int, picks: [Pick]) -> List<Int> {
   divide(min(cents, totals.sum()), totals)
 }
 
-fn Model.pay_claimant(edit self, payer: Str, cents: Int, replaces_covers: Bool) {
+// `is_freed` says that the money had covered a share, and isn't a new payment.
+fn Model.pay_claimant(edit self, payer: Str, cents: Int, is_freed: Bool) {
   var left = @pay(own(payer, "Rivera", [:overpayment]), @pay(own(payer, "Rivera", [:share]), cents))
-  if replaces_covers {
-    covers = @case.defendants.map(name => own(payer, name, [:cover]))
-    for at, part in @prorate(left, covers) {
-      left -= part - @pay(covers[at], part)
-      @pay_claimant(covers[at].creditor, part, false)
-    }
-  }
-
+  if not is_freed { left = @replace_covers(payer, left) }
   others = @case.defendants.map(name => Pick { ..own(name, "Rivera", [:share]), payer })
   for at, part in @prorate(left, others) {
     left -= part - @pay(others[at], part)
     @hand_over(payer, others[at].debtor, part, :cover)
   }
 
+  if not is_freed { left = @replace_covers(payer, left) }
   @hand_over(payer, "Rivera", left, :overpayment)
+}
+
+// Returns what's left over.
+fn Model.replace_covers(edit self, payer: Str, cents: Int) -> Int {
+  var left = cents
+  covers = @case.defendants.map(name => own(payer, name, [:cover]))
+  for at, portion in @prorate(cents, covers) {
+    creditor = covers[at].creditor
+    open = @debts.filter(debt => debt.creditor == "Rivera" and debt.balance() > 0)
+    part = if open.all(debt => debt.payers.has(creditor) or not debt.payers.has(payer)) {
+      portion
+    } else {
+      min(portion, open.filter(debt => debt.payers.has(creditor)).sum(debt => debt.balance()))
+    }
+
+    left -= part - @pay(covers[at], part)
+    @pay_claimant(creditor, part, is_freed: true)
+  }
+
+  left
 }
 
 fn modeled(case: Case, ruling: Ruling, as_of: Int) -> Model {
@@ -191,7 +206,7 @@ fn modeled(case: Case, ruling: Ruling, as_of: Int) -> Model {
   loop {
     for each in case.payments.filter(payment => payment.date == day(model.today)) {
       if each.to == "Rivera" {
-        model.pay_claimant(each.from, each.amount.units, true)
+        model.pay_claimant(each.from, each.amount.units, is_freed: false)
       } else {
         model.hand_over(each.from, each.to, each.amount.units, :overpayment)
       }
