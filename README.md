@@ -7,8 +7,8 @@ owe one another. Read the open questions in [NOTES.md](NOTES.md) before you rely
 
 ## The command
 
-    stet build
-    tmp/main examples/rivera.json --as-of 2027-01-07
+    stet build src/judgment/main.stet -o tmp/judgment
+    tmp/judgment examples/rivera.json --as-of 2027-01-07
 
 In [that case](examples/rivera.json), the city had paid 800,000.00 when the appeal cut the damages
 for pain and suffering, and cut its fault from 60% to 35%. [The statement](examples/rivera.txt) begins:
@@ -23,17 +23,19 @@ for pain and suffering, and cut its fault from 60% to 35%. [The statement](examp
 It goes on to compare the two rulings, and to list each defendant. There, "Collectible" is what the
 defendant owes, plus the others' unpaid shares that it's jointly liable for. `--workings` adds each
 debt's interest and payments. The command exits with 1 if it refuses the case, with 2 for a wrong
-option or a file that it can't read, and with 3 if it can't write the statement.
+option or a file that it can't read, and with 3 if it can't write the statement. A closed pipe ends
+it quietly with 141.
 
 ## The library
 
-Import src/judgment.stet. A case can be read from JSON, or built from the types in src/case.stet.
+Add this folder to your project with `stet add DIR city/judgment`, in which you choose the scope
+`city`. A case can be read from JSON, or built from the types that [judgment.stet](judgment.stet) lists.
 `recompute` reads no files and no clock, and fails with a `Problem` if the case is inconsistent.
 
 ```stet
 import io
 import time { Date }
-import /src/judgment
+import city/judgment
 
 fn main() {
   case = judgment.read_case(io.read("examples/rivera.json"))

@@ -89,7 +89,7 @@ pub spec fn is_award_of(award: Award, case: Case, ruling: Ruling) -> Bool {
 }
 
 // The case has to be valid, and the ruling one of its two.
-pub fn Award.new(case: Case, ruling: Ruling) -> Award {
+internal fn Award.new(case: Case, ruling: Ruling) -> Award {
   claim is_award_of(result, case, ruling)
 
   // The shares, together with the settlement money that the claimant keeps, are within the award.

@@ -1,6 +1,6 @@
 // Where everyone ends up once the amounts due are paid, and then the lemmas for that. None of this
 // is compiled.
-part of judgment
+part of outcome
 
 // The claimant ends up with just the judgment and its interest, less the interest on refunds, and
 // returns only the settlement money that's above the whole award.

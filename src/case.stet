@@ -130,7 +130,7 @@ Problem is Shown {
 }
 
 // Fails with the first Problem that it finds.
-pub fn Case.validate(self, as_of: Date) {
+pub fn Case.validate(self, as_of: Date) fails Problem {
   claim succeeds == is_valid(self, as_of)
 
   @validate_parties()

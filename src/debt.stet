@@ -60,7 +60,7 @@ pub spec fn paid_toward(credit: Credit, part: Part) -> Int {
 }
 
 // Returns a debt on which nothing has been paid by `as_of`.
-pub fn Debt.new(take terms: Terms, take schedule: Frozen<Schedule>, as_of: Date) -> Debt {
+internal fn Debt.new(take terms: Terms, take schedule: Frozen<Schedule>, as_of: Date) -> Debt {
   claim result.terms == terms and result.as_of == as_of and result.credits.is_empty()
 
   interest = to_cents(exact_interest(terms.amount, schedule, terms.interest_from, as_of))
@@ -89,14 +89,14 @@ fn Debt.interest_on(self, date: Date) -> Money {
 }
 
 // What the balance will be on a later date, if nothing more is paid.
-pub fn Debt.balance_on(self, date: Date) -> Money {
+internal fn Debt.balance_on(self, date: Date) -> Money {
   require date >= @as_of
 
   @terms.amount + @interest_on(date) - @paid()
 }
 
 // Brings the interest up to a later date.
-pub fn Debt.advance(edit self, date: Date) {
+internal fn Debt.advance(edit self, date: Date) {
   require date >= @as_of
 
   claim @as_of == date and @terms == old @terms and @credits == old @credits
@@ -108,7 +108,7 @@ pub fn Debt.advance(edit self, date: Date) {
 }
 
 // Takes as much of `offered` as is due on that part, on the day `as_of`, and returns what it took.
-pub fn Debt.pay(edit self, payer: Str, part: Part, offered: NonNegative) -> NonNegative {
+internal fn Debt.pay(edit self, payer: Str, part: Part, offered: NonNegative) -> NonNegative {
   claim result == min(offered, (old self).due(part))
   claim @principal_paid.units + @interest_paid.units
     == (old @principal_paid).units + (old @interest_paid).units + result.units

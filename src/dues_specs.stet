@@ -1,6 +1,6 @@
 // What ties the amounts that people are told to pay to the debts and the totals, and then the
 // lemmas for that. None of this is compiled.
-part of judgment
+part of outcome
 
 // Each amount due is just what's unpaid on the debts from that payer to that payee.
 pub spec fn dues_match_the_debts(outcome: Outcome, case: Case, ruling: Ruling) -> Bool {

@@ -26,7 +26,7 @@ data Funds { date: Date, from: Text, to: Text, amount: NonNegative }
 
 fn Funds.of(self, amount: NonNegative) -> Funds { Funds { ..self, amount } }
 
-pub fn Ledger.new(case: Case, ruling: Ruling, award: Award, as_of: Date) -> Ledger {
+internal fn Ledger.new(case: Case, ruling: Ruling, award: Award, as_of: Date) -> Ledger {
   proved require is_valid(case, as_of) and is_valid_ruling(ruling, case)
   proved require is_award_of(award, case, ruling)
 

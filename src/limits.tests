@@ -2,7 +2,7 @@
 import time { Date }
 import ./case { Case, Ruling }
 import ./generated { generated_case }
-import ./judgment { recompute }
+import /judgment { recompute }
 import ./money { Amount, Money, max_amount }
 import ./report
 import ./samples { date, day }

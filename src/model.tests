@@ -2,7 +2,7 @@
 // a time, and calls nothing in the library.
 import ./case { Case, Payment, Ruling }
 import ./generated { generated_case, last_day }
-import ./judgment { Outcome, recompute }
+import /judgment { Outcome, recompute }
 import ./samples { day }
 
 const scale: i128 = 365_000_000

@@ -23,7 +23,7 @@ const last_day: time.DayNumber = 2_932_896  // 9999-12-31
 pub spec fn is_interest_free(schedule: Schedule) -> Bool { schedule.periods.is_empty() }
 
 // The rates may be in any order. With none, nothing earns interest.
-pub fn Schedule.new(rates: [Rate]) -> Schedule {
+internal fn Schedule.new(rates: [Rate]) -> Schedule {
   claim if rates.is_empty() { is_interest_free(result) }
   claim if rates.all_distinct(rate => rate.from) { follows_rates(result, rates) }
 
@@ -39,7 +39,7 @@ pub fn Schedule.new(rates: [Rate]) -> Schedule {
 }
 
 // Whether there are rates, but none of them is in force yet on that date.
-pub fn Schedule.starts_after(self, date: Date) -> Bool {
+internal fn Schedule.starts_after(self, date: Date) -> Bool {
   @periods.first() is some(period) and period.first > date.day_number()
 }
 
@@ -56,7 +56,7 @@ pub spec fn accrual_of(schedule: Schedule, from: Date, until: Date) -> Int {
 }
 
 // Adds up the rate in force on each day from `from` up to, but not including, `until`.
-pub fn Schedule.accrual(self, from: Date, until: Date) -> Int {
+internal fn Schedule.accrual(self, from: Date, until: Date) -> Int {
   claim result == accrual_of(self, from, until)
 
   @periods.sum(period => period.accrual(from, until))

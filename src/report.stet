@@ -3,7 +3,7 @@
 import unicode { Align }
 import ./case { Case }
 import ./debt { Debt }
-import ./judgment { Outcome, Statement }
+import /judgment { Outcome, Statement }
 import ./money { Money, show, show_percent }
 
 pub fn summary(case: Case, statement: Statement) -> Text {

@@ -1,6 +1,6 @@
 // Reads the printed statement back, as the people who pay by it would, on generated cases.
 import ./generated { generated_case, last_day }
-import ./judgment { recompute }
+import /judgment { recompute }
 import ./samples { day, payment }
 
 fn printed(case: Case) -> Text { summary(case, recompute(case, day(last_day))) }

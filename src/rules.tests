@@ -2,7 +2,7 @@
 import random
 import ./case { Case, Payment }
 import ./generated { covering_case, generated_case, last_day }
-import ./judgment { Outcome, recompute }
+import /judgment { Outcome, recompute }
 import ./money { Money, whole }
 import ./samples { day, payment }
 

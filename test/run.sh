@@ -1,8 +1,11 @@
 #!/bin/sh
-# Runs the built program, $PROGRAM, on the example. It starts in an empty folder.
+# Runs the built program, $PROGRAM, on the example.
 set -eu
 
-examples=$(dirname "$0")/../examples
+examples=$(cd "$(dirname "$0")/../examples" && pwd)
+scratch=$(mktemp -d)
+trap 'rm -rf "$scratch"' EXIT
+cd "$scratch"
 
 "$PROGRAM" "$examples/rivera.json" --as-of 2027-01-07 > out
 diff "$examples/rivera.txt" out

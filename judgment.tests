@@ -1,5 +1,4 @@
-import ./case { Damages, Settlement }
-import ./samples { day, payment, ruling, sample_case }
+import ./src/samples { day, payment, ruling, sample_case }
 
 // City pays 44,000.00 on day 10, when its revised share and the interest come to 36,600.00.
 fn overpaid() -> Case {

@@ -1,10 +1,10 @@
 // These tests run the real main on a simulated machine.
 import tasks
 import server/scenarios { CommandResult, run_command, start_command }
-import ./samples
+import /src/samples
 
-const example: [u8] = embed "../examples/rivera.json"
-const example_statement: [u8] = embed "../examples/rivera.txt"
+const example: [u8] = embed "../../examples/rivera.json"
+const example_statement: [u8] = embed "../../examples/rivera.txt"
 
 fn with_tool(scene: fn()) {
   scenarios.run(main, autostart: false, files: [("case.json", example.utf8_lossy())], scene)

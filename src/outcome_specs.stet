@@ -1,6 +1,6 @@
 // The rules that `recompute` is proved to keep, and then the lemmas for the first. None of this is
 // compiled.
-part of judgment
+part of outcome
 
 // What the claimant has had from anyone, plus what it's still owed, less what it must return, is no
 // more than the award and its interest.

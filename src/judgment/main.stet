@@ -3,8 +3,8 @@ import cli
 import io
 import system
 import time
-import ./judgment
-import ./report
+import /judgment
+import /src/report
 
 // Recomputes a partly paid judgment after an appeal, from a case in JSON.
 data Options {

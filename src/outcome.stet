@@ -1,8 +1,6 @@
-// Recomputes a partly paid judgment after an appeal. This is the library's entry point: build a
-// Case or read one with `read_case`, and pass it to `recompute`.
-part judgment_specs, dues_specs, balance_specs
+// Works out where one ruling leaves everyone.
+part outcome_specs, dues_specs, balance_specs
 
-import json
 import time { Date }
 import ./award { Award, is_award_of, judgment_in, meets_joint_rule }
 import ./case {
@@ -15,12 +13,6 @@ import ./ledger {
   paid_out, principal_of,
 }
 import ./money { Money, Percent }
-
-pub data Statement {
-  as_of: Date,
-  revised: Outcome,
-  original: Outcome,  // Where the same payments would have left things without the appeal.
-}
 
 // Where one ruling leaves everyone. What's owed includes interest up to the statement's date.
 pub data Outcome {
@@ -53,35 +45,7 @@ pub data Position {
 // What one defendant owes another.
 pub data Reimbursement { from: Text, to: Text, amount: Money }
 
-// Reads a case from JSON. An unknown field is an error, so a misspelled rule isn't ignored.
-pub fn read_case(text: [u8]) -> Case { json.decode_strict<Case>(text) }
-
-// Works out who owes what on `as_of`, counting the payments made on that day, and interest up to
-// it. Fails with a Problem if the case is inconsistent.
-pub fn recompute(case: Case, as_of: Date) -> Statement {
-  claim if succeeds { keeps_within_award(result.revised, case, case.revised) }
-  claim if succeeds { charges_only_the_liable(result.revised, case, case.revised) }
-  claim if succeeds { accounts_for_every_cent(result.revised, case, as_of) }
-  claim if succeeds { earns_the_rates(result.revised.ledger, case) }
-  claim if succeeds { is_credited_when_paid(result.revised.ledger, case.payments) }
-  claim if succeeds {
-    has_grounds_for_repayments(result.revised.ledger, case, case.revised)
-  }
-
-  claim if succeeds { dues_match_the_debts(result.revised, case, case.revised) }
-  claim if succeeds { dues_add_up(result.revised) }
-  claim if succeeds { claimant_gets_the_judgment(result.revised, case) }
-  claim if succeeds { each_bears_its_own(result.revised, case) }
-
-  case.validate(as_of)
-  Statement {
-    as_of,
-    revised: outcome_of(case, case.revised, as_of),
-    original: outcome_of(case, case.original, as_of),
-  }
-}
-
-fn outcome_of(case: Case, ruling: Ruling, as_of: Date) -> Outcome {
+pub fn outcome_of(case: Case, ruling: Ruling, as_of: Date) -> Outcome {
   proved require is_valid(case, as_of) and is_valid_ruling(ruling, case)
 
   claim if succeeds { keeps_within_award(result, case, ruling) }

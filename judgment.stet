@@ -1,0 +1,85 @@
+// Recomputes a partly paid judgment after an appeal. Build a Case or read one with `read_case`, and
+// pass it to `recompute`.
+pub module
+
+import json
+import time { Date }
+import ./src/award
+import ./src/case
+import ./src/debt
+import ./src/ledger { earns_the_rates, has_grounds_for_repayments, is_credited_when_paid }
+import ./src/money
+import ./src/outcome {
+  accounts_for_every_cent, charges_only_the_liable, claimant_gets_the_judgment, dues_add_up,
+  dues_match_the_debts, each_bears_its_own, keeps_within_award, outcome_of,
+}
+import ./src/rates
+
+// What a caller supplies.
+pub type Case = case.Case
+pub type Name = case.Name
+pub type Ruling = case.Ruling
+pub type Damages = case.Damages
+pub type Settlement = case.Settlement
+pub type Payment = case.Payment
+pub type Rules = case.Rules
+pub type Liability = case.Liability
+pub type SettlementCredit = case.SettlementCredit
+pub type PaymentOrder = case.PaymentOrder
+pub type Rate = rates.Rate
+pub type Money = money.Money
+pub type NonNegative = money.NonNegative
+pub type Amount = money.Amount
+pub type Percentage = money.Percentage
+pub type Percent = money.Percent
+
+// What it gets back.
+pub type Outcome = outcome.Outcome
+pub type Position = outcome.Position
+pub type Reimbursement = outcome.Reimbursement
+pub type Award = award.Award
+pub type Category = award.Category
+pub type Share = award.Share
+pub type Ledger = ledger.Ledger
+pub type Debt = debt.Debt
+pub type Terms = debt.Terms
+pub type Basis = debt.Basis
+pub type Credit = debt.Credit
+pub type Part = debt.Part
+pub type Schedule = rates.Schedule
+pub type Problem = case.Problem
+pub type Stage = case.Stage
+
+pub data Statement {
+  as_of: Date,
+  revised: Outcome,
+  original: Outcome,  // Where the same payments would have left things without the appeal.
+}
+
+// Reads a case from JSON. An unknown field is an error, so a misspelled rule isn't ignored.
+pub fn read_case(text: [u8]) -> Case fails json.Error { json.decode_strict<Case>(text) }
+
+// Works out who owes what on `as_of`, counting the payments made on that day, and interest up to
+// it. Fails with a Problem if the case is inconsistent.
+pub fn recompute(case: Case, as_of: Date) -> Statement fails Problem {
+  claim if succeeds { keeps_within_award(result.revised, case, case.revised) }
+  claim if succeeds { charges_only_the_liable(result.revised, case, case.revised) }
+  claim if succeeds { accounts_for_every_cent(result.revised, case, as_of) }
+  claim if succeeds { earns_the_rates(result.revised.ledger, case) }
+  claim if succeeds { is_credited_when_paid(result.revised.ledger, case.payments) }
+  claim if succeeds {
+    has_grounds_for_repayments(result.revised.ledger, case, case.revised)
+  }
+
+  claim if succeeds { dues_match_the_debts(result.revised, case, case.revised) }
+  claim if succeeds { dues_add_up(result.revised) }
+  claim if succeeds { claimant_gets_the_judgment(result.revised, case) }
+  claim if succeeds { each_bears_its_own(result.revised, case) }
+
+  case.validate(as_of)
+  Statement {
+    as_of,
+    revised: outcome_of(case, case.revised, as_of),
+    original: outcome_of(case, case.original, as_of),
+  }
+}
