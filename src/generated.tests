@@ -77,10 +77,14 @@ pub fn covering_case(seed: i128) -> Case {
   for _ in 0..dice.pick([1, 2, 4, 12]) {
     (from, to) = (dice.pick(defendants), dice.pick(defendants))
     amount = dice.amount(total / dice.pick([1, 2, 4]) + 1)
-    case.payments.push(payment(dice.day(), from, "Rivera", amount))
-    if from != to and dice.below(3) == 0 {
-      sender = dice.pick([from, "Rivera"])
-      case.payments.push(payment(dice.day(), sender, to, dice.amount(total / 8 + 1)))
+    on = dice.day()
+    case.payments.push(payment(on, from, "Rivera", amount))
+
+    // The claimant may hand some back, and one defendant may pay another directly.
+    smaller = dice.amount(amount.units / 4 + 1)
+    if dice.below(2) == 0 { case.payments.push(payment(on, "Rivera", from, smaller)) }
+    if dice.below(4) == 0 and from != to {
+      case.payments.push(payment(dice.day(), from, to, smaller))
     }
   }
 

@@ -1,7 +1,7 @@
 // A slow model of the rules in README.md and NOTES.md. It counts in cents, adds interest one day at
 // a time, and calls nothing in the library.
 import ./case { Case, Payment, Ruling }
-import ./generated { generated_case, last_day }
+import ./generated { covering_case, generated_case, last_day }
 import /judgment { Outcome, recompute }
 import ./samples { day }
 
@@ -235,10 +235,16 @@ fn expect_same(outcome: Outcome, model: Model) {
   }
 }
 
-test "both rulings' outcomes match the model, to the cent" (seed: u64, days_later: u8) {
-  case = generated_case(seed)
-  as_of = last_day + Int(days_later)
+fn expect_to_match(case: Case, as_of: Int) {
   statement = recompute(case, day(as_of))
   expect_same(statement.revised, modeled(case, case.revised, as_of))
   expect_same(statement.original, modeled(case, case.original, as_of))
+}
+
+test "both rulings' outcomes match the model, to the cent" (seed: u64, days_later: u8) {
+  expect_to_match(generated_case(seed), last_day + Int(days_later))
+}
+
+test "they match it where defendants cover one another's shares" (seed: u64, days_later: u8) {
+  expect_to_match(covering_case(seed), last_day + Int(days_later))
 }

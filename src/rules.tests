@@ -75,11 +75,12 @@ test "a severally liable defendant's bill ignores what the others pay" (seed: u6
 }
 
 test "paying what's due closes the case, and no more interest ever runs" (seed: u64) {
-  case = paid_in_full(generated_case(seed), seed)
-  later = outcome_on(case, last_day + 5000)
-  expect later.still_owed == 0 and later.reimbursements == []
-  expect later.must_return == later.award.settlement_surplus
-  expect later.interest == outcome_on(generated_case(seed)).interest
+  for case in [generated_case(seed), covering_case(seed)] {
+    later = outcome_on(paid_in_full(case, seed), last_day + 5000)
+    expect later.still_owed == 0 and later.reimbursements == []
+    expect later.must_return == later.award.settlement_surplus
+    expect later.interest == outcome_on(case).interest
+  }
 }
 
 // Has the claimant collect from one defendant after another, up to what the statement allows.
@@ -115,10 +116,11 @@ test "in the end, each defendant has borne just its own share and that share's i
 }
 
 test "no two parties owe each other at once" (seed: u64) {
-  outcome = outcome_on(generated_case(seed))
-  expect outcome.positions.all(each => each.owes == 0 or each.refund == 0)
-  for one in outcome.reimbursements {
-    expect not outcome.reimbursements.any(other => other.from == one.to and other.to == one.from)
+  for outcome in [outcome_on(generated_case(seed)), outcome_on(covering_case(seed))] {
+    expect outcome.positions.all(each => each.owes == 0 or each.refund == 0)
+    for one in outcome.reimbursements {
+      expect not outcome.reimbursements.any(other => other.from == one.to and other.to == one.from)
+    }
   }
 }
 
