@@ -11,7 +11,7 @@ import ./src/ledger { earns_the_rates, has_grounds_for_repayments, is_credited_w
 import ./src/money
 import ./src/outcome {
   accounts_for_every_cent, charges_only_the_liable, claimant_gets_the_judgment, dues_add_up,
-  dues_match_the_debts, each_bears_its_own, keeps_within_award, outcome_of,
+  dues_match_the_debts, each_bears_its_own, keeps_within_award, outcome_of, owes_the_awarded_shares,
 }
 import ./src/rates
 
@@ -63,6 +63,7 @@ pub fn read_case(text: [u8]) -> Case fails json.Error { json.decode_strict<Case>
 // it. Fails with a Problem if the case is inconsistent.
 pub fn recompute(case: Case, as_of: Date) -> Statement fails Problem {
   claim if succeeds { keeps_within_award(result.revised, case, case.revised) }
+  claim if succeeds { owes_the_awarded_shares(result.revised) }
   claim if succeeds { charges_only_the_liable(result.revised, case, case.revised) }
   claim if succeeds { accounts_for_every_cent(result.revised, case, as_of) }
   claim if succeeds { earns_the_rates(result.revised.ledger, case) }

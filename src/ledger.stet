@@ -35,6 +35,7 @@ internal fn Ledger.new(case: Case, ruling: Ruling, award: Award, as_of: Date) ->
   claim is_credited_when_paid(result, case.payments)
   claim principal_of(result.shares) == judgment_in(award.categories)
   claim has_no_repeats(result.shares)
+  claim every debt in result.shares { is_share_in(debt.terms, award) }
   claim every debt in result.shares {
     debt.as_of == as_of
       and is_awarded(debt.terms, case, ruling)
@@ -69,7 +70,9 @@ fn open_shares(context: Context, award: Award, as_of: Date) -> List<Debt> {
   proved require is_award_of(award, context.case, context.ruling)
 
   claim principal_of(result) == judgment_in(award.categories) and has_no_repeats(result)
-  claim every debt in result { is_new_share(debt, context) }
+  claim every debt in result {
+    is_new_share(debt, context) and is_share_in(debt.terms, award)
+  }
 
   claim every party: Text { cash_in(result, party) == 0 }
   claim every party: Text, date: Date { cash_dated(result, party, date) == 0 }
@@ -77,7 +80,10 @@ fn open_shares(context: Context, award: Award, as_of: Date) -> List<Debt> {
   var debts = List<Debt>()
   for at, category in award.categories {
     invariant principal_of(debts) == judgment_in(award.categories[..at])
-    invariant every debt in debts { is_new_share(debt, context) }
+    invariant every debt in debts {
+      is_new_share(debt, context) and is_share_in(debt.terms, award)
+    }
+
     invariant has_no_repeats(debts) and every debt in debts {
       any done in 0..at {
         debt.terms.basis == :share(context.ruling.damages[done].category)
@@ -87,7 +93,10 @@ fn open_shares(context: Context, award: Award, as_of: Date) -> List<Debt> {
     for index, share in category.shares {
       invariant principal_of(debts)
         == judgment_in(award.categories[..at]) + total_of(category.shares[..index])
-      invariant every debt in debts { is_new_share(debt, context) }
+      invariant every debt in debts {
+        is_new_share(debt, context) and is_share_in(debt.terms, award)
+      }
+
       invariant has_no_repeats(debts) and every debt in debts {
         (any done in 0..at {
           debt.terms.basis == :share(context.ruling.damages[done].category)

@@ -73,6 +73,15 @@ pub spec fn is_awarded(terms: Terms, case: Case, ruling: Ruling) -> Bool {
     }
 }
 
+// Whether the award gives the debtor just that amount of that category.
+pub spec fn is_share_in(terms: Terms, award: Award) -> Bool {
+  any category in award.categories {
+    terms.basis == :share(category.damages.category) and any share in category.shares {
+      share.defendant == terms.debtor and share.amount == terms.amount
+    }
+  }
+}
+
 // Whether each defendant has at most one share of each category.
 pub spec fn has_no_repeats(shares: [Debt]) -> Bool {
   shares.all_distinct(debt => (debt.terms.debtor, debt.terms.basis))

@@ -10,7 +10,7 @@ import ./debt { Debt, Terms }
 import ./ledger {
   Ledger, cash_in, cash_of, cost_to, earns_the_rates, has_grounds_for_repayments, has_no_repeats,
   is_awarded, is_between_parties, is_credited_when_paid, is_fairly_paid, is_liable, is_repayment,
-  paid_out, principal_of,
+  is_share_in, paid_out, principal_of,
 }
 import ./money { Money, Percent }
 
@@ -49,6 +49,7 @@ pub fn outcome_of(case: Case, ruling: Ruling, as_of: Date) -> Outcome {
   proved require is_valid(case, as_of) and is_valid_ruling(ruling, case)
 
   claim if succeeds { keeps_within_award(result, case, ruling) }
+  claim if succeeds { owes_the_awarded_shares(result) }
   claim if succeeds { charges_only_the_liable(result, case, ruling) }
   claim if succeeds { accounts_for_every_cent(result, case, as_of) }
   claim if succeeds { earns_the_rates(result.ledger, case) }

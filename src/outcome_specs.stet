@@ -18,6 +18,14 @@ pub spec fn keeps_within_award(outcome: Outcome, case: Case, ruling: Ruling) -> 
     and had + outcome.still_owed.units - outcome.must_return.units <= award + interest
 }
 
+// The debts are the award's shares, category by category. Otherwise principal could move to a
+// category whose interest starts earlier, and the claimant would get more interest than was
+// awarded.
+pub spec fn owes_the_awarded_shares(outcome: Outcome) -> Bool {
+  principal_of(outcome.ledger.shares) == judgment_in(outcome.award.categories)
+    and every debt in outcome.ledger.shares { is_share_in(debt.terms, outcome.award) }
+}
+
 // A defendant's money goes only to shares that it's liable for. If that's just its own, then it
 // has one share of a category at most, which is within its fault's part of the damages, and the
 // claimant can collect nothing else from it.
