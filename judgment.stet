@@ -4,7 +4,7 @@ pub module
 
 import json
 import time { Date }
-import ./src/award
+import ./src/award { takes_off_no_more }
 import ./src/case
 import ./src/debt
 import ./src/ledger { earns_the_rates, has_grounds_for_repayments, is_credited_when_paid }
@@ -63,6 +63,7 @@ pub fn read_case(text: [u8]) -> Case fails json.Error { json.decode_strict<Case>
 // it. Fails with a Problem if the case is inconsistent.
 pub fn recompute(case: Case, as_of: Date) -> Statement fails Problem {
   claim if succeeds { keeps_within_award(result.revised, case, case.revised) }
+  claim if succeeds { takes_off_no_more(result.revised.award, case, case.revised) }
   claim if succeeds { owes_the_awarded_shares(result.revised) }
   claim if succeeds { charges_only_the_liable(result.revised, case, case.revised) }
   claim if succeeds { accounts_for_every_cent(result.revised, case, as_of) }

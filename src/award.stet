@@ -88,9 +88,34 @@ pub spec fn is_award_of(award: Award, case: Case, ruling: Ruling) -> Bool {
   }
 }
 
+// Whether nothing comes off the damages but the claimant's fault, and the settling parties' fault
+// or their money. That money is spread over the categories in proportion to what each awards.
+pub spec fn takes_off_no_more(award: Award, case: Case, ruling: Ruling) -> Bool {
+  settled = case.settlements.sum(settlement => settlement.amount.units)
+  total = award.categories.sum(category => category.net_award().units)
+  every category in award.categories {
+    takes_off_claimant_fault(category, case, ruling)
+      and (credits_settled_fault(category, case, ruling)
+        or (category.settlement_credit.units - 1) * total < settled * category.net_award().units)
+  }
+}
+
+spec fn takes_off_claimant_fault(category: Category, case: Case, ruling: Ruling) -> Bool {
+  fault = ruling.fault_of(case.claimant).units
+  is_within_share(category.claimant_share, category.damages.amount, fault, whole)
+}
+
+spec fn credits_settled_fault(category: Category, case: Case, ruling: Ruling) -> Bool {
+  fault = whole
+    - ruling.fault_of(case.claimant).units
+    - case.defendants.sum(defendant => ruling.fault_of(defendant).units)
+  is_within_share(category.settlement_credit, category.damages.amount, fault, whole)
+}
+
 // The case has to be valid, and the ruling one of its two.
 internal fn Award.new(case: Case, ruling: Ruling) -> Award {
   claim is_award_of(result, case, ruling)
+  claim takes_off_no_more(result, case, ruling)
 
   // The shares, together with the settlement money that the claimant keeps, are within the award.
   claim result.settled.units == case.settlements.sum(settlement => settlement.amount.units)
@@ -109,6 +134,12 @@ internal fn Award.new(case: Case, ruling: Ruling) -> Award {
         and (index >= at or each.settlement_credit >= paid[index])
     }
 
+    invariant every index, each in categories {
+      each.damages == by_fault[index].damages
+        and each.claimant_share == by_fault[index].claimant_share
+        and each.settlement_credit <= max(paid[index], by_fault[index].settlement_credit)
+    }
+
     category.credit_settlements(paid[at], case.rules.settlement_credit)
   }
 
@@ -123,6 +154,8 @@ internal fn Award.new(case: Case, ruling: Ruling) -> Award {
 
 fn divide_by_fault(case: Case, ruling: Ruling, damages: Damages) -> Category {
   claim result.damages == damages and follows_ruling(result, case, ruling)
+  claim takes_off_claimant_fault(result, case, ruling)
+    and credits_settled_fault(result, case, ruling)
 
   claimant_fault = ruling.fault_of(case.claimant).units
   defendant_faults = case.defendants.map(defendant => ruling.fault_of(defendant).units)
@@ -145,7 +178,7 @@ fn divide_by_fault(case: Case, ruling: Ruling, damages: Damages) -> Category {
 fn Category.credit_settlements(edit self, paid: NonNegative, rule: SettlementCredit) {
   require paid <= @net_award()
 
-  claim @settlement_credit >= paid
+  claim paid <= @settlement_credit <= max(paid, old @settlement_credit)
   claim @damages == old @damages and @claimant_share == old @claimant_share
   claim @shares.size == (old @shares).size
   claim every at, share in @shares { share == Share { ..(old @shares)[at], amount: share.amount } }

@@ -43,6 +43,9 @@ pub fn spread(amount: NonNegative, limits: [Money]) -> List<Money> {
   claim result.size == limits.size
   claim result.sum(part => part.units) == min(amount.units, limits.sum(limit => limit.units))
   claim every at, part in result { 0 <= part <= limits[at] }
+  claim every at, part in result {
+    part == 0 or is_within_share(part, amount, limits[at].units, limits.sum(limit => limit.units))
+  }
 
   weights = limits.map(limit => limit.units)
   if amount.units >= weights.sum() { copy limits } else { split(amount, weights) }
