@@ -92,6 +92,8 @@ fn Debt.interest_on(self, date: Date) -> Money {
 internal fn Debt.balance_on(self, date: Date) -> Money {
   require date >= @as_of
 
+  claim result.units == payoff(self, date)
+
   @terms.amount + @interest_on(date) - @paid()
 }
 
@@ -101,6 +103,7 @@ internal fn Debt.advance(edit self, date: Date) {
 
   claim @as_of == date and @terms == old @terms and @credits == old @credits
   claim if date == old @as_of or is_paid_off(old self) { @interest == old @interest }
+  claim payoff(self, date) == payoff(old self, date)
 
   proof rates.accrual_grows(@schedule, @terms.interest_from, @as_of, date)
   @interest = @interest_on(date)
@@ -113,6 +116,7 @@ internal fn Debt.pay(edit self, payer: Str, part: Part, offered: NonNegative) ->
   claim @principal_paid.units + @interest_paid.units
     == (old @principal_paid).units + (old @interest_paid).units + result.units
   claim @terms == old @terms and @as_of == old @as_of and @interest == old @interest
+  claim payoff(self, @as_of) == payoff(old self, @as_of) - result.units
   claim @credits
     == if result == 0 {
       old @credits

@@ -23,6 +23,17 @@ pub spec fn is_paid_off(debt: Debt) -> Bool {
   debt.principal_paid == debt.terms.amount and debt.interest_paid == debt.interest
 }
 
+// What it would take to pay the debt off on that date, or on `as_of` if that's later.
+pub spec fn payoff(debt: Debt, date: Date) -> Int {
+  claim result >= 0 and (result == 0) == is_paid_off(debt)
+
+  until = if date < debt.as_of { debt.as_of } else { date }
+  proof rates.accrual_grows(debt.schedule, debt.terms.interest_from, debt.as_of, until)
+  principal = debt.terms.amount.units - debt.principal_paid.units
+  earned = debt.stopped + principal * accrual_of(debt.schedule, debt.terms.interest_from, until)
+  principal + earned / accrual_scale - debt.interest_paid.units
+}
+
 pub spec fn credited_on(debt: Debt, date: Date) -> Int {
   debt.credits.sum(credit => if credit.date == date { credit.amount.units } else { 0 })
 }

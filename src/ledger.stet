@@ -7,7 +7,7 @@ import ./case {
   Case, Payment, PaymentOrder, Rules, Ruling, has_valid_parties, is_defendant, is_party, is_valid,
   is_valid_ruling,
 }
-import ./debt { Basis, Debt, Part, Terms, credited_on, daily_interest, is_paid_off }
+import ./debt { Basis, Debt, Part, Terms, credited_on, daily_interest, is_paid_off, payoff }
 import ./money { Money, NonNegative }
 import ./rates { Schedule, follows_rates }
 
@@ -235,14 +235,28 @@ fn Ledger.cover_others(edit self, context: Context, funds: Funds) -> NonNegative
   proved require funds.amount == 0 or has_paid_off(funds.from, @shares, funds.date)
 
   claim has_applied(self, old self, context, funds.date, funds.from, funds.to, result.units)
+  claim result == funds.amount
+    or has_covered_all(funds.from, @shares, funds.date, context.case, context.ruling)
 
   if funds.amount == 0 { return 0 }
 
   defendants = context.case.defendants
   limits = defendants.map(debtor => owed(@shares, context, funds, debtor))
 
+  portions = money.spread(funds.amount, limits)
   var covered: Money = 0
-  for at, portion in money.spread(funds.amount, limits) {
+  for at, portion in portions {
+    invariant covered.units == portions[..at].sum(part => part.units)
+    invariant every index, debtor in defendants {
+      total_payoff(@shares, context, funds, debtor, none)
+        == limits[index].units - if index < at { portions[index].units } else { 0 }
+    }
+
+    invariant every debt in @shares {
+      not is_payable(debt.terms, context, funds, debt.terms.debtor, none)
+        or debt.as_of <= funds.date
+    }
+
     invariant has_applied(self, old self, context, funds.date, funds.from, funds.to, covered.units)
 
     if portion == 0 { continue }
@@ -254,6 +268,16 @@ fn Ledger.cover_others(edit self, context: Context, funds: Funds) -> NonNegative
       :cover,
     )
     covered += taken
+  }
+
+  prove if covered != funds.amount {
+    every at, portion in portions { portion == limits[at] }
+  }
+
+  prove if covered != funds.amount {
+    has_covered_all(funds.from, @shares, funds.date, context.case, context.ruling)
+  } by {
+    nothing_is_left_to_cover(@shares, context, funds)
   }
 
   covered
@@ -276,6 +300,11 @@ fn is_payable(terms: Terms, context: Context, funds: Funds, debtor: Str, only: B
 
 // Returns the most that `pay_down` could take.
 fn owed(debts: [Debt], context: Context, funds: Funds, debtor: Str, only: Basis? = none) -> Money {
+  claim result.units == total_payoff(debts, context, funds, debtor, only)
+  claim every debt in debts {
+    not is_payable(debt.terms, context, funds, debtor, only) or debt.as_of <= funds.date
+  }
+
   debts.sum(debt => {
     if is_payable(debt.terms, context, funds, debtor, only) {
       debt.balance_on(funds.date)
@@ -302,6 +331,18 @@ fn pay_down(
   claim result <= funds.amount and is_later(debts, old debts, context)
   claim has_moved(debts, old debts, funds.date, debtor, funds.to, result.units)
 
+  claim total_payoff(debts, context, funds, debtor, only)
+    == total_payoff(old debts, context, funds, debtor, only) - result.units
+  claim result.units
+    == min(funds.amount.units, total_payoff(old debts, context, funds, debtor, only))
+  claim every at, debt in debts {
+    if is_payable(debt.terms, context, funds, debtor, only) {
+      debt.as_of == funds.date
+    } else {
+      debt == (old debts)[at]
+    }
+  }
+
   // It takes nothing unless something is due, and leaves nothing over until all is paid.
   claim result == 0 or has_due(old debts, context, funds, debtor, only)
   claim result == funds.amount or every debt in debts {
@@ -314,6 +355,16 @@ fn pay_down(
     invariant left <= funds.amount and is_later(debts, old debts, context)
     invariant has_moved(debts, old debts, funds.date, debtor, funds.to, (funds.amount - left).units)
     invariant left == funds.amount or has_due(old debts, context, funds, debtor, only)
+    invariant total_payoff(debts, context, funds, debtor, only)
+      == total_payoff(old debts, context, funds, debtor, only) - (funds.amount - left).units
+    invariant every at, debt in debts {
+      if is_payable(debt.terms, context, funds, debtor, only) {
+        round == 0 or debt.as_of == funds.date
+      } else {
+        debt == (old debts)[at]
+      }
+    }
+
     invariant left == 0 or every debt in debts {
       not is_payable(debt.terms, context, funds, debtor, only)
         or is_cleared(debt, parts[..round], funds.date)
@@ -330,6 +381,16 @@ fn pay_down(
         (funds.amount - left).units,
       )
       invariant left == funds.amount or has_due(old debts, context, funds, debtor, only)
+      invariant total_payoff(debts, context, funds, debtor, only)
+        == total_payoff(old debts, context, funds, debtor, only) - (funds.amount - left).units
+      invariant every index, each in debts {
+        if is_payable(each.terms, context, funds, debtor, only) {
+          round == 0 and index >= at or each.as_of == funds.date
+        } else {
+          each == (old debts)[index]
+        }
+      }
+
       invariant left == 0 or every index, each in debts {
         not is_payable(each.terms, context, funds, debtor, only)
           or is_cleared(each, parts[..if index < at { round + 1 } else { round }], funds.date)

@@ -8,8 +8,10 @@ pub spec fn has_grounds_for_repayments(ledger: Ledger, case: Case, ruling: Rulin
 spec fn has_grounds(repayment: Terms, shares: [Debt], case: Case, ruling: Ruling) -> Bool {
   payer = repayment.creditor
   if repayment.debtor == case.claimant {
-    // Otherwise the payer's shares would go on earning interest after it had paid.
+    // Otherwise a share that the payer is liable for would go on earning interest after it had
+    // paid.
     has_paid_off(payer, shares, repayment.interest_from)
+      and has_covered_all(payer, shares, repayment.interest_from, case, ruling)
   } else if repayment.basis is :cover {
     // Otherwise the payer's money would have gone to a share that it isn't liable for.
     any debt in shares {
@@ -30,12 +32,30 @@ spec fn has_paid_off(defendant: Str, shares: [Debt], date: Date) -> Bool {
   every debt in shares { debt.terms.debtor != defendant or is_paid_off_by(debt, date) }
 }
 
+// Whether all the shares that the defendant is jointly liable for are paid off.
+spec fn has_covered_all(
+  defendant: Str,
+  shares: [Debt],
+  date: Date,
+  case: Case,
+  ruling: Ruling,
+) -> Bool {
+  every debt in shares {
+    if debt.terms.basis is :share(category)
+        and meets_joint_rule(case.rules, category, ruling.fault_of(defendant)) {
+      is_paid_off_by(debt, date)
+    }
+  }
+}
+
 spec fn is_paid_off_by(debt: Debt, date: Date) -> Bool {
   is_paid_off(debt) and every credit in debt.credits { credit.date <= date }
 }
 
 spec fn are_owed_to_claimant(shares: [Debt], context: Context) -> Bool {
-  every debt in shares { debt.terms.creditor == context.case.claimant }
+  every debt in shares {
+    debt.terms.creditor == context.case.claimant and is_defendant(debt.terms.debtor, context.case)
+  }
 }
 
 // Whether the list has the same debts, and any others are owed back by the funds' payee.
@@ -63,7 +83,42 @@ spec fn has_due(debts: [Debt], context: Context, funds: Funds, debtor: Str, only
   }
 }
 
+// What it would take to pay off the debts that `pay_down` would apply the funds to.
+spec fn total_payoff(
+  debts: [Debt],
+  context: Context,
+  funds: Funds,
+  debtor: Str,
+  only: Basis?,
+) -> Int {
+  debts.sum(debt => {
+    if is_payable(debt.terms, context, funds, debtor, only) { payoff(debt, funds.date) } else { 0 }
+  })
+}
+
 // Whether nothing is due on that date on any of those parts of the debt.
 spec fn is_cleared(debt: Debt, parts: [Part], date: Date) -> Bool {
   every part in parts { debt.as_of == date and debt.due(part) == 0 }
+}
+
+proof fn nothing_is_left_to_cover(shares: [Debt], context: Context, funds: Funds) {
+  require is_paid_to_claimant(funds, context), are_owed_to_claimant(shares, context)
+  require every debtor in context.case.defendants {
+    total_payoff(shares, context, funds, debtor, none) == 0
+  }
+
+  require every debt in shares {
+    not is_payable(debt.terms, context, funds, debt.terms.debtor, none) or debt.as_of <= funds.date
+  }
+
+  claim has_covered_all(funds.from, shares, funds.date, context.case, context.ruling)
+
+  prove every debt in shares {
+    total_payoff(shares, context, funds, debt.terms.debtor, none) == 0
+  }
+
+  prove every debt in shares {
+    not is_payable(debt.terms, context, funds, debt.terms.debtor, none)
+      or payoff(debt, funds.date) == 0
+  }
 }
