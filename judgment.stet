@@ -5,7 +5,7 @@ pub module
 import json
 import time { Date }
 import ./src/award { takes_off_no_more }
-import ./src/case
+import ./src/case { is_valid }
 import ./src/debt
 import ./src/ledger { earns_the_rates, has_grounds_for_repayments, is_credited_when_paid }
 import ./src/money
@@ -62,21 +62,9 @@ pub fn read_case(text: [u8]) -> Case fails json.Error { json.decode_strict<Case>
 // Works out who owes what on `as_of`, counting the payments made on that day, and interest up to
 // it. Fails with a Problem if the case is inconsistent.
 pub fn recompute(case: Case, as_of: Date) -> Statement fails Problem {
-  claim if succeeds { keeps_within_award(result.revised, case, case.revised) }
-  claim if succeeds { takes_off_no_more(result.revised.award, case, case.revised) }
-  claim if succeeds { owes_the_awarded_shares(result.revised) }
-  claim if succeeds { charges_only_the_liable(result.revised, case, case.revised) }
-  claim if succeeds { accounts_for_every_cent(result.revised, case, as_of) }
-  claim if succeeds { earns_the_rates(result.revised.ledger, case) }
-  claim if succeeds { is_credited_when_paid(result.revised.ledger, case.payments) }
-  claim if succeeds {
-    has_grounds_for_repayments(result.revised.ledger, case, case.revised)
-  }
-
-  claim if succeeds { dues_match_the_debts(result.revised, case, case.revised) }
-  claim if succeeds { dues_add_up(result.revised) }
-  claim if succeeds { claimant_gets_the_judgment(result.revised, case) }
-  claim if succeeds { each_bears_its_own(result.revised, case) }
+  claim if succeeds { is_valid(case, as_of) and result.as_of == as_of }
+  claim if succeeds { keeps_the_rules(result.revised, case, case.revised, as_of) }
+  claim if succeeds { keeps_the_rules(result.original, case, case.original, as_of) }
 
   case.validate(as_of)
   Statement {
@@ -84,4 +72,20 @@ pub fn recompute(case: Case, as_of: Date) -> Statement fails Problem {
     revised: outcome_of(case, case.revised, as_of),
     original: outcome_of(case, case.original, as_of),
   }
+}
+
+// README.md gives these in plain words.
+spec fn keeps_the_rules(outcome: Outcome, case: Case, ruling: Ruling, as_of: Date) -> Bool {
+  keeps_within_award(outcome, case, ruling)
+    and takes_off_no_more(outcome.award, case, ruling)
+    and owes_the_awarded_shares(outcome)
+    and charges_only_the_liable(outcome, case, ruling)
+    and accounts_for_every_cent(outcome, case, as_of)
+    and earns_the_rates(outcome.ledger, case)
+    and is_credited_when_paid(outcome.ledger, case.payments)
+    and has_grounds_for_repayments(outcome.ledger, case, ruling)
+    and dues_match_the_debts(outcome, case, ruling)
+    and dues_add_up(outcome)
+    and claimant_gets_the_judgment(outcome, case)
+    and each_bears_its_own(outcome, case)
 }
