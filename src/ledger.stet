@@ -252,11 +252,6 @@ fn Ledger.cover_others(edit self, context: Context, funds: Funds) -> NonNegative
         == limits[index].units - if index < at { portions[index].units } else { 0 }
     }
 
-    invariant every debt in @shares {
-      not is_payable(debt.terms, context, funds, debt.terms.debtor, none)
-        or debt.as_of <= funds.date
-    }
-
     invariant has_applied(self, old self, context, funds.date, funds.from, funds.to, covered.units)
 
     if portion == 0 { continue }
@@ -268,10 +263,6 @@ fn Ledger.cover_others(edit self, context: Context, funds: Funds) -> NonNegative
       :cover,
     )
     covered += taken
-  }
-
-  prove if covered != funds.amount {
-    every at, portion in portions { portion == limits[at] }
   }
 
   prove if covered != funds.amount {

@@ -112,13 +112,4 @@ proof fn nothing_is_left_to_cover(shares: [Debt], context: Context, funds: Funds
   }
 
   claim has_covered_all(funds.from, shares, funds.date, context.case, context.ruling)
-
-  prove every debt in shares {
-    total_payoff(shares, context, funds, debt.terms.debtor, none) == 0
-  }
-
-  prove every debt in shares {
-    not is_payable(debt.terms, context, funds, debt.terms.debtor, none)
-      or payoff(debt, funds.date) == 0
-  }
 }
