@@ -17,6 +17,18 @@ SPEC.md is a short brief, so each of these was decided without the owner.
 5. **Does one defendant's overpayment stop the interest on another's share?** Only if the payer is
    jointly liable for that share under the revised ruling. Otherwise the money is refunded and the
    share keeps earning, even if the payer was jointly liable when it paid.
+6. **Should a payment go first to the categories that fewer defendants are liable for?** We send it
+   to the oldest share, and a payment can't name a category. So if a defendant that's liable for
+   everything pays off a category that a second is also liable for, the second's later excess is
+   refunded, while another category is unpaid and keeps earning. Had the second paid first, even on
+   the same day, both payments would have counted. The alternative changes which interest stops first.
+7. **May a defendant be charged more interest because another paid its share?** We say yes: the
+   reimbursement earns from the day of that payment, on all of it. If the appeal moves the share's
+   interest start date to a year after it was paid, a share of 40,000 costs 44,000 at 10%, where the
+   claimant could have asked only 40,000. The alternative is to limit it to what the share would earn.
+8. **Who bears the fault of a party that was never sued?** It's entered as settling for 0, so under
+   `fault_share` the claimant does, even where the defendants are jointly liable. The alternative is
+   a separate list of such parties, whose part always falls on the jointly liable defendants.
 
 ## Rules that must always hold
 1. The claimant never keeps more than the revised award plus interest, to the cent.
@@ -47,6 +59,7 @@ SPEC.md is a short brief, so each of these was decided without the owner.
      Each then owes the payer that much, from that day.
   4. The rest of step 2.
   5. A refund, which the claimant owes from that day.
+- Freed money skips step 2, so a defendant can be due a refund while it still owes a reimbursement.
 - Among one party's debts, the one whose interest starts first is paid first, and on a tie the one
   that the ruling lists first. `apply_payments` runs through all their interest, or principal, first.
 - A refund or a reimbursement is a new debt, at the case's rates. So it earns interest on all that
@@ -54,5 +67,6 @@ SPEC.md is a short brief, so each of these was decided without the owner.
 - What two defendants owe each other is set off. A refund to one defendant is never set off against
   what another owes the claimant.
 - If the claimant returns more than it had to, that's owed to it again, without interest.
-- A case is refused if a payment is dated after the statement, or if interest under either ruling
-  would run from a day before the first rate.
+- A case is refused if a payment is dated after the statement, or if, under either ruling, a debt
+  that earns interest starts before both the first rate and the statement. That holds even if the
+  debt was paid off at once.

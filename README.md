@@ -28,8 +28,8 @@ it quietly with 141.
 
 ## The library
 
-Add this folder to your project with `stet add DIR city/judgment`, in which you choose the scope
-`city`. A case can be read from JSON, or built from the types that [judgment.stet](judgment.stet) lists.
+Add this folder to your project with `stet add DIR city/judgment`, or with another scope in place
+of `city`. A case can be read from JSON, or built from the types in [judgment.stet](judgment.stet).
 `recompute` reads no files and no clock, and fails with a `Problem` if the case is inconsistent.
 
 ```stet
@@ -67,16 +67,20 @@ fn main() {
 
 So that no sum can overflow, a rate is at most 100%, and the payments, the settlements and each
 ruling's damages each add up to at most a trillion. A case with 20 defendants and 1,000 payments
-takes about 1.5 seconds, and one with 4,000 takes about 35.
+takes about 1.5 seconds, and one with 4,000 takes about 35. One with 200 defendants and 400 payments
+takes about 45.
 
 ## What's proved
 
-These hold for the revised ruling, in every statement that `recompute` returns. The proofs start at
+These hold for both rulings, in every statement that `recompute` returns. The proofs start at
 a `Case` and stop at the `Statement`, so they don't cover reading JSON or printing.
 
 **The claimant**
 - What it has had, counting settlements, plus what it's still owed, less what it must return, is
-  never more than the revised award plus interest.
+  never more than the award plus interest.
+- No more comes off a category than the claimant's own percentage, plus the larger of the settling
+  parties' percentage and that category's part of their money, each rounded up to a cent. All the
+  rest is owed, as the defendants' shares of that category.
 - Once the amounts due are paid, it has had from the defendants exactly the judgment and its
   interest, less the interest on refunds. The settlement money that it must return is exactly what's
   above the whole award.
@@ -98,8 +102,8 @@ a `Case` and stop at the `Statement`, so they don't cover reading JSON or printi
   needlessly earns none. No debt is credited with more than is due.
 - Money is credited on the day it was paid: for each party and each day, the debts show exactly what
   it paid less what it received.
-- A defendant's money becomes a refund only once its own shares are paid off, so they never earn
-  interest while the claimant holds that refund.
+- A defendant's money becomes a refund only once its own shares, and all that it's jointly liable
+  for, are paid off. So they never earn interest while the claimant holds that refund.
 
 **The amounts due**
 - What a defendant owes the claimant, its refund and each reimbursement are exactly what's unpaid on
@@ -114,18 +118,18 @@ of rates refuse just the cases that break one of the conditions in src/case_spec
 
 ## What's only tested
 
-- The exact size of each share, and the exact credit for a settlement. The proofs only limit what's
-  owed from above, so they'd allow a judgment that's too small, or divided wrongly among jointly
-  liable defendants.
-- Which debt a payment goes to, whether to interest or principal, and that a jointly liable
-  defendant's excess goes to the others' shares before it's refunded. So the exact amount of each
+- The exact size of each share, and the exact credit for a settlement. The proofs would allow a
+  category to be divided wrongly among jointly liable defendants, or the wrong rule to be used for a
+  settlement that's below its party's share.
+- Which debt a payment goes to, and whether to interest or principal. So the exact amount of each
   refund and reimbursement is only tested, and so is the payer that a credit names.
 - That paying what a statement says, in any order, closes the case.
+- That all of a payment up to its payer's Collectible figure comes off what the claimant is still
+  owed, and leads to no refund for anyone.
 - That a case is refused if interest would run before the first rate, and that every other valid
   case gets a statement, with no overflow or panic.
-- The figures for the original ruling, each position's `fault` and `paid`, reading JSON, and the
-  printed statement.
+- Each position's `fault` and `paid`, reading JSON, and the printed statement.
 
 Every balance under both rulings is compared with a separate day-by-day model, on generated cases
-with up to 7 defendants, 6 categories and 29 payments. On the same kind of cases, the printed "Due"
+with up to 7 defendants, 6 categories and 36 payments. On the same kind of cases, the printed "Due"
 lines are read back and paid, and the amounts, rates and dates are stretched to their limits.

@@ -175,8 +175,8 @@ fn Ledger.pay_own_debts(edit self, context: Context, funds: Funds) -> NonNegativ
 }
 
 // Where other defendants have covered the payer's share, the funds take the place of their money,
-// which is then applied again as theirs. Otherwise a defendant that had paid less than its share
-// could be the one to get a refund. Returns how much of the funds that took.
+// which is then applied again as theirs. Otherwise the payer could get a refund while they were
+// still paying for its share. Returns how much of the funds that took.
 fn Ledger.replace_covers(edit self, context: Context, funds: Funds) -> NonNegative {
   proved require is_paid_to_claimant(funds, context) and are_owed_to_claimant(@shares, context)
   proved require funds.amount == 0 or has_paid_off(funds.from, @shares, funds.date)
