@@ -1,8 +1,10 @@
 // Helpers that the tests share.
 import time { Date }
-import ./case { Case, Damages, Payment, Rules, Ruling }
+import ./case { Case, Damages, Name, Payment, Rules, Ruling }
+import /judgment { recompute }
 import ./money { Amount, Percent }
 import ./rates { Rate }
+import ./report
 
 pub fn date(text: Str) -> Date { Date.read(text) else panic("a test has an invalid date") }
 
@@ -32,4 +34,34 @@ pub fn sample_case() -> Case {
     rates: [Rate { from: day(0), percent: 10 }],
     rules: Rules { liability: :several, settlement_credit: :fault_share },
   }
+}
+
+// Both rulings award 1,000,000.00 with that fault, and it earns 10% a year from 2021-01-01.
+pub fn million_case(defendants: [Name], fault: [(Text, Percent)]) -> Case {
+  start = date("2021-01-01")
+  var both = ruling(1_000_000, fault)
+  both.damages[0].interest_from = start
+  Case {
+    claimant: "Rivera",
+    defendants: copy defendants,
+    original: both,
+    revised: both,
+    rates: [Rate { from: start, percent: 10 }],
+    rules: Rules {
+      liability: :joint_above(50),
+      settlement_credit: :fault_share,
+      refunds_earn_interest: false,
+    },
+  }
+}
+
+// Returns the printed statement's lines, with one space between words.
+pub fn printed_lines(case: Case, as_of: Str) -> List<Text> {
+  text = report.summary(case, recompute(case, date(as_of)))
+  text.lines().map(line => line.words().list().join(" "))
+}
+
+pub fn due_lines(case: Case, as_of: Str) -> List<Text> {
+  lines = printed_lines(case, as_of)
+  copy lines[1..(lines.find("") else panic("a blank line ends the section"))]
 }
