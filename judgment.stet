@@ -7,7 +7,10 @@ import time { Date }
 import ./src/award { takes_off_no_more }
 import ./src/case { is_valid }
 import ./src/debt
-import ./src/ledger { earns_the_rates, has_grounds_for_repayments, is_credited_when_paid }
+import ./src/ledger {
+  earns_the_rates, has_grounds_for_repayments, is_credited_when_paid,
+  keeps_no_interest_on_held_money,
+}
 import ./src/money
 import ./src/outcome {
   accounts_for_every_cent, charges_only_the_liable, claimant_gets_the_judgment, dues_add_up,
@@ -82,6 +85,7 @@ spec fn keeps_the_rules(outcome: Outcome, case: Case, ruling: Ruling, as_of: Dat
     and charges_only_the_liable(outcome, case, ruling)
     and accounts_for_every_cent(outcome, case, as_of)
     and earns_the_rates(outcome.ledger, case)
+    and keeps_no_interest_on_held_money(outcome.ledger, case, as_of)
     and is_credited_when_paid(outcome.ledger, case.payments)
     and has_grounds_for_repayments(outcome.ledger, case, ruling)
     and dues_match_the_debts(outcome, case, ruling)

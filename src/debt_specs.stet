@@ -12,6 +12,14 @@ pub spec fn daily_interest(debt: Debt, rates: [Rate]) -> Int {
   }) / (365 * 1_000_000)
 }
 
+// The principal that's unpaid on that day, or 0 before the debt's start date.
+pub spec fn principal_on(debt: Debt, day: Int) -> Int {
+  claim result >= 0
+
+  if day < debt.terms.interest_from.day_number() { return 0 }
+  debt.terms.amount.units - principal_paid_by(debt.credits, day)
+}
+
 // This counts that day's own credits, so principal earns nothing on the day that it's paid.
 spec fn principal_paid_by(credits: [Credit], day: Int) -> Int {
   credits.sum(credit => {

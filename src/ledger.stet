@@ -1,5 +1,5 @@
 // Rebuilds each debt under one ruling, and applies the payments to them again, in order.
-part ledger_specs, repayment_specs
+part ledger_specs, repayment_specs, refund_specs
 
 import time { Date }
 import ./award { Award, is_award_of, is_jointly_liable, judgment_in, meets_joint_rule, total_of }
@@ -7,9 +7,11 @@ import ./case {
   Case, Payment, PaymentOrder, Rules, Ruling, has_valid_parties, is_defendant, is_party, is_valid,
   is_valid_ruling,
 }
-import ./debt { Basis, Debt, Part, Terms, credited_on, daily_interest, is_paid_off, payoff }
+import ./debt {
+  Basis, Debt, Part, Terms, credited_on, daily_interest, is_paid_off, payoff, principal_on,
+}
 import ./money { Money, NonNegative }
-import ./rates { Schedule, follows_rates }
+import ./rates { Schedule, days_before, follows_rates, rate_on }
 
 pub data Ledger {
   shares: List<Debt>,      // What the ruling makes each defendant owe the claimant, oldest first.
@@ -44,6 +46,7 @@ internal fn Ledger.new(case: Case, ruling: Ruling, award: Award, as_of: Date) ->
 
   claim every debt in result.repayments { debt.as_of == as_of and is_repayment(debt, case) }
   claim earns_the_rates(result, case)
+  claim keeps_no_interest_on_held_money(result, case, as_of)
   claim has_grounds_for_repayments(result, case, ruling)
 
   context = Context { case, ruling, schedule: Frozen.of(Schedule(case.rates)) }

@@ -2,6 +2,9 @@
 // this is compiled. Days are counted as `Date.day_number` counts them.
 part of rates
 
+// Every day of the calendar before that one.
+pub spec fn days_before(end: Int) -> [Int] { range_list(-719_528, end) }
+
 // The rate on that day, in `Percent.units`. It's 0 before the first rate.
 pub spec fn rate_on(rates: [Rate], day: Int) -> Int {
   rates.sum(rate => if is_in_force(rate, rates, day) { rate.percent.units } else { 0 })

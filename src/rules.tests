@@ -62,6 +62,22 @@ test "the claimant ends up with no more than the award plus interest" (seed: u64
   expect kept <= outcome.net_award + outcome.interest
 }
 
+test "a claimant that has held the whole judgment from the start keeps no interest" (seed: u64) {
+  for drawn in [generated_case(seed), covering_case(seed)] {
+    // Any defendants pay it, liable or not, before interest starts, and none of it is returned.
+    var case = copy drawn, rng = random.new(seed)
+    case.payments.retain(each => each.from != "Rivera")
+    weights = case.defendants.map(_ => 1 + rng.below(2) * rng.below(1000))
+    for at, part in money.split(outcome_on(case).judgment, weights) {
+      case.payments.insert(0, payment(0, case.defendants[at], "Rivera", part))
+    }
+
+    outcome = outcome_on(case)
+    refunds = outcome.ledger.repayments.count(debt => debt.terms.debtor == "Rivera")
+    expect outcome.interest - outcome.refund_interest <= Money.units(refunds)
+  }
+}
+
 test "a severally liable defendant's bill ignores what the others pay" (seed: u64) {
   var case = generated_case(seed)
   case.rules.liability = :several
