@@ -1,12 +1,9 @@
 # Notes
 
 ## Open questions
-SPEC.md is a short brief, so each of these was decided without the owner.
+SPEC.md is a short brief, so this was decided without the owner.
 
-1. **Does one defendant's overpayment stop the interest on another's share?** Only if the payer is
-   jointly liable for that share under the revised ruling. Otherwise the money is refunded and the
-   share keeps earning, even if the payer was jointly liable when it paid.
-2. **Who bears the fault of a party that was never sued?** It's entered as settling for 0, so under
+1. **Who bears the fault of a party that was never sued?** It's entered as settling for 0, so under
    `fault_share` the claimant does, even where the defendants are jointly liable. The alternative is
    a separate list of such parties, whose part always falls on the jointly liable defendants.
 
@@ -19,6 +16,8 @@ SPEC.md is a short brief, so each of these was decided without the owner.
 5. Paying what the statement says, on its date, leaves nothing owed to or by any defendant.
 6. All that the claimant collects from a defendant, up to its Collectible figure, comes off what the
    claimant is still owed. None of it leads to a refund.
+7. Whatever the local rules, the claimant keeps no interest on money that it already holds, beyond a
+   cent of rounding for each refund.
 
 ## Other rules
 - Interest is simple, on a 365-day year, with one schedule of rates for the whole case.
@@ -53,6 +52,12 @@ SPEC.md is a short brief, so each of these was decided without the owner.
   the order of two payments, even on one day, can decide whether the second is refunded.
 - A refund or a reimbursement is a new debt, at the case's rates. So it earns interest on all that
   was paid, including any part that went to interest.
+- An overpayment stops the interest on another defendant's share only if its payer is jointly liable
+  for that share under the revised ruling. Otherwise it's refunded, and the share keeps earning.
+- The money that the claimant "holds" is the refunds' unpaid principal. Their unpaid interest isn't
+  counted, since interest never earns interest.
+- Where refunds earn only as the shares do, and the shares don't reach them all, the refund that
+  arose first earns first, even within one day. Each refund's interest is rounded down once.
 - A reimbursement earns from the day of the payment, even if the share that was paid wouldn't have
   earned until later. So a defendant can owe more interest than the claimant could have asked.
 - What two defendants owe each other is set off. A refund to one defendant is never set off against
@@ -60,4 +65,4 @@ SPEC.md is a short brief, so each of these was decided without the owner.
 - If the claimant returns more than it had to, that's owed to it again, without interest.
 - A case is refused if a payment is dated after the statement, or if, under either ruling, a debt
   that earns interest starts before both the first rate and the statement. That holds even if the
-  debt was paid off at once.
+  debt was paid off at once. A refund that earns only as the shares do needs no rate of its own.

@@ -62,8 +62,8 @@ fn main() {
 | `liability_by_category` | Optional. Another of those for any category. |
 | `settlement_credit` | Says who bears the gap if a party settled for less than its share. With `"fault_share"`, the claimant does. With `"amount_paid"`, the jointly liable defendants do, or the claimant if there are none. |
 | `apply_payments` | `"interest_first"`, the default, or `"principal_first"`. |
-| `refunds_earn_interest` | Whether what the claimant must return earns interest. True by default. |
-| `reimbursements_earn_interest` | The same, for what defendants owe one another. True by default. |
+| `refunds_earn_interest` | Whether what the claimant must return to defendants earns interest. True by default. If false, it still earns each day's rate, but only up to the unpaid principal of the shares that earn on that day. So that interest goes to the defendant whose money the claimant held. |
+| `reimbursements_earn_interest` | Whether what defendants owe one another earns interest. True by default. |
 
 So that no sum can overflow, a rate is at most 100%, and the payments, the settlements and each
 ruling's damages each add up to at most a trillion. A case with 20 defendants and 1,000 payments
@@ -100,6 +100,12 @@ a `Case` and stop at the `Statement`, so they don't cover reading JSON or printi
   that day times the principal that's still unpaid, on a 365-day year and rounded down once. Refunds
   and reimbursements earn it only if the rules say so, and money that the claimant returned
   needlessly earns none. No debt is credited with more than is due.
+- If the rules give refunds no interest, each earns that same sum on just the part of its principal
+  that the earning shares' unpaid principal reaches that day, after the refunds that the ledger
+  lists before it.
+- Under any rules, the shares' interest less the refunds' is no more than the rates give, day by
+  day, on the amount by which the earning shares' unpaid principal is above the refunds', plus a
+  cent for each refund.
 - Money is credited on the day it was paid: for each party and each day, the debts show exactly what
   it paid less what it received.
 - A defendant's money becomes a refund only once its own shares, and all that it's jointly liable
@@ -122,7 +128,8 @@ of rates refuse just the cases that break one of the conditions in src/case_spec
   category to be divided wrongly among jointly liable defendants, or the wrong rule to be used for a
   settlement that's below its party's share.
 - Which debt a payment goes to, and whether to interest or principal. So the exact amount of each
-  refund and reimbursement is only tested, and so is the payer that a credit names.
+  refund and reimbursement is only tested, and so is the payer that a credit names, and that the
+  ledger lists the refunds in the order that they arose.
 - That paying what a statement says, in any order, closes the case.
 - That all of a payment up to its payer's Collectible figure comes off what the claimant is still
   owed, and leads to no refund for anyone.

@@ -36,7 +36,9 @@ pub data Rules {
   liability_by_category: Map<Text, Liability> = Map(),  // Exceptions to `liability`.
   settlement_credit: SettlementCredit,
   apply_payments: PaymentOrder = :interest_first,
-  refunds_earn_interest: Bool = true,         // On what the claimant must return.
+
+  // On what the claimant must return. If not, that earns only as far as unpaid shares are earning.
+  refunds_earn_interest: Bool = true,
   reimbursements_earn_interest: Bool = true,  // On what defendants owe one another.
 }
 

@@ -3,7 +3,9 @@ part debt_specs
 
 import time { Date }
 import ./money { Money, NonNegative }
-import ./rates { Rate, Schedule, accrual_of, accrual_scale, follows_rates, rate_on, rates_between }
+import ./rates {
+  Rate, Schedule, accrual_of, accrual_scale, days_before, follows_rates, rate_on, rates_between,
+}
 
 // Why a debt is owed.
 pub type Basis =
@@ -26,13 +28,14 @@ pub data Credit { date: Date, payer: Text, part: Part, amount: NonNegative }
 
 pub type Debt {
   pub readonly terms: Terms,
-  pub readonly schedule: Frozen<Schedule>,
+  pub readonly schedule: Frozen<Schedule>,  // The rates that it earns in its own right.
   pub readonly as_of: Date,
   pub readonly credits: List<Credit> = [],
   pub readonly interest: Money = 0,  // All that it has earned by `as_of`, paid or not.
   pub readonly interest_paid: Money = 0,
   pub readonly principal_paid: Money = 0,
-  stopped: i128 = 0,  // The unrounded interest on the principal that's been paid.
+  stopped: i128 = 0,    // The unrounded interest on the principal that's been paid.
+  passed_on: i128 = 0,  // The unrounded interest that it has had from `pass_on`.
 }
   // Nobody pays more than is due.
   claim 0 <= @principal_paid <= @terms.amount and 0 <= @interest_paid <= @interest
@@ -47,13 +50,16 @@ pub type Debt {
   })
   claim @interest.units
     == (
-      @stopped
+      @passed_on + @stopped
         + (@terms.amount - @principal_paid).units * accrual_of(
           @schedule, @terms.interest_from, @as_of,
         )
     ) / accrual_scale
 
-  claim if rates.is_interest_free(@schedule) { @stopped == 0 and @interest == 0 }
+  claim @passed_on >= 0
+  claim if rates.is_interest_free(@schedule) {
+    @stopped == 0 and @interest.units == @passed_on / accrual_scale
+  }
 
 pub spec fn paid_toward(credit: Credit, part: Part) -> Int {
   if credit.part == part { credit.amount.units } else { 0 }
@@ -62,6 +68,7 @@ pub spec fn paid_toward(credit: Credit, part: Part) -> Int {
 // Returns a debt on which nothing has been paid by `as_of`.
 internal fn Debt.new(take terms: Terms, take schedule: Frozen<Schedule>, as_of: Date) -> Debt {
   claim result.terms == terms and result.as_of == as_of and result.credits.is_empty()
+  claim passed_on_to(result) == 0
 
   interest = to_cents(exact_interest(terms.amount, schedule, terms.interest_from, as_of))
   Debt { terms, schedule, as_of, interest }
@@ -84,9 +91,11 @@ pub fn Debt.paid(self) -> Money { @principal_paid + @interest_paid }
 
 pub fn Debt.balance(self) -> Money { @due(:principal) + @due(:interest) }
 
-fn Debt.interest_on(self, date: Date) -> Money {
-  to_cents(@stopped + exact_interest(@due(:principal), @schedule, @terms.interest_from, date))
+fn Debt.exact_interest_on(self, date: Date) -> i128 {
+  @passed_on + @stopped + exact_interest(@due(:principal), @schedule, @terms.interest_from, date)
 }
+
+fn Debt.interest_on(self, date: Date) -> Money { to_cents(@exact_interest_on(date)) }
 
 // What the balance will be on a later date, if nothing more is paid.
 internal fn Debt.balance_on(self, date: Date) -> Money {
@@ -104,10 +113,24 @@ internal fn Debt.advance(edit self, date: Date) {
   claim @as_of == date and @terms == old @terms and @credits == old @credits
   claim if date == old @as_of or is_paid_off(old self) { @interest == old @interest }
   claim payoff(self, date) == payoff(old self, date)
+  claim passed_on_to(self) == passed_on_to(old self)
 
   proof rates.accrual_grows(@schedule, @terms.interest_from, @as_of, date)
   @interest = @interest_on(date)
   @as_of = date
+}
+
+// Adds interest that the schedule doesn't give: what that much of the unpaid principal earns by an
+// accrual from `Schedule.accrual`.
+internal fn Debt.pass_on(edit self, principal: NonNegative, accrual: Int) {
+  require principal <= @due(:principal) and accrual >= 0
+
+  claim passed_on_to(self) == passed_on_to(old self) + principal.units * accrual
+  claim has_only_earned(self, old self)
+
+  added = i128(principal.units) * accrual
+  @interest = to_cents(@exact_interest_on(@as_of) + added)
+  @passed_on += added
 }
 
 // Takes as much of `offered` as is due on that part, on the day `as_of`, and returns what it took.
@@ -117,6 +140,7 @@ internal fn Debt.pay(edit self, payer: Str, part: Part, offered: NonNegative) ->
     == (old @principal_paid).units + (old @interest_paid).units + result.units
   claim @terms == old @terms and @as_of == old @as_of and @interest == old @interest
   claim payoff(self, @as_of) == payoff(old self, @as_of) - result.units
+  claim has_same_past(self, old self, @as_of)
   claim @credits
     == if result == 0 {
       old @credits

@@ -38,7 +38,9 @@ pub spec fn payoff(debt: Debt, date: Date) -> Int {
   until = if date < debt.as_of { debt.as_of } else { date }
   proof rates.accrual_grows(debt.schedule, debt.terms.interest_from, debt.as_of, until)
   principal = debt.terms.amount.units - debt.principal_paid.units
-  earned = debt.stopped + principal * accrual_of(debt.schedule, debt.terms.interest_from, until)
+  earned = debt.passed_on
+    + debt.stopped
+    + principal * accrual_of(debt.schedule, debt.terms.interest_from, until)
   principal + earned / accrual_scale - debt.interest_paid.units
 }
 
@@ -46,8 +48,72 @@ pub spec fn credited_on(debt: Debt, date: Date) -> Int {
   debt.credits.sum(credit => if credit.date == date { credit.amount.units } else { 0 })
 }
 
+pub spec fn passed_on_to(debt: Debt) -> Int { debt.passed_on }
+
+// Whether the only change is to the interest.
+pub spec fn has_only_earned(after: Debt, before: Debt) -> Bool {
+  after.terms == before.terms
+    and after.schedule == before.schedule
+    and after.as_of == before.as_of
+    and after.credits == before.credits
+    and after.interest_paid == before.interest_paid
+    and after.principal_paid == before.principal_paid
+}
+
+// Whether the only change is that the debt was brought up to that date, and perhaps paid on it.
+pub spec fn has_same_past(after: Debt, before: Debt, date: Date) -> Bool {
+  after.terms == before.terms
+    and after.passed_on == before.passed_on
+    and (after.as_of == before.as_of or after.as_of == date)
+    and credits_before(after.credits, date) == credits_before(before.credits, date)
+}
+
+spec fn credits_before(credits: [Credit], date: Date) -> [Credit] {
+  opaque
+  credits.filter(credit => credit.date < date)
+}
+
+pub proof fn past_principal_stays(after: Debt, before: Debt, date: Date, day: Int) {
+  require has_same_past(after, before, date), day < date.day_number()
+
+  claim principal_on(after, day) == principal_on(before, day)
+
+  later_credits_add_nothing(after.credits, date, day)
+  later_credits_add_nothing(before.credits, date, day)
+}
+
+proof fn later_credits_add_nothing(credits: [Credit], date: Date, day: Int) {
+  require day < date.day_number()
+
+  claim principal_paid_by(credits_before(credits, date), day) == principal_paid_by(credits, day)
+}
+
+pub proof fn principal_stays_unpaid(debt: Debt, day: Int) {
+  require debt.as_of.day_number() <= day
+
+  claim principal_on(debt, day)
+    == if day < debt.terms.interest_from.day_number() { 0 } else { debt.due(:principal).units }
+}
+
+// The same as `daily_interest` before it's rounded, but added up over the whole calendar.
+pub spec fn unrounded_interest(debt: Debt, rates: [Rate]) -> Int {
+  days_before(debt.as_of.day_number()).sum(day => principal_on(debt, day) * rate_on(rates, day))
+}
+
+pub proof fn interest_is_rounded_down(debt: Debt, rates: [Rate]) {
+  claim daily_interest(debt, rates) == unrounded_interest(debt, rates) / (365 * 1_000_000)
+  claim unrounded_interest(debt, rates) >= 0
+
+  first = debt.terms.interest_from.day_number()
+  end = debt.as_of.day_number()
+  prove every day in days_before(end) { principal_on(debt, day) * rate_on(rates, day) >= 0 }
+  prove days_before(min(first, end)).sum(day => principal_on(debt, day) * rate_on(rates, day)) == 0
+  prove unrounded_interest(debt, rates)
+    == range_list(first, end).sum(day => principal_on(debt, day) * rate_on(rates, day))
+}
+
 pub proof fn interest_is_daily(debt: Debt, rates: [Rate]) {
-  require follows_rates(debt.schedule, rates)
+  require follows_rates(debt.schedule, rates), passed_on_to(debt) == 0
 
   claim debt.interest.units == daily_interest(debt, rates)
 

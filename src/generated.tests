@@ -91,6 +91,15 @@ pub fn covering_case(seed: i128) -> Case {
   case
 }
 
+// Few of those have several refunds at once that earn only as the unpaid shares do. These often do,
+// since nobody is jointly liable for the first category.
+pub fn refunding_case(seed: i128) -> Case {
+  var case = covering_case(seed)
+  case.rules.liability = :several
+  case.rules.refunds_earn_interest = false
+  case
+}
+
 fn Dice.new(seed: i128) -> Dice {
   var dice = Dice { rng: random.new(seed), scale: 0, days: [0, last_day] }
   dice.scale = dice.pick([30, 100_000, 1_000_000_000_000])

@@ -1,5 +1,5 @@
 // Rebuilds each debt under one ruling, and applies the payments to them again, in order.
-part ledger_specs, repayment_specs, refund_specs
+part ledger_specs, repayment_specs, refund_specs, refund_lemmas
 
 import time { Date }
 import ./award { Award, is_award_of, is_jointly_liable, judgment_in, meets_joint_rule, total_of }
@@ -8,10 +8,11 @@ import ./case {
   is_valid_ruling,
 }
 import ./debt {
-  Basis, Debt, Part, Terms, credited_on, daily_interest, is_paid_off, payoff, principal_on,
+  Basis, Debt, Part, Terms, credited_on, daily_interest, has_only_earned, has_same_past,
+  is_paid_off, passed_on_to, payoff, principal_on, unrounded_interest,
 }
 import ./money { Money, NonNegative }
-import ./rates { Schedule, days_before, follows_rates, rate_on }
+import ./rates { Schedule, days_before, follows_rates, rate_on, rates_between }
 
 pub data Ledger {
   shares: List<Debt>,      // What the ruling makes each defendant owe the claimant, oldest first.
@@ -53,19 +54,33 @@ internal fn Ledger.new(case: Case, ruling: Ruling, award: Award, as_of: Date) ->
   payments = case.payments.sorted_by(payment => payment.date)
   opened = payments.first()?.date else as_of
   var ledger = Ledger { shares: open_shares(context, award, opened), repayments: [] }
+  var today = opened
   spec at_first = ledger.shares
   for at, payment in payments {
     invariant is_later(ledger.shares, at_first, context)
       and are_repayments(ledger.repayments, context)
     invariant every party: Text { cash_of(ledger, party) == paid_out(payments[..at], party) }
     invariant is_credited_when_paid(ledger, payments[..at])
+    invariant has_passed_on(ledger, case, today) and is_no_later_than(ledger, today)
 
+    spec earlier = ledger
+    ledger.pass_on_interest(context, today, payment.date)
+    proof earning_moves_no_cash(ledger, earlier, context)
+    today = payment.date
+    spec unpaid = ledger
     ledger.post(context, payment)
+    proof past_stays_passed_on(ledger, unpaid, case, today)
   }
 
+  spec paid = ledger
+  ledger.pass_on_interest(context, today, as_of)
+  proof earning_moves_no_cash(ledger, paid, context)
+  spec passed = ledger
   advance_all(edit ledger.shares, context, as_of)
   advance_all(edit ledger.repayments, context, as_of)
-  proof schedules_give_the_rates(ledger, context)
+  proof past_stays_passed_on(ledger, passed, case, as_of)
+  proof schedules_give_the_rates(ledger, context, as_of)
+  proof held_money_earns_the_claimant_nothing(ledger, case, as_of)
   ledger
 }
 
@@ -74,7 +89,7 @@ fn open_shares(context: Context, award: Award, as_of: Date) -> List<Debt> {
 
   claim principal_of(result) == judgment_in(award.categories) and has_no_repeats(result)
   claim every debt in result {
-    is_new_share(debt, context) and is_share_in(debt.terms, award)
+    is_new_share(debt, context, as_of) and is_share_in(debt.terms, award)
   }
 
   claim every party: Text { cash_in(result, party) == 0 }
@@ -84,7 +99,7 @@ fn open_shares(context: Context, award: Award, as_of: Date) -> List<Debt> {
   for at, category in award.categories {
     invariant principal_of(debts) == judgment_in(award.categories[..at])
     invariant every debt in debts {
-      is_new_share(debt, context) and is_share_in(debt.terms, award)
+      is_new_share(debt, context, as_of) and is_share_in(debt.terms, award)
     }
 
     invariant has_no_repeats(debts) and every debt in debts {
@@ -97,7 +112,7 @@ fn open_shares(context: Context, award: Award, as_of: Date) -> List<Debt> {
       invariant principal_of(debts)
         == judgment_in(award.categories[..at]) + total_of(category.shares[..index])
       invariant every debt in debts {
-        is_new_share(debt, context) and is_share_in(debt.terms, award)
+        is_new_share(debt, context, as_of) and is_share_in(debt.terms, award)
       }
 
       invariant has_no_repeats(debts) and every debt in debts {
@@ -127,12 +142,87 @@ fn open_shares(context: Context, award: Award, as_of: Date) -> List<Debt> {
 
 fn advance_all(edit debts: List<Debt>, context: Context, date: Date) {
   claim is_later(debts, old debts, context) and every debt in debts { debt.as_of == date }
+  claim keeps_the_past(debts, old debts, date)
   claim every party: Text { cash_in(debts, party) == cash_in(old debts, party) }
   claim every party: Text, day: Date {
     cash_dated(debts, party, day) == cash_dated(old debts, party, day)
   }
 
   for edit debt in debts { debt.advance(date) }
+}
+
+// Where refunds earn no interest of their own, gives them what the shares earn on as much
+// principal, or the claimant would keep interest on money that it holds.
+fn Ledger.pass_on_interest(edit self, context: Context, from: Date, until: Date) {
+  require from <= until
+  proved require has_passed_on(self, context.case, from) and is_no_later_than(self, from)
+
+  claim has_passed_on(self, context.case, until) and is_no_later_than(self, until)
+  claim @shares == old @shares and have_only_earned(@repayments, old @repayments, context.case)
+
+  if context.case.rules.refunds_earn_interest { return }
+
+  var today = from
+  while today < until {
+    invariant from <= today <= until and has_passed_on(self, context.case, today)
+    invariant @shares == old @shares
+      and have_only_earned(@repayments, old @repayments, context.case)
+
+    // The same shares earn until the next one's interest starts.
+    var end = until
+    for at, debt in @shares {
+      invariant today < end <= until and none_starts_between(@shares[..at], today, end)
+
+      if today < debt.terms.interest_from < end { end = debt.terms.interest_from }
+    }
+
+    spec before = self
+    limit = earning_principal(@shares, today)
+    pass_to_refunds(edit @repayments, context, limit, context.schedule.accrual(today, end))
+    proof period_is_passed_on(self, before, context, today, end)
+    today = end
+  }
+}
+
+fn earning_principal(shares: [Debt], date: Date) -> NonNegative {
+  claim result.units == started_by(shares, date)
+
+  shares.sum(debt => if debt.terms.interest_from <= date { debt.due(:principal) } else { 0 })
+}
+
+// Has the refunds earn the accrual on up to that much principal in all, the oldest first.
+fn pass_to_refunds(
+  edit repayments: List<Debt>,
+  context: Context,
+  limit: NonNegative,
+  accrual: Int,
+) {
+  claim have_only_earned(repayments, old repayments, context.case)
+  claim every at, debt in repayments {
+    passed_on_to(debt)
+      == passed_on_to((old repayments)[at])
+        + part_within(limit.units, old repayments, at, context.case) * accrual
+  }
+
+  var left = limit
+  for at, edit debt in repayments {
+    invariant left.units == max(limit.units - held_in((old repayments)[..at], context.case), 0)
+    invariant have_only_earned(repayments, old repayments, context.case)
+    invariant every index, each in repayments {
+      passed_on_to(each)
+        == passed_on_to((old repayments)[index])
+          + if index < at {
+            part_within(limit.units, old repayments, index, context.case) * accrual
+          } else {
+            0
+          }
+    }
+
+    if debt.terms.debtor != context.case.claimant { continue }
+    principal = min(left, debt.due(:principal))
+    debt.pass_on(principal, accrual)
+    left -= principal
+  }
 }
 
 // A payment never changes how an earlier one was applied, so paying what a statement says always

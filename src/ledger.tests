@@ -38,8 +38,12 @@ test "the oldest principal is paid first" {
 test "what a severally liable defendant overpays comes back, and pays nobody else's share" {
   var case = paid([payment(10, "City", "Rivera", 36_600 + 3650)])
   expect open_debts(case, 20) == untouched_on_day_20 + ["Rivera to City: 3650.00 + 10.00"]
+
+  // With no interest of its own, it earns only while the others' shares are unpaid.
   case.rules.refunds_earn_interest = false
-  expect open_debts(case, 20) == untouched_on_day_20 + ["Rivera to City: 3650.00 + 0.00"]
+  expect open_debts(case, 20) == untouched_on_day_20 + ["Rivera to City: 3650.00 + 10.00"]
+  case.payments += [payment(10, "Acme", "Rivera", 18_300), payment(10, "Bolt", "Rivera", 18_300)]
+  expect open_debts(case, 20) == ["Rivera to City: 3650.00 + 0.00"]
 }
 
 test "a refund that's been made is credited" {

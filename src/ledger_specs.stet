@@ -87,8 +87,10 @@ pub spec fn has_no_repeats(shares: [Debt]) -> Bool {
   shares.all_distinct(debt => (debt.terms.debtor, debt.terms.basis))
 }
 
-spec fn is_new_share(debt: Debt, context: Context) -> Bool {
+spec fn is_new_share(debt: Debt, context: Context, as_of: Date) -> Bool {
   debt.credits.is_empty()
+    and debt.as_of == as_of
+    and passed_on_to(debt) == 0
     and debt.schedule == context.schedule
     and is_awarded(debt.terms, context.case, context.ruling)
 }
@@ -108,15 +110,22 @@ spec fn is_paid_to_claimant(funds: Funds, context: Context) -> Bool {
 pub spec fn is_repayment(debt: Debt, case: Case) -> Bool {
   debt.terms.basis is not :share(_)
     and is_between_parties(debt.terms.debtor, debt.terms.creditor, case)
-    and (debt.terms.creditor != case.claimant or rates.is_interest_free(debt.schedule))
+    and (debt.terms.creditor != case.claimant
+      or rates.is_interest_free(debt.schedule) and passed_on_to(debt) == 0)
 }
 
 // Whether every debt's interest is just what the case's rates give, a day at a time.
 pub spec fn earns_the_rates(ledger: Ledger, case: Case) -> Bool {
   (every debt in ledger.shares { debt.interest.units == daily_interest(debt, case.rates) })
-    and every debt in ledger.repayments {
+    and every at, debt in ledger.repayments {
       debt.interest.units
-        == if bears_interest(debt.terms, case) { daily_interest(debt, case.rates) } else { 0 }
+        == if bears_interest(debt.terms, case) {
+          daily_interest(debt, case.rates)
+        } else if is_refund(debt, case) {
+          matched_interest(ledger, case, at, debt.as_of) / (365 * 1_000_000)
+        } else {
+          0
+        }
     }
 }
 
@@ -128,14 +137,18 @@ spec fn bears_interest(repayment: Terms, case: Case) -> Bool {
       or not is_refund and case.rules.reimbursements_earn_interest)
 }
 
-proof fn schedules_give_the_rates(ledger: Ledger, context: Context) {
-  require every debt in ledger.shares { debt.schedule == context.schedule }
-  require are_repayments(ledger.repayments, context)
+proof fn schedules_give_the_rates(ledger: Ledger, context: Context, as_of: Date) {
+  require every debt in ledger.shares {
+    debt.schedule == context.schedule and passed_on_to(debt) == 0
+  }
+
+  require are_repayments(ledger.repayments, context), has_passed_on(ledger, context.case, as_of)
+  require every debt in ledger.repayments { debt.as_of == as_of }
 
   claim earns_the_rates(ledger, context.case)
 
   prove every each in ledger.shares + ledger.repayments {
-    if each.schedule == context.schedule {
+    if each.schedule == context.schedule and passed_on_to(each) == 0 {
       each.interest.units == daily_interest(each, context.case.rates)
     }
   } by {
@@ -148,6 +161,7 @@ spec fn is_later(after: [Debt], before: [Debt], context: Context) -> Bool {
   after.size == before.size and every at, debt in after {
     debt.terms == before[at].terms
       and debt.schedule == before[at].schedule
+      and passed_on_to(debt) == passed_on_to(before[at])
       and (not is_paid_off(before[at]) or is_paid_off(debt) and debt.credits == before[at].credits)
       and (is_fairly_paid(debt, context.case, context.ruling)
         or not is_fairly_paid(before[at], context.case, context.ruling))
@@ -174,9 +188,10 @@ spec fn has_moved(
   to: Str,
   cents: Int,
 ) -> Bool {
-  (every party: Text {
-    cash_in(after, party) == cash_in(before, party) + cost_to(party, from, to, cents)
-  })
+  keeps_the_past(after, before, paid_on)
+    and (every party: Text {
+      cash_in(after, party) == cash_in(before, party) + cost_to(party, from, to, cents)
+    })
     and every party: Text, date: Date {
       cash_dated(after, party, date)
         == cash_dated(before, party, date)
@@ -195,6 +210,8 @@ spec fn has_applied(
   cents: Int,
 ) -> Bool {
   is_later(after.shares, before.shares, context)
+    and keeps_the_past(after.shares, before.shares, paid_on)
+    and keeps_the_past(after.repayments, before.repayments, paid_on)
     and (are_repayments(after.repayments, context)
       or not are_repayments(before.repayments, context))
     and (has_grounds_for_repayments(after, context.case, context.ruling)

@@ -1,7 +1,7 @@
 // A slow model of the rules in README.md and NOTES.md. It counts in cents, adds interest one day at
 // a time, and calls nothing in the library.
 import ./case { Case, Payment, Ruling }
-import ./generated { covering_case, generated_case, last_day }
+import ./generated { covering_case, generated_case, last_day, refunding_case }
 import /judgment { Outcome, recompute }
 import ./samples { day }
 
@@ -97,6 +97,16 @@ fn Model.pass_a_day(edit self) {
   for edit debt in @debts {
     if debt.earns_interest and debt.first_day <= @today {
       debt.interest += i128(debt.principal) * rate
+    }
+  }
+
+  // Refunds that earn nothing of their own match the shares that earn today, the oldest first.
+  earning = @debts.filter(debt => debt.kind == :share and debt.first_day <= @today)
+  var unmatched = earning.sum(debt => debt.principal)
+  for edit debt in @debts {
+    if debt.debtor == "Rivera" and not debt.earns_interest {
+      debt.interest += i128(min(debt.principal, max(unmatched, 0))) * rate
+      unmatched -= debt.principal
     }
   }
 
@@ -247,4 +257,8 @@ test "both rulings' outcomes match the model, to the cent" (seed: u64, days_late
 
 test "they match it where defendants cover one another's shares" (seed: u64, days_later: u8) {
   expect_to_match(covering_case(seed), last_day + Int(days_later))
+}
+
+test "they match it where refunds earn only as the unpaid shares do" (seed: u64, days_later: u8) {
+  expect_to_match(refunding_case(seed), last_day + Int(days_later))
 }

@@ -7,6 +7,8 @@ pub spec fn days_before(end: Int) -> [Int] { range_list(-719_528, end) }
 
 // The rate on that day, in `Percent.units`. It's 0 before the first rate.
 pub spec fn rate_on(rates: [Rate], day: Int) -> Int {
+  claim result >= 0
+
   rates.sum(rate => if is_in_force(rate, rates, day) { rate.percent.units } else { 0 })
 }
 

@@ -6,7 +6,7 @@ part of ledger
 // the principal that it was really without each day, and a cent of rounding for each refund.
 pub spec fn keeps_no_interest_on_held_money(ledger: Ledger, case: Case, as_of: Date) -> Bool {
   kept = ledger.shares.sum(debt => debt.interest.units)
-    - ledger.repayments.sum(debt => if is_refund(debt, case) { debt.interest.units + 1 } else { 0 })
+    - ledger.repayments.sum(debt => interest_given_up(debt, case))
   kept * 365 * 1_000_000 <= days_before(as_of.day_number()).sum(day => {
     lacking = owed_on_day(ledger.shares, day) - held_on_day(ledger.repayments, case, day)
     max(lacking, 0) * rate_on(case.rates, day)
@@ -15,10 +15,86 @@ pub spec fn keeps_no_interest_on_held_money(ledger: Ledger, case: Case, as_of: D
 
 spec fn is_refund(repayment: Debt, case: Case) -> Bool { repayment.terms.debtor == case.claimant }
 
+// A refund's interest, and a cent for its rounding.
+spec fn interest_given_up(repayment: Debt, case: Case) -> Int {
+  if is_refund(repayment, case) { repayment.interest.units + 1 } else { 0 }
+}
+
 // The unpaid principal of the shares that earn interest on that day.
 spec fn owed_on_day(shares: [Debt], day: Int) -> Int { shares.sum(debt => principal_on(debt, day)) }
 
 // The unpaid principal of the refunds on that day.
 spec fn held_on_day(repayments: [Debt], case: Case, day: Int) -> Int {
   repayments.sum(debt => if is_refund(debt, case) { principal_on(debt, day) } else { 0 })
+}
+
+// The part of a refund's principal that the shares' matches on that day, after the earlier refunds.
+spec fn matched_on_day(ledger: Ledger, case: Case, at: Int, day: Int) -> Int {
+  debt = ledger.repayments.get(at) else return 0
+  left = owed_on_day(ledger.shares, day) - held_on_day(ledger.repayments[..at], case, day)
+  if is_refund(debt, case) { min(principal_on(debt, day), max(left, 0)) } else { 0 }
+}
+
+// What that part earns up to the date, before it's rounded.
+spec fn matched_interest(ledger: Ledger, case: Case, at: Int, until: Date) -> Int {
+  days_before(until.day_number()).sum(day => {
+    matched_on_day(ledger, case, at, day) * rate_on(case.rates, day)
+  })
+}
+
+// Whether just the refunds that earn nothing of their own have had that interest, up to the date.
+spec fn has_passed_on(ledger: Ledger, case: Case, until: Date) -> Bool {
+  opaque
+  every at, debt in ledger.repayments {
+    passed_on_to(debt)
+      == if is_refund(debt, case) and not case.rules.refunds_earn_interest {
+        matched_interest(ledger, case, at, until)
+      } else {
+        0
+      }
+  }
+}
+
+// Whether the ledger shows nothing that happened after that date.
+spec fn is_no_later_than(ledger: Ledger, date: Date) -> Bool {
+  (every debt in ledger.shares { debt.as_of <= date })
+    and every debt in ledger.repayments { debt.as_of <= date and debt.terms.interest_from <= date }
+}
+
+// Whether nothing changed but on that date, which is when any new debts start.
+spec fn keeps_the_past(after: [Debt], before: [Debt], date: Date) -> Bool {
+  after.size >= before.size and every at, debt in after {
+    if at < before.size {
+      has_same_past(debt, before[at], date)
+    } else {
+      debt.terms.interest_from == date and debt.as_of == date and passed_on_to(debt) == 0
+    }
+  }
+}
+
+// Whether the only change is to the refunds' interest.
+spec fn have_only_earned(after: [Debt], before: [Debt], case: Case) -> Bool {
+  after.size == before.size and every at, debt in after {
+    has_only_earned(debt, before[at])
+      and (is_refund(debt, case) or passed_on_to(debt) == passed_on_to(before[at]))
+  }
+}
+
+spec fn none_starts_between(shares: [Debt], from: Date, until: Date) -> Bool {
+  every debt in shares { not (from < debt.terms.interest_from < until) }
+}
+
+// The next three are `owed_on_day`, `held_on_day` and `matched_on_day` as the debts stand now.
+spec fn started_by(shares: [Debt], date: Date) -> Int {
+  shares.sum(debt => if debt.terms.interest_from <= date { debt.due(:principal).units } else { 0 })
+}
+
+spec fn held_in(repayments: [Debt], case: Case) -> Int {
+  repayments.sum(debt => if is_refund(debt, case) { debt.due(:principal).units } else { 0 })
+}
+
+spec fn part_within(limit: Int, repayments: [Debt], at: Int, case: Case) -> Int {
+  debt = repayments.get(at) else return 0
+  left = limit - held_in(repayments[..at], case)
+  if is_refund(debt, case) { min(debt.due(:principal).units, max(left, 0)) } else { 0 }
 }

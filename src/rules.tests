@@ -1,7 +1,7 @@
 // Tries each rule in NOTES.md on generated cases, using only what a caller of the library sees.
 import random
 import ./case { Case, Payment }
-import ./generated { covering_case, generated_case, last_day }
+import ./generated { covering_case, generated_case, last_day, refunding_case }
 import /judgment { Outcome, recompute }
 import ./money { Money, whole }
 import ./samples { day, payment }
@@ -31,6 +31,12 @@ fn out_of_pocket(case: Case, party: Str) -> Money {
     - case.payments.filter(each => each.to == party).sum(each => Money(each.amount))
 }
 
+fn refund_interest_of(outcome: Outcome, defendant: Str) -> Money {
+  outcome.ledger.repayments
+    .filter(debt => debt.terms.debtor == "Rivera" and debt.terms.creditor == defendant)
+    .sum(debt => debt.interest)
+}
+
 test "the generated cases come in every shape" {
   cases = List.filled_by(300, seed => generated_case(seed))
   expect Set.of(cases.map(case => Int(case.defendants.size))) == Set.of([1, 2, 3, 4, 5, 6, 7])
@@ -54,6 +60,13 @@ test "the generated cases reach every kind of outcome" {
   }) >= 10
 }
 
+test "the refunding cases have interest passed on to several defendants" {
+  outcomes = List.filled_by(300, seed => outcome_on(refunding_case(seed)))
+  expect outcomes.count(each => {
+    each.positions.count(position => refund_interest_of(each, position.defendant) > 0) >= 2
+  }) >= 20
+}
+
 test "the claimant ends up with no more than the award plus interest" (seed: u64) {
   case = paid_in_full(generated_case(seed), seed)
   outcome = outcome_on(case)
@@ -63,7 +76,7 @@ test "the claimant ends up with no more than the award plus interest" (seed: u64
 }
 
 test "a claimant that has held the whole judgment from the start keeps no interest" (seed: u64) {
-  for drawn in [generated_case(seed), covering_case(seed)] {
+  for drawn in [generated_case(seed), covering_case(seed), refunding_case(seed)] {
     // Any defendants pay it, liable or not, before interest starts, and none of it is returned.
     var case = copy drawn, rng = random.new(seed)
     case.payments.retain(each => each.from != "Rivera")
@@ -82,16 +95,28 @@ test "a severally liable defendant's bill ignores what the others pay" (seed: u6
   var case = generated_case(seed)
   case.rules.liability = :several
   case.rules.liability_by_category.clear()
-  for at, position in outcome_on(case).positions {
-    var alone = copy case
-    alone.payments.retain(each => each.from == position.defendant or each.to == position.defendant)
-    expect position == outcome_on(alone).positions[at]
+  outcome = outcome_on(case)
+  for at, position in outcome.positions {
+    name = position.defendant
+    payments = case.payments.filter(each => each.from == name or each.to == name)
+    alone = outcome_on(Case { ..case, payments })
+    var expected = copy alone.positions[at]
+    if not case.rules.refunds_earn_interest {
+      // The one exception: its refunds earn for as long as the others leave their shares unpaid.
+      gain = refund_interest_of(outcome, name) - refund_interest_of(alone, name)
+      balance = expected.owes - expected.refund - gain
+      expected.owes = max(balance, 0)
+      expected.collectible = expected.owes
+      expected.refund = max(-balance, 0)
+    }
+
+    expect position == expected
     expect position.collectible == position.owes
   }
 }
 
 test "paying what's due closes the case, and no more interest ever runs" (seed: u64) {
-  for case in [generated_case(seed), covering_case(seed)] {
+  for case in [generated_case(seed), covering_case(seed), refunding_case(seed)] {
     later = outcome_on(paid_in_full(case, seed), last_day + 5000)
     expect later.still_owed == 0 and later.reimbursements == []
     expect later.must_return == later.award.settlement_surplus
@@ -117,6 +142,7 @@ fn expect_collections_to_count(case: Case, seed: i128) {
 test "all that's collected from a liable defendant comes off the judgment" (seed: u64) {
   expect_collections_to_count(generated_case(seed), seed)
   expect_collections_to_count(covering_case(seed), seed)
+  expect_collections_to_count(refunding_case(seed), seed)
 }
 
 test "in the end, each defendant has borne just its own share and that share's interest" (
@@ -126,8 +152,10 @@ test "in the end, each defendant has borne just its own share and that share's i
   case.rules.refunds_earn_interest = false
   case.rules.reimbursements_earn_interest = false
   closed = paid_in_full(case, seed)
-  for each in outcome_on(closed).positions {
-    expect out_of_pocket(closed, each.defendant) == each.share + each.interest
+  outcome = outcome_on(closed)
+  for each in outcome.positions {
+    expect out_of_pocket(closed, each.defendant)
+      == each.share + each.interest - refund_interest_of(outcome, each.defendant)
   }
 }
 
