@@ -11,6 +11,7 @@ pub type Name = Text where not it.is_blank(), "can't be blank"
 pub data Case {
   claimant: Name,
   defendants: List<Name>,
+  not_sued: List<Name> = [],  // Those who may be at fault, but were neither sued nor released.
   original: Ruling,
   revised: Ruling,
   settlements: List<Settlement> = [],
@@ -86,6 +87,10 @@ fn Case.is_litigant(self, party: Str) -> Bool {
   party == @claimant or @defendants.any(defendant => defendant == party)
 }
 
+fn Case.may_be_at_fault(self, party: Str) -> Bool {
+  @is_litigant(party) or @has_settled(party) or @not_sued.any(name => name == party)
+}
+
 pub type Stage = original | revised
 
 // Why a case is refused. Payments are numbered from 1, in the order that the case lists them.
@@ -153,6 +158,11 @@ fn Case.validate_parties(self) {
   for settlement in @settlements {
     if @is_litigant(settlement.party) { fail Problem.repeated_party(settlement.party) }
   }
+
+  if first_repeat(@not_sued) is some(party) { fail Problem.repeated_party(party) }
+  for party in @not_sued {
+    if @is_litigant(party) or @has_settled(party) { fail Problem.repeated_party(party) }
+  }
 }
 
 fn Case.validate_ruling(self, ruling: Ruling, stage: Stage) {
@@ -160,10 +170,7 @@ fn Case.validate_ruling(self, ruling: Ruling, stage: Stage) {
 
   var total: Percentage = 0
   for party, percent in ruling.fault {
-    if not @is_litigant(party) and not @has_settled(party) {
-      fail Problem.unknown_party_at_fault(stage, party)
-    }
-
+    if not @may_be_at_fault(party) { fail Problem.unknown_party_at_fault(stage, party) }
     total += percent
   }
 

@@ -16,6 +16,30 @@ test "each party has one role" {
   expect refusal(case => case.settlements.push(Settlement { party: name, amount: 1 })) == message
 }
 
+test "a party that wasn't sued has no other role" {
+  name = each("City", "Rivera", "Dunn", "Driver")
+  expect refusal(case => {
+    case.settlements.push(Settlement { party: "Dunn", amount: 150_000 })
+    case.not_sued = ["Driver", name]
+  }) == "\"{name}\" is named as more than one party"
+}
+
+test "either ruling may find fault with a party that wasn't sued, and neither has to" {
+  fault = ruling(1, [("Driver", 60), ("City", 40)])
+  expect refusal(case => case.not_sued = ["Driver"]) == "accepted"
+  expect refusal(case => case = Case { ..case, not_sued: ["Driver"], original: fault })
+    == "accepted"
+  expect refusal(case => case = Case { ..case, not_sued: ["Driver"], revised: fault }) == "accepted"
+}
+
+test "a payment can't name a party that wasn't sued" {
+  (from, to) = each(("Driver", "Rivera"), ("City", "Driver"))
+  expect refusal(case => {
+    case.not_sued = ["Driver"]
+    case.payments.push(payment(1, from, to, 1))
+  }) == `payment 1 names "Driver", who isn't the claimant or a defendant`
+}
+
 test "fault adds up to 100% among known parties" {
   expect refusal(case => case.revised.fault["Bolt"] = 24.9999)
     == "fault in the revised ruling adds up to 99.9999%, and not 100%"

@@ -25,16 +25,22 @@ pub spec fn are_two_parties(one: Str, other: Str, case: Case) -> Bool {
   one != other and is_party(one, case) and is_party(other, case)
 }
 
+spec fn is_released(party: Str, case: Case) -> Bool {
+  any settlement in case.settlements { settlement.party == party }
+}
+
 pub spec fn has_valid_parties(case: Case) -> Bool {
   case.defendants.size > 0
     and case.defendants.all_distinct(defendant => defendant)
     and not is_defendant(case.claimant, case)
-    and every settlement in case.settlements { not is_party(settlement.party, case) }
+    and (every settlement in case.settlements { not is_party(settlement.party, case) })
+    and case.not_sued.all_distinct(name => name)
+    and every name in case.not_sued { not is_party(name, case) and not is_released(name, case) }
 }
 
 pub spec fn is_valid_ruling(ruling: Ruling, case: Case) -> Bool {
   (every party, _ in ruling.fault {
-    is_party(party, case) or any settlement in case.settlements { settlement.party == party }
+    is_party(party, case) or is_released(party, case) or any name in case.not_sued { name == party }
   })
     and ruling.fault.values().sum(percent => percent.units) == money.whole
     and ruling.damages.all_distinct(damages => damages.category)
