@@ -4,7 +4,7 @@ pub module
 
 import json
 import time { Date }
-import ./src/award { takes_off_no_more }
+import ./src/award { owes_all_not_released, takes_off_no_more }
 import ./src/case { is_valid }
 import ./src/debt
 import ./src/ledger {
@@ -81,6 +81,7 @@ pub fn recompute(case: Case, as_of: Date) -> Statement fails Problem {
 spec fn keeps_the_rules(outcome: Outcome, case: Case, ruling: Ruling, as_of: Date) -> Bool {
   keeps_within_award(outcome, case, ruling)
     and takes_off_no_more(outcome.award, case, ruling)
+    and owes_all_not_released(outcome.award, case, ruling)
     and owes_the_awarded_shares(outcome)
     and charges_only_the_liable(outcome, case, ruling)
     and accounts_for_every_cent(outcome, case, as_of)

@@ -89,15 +89,44 @@ pub spec fn is_award_of(award: Award, case: Case, ruling: Ruling) -> Bool {
 }
 
 // Whether nothing comes off the damages but the claimant's fault, and the settling parties' fault
-// or their money. That money is spread over the categories in proportion to what each awards.
+// or their money.
 pub spec fn takes_off_no_more(award: Award, case: Case, ruling: Ruling) -> Bool {
-  settled = case.settlements.sum(settlement => settlement.amount.units)
-  total = award.categories.sum(category => category.net_award().units)
   every category in award.categories {
     takes_off_claimant_fault(category, case, ruling)
-      and (credits_settled_fault(category, case, ruling)
-        or (category.settlement_credit.units - 1) * total < settled * category.net_award().units)
+      and is_for_settlements(category.settlement_credit.units, category, award, case, ruling)
   }
+}
+
+// Wherever a defendant is jointly liable, the defendants owe all that the claimant didn't release.
+pub spec fn owes_all_not_released(award: Award, case: Case, ruling: Ruling) -> Bool {
+  every category in award.categories {
+    if any defendant in case.defendants {
+      meets_joint_rule(case.rules, category.damages.category, ruling.fault_of(defendant))
+    } {
+      is_for_settlements(
+        category.net_award().units - total_of(category.shares),
+        category,
+        award,
+        case,
+        ruling,
+      )
+    }
+  }
+}
+
+// Whether the settling parties' fault or their money accounts for that much of the category. That
+// money is spread over the categories in proportion to what each awards.
+spec fn is_for_settlements(
+  cents: Int,
+  category: Category,
+  award: Award,
+  case: Case,
+  ruling: Ruling,
+) -> Bool {
+  settled = case.settlements.sum(settlement => settlement.amount.units)
+  total = award.categories.sum(each => each.net_award().units)
+  is_within_settled_fault(cents, category, case, ruling)
+    or (cents - 1) * total < settled * category.net_award().units
 }
 
 spec fn takes_off_claimant_fault(category: Category, case: Case, ruling: Ruling) -> Bool {
@@ -105,17 +134,24 @@ spec fn takes_off_claimant_fault(category: Category, case: Case, ruling: Ruling)
   is_within_share(category.claimant_share, category.damages.amount, fault, whole)
 }
 
-spec fn credits_settled_fault(category: Category, case: Case, ruling: Ruling) -> Bool {
+spec fn is_within_settled_fault(
+  cents: Int,
+  category: Category,
+  case: Case,
+  ruling: Ruling,
+) -> Bool {
   fault = whole
     - ruling.fault_of(case.claimant).units
     - case.defendants.sum(defendant => ruling.fault_of(defendant).units)
-  is_within_share(category.settlement_credit, category.damages.amount, fault, whole)
+    - case.not_sued.sum(party => ruling.fault_of(party).units)
+  (cents - 1) * whole < category.damages.amount.units * fault
 }
 
 // The case has to be valid, and the ruling one of its two.
 internal fn Award.new(case: Case, ruling: Ruling) -> Award {
   claim is_award_of(result, case, ruling)
   claim takes_off_no_more(result, case, ruling)
+  claim owes_all_not_released(result, case, ruling)
 
   // The shares, together with the settlement money that the claimant keeps, are within the award.
   claim result.settled.units == case.settlements.sum(settlement => settlement.amount.units)
@@ -155,7 +191,7 @@ internal fn Award.new(case: Case, ruling: Ruling) -> Award {
 fn divide_by_fault(case: Case, ruling: Ruling, damages: Damages) -> Category {
   claim result.damages == damages and follows_ruling(result, case, ruling)
   claim takes_off_claimant_fault(result, case, ruling)
-    and credits_settled_fault(result, case, ruling)
+    and is_within_settled_fault(result.settlement_credit.units, result, case, ruling)
 
   claimant_fault = ruling.fault_of(case.claimant).units
   defendant_faults = case.defendants.map(defendant => ruling.fault_of(defendant).units)

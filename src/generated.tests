@@ -23,12 +23,14 @@ pub fn generated_case(seed: i128) -> Case {
   categories = dice.some_of(all_categories)
   litigants = defendants + [Text("Rivera")]
   settlers: List<Text> = dice.pick([[], [], ["Dunn"], ["Dunn", "Eads"], ["Dunn", "Eads", "Dunn"]])
+  not_sued: List<Text> = dice.pick([[], [], ["Driver"], ["Driver", "Owner"]])
   original_categories = if dice.below(3) == 0 { dice.some_of(categories) } else { categories }
-  original = dice.ruling(original_categories, litigants + settlers)
-  revised = dice.ruling(categories, litigants + settlers)
+  original = dice.ruling(original_categories, litigants + settlers + not_sued)
+  revised = dice.ruling(categories, litigants + settlers + not_sued)
   var case = Case {
     claimant: "Rivera",
     defendants: defendants.map(name => Name(name)),
+    not_sued: not_sued.map(name => Name(name)),
     original,
     revised,
     rates: dice.rates(),

@@ -52,8 +52,9 @@ fn Model.enter_judgment(edit self, ruling: Ruling) {
   faults = @case.defendants.map(name => fault(ruling, name))
   settlers = Set.of(@case.settlements.map(each => Text(each.party))).keys()
   settled_fault = settlers.sum(name => fault(ruling, name))
+  not_sued_fault = @case.not_sued.sum(name => fault(ruling, name))
   by_fault = ruling.damages.map(each => {
-    divide(each.amount.units, [fault(ruling, "Rivera"), settled_fault] + faults)
+    divide(each.amount.units, [fault(ruling, "Rivera"), settled_fault, not_sued_fault] + faults)
   })
 
   awards = by_fault.map(parts => parts[1..].sum())
@@ -62,12 +63,16 @@ fn Model.enter_judgment(edit self, ruling: Ruling) {
   credits = divide(settled - @surplus, awards)
   for at, damages in ruling.damages {
     joint = @case.defendants.filter(name => is_joint(@case, damages.category, fault(ruling, name)))
-    shares = by_fault[at][2..]
+    shares = by_fault[at][3..]
     gap = by_fault[at][1] - credits[at]
-    changes = if gap < 0 {
-      divide(-gap, shares).map(cut => -cut)
-    } else if @case.rules.settlement_credit == :amount_paid and joint.size > 0 {
-      divide(gap, @case.defendants.map(name => if joint.has(name) {
+
+    // What the jointly liable have to make up. It's negative if the settlements leave money over.
+    is_gap_counted = gap < 0 or @case.rules.settlement_credit == :amount_paid
+    missing = by_fault[at][2] + if is_gap_counted { gap } else { 0 }
+    changes = if missing < 0 {
+      divide(-missing, shares).map(cut => -cut)
+    } else if joint.size > 0 {
+      divide(missing, @case.defendants.map(name => if joint.has(name) {
         fault(ruling, name)
       } else {
         0

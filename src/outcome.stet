@@ -2,7 +2,9 @@
 part outcome_specs, dues_specs, balance_specs
 
 import time { Date }
-import ./award { Award, is_award_of, judgment_in, meets_joint_rule, takes_off_no_more }
+import ./award {
+  Award, is_award_of, judgment_in, meets_joint_rule, owes_all_not_released, takes_off_no_more,
+}
 import ./case {
   Case, Name, Problem, Ruling, has_valid_parties, is_defendant, is_valid, is_valid_ruling,
 }
@@ -50,6 +52,7 @@ pub fn outcome_of(case: Case, ruling: Ruling, as_of: Date) -> Outcome {
 
   claim if succeeds { keeps_within_award(result, case, ruling) }
   claim if succeeds { takes_off_no_more(result.award, case, ruling) }
+  claim if succeeds { owes_all_not_released(result.award, case, ruling) }
   claim if succeeds { owes_the_awarded_shares(result) }
   claim if succeeds { charges_only_the_liable(result, case, ruling) }
   claim if succeeds { accounts_for_every_cent(result, case, as_of) }

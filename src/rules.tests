@@ -43,6 +43,8 @@ test "the generated cases come in every shape" {
   expect Set.of(cases.map(case => Int(case.revised.damages.size))) == Set.of([0, 1, 2, 3, 4, 5, 6])
   expect Set.of(cases.flat_map(case => case.payments.map(each => each.date))).size >= 200
   expect cases.count(case => case.payments.size >= 15) >= 10
+  expect cases.count(case => case.not_sued.count(name => case.revised.fault_of(name) > 0) == 2)
+    >= 10
   expect cases.count(case => case.original.damages.size < case.revised.damages.size) >= 10
 }
 
@@ -89,6 +91,19 @@ test "a claimant that has held the whole judgment from the start keeps no intere
     refunds = outcome.ledger.repayments.count(debt => debt.terms.debtor == "Rivera")
     expect outcome.interest - outcome.refund_interest <= Money.units(refunds)
   }
+}
+
+test "jointly liable defendants owe the whole award if the claimant released nobody" (seed: u64) {
+  var case = generated_case(seed)
+  for settlement in replace(edit case.settlements, []) {
+    case.not_sued.push_unique(settlement.party)
+  }
+
+  case.rules.liability = :joint
+  case.rules.liability_by_category.clear()
+  outcome = outcome_on(case)
+  is_anyone_liable = outcome.positions.any(position => position.fault > 0)
+  expect outcome.judgment == if is_anyone_liable { outcome.net_award } else { 0 }
 }
 
 test "a severally liable defendant's bill ignores what the others pay" (seed: u64) {
