@@ -1,11 +1,7 @@
 # Notes
 
 ## Open questions
-SPEC.md is a short brief, so this was decided without the owner.
-
-1. **Who bears the fault of a party that was never sued?** It's entered as settling for 0, so under
-   `fault_share` the claimant does, even where the defendants are jointly liable. The alternative is
-   a separate list of such parties, whose part always falls on the jointly liable defendants.
+None.
 
 ## Rules that must always hold
 1. The claimant never keeps more than the revised award plus interest, to the cent.
@@ -18,19 +14,26 @@ SPEC.md is a short brief, so this was decided without the owner.
    claimant is still owed. None of it leads to a refund.
 7. Whatever the local rules, the claimant keeps no interest on money that it already holds, beyond a
    cent of rounding for each refund.
+8. A defendant that's liable only for its own share bears none of the fault of a party never sued.
 
 ## Other rules
 - Interest is simple, on a 365-day year, with one schedule of rates for the whole case.
 - Interest counts its start date, and not the day of the payment or the statement.
 - Odd cents go to the shares that rounding cut the most. A tie goes against the claimant, then the
-  parties that settled, and then the defendant that's listed first.
+  parties that settled, then those not sued, and then the defendant that's listed first.
 - A defendant with no fault is never jointly liable. A threshold is compared with its percentage as
   the ruling gives it.
 - The claimant's own fault reduces the award in proportion, and never bars it.
 - Settlements are added together, and spread over the categories in proportion to what each awards.
 - Settlement money counts toward what the claimant keeps. So a settlement that's above the settling
-  party's share reduces what the defendants owe, whatever the local rules. If the settlements alone
-  are above the award, the surplus is shown as money to return, on a line of its own.
+  party's share is credited in full, whatever the local rules. In each category, the excess goes
+  first to the part of the parties not sued, and then lowers the defendants' shares. If the
+  settlements alone are above the award, the surplus is shown as money to return, on a line of its
+  own.
+- The parties not sued have one part of each category between them. Under `amount_paid`, what's left
+  of it and the settlements' gap are divided among the jointly liable defendants as one sum.
+- A name in `not_sued` is refused if it's listed twice, or is also the claimant, a defendant or a
+  party that settled. A payment can't name one.
 - The judgment is entered net of settlements, so the settled part of the award earns no interest.
 - A settlement surplus earns no interest. To record its return, lower the settlement's amount.
 - The share of a defendant that can't pay isn't reallocated. Whoever pays that share has a claim

@@ -3,7 +3,7 @@
 A library, with a small command, that recomputes a partly paid court award after an appeal changes
 the damages or the shares of fault. It rebuilds each debt from its interest start date, applies the
 payments again, and shows what the claimant is still owed or must return, and what the defendants
-owe one another. Read the open questions in [NOTES.md](NOTES.md) before you rely on a figure.
+owe one another. Read the rules in [NOTES.md](NOTES.md) before you rely on a figure.
 
 ## The command
 
@@ -50,8 +50,9 @@ fn main() {
 | Field | Holds |
 |-|-|
 | `claimant`, `defendants` | Names, which have to be spelled the same way throughout. |
-| `original`, `revised` | Each ruling's `damages`, with a `category`, an `amount` and an `interest_from` date, and its `fault` in percent, which adds up to 100. The claimant and parties that settled may have fault. A category that was struck is listed as 0. |
-| `settlements` | Optional. The `party` and `amount` of each settlement before the judgment. List a party at fault that was never sued as settling for 0. |
+| `not_sued` | Optional. The names of any who may be at fault, but were neither sued nor released, such as a driver who fled. |
+| `original`, `revised` | Each ruling's `damages`, with a `category`, an `amount` and an `interest_from` date, and its `fault` in percent, which adds up to 100. The claimant, parties that settled and those not sued may have fault. A category that was struck is listed as 0. |
+| `settlements` | Optional. The `party` and `amount` of each settlement before the judgment. A settlement for 0 is a release like any other. |
 | `payments` | Optional. Each one's `date`, `from`, `to` and `amount`. It may go to the claimant, back from the claimant, or between defendants. |
 | `rates` | Each yearly `percent`, and the date that it applies `from`. |
 | `rules` | The local rules, below. |
@@ -64,6 +65,11 @@ fn main() {
 | `apply_payments` | `"interest_first"`, the default, or `"principal_first"`. |
 | `refunds_earn_interest` | Whether what the claimant must return to defendants earns interest. True by default. If false, it still earns each day's rate, but only up to the unpaid principal of the shares that earn on that day. So that interest goes to the defendant whose money the claimant held. |
 | `reimbursements_earn_interest` | Whether what defendants owe one another earns interest. True by default. |
+
+The defendants that are jointly liable for a category bear the fault of the parties not sued, in
+proportion to their own, under either `settlement_credit`. If there are none, the claimant bears it.
+The statement shows that as "Less the fault of parties not sued", and the library gives it as
+`not_sued_share`, in an `Outcome` and in each `Category`.
 
 So that no sum can overflow, a rate is at most 100%, and the payments, the settlements and each
 ruling's damages each add up to at most a trillion. A case with 20 defendants and 1,000 payments
@@ -78,16 +84,19 @@ a `Case` and stop at the `Statement`, so they don't cover reading JSON or printi
 **The claimant**
 - What it has had, counting settlements, plus what it's still owed, less what it must return, is
   never more than the award plus interest.
-- No more comes off a category than the claimant's own percentage, plus the larger of the settling
-  parties' percentage and that category's part of their money, each rounded up to a cent. All the
-  rest is owed, as the defendants' shares of that category.
+- No more comes off a category than the claimant's own percentage, that of the parties not sued, and
+  the larger of the settling parties' percentage and that category's part of their money, each
+  rounded up to a cent. All the rest is owed, as the defendants' shares of that category.
+- If any defendant is jointly liable for the category, that holds without the percentage of the
+  parties not sued.
 - Once the amounts due are paid, it has had from the defendants exactly the judgment and its
   interest, less the interest on refunds. The settlement money that it must return is exactly what's
   above the whole award.
 
 **Each defendant**
 - It has at most one share of each category. Where it's liable only for its own share, that's no
-  more than its percentage of the damages, rounded up to a cent.
+  more than its percentage of the damages, rounded up to a cent. So it has none of the fault of a
+  party not sued.
 - Each credit on a share names that share's own defendant as its payer, or one that's jointly liable
   for it under the case's rules and thresholds.
 - Another defendant comes to owe it money only if it paid that defendant directly that day, or is
@@ -124,9 +133,10 @@ of rates refuse just the cases that break one of the conditions in src/case_spec
 
 ## What's only tested
 
-- The exact size of each share, and the exact credit for a settlement. The proofs would allow a
-  category to be divided wrongly among jointly liable defendants, or the wrong rule to be used for a
-  settlement that's below its party's share.
+- The exact size of each share, of the credit for a settlement, and of what the claimant bears for
+  parties not sued. The proofs would allow a category to be divided wrongly among jointly liable
+  defendants, the wrong rule to be used for a settlement that's below its party's share, or one
+  that's above it to lower the shares before the part of the parties not sued.
 - Which debt a payment goes to, and whether to interest or principal. So the exact amount of each
   refund and reimbursement is only tested, and so is the payer that a credit names, and that the
   ledger lists the refunds in the order that they arose.

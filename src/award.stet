@@ -14,9 +14,10 @@ pub type Category {
   pub readonly damages: Damages,
   pub readonly claimant_share: NonNegative,     // What the claimant's own fault takes off.
   pub readonly settlement_credit: NonNegative,  // What the settlements take off.
+  pub readonly not_sued_share: NonNegative,     // What the claimant bears for parties not sued.
   pub readonly shares: List<Share>,             // In the order of the case's defendants.
 }
-  claim @claimant_share.units + @settlement_credit.units + total_of(@shares)
+  claim @claimant_share.units + @settlement_credit.units + @not_sued_share.units + total_of(@shares)
     == @damages.amount.units
 
   // A defendant that's liable only for its own share has no more than its fault's part.
@@ -88,11 +89,12 @@ pub spec fn is_award_of(award: Award, case: Case, ruling: Ruling) -> Bool {
   }
 }
 
-// Whether nothing comes off the damages but the claimant's fault, and the settling parties' fault
-// or their money.
+// Whether nothing comes off the damages but the claimant's fault, that of the parties not sued, and
+// the settling parties' fault or their money.
 pub spec fn takes_off_no_more(award: Award, case: Case, ruling: Ruling) -> Bool {
   every category in award.categories {
     takes_off_claimant_fault(category, case, ruling)
+      and takes_off_not_sued_fault(category, case, ruling)
       and is_for_settlements(category.settlement_credit.units, category, award, case, ruling)
   }
 }
@@ -132,6 +134,11 @@ spec fn is_for_settlements(
 spec fn takes_off_claimant_fault(category: Category, case: Case, ruling: Ruling) -> Bool {
   fault = ruling.fault_of(case.claimant).units
   is_within_share(category.claimant_share, category.damages.amount, fault, whole)
+}
+
+spec fn takes_off_not_sued_fault(category: Category, case: Case, ruling: Ruling) -> Bool {
+  fault = case.not_sued.sum(party => ruling.fault_of(party).units)
+  is_within_share(category.not_sued_share, category.damages.amount, fault, whole)
 }
 
 spec fn is_within_settled_fault(
@@ -174,9 +181,12 @@ internal fn Award.new(case: Case, ruling: Ruling) -> Award {
       each.damages == by_fault[index].damages
         and each.claimant_share == by_fault[index].claimant_share
         and each.settlement_credit <= max(paid[index], by_fault[index].settlement_credit)
+        and each.not_sued_share <= by_fault[index].not_sued_share
+        and (index >= at or each.not_sued_share == 0 or not each.has_joint_share())
     }
 
-    category.credit_settlements(paid[at], case.rules.settlement_credit)
+    category.credit_settlements(paid[at])
+    category.charge_jointly_liable(paid[at], case.rules.settlement_credit)
   }
 
   prove every at, category in categories {
@@ -191,43 +201,83 @@ internal fn Award.new(case: Case, ruling: Ruling) -> Award {
 fn divide_by_fault(case: Case, ruling: Ruling, damages: Damages) -> Category {
   claim result.damages == damages and follows_ruling(result, case, ruling)
   claim takes_off_claimant_fault(result, case, ruling)
+    and takes_off_not_sued_fault(result, case, ruling)
     and is_within_settled_fault(result.settlement_credit.units, result, case, ruling)
 
   claimant_fault = ruling.fault_of(case.claimant).units
   defendant_faults = case.defendants.map(defendant => ruling.fault_of(defendant).units)
-  settled_fault = whole - claimant_fault - defendant_faults.sum()
+  not_sued_fault = case.not_sued.sum(party => ruling.fault_of(party).units)
+  settled_fault = whole - claimant_fault - not_sued_fault - defendant_faults.sum()
 
   // The defendants come last, so that a tie over an odd cent doesn't go against them.
-  parts = money.split(damages.amount, [claimant_fault, settled_fault] + defendant_faults)
+  faults = [claimant_fault, settled_fault, not_sued_fault] + defendant_faults
+  prove faults.sum() == whole
+  parts = money.split(damages.amount, faults)
   shares = List.filled_by(case.defendants.size, at => {
     defendant = case.defendants[at]
     fault = ruling.fault_of(defendant)
     is_joint = is_jointly_liable(case.rules, damages.category, fault)
-    Share { defendant, fault, is_joint, amount: parts[at + 2] }
+    Share { defendant, fault, is_joint, amount: parts[at + 3] }
   })
 
-  Category { damages, claimant_share: parts[0], settlement_credit: parts[1], shares }
+  prove parts.sum(part => part.units)
+    == parts[0].units + parts[1].units + parts[2].units + parts[3..].sum(part => part.units)
+  prove total_of(shares) == parts[3..].sum(part => part.units)
+  Category {
+    damages,
+    claimant_share: parts[0],
+    settlement_credit: parts[1],
+    not_sued_share: parts[2],
+    shares,
+  }
 }
 
+fn Category.has_joint_share(self) -> Bool { @shares.any(share => share.is_joint) }
+
 // Until this is called, the credit is the settling parties' share of the fault. `paid` is the part
-// of their money that goes to this category.
-fn Category.credit_settlements(edit self, paid: NonNegative, rule: SettlementCredit) {
+// of their money that goes to this category. What's above that share is credited under either rule,
+// or the claimant would collect more than the award.
+fn Category.credit_settlements(edit self, paid: NonNegative) {
   require paid <= @net_award()
 
-  claim paid <= @settlement_credit <= max(paid, old @settlement_credit)
-  claim @damages == old @damages and @claimant_share == old @claimant_share
-  claim @shares.size == (old @shares).size
-  claim every at, share in @shares { share == Share { ..(old @shares)[at], amount: share.amount } }
+  claim @settlement_credit == max(paid, old @settlement_credit)
+  claim @not_sued_share <= old @not_sued_share and has_same_liability(self, old self)
 
-  if paid > @settlement_credit {
-    // This applies under either rule, or the claimant would collect more than the award.
-    cuts = money.spread(paid - @settlement_credit, @shares.map(share => share.amount))
-    for at, edit share in @shares { share.amount -= cuts[at] }
-    @settlement_credit = paid
-  } else if rule is :amount_paid and @shares.any(share => share.is_joint) {
-    weights = @shares.map(share => if share.is_joint { share.fault.units } else { 0 })
-    additions = money.split(@settlement_credit - paid, weights)
-    for at, edit share in @shares { share.amount += additions[at] }
-    @settlement_credit = paid
-  }
+  if paid <= @settlement_credit { return }
+
+  excess = paid - @settlement_credit
+  for_not_sued = min(excess, @not_sued_share)
+  cuts = money.spread(excess - for_not_sued, @shares.map(share => share.amount))
+  for at, edit share in @shares { share.amount -= cuts[at] }
+  @not_sued_share -= for_not_sued
+  @settlement_credit = paid
+}
+
+// If any defendants are jointly liable, adds to their shares what's left of the part of the parties
+// not sued, and under `amount_paid`, what the settlements fell short by.
+fn Category.charge_jointly_liable(edit self, paid: NonNegative, rule: SettlementCredit) {
+  require paid <= @settlement_credit
+
+  claim paid <= @settlement_credit <= old @settlement_credit
+  claim @not_sued_share == if @has_joint_share() { 0 } else { old @not_sued_share }
+  claim has_same_liability(self, old self)
+
+  if not @has_joint_share() { return }
+
+  gap = if rule is :amount_paid { @settlement_credit - paid } else { 0 }
+  weights = @shares.map(share => if share.is_joint { share.fault.units } else { 0 })
+  additions = money.split(@not_sued_share + gap, weights)
+  for at, edit share in @shares { share.amount += additions[at] }
+  @not_sued_share = 0
+  @settlement_credit -= gap
+}
+
+// Whether the only change is to how the net award is divided.
+spec fn has_same_liability(after: Category, before: Category) -> Bool {
+  after.damages == before.damages
+    and after.claimant_share == before.claimant_share
+    and after.shares.size == before.shares.size
+    and every at, share in after.shares {
+      share == Share { ..before.shares[at], amount: share.amount }
+    }
 }

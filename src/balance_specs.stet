@@ -9,6 +9,8 @@ pub spec fn claimant_gets_the_judgment(outcome: Outcome, case: Case) -> Bool {
   to_come = outcome.positions.sum(position => position.owes.units - position.refund.units)
   outcome.received.units == -paid_out(case.payments, case.claimant)
     and outcome.judgment.units == judgment_in(outcome.award.categories)
+    and outcome.not_sued_share.units
+      == outcome.award.categories.sum(category => category.not_sued_share.units)
     and outcome.refund_interest.units == interest_against(outcome.ledger.repayments, case.claimant)
     and outcome.received.units + to_come
       == outcome.judgment.units + outcome.interest.units - outcome.refund_interest.units

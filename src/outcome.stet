@@ -19,7 +19,8 @@ import ./money { Money, Percent }
 // Where one ruling leaves everyone. What's owed includes interest up to the statement's date.
 pub data Outcome {
   net_award: Money,  // The damages, less what the claimant's own fault takes off.
-  judgment: Money,  // That, less the credit for settlements. It's the total of the shares.
+  not_sued_share: Money,  // What the claimant bears of the fault of parties not sued.
+  judgment: Money,  // The total of the shares: the net award, less that and the settlement credit.
   interest: Money,  // All that the shares have earned, paid or not.
   received: Money,  // What the claimant has had from the defendants, less what it has returned.
   refund_interest: Money,  // All that the defendants' refunds have earned, paid or not.
@@ -81,6 +82,7 @@ pub fn outcome_of(case: Case, ruling: Ruling, as_of: Date) -> Outcome {
   proof repayments_add_nothing(ledger.repayments, case)
   Outcome {
     net_award: award.categories.sum(category => category.net_award()),
+    not_sued_share: award.categories.sum(category => Money(category.not_sued_share)),
     judgment: ledger.shares.sum(debt => debt.terms.amount),
     interest: ledger.shares.sum(debt => debt.interest),
     received: case.payments.sum(payment => -payment.cost_to(case.claimant)),

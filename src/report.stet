@@ -54,15 +54,21 @@ fn comparison(case: Case, statement: Statement) -> List<List<Text>> {
     )
   }
 
-  rows + [
+  rows += [
     compare(statement, "Less the claimant's fault", outcome => {
       -outcome.award.categories.sum(category => Money(category.claimant_share))
     }),
-    compare(
-      statement,
-      "Less credit for settlements",
-      outcome => outcome.judgment - outcome.net_award,
-    ),
+    compare(statement, "Less credit for settlements", outcome => {
+      -outcome.award.categories.sum(category => Money(category.settlement_credit))
+    }),
+  ]
+  if not case.not_sued.is_empty() {
+    rows.push(
+      compare(statement, "Less the fault of parties not sued", outcome => -outcome.not_sued_share)
+    )
+  }
+
+  rows + [
     compare(statement, "Judgment", outcome => outcome.judgment),
     compare(statement, "Interest", outcome => outcome.interest),
     compare(statement, "Less payments received", outcome => -outcome.received),

@@ -58,6 +58,17 @@ test "a settlement surplus has lines of its own" with scenarios {
   })
 }
 
+test "parties that weren't sued are read from the case" with scenarios {
+  with_tool(() => {
+    settled = `"settlements": [{"party": "Dunn", "amount": 100000}]`
+    output = run_edited(settled, `"not_sued": ["Dunn"]`).stdout
+    line = output.lines().first_where(each => each.contains("parties not sued")) else ""
+    expect line.words().list().last_items(3) == ["0.00", "-90,000.00", "-90,000.00"]
+    expect run_edited(settled, settled + `, "not_sued": ["Driver", "Dunn"]`)
+      == refusal(`"Dunn" is named as more than one party`)
+  })
+}
+
 test "a closed case says so" {
   var case = samples.sample_case()
   case.revised.damages[0].amount = 0
