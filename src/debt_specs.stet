@@ -78,6 +78,7 @@ pub proof fn past_principal_stays(after: Debt, before: Debt, date: Date, day: In
 
   claim principal_on(after, day) == principal_on(before, day)
 
+  // Each side depends only on the earlier credits, which are the same.
   later_credits_add_nothing(after.credits, date, day)
   later_credits_add_nothing(before.credits, date, day)
 }
@@ -86,13 +87,6 @@ proof fn later_credits_add_nothing(credits: [Credit], date: Date, day: Int) {
   require day < date.day_number()
 
   claim principal_paid_by(credits_before(credits, date), day) == principal_paid_by(credits, day)
-}
-
-pub proof fn principal_stays_unpaid(debt: Debt, day: Int) {
-  require debt.as_of.day_number() <= day
-
-  claim principal_on(debt, day)
-    == if day < debt.terms.interest_from.day_number() { 0 } else { debt.due(:principal).units }
 }
 
 // The same as `daily_interest` before it's rounded, but added up over the whole calendar.
@@ -106,7 +100,6 @@ pub proof fn interest_is_rounded_down(debt: Debt, rates: [Rate]) {
 
   first = debt.terms.interest_from.day_number()
   end = debt.as_of.day_number()
-  prove every day in days_before(end) { principal_on(debt, day) * rate_on(rates, day) >= 0 }
   prove days_before(min(first, end)).sum(day => principal_on(debt, day) * rate_on(rates, day)) == 0
   prove unrounded_interest(debt, rates)
     == range_list(first, end).sum(day => principal_on(debt, day) * rate_on(rates, day))
@@ -119,11 +112,6 @@ pub proof fn interest_is_daily(debt: Debt, rates: [Rate]) {
 
   first = debt.terms.interest_from.day_number()
   end = debt.as_of.day_number()
-  prove every credit in debt.credits {
-    accrual_of(debt.schedule, debt.terms.interest_from, credit.date)
-      == rates_between(rates, first, credit.date.day_number())
-  }
-
   prove accrual_of(debt.schedule, debt.terms.interest_from, debt.as_of)
     == rates_between(rates, first, end)
   prove debt.stopped == debt.credits.sum(credit => {

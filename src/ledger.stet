@@ -61,6 +61,8 @@ internal fn Ledger.new(case: Case, ruling: Ruling, award: Award, as_of: Date) ->
       and are_repayments(ledger.repayments, context)
     invariant every party: Text { cash_of(ledger, party) == paid_out(payments[..at], party) }
     invariant is_credited_when_paid(ledger, payments[..at])
+
+    // Interest is passed on before each payment, while the debts still show what was unpaid.
     invariant has_passed_on(ledger, case, today) and is_no_later_than(ledger, today)
 
     spec earlier = ledger
@@ -75,10 +77,8 @@ internal fn Ledger.new(case: Case, ruling: Ruling, award: Award, as_of: Date) ->
   spec paid = ledger
   ledger.pass_on_interest(context, today, as_of)
   proof earning_moves_no_cash(ledger, paid, context)
-  spec passed = ledger
   advance_all(edit ledger.shares, context, as_of)
   advance_all(edit ledger.repayments, context, as_of)
-  proof past_stays_passed_on(ledger, passed, case, as_of)
   proof schedules_give_the_rates(ledger, context, as_of)
   proof held_money_earns_the_claimant_nothing(ledger, case, as_of)
   ledger
@@ -165,8 +165,6 @@ fn Ledger.pass_on_interest(edit self, context: Context, from: Date, until: Date)
   var today = from
   while today < until {
     invariant from <= today <= until and has_passed_on(self, context.case, today)
-    invariant @shares == old @shares
-      and have_only_earned(@repayments, old @repayments, context.case)
 
     // The same shares earn until the next one's interest starts.
     var end = until
@@ -464,7 +462,6 @@ fn pay_down(
         funds.to,
         (funds.amount - left).units,
       )
-      invariant left == funds.amount or has_due(old debts, context, funds, debtor, only)
       invariant total_payoff(debts, context, funds, debtor, only)
         == total_payoff(old debts, context, funds, debtor, only) - (funds.amount - left).units
       invariant every index, each in debts {

@@ -38,12 +38,6 @@ proof fn past_stays_passed_on(after: Ledger, before: Ledger, case: Case, date: D
         debt.past_principal_stays(after.shares[index], each, date, day)
       }
 
-      prove every index, each in before.repayments {
-        principal_on(after.repayments[index], day) == principal_on(each, day)
-      } by {
-        debt.past_principal_stays(after.repayments[index], each, date, day)
-      }
-
       same_principal_matches(after, before, case, at, day)
     }
   }
@@ -71,10 +65,6 @@ proof fn same_principal_matches(after: Ledger, before: Ledger, case: Case, at: I
   claim matched_on_day(after, case, at, day) == matched_on_day(before, case, at, day)
 
   prove owed_on_day(after.shares, day) == owed_on_day(before.shares, day)
-  prove if 0 <= at < before.repayments.size {
-    held_on_day(after.repayments[..at], case, day)
-      == held_on_day(before.repayments[..at], case, day)
-  }
 }
 
 // While nothing is paid and no share starts to earn, each refund earns on the same principal.
@@ -99,8 +89,6 @@ proof fn period_is_passed_on(
   claim has_passed_on(after, context.case, until)
 
   case = context.case
-  prove rates.accrual_of(context.schedule, from, until)
-    == rates_between(case.rates, from.day_number(), until.day_number())
   prove every at in 0..after.repayments.size {
     matched_interest(after, case, at, until) == matched_interest(before, case, at, until)
   } by {
@@ -142,12 +130,9 @@ proof fn period_adds_up(ledger: Ledger, case: Case, at: Int, from: Date, until: 
     prove every each in ledger.shares + ledger.repayments {
       principal_on(each, day)
         == if each.terms.interest_from <= from { each.due(:principal).units } else { 0 }
-    } by {
-      debt.principal_stays_unpaid(each, day)
     }
 
     prove owed_on_day(ledger.shares, day) == started_by(ledger.shares, from)
-    prove held_on_day(ledger.repayments[..at], case, day) == held_in(ledger.repayments[..at], case)
   }
 
   sum_scaled(
@@ -157,11 +142,6 @@ proof fn period_adds_up(ledger: Ledger, case: Case, at: Int, from: Date, until: 
     day => matched_on_day(ledger, case, at, day) * rate_on(case.rates, day),
   )
   prove days_before(until.day_number()) == days_before(from.day_number()) + days
-  sum_join(
-    days_before(from.day_number()),
-    days,
-    day => matched_on_day(ledger, case, at, day) * rate_on(case.rates, day),
-  )
 }
 
 proof fn held_money_earns_the_claimant_nothing(ledger: Ledger, case: Case, as_of: Date) {
@@ -197,29 +177,6 @@ proof fn shares_earn_at_most(shares: [Debt], case: Case, as_of: Date) {
     debt.interest_is_rounded_down(each, case.rates)
   }
 
-  sum_scaled(
-    shares,
-    365_000_000,
-    each => each.interest.units,
-    each => each.interest.units * 365_000_000,
-  )
-  sum_le(
-    shares,
-    each => each.interest.units * 365_000_000,
-    each => unrounded_interest(each, case.rates),
-  )
-  prove every day in days {
-    owed_on_day(shares, day) * rate_on(case.rates, day)
-      == shares.sum(each => principal_on(each, day) * rate_on(case.rates, day))
-  } by {
-    sum_scaled(
-      shares,
-      rate_on(case.rates, day),
-      each => principal_on(each, day),
-      each => principal_on(each, day) * rate_on(case.rates, day),
-    )
-  }
-
   sum_by_rows_or_columns(
     shares,
     days,
@@ -249,21 +206,12 @@ proof fn refunds_earn_at_least(ledger: Ledger, case: Case, as_of: Date, count: I
 
   decreases count
 
-  if count == 0 {
-    prove every day in days_before(as_of.day_number()) {
-      all_matched(ledger, case, count, day) == 0
-    }
-
-    return
-  }
+  if count == 0 { return }
 
   at = count - 1
   refunds_earn_at_least(ledger, case, as_of, at)
   one_more_is_matched(ledger, case, at, as_of)
   refund_earns_at_least(ledger, case, at, as_of)
-  prove ledger.repayments[..count].sum(debt => interest_given_up(debt, case))
-    == ledger.repayments[..at].sum(debt => interest_given_up(debt, case))
-      + interest_given_up(ledger.repayments[at], case)
 }
 
 proof fn one_more_is_matched(ledger: Ledger, case: Case, at: Int, until: Date) {
@@ -276,12 +224,6 @@ proof fn one_more_is_matched(ledger: Ledger, case: Case, at: Int, until: Date) {
   prove every day in days {
     all_matched(ledger, case, at + 1, day)
       == all_matched(ledger, case, at, day) + matched_on_day(ledger, case, at, day)
-  }
-
-  prove every day in days {
-    all_matched(ledger, case, at + 1, day) * rate_on(case.rates, day)
-      == all_matched(ledger, case, at, day) * rate_on(case.rates, day)
-        + matched_on_day(ledger, case, at, day) * rate_on(case.rates, day)
   }
 }
 
@@ -299,7 +241,4 @@ proof fn refund_earns_at_least(ledger: Ledger, case: Case, at: Int, as_of: Date)
       <= matched_on_day(ledger, case, at, day) * rate_on(case.rates, day)
       <= principal_on(refund, day) * rate_on(case.rates, day)
   }
-
-  prove 0 <= matched_interest(ledger, case, at, as_of) <= unrounded_interest(refund, case.rates)
-  prove if not is_refund(refund, case) { matched_interest(ledger, case, at, as_of) == 0 }
 }

@@ -28,7 +28,8 @@ spec fn held_on_day(repayments: [Debt], case: Case, day: Int) -> Int {
   repayments.sum(debt => if is_refund(debt, case) { principal_on(debt, day) } else { 0 })
 }
 
-// The part of a refund's principal that the shares' matches on that day, after the earlier refunds.
+// How much of a refund's principal is matched that day by what the earlier refunds leave of the
+// shares' principal.
 spec fn matched_on_day(ledger: Ledger, case: Case, at: Int, day: Int) -> Int {
   debt = ledger.repayments.get(at) else return 0
   left = owed_on_day(ledger.shares, day) - held_on_day(ledger.repayments[..at], case, day)
