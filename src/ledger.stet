@@ -216,7 +216,7 @@ fn pass_to_refunds(
           }
     }
 
-    if debt.terms.debtor != context.case.claimant { continue }
+    if left == 0 or debt.terms.debtor != context.case.claimant { continue }
     principal = min(left, debt.due(:principal))
     debt.pass_on(principal, accrual)
     left -= principal

@@ -18,7 +18,7 @@ def revised_cents(text, label):
     return int(line.split()[-2].replace(",", "").replace(".", ""))
 
 
-def case_of(defendants, damages, rates, payments):
+def case_of(defendants, damages, rates, payments, **rules):
     ruling = {"damages": damages, "fault": {name: 100 / len(defendants) for name in defendants}}
     return {
         "claimant": "Rivera",
@@ -27,7 +27,7 @@ def case_of(defendants, damages, rates, payments):
         "revised": ruling,
         "payments": payments,
         "rates": rates,
-        "rules": {"liability": "joint", "settlement_credit": "amount_paid"},
+        "rules": {"liability": "joint", "settlement_credit": "amount_paid", **rules},
     }
 
 
@@ -49,8 +49,24 @@ def check_largest_amounts():
     assert revised_cents(text, "The claimant must return") == most * 100 + interest
 
 
-def check_long_case(payment_count):
-    """Twenty defendants, one of which soon pays its own share and goes on to cover the others'."""
+def check_largest_held_amount():
+    """City pays it all, and is cleared. The claimant keeps none of Acme's interest."""
+    most = 1_000_000_000_000
+    first = "0000-01-01"
+    damages = [{"category": "all", "amount": most, "interest_from": first}]
+    payments = [{"date": first, "from": "City", "to": "Rivera", "amount": most}]
+    rates = [{"from": first, "percent": 100}]
+    case = case_of(["City", "Acme"], damages, rates, payments, refunds_earn_interest=False)
+    case["not_sued"] = ["Driver"]
+    case["revised"] = {"damages": damages, "fault": {"Acme": 1, "Driver": 99}}
+    text = statement(case, "9999-12-31")
+    total = most * 100 + most * 100 * 3_652_424 // 365
+    assert revised_cents(text, "The claimant is still owed") == total
+    assert revised_cents(text, "The claimant must return") == total
+
+
+def check_long_case(payment_count, expected, **rules):
+    """Twenty defendants, one of which soon pays its own share and goes on paying."""
     defendants = [f"Defendant {number}" for number in range(20)]
     damages = [
         {"category": f"category {number}", "amount": 10_000_000, "interest_from": day(number)}
@@ -66,8 +82,8 @@ def check_long_case(payment_count):
         }
         for number in range(payment_count)
     ]
-    text = statement(case_of(defendants, damages, rates, payments), "2027-01-07")
-    assert "paid on its behalf" in text
+    text = statement(case_of(defendants, damages, rates, payments, **rules), "2027-01-07")
+    assert expected in text
 
     added = ["Judgment", "Interest", "Less payments received", "Less interest on refunds"]
     owed = revised_cents(text, "The claimant is still owed")
@@ -77,4 +93,6 @@ def check_long_case(payment_count):
 
 
 check_largest_amounts()
-check_long_case(1000)
+check_largest_held_amount()
+check_long_case(1000, "paid on its behalf")
+check_long_case(4000, "overpayment", liability="several", refunds_earn_interest=False)
