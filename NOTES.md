@@ -4,6 +4,8 @@
 None.
 
 ## Rules that must always hold
+In all of these, interest that's been added to principal counts as principal.
+
 1. The claimant never keeps more than the revised award plus interest, to the cent.
 2. A defendant that's liable only for its own share is never charged another's.
 3. Interest stops on any principal from the day it was paid.
@@ -15,9 +17,23 @@ None.
 7. Whatever the local rules, the claimant keeps no interest on money that it already holds, beyond a
    cent of rounding for each refund.
 8. A defendant that's liable only for its own share bears none of the fault of a party never sued.
+9. Adding interest to principal changes nobody's balance on that day. No cent of interest is added
+   twice, or after it was paid.
+10. A debt's unpaid interest earns nothing until a day on which the rules add it.
 
 ## Other rules
-- Interest is simple, on a 365-day year, with one schedule of rates for the whole case.
+- Interest is on a 365-day year, and is simple between the days on which it's added to principal.
+- Each ruling has one schedule of rates for all its debts. An entry's percent replaces `rates` from
+  the entry date on, including any rate that starts later.
+- On each day that the rules add interest, up to and including the statement's, every share, refund
+  and reimbursement has its unpaid interest, in whole cents, added to its own principal. That comes
+  before the day's payments. A debt with no whole cent of unpaid interest shows no addition.
+- Added interest earns, is paid and is held as principal, and those liable for the debt are liable
+  for it. In every total it's still interest. It doesn't change which debt is paid first.
+- A debt's interest is rounded down once over its whole life, so fractions of a cent carry forward.
+- Whatever earns no interest still earns none after entry, and a category earns only from its own
+  `interest_from`.
+- Prejudgment interest is rounded down share by share, and post-judgment interest is the rest.
 - Interest counts its start date, and not the day of the payment or the statement.
 - Odd cents go to the shares that rounding cut the most. A tie goes against the claimant, then the
   parties that settled, then those not sued, and then the defendant that's listed first.
@@ -53,12 +69,12 @@ None.
   that the ruling lists first. `apply_payments` runs through all their interest, or principal, first.
 - A payment can't name a category, and doesn't favor those that fewer defendants are liable for. So
   the order of two payments, even on one day, can decide whether the second is refunded.
-- A refund or a reimbursement is a new debt, at the case's rates. So it earns interest on all that
+- A refund or a reimbursement is a new debt, at the ruling's rates. So it earns interest on all that
   was paid, including any part that went to interest.
 - An overpayment stops the interest on another defendant's share only if its payer is jointly liable
   for that share under the revised ruling. Otherwise it's refunded, and the share keeps earning.
 - The money that the claimant "holds" is the refunds' unpaid principal. Their unpaid interest isn't
-  counted, since interest never earns interest.
+  counted until it's added to principal.
 - Where refunds earn only as the shares do, and the shares don't reach them all, the refund that
   arose first earns first, even within one day. Each refund's interest is rounded down once.
 - A reimbursement earns from the day of the payment, even if the share that was paid wouldn't have
@@ -69,3 +85,7 @@ None.
 - A case is refused if a payment is dated after the statement, or if, under either ruling, a debt
   that earns interest starts before both the first rate and the statement. That holds even if the
   debt was paid off at once. A refund that earns only as the shares do needs no rate of its own.
+- An entry's percent counts as a rate for that. So `rates` may be an empty list if both entries have
+  a percent.
+- The limit of a trillion on added interest counts every debt's additions under one ruling, even
+  those that were later paid.
