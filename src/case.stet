@@ -117,6 +117,7 @@ Problem is Shown {
       :repeated_party(party) => "\"{party}\" is named as more than one party"
       :unknown_party_at_fault(stage, party) =>
         "the {stage.name} ruling finds fault with \"{party}\", who isn't a party and hasn't settled"
+          + ": if it was never sued, list it in not_sued"
       :fault_is_not_whole(stage, total) =>
         "fault in the {stage.name} ruling adds up to {money.show_percent(total)}, and not 100%"
       :repeated_category(stage, category) => "the {stage.name} ruling lists \"{category}\" twice"

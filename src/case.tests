@@ -45,6 +45,7 @@ test "fault adds up to 100% among known parties" {
     == "fault in the revised ruling adds up to 99.9999%, and not 100%"
   expect refusal(case => case.original = ruling(1, [("city", 100)]))
     == `the original ruling finds fault with "city", who isn't a party and hasn't settled`
+      + ": if it was never sued, list it in not_sued"
   expect refusal(case => {
     case.settlements.push(Settlement { party: "Dunn", amount: 0 })
     case.revised = ruling(1, [("Dunn", 60), ("Rivera", 40)])
