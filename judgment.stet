@@ -22,6 +22,7 @@ import ./src/rates
 pub type Case = case.Case
 pub type Name = case.Name
 pub type Ruling = case.Ruling
+pub type Entry = case.Entry
 pub type Damages = case.Damages
 pub type Settlement = case.Settlement
 pub type Payment = case.Payment
@@ -85,8 +86,8 @@ spec fn keeps_the_rules(outcome: Outcome, case: Case, ruling: Ruling, as_of: Dat
     and owes_the_awarded_shares(outcome)
     and charges_only_the_liable(outcome, case, ruling)
     and accounts_for_every_cent(outcome, case, as_of)
-    and earns_the_rates(outcome.ledger, case)
-    and keeps_no_interest_on_held_money(outcome.ledger, case, as_of)
+    and earns_the_rates(outcome.ledger, case, ruling)
+    and keeps_no_interest_on_held_money(outcome.ledger, case, ruling, as_of)
     and is_credited_when_paid(outcome.ledger, case.payments)
     and has_grounds_for_repayments(outcome.ledger, case, ruling)
     and dues_match_the_debts(outcome, case, ruling)

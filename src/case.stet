@@ -21,7 +21,10 @@ pub data Case {
 }
 
 // A party that `fault` leaves out has none.
-pub data Ruling { damages: List<Damages>, fault: Map<Text, Percent> }
+pub data Ruling { damages: List<Damages>, fault: Map<Text, Percent>, entry: Entry? = none }
+
+// When a ruling's post-judgment interest starts, and any yearly rate that replaces the case's then.
+pub data Entry { date: Date, percent: Percent? = none }
 
 // One category of damages, before anything is taken off for fault or settlements.
 pub data Damages { category: Name, amount: Amount, interest_from: Date }
@@ -71,6 +74,19 @@ pub fn Ruling.awards(self, category: Str) -> Bool {
   @damages.any(damages => damages.category == category)
 }
 
+fn Ruling.entry_rate(self) -> Rate? {
+  entry = try @entry
+  Rate { from: entry.date, percent: try entry.percent }
+}
+
+// The rates that debts earn under that ruling.
+pub fn Case.rates_for(self, ruling: Ruling) -> List<Rate> {
+  claim result == rates_under(self, ruling)
+
+  fixed = ruling.entry_rate() else return @rates
+  @rates.filter(rate => rate.from < fixed.from) + [fixed]
+}
+
 // Returns how much poorer the payment makes the party, which is negative for its payee.
 pub fn Payment.cost_to(self, party: Str) -> Money {
   var cost: Money = 0
@@ -105,6 +121,8 @@ pub type Problem =
   | unknown_party_in_payment(number: Int, party: Text)
   | payment_to_self(number: Int)
   | payment_after_statement(number: Int, as_of: Date)
+  | entry_missing(Stage)
+  | entries_out_of_order(original: Date, revised: Date)
   | no_rates
   | no_rate_on(Date)
   | repeated_rate(Date)
@@ -129,6 +147,9 @@ Problem is Shown {
         "payment {number} names \"{party}\", who isn't the claimant or a defendant"
       :payment_to_self(number) => "payment {number} is from a party to itself"
       :payment_after_statement(number, as_of) => "payment {number} is dated after {as_of}"
+      :entry_missing(stage) => "the {stage.name} ruling has no entry: give one in both, or neither"
+      :entries_out_of_order(original, revised) =>
+        "the revised entry, {revised}, is earlier than the original entry, {original}"
       :no_rates => "the case has no interest rates: for no interest, list a rate of 0"
       :no_rate_on(date) => "interest runs from {date}, which is before the first rate"
       :repeated_rate(date) => "two interest rates start on {date}"
@@ -147,8 +168,8 @@ pub fn Case.validate(self, as_of: Date) fails Problem {
   @validate_categories()
   @validate_payments(as_of)
   validate_total("settlements", @settlements.map(settlement => settlement.amount))
-  if @rates.is_empty() { fail Problem.no_rates }
-  if first_repeat(@rates.map(rate => rate.from)) is some(date) { fail Problem.repeated_rate(date) }
+  @validate_entries()
+  @validate_rates()
 }
 
 fn Case.validate_parties(self) {
@@ -213,6 +234,26 @@ fn Case.validate_payments(self, as_of: Date) {
 
 fn Case.validate_party_in_payment(self, number: Int, party: Str) {
   if not @is_litigant(party) { fail Problem.unknown_party_in_payment(number, party) }
+}
+
+fn Case.validate_entries(self) {
+  claim succeeds == has_valid_entries(self)
+
+  if @original.entry is none and @revised.entry is none { return }
+
+  original = @original.entry else fail Problem.entry_missing(:original)
+  revised = @revised.entry else fail Problem.entry_missing(:revised)
+  if revised.date < original.date {
+    fail Problem.entries_out_of_order(original.date, revised.date)
+  }
+}
+
+fn Case.validate_rates(self) {
+  claim succeeds == has_valid_rates(self)
+
+  are_fixed_at_entry = @original.entry_rate() is not none and @revised.entry_rate() is not none
+  if @rates.is_empty() and not are_fixed_at_entry { fail Problem.no_rates }
+  if first_repeat(@rates.map(rate => rate.from)) is some(date) { fail Problem.repeated_rate(date) }
 }
 
 fn validate_total(what: Str, amounts: [Amount]) {

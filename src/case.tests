@@ -80,6 +80,24 @@ test "there's one rate at a time" {
     == "two interest rates start on 2024-01-01"
 }
 
+test "both rulings have an entry or neither does, and the revised one isn't earlier" {
+  entry = Entry { date: day(1) }
+  expect refusal(case => case.original.entry = entry)
+    == "the revised ruling has no entry: give one in both, or neither"
+  expect refusal(case => case.revised.entry = entry)
+    == "the original ruling has no entry: give one in both, or neither"
+  expect refusal(case => {
+    case.original.entry = entry
+    case.revised.entry = Entry { date: day(0) }
+  }) == "the revised entry, 2024-01-01, is earlier than the original entry, 2024-01-02"
+
+  later = each(1, 2, 101)
+  expect refusal(case => {
+    case.original.entry = entry
+    case.revised.entry = Entry { date: day(later) }
+  }) == "accepted"
+}
+
 test "totals stay within what can be counted" {
   most = money.max_amount
   limit = "add up to more than 1,000,000,000,000.00"

@@ -1,4 +1,5 @@
-// The cases that `validate` accepts. None of this is compiled, and none of it calls the checks.
+// The cases that `validate` accepts, and what their entries mean. None of this is compiled, and
+// none of it calls the code that it describes.
 part of case
 
 pub spec fn is_valid(case: Case, as_of: Date) -> Bool {
@@ -8,8 +9,8 @@ pub spec fn is_valid(case: Case, as_of: Date) -> Bool {
     and has_valid_categories(case)
     and has_valid_payments(case, as_of)
     and is_countable(case.settlements.sum(settlement => settlement.amount.units))
-    and case.rates.size > 0
-    and case.rates.all_distinct(rate => rate.from)
+    and has_valid_entries(case)
+    and has_valid_rates(case)
 }
 
 pub spec fn is_defendant(party: Str, case: Case) -> Bool {
@@ -62,5 +63,30 @@ pub spec fn has_valid_payments(case: Case, as_of: Date) -> Bool {
   }) and is_countable(case.payments.sum(payment => payment.amount.units))
 }
 
+spec fn has_valid_entries(case: Case) -> Bool {
+  if case.original.entry is some(original) {
+    case.revised.entry is some(revised) and original.date <= revised.date
+  } else {
+    case.revised.entry is none
+  }
+}
+
+spec fn has_valid_rates(case: Case) -> Bool {
+  (case.rates.size > 0 or has_own_rate(case.original) and has_own_rate(case.revised))
+    and case.rates.all_distinct(rate => rate.from)
+}
+
+spec fn has_own_rate(ruling: Ruling) -> Bool {
+  ruling.entry is some(entry) and entry.percent is not none
+}
+
 // Whether a total is within a trillion.
 spec fn is_countable(cents: Int) -> Bool { cents <= 100_000_000_000_000 }
+
+// The case's rates, and from the entry date, the entry's percent in their place.
+pub spec fn rates_under(case: Case, ruling: Ruling) -> [Rate] {
+  opaque
+  entry = ruling.entry else return case.rates
+  percent = entry.percent else return case.rates
+  case.rates.filter(rate => rate.from < entry.date) + [Rate { from: entry.date, percent }]
+}

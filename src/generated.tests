@@ -2,9 +2,9 @@
 // Few days and small amounts bring up ties, and many days bring up interest between payments.
 import random { Rng }
 import ./case {
-  Case, Damages, Liability, Name, PaymentOrder, Rules, Ruling, Settlement, SettlementCredit,
+  Case, Damages, Entry, Liability, Name, PaymentOrder, Rules, Ruling, Settlement, SettlementCredit,
 }
-import ./money { Amount, Money, Percentage, whole }
+import ./money { Amount, Money, Percent, Percentage, whole }
 import ./rates { Rate }
 import ./samples { day, payment }
 
@@ -51,6 +51,7 @@ pub fn generated_case(seed: i128) -> Case {
     if from != to { case.payments.push(payment(dice.day(), from, to, amount)) }
   }
 
+  dice.enter(edit case)
   case
 }
 
@@ -90,6 +91,7 @@ pub fn covering_case(seed: i128) -> Case {
     }
   }
 
+  dice.enter(edit case)
   case
 }
 
@@ -135,10 +137,29 @@ fn Dice.rates(edit self) -> List<Rate> {
   var starts: List<Int> = [@pick([0, -30])]
   for _ in 0..@below(6) { starts.push_unique(@day() + @below(2)) }
   @rng.shuffle(edit starts)
-  starts.map(start => {
-    usual = @below(300_000)
-    Rate { from: day(start), percent: Percentage.units(@pick([0, whole, usual, usual, usual])) }
-  })
+  starts.map(start => Rate { from: day(start), percent: @percent() })
+}
+
+fn Dice.percent(edit self) -> Percent {
+  usual = @below(300_000)
+  Percentage.units(@pick([0, whole, usual, usual, usual]))
+}
+
+// Gives two cases in three their entries. Those, or their anniversaries, often fall on a day when
+// something else happens. Day -1402 is 2020-02-29.
+fn Dice.enter(edit self, edit case: Case) {
+  if @below(3) == 0 { return }
+
+  entries = List
+    .filled_by(2, _ => {
+      (busy, any_day) = (@day(), @below(last_day + 300))
+      on = @pick([busy, busy, busy - 365, busy - 366, any_day, @pick([any_day, -1402])])
+      Entry { date: day(on), percent: if @below(2) == 0 { @percent() } else { none } }
+    })
+    .sorted_by(entry => entry.date)
+
+  case.original.entry = entries[0]
+  case.revised.entry = @pick(entries)
 }
 
 fn Dice.ruling(edit self, categories: [Text], parties: [Text]) -> Ruling {

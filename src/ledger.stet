@@ -5,7 +5,7 @@ import time { Date }
 import ./award { Award, is_award_of, is_jointly_liable, judgment_in, meets_joint_rule, total_of }
 import ./case {
   Case, Payment, PaymentOrder, Rules, Ruling, has_valid_parties, is_defendant, is_party, is_valid,
-  is_valid_ruling,
+  is_valid_ruling, rates_under,
 }
 import ./debt {
   Basis, Debt, Part, Terms, credited_on, daily_interest, has_only_earned, has_same_past,
@@ -22,7 +22,7 @@ pub data Ledger {
 // All that stays the same while the payments are applied.
 type Context { case: read Case, ruling: read Ruling, schedule: Frozen<Schedule> }
   claim has_valid_parties(@case) and is_valid_ruling(@ruling, @case)
-  claim follows_rates(@schedule, @case.rates)
+  claim follows_rates(@schedule, rates_under(@case, @ruling))
 
 // The part of a payment that hasn't been applied yet.
 data Funds { date: Date, from: Text, to: Text, amount: NonNegative }
@@ -46,11 +46,11 @@ internal fn Ledger.new(case: Case, ruling: Ruling, award: Award, as_of: Date) ->
   }
 
   claim every debt in result.repayments { debt.as_of == as_of and is_repayment(debt, case) }
-  claim earns_the_rates(result, case)
-  claim keeps_no_interest_on_held_money(result, case, as_of)
+  claim earns_the_rates(result, case, ruling)
+  claim keeps_no_interest_on_held_money(result, case, ruling, as_of)
   claim has_grounds_for_repayments(result, case, ruling)
 
-  context = Context { case, ruling, schedule: Frozen.of(Schedule(case.rates)) }
+  context = Context { case, ruling, schedule: Frozen.of(Schedule(case.rates_for(ruling))) }
   payments = case.payments.sorted_by(payment => payment.date)
   opened = payments.first()?.date else as_of
   var ledger = Ledger { shares: open_shares(context, award, opened), repayments: [] }
@@ -63,7 +63,7 @@ internal fn Ledger.new(case: Case, ruling: Ruling, award: Award, as_of: Date) ->
     invariant is_credited_when_paid(ledger, payments[..at])
 
     // Interest is passed on before each payment, while the debts still show what was unpaid.
-    invariant has_passed_on(ledger, case, today) and is_no_later_than(ledger, today)
+    invariant has_passed_on(ledger, case, ruling, today) and is_no_later_than(ledger, today)
 
     spec earlier = ledger
     ledger.pass_on_interest(context, today, payment.date)
@@ -71,7 +71,7 @@ internal fn Ledger.new(case: Case, ruling: Ruling, award: Award, as_of: Date) ->
     today = payment.date
     spec unpaid = ledger
     ledger.post(context, payment)
-    proof past_stays_passed_on(ledger, unpaid, case, today)
+    proof past_stays_passed_on(ledger, unpaid, case, ruling, today)
   }
 
   spec paid = ledger
@@ -80,7 +80,7 @@ internal fn Ledger.new(case: Case, ruling: Ruling, award: Award, as_of: Date) ->
   advance_all(edit ledger.shares, context, as_of)
   advance_all(edit ledger.repayments, context, as_of)
   proof schedules_give_the_rates(ledger, context, as_of)
-  proof held_money_earns_the_claimant_nothing(ledger, case, as_of)
+  proof held_money_earns_the_claimant_nothing(ledger, case, ruling, as_of)
   ledger
 }
 
@@ -155,16 +155,17 @@ fn advance_all(edit debts: List<Debt>, context: Context, date: Date) {
 // principal, or the claimant would keep interest on money that it holds.
 fn Ledger.pass_on_interest(edit self, context: Context, from: Date, until: Date) {
   require from <= until
-  proved require has_passed_on(self, context.case, from) and is_no_later_than(self, from)
+  proved require has_passed_on(self, context.case, context.ruling, from)
+    and is_no_later_than(self, from)
 
-  claim has_passed_on(self, context.case, until) and is_no_later_than(self, until)
+  claim has_passed_on(self, context.case, context.ruling, until) and is_no_later_than(self, until)
   claim @shares == old @shares and have_only_earned(@repayments, old @repayments, context.case)
 
   if context.case.rules.refunds_earn_interest { return }
 
   var today = from
   while today < until {
-    invariant from <= today <= until and has_passed_on(self, context.case, today)
+    invariant from <= today <= until and has_passed_on(self, context.case, context.ruling, today)
 
     // The same shares earn until the next one's interest starts.
     var end = until

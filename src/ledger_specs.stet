@@ -114,15 +114,17 @@ pub spec fn is_repayment(debt: Debt, case: Case) -> Bool {
       or rates.is_interest_free(debt.schedule) and passed_on_to(debt) == 0)
 }
 
-// Whether every debt's interest is just what the case's rates give, a day at a time.
-pub spec fn earns_the_rates(ledger: Ledger, case: Case) -> Bool {
-  (every debt in ledger.shares { debt.interest.units == daily_interest(debt, case.rates) })
+// Whether every debt's interest is just what the ruling's rates give, a day at a time.
+pub spec fn earns_the_rates(ledger: Ledger, case: Case, ruling: Ruling) -> Bool {
+  (every debt in ledger.shares {
+    debt.interest.units == daily_interest(debt, rates_under(case, ruling))
+  })
     and every at, debt in ledger.repayments {
       debt.interest.units
         == if bears_interest(debt.terms, case) {
-          daily_interest(debt, case.rates)
+          daily_interest(debt, rates_under(case, ruling))
         } else if is_refund(debt, case) {
-          matched_interest(ledger, case, at, debt.as_of) / (365 * 1_000_000)
+          matched_interest(ledger, case, ruling, at, debt.as_of) / (365 * 1_000_000)
         } else {
           0
         }
@@ -142,17 +144,18 @@ proof fn schedules_give_the_rates(ledger: Ledger, context: Context, as_of: Date)
     debt.schedule == context.schedule and passed_on_to(debt) == 0
   }
 
-  require are_repayments(ledger.repayments, context), has_passed_on(ledger, context.case, as_of)
+  require are_repayments(ledger.repayments, context),
+    has_passed_on(ledger, context.case, context.ruling, as_of)
   require every debt in ledger.repayments { debt.as_of == as_of }
 
-  claim earns_the_rates(ledger, context.case)
+  claim earns_the_rates(ledger, context.case, context.ruling)
 
   prove every each in ledger.shares + ledger.repayments {
     if each.schedule == context.schedule and passed_on_to(each) == 0 {
-      each.interest.units == daily_interest(each, context.case.rates)
+      each.interest.units == daily_interest(each, rates_under(context.case, context.ruling))
     }
   } by {
-    debt.interest_is_daily(each, context.case.rates)
+    debt.interest_is_daily(each, rates_under(context.case, context.ruling))
   }
 }
 

@@ -29,6 +29,7 @@ fn stretch_ruling(edit ruling: Ruling) {
 
 fn largest_case(seed: u64) -> Case {
   var case = generated_case(seed)
+  (case.original.entry, case.revised.entry) = (none, none)
   stretch_ruling(edit case.original)
   amounts = enlarged(case.payments.map(payment => payment.amount))
   for at, edit payment in case.payments {

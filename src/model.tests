@@ -1,6 +1,6 @@
 // A slow model of the rules in README.md and NOTES.md. It counts in cents, adds interest one day at
 // a time, and calls nothing in the library.
-import ./case { Case, Payment, Ruling }
+import ./case { Case, Entry, Payment, Ruling }
 import ./generated { covering_case, generated_case, last_day, refunding_case }
 import /judgment { Outcome, recompute }
 import ./samples { day }
@@ -22,7 +22,7 @@ data Owed {
 
 fn Owed.balance(self) -> Int { @principal + Int(@interest / scale) }
 
-type Model { case: Case, debts: List<Owed> = [], surplus: Int = 0, today: Int = 0 }
+type Model { case: Case, entry: Entry?, debts: List<Owed> = [], surplus: Int = 0, today: Int = 0 }
 
 // The largest remainder method, a cent at a time.
 fn divide(cents: Int, weights: [Int]) -> List<Int> {
@@ -96,9 +96,17 @@ fn Model.enter_judgment(edit self, ruling: Ruling) {
   @debts.sort_by(debt => debt.first_day)
 }
 
-fn Model.pass_a_day(edit self) {
+fn Model.todays_rate(self) -> Int {
+  if @entry is some(entry) and entry.date <= day(@today) and entry.percent is some(percent) {
+    return percent.units
+  }
+
   in_force = @case.rates.filter(rate => rate.from <= day(@today)).max_by(rate => rate.from)
-  rate = in_force?.percent.units else panic("the generated rates start by day 0")
+  in_force?.percent.units else panic("the generated rates start by day 0")
+}
+
+fn Model.pass_a_day(edit self) {
+  rate = @todays_rate()
   for edit debt in @debts {
     if debt.earns_interest and debt.first_day <= @today {
       debt.interest += i128(debt.principal) * rate
@@ -216,7 +224,7 @@ fn Model.replace_covers(edit self, payer: Str, cents: Int) -> Int {
 }
 
 fn modeled(case: Case, ruling: Ruling, as_of: Int) -> Model {
-  var model = Model { case }
+  var model = Model { case, entry: ruling.entry }
   model.enter_judgment(ruling)
   loop {
     for each in case.payments.filter(payment => payment.date == day(model.today)) {

@@ -57,8 +57,11 @@ pub fn outcome_of(case: Case, ruling: Ruling, as_of: Date) -> Outcome {
   claim if succeeds { owes_the_awarded_shares(result) }
   claim if succeeds { charges_only_the_liable(result, case, ruling) }
   claim if succeeds { accounts_for_every_cent(result, case, as_of) }
-  claim if succeeds { earns_the_rates(result.ledger, case) }
-  claim if succeeds { keeps_no_interest_on_held_money(result.ledger, case, as_of) }
+  claim if succeeds { earns_the_rates(result.ledger, case, ruling) }
+  claim if succeeds {
+    keeps_no_interest_on_held_money(result.ledger, case, ruling, as_of)
+  }
+
   claim if succeeds { is_credited_when_paid(result.ledger, case.payments) }
   claim if succeeds { has_grounds_for_repayments(result.ledger, case, ruling) }
   claim if succeeds { dues_match_the_debts(result, case, ruling) }

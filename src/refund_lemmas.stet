@@ -18,16 +18,23 @@ proof fn earning_moves_no_cash(after: Ledger, before: Ledger, context: Context) 
 }
 
 // A payment changes nothing about the days before it.
-proof fn past_stays_passed_on(after: Ledger, before: Ledger, case: Case, date: Date) {
-  require has_passed_on(before, case, date), is_no_later_than(before, date)
+proof fn past_stays_passed_on(
+  after: Ledger,
+  before: Ledger,
+  case: Case,
+  ruling: Ruling,
+  date: Date,
+) {
+  require has_passed_on(before, case, ruling, date), is_no_later_than(before, date)
   require after.shares.size == before.shares.size
   require keeps_the_past(after.shares, before.shares, date)
   require keeps_the_past(after.repayments, before.repayments, date)
 
-  claim has_passed_on(after, case, date) and is_no_later_than(after, date)
+  claim has_passed_on(after, case, ruling, date) and is_no_later_than(after, date)
 
   prove every at in 0..after.repayments.size {
-    matched_interest(after, case, at, date) == matched_interest(before, case, at, date)
+    matched_interest(after, case, ruling, at, date)
+      == matched_interest(before, case, ruling, at, date)
   } by {
     prove every day in days_before(date.day_number()) {
       matched_on_day(after, case, at, day) == matched_on_day(before, case, at, day)
@@ -43,7 +50,7 @@ proof fn past_stays_passed_on(after: Ledger, before: Ledger, case: Case, date: D
   }
 
   prove every at in before.repayments.size..after.repayments.size {
-    matched_interest(before, case, at, date) == 0
+    matched_interest(before, case, ruling, at, date) == 0
   }
 }
 
@@ -76,7 +83,7 @@ proof fn period_is_passed_on(
   until: Date,
 ) {
   require not context.case.rules.refunds_earn_interest, from <= until
-  require has_passed_on(before, context.case, from), is_no_later_than(before, from)
+  require has_passed_on(before, context.case, context.ruling, from), is_no_later_than(before, from)
   require after.shares == before.shares, none_starts_between(before.shares, from, until)
   require have_only_earned(after.repayments, before.repayments, context.case)
   require every at, debt in after.repayments {
@@ -86,11 +93,13 @@ proof fn period_is_passed_on(
           * rates.accrual_of(context.schedule, from, until)
   }
 
-  claim has_passed_on(after, context.case, until)
+  claim has_passed_on(after, context.case, context.ruling, until)
 
   case = context.case
+  ruling = context.ruling
   prove every at in 0..after.repayments.size {
-    matched_interest(after, case, at, until) == matched_interest(before, case, at, until)
+    matched_interest(after, case, ruling, at, until)
+      == matched_interest(before, case, ruling, at, until)
   } by {
     prove every day in days_before(until.day_number()) {
       matched_on_day(after, case, at, day) == matched_on_day(before, case, at, day)
@@ -100,26 +109,33 @@ proof fn period_is_passed_on(
   }
 
   prove every at in 0..before.repayments.size {
-    matched_interest(before, case, at, until)
-      == matched_interest(before, case, at, from)
+    matched_interest(before, case, ruling, at, until)
+      == matched_interest(before, case, ruling, at, from)
         + part_within(started_by(before.shares, from), before.repayments, at, case) * rates_between(
-          case.rates,
+          rates_under(case, ruling),
           from.day_number(),
           until.day_number(),
         )
   } by {
-    period_adds_up(before, case, at, from, until)
+    period_adds_up(before, case, ruling, at, from, until)
   }
 }
 
-proof fn period_adds_up(ledger: Ledger, case: Case, at: Int, from: Date, until: Date) {
+proof fn period_adds_up(
+  ledger: Ledger,
+  case: Case,
+  ruling: Ruling,
+  at: Int,
+  from: Date,
+  until: Date,
+) {
   require 0 <= at < ledger.repayments.size, from <= until
   require is_no_later_than(ledger, from), none_starts_between(ledger.shares, from, until)
 
-  claim matched_interest(ledger, case, at, until)
-    == matched_interest(ledger, case, at, from)
+  claim matched_interest(ledger, case, ruling, at, until)
+    == matched_interest(ledger, case, ruling, at, from)
       + part_within(started_by(ledger.shares, from), ledger.repayments, at, case) * rates_between(
-        case.rates,
+        rates_under(case, ruling),
         from.day_number(),
         until.day_number(),
       )
@@ -138,51 +154,59 @@ proof fn period_adds_up(ledger: Ledger, case: Case, at: Int, from: Date, until: 
   sum_scaled(
     days,
     part,
-    day => rate_on(case.rates, day),
-    day => matched_on_day(ledger, case, at, day) * rate_on(case.rates, day),
+    day => rate_on(rates_under(case, ruling), day),
+    day => matched_on_day(ledger, case, at, day) * rate_on(rates_under(case, ruling), day),
   )
   prove days_before(until.day_number()) == days_before(from.day_number()) + days
 }
 
-proof fn held_money_earns_the_claimant_nothing(ledger: Ledger, case: Case, as_of: Date) {
-  require earns_the_rates(ledger, case)
+proof fn held_money_earns_the_claimant_nothing(
+  ledger: Ledger,
+  case: Case,
+  ruling: Ruling,
+  as_of: Date,
+) {
+  require earns_the_rates(ledger, case, ruling)
   require every debt in ledger.shares { debt.as_of == as_of }
   require every debt in ledger.repayments { debt.as_of == as_of and is_repayment(debt, case) }
 
-  claim keeps_no_interest_on_held_money(ledger, case, as_of)
+  claim keeps_no_interest_on_held_money(ledger, case, ruling, as_of)
 
-  shares_earn_at_most(ledger.shares, case, as_of)
-  refunds_earn_at_least(ledger, case, as_of, ledger.repayments.size)
+  shares_earn_at_most(ledger.shares, case, ruling, as_of)
+  refunds_earn_at_least(ledger, case, ruling, as_of, ledger.repayments.size)
   prove every day in days_before(as_of.day_number()) {
     max(owed_on_day(ledger.shares, day) - held_on_day(ledger.repayments, case, day), 0)
-        * rate_on(case.rates, day)
-      == owed_on_day(ledger.shares, day) * rate_on(case.rates, day)
-        - all_matched(ledger, case, ledger.repayments.size, day) * rate_on(case.rates, day)
+        * rate_on(rates_under(case, ruling), day)
+      == owed_on_day(ledger.shares, day) * rate_on(rates_under(case, ruling), day)
+        - all_matched(ledger, case, ledger.repayments.size, day) * rate_on(
+          rates_under(case, ruling),
+          day,
+        )
   }
 }
 
-proof fn shares_earn_at_most(shares: [Debt], case: Case, as_of: Date) {
+proof fn shares_earn_at_most(shares: [Debt], case: Case, ruling: Ruling, as_of: Date) {
   require every debt in shares {
-    debt.as_of == as_of and debt.interest.units == daily_interest(debt, case.rates)
+    debt.as_of == as_of and debt.interest.units == daily_interest(debt, rates_under(case, ruling))
   }
 
   claim shares.sum(debt => debt.interest.units) * 365 * 1_000_000
     <= days_before(as_of.day_number())
-      .sum(day => owed_on_day(shares, day) * rate_on(case.rates, day))
+      .sum(day => owed_on_day(shares, day) * rate_on(rates_under(case, ruling), day))
 
   days = days_before(as_of.day_number())
   prove every each in shares {
-    each.interest.units * 365_000_000 <= unrounded_interest(each, case.rates)
+    each.interest.units * 365_000_000 <= unrounded_interest(each, rates_under(case, ruling))
   } by {
-    debt.interest_is_rounded_down(each, case.rates)
+    debt.interest_is_rounded_down(each, rates_under(case, ruling))
   }
 
   sum_by_rows_or_columns(
     shares,
     days,
-    (each, day) => principal_on(each, day) * rate_on(case.rates, day),
-    each => unrounded_interest(each, case.rates),
-    day => owed_on_day(shares, day) * rate_on(case.rates, day),
+    (each, day) => principal_on(each, day) * rate_on(rates_under(case, ruling), day),
+    each => unrounded_interest(each, rates_under(case, ruling)),
+    day => owed_on_day(shares, day) * rate_on(rates_under(case, ruling), day),
   )
 }
 
@@ -192,33 +216,46 @@ spec fn all_matched(ledger: Ledger, case: Case, count: Int, day: Int) -> Int {
   min(owed_on_day(ledger.shares, day), held)
 }
 
-spec fn all_matched_interest(ledger: Ledger, case: Case, count: Int, until: Date) -> Int {
+spec fn all_matched_interest(
+  ledger: Ledger,
+  case: Case,
+  ruling: Ruling,
+  count: Int,
+  until: Date,
+) -> Int {
   days_before(until.day_number())
-    .sum(day => all_matched(ledger, case, count, day) * rate_on(case.rates, day))
+    .sum(day => all_matched(ledger, case, count, day) * rate_on(rates_under(case, ruling), day))
 }
 
-proof fn refunds_earn_at_least(ledger: Ledger, case: Case, as_of: Date, count: Int) {
-  require earns_the_rates(ledger, case), 0 <= count <= ledger.repayments.size
+proof fn refunds_earn_at_least(
+  ledger: Ledger,
+  case: Case,
+  ruling: Ruling,
+  as_of: Date,
+  count: Int,
+) {
+  require earns_the_rates(ledger, case, ruling), 0 <= count <= ledger.repayments.size
   require every debt in ledger.repayments { debt.as_of == as_of and is_repayment(debt, case) }
 
   claim ledger.repayments[..count].sum(debt => interest_given_up(debt, case)) * 365_000_000
-    >= all_matched_interest(ledger, case, count, as_of)
+    >= all_matched_interest(ledger, case, ruling, count, as_of)
 
   decreases count
 
   if count == 0 { return }
 
   at = count - 1
-  refunds_earn_at_least(ledger, case, as_of, at)
-  one_more_is_matched(ledger, case, at, as_of)
-  refund_earns_at_least(ledger, case, at, as_of)
+  refunds_earn_at_least(ledger, case, ruling, as_of, at)
+  one_more_is_matched(ledger, case, ruling, at, as_of)
+  refund_earns_at_least(ledger, case, ruling, at, as_of)
 }
 
-proof fn one_more_is_matched(ledger: Ledger, case: Case, at: Int, until: Date) {
+proof fn one_more_is_matched(ledger: Ledger, case: Case, ruling: Ruling, at: Int, until: Date) {
   require 0 <= at < ledger.repayments.size
 
-  claim all_matched_interest(ledger, case, at + 1, until)
-    == all_matched_interest(ledger, case, at, until) + matched_interest(ledger, case, at, until)
+  claim all_matched_interest(ledger, case, ruling, at + 1, until)
+    == all_matched_interest(ledger, case, ruling, at, until)
+      + matched_interest(ledger, case, ruling, at, until)
 
   days = days_before(until.day_number())
   prove every day in days {
@@ -227,18 +264,18 @@ proof fn one_more_is_matched(ledger: Ledger, case: Case, at: Int, until: Date) {
   }
 }
 
-proof fn refund_earns_at_least(ledger: Ledger, case: Case, at: Int, as_of: Date) {
-  require earns_the_rates(ledger, case), 0 <= at < ledger.repayments.size
+proof fn refund_earns_at_least(ledger: Ledger, case: Case, ruling: Ruling, at: Int, as_of: Date) {
+  require earns_the_rates(ledger, case, ruling), 0 <= at < ledger.repayments.size
   require ledger.repayments[at].as_of == as_of, is_repayment(ledger.repayments[at], case)
 
   claim interest_given_up(ledger.repayments[at], case) * 365_000_000
-    >= matched_interest(ledger, case, at, as_of)
+    >= matched_interest(ledger, case, ruling, at, as_of)
 
   refund = ledger.repayments[at]
-  debt.interest_is_rounded_down(refund, case.rates)
+  debt.interest_is_rounded_down(refund, rates_under(case, ruling))
   prove every day in days_before(as_of.day_number()) {
     0
-      <= matched_on_day(ledger, case, at, day) * rate_on(case.rates, day)
-      <= principal_on(refund, day) * rate_on(case.rates, day)
+      <= matched_on_day(ledger, case, at, day) * rate_on(rates_under(case, ruling), day)
+      <= principal_on(refund, day) * rate_on(rates_under(case, ruling), day)
   }
 }

@@ -4,12 +4,17 @@ part of ledger
 
 // The shares' interest, less what the claimant pays on refunds, is no more than the rates give on
 // the principal that it was really without each day, and a cent of rounding for each refund.
-pub spec fn keeps_no_interest_on_held_money(ledger: Ledger, case: Case, as_of: Date) -> Bool {
+pub spec fn keeps_no_interest_on_held_money(
+  ledger: Ledger,
+  case: Case,
+  ruling: Ruling,
+  as_of: Date,
+) -> Bool {
   kept = ledger.shares.sum(debt => debt.interest.units)
     - ledger.repayments.sum(debt => interest_given_up(debt, case))
   kept * 365 * 1_000_000 <= days_before(as_of.day_number()).sum(day => {
     lacking = owed_on_day(ledger.shares, day) - held_on_day(ledger.repayments, case, day)
-    max(lacking, 0) * rate_on(case.rates, day)
+    max(lacking, 0) * rate_on(rates_under(case, ruling), day)
   })
 }
 
@@ -37,19 +42,19 @@ spec fn matched_on_day(ledger: Ledger, case: Case, at: Int, day: Int) -> Int {
 }
 
 // What that part earns up to the date, before it's rounded.
-spec fn matched_interest(ledger: Ledger, case: Case, at: Int, until: Date) -> Int {
+spec fn matched_interest(ledger: Ledger, case: Case, ruling: Ruling, at: Int, until: Date) -> Int {
   days_before(until.day_number()).sum(day => {
-    matched_on_day(ledger, case, at, day) * rate_on(case.rates, day)
+    matched_on_day(ledger, case, at, day) * rate_on(rates_under(case, ruling), day)
   })
 }
 
 // Whether just the refunds that earn nothing of their own have had that interest, up to the date.
-spec fn has_passed_on(ledger: Ledger, case: Case, until: Date) -> Bool {
+spec fn has_passed_on(ledger: Ledger, case: Case, ruling: Ruling, until: Date) -> Bool {
   opaque
   every at, debt in ledger.repayments {
     passed_on_to(debt)
       == if is_refund(debt, case) and not case.rules.refunds_earn_interest {
-        matched_interest(ledger, case, at, until)
+        matched_interest(ledger, case, ruling, at, until)
       } else {
         0
       }

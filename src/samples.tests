@@ -1,6 +1,6 @@
 // Helpers that the tests share.
 import time { Date }
-import ./case { Case, Damages, Name, Payment, Rules, Ruling }
+import ./case { Case, Damages, Entry, Name, Payment, Rules, Ruling }
 import /judgment { recompute }
 import ./money { Amount, Percent }
 import ./rates { Rate }
@@ -52,6 +52,16 @@ pub fn million_case(defendants: [Name], fault: [(Text, Percent)]) -> Case {
       settlement_credit: :fault_share,
       refunds_earn_interest: false,
     },
+  }
+}
+
+// Gives both rulings that entry.
+pub fn entered(case: Case, on: Str, percent: Percent? = none) -> Case {
+  entry = Entry { date: date(on), percent }
+  Case {
+    ..case,
+    original: Ruling { ..case.original, entry },
+    revised: Ruling { ..case.revised, entry },
   }
 }
 
