@@ -97,6 +97,18 @@ fn Debt.exact_interest_on(self, date: Date) -> i128 {
 
 fn Debt.interest_on(self, date: Date) -> Money { to_cents(@exact_interest_on(date)) }
 
+// All that the schedule had given it by an earlier date, paid or not.
+internal fn Debt.interest_by(self, date: Date) -> Money {
+  require date <= @as_of
+
+  start = @terms.interest_from
+  saved = @credits.filter(credit => credit.part == :principal).sum(credit => {
+    exact_interest(credit.amount, @schedule, max(start, credit.date), date)
+  })
+
+  to_cents(exact_interest(@terms.amount, @schedule, start, date) - saved)
+}
+
 // What the balance will be on a later date, if nothing more is paid.
 internal fn Debt.balance_on(self, date: Date) -> Money {
   require date >= @as_of

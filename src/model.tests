@@ -18,6 +18,8 @@ data Owed {
   principal: Int,
   earns_interest: Bool = true,
   interest: i128 = 0,  // Unpaid, in cents times `scale`.
+  earned: i128 = 0,    // In its own right, paid or not.
+  earned_before_entry: i128 = 0,
 }
 
 fn Owed.balance(self) -> Int { @principal + Int(@interest / scale) }
@@ -107,9 +109,12 @@ fn Model.todays_rate(self) -> Int {
 
 fn Model.pass_a_day(edit self) {
   rate = @todays_rate()
+  is_entered = @entry is some(entry) and entry.date <= day(@today)
   for edit debt in @debts {
     if debt.earns_interest and debt.first_day <= @today {
       debt.interest += i128(debt.principal) * rate
+      debt.earned += i128(debt.principal) * rate
+      if not is_entered { debt.earned_before_entry = debt.earned }
     }
   }
 
@@ -242,6 +247,11 @@ fn modeled(case: Case, ruling: Ruling, as_of: Int) -> Model {
 
 fn expect_same(outcome: Outcome, model: Model) {
   names = model.case.defendants
+  shares = model.debts.filter(debt => debt.kind == :share)
+  prejudgment = shares.sum(debt => debt.earned_before_entry / scale)
+  expect outcome.prejudgment_interest.units == prejudgment
+  expect outcome.post_judgment_interest.units
+    == shares.sum(debt => debt.earned / scale) - prejudgment
   expect outcome.still_owed.units == names.sum(name => model.total(own(name, "Rivera")))
   expect outcome.must_return.units
     == names.sum(name => model.total(own("Rivera", name))) + model.surplus

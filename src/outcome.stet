@@ -22,6 +22,8 @@ pub data Outcome {
   not_sued_share: Money,  // What the claimant bears of the fault of parties not sued.
   judgment: Money,  // The total of the shares: the net award, less that and the settlement credit.
   interest: Money,  // All that the shares have earned, paid or not.
+  prejudgment_interest: Money,  // The part that they had earned by the entry. With none, all of it.
+  post_judgment_interest: Money,  // The rest.
   received: Money,  // What the claimant has had from the defendants, less what it has returned.
   refund_interest: Money,  // All that the defendants' refunds have earned, paid or not.
   still_owed: Money,  // To the claimant.
@@ -75,6 +77,13 @@ pub fn outcome_of(case: Case, ruling: Ruling, as_of: Date) -> Outcome {
   require_rates(ledger.repayments)
   positions = case.defendants.map(defendant => position_of(case, ruling, ledger, defendant))
   reimbursements = reimbursements_in(case, ledger)
+  interest = ledger.shares.sum(debt => debt.interest)
+  prejudgment_interest = if ruling.entry is some(entry) and entry.date < as_of {
+    ledger.shares.sum(debt => debt.interest_by(entry.date))
+  } else {
+    interest
+  }
+
   prove every position in positions { bears_its_own(position, reimbursements, ledger, case) } by {
     defendant_bears_its_own(position, reimbursements, ledger, case, ruling)
   }
@@ -87,7 +96,9 @@ pub fn outcome_of(case: Case, ruling: Ruling, as_of: Date) -> Outcome {
     net_award: award.categories.sum(category => category.net_award()),
     not_sued_share: award.categories.sum(category => Money(category.not_sued_share)),
     judgment: ledger.shares.sum(debt => debt.terms.amount),
-    interest: ledger.shares.sum(debt => debt.interest),
+    interest,
+    prejudgment_interest,
+    post_judgment_interest: interest - prejudgment_interest,
     received: case.payments.sum(payment => -payment.cost_to(case.claimant)),
     refund_interest: ledger.repayments.sum(debt => {
       if debt.terms.debtor == case.claimant { debt.interest } else { 0 }

@@ -68,9 +68,17 @@ fn comparison(case: Case, statement: Statement) -> List<List<Text>> {
     )
   }
 
+  rows.push(compare(statement, "Judgment", outcome => outcome.judgment))
+  if case.revised.entry is none {
+    rows.push(compare(statement, "Interest", outcome => outcome.interest))
+  } else {
+    rows += [
+      compare(statement, "Prejudgment interest", outcome => outcome.prejudgment_interest),
+      compare(statement, "Post-judgment interest", outcome => outcome.post_judgment_interest),
+    ]
+  }
+
   rows + [
-    compare(statement, "Judgment", outcome => outcome.judgment),
-    compare(statement, "Interest", outcome => outcome.interest),
     compare(statement, "Less payments received", outcome => -outcome.received),
     compare(statement, "Less interest on refunds", outcome => -outcome.refund_interest),
     compare(statement, "Less settlement surplus", outcome => -outcome.award.settlement_surplus),
