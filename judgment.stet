@@ -30,6 +30,7 @@ pub type Rules = case.Rules
 pub type Liability = case.Liability
 pub type SettlementCredit = case.SettlementCredit
 pub type PaymentOrder = case.PaymentOrder
+pub type AddInterest = case.AddInterest
 pub type Rate = rates.Rate
 pub type Money = money.Money
 pub type NonNegative = money.NonNegative
@@ -49,6 +50,7 @@ pub type Debt = debt.Debt
 pub type Terms = debt.Terms
 pub type Basis = debt.Basis
 pub type Credit = debt.Credit
+pub type Addition = debt.Addition
 pub type Part = debt.Part
 pub type Schedule = rates.Schedule
 pub type Problem = case.Problem

@@ -40,6 +40,7 @@ pub data Rules {
   liability_by_category: Map<Text, Liability> = Map(),  // Exceptions to `liability`.
   settlement_credit: SettlementCredit,
   apply_payments: PaymentOrder = :interest_first,
+  add_interest: AddInterest = :at_entry,
 
   // On what the claimant must return. If not, that earns only as far as unpaid shares are earning.
   refunds_earn_interest: Bool = true,
@@ -59,6 +60,11 @@ pub type SettlementCredit =
   | fault_share  // The claimant does.
 
 pub type PaymentOrder = interest_first | principal_first
+
+// Says when unpaid interest is added to principal, under a ruling that has an entry.
+pub type AddInterest =
+  | at_entry  // On the entry date.
+  | never
 
 Case is Json
 Rules is Json
@@ -85,6 +91,12 @@ pub fn Case.rates_for(self, ruling: Ruling) -> List<Rate> {
 
   fixed = ruling.entry_rate() else return @rates
   @rates.filter(rate => rate.from < fixed.from) + [fixed]
+}
+
+// The first day after that one on which interest is added to principal under the ruling.
+pub fn Case.next_addition(self, ruling: Ruling, after: Date) -> Date? {
+  entry = try ruling.entry
+  if @rules.add_interest is :at_entry and after < entry.date { entry.date } else { none }
 }
 
 // Returns how much poorer the payment makes the party, which is negative for its payee.

@@ -26,32 +26,49 @@ pub type Part = interest | principal
 // What one payment took off one part of a debt.
 pub data Credit { date: Date, payer: Text, part: Part, amount: NonNegative }
 
+// Unpaid interest that became principal on that day, before any of the day's credits.
+pub data Addition { date: Date, amount: NonNegative }
+
 pub type Debt {
   pub readonly terms: Terms,
   pub readonly schedule: Frozen<Schedule>,  // The rates that it earns in its own right.
   pub readonly as_of: Date,
   pub readonly credits: List<Credit> = [],
-  pub readonly interest: Money = 0,  // All that it has earned by `as_of`, paid or not.
+  pub readonly additions: List<Addition> = [],
+  pub readonly interest: Money = 0,  // All that it has earned by `as_of`, paid, added or neither.
   pub readonly interest_paid: Money = 0,
+  pub readonly interest_added: Money = 0,  // Once it's added, it's due and paid as principal.
   pub readonly principal_paid: Money = 0,
-  stopped: i128 = 0,    // The unrounded interest on the principal that's been paid.
+
+  // The unrounded interest on the principal that's been paid, less what the added principal would
+  // have earned before it was added.
+  stopped: i128 = 0,
   passed_on: i128 = 0,  // The unrounded interest that it has had from `pass_on`.
 }
-  // Nobody pays more than is due.
-  claim 0 <= @principal_paid <= @terms.amount and 0 <= @interest_paid <= @interest
+  // Nobody pays more than is due, and no cent of interest is added twice, or both added and paid.
+  claim 0 <= @principal_paid.units <= @terms.amount.units + @interest_added.units
+  claim @interest_paid >= 0 and @interest_added >= 0
+  claim @interest_paid.units + @interest_added.units <= @interest.units
   claim @principal_paid.units == @credits.sum(credit => paid_toward(credit, :principal))
   claim @interest_paid.units == @credits.sum(credit => paid_toward(credit, :interest))
+  claim @interest_added.units == @additions.sum(addition => addition.amount.units)
   claim every credit in @credits { credit.date <= @as_of }
+  claim every addition in @additions { addition.date <= @as_of }
 
   // Principal that's been paid earns interest up to the day it was paid, and only the rest earns
-  // after that. The total is rounded down once, so rounding never favors the creditor.
-  claim @stopped == @credits.sum(credit => {
-    paid_toward(credit, :principal) * accrual_of(@schedule, @terms.interest_from, credit.date)
-  })
+  // after that. Added interest earns from the day it was added. The total is rounded down once, so
+  // rounding never favors the creditor.
+  claim @stopped
+    == @credits.sum(credit => {
+      paid_toward(credit, :principal) * accrual_of(@schedule, @terms.interest_from, credit.date)
+    })
+      - @additions.sum(addition => {
+        addition.amount.units * accrual_of(@schedule, @terms.interest_from, addition.date)
+      })
   claim @interest.units
     == (
       @passed_on + @stopped
-        + (@terms.amount - @principal_paid).units * accrual_of(
+        + (@terms.amount.units + @interest_added.units - @principal_paid.units) * accrual_of(
           @schedule, @terms.interest_from, @as_of,
         )
     ) / accrual_scale
@@ -82,8 +99,8 @@ fn to_cents(exact: i128) -> Money { Money.units(Int(exact / accrual_scale)) }
 
 pub fn Debt.due(self, part: Part) -> Money {
   match part {
-    :interest => @interest - @interest_paid
-    :principal => @terms.amount - @principal_paid
+    :interest => @interest - @interest_added - @interest_paid
+    :principal => @terms.amount + @interest_added - @principal_paid
   }
 }
 
@@ -97,9 +114,10 @@ fn Debt.exact_interest_on(self, date: Date) -> i128 {
 
 fn Debt.interest_on(self, date: Date) -> Money { to_cents(@exact_interest_on(date)) }
 
-// All that the schedule had given it by an earlier date, paid or not.
+// All that the schedule had given it by an earlier date, paid or not, if no interest was added
+// before then.
 internal fn Debt.interest_by(self, date: Date) -> Money {
-  require date <= @as_of
+  require date <= @as_of and @additions.all(addition => addition.date >= date)
 
   start = @terms.interest_from
   saved = @credits.filter(credit => credit.part == :principal).sum(credit => {
@@ -143,6 +161,16 @@ internal fn Debt.pass_on(edit self, principal: NonNegative, accrual: Int) {
   added = i128(principal.units) * accrual
   @interest = to_cents(@exact_interest_on(@as_of) + added)
   @passed_on += added
+}
+
+// Makes its unpaid interest principal, from the day `as_of`. A fraction of a cent stays interest.
+internal fn Debt.add_interest(edit self) {
+  amount = @due(:interest)
+  if amount == 0 { return }
+
+  @interest_added += amount
+  @stopped -= exact_interest(amount, @schedule, @terms.interest_from, @as_of)
+  @additions.push(Addition { date: @as_of, amount })
 }
 
 // Takes as much of `offered` as is due on that part, on the day `as_of`, and returns what it took.

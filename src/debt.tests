@@ -24,6 +24,19 @@ test "unpaid interest earns nothing" {
   expect debt.balance() == 100
 }
 
+test "added interest leaves the balance alone, and then earns and is paid as principal" {
+  var debt = debt_of(36_500)
+  debt.advance(day(365))
+  _ = debt.pay("City", :interest, 1825)
+  debt.add_interest()
+  debt.add_interest()
+  expect debt.additions == [Addition { date: day(365), amount: 1825 }]
+  expect (debt.due(:principal), debt.due(:interest), debt.interest) == (38_325, 0, 3650)
+  debt.advance(day(366))
+  expect debt.due(:interest) == 10.50
+  expect debt.pay("City", :principal, 50_000) == 38_325
+}
+
 test "a payment takes no more than is due" {
   var debt = debt_of(36_500)
   debt.advance(day(10))

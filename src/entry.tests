@@ -1,6 +1,7 @@
 // Interest after a judgment is entered.
-import ./case { Case, Entry, Rules }
+import ./case { Case, Entry, Payment, Rules }
 import /judgment { recompute }
+import ./money { Amount }
 import ./rates { Rate }
 import ./samples { date, due_lines, entered, million_case, printed_lines }
 
@@ -14,6 +15,17 @@ fn city_case() -> Case {
 
 fn Case.dues(self) -> List<Text> { due_lines(self, "2024-01-01") }
 
+fn Case.pay(edit self, on: Str, amount: Amount) {
+  @payments.push(Payment { date: date(on), from: "City", to: "Rivera", amount })
+}
+
+// What the revised ruling adds to each share.
+fn Case.additions(self, as_of: Str = "2024-01-01") -> List<List<Text>> {
+  recompute(self, date(as_of)).revised.ledger.shares.map(debt => {
+    debt.additions.map(addition => "{addition.amount} on {addition.date}")
+  })
+}
+
 // The lines of "The award" from "Judgment" up to the payments.
 fn Case.award_lines(self, as_of: Str = "2024-01-01") -> List<Text> {
   printed_lines(self, as_of).filter(line => {
@@ -24,7 +36,7 @@ fn Case.award_lines(self, as_of: Str = "2024-01-01") -> List<Text> {
 test "an entry's percent replaces the rates from its date, including any that start later" {
   var case = entered(city_case(), "2022-01-01", 5)
   case.rates.push(Rate { from: date(each("2022-01-01", "2023-01-01")), percent: 50 })
-  expect case.dues() == ["City owes Rivera 1,200,000.00"]
+  expect case.dues() == ["City owes Rivera 1,210,000.00"]
 }
 
 test "a debt that starts on or after an entry with a percent needs no other rate" {
@@ -42,6 +54,7 @@ test "a debt that starts on or after an entry with a percent needs no other rate
 
 test "each ruling's interest is divided at its own entry" {
   var case = city_case()
+  case.rules.add_interest = :never
   case.revised.entry = Entry { date: date("2023-01-01") }
   expect case.award_lines() == [
     "Judgment 1,000,000.00 1,000,000.00 0.00",
@@ -62,4 +75,65 @@ test "without entries, interest has one line" {
   expect case.award_lines()[1..] == ["Interest 300,000.00 300,000.00 0.00"]
   outcome = recompute(case, date("2024-01-01")).revised
   expect (outcome.prejudgment_interest, outcome.post_judgment_interest) == (300_000, 0)
+}
+
+test "the whole judgment earns from its entry, unless the rules keep interest simple" {
+  var case = city_case()
+  expect case.dues() == ["City owes Rivera 1,320,000.00"]
+  expect case.award_lines() == [
+    "Judgment 1,000,000.00 1,000,000.00 0.00",
+    "Prejudgment interest 100,000.00 100,000.00 0.00",
+    "Post-judgment interest 220,000.00 220,000.00 0.00",
+  ]
+
+  case.rules.add_interest = :never
+  expect case.dues() == ["City owes Rivera 1,300,000.00"]
+}
+
+test "each ruling has its own entry date and rate" {
+  var case = entered(city_case(), "2022-01-01", 5)
+  case.revised.damages[0].amount = 600_000
+  case.revised.entry = Entry { date: date("2023-01-01"), percent: 4 }
+  expect case.dues() == ["City owes Rivera 748,800.00"]
+  expect case.award_lines()[1..] == [
+    "Prejudgment interest 100,000.00 120,000.00 20,000.00",
+    "Post-judgment interest 110,000.00 28,800.00 -81,200.00",
+  ]
+}
+
+test "only the interest that's still unpaid is added" {
+  var case = entered(city_case(), "2023-01-01")
+  case.pay("2022-01-01", 400_000)
+  expect case.additions() == [["70000.00 on 2023-01-01"]]
+  expect case.dues() == ["City owes Rivera 847,000.00"]
+  expect case.award_lines()[1] == "Prejudgment interest 170,000.00 170,000.00 0.00"
+
+  case.rules.apply_payments = :principal_first
+  expect case.additions() == [["160000.00 on 2023-01-01"]]
+  expect case.dues() == ["City owes Rivera 836,000.00"]
+  case.payments[0].amount = 1_000_000
+  expect case.dues() == ["City owes Rivera 110,000.00"]
+  case.payments[0].amount = 1_100_000
+  expect case.dues() == ["Nobody owes anything."]
+}
+
+test "interest is added on the statement's own day, and not if the entry is later" {
+  expect city_case().additions("2022-01-01") == [["100000.00 on 2022-01-01"]]
+  expect city_case().additions("2021-12-31") == [[]]
+}
+
+// City pays the whole judgment on the day that it's entered, though Acme has 40% of the fault.
+fn paid_at_entry() -> Case {
+  var case = Case { ..city_case(), defendants: ["City", "Acme"] }
+  case.original.fault = Map.of_pairs([("City", 60), ("Acme", 40)])
+  case.revised = case.original
+  case.pay("2022-01-01", 1_100_000)
+  case
+}
+
+test "interest is added before that day's payments, and a reimbursement earns the entry's rate" {
+  case = paid_at_entry()
+  expect case.additions() == [["60000.00 on 2022-01-01"], ["40000.00 on 2022-01-01"]]
+  expect case.dues() == ["Acme owes City 528,000.00"]
+  expect entered(case, "2022-01-01", 5).dues() == ["Acme owes City 484,000.00"]
 }

@@ -2,7 +2,8 @@
 // Few days and small amounts bring up ties, and many days bring up interest between payments.
 import random { Rng }
 import ./case {
-  Case, Damages, Entry, Liability, Name, PaymentOrder, Rules, Ruling, Settlement, SettlementCredit,
+  AddInterest, Case, Damages, Entry, Liability, Name, PaymentOrder, Rules, Ruling, Settlement,
+  SettlementCredit,
 }
 import ./money { Amount, Money, Percent, Percentage, whole }
 import ./rates { Rate }
@@ -160,6 +161,7 @@ fn Dice.enter(edit self, edit case: Case) {
 
   case.original.entry = entries[0]
   case.revised.entry = @pick(entries)
+  case.rules.add_interest = @pick(AddInterest.all)
 }
 
 fn Dice.ruling(edit self, categories: [Text], parties: [Text]) -> Ruling {

@@ -24,6 +24,9 @@ type Context { case: read Case, ruling: read Ruling, schedule: Frozen<Schedule> 
   claim has_valid_parties(@case) and is_valid_ruling(@ruling, @case)
   claim follows_rates(@schedule, rates_under(@case, @ruling))
 
+// Nothing has earned interest by the calendar's first day, so there's none to add on it.
+const opened = Date { year: 0, month: 1, day: 1 }
+
 // The part of a payment that hasn't been applied yet.
 data Funds { date: Date, from: Text, to: Text, amount: NonNegative }
 
@@ -52,7 +55,6 @@ internal fn Ledger.new(case: Case, ruling: Ruling, award: Award, as_of: Date) ->
 
   context = Context { case, ruling, schedule: Frozen.of(Schedule(case.rates_for(ruling))) }
   payments = case.payments.sorted_by(payment => payment.date)
-  opened = payments.first()?.date else as_of
   var ledger = Ledger { shares: open_shares(context, award, opened), repayments: [] }
   var today = opened
   spec at_first = ledger.shares
@@ -66,7 +68,7 @@ internal fn Ledger.new(case: Case, ruling: Ruling, award: Award, as_of: Date) ->
     invariant has_passed_on(ledger, case, ruling, today) and is_no_later_than(ledger, today)
 
     spec earlier = ledger
-    ledger.pass_on_interest(context, today, payment.date)
+    ledger.pass_time(context, today, payment.date)
     proof earning_moves_no_cash(ledger, earlier, context)
     today = payment.date
     spec unpaid = ledger
@@ -75,7 +77,7 @@ internal fn Ledger.new(case: Case, ruling: Ruling, award: Award, as_of: Date) ->
   }
 
   spec paid = ledger
-  ledger.pass_on_interest(context, today, as_of)
+  ledger.pass_time(context, today, as_of)
   proof earning_moves_no_cash(ledger, paid, context)
   advance_all(edit ledger.shares, context, as_of)
   advance_all(edit ledger.repayments, context, as_of)
@@ -149,6 +151,25 @@ fn advance_all(edit debts: List<Debt>, context: Context, date: Date) {
   }
 
   for edit debt in debts { debt.advance(date) }
+}
+
+// Takes the ledger from one day's payments to a later day's, and adds interest to principal on the
+// days after the first that the rules say.
+fn Ledger.pass_time(edit self, context: Context, from: Date, until: Date) {
+  var today = from
+  while context.case.next_addition(context.ruling, today) is some(next) and next <= until {
+    @pass_on_interest(context, today, next)
+    today = next
+    add_interest_to_all(edit @shares, context, today)
+    add_interest_to_all(edit @repayments, context, today)
+  }
+
+  @pass_on_interest(context, today, until)
+}
+
+fn add_interest_to_all(edit debts: List<Debt>, context: Context, date: Date) {
+  advance_all(edit debts, context, date)
+  for edit debt in debts { debt.add_interest() }
 }
 
 // Where refunds earn no interest of their own, gives them what the shares earn on as much

@@ -98,6 +98,21 @@ fn Model.enter_judgment(edit self, ruling: Ruling) {
   @debts.sort_by(debt => debt.first_day)
 }
 
+fn Model.adds_interest_today(self) -> Bool {
+  entry = @entry else return false
+  match @case.rules.add_interest {
+    :at_entry => day(@today) == entry.date
+    :never => false
+  }
+}
+
+fn Model.add_interest(edit self) {
+  for edit debt in @debts {
+    debt.principal = debt.balance()
+    debt.interest %= scale
+  }
+}
+
 fn Model.todays_rate(self) -> Int {
   if @entry is some(entry) and entry.date <= day(@today) and entry.percent is some(percent) {
     return percent.units
@@ -232,6 +247,7 @@ fn modeled(case: Case, ruling: Ruling, as_of: Int) -> Model {
   var model = Model { case, entry: ruling.entry }
   model.enter_judgment(ruling)
   loop {
+    if model.adds_interest_today() { model.add_interest() }
     for each in case.payments.filter(payment => payment.date == day(model.today)) {
       if each.to == "Rivera" {
         model.pay_claimant(each.from, each.amount.units, is_freed: false)
