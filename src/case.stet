@@ -139,6 +139,7 @@ pub type Problem =
   | no_rate_on(Date)
   | repeated_rate(Date)
   | total_too_large(what: Text)
+  | too_much_interest_added(Stage, by: Date)
 
 Problem is Shown {
   fn text(self) -> Text {
@@ -166,6 +167,9 @@ Problem is Shown {
       :no_rate_on(date) => "interest runs from {date}, which is before the first rate"
       :repeated_rate(date) => "two interest rates start on {date}"
       :total_too_large(what) => "the {what} add up to more than {money.show(money.max_amount)}"
+      :too_much_interest_added(stage, by) =>
+        "by {by}, the interest added to principal under the {stage.name} ruling comes to more than "
+          + money.show(money.max_amount)
     }
   }
 }

@@ -137,3 +137,22 @@ test "interest is added before that day's payments, and a reimbursement earns th
   expect case.dues() == ["Acme owes City 528,000.00"]
   expect entered(case, "2022-01-01", 5).dues() == ["Acme owes City 484,000.00"]
 }
+
+test "up to a trillion may be added under each ruling, counting all its debts" {
+  var case = city_case()
+  case.rates[0].percent = 100
+  case.original.damages[0].amount = money.max_amount
+  expect case.dues() == ["City owes Rivera 6,000,000.00"]
+
+  // Under the revised ruling, nearly all of this payment is a refund, which earns for 366 days.
+  case.pay("2021-01-01", money.max_amount)
+  case.revised.entry = Entry { date: date("2022-01-02") }
+  expect case.dues() fails :too_much_interest_added(:revised, _)
+
+  // Under the original ruling, neither of two shares is over the limit by itself.
+  case = Case { ..paid_at_entry(), rates: case.rates, payments: [] }
+  case.original.damages[0].amount = money.max_amount
+  case.original.damages[0].interest_from = date("2020-12-31")
+  case.rates.push(Rate { from: date("2020-12-31"), percent: 0.0001 })
+  expect case.dues() fails :too_much_interest_added(:original, _)
+}

@@ -4,8 +4,8 @@ part ledger_specs, repayment_specs, refund_specs, refund_lemmas
 import time { Date }
 import ./award { Award, is_award_of, is_jointly_liable, judgment_in, meets_joint_rule, total_of }
 import ./case {
-  Case, Payment, PaymentOrder, Rules, Ruling, has_valid_parties, is_defendant, is_party, is_valid,
-  is_valid_ruling, rates_under,
+  Case, Payment, PaymentOrder, Problem, Rules, Ruling, Stage, has_valid_parties, is_defendant,
+  is_party, is_valid, is_valid_ruling, rates_under,
 }
 import ./debt {
   Basis, Debt, Part, Terms, credited_on, daily_interest, has_only_earned, has_same_past,
@@ -37,21 +37,32 @@ internal fn Ledger.new(case: Case, ruling: Ruling, award: Award, as_of: Date) ->
   proved require is_award_of(award, case, ruling)
 
   // No cent that was paid is lost or counted twice, for any party.
-  claim every party: Text { cash_of(result, party) == paid_out(case.payments, party) }
-  claim is_credited_when_paid(result, case.payments)
-  claim principal_of(result.shares) == judgment_in(award.categories)
-  claim has_no_repeats(result.shares)
-  claim every debt in result.shares { is_share_in(debt.terms, award) }
-  claim every debt in result.shares {
-    debt.as_of == as_of
-      and is_awarded(debt.terms, case, ruling)
-      and is_fairly_paid(debt, case, ruling)
+  claim if succeeds {
+    every party: Text { cash_of(result, party) == paid_out(case.payments, party) }
   }
 
-  claim every debt in result.repayments { debt.as_of == as_of and is_repayment(debt, case) }
-  claim earns_the_rates(result, case, ruling)
-  claim keeps_no_interest_on_held_money(result, case, ruling, as_of)
-  claim has_grounds_for_repayments(result, case, ruling)
+  claim if succeeds { is_credited_when_paid(result, case.payments) }
+  claim if succeeds { principal_of(result.shares) == judgment_in(award.categories) }
+  claim if succeeds { has_no_repeats(result.shares) }
+  claim if succeeds {
+    every debt in result.shares { is_share_in(debt.terms, award) }
+  }
+
+  claim if succeeds {
+    every debt in result.shares {
+      debt.as_of == as_of
+        and is_awarded(debt.terms, case, ruling)
+        and is_fairly_paid(debt, case, ruling)
+    }
+  }
+
+  claim if succeeds {
+    every debt in result.repayments { debt.as_of == as_of and is_repayment(debt, case) }
+  }
+
+  claim if succeeds { earns_the_rates(result, case, ruling) }
+  claim if succeeds { keeps_no_interest_on_held_money(result, case, ruling, as_of) }
+  claim if succeeds { has_grounds_for_repayments(result, case, ruling) }
 
   context = Context { case, ruling, schedule: Frozen.of(Schedule(case.rates_for(ruling))) }
   payments = case.payments.sorted_by(payment => payment.date)
@@ -162,6 +173,7 @@ fn Ledger.pass_time(edit self, context: Context, from: Date, until: Date) {
     today = next
     add_interest_to_all(edit @shares, context, today)
     add_interest_to_all(edit @repayments, context, today)
+    @limit_added_interest(context, today)
   }
 
   @pass_on_interest(context, today, until)
@@ -170,6 +182,15 @@ fn Ledger.pass_time(edit self, context: Context, from: Date, until: Date) {
 fn add_interest_to_all(edit debts: List<Debt>, context: Context, date: Date) {
   advance_all(edit debts, context, date)
   for edit debt in debts { debt.add_interest() }
+}
+
+// This is checked after each day's additions, or interest on them could overflow.
+fn Ledger.limit_added_interest(self, context: Context, today: Date) {
+  added = @shares.sum(debt => debt.interest_added) + @repayments.sum(debt => debt.interest_added)
+  if added <= money.max_amount { return }
+
+  stage = if context.ruling == context.case.revised { Stage.revised } else { :original }
+  fail Problem.too_much_interest_added(stage, today)
 }
 
 // Where refunds earn no interest of their own, gives them what the shares earn on as much

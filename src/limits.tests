@@ -1,8 +1,8 @@
 // Stretches generated cases to the limits that README.md gives.
 import time { Date }
-import ./case { Case, Ruling }
+import ./case { Case, Entry, Ruling }
 import ./generated { generated_case }
-import /judgment { recompute }
+import /judgment { Statement, recompute }
 import ./money { Amount, Money, max_amount }
 import ./report
 import ./samples { date, day }
@@ -30,6 +30,7 @@ fn stretch_ruling(edit ruling: Ruling) {
 fn largest_case(seed: u64) -> Case {
   var case = generated_case(seed)
   (case.original.entry, case.revised.entry) = (none, none)
+  case.rules.add_interest = :at_entry
   stretch_ruling(edit case.original)
   amounts = enlarged(case.payments.map(payment => payment.amount))
   for at, edit payment in case.payments {
@@ -54,9 +55,7 @@ fn largest_case(seed: u64) -> Case {
   case
 }
 
-test "the largest amounts, at 100% over the whole calendar, are answered and printed" (seed: u64) {
-  case = largest_case(seed)
-  statement = recompute(case, date("9999-12-31"))
+fn expect_to_add_up(case: Case, statement: Statement) {
   for outcome in [statement.original, statement.revised] {
     expect outcome.received
         + outcome.still_owed
@@ -68,4 +67,33 @@ test "the largest amounts, at 100% over the whole calendar, are answered and pri
   expect (report.summary(case, statement) + report.workings(statement)).starts_with(
     "Due on 9999-12-31"
   )
+}
+
+test "the largest amounts, at 100% over the whole calendar, are answered and printed" (seed: u64) {
+  case = largest_case(seed)
+  expect_to_add_up(case, recompute(case, date("9999-12-31")))
+}
+
+test "with entries, they're refused just where too much interest is added" (seed: u64, days: u8) {
+  // The entry comes up to two years after some category's interest starts, or a payment is made.
+  var case = largest_case(seed)
+  starts = case.original.damages.map(damages => damages.interest_from)
+    + case.payments.map(payment => payment.date)
+  first = starts.min() else day(0)
+  entry = Entry { date: first.plus_days(3 * Int(days)) else panic("is within the calendar") }
+  (case.original.entry, case.revised.entry) = (entry, entry)
+
+  // Simple interest shows what's unpaid when that day begins.
+  var simple = Case { ..case, payments: case.payments.filter(payment => payment.date < entry.date) }
+  simple.rules.add_interest = :never
+  before = recompute(simple, entry.date)
+  is_too_much = [before.original.ledger, before.revised.ledger].any(ledger => {
+    (ledger.shares + ledger.repayments).sum(debt => debt.due(:interest)) > max_amount
+  })
+
+  if is_too_much {
+    expect recompute(case, date("9999-12-31")) fails :too_much_interest_added(_, _)
+  } else {
+    expect_to_add_up(case, recompute(case, date("9999-12-31")))
+  }
 }

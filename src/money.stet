@@ -3,8 +3,8 @@
 pub type Money = Decimal(2)
 pub type NonNegative = Money where it >= 0
 
-// Money is a 64-bit count of cents. This much still fits after it has earned 100% a year over the
-// whole calendar, so no case that's accepted can overflow.
+// Money is a 64-bit count of cents. This much, with as much again in added interest, still fits
+// after it has earned 100% a year over the whole calendar, so no case that's accepted can overflow.
 pub const max_amount: Money = 1_000_000_000_000
 
 pub type Amount = Money where 0 <= it <= max_amount
