@@ -64,6 +64,7 @@ pub type PaymentOrder = interest_first | principal_first
 // Says when unpaid interest is added to principal, under a ruling that has an entry.
 pub type AddInterest =
   | at_entry  // On the entry date.
+  | yearly    // Then, and on each anniversary. February 29's is February 28 in other years.
   | never
 
 Case is Json
@@ -96,7 +97,14 @@ pub fn Case.rates_for(self, ruling: Ruling) -> List<Rate> {
 // The first day after that one on which interest is added to principal under the ruling.
 pub fn Case.next_addition(self, ruling: Ruling, after: Date) -> Date? {
   entry = try ruling.entry
-  if @rules.add_interest is :at_entry and after < entry.date { entry.date } else { none }
+  if @rules.add_interest is :never { return none }
+  if after < entry.date { return entry.date }
+  if @rules.add_interest is :at_entry { return none }
+
+  // Counting from the entry each time brings February 29 back in a leap year.
+  years = after.year - entry.date.year
+  this_year = try entry.date.plus_months(12 * years)
+  if after < this_year { this_year } else { entry.date.plus_months(12 * (years + 1)) }
 }
 
 // Returns how much poorer the payment makes the party, which is negative for its payee.
@@ -135,6 +143,7 @@ pub type Problem =
   | payment_after_statement(number: Int, as_of: Date)
   | entry_missing(Stage)
   | entries_out_of_order(original: Date, revised: Date)
+  | yearly_without_entries
   | no_rates
   | no_rate_on(Date)
   | repeated_rate(Date)
@@ -163,6 +172,7 @@ Problem is Shown {
       :entry_missing(stage) => "the {stage.name} ruling has no entry: give one in both, or neither"
       :entries_out_of_order(original, revised) =>
         "the revised entry, {revised}, is earlier than the original entry, {original}"
+      :yearly_without_entries => "add_interest is \"yearly\", but the rulings have no entries"
       :no_rates => "the case has no interest rates: for no interest, list a rate of 0"
       :no_rate_on(date) => "interest runs from {date}, which is before the first rate"
       :repeated_rate(date) => "two interest rates start on {date}"
@@ -255,7 +265,10 @@ fn Case.validate_party_in_payment(self, number: Int, party: Str) {
 fn Case.validate_entries(self) {
   claim succeeds == has_valid_entries(self)
 
-  if @original.entry is none and @revised.entry is none { return }
+  if @original.entry is none and @revised.entry is none {
+    if @rules.add_interest is :yearly { fail Problem.yearly_without_entries }
+    return
+  }
 
   original = @original.entry else fail Problem.entry_missing(:original)
   revised = @revised.entry else fail Problem.entry_missing(:revised)

@@ -98,6 +98,12 @@ test "both rulings have an entry or neither does, and the revised one isn't earl
   }) == "accepted"
 }
 
+test "interest can't be added yearly without entries" {
+  expect refusal(case => case.rules.add_interest = :yearly)
+    == `add_interest is "yearly", but the rulings have no entries`
+  expect refusal(case => case.rules.add_interest = :never) == "accepted"
+}
+
 test "totals stay within what can be counted" {
   most = money.max_amount
   limit = "add up to more than 1,000,000,000,000.00"

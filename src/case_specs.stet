@@ -67,7 +67,7 @@ spec fn has_valid_entries(case: Case) -> Bool {
   if case.original.entry is some(original) {
     case.revised.entry is some(revised) and original.date <= revised.date
   } else {
-    case.revised.entry is none
+    case.revised.entry is none and case.rules.add_interest is not :yearly
   }
 }
 

@@ -1,5 +1,5 @@
 // Interest after a judgment is entered.
-import ./case { Case, Entry, Payment, Rules }
+import ./case { Case, Damages, Entry, Payment, Rules }
 import /judgment { recompute }
 import ./money { Amount }
 import ./rates { Rate }
@@ -11,6 +11,10 @@ fn city_case() -> Case {
   var case = entered(million_case(["City"], [("City", 100)]), "2022-01-01")
   case.rules = Rules { liability: :joint_above(50), settlement_credit: :fault_share }
   case
+}
+
+fn yearly(case: Case) -> Case {
+  Case { ..case, rules: Rules { ..case.rules, add_interest: :yearly } }
 }
 
 fn Case.dues(self) -> List<Text> { due_lines(self, "2024-01-01") }
@@ -115,6 +119,7 @@ test "only the interest that's still unpaid is added" {
   expect case.dues() == ["City owes Rivera 110,000.00"]
   case.payments[0].amount = 1_100_000
   expect case.dues() == ["Nobody owes anything."]
+  expect yearly(case).dues() == ["Nobody owes anything."]
 }
 
 test "interest is added on the statement's own day, and not if the entry is later" {
@@ -155,4 +160,72 @@ test "up to a trillion may be added under each ruling, counting all its debts" {
   case.original.damages[0].interest_from = date("2020-12-31")
   case.rates.push(Rate { from: date("2020-12-31"), percent: 0.0001 })
   expect case.dues() fails :too_much_interest_added(:original, _)
+}
+
+test "under the yearly rule, interest is added on each anniversary too" {
+  expect yearly(city_case()).dues() == ["City owes Rivera 1,331,000.00"]
+}
+
+test "a reimbursement that arose after the entry compounds too, if it earns at all" {
+  var case = yearly(paid_at_entry())
+  expect case.dues() == ["Acme owes City 532,400.00"]
+  case.rules.reimbursements_earn_interest = false
+  expect case.dues() == ["Acme owes City 440,000.00"]
+}
+
+test "a refund's added interest is money that the claimant holds" {
+  var case = Case { ..yearly(paid_at_entry()), payments: [] }
+  case.revised.fault = Map.of_pairs([("City", 30), ("Acme", 70)])
+  case.pay("2021-01-01", 1_000_000)
+  case.rules.refunds_earn_interest = each(true, false)
+  expect case.dues() == ["Acme owes Rivera 931,700.00", "Rivera must return to City 931,700.00"]
+
+  case.revised.damages[0].amount = 600_000
+  refund = if case.rules.refunds_earn_interest { "1,091,420.00" } else { "959,020.00" }
+  expect case.dues() == ["Acme owes Rivera 559,020.00", "Rivera must return to City {refund}"]
+}
+
+test "February 29's anniversary is February 28 in other years, and fractions of a cent carry" {
+  var case = yearly(entered(city_case(), "2020-02-29"))
+  case.rates[0].from = date("2020-01-01")
+  case.original.damages[0].amount = 1000
+  case.original.damages[0].interest_from = date("2020-01-01")
+  case.revised = case.original
+  expect due_lines(case, "2024-03-01") == ["City owes Rivera 1,488.54"]
+  expect case.additions("2024-03-01")[0] == [
+    "16.16 on 2020-02-29",
+    "101.62 on 2021-02-28",
+    "111.77 on 2022-02-28",
+    "122.96 on 2023-02-28",
+    "135.62 on 2024-02-29",
+  ]
+}
+
+test "a category earns only from its own date, even after the entry" {
+  var case = yearly(city_case())
+  later = Damages { category: "pain", amount: 500_000, interest_from: date("2022-10-20") }
+  case.original.damages.push(later)
+  case.revised = case.original
+  expect case.additions()[1] == ["10000.00 on 2023-01-01", "51000.00 on 2024-01-01"]
+  expect case.dues() == ["City owes Rivera 1,892,000.00"]
+  expect case.award_lines()[1..] == [
+    "Prejudgment interest 100,000.00 100,000.00 0.00",
+    "Post-judgment interest 292,000.00 292,000.00 0.00",
+  ]
+}
+
+test "a case is refused from the day that its added interest passes a trillion" {
+  var case = yearly(city_case())
+  case.rates[0].percent = 100
+  expect due_lines(case, "2040-12-31").size == 1
+  as_of = each("2041-01-01", "9999-12-31")
+  message = due_lines(case, as_of).join("") catch problem { "{problem}" }
+  expect message
+    == "by 2041-01-01, the interest added to principal under the revised ruling comes to more than "
+      + "1,000,000,000,000.00"
+}
+
+test "anniversaries run to the end of the calendar" {
+  var case = yearly(entered(city_case(), "2022-12-31", 0.0001))
+  expect case.additions("9999-12-31")[0].size == 9999 - 2021
 }

@@ -151,14 +151,14 @@ fn Dice.percent(edit self) -> Percent {
 fn Dice.enter(edit self, edit case: Case) {
   if @below(3) == 0 { return }
 
-  entries = List
-    .filled_by(2, _ => {
-      (busy, any_day) = (@day(), @below(last_day + 300))
-      on = @pick([busy, busy, busy - 365, busy - 366, any_day, @pick([any_day, -1402])])
-      Entry { date: day(on), percent: if @below(2) == 0 { @percent() } else { none } }
-    })
-    .sorted_by(entry => entry.date)
+  paid_on = case.payments.map(each => each.date.day_number() - day(0).day_number())
+  var entries = List.filled_by(2, _ => {
+    (busy, any_day) = (@pick(paid_on + [@day()]), @below(last_day + 300))
+    on = @pick([busy, busy, busy - 365, busy - 366, any_day, @pick([any_day, -1402])])
+    Entry { date: day(on), percent: if @below(2) == 0 { @percent() } else { none } }
+  })
 
+  entries.sort_by(entry => entry.date)
   case.original.entry = entries[0]
   case.revised.entry = @pick(entries)
   case.rules.add_interest = @pick(AddInterest.all)

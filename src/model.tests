@@ -100,8 +100,13 @@ fn Model.enter_judgment(edit self, ruling: Ruling) {
 
 fn Model.adds_interest_today(self) -> Bool {
   entry = @entry else return false
+  (first, today) = (entry.date, day(@today))
+  is_end_of_february = today.month == 2 and day(@today + 1).month == 3
   match @case.rules.add_interest {
-    :at_entry => day(@today) == entry.date
+    :at_entry => today == first
+    :yearly => today >= first
+      and today.month == first.month
+      and (today.day == first.day or first.day == 29 and is_end_of_february)
     :never => false
   }
 }

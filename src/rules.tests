@@ -1,10 +1,10 @@
 // Tries each rule in NOTES.md on generated cases, using only what a caller of the library sees.
 import random
-import ./case { Case, Payment }
+import ./case { AddInterest, Case, Payment }
 import ./generated { covering_case, generated_case, last_day, refunding_case }
 import /judgment { Outcome, recompute }
 import ./money { Money, whole }
-import ./samples { day, payment }
+import ./samples { day, entered, payment }
 
 fn outcome_on(case: Case, on: Int = last_day) -> Outcome { recompute(case, day(on)).revised }
 
@@ -59,6 +59,18 @@ test "the generated cases reach every kind of outcome" {
 
   expect outcomes.count(each => {
     each.ledger.repayments.any(debt => debt.terms.basis == :cover and debt.paid() > 0)
+  }) >= 10
+}
+
+test "the generated cases add interest to every kind of debt, some of it more than once" {
+  ledgers = List.filled_by(300, seed => outcome_on(refunding_case(seed), last_day + 200).ledger)
+  debts = ledgers.flat_map(each => each.shares + each.repayments)
+  expect debts.count(debt => debt.terms.basis == :cover and debt.interest_added > 0) >= 10
+  expect debts.count(debt => debt.terms.debtor == "Rivera" and debt.interest_added > 0) >= 10
+  expect debts.count(debt => debt.additions.size >= 2) >= 10
+  expect debts.count(debt => debt.principal_paid > debt.terms.amount) >= 10
+  expect debts.count(debt => {
+    debt.additions.any(addition => debt.credits.any(credit => credit.date == addition.date))
   }) >= 10
 }
 
@@ -132,11 +144,39 @@ test "a severally liable defendant's bill ignores what the others pay" (seed: u6
 
 test "paying what's due closes the case, and no more interest ever runs" (seed: u64) {
   for case in [generated_case(seed), covering_case(seed), refunding_case(seed)] {
-    later = outcome_on(paid_in_full(case, seed), last_day + 5000)
+    // The original ruling's debts would stay open, and could compound past the limit.
+    closed = Case { ..paid_in_full(case, seed), original: case.revised }
+    later = outcome_on(closed, last_day + 5000)
     expect later.still_owed == 0 and later.reimbursements == []
     expect later.must_return == later.award.settlement_surplus
     expect later.interest == outcome_on(case).interest
   }
+}
+
+// The case with entries on the last day, which keep its rates.
+fn entered_on_last_day(case: Case, rule: AddInterest) -> Case {
+  var changed = entered(case, "{day(last_day)}")
+  changed.rules.add_interest = rule
+  changed
+}
+
+test "adding interest changes nobody's balance on that day" (seed: u64) {
+  for drawn in [generated_case(seed), covering_case(seed), refunding_case(seed)] {
+    var case = copy drawn
+    case.payments.retain(each => each.date < day(last_day))
+    added = outcome_on(entered_on_last_day(case, each(AddInterest.at_entry, :yearly)))
+    simple = outcome_on(entered_on_last_day(case, :never))
+    expect Outcome { ..added, ledger: simple.ledger } == simple
+    expect (added.ledger.shares + added.ledger.repayments).all(debt => debt.due(:interest) == 0)
+  }
+}
+
+test "until the entry, a case has the ledger that it would have without one" (seed: u64) {
+  var case = entered(generated_case(seed), "{day(last_day + 1)}")
+  with_entry = outcome_on(case)
+  (case.original.entry, case.revised.entry) = (none, none)
+  case.rules.add_interest = :at_entry
+  expect with_entry == outcome_on(case)
 }
 
 // Has the claimant collect from one defendant after another, up to what the statement allows.
