@@ -3,6 +3,7 @@ import ./case { Case, Damages, Entry, Payment, Rules }
 import /judgment { recompute }
 import ./money { Amount }
 import ./rates { Rate }
+import ./report
 import ./samples { date, due_lines, entered, million_case, printed_lines }
 
 // City has all the fault for 1,000,000.00, which earns 10% from 2021-01-01. Both rulings were
@@ -228,4 +229,31 @@ test "a case is refused from the day that its added interest passes a trillion" 
 test "anniversaries run to the end of the calendar" {
   var case = yearly(entered(city_case(), "2022-12-31", 0.0001))
   expect case.additions("9999-12-31")[0].size == 9999 - 2021
+}
+
+fn Case.workings(self) -> Text { report.workings(recompute(self, date("2024-01-01"))) }
+
+test "the workings show an addition before that day's payments" {
+  expect paid_at_entry().workings() == """
+
+    City to Rivera: medical
+      Principal                                                600,000.00
+      Interest from 2021-01-01                                  60,000.00
+      Added 60,000.00 of interest to principal on 2022-01-01         0.00
+      City paid principal on 2022-01-01                       -660,000.00
+      Balance                                                        0.00
+
+    Acme to Rivera: medical
+      Principal                                                400,000.00
+      Interest from 2021-01-01                                  40,000.00
+      Added 40,000.00 of interest to principal on 2022-01-01         0.00
+      City paid principal on 2022-01-01                       -440,000.00
+      Balance                                                        0.00
+
+    Acme to City: paid on its behalf
+      Principal                 440,000.00
+      Interest from 2022-01-01   88,000.00
+      Balance                   528,000.00
+
+    """
 }

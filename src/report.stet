@@ -1,5 +1,6 @@
 // Writes a Statement for people to read. All that comes from the case goes through a table, which
 // keeps control characters in a name from forging a line.
+import time { Date }
 import unicode { Align }
 import ./case { Case }
 import ./debt { Debt }
@@ -122,9 +123,20 @@ fn debt_section(debt: Debt) -> Text {
     ["Principal", show(terms.amount)],
     ["Interest from {terms.interest_from}", show(debt.interest)],
   ]
-  for credit in debt.credits {
-    rows.push(["{credit.payer} paid {credit.part.name} on {credit.date}", show(-credit.amount)])
+
+  // An addition leaves the balance as it was, so its amount stays out of the column.
+  var events = List<(Date, Text, Money)>()
+  for addition in debt.additions {
+    events.push((addition.date, "Added {show(addition.amount)} of interest to principal", 0))
   }
+
+  for credit in debt.credits {
+    events.push((credit.date, "{credit.payer} paid {credit.part.name}", -credit.amount))
+  }
+
+  // The sort is stable, so a day's addition stays before its payments.
+  events.sort_by(((date, _, _)) => date)
+  for (date, words, change) in events { rows.push(["{words} on {date}", show(change)]) }
 
   rows.push(["Balance", show(debt.balance())])
   reason = match terms.basis {

@@ -113,3 +113,16 @@ test "the workings add up, debt by debt, to what the defendants owe and are owed
     == statement.revised.positions.sum(each => each.owes + each.refund)
       + statement.revised.reimbursements.sum(each => each.amount)
 }
+
+test "the workings list each debt's additions, in order among its payments" (seed: u64) {
+  statement = recompute(generated_case(seed), day(last_day))
+  ledger = statement.revised.ledger
+  sections = sections_of(workings(statement))
+  for at, debt in ledger.shares + ledger.repayments {
+    rows = sections[at]
+    events = rows[2..rows.size - 1].map(row => row.label.words().list().map(word => Text(word)))
+    expect events.filter(words => words[0] == "Added").map(words => (words[1], words[7]))
+      == debt.additions.map(addition => (show(addition.amount), "{addition.date}"))
+    expect events.map(words => (words[words.size - 1], words[0] != "Added")).is_sorted()
+  }
+}
