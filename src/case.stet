@@ -89,6 +89,7 @@ fn Ruling.entry_rate(self) -> Rate? {
 // The rates that debts earn under that ruling.
 pub fn Case.rates_for(self, ruling: Ruling) -> List<Rate> {
   claim result == rates_under(self, ruling)
+  claim if @rates.all_distinct(rate => rate.from) { result.all_distinct(rate => rate.from) }
 
   fixed = ruling.entry_rate() else return @rates
   @rates.filter(rate => rate.from < fixed.from) + [fixed]
@@ -96,6 +97,8 @@ pub fn Case.rates_for(self, ruling: Ruling) -> List<Rate> {
 
 // The first day after that one on which interest is added to principal under the ruling.
 pub fn Case.next_addition(self, ruling: Ruling, after: Date) -> Date? {
+  claim if result is some(next) { next > after }
+
   entry = try ruling.entry
   if @rules.add_interest is :never { return none }
   if after < entry.date { return entry.date }

@@ -54,6 +54,7 @@ pub type Debt {
   claim @interest_added.units == @additions.sum(addition => addition.amount.units)
   claim every credit in @credits { credit.date <= @as_of }
   claim every addition in @additions { addition.date <= @as_of }
+  claim is_never_overpaid(@terms.amount.units, @credits, @additions)
 
   // Principal that's been paid earns interest up to the day it was paid, and only the rest earns
   // after that. Added interest earns from the day it was added. The total is rounded down once, so
@@ -85,7 +86,7 @@ pub spec fn paid_toward(credit: Credit, part: Part) -> Int {
 // Returns a debt on which nothing has been paid by `as_of`.
 internal fn Debt.new(take terms: Terms, take schedule: Frozen<Schedule>, as_of: Date) -> Debt {
   claim result.terms == terms and result.as_of == as_of and result.credits.is_empty()
-  claim passed_on_to(result) == 0
+  claim passed_on_to(result) == 0 and result.additions.is_empty()
 
   interest = to_cents(exact_interest(terms.amount, schedule, terms.interest_from, as_of))
   Debt { terms, schedule, as_of, interest }
@@ -143,7 +144,7 @@ internal fn Debt.advance(edit self, date: Date) {
   claim @as_of == date and @terms == old @terms and @credits == old @credits
   claim if date == old @as_of or is_paid_off(old self) { @interest == old @interest }
   claim payoff(self, date) == payoff(old self, date)
-  claim passed_on_to(self) == passed_on_to(old self)
+  claim passed_on_to(self) == passed_on_to(old self) and @additions == old @additions
 
   proof rates.accrual_grows(@schedule, @terms.interest_from, @as_of, date)
   @interest = @interest_on(date)
@@ -165,6 +166,9 @@ internal fn Debt.pass_on(edit self, principal: NonNegative, accrual: Int) {
 
 // Makes its unpaid interest principal, from the day `as_of`. A fraction of a cent stays interest.
 internal fn Debt.add_interest(edit self) {
+  claim payoff(self, @as_of) == payoff(old self, @as_of) and unpaid_interest(self) == 0
+  claim has_only_added(self, old self)
+
   amount = @due(:interest)
   if amount == 0 { return }
 

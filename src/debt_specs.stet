@@ -3,12 +3,13 @@
 part of debt
 
 // Each day from the start date up to `as_of` earns that day's rate on the principal that's still
-// unpaid. The total is in cents, rounded down, with 365 days to the year and 1,000,000 units to
-// 100%.
+// unpaid, which includes the interest that's been added by then. The total is in cents, rounded
+// down, with 365 days to the year and 1,000,000 units to 100%.
 pub spec fn daily_interest(debt: Debt, rates: [Rate]) -> Int {
   days = range_list(debt.terms.interest_from.day_number(), debt.as_of.day_number())
   days.sum(day => {
-    (debt.terms.amount.units - principal_paid_by(debt.credits, day)) * rate_on(rates, day)
+    principal = debt.terms.amount.units + added_by(debt.additions, day)
+    (principal - principal_paid_by(debt.credits, day)) * rate_on(rates, day)
   }) / (365 * 1_000_000)
 }
 
@@ -17,7 +18,24 @@ pub spec fn principal_on(debt: Debt, day: Int) -> Int {
   claim result >= 0
 
   if day < debt.terms.interest_from.day_number() { return 0 }
-  debt.terms.amount.units - principal_paid_by(debt.credits, day)
+  debt.terms.amount.units + added_by(debt.additions, day) - principal_paid_by(debt.credits, day)
+}
+
+// This counts that day's own addition, so added interest earns from the day that it's added.
+pub spec fn added_by(additions: [Addition], day: Int) -> Int {
+  additions.sum(addition => if addition.date.day_number() <= day {
+    addition.amount.units
+  } else {
+    0
+  })
+}
+
+// Whether principal was only ever paid once it was owed.
+spec fn is_never_overpaid(amount: Int, credits: [Credit], additions: [Addition]) -> Bool {
+  opaque
+  every day: Int {
+    principal_paid_by(credits, day) <= amount + added_by(additions, day)
+  }
 }
 
 // This counts that day's own credits, so principal earns nothing on the day that it's paid.
@@ -27,8 +45,17 @@ spec fn principal_paid_by(credits: [Credit], day: Int) -> Int {
   })
 }
 
+pub spec fn unpaid_principal(debt: Debt) -> Int {
+  debt.terms.amount.units + debt.interest_added.units - debt.principal_paid.units
+}
+
+pub spec fn unpaid_interest(debt: Debt) -> Int {
+  debt.interest.units - debt.interest_added.units - debt.interest_paid.units
+}
+
 pub spec fn is_paid_off(debt: Debt) -> Bool {
-  debt.principal_paid == debt.terms.amount and debt.interest_paid == debt.interest
+  debt.principal_paid.units == debt.terms.amount.units + debt.interest_added.units
+    and debt.interest_paid.units + debt.interest_added.units == debt.interest.units
 }
 
 // What it would take to pay the debt off on that date, or on `as_of` if that's later.
@@ -37,11 +64,11 @@ pub spec fn payoff(debt: Debt, date: Date) -> Int {
 
   until = if date < debt.as_of { debt.as_of } else { date }
   proof rates.accrual_grows(debt.schedule, debt.terms.interest_from, debt.as_of, until)
-  principal = debt.terms.amount.units - debt.principal_paid.units
+  principal = unpaid_principal(debt)
   earned = debt.passed_on
     + debt.stopped
     + principal * accrual_of(debt.schedule, debt.terms.interest_from, until)
-  principal + earned / accrual_scale - debt.interest_paid.units
+  principal + earned / accrual_scale - debt.interest_paid.units - debt.interest_added.units
 }
 
 pub spec fn credited_on(debt: Debt, date: Date) -> Int {
@@ -58,12 +85,34 @@ pub spec fn has_only_earned(after: Debt, before: Debt) -> Bool {
     and after.credits == before.credits
     and after.interest_paid == before.interest_paid
     and after.principal_paid == before.principal_paid
+    and after.additions == before.additions
+}
+
+// Whether the only change is that some interest became principal, on the day `as_of`.
+pub spec fn has_only_added(after: Debt, before: Debt) -> Bool {
+  after.terms == before.terms
+    and after.schedule == before.schedule
+    and after.as_of == before.as_of
+    and after.credits == before.credits
+    and after.interest == before.interest
+    and after.interest_paid == before.interest_paid
+    and after.principal_paid == before.principal_paid
+    and after.passed_on == before.passed_on
+    and has_same_additions_before(after, before, after.as_of)
+}
+
+pub spec fn has_same_additions_before(after: Debt, before: Debt, date: Date) -> Bool {
+  opaque
+  every day in days_before(date.day_number()) {
+    added_by(after.additions, day) == added_by(before.additions, day)
+  }
 }
 
 // Whether the only change is that the debt was brought up to that date, and perhaps paid on it.
 pub spec fn has_same_past(after: Debt, before: Debt, date: Date) -> Bool {
   after.terms == before.terms
     and after.passed_on == before.passed_on
+    and after.additions == before.additions
     and (after.as_of == before.as_of or after.as_of == date)
     and credits_before(after.credits, date) == credits_before(before.credits, date)
 }
@@ -71,6 +120,16 @@ pub spec fn has_same_past(after: Debt, before: Debt, date: Date) -> Bool {
 spec fn credits_before(credits: [Credit], date: Date) -> [Credit] {
   opaque
   credits.filter(credit => credit.date < date)
+}
+
+pub proof fn principal_stays_unpaid(debt: Debt, day: Int) {
+  require debt.as_of.day_number() <= day
+
+  claim principal_on(debt, day)
+    == if debt.terms.interest_from.day_number() <= day { unpaid_principal(debt) } else { 0 }
+
+  prove added_by(debt.additions, day) == debt.interest_added.units
+  prove principal_paid_by(debt.credits, day) == debt.principal_paid.units
 }
 
 pub proof fn past_principal_stays(after: Debt, before: Debt, date: Date, day: Int) {
@@ -114,11 +173,22 @@ pub proof fn interest_is_daily(debt: Debt, rates: [Rate]) {
   end = debt.as_of.day_number()
   prove accrual_of(debt.schedule, debt.terms.interest_from, debt.as_of)
     == rates_between(rates, first, end)
-  prove debt.stopped == debt.credits.sum(credit => {
-    paid_toward(credit, :principal) * rates_between(rates, first, credit.date.day_number())
-  })
+  prove debt.stopped
+    == debt.credits.sum(credit => {
+      paid_toward(credit, :principal) * rates_between(rates, first, credit.date.day_number())
+    })
+      - debt.additions.sum(addition => {
+        addition.amount.units * rates_between(rates, first, addition.date.day_number())
+      })
 
   credits_stop_interest(debt.terms.amount.units, debt.credits, rates, first, end)
+  additions_start_interest(debt.additions, rates, first, end)
+  prove every day in first..end {
+    (debt.terms.amount.units + added_by(debt.additions, day) - principal_paid_by(debt.credits, day))
+        * rate_on(rates, day)
+      == (debt.terms.amount.units - principal_paid_by(debt.credits, day)) * rate_on(rates, day)
+        + added_by(debt.additions, day) * rate_on(rates, day)
+  }
 }
 
 // Adding up by credit, as a Debt does, gives the same total as adding up by day.
@@ -160,6 +230,41 @@ proof fn credits_stop_interest(
       == (amount - cents - principal_paid_by(earlier, day)) * rate_on(rates, day)
         + if day < paid_on { cents * rate_on(rates, day) } else { 0 }
   }
+}
+
+// Likewise for adding up by addition.
+proof fn additions_start_interest(additions: [Addition], rates: [Rate], first: Int, end: Int) {
+  require every addition in additions { addition.date.day_number() <= end }
+
+  claim range_list(first, end).sum(day => added_by(additions, day) * rate_on(rates, day))
+    == additions.sum(addition => addition.amount.units) * rates_between(rates, first, end)
+      - additions.sum(addition => {
+        addition.amount.units * rates_between(rates, first, addition.date.day_number())
+      })
+
+  last = additions.last() else return
+  earlier = additions[..additions.size - 1]
+  cents = last.amount.units
+  added_on = last.date.day_number()
+  additions_start_interest(earlier, rates, first, end)
+  earns_once_added(cents, added_on, rates, first, end)
+  prove every day in first..end {
+    added_by(additions, day) * rate_on(rates, day)
+      == added_by(earlier, day) * rate_on(rates, day)
+        + if day >= added_on { cents * rate_on(rates, day) } else { 0 }
+  }
+}
+
+proof fn earns_once_added(cents: Int, added_on: Int, rates: [Rate], first: Int, end: Int) {
+  claim range_list(first, end)
+      .sum(day => if day >= added_on { cents * rate_on(rates, day) } else { 0 })
+    == cents * rates_between(rates, first, end)
+      - cents * rates_between(rates, first, min(added_on, end))
+
+  decreases end - first
+
+  if end <= first { return }
+  earns_once_added(cents, added_on, rates, first, end - 1)
 }
 
 proof fn earns_until_paid(cents: Int, paid_on: Int, rates: [Rate], first: Int, end: Int) {

@@ -8,8 +8,9 @@ import ./case {
   is_party, is_valid, is_valid_ruling, rates_under,
 }
 import ./debt {
-  Basis, Debt, Part, Terms, credited_on, daily_interest, has_only_earned, has_same_past,
-  is_paid_off, passed_on_to, payoff, principal_on, unrounded_interest,
+  Basis, Debt, Part, Terms, credited_on, daily_interest, has_only_added, has_only_earned,
+  has_same_additions_before, has_same_past, is_paid_off, passed_on_to, payoff, principal_on,
+  unpaid_interest, unpaid_principal, unrounded_interest,
 }
 import ./money { Money, NonNegative }
 import ./rates { Schedule, days_before, follows_rates, rate_on, rates_between }
@@ -78,18 +79,14 @@ internal fn Ledger.new(case: Case, ruling: Ruling, award: Award, as_of: Date) ->
     // Interest is passed on before each payment, while the debts still show what was unpaid.
     invariant has_passed_on(ledger, case, ruling, today) and is_no_later_than(ledger, today)
 
-    spec earlier = ledger
     ledger.pass_time(context, today, payment.date)
-    proof earning_moves_no_cash(ledger, earlier, context)
     today = payment.date
     spec unpaid = ledger
     ledger.post(context, payment)
     proof past_stays_passed_on(ledger, unpaid, case, ruling, today)
   }
 
-  spec paid = ledger
   ledger.pass_time(context, today, as_of)
-  proof earning_moves_no_cash(ledger, paid, context)
   advance_all(edit ledger.shares, context, as_of)
   advance_all(edit ledger.repayments, context, as_of)
   proof schedules_give_the_rates(ledger, context, as_of)
@@ -167,20 +164,57 @@ fn advance_all(edit debts: List<Debt>, context: Context, date: Date) {
 // Takes the ledger from one day's payments to a later day's, and adds interest to principal on the
 // days after the first that the rules say.
 fn Ledger.pass_time(edit self, context: Context, from: Date, until: Date) {
+  require from <= until
+  proved require has_passed_on(self, context.case, context.ruling, from)
+    and is_no_later_than(self, from)
+
+  claim if succeeds {
+    has_passed_on(self, context.case, context.ruling, until) and is_no_later_than(self, until)
+  }
+
+  claim if succeeds { has_moved_no_cash(self, old self, context) }
+
   var today = from
   while context.case.next_addition(context.ruling, today) is some(next) and next <= until {
+    invariant today <= until and has_moved_no_cash(self, old self, context)
+    invariant has_passed_on(self, context.case, context.ruling, today)
+      and is_no_later_than(self, today)
+
+    spec earlier = self
     @pass_on_interest(context, today, next)
+    proof earning_moves_no_cash(self, earlier, context)
     today = next
-    add_interest_to_all(edit @shares, context, today)
-    add_interest_to_all(edit @repayments, context, today)
+    @add_interest(context, today)
     @limit_added_interest(context, today)
   }
 
+  spec added = self
   @pass_on_interest(context, today, until)
+  proof earning_moves_no_cash(self, added, context)
 }
 
-fn add_interest_to_all(edit debts: List<Debt>, context: Context, date: Date) {
-  advance_all(edit debts, context, date)
+// Adds every debt's unpaid interest to its principal.
+fn Ledger.add_interest(edit self, context: Context, today: Date) {
+  proved require has_passed_on(self, context.case, context.ruling, today)
+    and is_no_later_than(self, today)
+
+  claim has_passed_on(self, context.case, context.ruling, today) and is_no_later_than(self, today)
+  claim has_moved_no_cash(self, old self, context)
+
+  advance_all(edit @shares, context, today)
+  advance_all(edit @repayments, context, today)
+  proof past_stays_passed_on(self, old self, context.case, context.ruling, today)
+  prove has_moved_no_cash(self, old self, context)
+  spec before = self
+  add_interest_to_all(edit @shares)
+  add_interest_to_all(edit @repayments)
+  proof adding_moves_no_cash(self, before, context)
+  proof adding_keeps_passed_on(self, before, context.case, context.ruling, today)
+}
+
+fn add_interest_to_all(edit debts: List<Debt>) {
+  claim have_only_added(debts, old debts) and every debt in debts { unpaid_interest(debt) == 0 }
+
   for edit debt in debts { debt.add_interest() }
 }
 
@@ -389,7 +423,10 @@ fn Ledger.cover_others(edit self, context: Context, funds: Funds) -> NonNegative
     invariant has_applied(self, old self, context, funds.date, funds.from, funds.to, covered.units)
 
     if portion == 0 { continue }
+    spec unpaid = @shares
     taken = pay_down(edit @shares, context, funds.of(portion), defendants[at])
+    proof only_the_debtor_is_paid(@shares, unpaid, context, funds, portion, defendants[at])
+    prove taken == portion
     transfer(
       edit @repayments,
       context,

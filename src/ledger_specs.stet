@@ -89,6 +89,7 @@ pub spec fn has_no_repeats(shares: [Debt]) -> Bool {
 
 spec fn is_new_share(debt: Debt, context: Context, as_of: Date) -> Bool {
   debt.credits.is_empty()
+    and debt.additions.is_empty()
     and debt.as_of == as_of
     and passed_on_to(debt) == 0
     and debt.schedule == context.schedule
@@ -228,4 +229,22 @@ spec fn has_applied(
           + cash_dated(before.repayments, party, date)
           + if date == paid_on { cost_to(party, from, to, cents) } else { 0 }
     }
+}
+
+// Whether the ledger went from `before` to `after` with no payment.
+spec fn has_moved_no_cash(after: Ledger, before: Ledger, context: Context) -> Bool {
+  is_later(after.shares, before.shares, context)
+    and (are_repayments(after.repayments, context)
+      or not are_repayments(before.repayments, context))
+    and (has_grounds_for_repayments(after, context.case, context.ruling)
+      or not has_grounds_for_repayments(before, context.case, context.ruling))
+    and (every party: Text { cash_of(after, party) == cash_of(before, party) })
+    and every party: Text, date: Date {
+      cash_dated(after.shares, party, date) + cash_dated(after.repayments, party, date)
+        == cash_dated(before.shares, party, date) + cash_dated(before.repayments, party, date)
+    }
+}
+
+spec fn have_only_added(after: [Debt], before: [Debt]) -> Bool {
+  after.size == before.size and every at, debt in after { has_only_added(debt, before[at]) }
 }

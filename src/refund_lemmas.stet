@@ -6,14 +6,53 @@ proof fn earning_moves_no_cash(after: Ledger, before: Ledger, context: Context) 
   require after.shares == before.shares
   require have_only_earned(after.repayments, before.repayments, context.case)
 
-  claim every party: Text { cash_of(after, party) == cash_of(before, party) }
-  claim every party: Text, date: Date {
+  claim has_moved_no_cash(after, before, context)
+
+  prove every party: Text { cash_of(after, party) == cash_of(before, party) }
+  prove every party: Text, date: Date {
     cash_dated(after.repayments, party, date) == cash_dated(before.repayments, party, date)
   }
+}
 
-  claim if are_repayments(before.repayments, context) { are_repayments(after.repayments, context) }
-  claim if has_grounds_for_repayments(before, context.case, context.ruling) {
-    has_grounds_for_repayments(after, context.case, context.ruling)
+proof fn adding_moves_no_cash(after: Ledger, before: Ledger, context: Context) {
+  require have_only_added(after.shares, before.shares)
+  require have_only_added(after.repayments, before.repayments)
+
+  claim has_moved_no_cash(after, before, context)
+
+  prove is_later(after.shares, before.shares, context)
+  prove every party: Text { cash_of(after, party) == cash_of(before, party) }
+  prove every party: Text, date: Date {
+    cash_dated(after.shares, party, date) == cash_dated(before.shares, party, date)
+      and cash_dated(after.repayments, party, date) == cash_dated(before.repayments, party, date)
+  }
+}
+
+// An addition changes nothing about the days before it.
+proof fn adding_keeps_passed_on(
+  after: Ledger,
+  before: Ledger,
+  case: Case,
+  ruling: Ruling,
+  date: Date,
+) {
+  require has_passed_on(before, case, ruling, date)
+  require have_only_added(after.shares, before.shares)
+  require have_only_added(after.repayments, before.repayments)
+  require every debt in before.shares { debt.as_of == date }
+  require every debt in before.repayments { debt.as_of == date }
+
+  claim has_passed_on(after, case, ruling, date)
+
+  prove every at in 0..after.repayments.size {
+    matched_interest(after, case, ruling, at, date)
+      == matched_interest(before, case, ruling, at, date)
+  } by {
+    prove every day in days_before(date.day_number()) {
+      matched_on_day(after, case, at, day) == matched_on_day(before, case, at, day)
+    } by {
+      same_principal_matches(after, before, case, at, day)
+    }
   }
 }
 
@@ -143,12 +182,7 @@ proof fn period_adds_up(
   part = part_within(started_by(ledger.shares, from), ledger.repayments, at, case)
   days = range_list(from.day_number(), until.day_number())
   prove every day in days { matched_on_day(ledger, case, at, day) == part } by {
-    prove every each in ledger.shares + ledger.repayments {
-      principal_on(each, day)
-        == if each.terms.interest_from <= from { each.due(:principal).units } else { 0 }
-    }
-
-    prove owed_on_day(ledger.shares, day) == started_by(ledger.shares, from)
+    same_part_is_matched(ledger, case, at, from, until, day)
   }
 
   sum_scaled(
@@ -158,6 +192,35 @@ proof fn period_adds_up(
     day => matched_on_day(ledger, case, at, day) * rate_on(rates_under(case, ruling), day),
   )
   prove days_before(until.day_number()) == days_before(from.day_number()) + days
+}
+
+proof fn same_part_is_matched(
+  ledger: Ledger,
+  case: Case,
+  at: Int,
+  from: Date,
+  until: Date,
+  day: Int,
+) {
+  require 0 <= at < ledger.repayments.size, from.day_number() <= day < until.day_number()
+  require is_no_later_than(ledger, from), none_starts_between(ledger.shares, from, until)
+
+  claim matched_on_day(ledger, case, at, day)
+    == part_within(started_by(ledger.shares, from), ledger.repayments, at, case)
+
+  prove every each in ledger.shares {
+    principal_on(each, day)
+      == if each.terms.interest_from <= from { unpaid_principal(each) } else { 0 }
+  } by {
+    debt.principal_stays_unpaid(each, day)
+  }
+
+  prove owed_on_day(ledger.shares, day) == started_by(ledger.shares, from)
+  prove every each in ledger.repayments { principal_on(each, day) == unpaid_principal(each) } by {
+    debt.principal_stays_unpaid(each, day)
+  }
+
+  prove held_on_day(ledger.repayments[..at], case, day) == held_in(ledger.repayments[..at], case)
 }
 
 proof fn held_money_earns_the_claimant_nothing(

@@ -73,7 +73,10 @@ spec fn keeps_the_past(after: [Debt], before: [Debt], date: Date) -> Bool {
     if at < before.size {
       has_same_past(debt, before[at], date)
     } else {
-      debt.terms.interest_from == date and debt.as_of == date and passed_on_to(debt) == 0
+      debt.terms.interest_from == date
+        and debt.as_of == date
+        and passed_on_to(debt) == 0
+        and debt.additions.is_empty()
     }
   }
 }
@@ -92,15 +95,15 @@ spec fn none_starts_between(shares: [Debt], from: Date, until: Date) -> Bool {
 
 // The next three are `owed_on_day`, `held_on_day` and `matched_on_day` as the debts stand now.
 spec fn started_by(shares: [Debt], date: Date) -> Int {
-  shares.sum(debt => if debt.terms.interest_from <= date { debt.due(:principal).units } else { 0 })
+  shares.sum(debt => if debt.terms.interest_from <= date { unpaid_principal(debt) } else { 0 })
 }
 
 spec fn held_in(repayments: [Debt], case: Case) -> Int {
-  repayments.sum(debt => if is_refund(debt, case) { debt.due(:principal).units } else { 0 })
+  repayments.sum(debt => if is_refund(debt, case) { unpaid_principal(debt) } else { 0 })
 }
 
 spec fn part_within(limit: Int, repayments: [Debt], at: Int, case: Case) -> Int {
   debt = repayments.get(at) else return 0
   left = limit - held_in(repayments[..at], case)
-  if is_refund(debt, case) { min(debt.due(:principal).units, max(left, 0)) } else { 0 }
+  if is_refund(debt, case) { min(unpaid_principal(debt), max(left, 0)) } else { 0 }
 }

@@ -113,3 +113,28 @@ proof fn nothing_is_left_to_cover(shares: [Debt], context: Context, funds: Funds
 
   claim has_covered_all(funds.from, shares, funds.date, context.case, context.ruling)
 }
+
+// What's left to pay off after `pay_down` has applied that portion of the funds.
+proof fn only_the_debtor_is_paid(
+  after: [Debt],
+  before: [Debt],
+  context: Context,
+  funds: Funds,
+  portion: NonNegative,
+  debtor: Str,
+) {
+  require after.size == before.size and every at, debt in after {
+    debt.terms == before[at].terms and (debt.terms.debtor == debtor or debt == before[at])
+  }
+
+  claim every other: Text {
+    other == debtor
+      or total_payoff(after, context, funds, other, none)
+        == total_payoff(before, context, funds, other, none)
+  }
+
+  claim total_payoff(after, context, funds.of(portion), debtor, none)
+    == total_payoff(after, context, funds, debtor, none)
+  claim total_payoff(before, context, funds.of(portion), debtor, none)
+    == total_payoff(before, context, funds, debtor, none)
+}
