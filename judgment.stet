@@ -8,7 +8,7 @@ import ./src/award { owes_all_not_released, takes_off_no_more }
 import ./src/case { is_valid }
 import ./src/debt
 import ./src/ledger {
-  earns_the_rates, has_grounds_for_repayments, is_credited_when_paid,
+  earns_the_rates, has_added_interest, has_grounds_for_repayments, is_credited_when_paid,
   keeps_no_interest_on_held_money,
 }
 import ./src/money
@@ -90,6 +90,7 @@ spec fn keeps_the_rules(outcome: Outcome, case: Case, ruling: Ruling, as_of: Dat
     and accounts_for_every_cent(outcome, case, as_of)
     and earns_the_rates(outcome.ledger, case, ruling)
     and keeps_no_interest_on_held_money(outcome.ledger, case, ruling, as_of)
+    and has_added_interest(outcome.ledger, case, ruling, as_of)
     and is_credited_when_paid(outcome.ledger, case.payments)
     and has_grounds_for_repayments(outcome.ledger, case, ruling)
     and dues_match_the_debts(outcome, case, ruling)

@@ -97,7 +97,12 @@ pub fn Case.rates_for(self, ruling: Ruling) -> List<Rate> {
 
 // The first day after that one on which interest is added to principal under the ruling.
 pub fn Case.next_addition(self, ruling: Ruling, after: Date) -> Date? {
-  claim if result is some(next) { next > after }
+  claim if result is some(next) { next > after and is_addition_day(self, ruling, next) }
+  claim every date: Date {
+    if date > after and is_addition_day(self, ruling, date) {
+      result is some(next) and next <= date
+    }
+  }
 
   entry = try ruling.entry
   if @rules.add_interest is :never { return none }

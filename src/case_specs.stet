@@ -90,3 +90,20 @@ pub spec fn rates_under(case: Case, ruling: Ruling) -> [Rate] {
   percent = entry.percent else return case.rates
   case.rates.filter(rate => rate.from < entry.date) + [Rate { from: entry.date, percent }]
 }
+
+// Whether the rules add unpaid interest to principal on that date.
+pub spec fn is_addition_day(case: Case, ruling: Ruling, date: Date) -> Bool {
+  opaque
+  entry = ruling.entry else return false
+  match case.rules.add_interest {
+    :at_entry => date == entry.date
+    :yearly => date.year >= entry.date.year and is_anniversary(date, entry.date)
+    :never => false
+  }
+}
+
+spec fn is_anniversary(date: Date, first: Date) -> Bool {
+  is_leap_year = date.year % 4 == 0 and (date.year % 100 != 0 or date.year % 400 == 0)
+  is_moved = first.month == 2 and first.day == 29 and not is_leap_year
+  date.month == first.month and date.day == if is_moved { 28 } else { first.day }
+}

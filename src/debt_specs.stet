@@ -99,6 +99,9 @@ pub spec fn has_only_added(after: Debt, before: Debt) -> Bool {
     and after.principal_paid == before.principal_paid
     and after.passed_on == before.passed_on
     and has_same_additions_before(after, before, after.as_of)
+    and every addition in after.additions {
+      addition.date == after.as_of or before.additions.has(addition)
+    }
 }
 
 pub spec fn has_same_additions_before(after: Debt, before: Debt, date: Date) -> Bool {
@@ -151,6 +154,85 @@ proof fn later_credits_add_nothing(credits: [Credit], date: Date, day: Int) {
 // The same as `daily_interest` before it's rounded, but added up over the whole calendar.
 pub spec fn unrounded_interest(debt: Debt, rates: [Rate]) -> Int {
   days_before(debt.as_of.day_number()).sum(day => principal_on(debt, day) * rate_on(rates, day))
+}
+
+// What `daily_interest` was on that date.
+pub spec fn earned_by(debt: Debt, rates: [Rate], date: Date) -> Int {
+  days_before(date.day_number()).sum(day => principal_on(debt, day) * rate_on(rates, day))
+    / (365 * 1_000_000)
+}
+
+// The interest that had been paid or added, just before that day's payments.
+pub spec fn paid_or_added(debt: Debt, date: Date) -> Int {
+  debt.credits.sum(credit => if credit.date < date { paid_toward(credit, :interest) } else { 0 })
+    + added_by(debt.additions, date.day_number())
+}
+
+// Whether the two agree on all that happened before that day's payments.
+pub spec fn has_same_history(after: Debt, before: Debt, date: Date) -> Bool {
+  opaque
+  after.terms == before.terms
+    and paid_or_added(after, date) == paid_or_added(before, date)
+    and every day in days_before(date.day_number()) {
+      principal_on(after, day) == principal_on(before, day)
+    }
+}
+
+pub proof fn paying_keeps_history(after: Debt, before: Debt, today: Date, date: Date) {
+  require has_same_past(after, before, today), date <= today
+
+  claim has_same_history(after, before, date)
+
+  prove every day in days_before(date.day_number()) {
+    principal_on(after, day) == principal_on(before, day)
+  } by {
+    past_principal_stays(after, before, today, day)
+  }
+
+  later_credits_pay_nothing(after.credits, today, date)
+  later_credits_pay_nothing(before.credits, today, date)
+}
+
+proof fn later_credits_pay_nothing(credits: [Credit], today: Date, date: Date) {
+  require date <= today
+
+  claim credits_before(credits, today)
+      .sum(credit => if credit.date < date { paid_toward(credit, :interest) } else { 0 })
+    == credits.sum(credit => if credit.date < date { paid_toward(credit, :interest) } else { 0 })
+}
+
+pub proof fn earning_keeps_history(after: Debt, before: Debt, date: Date) {
+  require has_only_earned(after, before)
+
+  claim has_same_history(after, before, date)
+}
+
+pub proof fn adding_keeps_history(after: Debt, before: Debt, date: Date) {
+  require has_only_added(after, before), date < before.as_of
+
+  claim has_same_history(after, before, date)
+
+  day = date.day_number()
+  prove days_before(after.as_of.day_number())[day + 719_528] == day
+  prove added_by(after.additions, day) == added_by(before.additions, day)
+}
+
+pub proof fn new_debt_has_no_history(debt: Debt, date: Date) {
+  require debt.terms.interest_from == debt.as_of, date <= debt.as_of
+  require passed_on_to(debt) == 0, debt.additions.is_empty()
+
+  claim paid_or_added(debt, date) == 0
+
+  prove debt.stopped == 0
+  prove debt.interest == 0
+}
+
+pub proof fn all_is_paid_or_added(debt: Debt) {
+  require unpaid_interest(debt) == 0, every credit in debt.credits { credit.date < debt.as_of }
+
+  claim paid_or_added(debt, debt.as_of) == debt.interest.units
+
+  prove added_by(debt.additions, debt.as_of.day_number()) == debt.interest_added.units
 }
 
 pub proof fn interest_is_rounded_down(debt: Debt, rates: [Rate]) {

@@ -1,16 +1,16 @@
 // Rebuilds each debt under one ruling, and applies the payments to them again, in order.
-part ledger_specs, repayment_specs, refund_specs, refund_lemmas
+part ledger_specs, repayment_specs, refund_specs, refund_lemmas, addition_specs
 
 import time { Date }
 import ./award { Award, is_award_of, is_jointly_liable, judgment_in, meets_joint_rule, total_of }
 import ./case {
-  Case, Payment, PaymentOrder, Problem, Rules, Ruling, Stage, has_valid_parties, is_defendant,
-  is_party, is_valid, is_valid_ruling, rates_under,
+  Case, Payment, PaymentOrder, Problem, Rules, Ruling, Stage, has_valid_parties, is_addition_day,
+  is_defendant, is_party, is_valid, is_valid_ruling, rates_under,
 }
 import ./debt {
-  Basis, Debt, Part, Terms, credited_on, daily_interest, has_only_added, has_only_earned,
-  has_same_additions_before, has_same_past, is_paid_off, passed_on_to, payoff, principal_on,
-  unpaid_interest, unpaid_principal, unrounded_interest,
+  Basis, Debt, Part, Terms, credited_on, daily_interest, earned_by, has_only_added, has_only_earned,
+  has_same_additions_before, has_same_history, has_same_past, paid_or_added, is_paid_off,
+  passed_on_to, payoff, principal_on, unpaid_interest, unpaid_principal, unrounded_interest,
 }
 import ./money { Money, NonNegative }
 import ./rates { Schedule, days_before, follows_rates, rate_on, rates_between }
@@ -64,12 +64,14 @@ internal fn Ledger.new(case: Case, ruling: Ruling, award: Award, as_of: Date) ->
   claim if succeeds { earns_the_rates(result, case, ruling) }
   claim if succeeds { keeps_no_interest_on_held_money(result, case, ruling, as_of) }
   claim if succeeds { has_grounds_for_repayments(result, case, ruling) }
+  claim if succeeds { has_added_interest(result, case, ruling, as_of) }
 
   context = Context { case, ruling, schedule: Frozen.of(Schedule(case.rates_for(ruling))) }
   payments = case.payments.sorted_by(payment => payment.date)
   var ledger = Ledger { shares: open_shares(context, award, opened), repayments: [] }
   var today = opened
   spec at_first = ledger.shares
+  proof nothing_is_added_at_first(ledger, case, ruling)
   for at, payment in payments {
     invariant is_later(ledger.shares, at_first, context)
       and are_repayments(ledger.repayments, context)
@@ -78,17 +80,21 @@ internal fn Ledger.new(case: Case, ruling: Ruling, award: Award, as_of: Date) ->
 
     // Interest is passed on before each payment, while the debts still show what was unpaid.
     invariant has_passed_on(ledger, case, ruling, today) and is_no_later_than(ledger, today)
+    invariant has_added_interest(ledger, case, ruling, today)
 
     ledger.pass_time(context, today, payment.date)
     today = payment.date
     spec unpaid = ledger
     ledger.post(context, payment)
     proof past_stays_passed_on(ledger, unpaid, case, ruling, today)
+    proof paying_keeps_additions(ledger, unpaid, case, ruling, today, today.day_number() + 1)
   }
 
   ledger.pass_time(context, today, as_of)
+  spec behind = ledger
   advance_all(edit ledger.shares, context, as_of)
   advance_all(edit ledger.repayments, context, as_of)
+  proof paying_keeps_additions(ledger, behind, case, ruling, as_of, as_of.day_number() + 1)
   proof schedules_give_the_rates(ledger, context, as_of)
   proof held_money_earns_the_claimant_nothing(ledger, case, ruling, as_of)
   ledger
@@ -153,6 +159,7 @@ fn open_shares(context: Context, award: Award, as_of: Date) -> List<Debt> {
 fn advance_all(edit debts: List<Debt>, context: Context, date: Date) {
   claim is_later(debts, old debts, context) and every debt in debts { debt.as_of == date }
   claim keeps_the_past(debts, old debts, date)
+  claim every at, debt in debts { debt.credits == (old debts)[at].credits }
   claim every party: Text { cash_in(debts, party) == cash_in(old debts, party) }
   claim every party: Text, day: Date {
     cash_dated(debts, party, day) == cash_dated(old debts, party, day)
@@ -165,51 +172,65 @@ fn advance_all(edit debts: List<Debt>, context: Context, date: Date) {
 // days after the first that the rules say.
 fn Ledger.pass_time(edit self, context: Context, from: Date, until: Date) {
   require from <= until
-  proved require has_passed_on(self, context.case, context.ruling, from)
-    and is_no_later_than(self, from)
+  proved require is_brought_up_to(self, context, from)
 
-  claim if succeeds {
-    has_passed_on(self, context.case, context.ruling, until) and is_no_later_than(self, until)
-  }
-
+  claim if succeeds { is_brought_up_to(self, context, until) }
   claim if succeeds { has_moved_no_cash(self, old self, context) }
 
   var today = from
   while context.case.next_addition(context.ruling, today) is some(next) and next <= until {
     invariant today <= until and has_moved_no_cash(self, old self, context)
-    invariant has_passed_on(self, context.case, context.ruling, today)
-      and is_no_later_than(self, today)
+    invariant is_brought_up_to(self, context, today)
 
+    proof other_days_add_nothing(self, context.case, context.ruling, today, next.day_number())
     spec earlier = self
     @pass_on_interest(context, today, next)
     proof earning_moves_no_cash(self, earlier, context)
+    proof earning_keeps_additions(self, earlier, context.case, context.ruling, next.day_number())
     today = next
     @add_interest(context, today)
     @limit_added_interest(context, today)
   }
 
+  spec end = until.day_number() + 1
+  proof other_days_add_nothing(self, context.case, context.ruling, today, end)
   spec added = self
   @pass_on_interest(context, today, until)
   proof earning_moves_no_cash(self, added, context)
+  proof earning_keeps_additions(self, added, context.case, context.ruling, end)
 }
 
 // Adds every debt's unpaid interest to its principal.
 fn Ledger.add_interest(edit self, context: Context, today: Date) {
+  proved require is_addition_day(context.case, context.ruling, today)
   proved require has_passed_on(self, context.case, context.ruling, today)
+  proved require has_added_before(self, context.case, context.ruling, today.day_number())
+  proved require has_schedules(self, context)
     and is_no_later_than(self, today)
+    and is_earlier_than(self, today)
 
-  claim has_passed_on(self, context.case, context.ruling, today) and is_no_later_than(self, today)
-  claim has_moved_no_cash(self, old self, context)
+  claim is_brought_up_to(self, context, today) and has_moved_no_cash(self, old self, context)
 
   advance_all(edit @shares, context, today)
   advance_all(edit @repayments, context, today)
   proof past_stays_passed_on(self, old self, context.case, context.ruling, today)
+  proof paying_keeps_additions(
+    self,
+    old self,
+    context.case,
+    context.ruling,
+    today,
+    today.day_number(),
+  )
   prove has_moved_no_cash(self, old self, context)
   spec before = self
   add_interest_to_all(edit @shares)
   add_interest_to_all(edit @repayments)
   proof adding_moves_no_cash(self, before, context)
   proof adding_keeps_passed_on(self, before, context.case, context.ruling, today)
+  proof adding_keeps_additions(self, before, context.case, context.ruling, today)
+  proof schedules_give_the_rates(self, context, today)
+  proof today_is_added(self, context.case, context.ruling, today)
 }
 
 fn add_interest_to_all(edit debts: List<Debt>) {

@@ -10,9 +10,10 @@ import ./case {
 }
 import ./debt { Debt, Terms }
 import ./ledger {
-  Ledger, cash_in, cash_of, cost_to, earns_the_rates, has_grounds_for_repayments, has_no_repeats,
-  is_awarded, is_between_parties, is_credited_when_paid, is_fairly_paid, is_liable, is_repayment,
-  is_share_in, keeps_no_interest_on_held_money, paid_out, principal_of,
+  Ledger, cash_in, cash_of, cost_to, earns_the_rates, has_added_interest,
+  has_grounds_for_repayments, has_no_repeats, is_awarded, is_between_parties, is_credited_when_paid,
+  is_fairly_paid, is_liable, is_repayment, is_share_in, keeps_no_interest_on_held_money, paid_out,
+  principal_of,
 }
 import ./money { Money, Percent }
 
@@ -64,6 +65,7 @@ pub fn outcome_of(case: Case, ruling: Ruling, as_of: Date) -> Outcome {
     keeps_no_interest_on_held_money(result.ledger, case, ruling, as_of)
   }
 
+  claim if succeeds { has_added_interest(result.ledger, case, ruling, as_of) }
   claim if succeeds { is_credited_when_paid(result.ledger, case.payments) }
   claim if succeeds { has_grounds_for_repayments(result.ledger, case, ruling) }
   claim if succeeds { dues_match_the_debts(result, case, ruling) }
