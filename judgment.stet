@@ -13,8 +13,9 @@ import ./src/ledger {
 }
 import ./src/money
 import ./src/outcome {
-  accounts_for_every_cent, charges_only_the_liable, claimant_gets_the_judgment, dues_add_up,
-  dues_match_the_debts, each_bears_its_own, keeps_within_award, outcome_of, owes_the_awarded_shares,
+  accounts_for_every_cent, charges_only_the_liable, claimant_gets_the_judgment,
+  divides_interest_at_entry, dues_add_up, dues_match_the_debts, each_bears_its_own,
+  keeps_within_award, outcome_of, owes_the_awarded_shares,
 }
 import ./src/rates
 
@@ -91,6 +92,7 @@ spec fn keeps_the_rules(outcome: Outcome, case: Case, ruling: Ruling, as_of: Dat
     and earns_the_rates(outcome.ledger, case, ruling)
     and keeps_no_interest_on_held_money(outcome.ledger, case, ruling, as_of)
     and has_added_interest(outcome.ledger, case, ruling, as_of)
+    and divides_interest_at_entry(outcome, case, ruling, as_of)
     and is_credited_when_paid(outcome.ledger, case.payments)
     and has_grounds_for_repayments(outcome.ledger, case, ruling)
     and dues_match_the_debts(outcome, case, ruling)

@@ -4,7 +4,7 @@ part case_specs
 import json { Json }
 import time { Date }
 import ./money { Amount, Money, Percent, Percentage }
-import ./rates { Rate }
+import ./rates { Rate, rate_on }
 
 pub type Name = Text where not it.is_blank(), "can't be blank"
 

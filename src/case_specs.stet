@@ -91,6 +91,22 @@ pub spec fn rates_under(case: Case, ruling: Ruling) -> [Rate] {
   case.rates.filter(rate => rate.from < entry.date) + [Rate { from: entry.date, percent }]
 }
 
+// Other claims take each day's rate from `rates_under`, so a slip there wouldn't break them.
+pub proof fn entry_replaces_the_rates(case: Case, ruling: Ruling, day: Int) {
+  claim rate_on(rates_under(case, ruling), day)
+    == if ruling.entry is some(entry)
+        and entry.percent is some(percent)
+        and entry.date.day_number() <= day {
+          percent.units
+        } else {
+          rate_on(case.rates, day)
+        }
+
+  entry = ruling.entry else return
+  percent = entry.percent else return
+  rates.last_rate_takes_over(case.rates, Rate { from: entry.date, percent }, day)
+}
+
 // Whether the rules add unpaid interest to principal on that date.
 pub spec fn is_addition_day(case: Case, ruling: Ruling, date: Date) -> Bool {
   opaque

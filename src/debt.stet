@@ -120,9 +120,12 @@ fn Debt.interest_on(self, date: Date) -> Money { to_cents(@exact_interest_on(dat
 internal fn Debt.interest_by(self, date: Date) -> Money {
   require date <= @as_of and @additions.all(addition => addition.date >= date)
 
+  claim result.units == simple_interest_by(self, date)
+
   start = @terms.interest_from
-  saved = @credits.filter(credit => credit.part == :principal).sum(credit => {
-    exact_interest(credit.amount, @schedule, max(start, credit.date), date)
+  saved = @credits.sum(credit => match credit.part {
+    :principal => exact_interest(credit.amount, @schedule, max(start, credit.date), date)
+    :interest => 0
   })
 
   to_cents(exact_interest(@terms.amount, @schedule, start, date) - saved)

@@ -273,6 +273,77 @@ pub proof fn interest_is_daily(debt: Debt, rates: [Rate]) {
   }
 }
 
+pub spec fn simple_interest_by(debt: Debt, date: Date) -> Int {
+  opaque
+  start = debt.terms.interest_from
+  saved = debt.credits.sum(credit => {
+    paid_toward(credit, :principal) * accrual_of(debt.schedule, max(start, credit.date), date)
+  })
+
+  (debt.terms.amount.units * accrual_of(debt.schedule, start, date) - saved) / accrual_scale
+}
+
+pub proof fn simple_interest_is_daily(debt: Debt, rates: [Rate], date: Date) {
+  require follows_rates(debt.schedule, rates)
+  require every addition in debt.additions { addition.date >= date }
+
+  claim simple_interest_by(debt, date) == earned_by(debt, rates, date)
+
+  start = debt.terms.interest_from
+  first = start.day_number()
+  end = date.day_number()
+  amount = debt.terms.amount.units
+  days = range_list(first, end)
+  prove accrual_of(debt.schedule, start, date) == rates_between(rates, first, end)
+  prove every credit in debt.credits {
+    accrual_of(debt.schedule, max(start, credit.date), date)
+      == rates_between(rates, max(first, credit.date.day_number()), end)
+  }
+
+  credits_save_interest(debt.credits, rates, first, end)
+  sum_scaled(days, amount, day => rate_on(rates, day), day => amount * rate_on(rates, day))
+  prove every day in first..end {
+    principal_on(debt, day) * rate_on(rates, day)
+      == amount * rate_on(rates, day) - principal_paid_by(debt.credits, day) * rate_on(rates, day)
+  } by {
+    prove added_by(debt.additions, day) == 0
+  }
+
+  earns_from_its_start(debt, rates, end)
+  prove days.sum(day => principal_on(debt, day) * rate_on(rates, day))
+    == amount * rates_between(rates, first, end)
+      - days.sum(day => principal_paid_by(debt.credits, day) * rate_on(rates, day))
+}
+
+proof fn earns_from_its_start(debt: Debt, rates: [Rate], end: Int) {
+  claim days_before(end).sum(day => principal_on(debt, day) * rate_on(rates, day))
+    == range_list(debt.terms.interest_from.day_number(), end)
+      .sum(day => principal_on(debt, day) * rate_on(rates, day))
+
+  first = debt.terms.interest_from.day_number()
+  prove days_before(min(first, end)).sum(day => principal_on(debt, day) * rate_on(rates, day)) == 0
+}
+
+proof fn credits_save_interest(credits: [Credit], rates: [Rate], first: Int, end: Int) {
+  claim range_list(first, end).sum(day => principal_paid_by(credits, day) * rate_on(rates, day))
+    == credits.sum(credit => {
+      paid_toward(credit, :principal)
+        * rates_between(rates, max(first, credit.date.day_number()), end)
+    })
+
+  last = credits.last() else return
+  earlier = credits[..credits.size - 1]
+  cents = paid_toward(last, :principal)
+  paid_on = last.date.day_number()
+  credits_save_interest(earlier, rates, first, end)
+  earns_from_that_day(cents, paid_on, rates, first, end)
+  prove every day in first..end {
+    principal_paid_by(credits, day) * rate_on(rates, day)
+      == principal_paid_by(earlier, day) * rate_on(rates, day)
+        + if day >= paid_on { cents * rate_on(rates, day) } else { 0 }
+  }
+}
+
 // Adding up by credit, as a Debt does, gives the same total as adding up by day.
 proof fn credits_stop_interest(
   amount: Int,
@@ -329,7 +400,7 @@ proof fn additions_start_interest(additions: [Addition], rates: [Rate], first: I
   cents = last.amount.units
   added_on = last.date.day_number()
   additions_start_interest(earlier, rates, first, end)
-  earns_once_added(cents, added_on, rates, first, end)
+  earns_from_that_day(cents, added_on, rates, first, end)
   prove every day in first..end {
     added_by(additions, day) * rate_on(rates, day)
       == added_by(earlier, day) * rate_on(rates, day)
@@ -337,16 +408,19 @@ proof fn additions_start_interest(additions: [Addition], rates: [Rate], first: I
   }
 }
 
-proof fn earns_once_added(cents: Int, added_on: Int, rates: [Rate], first: Int, end: Int) {
-  claim range_list(first, end)
-      .sum(day => if day >= added_on { cents * rate_on(rates, day) } else { 0 })
+proof fn earns_from_that_day(cents: Int, start: Int, rates: [Rate], first: Int, end: Int) {
+  spec earned =
+    range_list(first, end).sum(day => if day >= start { cents * rate_on(rates, day) } else { 0 })
+
+  claim earned == cents * rates_between(rates, max(first, start), end)
+  claim earned
     == cents * rates_between(rates, first, end)
-      - cents * rates_between(rates, first, min(added_on, end))
+      - cents * rates_between(rates, first, min(start, end))
 
   decreases end - first
 
   if end <= first { return }
-  earns_once_added(cents, added_on, rates, first, end - 1)
+  earns_from_that_day(cents, start, rates, first, end - 1)
 }
 
 proof fn earns_until_paid(cents: Int, paid_on: Int, rates: [Rate], first: Int, end: Int) {

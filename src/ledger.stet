@@ -65,6 +65,9 @@ internal fn Ledger.new(case: Case, ruling: Ruling, award: Award, as_of: Date) ->
   claim if succeeds { keeps_no_interest_on_held_money(result, case, ruling, as_of) }
   claim if succeeds { has_grounds_for_repayments(result, case, ruling) }
   claim if succeeds { has_added_interest(result, case, ruling, as_of) }
+  claim if succeeds {
+    every debt in result.shares { follows_rates(debt.schedule, rates_under(case, ruling)) }
+  }
 
   context = Context { case, ruling, schedule: Frozen.of(Schedule(case.rates_for(ruling))) }
   payments = case.payments.sorted_by(payment => payment.date)

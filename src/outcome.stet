@@ -6,9 +6,10 @@ import ./award {
   Award, is_award_of, judgment_in, meets_joint_rule, owes_all_not_released, takes_off_no_more,
 }
 import ./case {
-  Case, Name, Problem, Ruling, has_valid_parties, is_defendant, is_valid, is_valid_ruling,
+  Case, Name, Problem, Ruling, has_valid_parties, is_addition_day, is_defendant, is_valid,
+  is_valid_ruling, rates_under,
 }
-import ./debt { Debt, Terms }
+import ./debt { Debt, Terms, earned_by, simple_interest_by }
 import ./ledger {
   Ledger, cash_in, cash_of, cost_to, earns_the_rates, has_added_interest,
   has_grounds_for_repayments, has_no_repeats, is_awarded, is_between_parties, is_credited_when_paid,
@@ -16,6 +17,7 @@ import ./ledger {
   principal_of,
 }
 import ./money { Money, Percent }
+import ./rates { follows_rates }
 
 // Where one ruling leaves everyone. What's owed includes interest up to the statement's date.
 pub data Outcome {
@@ -66,6 +68,7 @@ pub fn outcome_of(case: Case, ruling: Ruling, as_of: Date) -> Outcome {
   }
 
   claim if succeeds { has_added_interest(result.ledger, case, ruling, as_of) }
+  claim if succeeds { divides_interest_at_entry(result, case, ruling, as_of) }
   claim if succeeds { is_credited_when_paid(result.ledger, case.payments) }
   claim if succeeds { has_grounds_for_repayments(result.ledger, case, ruling) }
   claim if succeeds { dues_match_the_debts(result, case, ruling) }
@@ -81,11 +84,12 @@ pub fn outcome_of(case: Case, ruling: Ruling, as_of: Date) -> Outcome {
   reimbursements = reimbursements_in(case, ledger)
   interest = ledger.shares.sum(debt => debt.interest)
   prejudgment_interest = if ruling.entry is some(entry) and entry.date < as_of {
-    ledger.shares.sum(debt => debt.interest_by(entry.date))
+    interest_by(entry.date, ledger.shares)
   } else {
     interest
   }
 
+  proof interest_is_simple_until_entry(ledger, case, ruling, as_of)
   prove every position in positions { bears_its_own(position, reimbursements, ledger, case) } by {
     defendant_bears_its_own(position, reimbursements, ledger, case, ruling)
   }
@@ -121,6 +125,12 @@ fn require_rates(debts: [Debt]) {
     start = debt.terms.interest_from
     if start < debt.as_of and debt.schedule.starts_after(start) { fail Problem.no_rate_on(start) }
   }
+}
+
+fn interest_by(date: Date, shares: [Debt]) -> Money {
+  claim result.units == shares.sum(debt => simple_interest_by(debt, date))
+
+  shares.sum(debt => debt.interest_by(date))
 }
 
 // Adds up what's unpaid on the debts that match.

@@ -54,6 +54,24 @@ pub spec fn accounts_for_every_cent(outcome: Outcome, case: Case, as_of: Date) -
     }
 }
 
+// Prejudgment interest is what the shares had earned by the entry, or by the statement if that's
+// earlier. Post-judgment interest is the rest.
+pub spec fn divides_interest_at_entry(
+  outcome: Outcome,
+  case: Case,
+  ruling: Ruling,
+  as_of: Date,
+) -> Bool {
+  outcome.prejudgment_interest.units + outcome.post_judgment_interest.units
+      == outcome.interest.units
+    and if ruling.entry is some(entry) and entry.date < as_of {
+      outcome.prejudgment_interest.units
+        == outcome.ledger.shares.sum(debt => earned_by(debt, rates_under(case, ruling), entry.date))
+    } else {
+      outcome.post_judgment_interest == 0
+    }
+}
+
 spec fn unpaid(debt: Debt) -> Int {
   debt.terms.amount.units
     + debt.interest.units
@@ -83,4 +101,23 @@ proof fn repayments_add_nothing(repayments: [Debt], case: Case) {
   require every debt in repayments { is_repayment(debt, case) }
 
   claim gain_from(repayments, case.claimant) <= 0
+}
+
+proof fn interest_is_simple_until_entry(ledger: Ledger, case: Case, ruling: Ruling, as_of: Date) {
+  require has_added_interest(ledger, case, ruling, as_of)
+  require every debt in ledger.shares { follows_rates(debt.schedule, rates_under(case, ruling)) }
+
+  claim if ruling.entry is some(entry) {
+    ledger.shares.sum(debt => simple_interest_by(debt, entry.date))
+      == ledger.shares.sum(debt => earned_by(debt, rates_under(case, ruling), entry.date))
+  }
+
+  entry = ruling.entry else return
+  prove every each in ledger.shares {
+    simple_interest_by(each, entry.date) == earned_by(each, rates_under(case, ruling), entry.date)
+  } by {
+    prove every addition in each.additions { is_addition_day(case, ruling, addition.date) }
+    prove every addition in each.additions { addition.date >= entry.date }
+    debt.simple_interest_is_daily(each, rates_under(case, ruling), entry.date)
+  }
 }
