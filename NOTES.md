@@ -1,7 +1,10 @@
 # Notes
 
 ## Open questions
-None.
+- Is rule 7 meant to allow rounding that compounds? Each debt has its own whole cents added, so the
+  shares' principal can end up a few cents above that of refunds that began equal to it. Those cents
+  count as money that the claimant doesn't hold, and they earn. With three refunds at 10%, added
+  yearly, the claimant keeps 0.02 after 3 years and 0.17 after 30. That's how it's built.
 
 ## Rules that must always hold
 In all of these, interest that's been added to principal counts as principal.
@@ -34,6 +37,7 @@ In all of these, interest that's been added to principal counts as principal.
 - Whatever earns no interest still earns none after entry, and a category earns only from its own
   `interest_from`.
 - Prejudgment interest is rounded down share by share, and post-judgment interest is the rest.
+  Without entries, the library gives all interest as prejudgment interest.
 - Interest counts its start date, and not the day of the payment or the statement.
 - Odd cents go to the shares that rounding cut the most. A tie goes against the claimant, then the
   parties that settled, then those not sued, and then the defendant that's listed first.

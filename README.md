@@ -26,6 +26,38 @@ debt's interest and payments. The command exits with 1 if it refuses the case, w
 option or a file that it can't read, and with 3 if it can't write the statement. A closed pipe ends
 it quietly with 141.
 
+### A case with entries
+
+    tmp/judgment examples/entered.json --as-of 2024-01-01 --workings
+
+In [this case](examples/entered.json), the damages earn 10% from 2021-01-01, and the appeal cuts
+them from 1,000,000 to 600,000. Each ruling says when it was entered, and at what rate:
+
+    "original": {..., "entry": {"date": "2022-01-01", "percent": 5}},
+    "revised": {..., "entry": {"date": "2023-01-01", "percent": 4}},
+
+The unpaid interest is added to principal at entry, and the whole sum earns from then on. In
+[the statement](examples/entered.txt), "Interest" becomes two lines:
+
+                                       Original     Revised       Change
+      Judgment                     1,000,000.00  600,000.00  -400,000.00
+      Prejudgment interest           100,000.00  120,000.00    20,000.00
+      Post-judgment interest         110,000.00   28,800.00   -81,200.00
+
+The first is what the shares had earned by that ruling's entry, paid or not, or by the statement if
+that's earlier. Added interest still counts as interest, so "Judgment" and each "Share" don't grow.
+The workings list each addition among the debt's payments. It changes no balance, so it has 0.00 in
+the column:
+
+    City to Rivera: injury
+      Principal                                                600,000.00
+      Interest from 2021-01-01                                 148,800.00
+      Added 120,000.00 of interest to principal on 2023-01-01        0.00
+      Balance                                                  748,800.00
+
+The library gives `prejudgment_interest` and `post_judgment_interest` in an `Outcome`, and
+`additions` in each `Debt` of its `ledger`.
+
 ## The library
 
 Add this folder to your project with `stet add DIR city/judgment`, or with another scope in place
@@ -52,9 +84,10 @@ fn main() {
 | `claimant`, `defendants` | Names, which have to be spelled the same way throughout. |
 | `not_sued` | Optional. The names of any who may be at fault, but were neither sued nor released, such as a driver who fled. |
 | `original`, `revised` | Each ruling's `damages`, with a `category`, an `amount` and an `interest_from` date, and its `fault` in percent, which adds up to 100. The claimant, parties that settled and those not sued may have fault. A category that was struck is listed as 0. |
+| `entry`, in a ruling | Optional. The `date` when its post-judgment interest starts, and optionally a `percent` that replaces `rates` from then on, for every debt under that ruling. Both rulings have one or neither does, and the revised one can't be earlier. If the appeal keeps the first date, give it in both. It may be after the statement. |
 | `settlements` | Optional. The `party` and `amount` of each settlement before the judgment. A settlement for 0 is a release like any other. |
 | `payments` | Optional. Each one's `date`, `from`, `to` and `amount`. It may go to the claimant, back from the claimant, or between defendants. |
-| `rates` | Each yearly `percent`, and the date that it applies `from`. |
+| `rates` | Each yearly `percent`, and the date that it applies `from`. The list may be empty if both entries have a `percent`, and no debt starts before its entry. |
 | `rules` | The local rules, below. |
 
 | Rule | Choices |
@@ -63,6 +96,7 @@ fn main() {
 | `liability_by_category` | Optional. Another of those for any category. |
 | `settlement_credit` | Says who bears the gap if a party settled for less than its share. With `"fault_share"`, the claimant does. With `"amount_paid"`, the jointly liable defendants do, or the claimant if there are none. |
 | `apply_payments` | `"interest_first"`, the default, or `"principal_first"`. |
+| `add_interest` | When each debt's unpaid interest is added to its principal, if the rulings have entries. `"at_entry"`, the default, adds it on the entry date. `"yearly"` adds it then and on each anniversary, and needs entries. February 29's falls on February 28 in other years. With `"never"`, interest stays simple. |
 | `refunds_earn_interest` | Whether what the claimant must return to defendants earns interest. True by default. If false, it still earns each day's rate, but only up to the unpaid principal of the shares that earn on that day. So that interest goes to the defendant whose money the claimant held. |
 | `reimbursements_earn_interest` | Whether what defendants owe one another earns interest. True by default. |
 
@@ -72,9 +106,12 @@ The statement shows that as "Less the fault of parties not sued", and the librar
 `not_sued_share`, in an `Outcome` and in each `Category`.
 
 So that no sum can overflow, a rate is at most 100%, and the payments, the settlements and each
-ruling's damages each add up to at most a trillion. A case with 20 defendants and 1,000 payments
-takes about 1.5 seconds, and one with 4,000 takes about 35. One with 200 defendants and 400 payments
-takes about 45.
+ruling's damages each add up to at most a trillion. So does the interest that's added to principal
+under each ruling, counting all its debts.
+
+A case with 20 defendants and 1,000 payments takes about 1.5 seconds, and one with 4,000 takes about
+35. One with 200 defendants and 400 payments takes about 45. Adding interest yearly for 35 years
+costs up to a few seconds more.
 
 ## What's proved
 
@@ -105,7 +142,11 @@ a `Case` and stop at the `Statement`, so they don't cover reading JSON or printi
   take the interest on refunds and reimbursements.
 
 **Interest**
-- Each debt's interest is exactly the sum, for each day from its start date, of the case's rate on
+
+Here a debt's principal includes the interest that's been added to it, from the day it was added.
+The rate is the case's, or from the entry date, any `percent` of that ruling's entry.
+
+- Each debt's interest is exactly the sum, for each day from its start date, of the rate on
   that day times the principal that's still unpaid, on a 365-day year and rounded down once. Refunds
   and reimbursements earn it only if the rules say so, and money that the claimant returned
   needlessly earns none. No debt is credited with more than is due.
@@ -115,6 +156,13 @@ a `Case` and stop at the `Statement`, so they don't cover reading JSON or printi
 - Under any rules, the shares' interest less the refunds' is no more than the rates give, day by
   day, on the amount by which the earning shares' unpaid principal is above the refunds', plus a
   cent for each refund.
+- Interest is added only on the days that `add_interest` says, so unpaid interest earns nothing
+  until then. On each of those days up to the statement's, every debt has exactly this added: what
+  it had earned by then, less the interest that was paid or added on earlier days.
+- Adding interest leaves the debt's balance as it was. No cent of interest is added twice, or both
+  added and paid.
+- Prejudgment interest is exactly what the shares had earned by the entry, each rounded down, or all
+  of their interest if the entry isn't before the statement. Post-judgment interest is the rest.
 - Money is credited on the day it was paid: for each party and each day, the debts show exactly what
   it paid less what it received.
 - A defendant's money becomes a refund only once its own shares, and all that it's jointly liable
@@ -128,8 +176,8 @@ a `Case` and stop at the `Statement`, so they don't cover reading JSON or printi
 - What the claimant can collect from a defendant is what it owes, plus just those unpaid shares of
   others that it's jointly liable for.
 
-It's also proved that the checks on a case's parties, fault, categories, payments, totals and list
-of rates refuse just the cases that break one of the conditions in src/case_specs.stet.
+It's also proved that the checks on a case's parties, fault, categories, payments, totals, entries
+and list of rates refuse just the cases that break one of the conditions in src/case_specs.stet.
 
 ## What's only tested
 
@@ -143,10 +191,11 @@ of rates refuse just the cases that break one of the conditions in src/case_spec
 - That paying what a statement says, in any order, closes the case.
 - That all of a payment up to its payer's Collectible figure comes off what the claimant is still
   owed, and leads to no refund for anyone.
-- That a case is refused if interest would run before the first rate, and that every other valid
-  case gets a statement, with no overflow or panic.
+- That a case is refused if interest would run before the first rate, or if more than a trillion
+  is added to principal, and that every other valid case gets a statement, with no overflow or panic.
 - Each position's `fault` and `paid`, reading JSON, and the printed statement.
 
 Every balance under both rulings is compared with a separate day-by-day model, on generated cases
-with up to 7 defendants, 6 categories and 36 payments. On the same kind of cases, the printed "Due"
-lines are read back and paid, and the amounts, rates and dates are stretched to their limits.
+with up to 7 defendants, 6 categories and 36 payments, with and without entries. On the same kind of
+cases, the printed "Due" lines are read back and paid, and the amounts, rates and dates are
+stretched to their limits.

@@ -1,7 +1,7 @@
 // Interest after a judgment is entered.
 import ./case { Case, Damages, Entry, Payment, Rules }
 import /judgment { recompute }
-import ./money { Amount }
+import ./money { Amount, Money }
 import ./rates { Rate }
 import ./report
 import ./samples { date, due_lines, entered, million_case, printed_lines }
@@ -184,6 +184,24 @@ test "a refund's added interest is money that the claimant holds" {
   case.revised.damages[0].amount = 600_000
   refund = if case.rules.refunds_earn_interest { "1,091,420.00" } else { "959,020.00" }
   expect case.dues() == ["Acme owes Rivera 559,020.00", "Rivera must return to City {refund}"]
+}
+
+test "the cents that rounding leaves the shares above the refunds compound like any principal" {
+  // Three defendants that were then cleared paid it all before any interest ran.
+  var case = yearly(entered(city_case(), "2021-03-07"))
+  case.defendants += ["Acme", "Bolt", "Crane"]
+  case.payments = [("Acme", 33_333_333), ("Bolt", 33_333_333), ("Crane", 33_333_334)].map(
+    ((from, cents)) => Payment {
+      date: date("2021-01-01"),
+      from,
+      to: "Rivera",
+      amount: Money.units(cents),
+    }
+  )
+
+  (as_of, kept) = each(("2024-01-01", 2), ("2051-01-01", 17))
+  outcome = recompute(case, date(as_of)).revised
+  expect (outcome.still_owed - outcome.must_return).units == kept
 }
 
 test "February 29's anniversary is February 28 in other years, and fractions of a cent carry" {

@@ -1,5 +1,6 @@
 #!/usr/bin/env python3
 """Runs the built program, $PROGRAM, on a very long case and on the largest amounts and dates."""
+import calendar
 import datetime
 import json
 import os
@@ -18,8 +19,10 @@ def revised_cents(text, label):
     return int(line.split()[-2].replace(",", "").replace(".", ""))
 
 
-def case_of(defendants, damages, rates, payments, **rules):
+def case_of(defendants, damages, rates, payments, entry=None, **rules):
     ruling = {"damages": damages, "fault": {name: 100 / len(defendants) for name in defendants}}
+    if entry:
+        ruling["entry"] = entry
     return {
         "claimant": "Rivera",
         "defendants": defendants,
@@ -65,7 +68,35 @@ def check_largest_held_amount():
     assert revised_cents(text, "The claimant must return") == total
 
 
-def check_long_case(payment_count, expected, **rules):
+def check_largest_addition():
+    """A trillion is added at entry, and then both earn for the rest of the calendar."""
+    most = 1_000_000_000_000
+    first = "0000-01-01"
+    damages = [{"category": "all", "amount": most, "interest_from": first}]
+    rates = [{"from": first, "percent": 100}]
+    text = statement(case_of(["City"], damages, rates, [], {"date": "0000-12-31"}), "9999-12-31")
+    interest = 2 * most * 100 * (3_652_424 - 365) // 365
+    assert revised_cents(text, "Prejudgment interest") == most * 100
+    assert revised_cents(text, "Post-judgment interest") == interest
+    assert revised_cents(text, "The claimant is still owed") == 2 * most * 100 + interest
+
+
+def check_most_anniversaries():
+    """Twenty shares have interest added in every year of the calendar but the first."""
+    defendants = [f"Defendant {number}" for number in range(20)]
+    damages = [{"category": "all", "amount": 20_000_000, "interest_from": "0000-01-01"}]
+    entry = {"date": "0000-01-01", "percent": 0.1}
+    case = case_of(defendants, damages, [], [], entry, add_interest="yearly")
+    text = statement(case, "9999-01-01")
+    assert text.count("of interest to principal") == 20 * 9999
+
+    share, earned = 100_000_000, 0
+    for year in range(9999):
+        earned += (share + earned // 365_000) * (366 if calendar.isleap(year) else 365)
+    assert revised_cents(text, "The claimant is still owed") == 20 * (share + earned // 365_000)
+
+
+def check_long_case(payment_count, expected, entry=None, **rules):
     """Twenty defendants, one of which soon pays its own share and goes on paying."""
     defendants = [f"Defendant {number}" for number in range(20)]
     damages = [
@@ -82,10 +113,11 @@ def check_long_case(payment_count, expected, **rules):
         }
         for number in range(payment_count)
     ]
-    text = statement(case_of(defendants, damages, rates, payments, **rules), "2027-01-07")
+    text = statement(case_of(defendants, damages, rates, payments, entry, **rules), "2027-01-07")
     assert expected in text
 
-    added = ["Judgment", "Interest", "Less payments received", "Less interest on refunds"]
+    interest = ["Prejudgment interest", "Post-judgment interest"] if entry else ["Interest"]
+    added = ["Judgment", *interest, "Less payments received", "Less interest on refunds"]
     owed = revised_cents(text, "The claimant is still owed")
     returned = revised_cents(text, "The claimant must return")
     summary = text[: text.index("Each defendant")]
@@ -94,5 +126,8 @@ def check_long_case(payment_count, expected, **rules):
 
 check_largest_amounts()
 check_largest_held_amount()
+check_largest_addition()
+check_most_anniversaries()
 check_long_case(1000, "paid on its behalf")
 check_long_case(4000, "overpayment", liability="several", refunds_earn_interest=False)
+check_long_case(1000, "of interest to principal", {"date": day(700)}, add_interest="yearly")
