@@ -84,8 +84,6 @@ proof fn nothing_is_added_at_first(ledger: Ledger, case: Case, ruling: Ruling) {
   require every debt in ledger.shares { debt.credits.is_empty() and debt.additions.is_empty() }
 
   claim has_added_interest(ledger, case, ruling, opened)
-
-  prove has_added_all(ledger, case, ruling, opened)
 }
 
 proof fn history_decides_additions(
@@ -125,10 +123,6 @@ proof fn history_decides_additions(
       same_principal_matches(after, before, case, at, day)
     }
   }
-
-  prove every at in before.repayments.size..after.repayments.size {
-    matched_interest(before, case, ruling, at, date) == 0
-  }
 }
 
 proof fn history_keeps_additions(
@@ -167,10 +161,6 @@ proof fn past_is_same_history(after: [Debt], before: [Debt], today: Date, date: 
   prove every at in 0..before.size { has_same_history(after[at], before[at], date) } by {
     debt.paying_keeps_history(after[at], before[at], today, date)
   }
-
-  prove every at in before.size..after.size { paid_or_added(after[at], date) == 0 } by {
-    debt.new_debt_has_no_history(after[at], date)
-  }
 }
 
 proof fn paying_keeps_additions(
@@ -195,7 +185,6 @@ proof fn paying_keeps_additions(
     }
   } by {
     past_is_same_history(after.shares, before.shares, today, date)
-    past_is_same_history(after.repayments, before.repayments, today, date)
   }
 
   history_keeps_additions(after, before, case, ruling, end)
@@ -212,17 +201,6 @@ proof fn earning_keeps_additions(
   require have_only_earned(after.repayments, before.repayments, case)
 
   claim has_added_before(after, case, ruling, end)
-
-  prove every date: Date {
-    have_same_history(after.shares, before.shares, date)
-      and have_same_history(after.repayments, before.repayments, date)
-  } by {
-    prove every at, each in after.repayments {
-      has_same_history(each, before.repayments[at], date)
-    } by {
-      debt.earning_keeps_history(each, before.repayments[at], date)
-    }
-  }
 
   history_keeps_additions(after, before, case, ruling, end)
 }
@@ -260,7 +238,6 @@ proof fn adding_keeps_additions(
     }
   } by {
     adding_is_same_history(after.shares, before.shares, today, date)
-    adding_is_same_history(after.repayments, before.repayments, today, date)
   }
 
   history_keeps_additions(after, before, case, ruling, today.day_number())

@@ -125,16 +125,6 @@ spec fn credits_before(credits: [Credit], date: Date) -> [Credit] {
   credits.filter(credit => credit.date < date)
 }
 
-pub proof fn principal_stays_unpaid(debt: Debt, day: Int) {
-  require debt.as_of.day_number() <= day
-
-  claim principal_on(debt, day)
-    == if debt.terms.interest_from.day_number() <= day { unpaid_principal(debt) } else { 0 }
-
-  prove added_by(debt.additions, day) == debt.interest_added.units
-  prove principal_paid_by(debt.credits, day) == debt.principal_paid.units
-}
-
 pub proof fn past_principal_stays(after: Debt, before: Debt, date: Date, day: Int) {
   require has_same_past(after, before, date), day < date.day_number()
 
@@ -189,6 +179,7 @@ pub proof fn paying_keeps_history(after: Debt, before: Debt, today: Date, date: 
     past_principal_stays(after, before, today, day)
   }
 
+  // Likewise, the interest paid on each side depends only on the earlier credits.
   later_credits_pay_nothing(after.credits, today, date)
   later_credits_pay_nothing(before.credits, today, date)
 }
@@ -201,12 +192,6 @@ proof fn later_credits_pay_nothing(credits: [Credit], today: Date, date: Date) {
     == credits.sum(credit => if credit.date < date { paid_toward(credit, :interest) } else { 0 })
 }
 
-pub proof fn earning_keeps_history(after: Debt, before: Debt, date: Date) {
-  require has_only_earned(after, before)
-
-  claim has_same_history(after, before, date)
-}
-
 pub proof fn adding_keeps_history(after: Debt, before: Debt, date: Date) {
   require has_only_added(after, before), date < before.as_of
 
@@ -217,22 +202,10 @@ pub proof fn adding_keeps_history(after: Debt, before: Debt, date: Date) {
   prove added_by(after.additions, day) == added_by(before.additions, day)
 }
 
-pub proof fn new_debt_has_no_history(debt: Debt, date: Date) {
-  require debt.terms.interest_from == debt.as_of, date <= debt.as_of
-  require passed_on_to(debt) == 0, debt.additions.is_empty()
-
-  claim paid_or_added(debt, date) == 0
-
-  prove debt.stopped == 0
-  prove debt.interest == 0
-}
-
 pub proof fn all_is_paid_or_added(debt: Debt) {
   require unpaid_interest(debt) == 0, every credit in debt.credits { credit.date < debt.as_of }
 
   claim paid_or_added(debt, debt.as_of) == debt.interest.units
-
-  prove added_by(debt.additions, debt.as_of.day_number()) == debt.interest_added.units
 }
 
 pub proof fn interest_is_rounded_down(debt: Debt, rates: [Rate]) {
@@ -295,18 +268,12 @@ pub proof fn simple_interest_is_daily(debt: Debt, rates: [Rate], date: Date) {
   amount = debt.terms.amount.units
   days = range_list(first, end)
   prove accrual_of(debt.schedule, start, date) == rates_between(rates, first, end)
-  prove every credit in debt.credits {
-    accrual_of(debt.schedule, max(start, credit.date), date)
-      == rates_between(rates, max(first, credit.date.day_number()), end)
-  }
 
   credits_save_interest(debt.credits, rates, first, end)
   sum_scaled(days, amount, day => rate_on(rates, day), day => amount * rate_on(rates, day))
   prove every day in first..end {
     principal_on(debt, day) * rate_on(rates, day)
       == amount * rate_on(rates, day) - principal_paid_by(debt.credits, day) * rate_on(rates, day)
-  } by {
-    prove added_by(debt.additions, day) == 0
   }
 
   earns_from_its_start(debt, rates, end)

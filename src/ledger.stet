@@ -83,6 +83,8 @@ internal fn Ledger.new(case: Case, ruling: Ruling, award: Award, as_of: Date) ->
 
     // Interest is passed on before each payment, while the debts still show what was unpaid.
     invariant has_passed_on(ledger, case, ruling, today) and is_no_later_than(ledger, today)
+
+    // A day's additions come before its payments.
     invariant has_added_interest(ledger, case, ruling, today)
 
     ledger.pass_time(context, today, payment.date)
@@ -171,8 +173,8 @@ fn advance_all(edit debts: List<Debt>, context: Context, date: Date) {
   for edit debt in debts { debt.advance(date) }
 }
 
-// Takes the ledger from one day's payments to a later day's, and adds interest to principal on the
-// days after the first that the rules say.
+// Takes the ledger from one day's payments to a later day's. It adds interest to principal on each
+// day that the rules say, after `from` and up to and including `until`.
 fn Ledger.pass_time(edit self, context: Context, from: Date, until: Date) {
   require from <= until
   proved require is_brought_up_to(self, context, from)
@@ -185,7 +187,6 @@ fn Ledger.pass_time(edit self, context: Context, from: Date, until: Date) {
     invariant today <= until and has_moved_no_cash(self, old self, context)
     invariant is_brought_up_to(self, context, today)
 
-    proof other_days_add_nothing(self, context.case, context.ruling, today, next.day_number())
     spec earlier = self
     @pass_on_interest(context, today, next)
     proof earning_moves_no_cash(self, earlier, context)
@@ -200,7 +201,6 @@ fn Ledger.pass_time(edit self, context: Context, from: Date, until: Date) {
   spec added = self
   @pass_on_interest(context, today, until)
   proof earning_moves_no_cash(self, added, context)
-  proof earning_keeps_additions(self, added, context.case, context.ruling, end)
 }
 
 // Adds every debt's unpaid interest to its principal.

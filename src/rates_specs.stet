@@ -36,15 +36,11 @@ pub proof fn last_rate_takes_over(rates: [Rate], last: Rate, day: Int) {
 
   kept = rates.filter(rate => rate.from < last.from)
   all = kept + [last]
-  prove all[kept.size] == last
   prove is_in_force(last, all, day) == (last.from.day_number() <= day)
   if last.from.day_number() <= day {
-    prove every rate in kept { not is_in_force(rate, all, day) }
     prove kept.sum(rate => if is_in_force(rate, all, day) { rate.percent.units } else { 0 }) == 0
   } else {
     prove every rate in rates { is_in_force(rate, all, day) == is_in_force(rate, rates, day) }
-    prove kept.sum(rate => if is_in_force(rate, all, day) { rate.percent.units } else { 0 })
-      == rate_on(rates, day)
   }
 }
 

@@ -109,8 +109,6 @@ proof fn same_principal_matches(after: Ledger, before: Ledger, case: Case, at: I
   }
 
   claim matched_on_day(after, case, at, day) == matched_on_day(before, case, at, day)
-
-  prove owed_on_day(after.shares, day) == owed_on_day(before.shares, day)
 }
 
 // While nothing is paid and no share starts to earn, each refund earns on the same principal.
@@ -211,16 +209,9 @@ proof fn same_part_is_matched(
   prove every each in ledger.shares {
     principal_on(each, day)
       == if each.terms.interest_from <= from { unpaid_principal(each) } else { 0 }
-  } by {
-    debt.principal_stays_unpaid(each, day)
   }
 
-  prove owed_on_day(ledger.shares, day) == started_by(ledger.shares, from)
-  prove every each in ledger.repayments { principal_on(each, day) == unpaid_principal(each) } by {
-    debt.principal_stays_unpaid(each, day)
-  }
-
-  prove held_on_day(ledger.repayments[..at], case, day) == held_in(ledger.repayments[..at], case)
+  prove every each in ledger.repayments { principal_on(each, day) == unpaid_principal(each) }
 }
 
 proof fn held_money_earns_the_claimant_nothing(
