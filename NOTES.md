@@ -1,10 +1,13 @@
 # Notes
 
 ## Open questions
-- Is rule 7 meant to allow rounding that compounds? Each debt has its own whole cents added, so the
-  shares' principal can end up a few cents above that of refunds that began equal to it. Those cents
-  count as money that the claimant doesn't hold, and they earn. With three refunds at 10%, added
-  yearly, the claimant keeps 0.02 after 3 years and 0.17 after 30. That's how it's built.
+- Should rule 7 give way to a low `refund_percent`? The ticket has a refund earn just that percent,
+  but doesn't lift rule 7, and they can clash while a share is unpaid. If Rivera holds 700,000 of
+  City's at 4% while Acme's share of 700,000 earns 10%, Rivera would keep 42,000.00 a year on money
+  that it holds. As built, rule 7 wins, and City gets that too.
+- If rule 7 stands, does all of the refunds' interest count toward it? As built it does, so a refund
+  of 704,000 at 4% earns just its 28,160.00 a year beside a share of 240,000 that earns 24,000.00.
+  If 240,000 of it had to earn the share's 10%, and the rest 4%, it would earn 42,560.00.
 
 ## Rules that must always hold
 In all of these, interest that's been added to principal counts as principal.
@@ -26,14 +29,22 @@ In all of these, interest that's been added to principal counts as principal.
 
 ## Other rules
 - Interest is on a 365-day year, and is simple between the days on which it's added to principal.
-- Each ruling has one schedule of rates for all its debts. An entry's percent replaces `rates` from
-  the entry date on, including any rate that starts later.
+- Each ruling has one schedule of rates for all its debts, but for refunds under `refund_percent`.
+  An entry's percent replaces `rates` from the entry date on, including any rate that starts later.
+- With `refund_percent`, a refund earns that from the day it arose, under both rulings, in place of
+  `rates` and any entry's percent. It never changes the judgment or a share. It's refused, even as
+  0, if `refunds_earn_interest` is false.
+- On a day when `refund_percent` gives the refunds, all together, less than the shares earn, they
+  get the difference too, for rule 7. It goes first to the refund that arose first, and takes none
+  above that day's rate on the shares.
 - On each day that the rules add interest, up to and including the statement's, every share, refund
   and reimbursement has its unpaid interest, in whole cents, added to its own principal. That comes
   before the day's payments. A debt with no whole cent of unpaid interest shows no addition.
 - Added interest earns, is paid and is held as principal, and those liable for the debt are liable
   for it. In every total it's still interest. It doesn't change which debt is paid first.
 - A debt's interest is rounded down once over its whole life, so fractions of a cent carry forward.
+- Odd cents that were added to principal earn like any other principal. So where rounding leaves the
+  shares a few cents above the refunds, the claimant keeps the interest on those cents.
 - Whatever earns no interest still earns none after entry, and a category earns only from its own
   `interest_from`.
 - Prejudgment interest is rounded down share by share, and post-judgment interest is the rest.
@@ -73,8 +84,8 @@ In all of these, interest that's been added to principal counts as principal.
   that the ruling lists first. `apply_payments` runs through all their interest, or principal, first.
 - A payment can't name a category, and doesn't favor those that fewer defendants are liable for. So
   the order of two payments, even on one day, can decide whether the second is refunded.
-- A refund or a reimbursement is a new debt, at the ruling's rates. So it earns interest on all that
-  was paid, including any part that went to interest.
+- A refund or a reimbursement is a new debt. So it earns interest on all that was paid, including
+  any part that went to interest.
 - An overpayment stops the interest on another defendant's share only if its payer is jointly liable
   for that share under the revised ruling. Otherwise it's refunded, and the share keeps earning.
 - The money that the claimant "holds" is the refunds' unpaid principal. Their unpaid interest isn't
@@ -88,7 +99,8 @@ In all of these, interest that's been added to principal counts as principal.
 - If the claimant returns more than it had to, that's owed to it again, without interest.
 - A case is refused if a payment is dated after the statement, or if, under either ruling, a debt
   that earns interest starts before both the first rate and the statement. That holds even if the
-  debt was paid off at once. A refund that earns only as the shares do needs no rate of its own.
+  debt was paid off at once. A refund that earns `refund_percent`, or only as the shares do, needs
+  no other rate.
 - An entry's percent counts as a rate for that. So `rates` may be an empty list if both entries have
   a percent.
 - The limit of a trillion on added interest counts every debt's additions under one ruling, even
