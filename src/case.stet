@@ -44,6 +44,7 @@ pub data Rules {
 
   // On what the claimant must return. If not, that earns only as far as unpaid shares are earning.
   refunds_earn_interest: Bool = true,
+  refund_percent: Percent? = none,            // The yearly rate on that, in place of the ruling's.
   reimbursements_earn_interest: Bool = true,  // On what defendants owe one another.
 }
 
@@ -93,6 +94,13 @@ pub fn Case.rates_for(self, ruling: Ruling) -> List<Rate> {
 
   fixed = ruling.entry_rate() else return @rates
   @rates.filter(rate => rate.from < fixed.from) + [fixed]
+}
+
+// The rates that refunds earn in their own right under that ruling.
+pub fn Case.refund_rates_for(self, ruling: Ruling) -> List<Rate> {
+  if not @rules.refunds_earn_interest { return [] }
+  percent = @rules.refund_percent else return @rates_for(ruling)
+  [Rate { from: Date { year: 0, month: 1, day: 1 }, percent }]
 }
 
 // The first day after that one on which interest is added to principal under the ruling.
@@ -152,6 +160,7 @@ pub type Problem =
   | entry_missing(Stage)
   | entries_out_of_order(original: Date, revised: Date)
   | yearly_without_entries
+  | refund_percent_without_interest
   | no_rates
   | no_rate_on(Date)
   | repeated_rate(Date)
@@ -181,6 +190,8 @@ Problem is Shown {
       :entries_out_of_order(original, revised) =>
         "the revised entry, {revised}, is earlier than the original entry, {original}"
       :yearly_without_entries => "add_interest is \"yearly\", but the rulings have no entries"
+      :refund_percent_without_interest =>
+        "refund_percent is given, but refunds_earn_interest is false"
       :no_rates => "the case has no interest rates: for no interest, list a rate of 0"
       :no_rate_on(date) => "interest runs from {date}, which is before the first rate"
       :repeated_rate(date) => "two interest rates start on {date}"
@@ -287,6 +298,10 @@ fn Case.validate_entries(self) {
 
 fn Case.validate_rates(self) {
   claim succeeds == has_valid_rates(self)
+
+  if @rules.refund_percent is not none and not @rules.refunds_earn_interest {
+    fail Problem.refund_percent_without_interest
+  }
 
   are_fixed_at_entry = @original.entry_rate() is not none and @revised.entry_rate() is not none
   if @rates.is_empty() and not are_fixed_at_entry { fail Problem.no_rates }

@@ -74,6 +74,7 @@ spec fn has_valid_entries(case: Case) -> Bool {
 spec fn has_valid_rates(case: Case) -> Bool {
   (case.rates.size > 0 or has_own_rate(case.original) and has_own_rate(case.revised))
     and case.rates.all_distinct(rate => rate.from)
+    and (case.rules.refund_percent is none or case.rules.refunds_earn_interest)
 }
 
 spec fn has_own_rate(ruling: Ruling) -> Bool {

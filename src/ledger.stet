@@ -21,7 +21,12 @@ pub data Ledger {
 }
 
 // All that stays the same while the payments are applied.
-type Context { case: read Case, ruling: read Ruling, schedule: Frozen<Schedule> }
+type Context {
+  case: read Case,
+  ruling: read Ruling,
+  schedule: Frozen<Schedule>,
+  refund_schedule: Frozen<Schedule>,  // What refunds earn in their own right.
+}
   claim has_valid_parties(@case) and is_valid_ruling(@ruling, @case)
   claim follows_rates(@schedule, rates_under(@case, @ruling))
 
@@ -69,7 +74,13 @@ internal fn Ledger.new(case: Case, ruling: Ruling, award: Award, as_of: Date) ->
     every debt in result.shares { follows_rates(debt.schedule, rates_under(case, ruling)) }
   }
 
-  context = Context { case, ruling, schedule: Frozen.of(Schedule(case.rates_for(ruling))) }
+  context = Context {
+    case,
+    ruling,
+    schedule: Frozen.of(Schedule(case.rates_for(ruling))),
+    refund_schedule: Frozen.of(Schedule(case.refund_rates_for(ruling))),
+  }
+
   payments = case.payments.sorted_by(payment => payment.date)
   var ledger = Ledger { shares: open_shares(context, award, opened), repayments: [] }
   var today = opened
@@ -610,22 +621,14 @@ fn transfer(edit repayments: List<Debt>, context: Context, funds: Funds, basis: 
     interest_from: funds.date,
   }
 
-  schedule = if earns_interest(context.case, terms) {
-    context.schedule
-  } else {
-    Frozen.of(Schedule([]))
-  }
-
-  repayments.push(Debt(terms, schedule, funds.date))
+  repayments.push(Debt(terms, schedule_for(context, terms), funds.date))
 }
 
-fn earns_interest(case: Case, repayment: Terms) -> Bool {
-  if repayment.creditor == case.claimant {
-    // The claimant returned too much. That money had been paid, so its interest has stopped.
-    false
-  } else if repayment.debtor == case.claimant {
-    case.rules.refunds_earn_interest
-  } else {
-    case.rules.reimbursements_earn_interest
-  }
+fn schedule_for(context: Context, repayment: Terms) -> Frozen<Schedule> {
+  if repayment.debtor == context.case.claimant { return context.refund_schedule }
+
+  // If the claimant returned too much, that money had been paid, so its interest has stopped.
+  earns_interest =
+    repayment.creditor != context.case.claimant and context.case.rules.reimbursements_earn_interest
+  if earns_interest { context.schedule } else { Frozen.of(Schedule([])) }
 }

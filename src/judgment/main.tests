@@ -15,6 +15,10 @@ fn run_edited(before: Str, after: Str) -> CommandResult {
   run_command("- --as-of 2027-01-07", input: example.utf8_lossy().replace(before, after))
 }
 
+fn run_with_rules(rules: Str) -> CommandResult {
+  run_edited(`"settlement_credit"`, rules + `, "settlement_credit"`)
+}
+
 fn refusal(message: Str) -> CommandResult {
   CommandResult { exit_code: 1, stderr: "judgment: {message}\n" }
 }
@@ -66,6 +70,28 @@ test "parties that weren't sued are read from the case" with scenarios {
     expect line.words().list().last_items(3) == ["0.00", "-90,000.00", "-90,000.00"]
     expect run_edited(settled, settled + `, "not_sued": ["Driver", "Dunn"]`)
       == refusal(`"Dunn" is named as more than one party`)
+  })
+}
+
+test "refund_percent is read from the rules, and limited like any rate" with scenarios {
+  with_tool(() => {
+    expect run_with_rules(`"refund_percent": 0`).stdout
+      .contains("Rivera must return to City  101,297.02\n")
+    for percent in ["101", "-1"] {
+      expect run_with_rules(`"refund_percent": ` + percent)
+        == refusal(`"rules.refund_percent": must be 0 to 100`)
+    }
+
+    expect run_with_rules(`"refund_percent": 4.00001`)
+      == refusal(`"rules.refund_percent": must have at most 4 digits after the point`)
+  })
+}
+
+test "refund_percent is refused if refunds earn no interest" with scenarios {
+  percent = each("4", "0")
+  with_tool(() => {
+    expect run_with_rules(`"refunds_earn_interest": false, "refund_percent": ` + percent)
+      == refusal("refund_percent is given, but refunds_earn_interest is false")
   })
 }
 
