@@ -44,7 +44,10 @@ pub data Rules {
 
   // On what the claimant must return. If not, that earns only as far as unpaid shares are earning.
   refunds_earn_interest: Bool = true,
-  refund_percent: Percent? = none,            // The yearly rate on that, in place of the ruling's.
+
+  // The yearly rate on that, in place of the ruling's. It earns more only on a day when the
+  // claimant would otherwise keep interest on money that it holds.
+  refund_percent: Percent? = none,
   reimbursements_earn_interest: Bool = true,  // On what defendants owe one another.
 }
 

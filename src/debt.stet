@@ -154,17 +154,15 @@ internal fn Debt.advance(edit self, date: Date) {
   @as_of = date
 }
 
-// Adds interest that the schedule doesn't give: what that much of the unpaid principal earns by an
-// accrual from `Schedule.accrual`.
-internal fn Debt.pass_on(edit self, principal: NonNegative, accrual: Int) {
-  require principal <= @due(:principal) and accrual >= 0
+// Adds interest that the schedule doesn't give. It's unrounded, in cents times `accrual_scale`.
+internal fn Debt.pass_on(edit self, exact: i128) {
+  require exact >= 0
 
-  claim passed_on_to(self) == passed_on_to(old self) + principal.units * accrual
+  claim passed_on_to(self) == passed_on_to(old self) + exact
   claim has_only_earned(self, old self)
 
-  added = i128(principal.units) * accrual
-  @interest = to_cents(@exact_interest_on(@as_of) + added)
-  @passed_on += added
+  @interest = to_cents(@exact_interest_on(@as_of) + exact)
+  @passed_on += exact
 }
 
 // Makes its unpaid interest principal, from the day `as_of`. A fraction of a cent stays interest.

@@ -53,6 +53,7 @@ pub fn generated_case(seed: i128) -> Case {
   }
 
   dice.enter(edit case)
+  dice.give_refund_percent(edit case)
   case
 }
 
@@ -93,6 +94,7 @@ pub fn covering_case(seed: i128) -> Case {
   }
 
   dice.enter(edit case)
+  dice.give_refund_percent(edit case)
   case
 }
 
@@ -102,6 +104,15 @@ pub fn refunding_case(seed: i128) -> Case {
   var case = covering_case(seed)
   case.rules.liability = :several
   case.rules.refunds_earn_interest = false
+  case.rules.refund_percent = none
+  case
+}
+
+// The same, but the refunds have a percent of their own, which is often below the shares'.
+pub fn restitution_case(seed: i128) -> Case {
+  var case = refunding_case(seed), dice = Dice.new(seed + 1)
+  case.rules.refunds_earn_interest = true
+  case.rules.refund_percent = Percentage.units(dice.percent().units / dice.pick([1, 3, 10]))
   case
 }
 
@@ -162,6 +173,12 @@ fn Dice.enter(edit self, edit case: Case) {
   case.original.entry = entries[0]
   case.revised.entry = @pick(entries)
   case.rules.add_interest = @pick(AddInterest.all)
+}
+
+// It may tie with one of the rates.
+fn Dice.give_refund_percent(edit self, edit case: Case) {
+  if not case.rules.refunds_earn_interest or @below(2) == 0 { return }
+  case.rules.refund_percent = if @below(4) == 0 { @pick(case.rates).percent } else { @percent() }
 }
 
 fn Dice.ruling(edit self, categories: [Text], parties: [Text]) -> Ruling {

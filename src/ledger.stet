@@ -262,8 +262,8 @@ fn Ledger.limit_added_interest(self, context: Context, today: Date) {
   fail Problem.too_much_interest_added(stage, today)
 }
 
-// Where refunds earn no interest of their own, gives them what the shares earn on as much
-// principal, or the claimant would keep interest on money that it holds.
+// Where refunds earn less in their own right than the shares do on as much principal, gives them
+// the difference, or the claimant would keep interest on money that it holds.
 fn Ledger.pass_on_interest(edit self, context: Context, from: Date, until: Date) {
   require from <= until
   proved require has_passed_on(self, context.case, context.ruling, from)
@@ -272,14 +272,20 @@ fn Ledger.pass_on_interest(edit self, context: Context, from: Date, until: Date)
   claim has_passed_on(self, context.case, context.ruling, until) and is_no_later_than(self, until)
   claim @shares == old @shares and have_only_earned(@repayments, old @repayments, context.case)
 
-  if context.case.rules.refunds_earn_interest { return }
+  rules = context.case.rules
+  if rules.refunds_earn_interest and rules.refund_percent is none { return }
 
   var today = from
   while today < until {
     invariant from <= today <= until and has_passed_on(self, context.case, context.ruling, today)
 
-    // The same shares earn until the next one's interest starts.
+    // Whether the refunds' percent is enough depends on each day's rate.
     var end = until
+    if rules.refund_percent is not none {
+      end = rates.next_change(context.case.rates_for(context.ruling), today, until)
+    }
+
+    // The same shares earn until the next one's interest starts.
     for at, debt in @shares {
       invariant today < end <= until and none_starts_between(@shares[..at], today, end)
 
@@ -288,7 +294,9 @@ fn Ledger.pass_on_interest(edit self, context: Context, from: Date, until: Date)
 
     spec before = self
     limit = earning_principal(@shares, today)
-    pass_to_refunds(edit @repayments, context, limit, context.schedule.accrual(today, end))
+    accrual = context.schedule.accrual(today, end)
+    own_accrual = context.refund_schedule.accrual(today, end)
+    pass_to_refunds(edit @repayments, context, limit, accrual, own_accrual)
     proof period_is_passed_on(self, before, context, today, end)
     today = end
   }
@@ -300,12 +308,18 @@ fn earning_principal(shares: [Debt], date: Date) -> NonNegative {
   shares.sum(debt => if debt.terms.interest_from <= date { debt.due(:principal) } else { 0 })
 }
 
-// Has the refunds earn the accrual on up to that much principal in all, the oldest first.
+fn held_principal(repayments: [Debt], case: Case) -> NonNegative {
+  repayments.sum(debt => if debt.terms.debtor == case.claimant { debt.due(:principal) } else { 0 })
+}
+
+// Makes up what the refunds earn in all by their own accrual to what `limit` earns by the shares'.
+// The oldest comes first, and none ends up with more than the shares' accrual on its principal.
 fn pass_to_refunds(
   edit repayments: List<Debt>,
   context: Context,
   limit: NonNegative,
   accrual: Int,
+  own_accrual: Int,
 ) {
   claim have_only_earned(repayments, old repayments, context.case)
   claim every at, debt in repayments {
@@ -314,9 +328,14 @@ fn pass_to_refunds(
         + part_within(limit.units, old repayments, at, context.case) * accrual
   }
 
-  var left = limit
+  if accrual <= own_accrual { return }
+
+  var left = i128(limit.units) * accrual
+  if own_accrual > 0 {
+    left -= i128(held_principal(repayments, context.case).units) * own_accrual
+  }
+
   for at, edit debt in repayments {
-    invariant left.units == max(limit.units - held_in((old repayments)[..at], context.case), 0)
     invariant have_only_earned(repayments, old repayments, context.case)
     invariant every index, each in repayments {
       passed_on_to(each)
@@ -328,10 +347,10 @@ fn pass_to_refunds(
           }
     }
 
-    if left == 0 or debt.terms.debtor != context.case.claimant { continue }
-    principal = min(left, debt.due(:principal))
-    debt.pass_on(principal, accrual)
-    left -= principal
+    if left <= 0 or debt.terms.debtor != context.case.claimant { continue }
+    interest = min(left, i128(debt.due(:principal).units) * (accrual - own_accrual))
+    debt.pass_on(interest)
+    left -= interest
   }
 }
 

@@ -1,7 +1,7 @@
 // A slow model of the rules in README.md and NOTES.md. It counts in cents, adds interest one day at
 // a time, and calls nothing in the library.
 import ./case { Case, Entry, Payment, Ruling }
-import ./generated { covering_case, generated_case, last_day, refunding_case }
+import ./generated { covering_case, generated_case, last_day, refunding_case, restitution_case }
 import /judgment { Outcome, recompute }
 import ./samples { day }
 
@@ -129,11 +129,16 @@ fn Model.todays_rate(self) -> Int {
 
 fn Model.pass_a_day(edit self) {
   rate = @todays_rate()
+  refund_rate = @case.rules.refund_percent?.units else rate
   is_entered = @entry is some(entry) and entry.date <= day(@today)
+  var kept: i128 = 0  // By the claimant, of today's interest.
   for edit debt in @debts {
     if debt.earns_interest and debt.first_day <= @today {
-      debt.interest += i128(debt.principal) * rate
-      debt.earned += i128(debt.principal) * rate
+      earned = i128(debt.principal) * if debt.debtor == "Rivera" { refund_rate } else { rate }
+      debt.interest += earned
+      debt.earned += earned
+      if debt.kind == :share { kept += earned }
+      if debt.debtor == "Rivera" { kept -= earned }
       if not is_entered { debt.earned_before_entry = debt.earned }
     }
   }
@@ -148,7 +153,23 @@ fn Model.pass_a_day(edit self) {
     }
   }
 
+  if @case.rules.refund_percent is not none { @give_up_interest(kept, rate, refund_rate) }
   @today += 1
+}
+
+// The claimant may keep a day's interest only on what it's still without. The rest brings one
+// refund after another up to the shares' rate.
+fn Model.give_up_interest(edit self, kept: i128, rate: Int, refund_rate: Int) {
+  earning = @debts.filter(debt => debt.kind == :share and debt.first_day <= @today)
+  held = @debts.filter(debt => debt.debtor == "Rivera").sum(debt => debt.principal)
+  var excess = kept - i128(max(earning.sum(debt => debt.principal) - held, 0)) * rate
+  for edit debt in @debts {
+    if debt.debtor == "Rivera" and excess > 0 {
+      extra = min(excess, i128(debt.principal) * (rate - refund_rate))
+      debt.interest += extra
+      excess -= extra
+    }
+  }
 }
 
 // The debts of one kind from one party to another, as far as `payer` is liable for them.
@@ -305,4 +326,8 @@ test "they match it where defendants cover one another's shares" (seed: u64, day
 
 test "they match it where refunds earn only as the unpaid shares do" (seed: u64, days_later: u8) {
   expect_to_match(refunding_case(seed), last_day + Int(days_later))
+}
+
+test "they match it where several refunds earn a percent of their own" (seed: u64, days_later: u8) {
+  expect_to_match(restitution_case(seed), last_day + Int(days_later))
 }

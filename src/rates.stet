@@ -38,6 +38,16 @@ internal fn Schedule.new(rates: [Rate]) -> Schedule {
   Schedule { periods }
 }
 
+// The first day after `from` on which a rate starts, or `until` if that's sooner.
+internal fn next_change(rates: [Rate], from: Date, until: Date) -> Date {
+  var next = until
+  for rate in rates {
+    if from < rate.from < next { next = rate.from }
+  }
+
+  next
+}
+
 // Whether there are rates, but none of them is in force yet on that date.
 internal fn Schedule.starts_after(self, date: Date) -> Bool {
   @periods.first() is some(period) and period.first > date.day_number()

@@ -2,6 +2,7 @@
 import ./case { Case, Payment, Rules, Settlement }
 import /judgment { recompute }
 import ./money { Amount, Percent }
+import ./rates { Rate }
 import ./report
 import ./samples { date, due_lines, entered, million_case, printed_lines }
 
@@ -96,4 +97,46 @@ test "such a refund needs no other rate" {
   expect case.dues() == ["Rivera must return to City 544,000.00"]
   case.rules.refund_percent = none
   expect case.dues() fails :no_rate_on(_)
+}
+
+// Rivera holds 704,000.00 of City's from 2022-01-01, while Acme's share of 240,000.00 is unpaid.
+fn beside_a_share() -> Case {
+  var case = cut_on_appeal([("City", 60), ("Acme", 40)])
+  case.rules.liability = :several
+  case
+}
+
+test "a low percent never leaves the claimant interest on money that it holds" {
+  var case = million_case(["City", "Acme"], [("City", 30), ("Acme", 70)])
+  case.rules = Rules { ..beside_a_share().rules, refund_percent: each(0, 4, 9.9999, 10) }
+  case.pay("2021-01-01", "City", "Rivera", 1_000_000)
+  expect case.dues() == ["Acme owes Rivera 840,000.00", "Rivera must return to City 840,000.00"]
+}
+
+test "a refund earns more than its percent only if that's less in all than the shares earn" {
+  var case = beside_a_share()
+  expect case.dues() == ["Acme owes Rivera 288,000.00", "Rivera must return to City 732,160.00"]
+  case.rules.refund_percent = each(0, 3)
+  expect case.dues() == ["Acme owes Rivera 288,000.00", "Rivera must return to City 728,000.00"]
+}
+
+test "that's decided for each day, by its own rate and unpaid shares" {
+  // The refund earns its own 28,160.00, then the share's 48,000.00, and then its own again.
+  var case = beside_a_share()
+  case.rates.push(Rate { from: date("2023-01-01"), percent: 20 })
+  case.pay("2024-01-01", "Acme", "Rivera", 336_000)
+  expect case.dues("2024-12-31") == ["Rivera must return to City 808,320.00"]
+}
+
+test "the difference goes to the refund that arose first, up to the shares' rate" {
+  // Each refund earns 12,000.00 a year on 300,000.00, and Acme's share earns 50,000.00.
+  var case = million_case(["City", "Bolt", "Acme"], [("City", 30), ("Bolt", 20), ("Acme", 50)])
+  case.rules = beside_a_share().rules
+  case.pay("2021-01-01", "City", "Rivera", 600_000)
+  case.pay("2021-01-01", "Bolt", "Rivera", 500_000)
+  expect case.dues("2022-01-01") == [
+    "Acme owes Rivera 550,000.00",
+    "Rivera must return to City 330,000.00",
+    "Rivera must return to Bolt 320,000.00",
+  ]
 }

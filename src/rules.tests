@@ -1,12 +1,16 @@
 // Tries each rule in NOTES.md on generated cases, using only what a caller of the library sees.
 import random
 import ./case { AddInterest, Case, Payment }
-import ./generated { covering_case, generated_case, last_day, refunding_case }
+import ./generated { covering_case, generated_case, last_day, refunding_case, restitution_case }
 import /judgment { Outcome, recompute }
-import ./money { Money, whole }
+import ./money { Money, Percent, whole }
 import ./samples { day, entered, payment }
 
 fn outcome_on(case: Case, on: Int = last_day) -> Outcome { recompute(case, day(on)).revised }
+
+fn each_kind_of_case(seed: u64) -> List<Case> {
+  [generated_case(seed), covering_case(seed), refunding_case(seed), restitution_case(seed)]
+}
 
 // Returns the case once everyone has paid what's due on the last day, in an order that the seed
 // chooses.
@@ -81,6 +85,32 @@ test "the refunding cases have interest passed on to several defendants" {
   }) >= 20
 }
 
+test "the restitution cases have several refunds that earn more than their own percent" {
+  expect List.filled_by(300, seed => restitution_case(seed)).count(case => {
+    units = case.rules.refund_percent?.units else panic("a restitution case has one")
+    units > 0
+      and outcome_on(case).ledger.repayments.count(debt => {
+        days = debt.as_of.day_number() - debt.terms.interest_from.day_number()
+        most = i128((debt.terms.amount + debt.interest_added).units) * units * days / (365 * whole)
+        debt.terms.debtor == "Rivera" and debt.interest.units > most
+      }) >= 2
+  }) >= 10
+}
+
+test "refund_percent changes neither the judgment nor any share" (seed: u64, percent: Percent) {
+  for drawn in each_kind_of_case(seed) {
+    var case = copy drawn
+    (case.rules.refunds_earn_interest, case.rules.refund_percent) = (true, none)
+    before = recompute(case, day(last_day))
+    case.rules.refund_percent = percent
+    after = recompute(case, day(last_day))
+    for (one, other) in [(before.original, after.original), (before.revised, after.revised)] {
+      expect one.judgment == other.judgment and one.award == other.award
+      expect one.positions.map(each => each.share) == other.positions.map(each => each.share)
+    }
+  }
+}
+
 test "the claimant ends up with no more than the award plus interest" (seed: u64) {
   case = paid_in_full(generated_case(seed), seed)
   outcome = outcome_on(case)
@@ -90,7 +120,7 @@ test "the claimant ends up with no more than the award plus interest" (seed: u64
 }
 
 test "a claimant that has held the whole judgment from the start keeps no interest" (seed: u64) {
-  for drawn in [generated_case(seed), covering_case(seed), refunding_case(seed)] {
+  for drawn in each_kind_of_case(seed) {
     // Any defendants pay it, liable or not, before interest starts, and none of it is returned.
     var case = copy drawn, rng = random.new(seed)
     case.payments.retain(each => each.from != "Rivera")
@@ -118,6 +148,12 @@ test "jointly liable defendants owe the whole award if the claimant released nob
   expect outcome.judgment == if is_anyone_liable { outcome.net_award } else { 0 }
 }
 
+// Whether refunds earn less in their own right than the revised shares do, at some rate.
+fn may_pass_on_interest(case: Case) -> Bool {
+  percent = case.rules.refund_percent else return not case.rules.refunds_earn_interest
+  case.rates_for(case.revised).any(rate => rate.percent > percent)
+}
+
 test "a severally liable defendant's bill ignores what the others pay" (seed: u64) {
   var case = generated_case(seed)
   case.rules.liability = :several
@@ -128,8 +164,8 @@ test "a severally liable defendant's bill ignores what the others pay" (seed: u6
     payments = case.payments.filter(each => each.from == name or each.to == name)
     alone = outcome_on(Case { ..case, payments })
     var expected = copy alone.positions[at]
-    if not case.rules.refunds_earn_interest {
-      // The one exception: its refunds earn for as long as the others leave their shares unpaid.
+    if may_pass_on_interest(case) {
+      // The one exception: its refunds earn more while the others leave their shares unpaid.
       gain = refund_interest_of(outcome, name) - refund_interest_of(alone, name)
       balance = expected.owes - expected.refund - gain
       expected.owes = max(balance, 0)
@@ -143,7 +179,7 @@ test "a severally liable defendant's bill ignores what the others pay" (seed: u6
 }
 
 test "paying what's due closes the case, and no more interest ever runs" (seed: u64) {
-  for case in [generated_case(seed), covering_case(seed), refunding_case(seed)] {
+  for case in each_kind_of_case(seed) {
     // The original ruling's debts would stay open, and could compound past the limit.
     closed = Case { ..paid_in_full(case, seed), original: case.revised }
     later = outcome_on(closed, last_day + 5000)
@@ -161,7 +197,7 @@ fn entered_on_last_day(case: Case, rule: AddInterest) -> Case {
 }
 
 test "adding interest changes nobody's balance on that day" (seed: u64) {
-  for drawn in [generated_case(seed), covering_case(seed), refunding_case(seed)] {
+  for drawn in each_kind_of_case(seed) {
     var case = copy drawn
     case.payments.retain(each => each.date < day(last_day))
     added = outcome_on(entered_on_last_day(case, each(AddInterest.at_entry, :yearly)))
@@ -195,9 +231,7 @@ fn expect_collections_to_count(case: Case, seed: i128) {
 }
 
 test "all that's collected from a liable defendant comes off the judgment" (seed: u64) {
-  expect_collections_to_count(generated_case(seed), seed)
-  expect_collections_to_count(covering_case(seed), seed)
-  expect_collections_to_count(refunding_case(seed), seed)
+  for case in each_kind_of_case(seed) { expect_collections_to_count(case, seed) }
 }
 
 test "in the end, each defendant has borne just its own share and that share's interest" (
@@ -205,6 +239,7 @@ test "in the end, each defendant has borne just its own share and that share's i
 ) {
   var case = generated_case(seed)
   case.rules.refunds_earn_interest = false
+  case.rules.refund_percent = none
   case.rules.reimbursements_earn_interest = false
   closed = paid_in_full(case, seed)
   outcome = outcome_on(closed)

@@ -75,8 +75,12 @@ test "parties that weren't sued are read from the case" with scenarios {
 
 test "refund_percent is read from the rules, and limited like any rate" with scenarios {
   with_tool(() => {
-    expect run_with_rules(`"refund_percent": 0`).stdout
-      .contains("Rivera must return to City  101,297.02\n")
+    // At 0, the refund still gets what the unpaid shares earn on as much.
+    for (percent, refund) in [("20", "148,809.48"), ("0", "117,926.38")] {
+      output = run_with_rules(`"refund_percent": ` + percent).stdout
+      expect output.contains("Rivera must return to City  {refund}\n")
+    }
+
     for percent in ["101", "-1"] {
       expect run_with_rules(`"refund_percent": ` + percent)
         == refusal(`"rules.refund_percent": must be 0 to 100`)
