@@ -32,10 +32,10 @@ spec fn has_added_all(ledger: Ledger, case: Case, ruling: Ruling, date: Date) ->
   })
     and every at, debt in ledger.repayments {
       paid_or_added(debt, date)
-        == if bears_interest(debt.terms, case) {
+        == if is_refund(debt, case) {
+          refund_interest_by(ledger, case, ruling, at, date)
+        } else if is_earning_reimbursement(debt.terms, case) {
           earned_by(debt, rates_under(case, ruling), date)
-        } else if is_refund(debt, case) {
-          matched_interest(ledger, case, ruling, at, date) / (365 * 1_000_000)
         } else {
           0
         }
@@ -113,14 +113,23 @@ proof fn history_decides_additions(
       }
   }
 
+  own = refund_rates_under(case, ruling)
+  prove every at, each in after.repayments {
+    unrounded_by(each, own, date)
+      == if at < before.repayments.size {
+        unrounded_by(before.repayments[at], own, date)
+      } else {
+        0
+      }
+  }
+
   prove every at in 0..after.repayments.size {
-    matched_interest(after, case, ruling, at, date)
-      == matched_interest(before, case, ruling, at, date)
+    top_ups_by(after, case, ruling, at, date) == top_ups_by(before, case, ruling, at, date)
   } by {
     prove every day in days_before(date.day_number()) {
-      matched_on_day(after, case, at, day) == matched_on_day(before, case, at, day)
+      top_up_on_day(after, case, ruling, at, day) == top_up_on_day(before, case, ruling, at, day)
     } by {
-      same_principal_matches(after, before, case, at, day)
+      same_principal_matches(after, before, case, ruling, at, day)
     }
   }
 }

@@ -101,6 +101,9 @@ pub fn Case.rates_for(self, ruling: Ruling) -> List<Rate> {
 
 // The rates that refunds earn in their own right under that ruling.
 pub fn Case.refund_rates_for(self, ruling: Ruling) -> List<Rate> {
+  claim result == refund_rates_under(self, ruling)
+  claim if @rates.all_distinct(rate => rate.from) { result.all_distinct(rate => rate.from) }
+
   if not @rules.refunds_earn_interest { return [] }
   percent = @rules.refund_percent else return @rates_for(ruling)
   [Rate { from: Date { year: 0, month: 1, day: 1 }, percent }]

@@ -108,6 +108,28 @@ pub proof fn entry_replaces_the_rates(case: Case, ruling: Ruling, day: Int) {
   rates.last_rate_takes_over(case.rates, Rate { from: entry.date, percent }, day)
 }
 
+// The rates that a refund earns in its own right.
+pub spec fn refund_rates_under(case: Case, ruling: Ruling) -> [Rate] {
+  opaque
+  if not case.rules.refunds_earn_interest { return [] }
+  percent = case.rules.refund_percent else return rates_under(case, ruling)
+  [Rate { from: Date { year: 0, month: 1, day: 1 }, percent }]
+}
+
+// Likewise for `refund_rates_under`, on every day of the calendar.
+pub proof fn refund_percent_replaces_the_rates(case: Case, ruling: Ruling, day: Int) {
+  require day >= -719_528
+
+  claim rate_on(refund_rates_under(case, ruling), day)
+    == if not case.rules.refunds_earn_interest {
+      0
+    } else if case.rules.refund_percent is some(percent) {
+      percent.units
+    } else {
+      rate_on(rates_under(case, ruling), day)
+    }
+}
+
 // Whether the rules add unpaid interest to principal on that date.
 pub spec fn is_addition_day(case: Case, ruling: Ruling, date: Date) -> Bool {
   opaque

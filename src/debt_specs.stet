@@ -146,10 +146,14 @@ pub spec fn unrounded_interest(debt: Debt, rates: [Rate]) -> Int {
   days_before(debt.as_of.day_number()).sum(day => principal_on(debt, day) * rate_on(rates, day))
 }
 
+// What `unrounded_interest` was on that date.
+pub spec fn unrounded_by(debt: Debt, rates: [Rate], date: Date) -> Int {
+  days_before(date.day_number()).sum(day => principal_on(debt, day) * rate_on(rates, day))
+}
+
 // What `daily_interest` was on that date.
 pub spec fn earned_by(debt: Debt, rates: [Rate], date: Date) -> Int {
-  days_before(date.day_number()).sum(day => principal_on(debt, day) * rate_on(rates, day))
-    / (365 * 1_000_000)
+  unrounded_by(debt, rates, date) / (365 * 1_000_000)
 }
 
 // The interest that had been paid or added, just before that day's payments.
@@ -220,12 +224,15 @@ pub proof fn interest_is_rounded_down(debt: Debt, rates: [Rate]) {
 }
 
 pub proof fn interest_is_daily(debt: Debt, rates: [Rate]) {
-  require follows_rates(debt.schedule, rates), passed_on_to(debt) == 0
+  require follows_rates(debt.schedule, rates)
 
-  claim debt.interest.units == daily_interest(debt, rates)
+  claim if passed_on_to(debt) == 0 { debt.interest.units == daily_interest(debt, rates) }
+  claim debt.interest.units
+    == (unrounded_by(debt, rates, debt.as_of) + passed_on_to(debt)) / (365 * 1_000_000)
 
   first = debt.terms.interest_from.day_number()
   end = debt.as_of.day_number()
+  earns_from_its_start(debt, rates, end)
   prove accrual_of(debt.schedule, debt.terms.interest_from, debt.as_of)
     == rates_between(rates, first, end)
   prove debt.stopped
@@ -244,6 +251,14 @@ pub proof fn interest_is_daily(debt: Debt, rates: [Rate]) {
       == (debt.terms.amount.units - principal_paid_by(debt.credits, day)) * rate_on(rates, day)
         + added_by(debt.additions, day) * rate_on(rates, day)
   }
+
+  prove unrounded_by(debt, rates, debt.as_of) == range_list(first, end).sum(day => {
+    principal = debt.terms.amount.units + added_by(debt.additions, day)
+    (principal - principal_paid_by(debt.credits, day)) * rate_on(rates, day)
+  })
+
+  prove unrounded_by(debt, rates, debt.as_of)
+    == debt.stopped + unpaid_principal(debt) * rates_between(rates, first, end)
 }
 
 pub spec fn simple_interest_by(debt: Debt, date: Date) -> Int {

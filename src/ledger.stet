@@ -5,15 +5,17 @@ import time { Date }
 import ./award { Award, is_award_of, is_jointly_liable, judgment_in, meets_joint_rule, total_of }
 import ./case {
   Case, Payment, PaymentOrder, Problem, Rules, Ruling, Stage, has_valid_parties, is_addition_day,
-  is_defendant, is_party, is_valid, is_valid_ruling, rates_under,
+  is_defendant, is_party, is_valid, is_valid_ruling, rates_under, refund_percent_replaces_the_rates,
+  refund_rates_under,
 }
 import ./debt {
   Basis, Debt, Part, Terms, credited_on, daily_interest, earned_by, has_only_added, has_only_earned,
   has_same_additions_before, has_same_history, has_same_past, paid_or_added, is_paid_off,
-  passed_on_to, payoff, principal_on, unpaid_interest, unpaid_principal, unrounded_interest,
+  passed_on_to, payoff, principal_on, unpaid_interest, unpaid_principal, unrounded_by,
+  unrounded_interest,
 }
 import ./money { Money, NonNegative }
-import ./rates { Schedule, days_before, follows_rates, rate_on, rates_between }
+import ./rates { Schedule, days_before, follows_rates, is_steady, rate_on, rates_between }
 
 pub data Ledger {
   shares: List<Debt>,      // What the ruling makes each defendant owe the claimant, oldest first.
@@ -29,6 +31,7 @@ type Context {
 }
   claim has_valid_parties(@case) and is_valid_ruling(@ruling, @case)
   claim follows_rates(@schedule, rates_under(@case, @ruling))
+  claim follows_rates(@refund_schedule, refund_rates_under(@case, @ruling))
 
 // Nothing has earned interest by the calendar's first day, so there's none to add on it.
 const opened = Date { year: 0, month: 1, day: 1 }
@@ -288,6 +291,7 @@ fn Ledger.pass_on_interest(edit self, context: Context, from: Date, until: Date)
     // The same shares earn until the next one's interest starts.
     for at, debt in @shares {
       invariant today < end <= until and none_starts_between(@shares[..at], today, end)
+      invariant has_steady_rates(context.case, context.ruling, today, end)
 
       if today < debt.terms.interest_from < end { end = debt.terms.interest_from }
     }
@@ -309,6 +313,8 @@ fn earning_principal(shares: [Debt], date: Date) -> NonNegative {
 }
 
 fn held_principal(repayments: [Debt], case: Case) -> NonNegative {
+  claim result.units == held_in(repayments, case)
+
   repayments.sum(debt => if debt.terms.debtor == case.claimant { debt.due(:principal) } else { 0 })
 }
 
@@ -321,11 +327,13 @@ fn pass_to_refunds(
   accrual: Int,
   own_accrual: Int,
 ) {
+  require own_accrual >= 0
+
   claim have_only_earned(repayments, old repayments, context.case)
   claim every at, debt in repayments {
     passed_on_to(debt)
       == passed_on_to((old repayments)[at])
-        + part_within(limit.units, old repayments, at, context.case) * accrual
+        + top_up_for(limit.units, old repayments, at, context.case, accrual, own_accrual)
   }
 
   if accrual <= own_accrual { return }
@@ -335,13 +343,16 @@ fn pass_to_refunds(
     left -= i128(held_principal(repayments, context.case).units) * own_accrual
   }
 
+  spec shortfall = limit.units * accrual - held_in(repayments, context.case) * own_accrual
   for at, edit debt in repayments {
+    invariant max(left, 0)
+      == max(shortfall - held_in((old repayments)[..at], context.case) * (accrual - own_accrual), 0)
     invariant have_only_earned(repayments, old repayments, context.case)
     invariant every index, each in repayments {
       passed_on_to(each)
         == passed_on_to((old repayments)[index])
           + if index < at {
-            part_within(limit.units, old repayments, index, context.case) * accrual
+            top_up_for(limit.units, old repayments, index, context.case, accrual, own_accrual)
           } else {
             0
           }

@@ -115,29 +115,28 @@ pub spec fn is_repayment(debt: Debt, case: Case) -> Bool {
       or rates.is_interest_free(debt.schedule) and passed_on_to(debt) == 0)
 }
 
-// Whether every debt's interest is just what the ruling's rates give, a day at a time.
+// Whether every debt's interest is just what its rates give, a day at a time.
 pub spec fn earns_the_rates(ledger: Ledger, case: Case, ruling: Ruling) -> Bool {
   (every debt in ledger.shares {
     debt.interest.units == daily_interest(debt, rates_under(case, ruling))
   })
     and every at, debt in ledger.repayments {
       debt.interest.units
-        == if bears_interest(debt.terms, case) {
+        == if is_refund(debt, case) {
+          refund_interest_by(ledger, case, ruling, at, debt.as_of)
+        } else if is_earning_reimbursement(debt.terms, case) {
           daily_interest(debt, rates_under(case, ruling))
-        } else if is_refund(debt, case) {
-          matched_interest(ledger, case, ruling, at, debt.as_of) / (365 * 1_000_000)
         } else {
           0
         }
     }
 }
 
-// This doesn't call `earns_interest`, or a slip there would change the rule along with the code.
-spec fn bears_interest(repayment: Terms, case: Case) -> Bool {
-  is_refund = repayment.debtor == case.claimant
-  repayment.creditor != case.claimant
-    and (is_refund and case.rules.refunds_earn_interest
-      or not is_refund and case.rules.reimbursements_earn_interest)
+// This doesn't call `schedule_for`, or a slip there would change the rule along with the code.
+spec fn is_earning_reimbursement(repayment: Terms, case: Case) -> Bool {
+  repayment.debtor != case.claimant
+    and repayment.creditor != case.claimant
+    and case.rules.reimbursements_earn_interest
 }
 
 proof fn schedules_give_the_rates(ledger: Ledger, context: Context, as_of: Date) {
@@ -158,6 +157,15 @@ proof fn schedules_give_the_rates(ledger: Ledger, context: Context, as_of: Date)
   } by {
     debt.interest_is_daily(each, rates_under(context.case, context.ruling))
   }
+
+  prove every at, each in ledger.repayments {
+    if is_refund(each, context.case) {
+      each.interest.units == refund_interest_by(ledger, context.case, context.ruling, at, as_of)
+    }
+  } by {
+    debt.interest_is_daily(each, refund_rates_under(context.case, context.ruling))
+    top_ups_without_a_percent(ledger, context.case, context.ruling, at, as_of)
+  }
 }
 
 // Whether the only change is that interest has run, or liable parties have paid.
@@ -175,7 +183,9 @@ spec fn is_later(after: [Debt], before: [Debt], context: Context) -> Bool {
 spec fn are_repayments(debts: [Debt], context: Context) -> Bool {
   every debt in debts {
     is_repayment(debt, context.case)
-      and if bears_interest(debt.terms, context.case) {
+      and if is_refund(debt, context.case) {
+        debt.schedule == context.refund_schedule
+      } else if is_earning_reimbursement(debt.terms, context.case) {
         debt.schedule == context.schedule
       } else {
         rates.is_interest_free(debt.schedule)

@@ -40,6 +40,9 @@ internal fn Schedule.new(rates: [Rate]) -> Schedule {
 
 // The first day after `from` on which a rate starts, or `until` if that's sooner.
 internal fn next_change(rates: [Rate], from: Date, until: Date) -> Date {
+  claim result <= until and (from < result or result == until)
+  claim is_steady(rates, from, result)
+
   var next = until
   for rate in rates {
     if from < rate.from < next { next = rate.from }

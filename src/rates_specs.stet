@@ -30,6 +30,21 @@ pub spec fn follows_rates(schedule: Schedule, rates: [Rate]) -> Bool {
   }
 }
 
+// Whether no rate starts between those dates.
+pub spec fn is_steady(rates: [Rate], from: Date, until: Date) -> Bool {
+  every rate in rates { not (from < rate.from < until) }
+}
+
+pub proof fn steady_rate_stays(rates: [Rate], from: Date, until: Date, day: Int) {
+  require is_steady(rates, from, until), from.day_number() <= day < until.day_number()
+
+  claim rate_on(rates, day) == rate_on(rates, from.day_number())
+
+  prove every rate in rates {
+    is_in_force(rate, rates, day) == is_in_force(rate, rates, from.day_number())
+  }
+}
+
 pub proof fn last_rate_takes_over(rates: [Rate], last: Rate, day: Int) {
   claim rate_on(rates.filter(rate => rate.from < last.from) + [last], day)
     == if last.from.day_number() <= day { last.percent.units } else { rate_on(rates, day) }
