@@ -84,10 +84,10 @@ fn main() {
 | `claimant`, `defendants` | Names, which have to be spelled the same way throughout. |
 | `not_sued` | Optional. The names of any who may be at fault, but were neither sued nor released, such as a driver who fled. |
 | `original`, `revised` | Each ruling's `damages`, with a `category`, an `amount` and an `interest_from` date, and its `fault` in percent, which adds up to 100. The claimant, parties that settled and those not sued may have fault. A category that was struck is listed as 0. |
-| `entry`, in a ruling | Optional. The `date` when its post-judgment interest starts, and optionally a `percent` that replaces `rates` from then on, for every debt under that ruling. Both rulings have one or neither does, and the revised one can't be earlier. If the appeal keeps the first date, give it in both. It may be after the statement. |
+| `entry`, in a ruling | Optional. The `date` when its post-judgment interest starts, and optionally a `percent` that replaces `rates` from then on, for every debt under that ruling but a refund that earns `refund_percent`. Both rulings have one or neither does, and the revised one can't be earlier. If the appeal keeps the first date, give it in both. It may be after the statement. |
 | `settlements` | Optional. The `party` and `amount` of each settlement before the judgment. A settlement for 0 is a release like any other. |
 | `payments` | Optional. Each one's `date`, `from`, `to` and `amount`. It may go to the claimant, back from the claimant, or between defendants. |
-| `rates` | Each yearly `percent`, and the date that it applies `from`. The list may be empty if both entries have a `percent`, and no debt starts before its entry. |
+| `rates` | Each yearly `percent`, and the date that it applies `from`. The list may be empty if both entries have a `percent`, and no debt that needs a rate starts before its entry. |
 | `rules` | The local rules, below. |
 
 | Rule | Choices |
@@ -98,7 +98,13 @@ fn main() {
 | `apply_payments` | `"interest_first"`, the default, or `"principal_first"`. |
 | `add_interest` | When each debt's unpaid interest is added to its principal, if the rulings have entries. `"at_entry"`, the default, adds it on the entry date. `"yearly"` adds it then and on each anniversary, and needs entries. February 29's falls on February 28 in other years. With `"never"`, interest stays simple. |
 | `refunds_earn_interest` | Whether what the claimant must return to defendants earns interest. True by default. If false, it still earns each day's rate, but only up to the unpaid principal of the shares that earn on that day. So that interest goes to the defendant whose money the claimant held. |
+| `refund_percent` | Optional. A yearly percent, such as `4`, that what the claimant must return to a defendant earns from the day that the refund arose, under both rulings. It takes the place of `rates` and of any entry's `percent`, and may be above or below them, with the one exception below. It's refused if `refunds_earn_interest` is false. |
 | `reimbursements_earn_interest` | Whether what defendants owe one another earns interest. True by default. |
+
+A low `refund_percent` never lets the claimant keep interest on money that it holds. On a day when
+it gives the refunds less in all than the unpaid shares earn on as much principal, they get the
+difference too. So beside an unpaid share of 240,000 at 10%, a refund of 704,000 earns 28,160.00 a
+year at 4%, but 24,000.00 at 3%, and not 21,120.00.
 
 The defendants that are jointly liable for a category bear the fault of the parties not sued, in
 proportion to their own, under either `settlement_credit`. If there are none, the claimant bears it.
@@ -153,6 +159,9 @@ The rate is the case's, or from the entry date, any `percent` of that ruling's e
 - If the rules give refunds no interest, each earns that same sum on just the part of its principal
   that the earning shares' unpaid principal reaches that day, after the refunds that the ledger
   lists before it.
+- With `refund_percent`, refunds alone earn that in place of the rate. On a day when it gives them
+  less in all than the shares earn on as much principal, they also get exactly the difference, in
+  the order that the ledger lists them. None ever earns more than the higher of the two rates.
 - Under any rules, the shares' interest less the refunds' is no more than the rates give, day by
   day, on the amount by which the earning shares' unpaid principal is above the refunds', plus a
   cent for each refund.
@@ -176,8 +185,9 @@ The rate is the case's, or from the entry date, any `percent` of that ruling's e
 - What the claimant can collect from a defendant is what it owes, plus just those unpaid shares of
   others that it's jointly liable for.
 
-It's also proved that the checks on a case's parties, fault, categories, payments, totals, entries
-and list of rates refuse just the cases that break one of the conditions in src/case_specs.stet.
+It's also proved that the checks on a case's parties, fault, categories, payments, totals, entries,
+list of rates and `refund_percent` refuse just the cases that break one of the conditions in
+src/case_specs.stet.
 
 ## What's only tested
 
@@ -188,6 +198,7 @@ and list of rates refuse just the cases that break one of the conditions in src/
 - Which debt a payment goes to, and whether to interest or principal. So the exact amount of each
   refund and reimbursement is only tested, and so is the payer that a credit names, and that the
   ledger lists the refunds in the order that they arose.
+- That `refund_percent` changes neither the judgment nor any share.
 - That paying what a statement says, in any order, closes the case.
 - That all of a payment up to its payer's Collectible figure comes off what the claimant is still
   owed, and leads to no refund for anyone.

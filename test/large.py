@@ -51,15 +51,19 @@ def check_largest_amounts():
     text = statement(case_of(["City"], [], rates, payments), "9999-12-31")
     assert revised_cents(text, "The claimant must return") == most * 100 + interest
 
+    no_interest = [{"from": first, "percent": 0}]
+    text = statement(case_of(["City"], [], no_interest, payments, refund_percent=100), "9999-12-31")
+    assert revised_cents(text, "The claimant must return") == most * 100 + interest
 
-def check_largest_held_amount():
+
+def check_largest_held_amount(**rules):
     """City pays it all, and is cleared. The claimant keeps none of Acme's interest."""
     most = 1_000_000_000_000
     first = "0000-01-01"
     damages = [{"category": "all", "amount": most, "interest_from": first}]
     payments = [{"date": first, "from": "City", "to": "Rivera", "amount": most}]
     rates = [{"from": first, "percent": 100}]
-    case = case_of(["City", "Acme"], damages, rates, payments, refunds_earn_interest=False)
+    case = case_of(["City", "Acme"], damages, rates, payments, **rules)
     case["not_sued"] = ["Driver"]
     case["revised"] = {"damages": damages, "fault": {"Acme": 1, "Driver": 99}}
     text = statement(case, "9999-12-31")
@@ -125,9 +129,11 @@ def check_long_case(payment_count, expected, entry=None, **rules):
 
 
 check_largest_amounts()
-check_largest_held_amount()
+check_largest_held_amount(refunds_earn_interest=False)
+check_largest_held_amount(refund_percent=4)
 check_largest_addition()
 check_most_anniversaries()
 check_long_case(1000, "paid on its behalf")
 check_long_case(4000, "overpayment", liability="several", refunds_earn_interest=False)
+check_long_case(4000, "overpayment", liability="several", refund_percent=1.5)
 check_long_case(1000, "of interest to principal", {"date": day(700)}, add_interest="yearly")
