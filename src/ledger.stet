@@ -291,7 +291,6 @@ fn Ledger.pass_on_interest(edit self, context: Context, from: Date, until: Date)
     // The same shares earn until the next one's interest starts.
     for at, debt in @shares {
       invariant today < end <= until and none_starts_between(@shares[..at], today, end)
-      invariant has_steady_rates(context.case, context.ruling, today, end)
 
       if today < debt.terms.interest_from < end { end = debt.terms.interest_from }
     }

@@ -39,10 +39,6 @@ pub proof fn steady_rate_stays(rates: [Rate], from: Date, until: Date, day: Int)
   require is_steady(rates, from, until), from.day_number() <= day < until.day_number()
 
   claim rate_on(rates, day) == rate_on(rates, from.day_number())
-
-  prove every rate in rates {
-    is_in_force(rate, rates, day) == is_in_force(rate, rates, from.day_number())
-  }
 }
 
 pub proof fn last_rate_takes_over(rates: [Rate], last: Rate, day: Int) {
@@ -53,6 +49,7 @@ pub proof fn last_rate_takes_over(rates: [Rate], last: Rate, day: Int) {
   all = kept + [last]
   prove is_in_force(last, all, day) == (last.from.day_number() <= day)
   if last.from.day_number() <= day {
+    // The last rate has ended all the others.
     prove kept.sum(rate => if is_in_force(rate, all, day) { rate.percent.units } else { 0 }) == 0
   } else {
     prove every rate in rates { is_in_force(rate, all, day) == is_in_force(rate, rates, day) }

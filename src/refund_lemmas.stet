@@ -121,7 +121,6 @@ proof fn same_principal_matches(
   prove held_on_day(after.repayments[..count], case, day)
     == held_on_day(before.repayments, case, day)
   prove held_on_day(after.repayments[count..], case, day) == 0
-  prove held_on_day(after.repayments, case, day) == held_on_day(before.repayments, case, day)
   if 0 <= at < count {
     prove held_on_day(after.repayments[..at], case, day)
       == held_on_day(before.repayments[..at], case, day)
@@ -215,12 +214,13 @@ proof fn period_adds_up(
   limit = started_by(ledger.shares, from)
   part = top_up_for(limit, ledger.repayments, at, case, rate, own)
   days = range_list(from.day_number(), until.day_number())
-  refund_percent_replaces_the_rates(case, ruling, from.day_number())
   prove every day in days {
     rate_on(in_force, day) == rate * multiple_on(case, ruling, day)
       and rate_on(own_rates, day) == own * multiple_on(case, ruling, day)
   } by {
     refund_percent_replaces_the_rates(case, ruling, day)
+
+    // This is why a period ends where the rate changes, if refunds have a percent.
     if is_fixed { rates.steady_rate_stays(in_force, from, until, day) }
   }
 
@@ -241,7 +241,6 @@ proof fn period_adds_up(
   )
   total = days.sum(day => multiple_on(case, ruling, day))
   top_up_scales(limit, ledger.repayments, at, case, rate, own, total)
-  prove top_up_between(ledger, case, ruling, at, from, until) == part * total
   prove days_before(until.day_number()) == days_before(from.day_number()) + days
 }
 
@@ -294,8 +293,6 @@ proof fn same_part_is_matched(
 
   prove every each in ledger.repayments { principal_on(each, day) == unpaid_principal(each) }
   prove owed_on_day(ledger.shares, day) == started_by(ledger.shares, from)
-  prove held_on_day(ledger.repayments, case, day) == held_in(ledger.repayments, case)
-  prove held_on_day(ledger.repayments[..at], case, day) == held_in(ledger.repayments[..at], case)
 }
 
 proof fn held_money_earns_the_claimant_nothing(
@@ -317,17 +314,7 @@ proof fn held_money_earns_the_claimant_nothing(
         * rate_on(rates_under(case, ruling), day)
       >= owed_on_day(ledger.shares, day) * rate_on(rates_under(case, ruling), day)
         - all_earned(ledger, case, ruling, ledger.repayments.size, day)
-  } by {
-    held_money_is_paid_for(ledger, case, ruling, day)
   }
-}
-
-proof fn held_money_is_paid_for(ledger: Ledger, case: Case, ruling: Ruling, day: Int) {
-  spec owed = owed_on_day(ledger.shares, day)
-  spec rate = rate_on(rates_under(case, ruling), day)
-
-  claim max(owed - held_on_day(ledger.repayments, case, day), 0) * rate
-    >= owed * rate - all_earned(ledger, case, ruling, ledger.repayments.size, day)
 }
 
 proof fn shares_earn_at_most(shares: [Debt], case: Case, ruling: Ruling, as_of: Date) {
@@ -389,7 +376,6 @@ proof fn refunds_earn_at_least(
   at = count - 1
   refunds_earn_at_least(ledger, case, ruling, as_of, at)
   one_more_earns(ledger, case, ruling, at, as_of)
-  refund_earns_at_least(ledger, case, ruling, at, as_of)
 }
 
 // What a repayment adds to `all_earned_by`.
@@ -439,12 +425,4 @@ proof fn one_more_earns_that_day(ledger: Ledger, case: Case, ruling: Ruling, at:
   prove held_on_day(ledger.repayments.first_items(at + 1), case, day)
     == held_on_day(ledger.repayments[..at], case, day)
       + if is_refund(each, case) { principal_on(each, day) } else { 0 }
-}
-
-proof fn refund_earns_at_least(ledger: Ledger, case: Case, ruling: Ruling, at: Int, as_of: Date) {
-  require earns_the_rates(ledger, case, ruling), 0 <= at < ledger.repayments.size
-  require ledger.repayments[at].as_of == as_of, is_repayment(ledger.repayments[at], case)
-
-  claim interest_given_up(ledger.repayments[at], case) * 365_000_000
-    >= one_earned_by(ledger, case, ruling, at, as_of)
 }
