@@ -124,14 +124,20 @@ costs up to a few seconds more.
 These hold for both rulings, in every statement that `recompute` returns. The proofs start at
 a `Case` and stop at the `Statement`, so they don't cover reading JSON or printing.
 
+"The award" is the damages less the claimant's own fault. Each category is divided separately, in
+whole cents, so rounding can add a cent for each category to the award or to a defendant's total.
+
 **The claimant**
 - What it has had, counting settlements, plus what it's still owed, less what it must return, is
   never more than the award plus interest.
-- No more comes off a category than the claimant's own percentage, that of the parties not sued, and
-  the larger of the settling parties' percentage and that category's part of their money, each
-  rounded up to a cent. All the rest is owed, as the defendants' shares of that category.
-- If any defendant is jointly liable for the category, that holds without the percentage of the
-  parties not sued.
+- The defendants' shares make up all of a category but for three deductions. None is more than this,
+  rounded up to a cent:
+  - For the claimant's fault, its percentage.
+  - For the parties not sued, their percentage.
+  - For settlements, the settling parties' percentage or that category's part of their money,
+    whichever is larger.
+- If any defendant is jointly liable for a category, no more comes off it than the claimant's fault
+  and that limit for settlements, whatever the fault of the parties not sued.
 - Once the amounts due are paid, it has had from the defendants exactly the judgment and its
   interest, less the interest on refunds. The settlement money that it must return is exactly what's
   above the whole award.
@@ -140,12 +146,13 @@ a `Case` and stop at the `Statement`, so they don't cover reading JSON or printi
 - It has at most one share of each category. Where it's liable only for its own share, that's no
   more than its percentage of the damages, rounded up to a cent. So it has none of the fault of a
   party not sued.
-- Each credit on a share names that share's own defendant as its payer, or one that's jointly liable
-  for it under the case's rules and thresholds.
-- Another defendant comes to owe it money only if it paid that defendant directly that day, or is
-  jointly liable for one of that defendant's shares.
+- The ledger shows it paying only its own shares, and those that it's jointly liable for under the
+  case's rules and thresholds.
+- Another defendant owes it money only if it paid that defendant directly, on the day that the debt
+  starts, or is jointly liable for one of that defendant's shares.
 - Once the amounts due are paid, it has borne exactly its own shares and their interest, give or
-  take the interest on refunds and reimbursements.
+  take the interest on refunds and reimbursements. That interest can make a share cost more when
+  another defendant pays it, even for a defendant that's liable only for its own share.
 
 **Interest**
 
@@ -156,15 +163,15 @@ The rate is the case's, or from the entry date, any `percent` of that ruling's e
   that day times the principal that's still unpaid, on a 365-day year and rounded down once. Refunds
   and reimbursements earn it only if the rules say so, and money that the claimant returned
   needlessly earns none. No debt is credited with more than is due.
-- If the rules give refunds no interest, each earns that same sum on just the part of its principal
-  that the earning shares' unpaid principal reaches that day, after the refunds that the ledger
-  lists before it.
-- With `refund_percent`, refunds alone earn that in place of the rate. On a day when it gives them
-  less in all than the shares earn on as much principal, they also get exactly the difference, in
-  the order that the ledger lists them. None ever earns more than the higher of the two rates.
-- Under any rules, the shares' interest less the refunds' is no more than the rates give, day by
-  day, on the amount by which the earning shares' unpaid principal is above the refunds', plus a
-  cent for each refund.
+- With `refunds_earn_interest` false, refunds still earn each day's rate, but only on as much of
+  their principal as matches the unpaid principal of the shares that earn on that day. They're
+  matched in the order that the ledger lists them.
+- With `refund_percent`, refunds earn that in place of the rate, and no other debt does. On a day
+  when that's less in all than the day's rate on their matched principal, they also get exactly the
+  difference, in the same order. None ever earns more than the higher of the two rates.
+- Under any rules, the claimant keeps no interest on money that it holds, beyond a cent for each
+  refund. After the interest on refunds, it keeps at most each day's rate on the shares' unpaid
+  principal that no refund matches.
 - Interest is added only on the days that `add_interest` says, so unpaid interest earns nothing
   until then. On each of those days up to the statement's, every debt has exactly this added: what
   it had earned by then, less the interest that was paid or added on earlier days.
