@@ -83,3 +83,56 @@ statement is as of 2023-01-01.
 7. **A `refund_percent` of 0 can still earn 10%.** City pays 1,000,000 on 2021-01-01, and Acme has
    all the fault. As of 2022-01-01, Rivera must return 1,100,000.00. The ticket's words give
    1,000,000.00. This is the first open question in NOTES.md.
+
+## 2027-01-07, second review, at e97a06d
+
+I found no new bug. No code has changed since the review above, so its bug is still open.
+
+### What I tried
+- A day-by-day model in Python, of the rules in NOTES.md, against the built command on 5,000 random
+  cases with every rule. Each "Due" line, and both rulings' judgment and interest, agreed to the
+  cent. "The award" and each debt's workings added up. I had read the code before I wrote the model.
+- The same cases with one thing changed. The order of the rates, or a rate that repeats the last,
+  made no difference. The order of the defendants or the categories, or halving each payment,
+  sometimes did. Paying each "Due" line in three shuffled parts always closed the case.
+- The library from another project, with a case built from its types, written as JSON and read back.
+- The command on links, a folder, a slow pipe, its own output, UTF-16, a full disk and closed
+  streams, and on malformed rules and repeated keys in `fault` and `liability_by_category`.
+- Cases that are large in other ways: 2,000 categories, 9,000 rates, 3,000 weekly payments, and 40
+  joint defendants that pay 24 installments each. None took more than about a second. 1,000
+  defendants under `"several"` took 6 s.
+
+### For the owner to decide
+NOTES.md rules none of these out, but each could cost a party money. The case is as in the list
+above, and every payment is made on 2021-01-01.
+
+8. **A defendant that paid through another can lose the interest on its money.** The fault is City
+   60, Acme 40, under `{"joint_above": 50}`, and `reimbursements_earn_interest` is false. Acme pays
+   City 400,000, and City pays Rivera 1,000,000. The appeal finds City 50, Acme 40, Rivera 10. Acme
+   owes Rivera 480,000.00, and gets 400,000.00 back from City. So it bears 80,000 of interest on a
+   share that it paid on the first day, and City keeps the 80,000 that its money earned as a refund.
+9. **The defendant in the middle can lose it too.** Take the same payments, under `"joint"` with
+   `refunds_earn_interest` false, and let the appeal strike the award. Rivera returns 1,000,000.00 to
+   City, but City owes Acme 480,000.00. That's 80,000 of interest on money that only Rivera held.
+10. **A payment that's handed back still counts as paying the others' shares.** This adds to item 1.
+    The fault is City 60, Acme 40. City pays 1,000,000, and Rivera returns it that day. Rivera has
+    had nothing, yet Acme's Collectible figure is 0.00. City owes Rivera 1,000,000.00 and Acme owes
+    City 480,000.00, so City bears only 520,000 of its share of 600,000.
+11. **The order of `defendants`, or paying by two checks, changes who gets a refund.** That matters
+    if a defendant can't pay, and under `refund_percent` it changes the totals too. The fault is City
+    40, Acme 30, Bolt 20, Dunn 10, listed in that order.
+    - Dunn pays 300,000, Bolt 400,000 and City 1,000,000. Rivera must return 120,000.00 to Dunn and
+      nothing to Bolt, which has only its claim on Acme. With the list reversed, they change places.
+    - Dunn pays 350,000, Bolt 450,000 and Acme 450,000. Again Dunn gets 120,000.00 and Bolt nothing.
+      If Acme pays 225,000 twice on that day, Dunn gets 75,000.00 and Bolt 45,000.00.
+12. **Paying the whole Collectible figure may not clear it.** The fault is City 60, Acme 20, Bolt 20,
+    with two categories of 1,000,000, the first under `{"joint_above": 50}`. City pays 1,400,000. As
+    of 2021-01-01, Acme's Collectible figure is 500,000.00. If Acme pays that on the same day, the
+    figure is still 100,000.00. So it isn't the most that Acme can be made to pay Rivera.
+13. **A reimbursement is rounded down many times,** since the ledger holds it as many small debts.
+    Fifty defendants with 2% each pay 20,000 each, in order. The appeal gives the first 25 of them 1%,
+    and the rest 3%. Each of the first 25 is out 10,000, which is 12,000.00 with interest. The first
+    gets 11,997.73, and together they're 27.42 short. With four defendants, it's a cent a line.
+14. **A settlement that's listed twice counts twice, with no warning,** though a repeated defendant
+    or name in `not_sued` is refused. The fault is City 70, Dunn 30, and Dunn settled for 300,000.
+    City owes 840,000.00, or 480,000.00 if that line is repeated.
