@@ -55,6 +55,14 @@ pub fn million_case(defendants: [Name], fault: [(Text, Percent)]) -> Case {
   }
 }
 
+// The same, but those at fault are the defendants, and are all jointly liable.
+pub fn joint_case(fault: [(Text, Percent)]) -> Case {
+  Case {
+    ..million_case(fault.map(((name, _)) => Name(name)), fault),
+    rules: Rules { liability: :joint, settlement_credit: :fault_share },
+  }
+}
+
 // Gives both rulings that entry.
 pub fn entered(case: Case, on: Str, percent: Percent? = none) -> Case {
   entry = Entry { date: date(on), percent }
