@@ -30,10 +30,12 @@ spec fn is_released(party: Str, case: Case) -> Bool {
   any settlement in case.settlements { settlement.party == party }
 }
 
+// There's a defendant, and nobody is listed twice, in one role or in two.
 pub spec fn has_valid_parties(case: Case) -> Bool {
   case.defendants.size > 0
     and case.defendants.all_distinct(defendant => defendant)
     and not is_defendant(case.claimant, case)
+    and case.settlements.all_distinct(settlement => settlement.party)
     and (every settlement in case.settlements { not is_party(settlement.party, case) })
     and case.not_sued.all_distinct(name => name)
     and every name in case.not_sued { not is_party(name, case) and not is_released(name, case) }
