@@ -85,7 +85,7 @@ fn main() {
 | `not_sued` | Optional. The names of any who may be at fault, but were neither sued nor released, such as a driver who fled. |
 | `original`, `revised` | Each ruling's `damages`, with a `category`, an `amount` and an `interest_from` date, and its `fault` in percent, which adds up to 100. The claimant, parties that settled and those not sued may have fault. A category that was struck is listed as 0. |
 | `entry`, in a ruling | Optional. The `date` when its post-judgment interest starts, and optionally a `percent` that replaces `rates` from then on, for every debt under that ruling but a refund that earns `refund_percent`. Both rulings have one or neither does, and the revised one can't be earlier. If the appeal keeps the first date, give it in both. It may be after the statement. |
-| `settlements` | Optional. The `party` and `amount` of each settlement before the judgment. A settlement for 0 is a release like any other. |
+| `settlements` | Optional. The `party` and `amount` of each settlement before the judgment. A settlement for 0 is a release like any other. A case that lists a party twice is refused, so give its total once. |
 | `payments` | Optional. Each one's `date`, `from`, `to` and `amount`. It may go to the claimant, back from the claimant, or between defendants. |
 | `rates` | Each yearly `percent`, and the date that it applies `from`. The list may be empty if both entries have a `percent`, and no debt that needs a rate starts before its entry. |
 | `rules` | The local rules, below. |

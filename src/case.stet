@@ -155,6 +155,7 @@ pub type Stage = original | revised
 pub type Problem =
   | no_defendants
   | repeated_party(Text)
+  | repeated_settlement(party: Text)
   | unknown_party_at_fault(Stage, party: Text)
   | fault_is_not_whole(Stage, total: Percentage)
   | repeated_category(Stage, category: Text)
@@ -178,6 +179,8 @@ Problem is Shown {
     match self {
       :no_defendants => "the case has no defendants"
       :repeated_party(party) => "\"{party}\" is named as more than one party"
+      :repeated_settlement(party) =>
+        "\"{party}\" is listed more than once in settlements: give its total once"
       :unknown_party_at_fault(stage, party) =>
         "the {stage.name} ruling finds fault with \"{party}\", who isn't a party and hasn't settled"
           + ": if it was never sued, list it in not_sued"
@@ -230,6 +233,10 @@ fn Case.validate_parties(self) {
   if first_repeat(@defendants + [@claimant]) is some(party) { fail Problem.repeated_party(party) }
   for settlement in @settlements {
     if @is_litigant(settlement.party) { fail Problem.repeated_party(settlement.party) }
+  }
+
+  if first_repeat(@settlements.map(settlement => settlement.party)) is some(party) {
+    fail Problem.repeated_settlement(party)
   }
 
   if first_repeat(@not_sued) is some(party) { fail Problem.repeated_party(party) }

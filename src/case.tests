@@ -111,9 +111,10 @@ test "totals stay within what can be counted" {
   expect refusal(case => case.payments = [largest]) == "accepted"
   expect refusal(case => case.payments = [largest, payment(1, "City", "Rivera", 0.01)])
     == "the payments {limit}"
-  expect refusal(case => case.settlements =
-      List.filled(2, Settlement { party: "Dunn", amount: most }))
-    == "the settlements {limit}"
+  expect refusal(case => {
+    for party in ["Dunn", "Eads"] { case.settlements.push(Settlement { party, amount: most }) }
+  }) == "the settlements {limit}"
+
   expect refusal(case => {
     case.revised.damages.push(Damages { category: "pain", amount: most, interest_from: day(0) })
   }) == "the revised damages {limit}"

@@ -23,7 +23,7 @@ pub fn generated_case(seed: i128) -> Case {
   defendants = dice.some_of(all_defendants, at_least: 1)
   categories = dice.some_of(all_categories)
   litigants = defendants + [Text("Rivera")]
-  settlers: List<Text> = dice.pick([[], [], ["Dunn"], ["Dunn", "Eads"], ["Dunn", "Eads", "Dunn"]])
+  settlers: List<Text> = dice.pick([[], [], ["Dunn"], ["Dunn", "Eads"], ["Dunn", "Eads", "Ford"]])
   not_sued: List<Text> = dice.pick([[], [], ["Driver"], ["Driver", "Owner"]])
   original_categories = if dice.below(3) == 0 { dice.some_of(categories) } else { categories }
   original = dice.ruling(original_categories, litigants + settlers + not_sued)

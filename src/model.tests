@@ -52,8 +52,7 @@ fn is_joint(case: Case, category: Str, units: Int) -> Bool {
 
 fn Model.enter_judgment(edit self, ruling: Ruling) {
   faults = @case.defendants.map(name => fault(ruling, name))
-  settlers = Set.of(@case.settlements.map(each => Text(each.party))).keys()
-  settled_fault = settlers.sum(name => fault(ruling, name))
+  settled_fault = @case.settlements.sum(each => fault(ruling, each.party))
   not_sued_fault = @case.not_sued.sum(name => fault(ruling, name))
   by_fault = ruling.damages.map(each => {
     divide(each.amount.units, [fault(ruling, "Rivera"), settled_fault, not_sued_fault] + faults)
