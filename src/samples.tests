@@ -23,6 +23,10 @@ pub fn payment(on: Int, from: Str, to: Str, amount: Amount) -> Payment {
   Payment { date: day(on), from, to, amount }
 }
 
+pub fn paid_on(on: Str, from: Str, to: Str, amount: Amount) -> Payment {
+  Payment { date: date(on), from, to, amount }
+}
+
 // Under the revised ruling, City owes 36,500.00 and Acme and Bolt owe half of that each. At 10% a
 // year, City's share earns 10.00 a day, and each of the others earns 5.00.
 pub fn sample_case() -> Case {
