@@ -1,5 +1,5 @@
 // Reads the printed statement back, as the people who pay by it would, on generated cases.
-import ./generated { generated_case, last_day }
+import ./generated { covering_case, generated_case, last_day }
 import /judgment { recompute }
 import ./samples { day, payment }
 
@@ -50,9 +50,38 @@ test "paying each Due line as it's printed leaves only a settlement surplus" (se
     }
 }
 
+// Compares each of the claimant's payments with what a statement just before it said to return.
+fn returns_above_the_refund(case: Case) -> List<Row> {
+  var earlier = Case { ..case, payments: [] }, rows = List<Row>()
+  for each in case.payments.sorted_by(one => one.date) {
+    if each.from == "Rivera" {
+      at = case.defendants.find(each.to) else panic("the claimant pays only defendants")
+      excess = each.amount - recompute(earlier, each.date).revised.positions[at].refund
+      if excess > 0 {
+        rows.push(Row { label: "Rivera to {each.to} on {each.date}", figures: [show(excess)] })
+      }
+    }
+
+    earlier.payments.push(each)
+  }
+
+  rows
+}
+
+test "all that the claimant returned needlessly is listed, in order, and nothing else" (seed: u64) {
+  for case in [generated_case(seed), covering_case(seed)] {
+    expected = returns_above_the_refund(case)
+    sections = sections_of(printed(case))
+    expect sections.size == if expected.is_empty() { 3 } else { 4 }
+
+    // The section's last line is the warning.
+    if not expected.is_empty() { expect sections[1][..sections[1].size - 1] == expected }
+  }
+}
+
 test "the award's columns add up, to the totals of the Due lines" (seed: u64) {
   case = generated_case(seed)
-  [due, award, _] = sections_of(printed(case)) else panic("a statement has three sections")
+  [due, .., award, _] = sections_of(printed(case)) else panic("has at least three sections")
   rows = award[1..]
   judgment_row = rows.find_where(row => row.label == "Judgment") else panic("has a judgment")
   for column, ruling in [case.original, case.revised] {
@@ -80,7 +109,7 @@ test "the award's columns add up, to the totals of the Due lines" (seed: u64) {
 
 test "each defendant's figures are under the right headings" (seed: u64) {
   case = generated_case(seed)
-  rows = sections_of(printed(case))[2]
+  [.., rows] = sections_of(printed(case)) else panic("has a last section")
   expect rows[0]
     == Row { label: "Fault", figures: ["Share", "Interest", "Paid", "Owes", "Collectible"] }
   expect rows[1..].map(row => row.label) == case.defendants.map(name => Text(name))
