@@ -26,6 +26,23 @@ debt's interest and payments. The command exits with 1 if it refuses the case, w
 option or a file that it can't read, and with 3 if it can't write the statement. A closed pipe ends
 it quietly with 141.
 
+### A payment that came back
+
+A case can't say why money came back. So a payment that the claimant hands back still stops
+interest, and still counts as paying any other defendants' shares that it went to. **If a payment
+bounced, leave out both it and its return,** or the claimant will come out short. Whenever the
+claimant paid a defendant more than it then had to return, this follows the "Due" section:
+
+    Returned needlessly under the revised ruling
+      Rivera to City on 2021-01-02  1,000,000.00
+      This earns no interest. If a payment bounced, leave out both it and its return.
+
+It has a line for each such payment's excess, in the order applied, even if that has been repaid.
+
+The library gives no warning of its own. These sums are the debts in the revised `Outcome`'s
+`ledger.repayments` whose `terms.creditor` is the claimant, in the same order. In their `terms`,
+`debtor` is the defendant, `interest_from` is the day of the return, and `amount` is the excess.
+
 ### A case with entries
 
     tmp/judgment examples/entered.json --as-of 2024-01-01 --workings
@@ -211,7 +228,8 @@ src/case_specs.stet.
   owed, and leads to no refund for anyone.
 - That a case is refused if interest would run before the first rate, or if more than a trillion
   is added to principal, and that every other valid case gets a statement, with no overflow or panic.
-- Each position's `fault` and `paid`, reading JSON, and the printed statement.
+- Each position's `fault` and `paid`, reading JSON, and the printed statement, including its list
+  of what was returned needlessly.
 
 Every balance under both rulings is compared with a separate day-by-day model, on generated cases
 with up to 7 defendants, 6 categories and 36 payments, with and without entries. On the same kind of

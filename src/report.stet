@@ -9,11 +9,15 @@ import ./money { Money, show, show_percent }
 
 pub fn summary(case: Case, statement: Statement) -> Text {
   revised = statement.revised
-  [
+  var sections: List<Text> = [
     section("Due on {statement.as_of} under the revised ruling", amounts_due(case, revised)),
+  ]
+  if needless_returns(case, revised) is some(warning) { sections.push(warning) }
+  sections += [
     section("The award", comparison(case, statement)),
     section("Each defendant and the claimant, under the revised ruling", positions(revised)),
-  ].join("\n")
+  ]
+  sections.join("\n")
 }
 
 // Each row is a label, followed by figures.
@@ -45,6 +49,20 @@ fn amounts_due(case: Case, outcome: Outcome) -> List<List<Text>> {
   dues.retain(((_, amount)) => amount > 0)
   if dues.is_empty() { return [["Nobody owes anything."]] }
   dues.map(((words, amount)) => [words, show(amount)])
+}
+
+// A case can't say why money came back. If a payment bounced, its interest shouldn't have stopped.
+fn needless_returns(case: Case, outcome: Outcome) -> Text? {
+  var rows = List<List<Text>>()
+  for debt in outcome.ledger.repayments {
+    terms = debt.terms
+    if terms.creditor != case.claimant { continue }
+    rows.push(["{terms.creditor} to {terms.debtor} on {terms.interest_from}", show(terms.amount)])
+  }
+
+  if rows.is_empty() { return none }
+  section("Returned needlessly under the revised ruling", rows)
+    + "  This earns no interest. If a payment bounced, leave out both it and its return.\n"
 }
 
 fn comparison(case: Case, statement: Statement) -> List<List<Text>> {
