@@ -67,6 +67,12 @@ pub fn joint_case(fault: [(Text, Percent)]) -> Case {
   }
 }
 
+// A `joint_case` in which those defendants pay Rivera, in that order, on 2021-01-01.
+pub fn paid_at_once(fault: [(Text, Percent)], checks: [(Text, Amount)]) -> Case {
+  payments = checks.map(((from, amount)) => paid_on("2021-01-01", from, "Rivera", amount))
+  Case { ..joint_case(fault), payments }
+}
+
 // Gives both rulings that entry.
 pub fn entered(case: Case, on: Str, percent: Percent? = none) -> Case {
   entry = Entry { date: date(on), percent }

@@ -1,0 +1,46 @@
+// What a defendant is owed for paying other defendants' shares.
+import ./case { Case }
+import /judgment { recompute }
+import ./money { Amount, Money, Percent, Percentage, whole }
+import ./samples { date, due_lines, paid_at_once }
+
+test "two defendants that are out as much from the same day are owed as much" {
+  var case = paid_at_once(
+    [("City", 25), ("Acme", 25), ("Bolt", 25), ("Dunn", 25)],
+    [("City", 250_000), ("Acme", 250_000), ("Bolt", 250_000), ("Dunn", 250_000)],
+  )
+  case.revised.fault = Map.of_pairs([("City", 10), ("Acme", 10), ("Bolt", 40), ("Dunn", 40)])
+  expect due_lines(case, "2023-01-01") == [
+    "Bolt owes City 90,000.00",
+    "Bolt owes Acme 90,000.00",
+    "Dunn owes City 90,000.00",
+    "Dunn owes Acme 90,000.00",
+  ]
+}
+
+// Each pays an equal share. The appeal moves half of the first half's fault to the rest.
+fn shifted_on_appeal(names: [Text]) -> Case {
+  fault = whole / names.size
+  var case = paid_at_once(
+    names.map(name => (name, Percent(Percentage.units(fault)))),
+    names.map(name => (name, Amount(Money.units(100_000_000 / names.size)))),
+  )
+  for at, name in names {
+    case.revised.fault[name] =
+      Percentage.units(if at < names.size / 2 { fault / 2 } else { fault * 3 / 2 })
+  }
+
+  case
+}
+
+test "among fifty defendants, each loses less than a cent for each that owes it" {
+  names = List.filled_by(50, at => "D{at + 1}")
+  case = shifted_on_appeal(names)
+  listed = recompute(case, date("2023-01-01")).revised.reimbursements
+  expect due_lines(case, "2023-01-01").size == 625
+  for name in names[..25] {
+    owed = listed.filter(each => each.to == name)
+    expect owed.map(each => each.from) == names[25..]
+    expect 11_999.75 <= owed.sum(each => each.amount) <= 12_000
+  }
+}
