@@ -8,8 +8,8 @@ import ./src/award { owes_all_not_released, takes_off_no_more }
 import ./src/case { is_valid }
 import ./src/debt
 import ./src/ledger {
-  earns_the_rates, has_added_interest, has_grounds_for_repayments, is_credited_when_paid,
-  keeps_no_interest_on_held_money,
+  earns_the_rates, has_added_interest, has_grounds_for_repayments, has_one_cover_a_day,
+  is_credited_when_paid, keeps_no_interest_on_held_money,
 }
 import ./src/money
 import ./src/outcome {
@@ -95,6 +95,7 @@ spec fn keeps_the_rules(outcome: Outcome, case: Case, ruling: Ruling, as_of: Dat
     and divides_interest_at_entry(outcome, case, ruling, as_of)
     and is_credited_when_paid(outcome.ledger, case.payments)
     and has_grounds_for_repayments(outcome.ledger, case, ruling)
+    and has_one_cover_a_day(outcome.ledger.repayments)
     and dues_match_the_debts(outcome, case, ruling)
     and dues_add_up(outcome)
     and claimant_gets_the_judgment(outcome, case)

@@ -72,6 +72,7 @@ internal fn Ledger.new(case: Case, ruling: Ruling, award: Award, as_of: Date) ->
   claim if succeeds { earns_the_rates(result, case, ruling) }
   claim if succeeds { keeps_no_interest_on_held_money(result, case, ruling, as_of) }
   claim if succeeds { has_grounds_for_repayments(result, case, ruling) }
+  claim if succeeds { has_one_cover_a_day(result.repayments) }
   claim if succeeds { has_added_interest(result, case, ruling, as_of) }
   claim if succeeds {
     every debt in result.shares { follows_rates(debt.schedule, rates_under(case, ruling)) }

@@ -12,9 +12,9 @@ import ./case {
 import ./debt { Debt, Terms, earned_by, simple_interest_by }
 import ./ledger {
   Ledger, cash_in, cash_of, cost_to, earns_the_rates, has_added_interest,
-  has_grounds_for_repayments, has_no_repeats, is_awarded, is_between_parties, is_credited_when_paid,
-  is_fairly_paid, is_liable, is_repayment, is_share_in, keeps_no_interest_on_held_money, paid_out,
-  principal_of,
+  has_grounds_for_repayments, has_no_repeats, has_one_cover_a_day, is_awarded, is_between_parties,
+  is_credited_when_paid, is_fairly_paid, is_liable, is_repayment, is_share_in,
+  keeps_no_interest_on_held_money, paid_out, principal_of,
 }
 import ./money { Money, Percent }
 import ./rates { follows_rates }
@@ -71,6 +71,7 @@ pub fn outcome_of(case: Case, ruling: Ruling, as_of: Date) -> Outcome {
   claim if succeeds { divides_interest_at_entry(result, case, ruling, as_of) }
   claim if succeeds { is_credited_when_paid(result.ledger, case.payments) }
   claim if succeeds { has_grounds_for_repayments(result.ledger, case, ruling) }
+  claim if succeeds { has_one_cover_a_day(result.ledger.repayments) }
   claim if succeeds { dues_match_the_debts(result, case, ruling) }
   claim if succeeds { dues_add_up(result) }
   claim if succeeds { claimant_gets_the_judgment(result, case) }

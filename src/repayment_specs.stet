@@ -28,6 +28,24 @@ spec fn has_grounds(repayment: Terms, shares: [Debt], case: Case, ruling: Ruling
   }
 }
 
+// Whether all that one defendant came to owe another on one day, for paying its shares, is one
+// debt. Each debt's interest is rounded down, so every further one could cost the creditor a cent.
+pub spec fn has_one_cover_a_day(repayments: [Debt]) -> Bool {
+  every at, one in repayments {
+    every index, other in repayments {
+      at == index or not are_covers_of_one_day(one.terms, other.terms)
+    }
+  }
+}
+
+spec fn are_covers_of_one_day(one: Terms, other: Terms) -> Bool {
+  one.basis is :cover
+    and other.basis is :cover
+    and one.debtor == other.debtor
+    and one.creditor == other.creditor
+    and one.interest_from == other.interest_from
+}
+
 spec fn has_paid_off(defendant: Str, shares: [Debt], date: Date) -> Bool {
   every debt in shares { debt.terms.debtor != defendant or is_paid_off_by(debt, date) }
 }
