@@ -128,6 +128,10 @@ proportion to their own, under either `settlement_credit`. If there are none, th
 The statement shows that as "Less the fault of parties not sued", and the library gives it as
 `not_sued_share`, in an `Outcome` and in each `Category`.
 
+All that one defendant comes to owe another on one day, for paying its shares, is one debt in the
+workings and in the library's `ledger`, and its interest is rounded down once. Debts from different
+days stay apart, and each can lose a fraction of a cent.
+
 So that no sum can overflow, a rate is at most 100%, and the payments, the settlements and each
 ruling's damages each add up to at most a trillion. So does the interest that's added to principal
 under each ruling, counting all its debts.

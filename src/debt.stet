@@ -154,6 +154,13 @@ internal fn Debt.advance(edit self, date: Date) {
   @as_of = date
 }
 
+// Adds to the amount that's owed, before any day of interest has run.
+internal fn Debt.enlarge(edit self, amount: NonNegative) {
+  require @as_of <= @terms.interest_from
+
+  @terms.amount += amount
+}
+
 // Adds interest that the schedule doesn't give. It's unrounded, in cents times `accrual_scale`.
 internal fn Debt.pass_on(edit self, exact: i128) {
   require exact >= 0

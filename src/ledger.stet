@@ -651,7 +651,21 @@ fn transfer(edit repayments: List<Debt>, context: Context, funds: Funds, basis: 
     interest_from: funds.date,
   }
 
-  repayments.push(Debt(terms, schedule_for(context, terms), funds.date))
+  // A day's covers are one debt, so that their interest is rounded down once.
+  if basis is :cover
+      and repayments.find_last_where(debt => is_cover_by(debt.terms, funds)) is some(at) {
+    repayments[at].enlarge(excess)
+  } else {
+    repayments.push(Debt(terms, schedule_for(context, terms), funds.date))
+  }
+}
+
+// Whether the debt is for what the funds' payer paid of their payee's shares, on their day.
+fn is_cover_by(terms: Terms, funds: Funds) -> Bool {
+  terms.basis is :cover
+    and terms.interest_from == funds.date
+    and terms.debtor == funds.to
+    and terms.creditor == funds.from
 }
 
 fn schedule_for(context: Context, repayment: Terms) -> Frozen<Schedule> {

@@ -90,7 +90,7 @@ test "what's above the whole judgment comes back from the claimant" {
 
 test "nobody is left covering a share that its debtor pays on the same day" {
   case = paid_jointly([payment(0, "Acme", "Rivera", 36_500), payment(0, "City", "Rivera", 36_500)])
-  expect open_debts(case, 0) == ["Bolt to Acme: 6083.33 + 0.00", "Bolt to Acme: 12166.67 + 0.00"]
+  expect open_debts(case, 0) == ["Bolt to Acme: 18250.00 + 0.00"]
 }
 
 test "an excess pays only the categories that its payer is jointly liable for" {
@@ -163,11 +163,7 @@ test "money that's freed from a cover pays its owner's debts before it covers an
     payment(0, "Rivera", "City", 2000),
     payment(0, "Acme", "Rivera", 18_250),
   ])
-  expect open_debts(case, 0) == [
-    "Bolt to Rivera: 10250.00 + 0.00",
-    "Bolt to City: 5000.00 + 0.00",
-    "Bolt to City: 3000.00 + 0.00",
-  ]
+  expect open_debts(case, 0) == ["Bolt to Rivera: 10250.00 + 0.00", "Bolt to City: 8000.00 + 0.00"]
 }
 
 test "a cover is replaced for a refund only once all that the payer is liable for is paid" {
@@ -178,8 +174,7 @@ test "a cover is replaced for a refund only once all that the payer is liable fo
   case.payments.push(payment(0, "City", "Rivera", 54_750 + 9125 + 18_250 + 100))
   expect open_debts(case, 0) == [
     "City to Acme: 9025.00 + 0.00",
-    "Bolt to Acme: 9125.00 + 0.00",
-    "Bolt to Acme: 9125.00 + 0.00",
+    "Bolt to Acme: 18250.00 + 0.00",
     "Bolt to City: 18250.00 + 0.00",
     "Rivera to Acme: 100.00 + 0.00",
   ]

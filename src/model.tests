@@ -211,6 +211,13 @@ fn Model.pay(edit self, pick: Pick, cents: Int) -> Int {
 
 fn Model.hand_over(edit self, from: Str, to: Str, cents: Int, kind: Kind) {
   principal = @pay(own(from, to), cents)
+  for edit debt in @debts {
+    if kind == :cover and debt.first_day == @today and own(to, from, [:cover]).has(debt) {
+      debt.principal += principal
+      return
+    }
+  }
+
   earns_interest = from != "Rivera"
     and if to == "Rivera" {
       @case.rules.refunds_earn_interest

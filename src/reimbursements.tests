@@ -2,7 +2,8 @@
 import ./case { Case }
 import /judgment { recompute }
 import ./money { Amount, Money, Percent, Percentage, whole }
-import ./samples { date, due_lines, paid_at_once }
+import ./report
+import ./samples { date, due_lines, paid_at_once, paid_on }
 
 test "two defendants that are out as much from the same day are owed as much" {
   var case = paid_at_once(
@@ -16,6 +17,34 @@ test "two defendants that are out as much from the same day are owed as much" {
     "Dunn owes City 90,000.00",
     "Dunn owes Acme 90,000.00",
   ]
+}
+
+test "a day's covers are one debt in the workings, even if it's repaid in between" {
+  var case = paid_at_once([("City", 60), ("Acme", 40)], [("City", 700_000)])
+  case.payments += [
+    paid_on("2021-01-01", "Acme", "City", 100_000),
+    paid_on("2021-01-01", "City", "Acme", 1000),
+    paid_on("2021-01-01", "City", "Rivera", 50_000),
+    paid_on("2022-01-01", "City", "Rivera", 20_000),
+  ]
+  expect report.workings(recompute(case, date("2023-01-01"))).ends_with("""
+    Acme to City: paid on its behalf
+      Principal                           150,000.00
+      Interest from 2021-01-01             10,000.00
+      Acme paid principal on 2021-01-01  -100,000.00
+      Balance                              60,000.00
+
+    Acme to City: overpayment
+      Principal                 1,000.00
+      Interest from 2021-01-01    200.00
+      Balance                   1,200.00
+
+    Acme to City: paid on its behalf
+      Principal                 20,000.00
+      Interest from 2022-01-01   2,000.00
+      Balance                   22,000.00
+
+    """)
 }
 
 // Each pays an equal share. The appeal moves half of the first half's fault to the rest.
