@@ -116,6 +116,22 @@ pub fn restitution_case(seed: i128) -> Case {
   case
 }
 
+// Few of those have one payment free the money of several defendants. Here most do, since the
+// defendants tend to pay more than their shares, and those least at fault pay first.
+pub fn freeing_case(seed: i128) -> Case {
+  var case = covering_case(seed), dice = Dice.new(seed + 1)
+  total = case.revised.damages.sum(damages => damages.amount.units)
+  case.payments.retain(each => each.to != "Rivera")
+  days = case.defendants.map(_ => dice.day()).sorted()
+  for at, name in case.defendants.sorted_by(name => case.revised.fault_of(name)) {
+    share = total * case.revised.fault_of(name).units / whole
+    amount = Money.units(share / 2) + dice.amount(2 * share + 1)
+    case.payments.push(payment(days[at], name, "Rivera", amount))
+  }
+
+  case
+}
+
 fn Dice.new(seed: i128) -> Dice {
   var dice = Dice { rng: random.new(seed), scale: 0, days: [0, last_day] }
   dice.scale = dice.pick([30, 100_000, 1_000_000_000_000])

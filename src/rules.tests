@@ -1,7 +1,9 @@
 // Tries each rule in NOTES.md on generated cases, using only what a caller of the library sees.
 import random
-import ./case { AddInterest, Case, Payment }
-import ./generated { covering_case, generated_case, last_day, refunding_case, restitution_case }
+import ./case { AddInterest, Case, Name, Payment }
+import ./generated {
+  covering_case, freeing_case, generated_case, last_day, refunding_case, restitution_case,
+}
 import /judgment { Outcome, recompute }
 import ./money { Money, Percent, whole }
 import ./samples { day, entered, payment }
@@ -9,7 +11,13 @@ import ./samples { day, entered, payment }
 fn outcome_on(case: Case, on: Int = last_day) -> Outcome { recompute(case, day(on)).revised }
 
 fn each_kind_of_case(seed: u64) -> List<Case> {
-  [generated_case(seed), covering_case(seed), refunding_case(seed), restitution_case(seed)]
+  [
+    generated_case(seed),
+    covering_case(seed),
+    freeing_case(seed),
+    refunding_case(seed),
+    restitution_case(seed),
+  ]
 }
 
 // Returns the case once everyone has paid what's due on the last day, in an order that the seed
@@ -267,4 +275,36 @@ test "the order of rates, and of payments on different days, doesn't matter" (se
   shuffled.payments = days.flat_map(same => copy same)
   rng.shuffle(edit shuffled.rates)
   expect recompute(shuffled, day(last_day)) == recompute(case, day(last_day))
+}
+
+// The totals, and then each of those defendants' amounts.
+fn amounts_in(outcome: Outcome, names: [Name]) -> List<Money> {
+  var amounts: List<Money> = [
+    outcome.judgment,
+    outcome.interest,
+    outcome.still_owed,
+    outcome.must_return,
+  ]
+  for name in names {
+    position =
+      outcome.positions.first_where(each => each.defendant == name) else panic("has a position")
+    amounts += [position.share, position.owes, position.collectible, position.refund]
+    owed = outcome.reimbursements.filter(each => each.from == name)
+    amounts += names.map(to => owed.filter(each => each.to == to).sum(each => each.amount))
+  }
+
+  amounts
+}
+
+test "the order of defendants changes no amount, except by rounding" (seed: u64) {
+  for case in each_kind_of_case(seed) {
+    var shuffled = copy case, rng = random.new(seed)
+    rng.shuffle(edit shuffled.defendants)
+    before = amounts_in(outcome_on(case), case.defendants)
+    after = amounts_in(outcome_on(shuffled), case.defendants)
+
+    // Each category and each payment is divided among the defendants, in whole cents.
+    odd_cents = (case.revised.damages.size + case.payments.size) * case.defendants.size
+    for at, amount in after { expect (amount - before[at]).units.abs() <= odd_cents }
+  }
 }
