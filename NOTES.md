@@ -26,6 +26,7 @@ In all of these, interest that's been added to principal counts as principal.
 9. Adding interest to principal changes nobody's balance on that day. No cent of interest is added
    twice, or after it was paid.
 10. A debt's unpaid interest earns nothing until a day on which the rules add it.
+11. The order of `defendants` changes no amount, except by rounding.
 
 ## Other rules
 - Interest is on a 365-day year, and is simple between the days on which it's added to principal.
@@ -73,12 +74,18 @@ In all of these, interest that's been added to principal counts as principal.
 - A payment to the claimant goes to these, in order:
   1. The payer's own shares, and then anything else that it owes the claimant.
   2. What other defendants have paid toward those shares. That frees their money, which is applied
-     again as theirs on that day, by steps 1, 3 and 5, in the order that the defendants are listed.
-     None is freed for a refund while the payer is liable for an unpaid share.
+     again as theirs on that day, by steps 1, 3 and 5. None is freed for a refund while the payer is
+     liable for an unpaid share.
   3. The other shares that it's jointly liable for, in proportion to what each defendant still owes.
      Each then owes the payer that much, from that day.
   4. The rest of step 2.
   5. A refund, which the claimant owes from that day.
+- When one payment frees the money of several defendants, those jointly liable for the fewest
+  categories have theirs applied first. A category of 0 isn't counted, but one that's been paid is.
+- Those jointly liable for the same categories go together. Each pays its own debts to the claimant.
+  Then they pay the unpaid shares in proportion to what each has left, and the rest is refunded.
+  Their refunds arise in the order of their names, by code point, so "D10" comes before "D2", and
+  "Zeta" before "acme".
 - Freed money skips step 2, so a defendant can be due a refund while it still owes a reimbursement.
 - Among one party's debts, the one whose interest starts first is paid first, and on a tie the one
   that the ruling lists first. `apply_payments` runs through all their interest, or principal, first.

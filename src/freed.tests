@@ -1,7 +1,8 @@
 // Where one payment frees the money of several defendants that had covered its payer's share.
 import ./case { Case, Damages }
+import /judgment { recompute }
 import ./money { Amount, Percent }
-import ./samples { due_lines, paid_at_once }
+import ./samples { date, due_lines, paid_at_once, paid_on }
 
 // Expects just those lines to be due, with `defendants` in either order.
 fn expect_dues(case: Case, lines: [Text]) {
@@ -33,6 +34,35 @@ test "their refunds earn any refund_percent" {
     owed_by_acme
       + ["Rivera must return to Bolt 172,800.00", "Rivera must return to Dunn 86,400.00"],
   )
+}
+
+test "their refunds arise in the order of their names" {
+  var case = freed_by_city([("City", 500_000)])
+  if each(false, true) { case.defendants.reverse() }
+  repayments = recompute(case, date("2023-01-01")).revised.ledger.repayments
+  expect repayments.filter(debt => debt.terms.debtor == "Rivera").map(debt => debt.terms.creditor)
+    == ["Bolt", "Dunn"]
+}
+
+test "each pays its own debts to the claimant before they divide the shares" {
+  // That leaves Bolt with 112,500, like Dunn.
+  var case = freed_by_city([("City", 500_000)])
+  case.payments.insert(2, paid_on("2021-01-01", "Rivera", "Bolt", 112_500))
+  expect_dues(case, [
+    "Rivera must return to Bolt 76,500.00",
+    "Rivera must return to Dunn 76,500.00",
+    "Acme owes Bolt 220,500.00",
+    "Acme owes Dunn 139,500.00",
+  ])
+}
+
+test "a category that was struck sets nobody apart" {
+  var case = freed_by_city([("City", 500_000)])
+  case.revised.fault = Map.of_pairs([("City", 50), ("Acme", 30), ("Bolt", 12), ("Dunn", 8)])
+  lines = due_lines(case, "2023-01-01")
+  case.revised.damages.push(Damages { ..case.revised.damages[0], category: "pain", amount: 0 })
+  case.rules.liability_by_category["pain"] = :joint_at_least(10)
+  expect_dues(case, lines)
 }
 
 test "those liable for the fewest categories have their money applied first" {

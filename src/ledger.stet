@@ -423,41 +423,82 @@ fn Ledger.replace_covers(edit self, context: Context, funds: Funds) -> NonNegati
     owed(@repayments, context, Funds { ..funds, to: creditor }, funds.from, only: :cover)
   })
 
+  var offers = List<Funds>()
+  for at, amount in money.spread(funds.amount, limits) {
+    if amount > 0 { offers.push(Funds { ..funds, from: defendants[at], amount }) }
+  }
+
+  offers.sort_by(offer => joint_category_count(context, offer.from))
   var replaced: Money = 0
-  for at, portion in money.spread(funds.amount, limits) {
+  for group in offers.chunks_by(offer => joint_category_count(context, offer.from)) {
     invariant has_applied(self, old self, context, funds.date, funds.from, funds.to, replaced.units)
 
-    if portion == 0 { continue }
-    amount = @usable_part(context, funds.of(portion), defendants[at])
-    repaid = Funds { ..funds, to: defendants[at], amount }
+    replaced += @free_together(context, funds, group)
+  }
+
+  replaced
+}
+
+// More fault never makes a defendant liable for less, so two with the same count are jointly liable
+// for the same categories. Nobody is liable for one that was struck.
+fn joint_category_count(context: Context, defendant: Str) -> Int {
+  fault = context.ruling.fault_of(defendant)
+  context.ruling.damages.count(damages => {
+    damages.amount > 0 and is_jointly_liable(context.case.rules, damages.category, fault)
+  })
+}
+
+// Frees up to that much of the money of defendants that are jointly liable for the same categories,
+// and applies it again. Returns how much of the funds that took.
+fn Ledger.free_together(edit self, context: Context, funds: Funds, offers: [Funds]) -> NonNegative {
+  proved require is_paid_to_claimant(funds, context) and are_owed_to_claimant(@shares, context)
+
+  var parts = @usable_parts(context, offers)
+  for part in parts { @apply_freed(context, part.offer.of(part.usable)) }
+
+  // The rest would be refunded. While the payer is liable for an unpaid share, that would leave the
+  // share earning interest after the claimant had collected it.
+  is_liable_for_more = @shares.any(debt => {
+    debt.balance() > 0 and is_liable(context.case.rules, context.ruling, funds.from, debt.terms)
+  })
+
+  parts.sort_by(part => part.offer.from[..])
+  var replaced: Money = 0
+  for part in parts {
+    amount = if is_liable_for_more { part.usable } else { part.offer.amount }
+    repaid = Funds { ..funds, to: part.offer.from, amount }
     taken = pay_down(edit @repayments, context, repaid, funds.from, only: :cover)
-    var freed = Funds { ..funds, from: defendants[at], amount: taken }
-    freed.amount -= @pay_own_debts(context, freed)
-    freed.amount -= @cover_others(context, freed)
-    transfer(edit @repayments, context, freed, :overpayment)
+    @apply_freed(context, part.offer.of(taken - part.usable))
     replaced += taken
   }
 
   replaced
 }
 
-// Returns how much of the funds may replace the creditor's cover. While the payer is liable for an
-// unpaid share that the creditor isn't, that's only what the freed money can pay off. The rest
-// would be refunded, and leave that share earning interest after the claimant had collected it.
-fn Ledger.usable_part(self, context: Context, funds: Funds, creditor: Str) -> NonNegative {
-  claim result <= funds.amount
+// Money that a payment could free, and how much of that would pay debts to the claimant.
+data Freed { offer: Funds, usable: NonNegative }
 
-  is_liable_for_more = @shares.any(debt => {
-    debt.balance() > 0
-      and is_liable(context.case.rules, context.ruling, funds.from, debt.terms)
-      and not is_liable(context.case.rules, context.ruling, creditor, debt.terms)
-  })
+// Each offer goes to its owner's own debts, and then they divide the unpaid shares in proportion to
+// what each has left. Their owners have to be liable for the same unpaid shares.
+fn Ledger.usable_parts(self, context: Context, offers: [Funds]) -> List<Freed> {
+  own = offers.map(offer => min(offer.amount, owed(@repayments, context, offer, offer.from)))
+  left = List.filled_by(offers.size, at => offers[at].amount - own[at])
+  unpaid = context.case.defendants.sum(debtor => owed(@shares, context, offers[0], debtor))
+  for_shares = money.spread(unpaid, left)
+  List.filled_by(offers.size, at => Freed { offer: offers[at], usable: own[at] + for_shares[at] })
+}
 
-  if not is_liable_for_more { return funds.amount }
+// Applies freed money as a payment by its owner, except that it replaces no cover in turn.
+fn Ledger.apply_freed(edit self, context: Context, funds: Funds) {
+  proved require is_paid_to_claimant(funds, context) and are_owed_to_claimant(@shares, context)
 
-  freed = Funds { ..funds, from: creditor }
-  shares = context.case.defendants.sum(debtor => owed(@shares, context, freed, debtor))
-  min(funds.amount, shares + owed(@repayments, context, freed, creditor))
+  claim has_applied(self, old self, context, funds.date, funds.from, funds.to, funds.amount.units)
+
+  if funds.amount == 0 { return }
+
+  var left = funds.of(funds.amount - @pay_own_debts(context, funds))
+  left.amount -= @cover_others(context, left)
+  transfer(edit @repayments, context, left, :overpayment)
 }
 
 // Spreads the funds over the other defendants, in proportion to how much of their shares the payer

@@ -1,7 +1,9 @@
 // A slow model of the rules in README.md and NOTES.md. It counts in cents, adds interest one day at
 // a time, and calls nothing in the library.
 import ./case { Case, Entry, Payment, Ruling }
-import ./generated { covering_case, generated_case, last_day, refunding_case, restitution_case }
+import ./generated {
+  covering_case, freeing_case, generated_case, last_day, refunding_case, restitution_case,
+}
 import /judgment { Outcome, recompute }
 import ./samples { day }
 
@@ -24,7 +26,14 @@ data Owed {
 
 fn Owed.balance(self) -> Int { @principal + Int(@interest / scale) }
 
-type Model { case: Case, entry: Entry?, debts: List<Owed> = [], surplus: Int = 0, today: Int = 0 }
+type Model {
+  case: Case,
+  entry: Entry?,
+  joint_categories: List<List<Text>> = [],  // For each defendant.
+  debts: List<Owed> = [],
+  surplus: Int = 0,
+  today: Int = 0,
+}
 
 // The largest remainder method, a cent at a time.
 fn divide(cents: Int, weights: [Int]) -> List<Int> {
@@ -52,6 +61,9 @@ fn is_joint(case: Case, category: Str, units: Int) -> Bool {
 
 fn Model.enter_judgment(edit self, ruling: Ruling) {
   faults = @case.defendants.map(name => fault(ruling, name))
+  awarded = ruling.damages.filter(each => each.amount > 0).map(each => Text(each.category))
+  @joint_categories =
+    faults.map(units => awarded.filter(category => is_joint(@case, category, units)))
   settled_fault = @case.settlements.sum(each => fault(ruling, each.party))
   not_sued_fault = @case.not_sued.sum(name => fault(ruling, name))
   by_fault = ruling.damages.map(each => {
@@ -241,38 +253,59 @@ fn Model.prorate(self, cents: Int, picks: [Pick]) -> List<Int> {
   divide(min(cents, totals.sum()), totals)
 }
 
-// `is_freed` says that the money had covered a share, and isn't a new payment.
-fn Model.pay_claimant(edit self, payer: Str, cents: Int, is_freed: Bool) {
-  var left = @pay(own(payer, "Rivera", [:overpayment]), @pay(own(payer, "Rivera", [:share]), cents))
-  if not is_freed { left = @replace_covers(payer, left) }
+fn Model.pay_claimant(edit self, payer: Str, cents: Int) {
+  var left = @replace_covers(payer, @pay_own_debts(payer, cents))
+  left = @replace_covers(payer, @cover(payer, left))
+  @hand_over(payer, "Rivera", left, :overpayment)
+}
+
+// This and the next two return what's left over.
+fn Model.pay_own_debts(edit self, payer: Str, cents: Int) -> Int {
+  @pay(own(payer, "Rivera", [:overpayment]), @pay(own(payer, "Rivera", [:share]), cents))
+}
+
+fn Model.cover(edit self, payer: Str, cents: Int) -> Int {
+  var left = cents
   others = @case.defendants.map(name => Pick { ..own(name, "Rivera", [:share]), payer })
-  for at, part in @prorate(left, others) {
+  for at, part in @prorate(cents, others) {
     left -= part - @pay(others[at], part)
     @hand_over(payer, others[at].debtor, part, :cover)
   }
 
-  if not is_freed { left = @replace_covers(payer, left) }
-  @hand_over(payer, "Rivera", left, :overpayment)
+  left
 }
 
-// Returns what's left over.
 fn Model.replace_covers(edit self, payer: Str, cents: Int) -> Int {
   var left = cents
-  covers = @case.defendants.map(name => own(payer, name, [:cover]))
-  for at, portion in @prorate(cents, covers) {
-    creditor = covers[at].creditor
-    open = @debts.filter(debt => debt.creditor == "Rivera" and debt.balance() > 0)
-    part = if open.all(debt => debt.payers.has(creditor) or not debt.payers.has(payer)) {
-      portion
-    } else {
-      min(portion, open.filter(debt => debt.payers.has(creditor)).sum(debt => debt.balance()))
+  names = @case.defendants
+  portions = @prorate(cents, names.map(name => own(payer, name, [:cover])))
+  for categories in Set.of(@joint_categories).keys().sorted_by(each => each.size) {
+    group = List
+      .filled_by(names.size, at => at)
+      .filter(at => @joint_categories[at] == categories and portions[at] > 0)
+    if group.is_empty() { continue }
+
+    spare = group.map(at => @pay_own_debts(names[at], portions[at]))
+    parts = divide(min(spare.sum(), @unpaid_shares(names[group[0]])), spare)
+    var unused = Map<Int, Int>()
+    for index, at in group {
+      unused[at] = spare[index] - parts[index] + @cover(names[at], parts[index])
     }
 
-    left -= part - @pay(covers[at], part)
-    @pay_claimant(creditor, part, is_freed: true)
+    for at in group.sorted_by(each => names[each]) {
+      rest = unused.get(at) else panic("is in the group")
+      refund = if @unpaid_shares(payer) == 0 { rest } else { 0 }
+      freed = portions[at] - rest + refund
+      left -= freed - @pay(own(payer, names[at], [:cover]), freed)
+      @hand_over(names[at], "Rivera", refund, :overpayment)
+    }
   }
 
   left
+}
+
+fn Model.unpaid_shares(self, payer: Str) -> Int {
+  @debts.filter(debt => debt.kind == :share and debt.payers.has(payer)).sum(debt => debt.balance())
 }
 
 fn modeled(case: Case, ruling: Ruling, as_of: Int) -> Model {
@@ -282,7 +315,7 @@ fn modeled(case: Case, ruling: Ruling, as_of: Int) -> Model {
     if model.adds_interest_today() { model.add_interest() }
     for each in case.payments.filter(payment => payment.date == day(model.today)) {
       if each.to == "Rivera" {
-        model.pay_claimant(each.from, each.amount.units, is_freed: false)
+        model.pay_claimant(each.from, each.amount.units)
       } else {
         model.hand_over(each.from, each.to, each.amount.units, :overpayment)
       }
@@ -328,6 +361,10 @@ test "both rulings' outcomes match the model, to the cent" (seed: u64, days_late
 
 test "they match it where defendants cover one another's shares" (seed: u64, days_later: u8) {
   expect_to_match(covering_case(seed), last_day + Int(days_later))
+}
+
+test "they match it where a payment frees several defendants' money" (seed: u64, days_later: u8) {
+  expect_to_match(freeing_case(seed), last_day + Int(days_later))
 }
 
 test "they match it where refunds earn only as the unpaid shares do" (seed: u64, days_later: u8) {
