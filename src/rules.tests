@@ -296,15 +296,25 @@ fn amounts_in(outcome: Outcome, names: [Name]) -> List<Money> {
   amounts
 }
 
+fn expect_same_amounts(case: Case, defendants: List<Name>) {
+  before = amounts_in(outcome_on(case), case.defendants)
+  after = amounts_in(outcome_on(Case { ..case, defendants }), case.defendants)
+
+  // Each category and each payment is divided among the defendants, in whole cents. By the last
+  // day, interest can have tripled an odd cent.
+  odd_cents = (case.revised.damages.size + case.payments.size) * defendants.size
+  for at, amount in after { expect (amount - before[at]).units.abs() <= 3 * odd_cents }
+}
+
 test "the order of defendants changes no amount, except by rounding" (seed: u64) {
   for case in each_kind_of_case(seed) {
-    var shuffled = copy case, rng = random.new(seed)
-    rng.shuffle(edit shuffled.defendants)
-    before = amounts_in(outcome_on(case), case.defendants)
-    after = amounts_in(outcome_on(shuffled), case.defendants)
-
-    // Each category and each payment is divided among the defendants, in whole cents.
-    odd_cents = (case.revised.damages.size + case.payments.size) * case.defendants.size
-    for at, amount in after { expect (amount - before[at]).units.abs() <= odd_cents }
+    var defendants = copy case.defendants, rng = random.new(seed)
+    rng.shuffle(edit defendants)
+    expect_same_amounts(case, defendants)
   }
+}
+
+test "that holds where two defendants tie for odd cents that earn 100%" {
+  case = generated_case(15_089)
+  expect_same_amounts(case, case.defendants.reversed())
 }
