@@ -1,5 +1,5 @@
 #!/usr/bin/env python3
-"""Runs the built program, $PROGRAM, on a very long case and on the largest amounts and dates."""
+"""Runs the built program, $PROGRAM, on very large cases and on the largest amounts and dates."""
 import calendar
 import datetime
 import json
@@ -14,9 +14,13 @@ def statement(case, as_of):
     ).stdout
 
 
+def cents(amount):
+    return int(amount.replace(",", "").replace(".", ""))
+
+
 def revised_cents(text, label):
     [line] = [line for line in text.splitlines() if line.strip().startswith(label + "  ")]
-    return int(line.split()[-2].replace(",", "").replace(".", ""))
+    return cents(line.split()[-2])
 
 
 def case_of(defendants, damages, rates, payments, entry=None, **rules):
@@ -128,6 +132,35 @@ def check_long_case(payment_count, expected, entry=None, **rules):
     assert sum(revised_cents(summary, label) for label in added) == owed - returned
 
 
+def check_many_defendants(count, days_apart, most_seconds):
+    """Each pays an equal share. The appeal moves half of the first half's fault to the rest."""
+    names = [f"D{number + 1}" for number in range(count)]
+    half = count // 2
+    damages = [{"category": "all", "amount": 1_000_000, "interest_from": day(0)}]
+    payments = [
+        {"date": day(at * days_apart), "from": name, "to": "Rivera", "amount": 1_000_000 // count}
+        for at, name in enumerate(names)
+    ]
+    case = case_of(names, damages, [{"from": day(0), "percent": 10}], payments)
+    fault = {name: (50 if at < half else 150) / count for at, name in enumerate(names)}
+    case["revised"] = {"damages": damages, "fault": fault}
+
+    # This is processor time, so that a busy machine doesn't fail the test.
+    start = os.times().children_user
+    text = statement(case, day(730))
+    seconds = os.times().children_user - start
+    assert seconds < most_seconds, f"{count} defendants took {seconds:.0f} seconds"
+
+    if days_apart == 0:
+        due = text[: text.index("\n\n")].splitlines()[1:]
+        assert len(due) == half * half
+        owed = dict.fromkeys(names[:half], 0)
+        for _, _, name, amount in map(str.split, due):
+            owed[name] += cents(amount)
+        exact = 60_000_000 // count
+        assert all(exact - half <= total <= exact for total in owed.values())
+
+
 check_largest_amounts()
 check_largest_held_amount(refunds_earn_interest=False)
 check_largest_held_amount(refund_percent=4)
@@ -137,3 +170,4 @@ check_long_case(1000, "paid on its behalf")
 check_long_case(4000, "overpayment", liability="several", refunds_earn_interest=False)
 check_long_case(4000, "overpayment", liability="several", refund_percent=1.5)
 check_long_case(1000, "of interest to principal", {"date": day(700)}, add_interest="yearly")
+check_many_defendants(100, days_apart=0, most_seconds=10)
