@@ -171,3 +171,5 @@ check_long_case(4000, "overpayment", liability="several", refunds_earn_interest=
 check_long_case(4000, "overpayment", liability="several", refund_percent=1.5)
 check_long_case(1000, "of interest to principal", {"date": day(700)}, add_interest="yearly")
 check_many_defendants(100, days_apart=0, most_seconds=10)
+check_many_defendants(200, days_apart=0, most_seconds=30)
+check_many_defendants(100, days_apart=1, most_seconds=30)
