@@ -383,9 +383,7 @@ fn Ledger.post(edit self, context: Context, payment: Payment) {
 
   Payment { date, from, to, amount } = payment
   var funds = Funds { date, from, to, amount }
-  if to != context.case.claimant {
-    return transfer(edit @repayments, context, funds, :overpayment)
-  }
+  if to != context.case.claimant { return transfer(edit @repayments, context, funds) }
 
   funds.amount -= @pay_own_debts(context, funds)
   funds.amount -= @replace_covers(context, funds)
@@ -393,7 +391,7 @@ fn Ledger.post(edit self, context: Context, payment: Payment) {
 
   // If anything is left, the payer is liable for nothing more, so no cover is held back this time.
   funds.amount -= @replace_covers(context, funds)
-  transfer(edit @repayments, context, funds, :overpayment)
+  transfer(edit @repayments, context, funds)
 }
 
 // Returns how much of the funds that took.
@@ -498,7 +496,7 @@ fn Ledger.apply_freed(edit self, context: Context, funds: Funds) {
 
   var left = funds.of(funds.amount - @pay_own_debts(context, funds))
   left.amount -= @cover_others(context, left)
-  transfer(edit @repayments, context, left, :overpayment)
+  transfer(edit @repayments, context, left)
 }
 
 // Spreads the funds over the other defendants, in proportion to how much of their shares the payer
@@ -518,6 +516,7 @@ fn Ledger.cover_others(edit self, context: Context, funds: Funds) -> NonNegative
   limits = defendants.map(debtor => owed(@shares, context, funds, debtor))
 
   portions = money.spread(funds.amount, limits)
+  dealings = dealings_of(@repayments, funds)
   var covered: Money = 0
   for at, portion in portions {
     invariant covered.units == portions[..at].sum(part => part.units)
@@ -533,12 +532,8 @@ fn Ledger.cover_others(edit self, context: Context, funds: Funds) -> NonNegative
     taken = pay_down(edit @shares, context, funds.of(portion), defendants[at])
     proof only_the_debtor_is_paid(@shares, unpaid, context, funds, portion, defendants[at])
     prove taken == portion
-    transfer(
-      edit @repayments,
-      context,
-      Funds { ..funds, to: defendants[at], amount: taken },
-      :cover,
-    )
+    cover = Funds { ..funds, to: defendants[at], amount: taken }
+    record_cover(edit @repayments, context, cover, dealings)
     covered += taken
   }
 
@@ -673,40 +668,70 @@ fn pay_down(
 }
 
 // Repays what the payer owes the payee, who then owes the rest back.
-fn transfer(edit repayments: List<Debt>, context: Context, funds: Funds, basis: Basis) {
-  require basis is not :share(_)
+fn transfer(edit repayments: List<Debt>, context: Context, funds: Funds) {
   proved require is_between_parties(funds.from, funds.to, context.case)
 
-  claim if are_repayments(old repayments, context) { are_repayments(repayments, context) }
-  claim adds_only(repayments, old repayments, funds, basis)
-  claim has_moved(repayments, old repayments, funds.date, funds.from, funds.to, funds.amount.units)
+  claim has_transferred(repayments, old repayments, context, funds, :overpayment)
 
   excess = funds.amount - pay_down(edit repayments, context, funds, funds.from)
+  if excess > 0 {
+    repayments.push(repayment_of(context, funds.of(excess), :overpayment))
+  }
+}
+
+// What `record_cover` needs to know of one payer's repayments. It's gathered once for all the
+// shares that the funds cover, since many joint defendants have too many debts to search for each.
+data Dealings {
+  creditors: Set<Text>,    // Those that the payer owes anything.
+  covers: Map<Text, Int>,  // The position of each debtor's cover from that day.
+}
+
+fn dealings_of(repayments: [Debt], funds: Funds) -> Dealings {
+  var creditors = Set<Text>(), covers = Map<Text, Int>()
+  for at, debt in repayments {
+    if debt.terms.debtor == funds.from and debt.balance() > 0 { creditors.add(debt.terms.creditor) }
+    if is_cover_by(debt.terms, funds.from, funds.date) { covers[debt.terms.debtor] = at }
+  }
+
+  Dealings { creditors, covers }
+}
+
+fn is_cover_by(terms: Terms, payer: Str, date: Date) -> Bool {
+  terms.basis is :cover and terms.interest_from == date and terms.creditor == payer
+}
+
+// The same as `transfer`, for funds that paid the payee's shares. A day's covers are one debt, so
+// that their interest is rounded down once.
+fn record_cover(edit repayments: List<Debt>, context: Context, funds: Funds, dealings: Dealings) {
+  proved require is_between_parties(funds.from, funds.to, context.case)
+
+  claim has_transferred(repayments, old repayments, context, funds, :cover)
+
+  var excess = funds.amount
+  if dealings.creditors.has(funds.to) {
+    excess -= pay_down(edit repayments, context, funds, funds.from)
+  }
+
   if excess == 0 { return }
 
+  if dealings.covers.get(funds.to) is some(at) {
+    repayments[at].enlarge(excess)
+  } else {
+    repayments.push(repayment_of(context, funds.of(excess), :cover))
+  }
+}
+
+// Returns a debt for the payee to pay the funds back.
+fn repayment_of(context: Context, funds: Funds, basis: Basis) -> Debt {
   terms = Terms {
     debtor: funds.to,
     creditor: funds.from,
     basis,
-    amount: excess,
+    amount: funds.amount,
     interest_from: funds.date,
   }
 
-  // A day's covers are one debt, so that their interest is rounded down once.
-  if basis is :cover
-      and repayments.find_last_where(debt => is_cover_by(debt.terms, funds)) is some(at) {
-    repayments[at].enlarge(excess)
-  } else {
-    repayments.push(Debt(terms, schedule_for(context, terms), funds.date))
-  }
-}
-
-// Whether the debt is for what the funds' payer paid of their payee's shares, on their day.
-fn is_cover_by(terms: Terms, funds: Funds) -> Bool {
-  terms.basis is :cover
-    and terms.interest_from == funds.date
-    and terms.debtor == funds.to
-    and terms.creditor == funds.from
+  Debt(terms, schedule_for(context, terms), funds.date)
 }
 
 fn schedule_for(context: Context, repayment: Terms) -> Frozen<Schedule> {

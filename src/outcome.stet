@@ -217,13 +217,26 @@ fn reimbursements_in(case: Case, ledger: Ledger) -> List<Reimbursement> {
 
   var reimbursements = List<Reimbursement>()
   for row, from in case.defendants {
+    own = debts_of(ledger, from)
     for column, to in case.defendants {
       invariant are_listed_up_to(reimbursements, ledger, case, row, column)
 
-      amount = balance_between(ledger, from, to)
+      amount = balance_between(own, from, to)
       if amount > 0 { reimbursements.push(Reimbursement { from, to, amount }) }
     }
   }
 
   reimbursements
+}
+
+// Many joint defendants have too many debts to search them all for each pair.
+fn debts_of(ledger: Ledger, debtor: Str) -> Ledger {
+  claim every creditor: Text {
+    owed_in(result, debtor, creditor) == owed_in(ledger, debtor, creditor)
+  }
+
+  Ledger {
+    shares: ledger.shares.filter(debt => debt.terms.debtor == debtor),
+    repayments: ledger.repayments.filter(debt => debt.terms.debtor == debtor),
+  }
 }

@@ -76,6 +76,19 @@ spec fn are_owed_to_claimant(shares: [Debt], context: Context) -> Bool {
   }
 }
 
+// Whether the debts show the funds to have been paid, and any new one has that basis.
+spec fn has_transferred(
+  after: [Debt],
+  before: [Debt],
+  context: Context,
+  funds: Funds,
+  basis: Basis,
+) -> Bool {
+  (are_repayments(after, context) or not are_repayments(before, context))
+    and adds_only(after, before, funds, basis)
+    and has_moved(after, before, funds.date, funds.from, funds.to, funds.amount.units)
+}
+
 // Whether the list has the same debts, and any others are owed back by the funds' payee.
 spec fn adds_only(after: [Debt], before: [Debt], funds: Funds, basis: Basis) -> Bool {
   after.size >= before.size and every at, debt in after {
