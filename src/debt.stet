@@ -158,6 +158,9 @@ internal fn Debt.advance(edit self, date: Date) {
 internal fn Debt.enlarge(edit self, amount: NonNegative) {
   require @as_of <= @terms.interest_from
 
+  claim @terms.amount.units == (old @terms).amount.units + amount.units
+  claim has_same_past(self, old self, @terms.interest_from)
+
   @terms.amount += amount
 }
 

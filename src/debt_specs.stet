@@ -111,9 +111,16 @@ pub spec fn has_same_additions_before(after: Debt, before: Debt, date: Date) -> 
   }
 }
 
-// Whether the only change is that the debt was brought up to that date, and perhaps paid on it.
+// Whether the terms are the same, but for the amount of a debt that starts no earlier than the
+// date.
+pub spec fn has_same_terms_before(after: Terms, before: Terms, date: Date) -> Bool {
+  after == Terms { ..before, amount: after.amount }
+    and (after.amount == before.amount or before.interest_from >= date)
+}
+
+// Whether the debt was only brought up to that date, and perhaps paid or enlarged on it.
 pub spec fn has_same_past(after: Debt, before: Debt, date: Date) -> Bool {
-  after.terms == before.terms
+  has_same_terms_before(after.terms, before.terms, date)
     and after.passed_on == before.passed_on
     and after.additions == before.additions
     and (after.as_of == before.as_of or after.as_of == date)
@@ -165,7 +172,7 @@ pub spec fn paid_or_added(debt: Debt, date: Date) -> Int {
 // Whether the two agree on all that happened before that day's payments.
 pub spec fn has_same_history(after: Debt, before: Debt, date: Date) -> Bool {
   opaque
-  after.terms == before.terms
+  has_same_terms_before(after.terms, before.terms, date)
     and paid_or_added(after, date) == paid_or_added(before, date)
     and every day in days_before(date.day_number()) {
       principal_on(after, day) == principal_on(before, day)

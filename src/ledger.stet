@@ -10,8 +10,8 @@ import ./case {
 }
 import ./debt {
   Basis, Debt, Part, Terms, credited_on, daily_interest, earned_by, has_only_added, has_only_earned,
-  has_same_additions_before, has_same_history, has_same_past, paid_or_added, is_paid_off,
-  passed_on_to, payoff, principal_on, unpaid_interest, unpaid_principal, unrounded_by,
+  has_same_additions_before, has_same_history, has_same_past, has_same_terms_before, paid_or_added,
+  is_paid_off, passed_on_to, payoff, principal_on, unpaid_interest, unpaid_principal, unrounded_by,
   unrounded_interest,
 }
 import ./money { Money, NonNegative }
@@ -95,6 +95,7 @@ internal fn Ledger.new(case: Case, ruling: Ruling, award: Award, as_of: Date) ->
       and are_repayments(ledger.repayments, context)
     invariant every party: Text { cash_of(ledger, party) == paid_out(payments[..at], party) }
     invariant is_credited_when_paid(ledger, payments[..at])
+    invariant has_one_cover_a_day(ledger.repayments)
 
     // Interest is passed on before each payment, while the debts still show what was unpaid.
     invariant has_passed_on(ledger, case, ruling, today) and is_no_later_than(ledger, today)
@@ -423,6 +424,8 @@ fn Ledger.replace_covers(edit self, context: Context, funds: Funds) -> NonNegati
 
   var offers = List<Funds>()
   for at, amount in money.spread(funds.amount, limits) {
+    invariant every offer in offers { is_offer_of(offer, funds, context) }
+
     if amount > 0 { offers.push(Funds { ..funds, from: defendants[at], amount }) }
   }
 
@@ -450,9 +453,16 @@ fn joint_category_count(context: Context, defendant: Str) -> Int {
 // and applies it again. Returns how much of the funds that took.
 fn Ledger.free_together(edit self, context: Context, funds: Funds, offers: [Funds]) -> NonNegative {
   proved require is_paid_to_claimant(funds, context) and are_owed_to_claimant(@shares, context)
+  proved require every offer in offers { is_offer_of(offer, funds, context) }
+
+  claim has_applied(self, old self, context, funds.date, funds.from, funds.to, result.units)
 
   var parts = @usable_parts(context, offers)
-  for part in parts { @apply_freed(context, part.offer.of(part.usable)) }
+  for at, part in parts {
+    invariant has_applied_with(self, old self, context, funds, 0, parts[..at])
+
+    @apply_freed(context, part.offer.of(part.usable))
+  }
 
   // The rest would be refunded. While the payer is liable for an unpaid share, that would leave the
   // share earning interest after the claimant had collected it.
@@ -462,15 +472,36 @@ fn Ledger.free_together(edit self, context: Context, funds: Funds, offers: [Fund
 
   parts.sort_by(part => part.offer.from[..])
   var replaced: Money = 0
-  for part in parts {
+  for at, part in parts {
+    invariant has_applied_with(self, old self, context, funds, replaced.units, parts[at..])
+
     amount = if is_liable_for_more { part.usable } else { part.offer.amount }
-    repaid = Funds { ..funds, to: part.offer.from, amount }
-    taken = pay_down(edit @repayments, context, repaid, funds.from, only: :cover)
+    spec before = self
+    taken = @repay_cover(context, Funds { ..funds, to: part.offer.from, amount })
+    spec repaid = self
     @apply_freed(context, part.offer.of(taken - part.usable))
+    proof one_more_is_freed(
+      self,
+      repaid,
+      before,
+      old self,
+      context,
+      funds,
+      replaced.units,
+      taken.units,
+      parts[at..],
+    )
     replaced += taken
   }
 
   replaced
+}
+
+// Returns how much of the funds that took.
+fn Ledger.repay_cover(edit self, context: Context, funds: Funds) -> NonNegative {
+  claim has_applied(self, old self, context, funds.date, funds.from, funds.to, result.units)
+
+  pay_down(edit @repayments, context, funds, funds.from, only: :cover)
 }
 
 // Money that a payment could free, and how much of that would pay debts to the claimant.
@@ -479,6 +510,8 @@ data Freed { offer: Funds, usable: NonNegative }
 // Each offer goes to its owner's own debts, and then they divide the unpaid shares in proportion to
 // what each has left. Their owners have to be liable for the same unpaid shares.
 fn Ledger.usable_parts(self, context: Context, offers: [Funds]) -> List<Freed> {
+  claim result.size == offers.size and every at, part in result { part.offer == offers[at] }
+
   own = offers.map(offer => min(offer.amount, owed(@repayments, context, offer, offer.from)))
   left = List.filled_by(offers.size, at => offers[at].amount - own[at])
   unpaid = context.case.defendants.sum(debtor => owed(@shares, context, offers[0], debtor))
@@ -525,15 +558,17 @@ fn Ledger.cover_others(edit self, context: Context, funds: Funds) -> NonNegative
         == limits[index].units - if index < at { portions[index].units } else { 0 }
     }
 
+    invariant every index in at..defendants.size {
+      finds_cover(dealings.covers, @repayments, funds, defendants[index])
+    }
+
     invariant has_applied(self, old self, context, funds.date, funds.from, funds.to, covered.units)
 
     if portion == 0 { continue }
     spec unpaid = @shares
-    taken = pay_down(edit @shares, context, funds.of(portion), defendants[at])
+    taken = @cover(context, funds.of(portion), defendants[at], dealings)
     proof only_the_debtor_is_paid(@shares, unpaid, context, funds, portion, defendants[at])
     prove taken == portion
-    cover = Funds { ..funds, to: defendants[at], amount: taken }
-    record_cover(edit @repayments, context, cover, dealings)
     covered += taken
   }
 
@@ -544,6 +579,37 @@ fn Ledger.cover_others(edit self, context: Context, funds: Funds) -> NonNegative
   }
 
   covered
+}
+
+// Pays the debtor's shares, so that it owes the payer that much. Returns how much that took.
+fn Ledger.cover(
+  edit self,
+  context: Context,
+  funds: Funds,
+  debtor: Str,
+  dealings: Dealings,
+) -> NonNegative {
+  proved require is_paid_to_claimant(funds, context) and is_defendant(debtor, context.case)
+  proved require has_paid_off(funds.from, @shares, funds.date)
+  proved require finds_cover(dealings.covers, @repayments, funds, debtor)
+
+  claim has_applied(self, old self, context, funds.date, funds.from, funds.to, result.units)
+  claim result.units
+    == min(funds.amount.units, total_payoff(old @shares, context, funds, debtor, none))
+  claim total_payoff(@shares, context, funds, debtor, none)
+    == total_payoff(old @shares, context, funds, debtor, none) - result.units
+  claim every at, debt in @shares { debt.terms.debtor == debtor or debt == (old @shares)[at] }
+  claim every other: Text {
+    if other != debtor and finds_cover(dealings.covers, old @repayments, funds, other) {
+      finds_cover(dealings.covers, @repayments, funds, other)
+    }
+  }
+
+  taken = pay_down(edit @shares, context, funds, debtor)
+  paid = Funds { ..funds, to: debtor, amount: taken }
+  record_cover(edit @repayments, context, paid, dealings)
+  proof covering_keeps_grounds(self, old self, context, funds, paid)
+  taken
 }
 
 // Whether the party can be made to pay the debt.
@@ -687,8 +753,12 @@ data Dealings {
 }
 
 fn dealings_of(repayments: [Debt], funds: Funds) -> Dealings {
+  claim every debtor: Text { finds_cover(result.covers, repayments, funds, debtor) }
+
   var creditors = Set<Text>(), covers = Map<Text, Int>()
   for at, debt in repayments {
+    invariant every debtor: Text { finds_cover(covers, repayments[..at], funds, debtor) }
+
     if debt.terms.debtor == funds.from and debt.balance() > 0 { creditors.add(debt.terms.creditor) }
     if is_cover_by(debt.terms, funds.from, funds.date) { covers[debt.terms.debtor] = at }
   }
@@ -704,6 +774,7 @@ fn is_cover_by(terms: Terms, payer: Str, date: Date) -> Bool {
 // that their interest is rounded down once.
 fn record_cover(edit repayments: List<Debt>, context: Context, funds: Funds, dealings: Dealings) {
   proved require is_between_parties(funds.from, funds.to, context.case)
+  proved require finds_cover(dealings.covers, repayments, funds, funds.to)
 
   claim has_transferred(repayments, old repayments, context, funds, :cover)
 

@@ -213,6 +213,18 @@ spec fn has_moved(
     }
 }
 
+// Whether the ledger went from `before` to `after` by payments on that day that keep the rules.
+spec fn has_only_paid(after: Ledger, before: Ledger, context: Context, paid_on: Date) -> Bool {
+  is_later(after.shares, before.shares, context)
+    and keeps_the_past(after.shares, before.shares, paid_on)
+    and keeps_the_past(after.repayments, before.repayments, paid_on)
+    and (are_repayments(after.repayments, context)
+      or not are_repayments(before.repayments, context))
+    and (has_grounds_for_repayments(after, context.case, context.ruling)
+      or not has_grounds_for_repayments(before, context.case, context.ruling))
+    and (has_one_cover_a_day(after.repayments) or not has_one_cover_a_day(before.repayments))
+}
+
 // Whether the ledger went from `before` to `after` by applying that many cents of the funds.
 spec fn has_applied(
   after: Ledger,
@@ -223,13 +235,7 @@ spec fn has_applied(
   to: Str,
   cents: Int,
 ) -> Bool {
-  is_later(after.shares, before.shares, context)
-    and keeps_the_past(after.shares, before.shares, paid_on)
-    and keeps_the_past(after.repayments, before.repayments, paid_on)
-    and (are_repayments(after.repayments, context)
-      or not are_repayments(before.repayments, context))
-    and (has_grounds_for_repayments(after, context.case, context.ruling)
-      or not has_grounds_for_repayments(before, context.case, context.ruling))
+  has_only_paid(after, before, context, paid_on)
     and every party: Text {
       cash_of(after, party) == cash_of(before, party) + cost_to(party, from, to, cents)
     }
@@ -241,6 +247,80 @@ spec fn has_applied(
     }
 }
 
+// The same, but the usable parts of `early` have been applied too, ahead of the funds that free
+// them.
+spec fn has_applied_with(
+  after: Ledger,
+  before: Ledger,
+  context: Context,
+  funds: Funds,
+  cents: Int,
+  early: [Freed],
+) -> Bool {
+  has_only_paid(after, before, context, funds.date)
+    and every party: Text {
+      cash_of(after, party)
+        == cash_of(before, party)
+          + cost_to(party, funds.from, funds.to, cents)
+          + usable_cost(early, party)
+    }
+    and every party: Text, date: Date {
+      cash_dated(after.shares, party, date) + cash_dated(after.repayments, party, date)
+        == cash_dated(before.shares, party, date)
+          + cash_dated(before.repayments, party, date)
+          + if date == funds.date {
+            cost_to(party, funds.from, funds.to, cents) + usable_cost(early, party)
+          } else {
+            0
+          }
+    }
+}
+
+spec fn usable_cost(parts: [Freed], party: Str) -> Int {
+  parts.sum(part => cost_to(party, part.offer.from, part.offer.to, part.usable.units))
+}
+
+// The first of `early` has that much of its cover repaid, and then the rest of that applied.
+proof fn one_more_is_freed(
+  after: Ledger,
+  repaid: Ledger,
+  before: Ledger,
+  first: Ledger,
+  context: Context,
+  funds: Funds,
+  cents: Int,
+  taken: Int,
+  early: [Freed],
+) {
+  require early.size > 0, early[0].offer.to == funds.to
+  require has_applied_with(before, first, context, funds, cents, early)
+  require has_applied(repaid, before, context, funds.date, funds.from, early[0].offer.from, taken)
+  require has_applied(
+    after,
+    repaid,
+    context,
+    funds.date,
+    early[0].offer.from,
+    funds.to,
+    taken - early[0].usable.units,
+  )
+
+  claim has_applied_with(after, first, context, funds, cents + taken, early[1..])
+
+  prove has_only_paid(repaid, first, context, funds.date)
+  prove has_only_paid(after, first, context, funds.date)
+  prove every party: Text {
+    usable_cost(early, party)
+      == cost_to(party, early[0].offer.from, funds.to, early[0].usable.units)
+        + usable_cost(early[1..], party)
+  }
+}
+
+// Whether it's a defendant's money that the funds could free.
+spec fn is_offer_of(offer: Funds, funds: Funds, context: Context) -> Bool {
+  is_paid_to_claimant(offer, context) and offer.date == funds.date
+}
+
 // Whether the ledger went from `before` to `after` with no payment.
 spec fn has_moved_no_cash(after: Ledger, before: Ledger, context: Context) -> Bool {
   is_later(after.shares, before.shares, context)
@@ -248,6 +328,7 @@ spec fn has_moved_no_cash(after: Ledger, before: Ledger, context: Context) -> Bo
       or not are_repayments(before.repayments, context))
     and (has_grounds_for_repayments(after, context.case, context.ruling)
       or not has_grounds_for_repayments(before, context.case, context.ruling))
+    and (has_one_cover_a_day(after.repayments) or not has_one_cover_a_day(before.repayments))
     and (every party: Text { cash_of(after, party) == cash_of(before, party) })
     and every party: Text, date: Date {
       cash_dated(after.shares, party, date) + cash_dated(after.repayments, party, date)

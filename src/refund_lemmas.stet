@@ -106,7 +106,7 @@ proof fn same_principal_matches(
 
   require every index, each in after.repayments {
     if index < before.repayments.size {
-      each.terms == before.repayments[index].terms
+      each.terms.debtor == before.repayments[index].terms.debtor
         and principal_on(each, day) == principal_on(before.repayments[index], day)
     } else {
       principal_on(each, day) == 0

@@ -31,6 +31,7 @@ spec fn has_grounds(repayment: Terms, shares: [Debt], case: Case, ruling: Ruling
 // Whether all that one defendant came to owe another on one day, for paying its shares, is one
 // debt. Each debt's interest is rounded down, so every further one could cost the creditor a cent.
 pub spec fn has_one_cover_a_day(repayments: [Debt]) -> Bool {
+  opaque
   every at, one in repayments {
     every index, other in repayments {
       at == index or not are_covers_of_one_day(one.terms, other.terms)
@@ -44,6 +45,19 @@ spec fn are_covers_of_one_day(one: Terms, other: Terms) -> Bool {
     and one.debtor == other.debtor
     and one.creditor == other.creditor
     and one.interest_from == other.interest_from
+}
+
+// Whether `covers` has the position of that debtor's cover by the funds, if it has one.
+spec fn finds_cover(covers: Map<Text, Int>, repayments: [Debt], funds: Funds, debtor: Str) -> Bool {
+  if covers.get(debtor) is some(at) {
+    0 <= at < repayments.size
+      and repayments[at].terms.debtor == debtor
+      and is_cover_by(repayments[at].terms, funds.from, funds.date)
+  } else {
+    every debt in repayments {
+      debt.terms.debtor != debtor or not is_cover_by(debt.terms, funds.from, funds.date)
+    }
+  }
 }
 
 spec fn has_paid_off(defendant: Str, shares: [Debt], date: Date) -> Bool {
@@ -85,6 +99,7 @@ spec fn has_transferred(
   basis: Basis,
 ) -> Bool {
   (are_repayments(after, context) or not are_repayments(before, context))
+    and (has_one_cover_a_day(after) or not has_one_cover_a_day(before))
     and adds_only(after, before, funds, basis)
     and has_moved(after, before, funds.date, funds.from, funds.to, funds.amount.units)
 }
@@ -93,7 +108,7 @@ spec fn has_transferred(
 spec fn adds_only(after: [Debt], before: [Debt], funds: Funds, basis: Basis) -> Bool {
   after.size >= before.size and every at, debt in after {
     if at < before.size {
-      debt.terms == before[at].terms
+      has_same_terms_before(debt.terms, before[at].terms, funds.date)
     } else {
       funds.amount > 0
         and debt.terms == Terms {
@@ -168,4 +183,23 @@ proof fn only_the_debtor_is_paid(
     == total_payoff(after, context, funds, debtor, none)
   claim total_payoff(before, context, funds.of(portion), debtor, none)
     == total_payoff(before, context, funds, debtor, none)
+}
+
+// Something was due on a share that isn't the payer's own, so the payer is jointly liable for it.
+proof fn covering_keeps_grounds(
+  after: Ledger,
+  before: Ledger,
+  context: Context,
+  funds: Funds,
+  paid: Funds,
+) {
+  require paid.from == funds.from, paid.to != context.case.claimant
+  require has_paid_off(funds.from, before.shares, funds.date)
+  require paid.amount == 0 or has_due(before.shares, context, funds, paid.to, none)
+  require is_later(after.shares, before.shares, context)
+  require adds_only(after.repayments, before.repayments, paid, :cover)
+
+  claim if has_grounds_for_repayments(before, context.case, context.ruling) {
+    has_grounds_for_repayments(after, context.case, context.ruling)
+  }
 }
