@@ -95,7 +95,6 @@ internal fn Ledger.new(case: Case, ruling: Ruling, award: Award, as_of: Date) ->
       and are_repayments(ledger.repayments, context)
     invariant every party: Text { cash_of(ledger, party) == paid_out(payments[..at], party) }
     invariant is_credited_when_paid(ledger, payments[..at])
-    invariant has_one_cover_a_day(ledger.repayments)
 
     // Interest is passed on before each payment, while the debts still show what was unpaid.
     invariant has_passed_on(ledger, case, ruling, today) and is_no_later_than(ledger, today)

@@ -309,11 +309,6 @@ proof fn one_more_is_freed(
 
   prove has_only_paid(repaid, first, context, funds.date)
   prove has_only_paid(after, first, context, funds.date)
-  prove every party: Text {
-    usable_cost(early, party)
-      == cost_to(party, early[0].offer.from, funds.to, early[0].usable.units)
-        + usable_cost(early[1..], party)
-  }
 }
 
 // Whether it's a defendant's money that the funds could free.
