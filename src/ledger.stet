@@ -469,6 +469,7 @@ fn Ledger.free_together(edit self, context: Context, funds: Funds, offers: [Fund
     debt.balance() > 0 and is_liable(context.case.rules, context.ruling, funds.from, debt.terms)
   })
 
+  // Refunds arise in the order of the names. Each cover is repaid only now, to show as one credit.
   parts.sort_by(part => part.offer.from[..])
   var replaced: Money = 0
   for at, part in parts {
@@ -513,7 +514,13 @@ fn Ledger.usable_parts(self, context: Context, offers: [Funds]) -> List<Freed> {
 
   own = offers.map(offer => min(offer.amount, owed(@repayments, context, offer, offer.from)))
   left = List.filled_by(offers.size, at => offers[at].amount - own[at])
-  unpaid = context.case.defendants.sum(debtor => owed(@shares, context, offers[0], debtor))
+  first = offers[0]
+  unpaid = @shares.sum(debt => {
+    is_due =
+      debt.balance() > 0 and is_liable(context.case.rules, context.ruling, first.from, debt.terms)
+    if is_due { debt.balance_on(first.date) } else { 0 }
+  })
+
   for_shares = money.spread(unpaid, left)
   List.filled_by(offers.size, at => Freed { offer: offers[at], usable: own[at] + for_shares[at] })
 }
