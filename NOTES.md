@@ -1,13 +1,9 @@
 # Notes
 
 ## Open questions
-- Should rule 7 give way to a low `refund_percent`? The ticket has a refund earn just that percent,
-  but doesn't lift rule 7, and they can clash while a share is unpaid. If Rivera holds 700,000 of
-  City's at 4% while Acme's share of 700,000 earns 10%, Rivera would keep 42,000.00 a year on money
-  that it holds. As built, rule 7 wins, and City gets that too.
-- If rule 7 stands, does all of the refunds' interest count toward it? As built it does, so a refund
-  of 704,000 at 4% earns just its 28,160.00 a year beside a share of 240,000 that earns 24,000.00.
-  If 240,000 of it had to earn the share's 10%, and the rest 4%, it would earn 42,560.00.
+- Does a struck category count among those that a defendant is jointly liable for, when a payment
+  frees several defendants' money? As built it doesn't, since nobody owes anything on it. If it did,
+  a category of 0 with a threshold of its own could decide who gets a refund.
 
 ## Rules that must always hold
 In all of these, interest that's been added to principal counts as principal.
@@ -36,8 +32,9 @@ In all of these, interest that's been added to principal counts as principal.
   `rates` and any entry's percent. It never changes the judgment or a share. It's refused, even as
   0, if `refunds_earn_interest` is false.
 - On a day when `refund_percent` gives the refunds, all together, less than the shares earn, they
-  get the difference too, for rule 7. It goes first to the refund that arose first, and takes none
-  above that day's rate on the shares.
+  get the difference too. Rule 7 doesn't give way to a low `refund_percent`, even 0, and all of the
+  refunds' interest counts toward it. The difference goes first to the refund that arose first, and
+  takes none above that day's rate on the shares.
 - On each day that the rules add interest, up to and including the statement's, every share, refund
   and reimbursement has its unpaid interest, in whole cents, added to its own principal. That comes
   before the day's payments. A debt with no whole cent of unpaid interest shows no addition.
@@ -57,6 +54,7 @@ In all of these, interest that's been added to principal counts as principal.
   the ruling gives it.
 - The claimant's own fault reduces the award in proportion, and never bars it.
 - Settlements are added together, and spread over the categories in proportion to what each awards.
+  So one party's high settlement can make up for another's low one.
 - Settlement money counts toward what the claimant keeps. So a settlement that's above the settling
   party's share is credited in full, whatever the local rules. In each category, the excess goes
   first to the part of the parties not sued, and then lowers the defendants' shares. If the
@@ -103,6 +101,9 @@ In all of these, interest that's been added to principal counts as principal.
   arose first earns first, even within one day. Each refund's interest is rounded down once.
 - A reimbursement earns from the day of the payment, even if the share that was paid wouldn't have
   earned until later. So a defendant can owe more interest than the claimant could have asked.
+- Money that one defendant pays another is owed back as a reimbursement, even if the other passed it
+  on to the claimant. So where refunds and reimbursements earn differently, either of the two can
+  bear interest on money that it didn't hold.
 - What two defendants owe each other is set off. A refund to one defendant is never set off against
   what another owes the claimant.
 - If the claimant returns more than it had to, that's owed to it again, without interest.

@@ -26,6 +26,10 @@ debt's interest and payments. The command exits with 1 if it refuses the case, w
 option or a file that it can't read, and with 3 if it can't write the statement. A closed pipe ends
 it quietly with 141.
 
+**A defendant that pays its whole Collectible figure may still be liable for more.** If another
+defendant had paid part of its share, the payment goes to free that money first. That can then go to
+a category that the payer isn't jointly liable for, and leave unpaid a share that it is liable for.
+
 ### A payment that came back
 
 A case can't say why money came back. So a payment that the claimant hands back still stops
@@ -136,9 +140,20 @@ So that no sum can overflow, a rate is at most 100%, and the payments, the settl
 ruling's damages each add up to at most a trillion. So does the interest that's added to principal
 under each ruling, counting all its debts.
 
-A case with 20 defendants and 1,000 payments takes about 1.5 seconds, and one with 4,000 takes about
-35. One with 200 defendants and 400 payments takes about 45. Adding interest yearly for 35 years
-costs up to a few seconds more.
+## How long it takes
+
+The time depends mostly on how many debts arise among jointly liable defendants, which can be one
+for each pair on each day with a payment. In these cases, each defendant pays an equal share of one
+category, once, and the appeal moves half of the first half's fault to the rest. The times were
+measured on the built command.
+
+| Joint defendants | All pay on one day | Each pays on a different day |
+|-|-|-|
+| 100 | 0.3 seconds | 5 to 8 seconds |
+| 200 | 3 to 5 seconds | About 7 minutes |
+
+With 20 joint defendants, 10 categories and each payment on a different day, 1,000 payments take
+about a second, and 4,000 take about 25.
 
 ## What's proved
 
@@ -171,6 +186,7 @@ whole cents, so rounding can add a cent for each category to the award or to a d
   case's rules and thresholds.
 - Another defendant owes it money only if it paid that defendant directly, on the day that the debt
   starts, or is jointly liable for one of that defendant's shares.
+- What another defendant owes it for paying that defendant's shares is at most one debt for each day.
 - Once the amounts due are paid, it has borne exactly its own shares and their interest, give or
   take the interest on refunds and reimbursements. That interest can make a share cost more when
   another defendant pays it, even for a defendant that's liable only for its own share.
@@ -213,9 +229,9 @@ The rate is the case's, or from the entry date, any `percent` of that ruling's e
 - What the claimant can collect from a defendant is what it owes, plus just those unpaid shares of
   others that it's jointly liable for.
 
-It's also proved that the checks on a case's parties, fault, categories, payments, totals, entries,
-list of rates and `refund_percent` refuse just the cases that break one of the conditions in
-src/case_specs.stet.
+It's also proved that the checks on a case's parties, settlements, fault, categories, payments,
+totals, entries, list of rates and `refund_percent` refuse just the cases that break one of the
+conditions in src/case_specs.stet.
 
 ## What's only tested
 
@@ -226,6 +242,7 @@ src/case_specs.stet.
 - Which debt a payment goes to, and whether to interest or principal. So the exact amount of each
   refund and reimbursement is only tested, and so is the payer that a credit names, and that the
   ledger lists the refunds in the order that they arose.
+- That the order of `defendants` changes no amount, except by rounding.
 - That `refund_percent` changes neither the judgment nor any share.
 - That paying what a statement says, in any order, closes the case.
 - That all of a payment up to its payer's Collectible figure comes off what the claimant is still
