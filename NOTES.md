@@ -1,10 +1,5 @@
 # Notes
 
-## Open questions
-- Does a struck category count among those that a defendant is jointly liable for, when a payment
-  frees several defendants' money? As built it doesn't, since nobody owes anything on it. If it did,
-  a category of 0 with a threshold of its own could decide who gets a refund.
-
 ## Rules that must always hold
 In all of these, interest that's been added to principal counts as principal.
 
