@@ -5,9 +5,9 @@ import ./money { Amount, Percent }
 import ./samples { date, due_lines, paid_at_once, paid_on }
 
 // Expects just those lines to be due, with `defendants` in either order.
-fn expect_dues(case: Case, lines: [Text]) {
+fn expect_dues(case: Case, as_of: Str, lines: [Text]) {
   for defendants in [case.defendants, case.defendants.reversed()] {
-    expect due_lines(Case { ..case, defendants }, "2023-01-01").sorted() == lines.sorted()
+    expect due_lines(Case { ..case, defendants }, as_of).sorted() == lines.sorted()
   }
 }
 
@@ -22,8 +22,8 @@ const owed_by_acme: List<Text> = ["Acme owes Bolt 240,000.00", "Acme owes Dunn 1
 test "those liable for the same categories pay the unpaid shares in proportion" {
   lines =
     owed_by_acme + ["Rivera must return to Bolt 192,000.00", "Rivera must return to Dunn 96,000.00"]
-  expect_dues(freed_by_city([("City", 500_000)]), lines)
-  expect_dues(freed_by_city([("City", 200_000), ("City", 300_000)]), lines)
+  expect_dues(freed_by_city([("City", 500_000)]), "2023-01-01", lines)
+  expect_dues(freed_by_city([("City", 200_000), ("City", 300_000)]), "2023-01-01", lines)
 }
 
 test "their refunds earn any refund_percent" {
@@ -31,6 +31,7 @@ test "their refunds earn any refund_percent" {
   case.rules.refund_percent = 4
   expect_dues(
     case,
+    "2023-01-01",
     owed_by_acme
       + ["Rivera must return to Bolt 172,800.00", "Rivera must return to Dunn 86,400.00"],
   )
@@ -48,7 +49,7 @@ test "each pays its own debts to the claimant before they divide the shares" {
   // That leaves Bolt with 112,500, like Dunn.
   var case = freed_by_city([("City", 500_000)])
   case.payments.insert(2, paid_on("2021-01-01", "Rivera", "Bolt", 112_500))
-  expect_dues(case, [
+  expect_dues(case, "2023-01-01", [
     "Rivera must return to Bolt 76,500.00",
     "Rivera must return to Dunn 76,500.00",
     "Acme owes Bolt 220,500.00",
@@ -62,7 +63,7 @@ test "a category that was struck sets nobody apart" {
   lines = due_lines(case, "2023-01-01")
   case.revised.damages.push(Damages { ..case.revised.damages[0], category: "pain", amount: 0 })
   case.rules.liability_by_category["pain"] = :joint_at_least(10)
-  expect_dues(case, lines)
+  expect_dues(case, "2023-01-01", lines)
 }
 
 test "those liable for the fewest categories have their money applied first" {
@@ -73,7 +74,7 @@ test "those liable for the fewest categories have their money applied first" {
   case.revised.damages.push(Damages { ..case.revised.damages[0], category: "pain" })
   case.original = case.revised
   case.rules.liability_by_category["pain"] = :joint_at_least(20)
-  expect_dues(case, [
+  expect_dues(case, "2023-01-01", [
     "Rivera must return to City 108,000.00",
     "Acme owes City 132,000.00",
     "Acme owes Bolt 240,000.00",

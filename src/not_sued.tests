@@ -4,8 +4,6 @@ import /judgment { recompute }
 import ./money { Amount, Money, Percent }
 import ./samples { date, due_lines, million_case, printed_lines }
 
-fn Case.dues(self) -> List<Text> { due_lines(self, "2021-01-01") }
-
 // The three lines of "The award" that end with "Judgment".
 fn Case.deductions(self) -> List<Text> {
   lines = printed_lines(self, "2021-01-01")
@@ -26,7 +24,8 @@ fn driver_fled() -> Case {
 }
 
 test "jointly liable defendants bear it in proportion to their fault" {
-  expect driver_fled().dues() == ["City owes Rivera 666,666.67", "Acme owes Rivera 333,333.33"]
+  expect due_lines(driver_fled(), "2021-01-01")
+    == ["City owes Rivera 666,666.67", "Acme owes Rivera 333,333.33"]
   expect driver_fled().deductions()[1] == "Less the fault of parties not sued 0.00 0.00 0.00"
 }
 
@@ -41,24 +40,27 @@ fn settled_for(amount: Amount) -> Case {
 }
 
 test "a high settlement goes to that part first, and only then lowers the shares" {
-  expect settled_for(150_000).dues()
+  expect due_lines(settled_for(150_000), "2021-01-01")
     == ["City owes Rivera 650,000.00", "Acme owes Rivera 200,000.00"]
-  expect settled_for(460_000).dues()
+  expect due_lines(settled_for(460_000), "2021-01-01")
     == ["City owes Rivera 360,000.00", "Acme owes Rivera 180,000.00"]
 }
 
 test "the rules still say who bears a low settlement" {
   var case = settled_for(40_000)
-  expect case.dues() == ["City owes Rivera 700,000.00", "Acme owes Rivera 200,000.00"]
+  expect due_lines(case, "2021-01-01")
+    == ["City owes Rivera 700,000.00", "Acme owes Rivera 200,000.00"]
   case.rules.settlement_credit = :amount_paid
-  expect case.dues() == ["City owes Rivera 760,000.00", "Acme owes Rivera 200,000.00"]
+  expect due_lines(case, "2021-01-01")
+    == ["City owes Rivera 760,000.00", "Acme owes Rivera 200,000.00"]
 }
 
 test "if nobody is jointly liable, the claimant bears what's left, on a line of its own" {
   var case = settled_for(150_000)
   case.rules.liability = :several
   case.rules.settlement_credit = each(SettlementCredit.all)
-  expect case.dues() == ["City owes Rivera 400,000.00", "Acme owes Rivera 200,000.00"]
+  expect due_lines(case, "2021-01-01")
+    == ["City owes Rivera 400,000.00", "Acme owes Rivera 200,000.00"]
   expect case.deductions() == [
     "Less credit for settlements -150,000.00 -150,000.00 0.00",
     "Less the fault of parties not sued -250,000.00 -250,000.00 0.00",

@@ -2,8 +2,7 @@
 import ./case { Case }
 import /judgment { recompute }
 import ./money { Amount, Money, Percent, Percentage, whole }
-import ./report
-import ./samples { date, due_lines, paid_at_once, paid_on }
+import ./samples { date, due_lines, paid_at_once, paid_on, workings }
 
 test "two defendants that are out as much from the same day are owed as much" {
   var case = paid_at_once(
@@ -27,7 +26,7 @@ test "a day's covers are one debt in the workings, even if it's repaid in betwee
     paid_on("2021-01-01", "City", "Rivera", 50_000),
     paid_on("2022-01-01", "City", "Rivera", 20_000),
   ]
-  expect report.workings(recompute(case, date("2023-01-01"))).ends_with("""
+  expect workings(case, "2023-01-01").ends_with("""
     Acme to City: paid on its behalf
       Principal                           150,000.00
       Interest from 2021-01-01             10,000.00

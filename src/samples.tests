@@ -93,3 +93,5 @@ pub fn due_lines(case: Case, as_of: Str) -> List<Text> {
   lines = printed_lines(case, as_of)
   copy lines[1..(lines.find("") else panic("a blank line ends the section"))]
 }
+
+pub fn workings(case: Case, as_of: Str) -> Text { report.workings(recompute(case, date(as_of))) }
