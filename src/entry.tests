@@ -8,9 +8,7 @@ import ./samples { date, due_lines, entered, million_case, paid_on, printed_line
 // City has all the fault for 1,000,000.00, which earns 10% from 2021-01-01. Both rulings were
 // entered a year later.
 fn city_case() -> Case {
-  var case = entered(million_case(["City"], [("City", 100)]), "2022-01-01")
-  case.rules = Rules { liability: :joint_above(50), settlement_credit: :fault_share }
-  case
+  entered(million_case(["City"], [("City", 100)], :joint_above(50)), "2022-01-01")
 }
 
 fn yearly(case: Case) -> Case {

@@ -17,9 +17,8 @@ fn Case.shares(self) -> List<Money> {
 
 // A driver who fled has 40% of the fault, and City and Acme are jointly liable.
 fn driver_fled() -> Case {
-  var case = million_case(["City", "Acme"], [("City", 40), ("Acme", 20), ("Driver", 40)])
+  var case = million_case(["City", "Acme"], [("City", 40), ("Acme", 20), ("Driver", 40)], :joint)
   case.not_sued = ["Driver"]
-  case.rules.liability = :joint
   case
 }
 
@@ -32,10 +31,9 @@ test "jointly liable defendants bear it in proportion to their fault" {
 // Dunn's part is 100,000.00 and Driver's is 300,000.00. City alone is jointly liable.
 fn settled_for(amount: Amount) -> Case {
   fault: List<(Text, Percent)> = [("City", 40), ("Acme", 20), ("Driver", 30), ("Dunn", 10)]
-  var case = million_case(["City", "Acme"], fault)
+  var case = million_case(["City", "Acme"], fault, :joint_at_least(25))
   case.not_sued = ["Driver"]
   case.settlements = [Settlement { party: "Dunn", amount }]
-  case.rules.liability = :joint_at_least(25)
   case
 }
 

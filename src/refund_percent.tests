@@ -1,5 +1,5 @@
 // What a refund earns when the rules give it a rate of its own.
-import ./case { Case, Rules, Settlement }
+import ./case { Case, Settlement }
 import ./money { Percent }
 import ./rates { Rate }
 import ./samples { date, due_lines, entered, million_case, paid_on, printed_lines, workings }
@@ -7,9 +7,9 @@ import ./samples { date, due_lines, entered, million_case, paid_on, printed_line
 // City paid 1,000,000.00 and a year's interest at 10%, and the appeal cut the damages to
 // 600,000.00. Refunds earn 4%.
 fn cut_on_appeal(fault: [(Text, Percent)] = [("City", 100)]) -> Case {
-  var case = million_case(["City", "Acme"], fault)
+  var case = million_case(["City", "Acme"], fault, :joint)
   case.revised.damages[0].amount = 600_000
-  case.rules = Rules { liability: :joint, settlement_credit: :fault_share, refund_percent: 4 }
+  case.rules.refund_percent = 4
   case.payments.push(paid_on("2022-01-01", "City", "Rivera", 1_100_000))
   case
 }
@@ -101,8 +101,8 @@ fn beside_a_share() -> Case {
 }
 
 test "a low percent never leaves the claimant interest on money that it holds" {
-  var case = million_case(["City", "Acme"], [("City", 30), ("Acme", 70)])
-  case.rules = Rules { ..beside_a_share().rules, refund_percent: each(0, 4, 9.9999, 10) }
+  var case = million_case(["City", "Acme"], [("City", 30), ("Acme", 70)], :several)
+  case.rules.refund_percent = each(0, 4, 9.9999, 10)
   case.payments.push(paid_on("2021-01-01", "City", "Rivera", 1_000_000))
   expect due_lines(case, "2023-01-01")
     == ["Acme owes Rivera 840,000.00", "Rivera must return to City 840,000.00"]
@@ -127,8 +127,9 @@ test "that's decided for each day, by its own rate and unpaid shares" {
 
 test "the difference goes to the refund that arose first, up to the shares' rate" {
   // Each refund earns 12,000.00 a year on 300,000.00, and Acme's share earns 50,000.00.
-  var case = million_case(["City", "Bolt", "Acme"], [("City", 30), ("Bolt", 20), ("Acme", 50)])
-  case.rules = beside_a_share().rules
+  fault: List<(Text, Percent)> = [("City", 30), ("Bolt", 20), ("Acme", 50)]
+  var case = million_case(["City", "Bolt", "Acme"], fault, :several)
+  case.rules.refund_percent = 4
   case.payments.push(paid_on("2021-01-01", "City", "Rivera", 600_000))
   case.payments.push(paid_on("2021-01-01", "Bolt", "Rivera", 500_000))
   expect due_lines(case, "2022-01-01") == [

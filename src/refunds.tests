@@ -1,10 +1,12 @@
 // What a refund earns when the rules give it no interest of its own.
 import ./case { Case }
+import ./money { Percent }
 import ./samples { date, due_lines, million_case, paid_on }
 
 // City paid it all on the day interest started, and the appeal left it liable only for its own 30%.
 fn paid_by_city() -> Case {
-  var case = million_case(["City", "Acme"], [("City", 30), ("Acme", 70)])
+  var case = million_case(["City", "Acme"], [("City", 30), ("Acme", 70)], :joint_above(50))
+  case.rules.refunds_earn_interest = false
   case.original.fault = Map.of_pairs([("City", 60), ("Acme", 40)])
   case.payments.push(paid_on("2021-01-01", "City", "Rivera", 1_000_000))
   case
@@ -37,7 +39,9 @@ test "a refund starts earning when the share does" {
 
 // The two refunds are 300,000.00 each, and Acme's share is 500,000.00.
 fn overpaid_by_two() -> Case {
-  var case = million_case(["City", "Bolt", "Acme"], [("City", 30), ("Bolt", 20), ("Acme", 50)])
+  fault: List<(Text, Percent)> = [("City", 30), ("Bolt", 20), ("Acme", 50)]
+  var case = million_case(["City", "Bolt", "Acme"], fault, :joint_above(50))
+  case.rules.refunds_earn_interest = false
   case.payments.push(paid_on("2021-01-01", "City", "Rivera", 600_000))
   case.payments.push(paid_on("2021-01-01", "Bolt", "Rivera", 500_000))
   case

@@ -1,6 +1,6 @@
 // Helpers that the tests share.
 import time { Date }
-import ./case { Case, Damages, Entry, Name, Payment, Rules, Ruling }
+import ./case { Case, Damages, Entry, Liability, Name, Payment, Rules, Ruling }
 import /judgment { recompute }
 import ./money { Amount, Percent }
 import ./rates { Rate }
@@ -40,8 +40,9 @@ pub fn sample_case() -> Case {
   }
 }
 
-// Both rulings award 1,000,000.00 with that fault, and it earns 10% a year from 2021-01-01.
-pub fn million_case(defendants: [Name], fault: [(Text, Percent)]) -> Case {
+// Both rulings award 1,000,000.00 with that fault, and it earns 10% a year from 2021-01-01. The
+// claimant bears a low settlement, and every optional rule has its default.
+pub fn million_case(defendants: [Name], fault: [(Text, Percent)], liability: Liability) -> Case {
   start = date("2021-01-01")
   var both = ruling(1_000_000, fault)
   both.damages[0].interest_from = start
@@ -51,20 +52,13 @@ pub fn million_case(defendants: [Name], fault: [(Text, Percent)]) -> Case {
     original: both,
     revised: both,
     rates: [Rate { from: start, percent: 10 }],
-    rules: Rules {
-      liability: :joint_above(50),
-      settlement_credit: :fault_share,
-      refunds_earn_interest: false,
-    },
+    rules: Rules { liability, settlement_credit: :fault_share },
   }
 }
 
 // The same, but those at fault are the defendants, and are all jointly liable.
 pub fn joint_case(fault: [(Text, Percent)]) -> Case {
-  Case {
-    ..million_case(fault.map(((name, _)) => Name(name)), fault),
-    rules: Rules { liability: :joint, settlement_credit: :fault_share },
-  }
+  million_case(fault.map(((name, _)) => Name(name)), fault, :joint)
 }
 
 // A `joint_case` in which those defendants pay Rivera, in that order, on 2021-01-01.
