@@ -16,6 +16,15 @@ test "each party has one role" {
   expect refusal(case => case.settlements.push(Settlement { party: name, amount: 1 })) == message
 }
 
+test "a party with two settlements is refused, whatever the amounts" {
+  amounts: List<(Amount, Amount)> = [(300_000, 300_000), (200_000, 100_000), (300_000, 0)]
+  for (first, second) in amounts {
+    settlements = [first, second].map(amount => Settlement { party: "Dunn", amount })
+    expect refusal(case => case.settlements = settlements)
+      == `"Dunn" is listed more than once in settlements: give its total once`
+  }
+}
+
 test "a party that wasn't sued has no other role" {
   name = each("City", "Rivera", "Dunn", "Driver")
   expect refusal(case => {
