@@ -5,12 +5,16 @@ import ./case {
   AddInterest, Case, Damages, Entry, Liability, Name, PaymentOrder, Rules, Ruling, Settlement,
   SettlementCredit,
 }
+import /judgment { Outcome, recompute }
 import ./money { Amount, Money, Percent, Percentage, whole }
 import ./rates { Rate }
 import ./samples { day, payment }
 
 // No payment is later than this day.
 pub const last_day = 400
+
+// The outcome under the revised ruling.
+pub fn outcome_on(case: Case, on: Int = last_day) -> Outcome { recompute(case, day(on)).revised }
 
 const all_defendants: List<Text> = ["City", "Acme", "Bolt", "Crane", "Delta", "Ember", "Flint"]
 const all_categories: List<Text> = ["medical", "wages", "pain", "property", "care", "costs"]

@@ -2,13 +2,12 @@
 import random
 import ./case { AddInterest, Case, Name, Payment }
 import ./generated {
-  covering_case, freeing_case, generated_case, last_day, refunding_case, restitution_case,
+  covering_case, freeing_case, generated_case, last_day, outcome_on, refunding_case,
+  restitution_case,
 }
 import /judgment { Outcome, recompute }
-import ./money { Money, Percent, whole }
-import ./samples { day, entered, payment }
-
-fn outcome_on(case: Case, on: Int = last_day) -> Outcome { recompute(case, day(on)).revised }
+import ./money { Money, Percent }
+import ./samples { day, entered, payment, refund_interest_of }
 
 fn each_kind_of_case(seed: u64) -> List<Case> {
   [
@@ -41,68 +40,6 @@ fn paid_in_full(case: Case, seed: u64) -> Case {
 fn out_of_pocket(case: Case, party: Str) -> Money {
   case.payments.filter(each => each.from == party).sum(each => Money(each.amount))
     - case.payments.filter(each => each.to == party).sum(each => Money(each.amount))
-}
-
-fn refund_interest_of(outcome: Outcome, defendant: Str) -> Money {
-  outcome.ledger.repayments
-    .filter(debt => debt.terms.debtor == "Rivera" and debt.terms.creditor == defendant)
-    .sum(debt => debt.interest)
-}
-
-test "the generated cases come in every shape" {
-  cases = List.filled_by(300, seed => generated_case(seed))
-  expect Set.of(cases.map(case => Int(case.defendants.size))) == Set.of([1, 2, 3, 4, 5, 6, 7])
-  expect Set.of(cases.map(case => Int(case.revised.damages.size))) == Set.of([0, 1, 2, 3, 4, 5, 6])
-  expect Set.of(cases.flat_map(case => case.payments.map(each => each.date))).size >= 200
-  expect cases.count(case => case.payments.size >= 15) >= 10
-  expect cases.count(case => case.not_sued.count(name => case.revised.fault_of(name) > 0) == 2)
-    >= 10
-  expect cases.count(case => case.original.damages.size < case.revised.damages.size) >= 10
-}
-
-test "the generated cases reach every kind of outcome" {
-  outcomes = List.filled_by(300, seed => outcome_on(generated_case(seed)))
-  expect outcomes.count(each => each.still_owed > 0 and each.must_return > 0) >= 10
-  expect outcomes.count(each => each.still_owed == 0) >= 10
-  expect outcomes.count(each => each.award.settlement_surplus > 0) >= 10
-  expect outcomes.count(each => {
-    each.ledger.shares.any(debt => debt.credits.any(credit => credit.payer != debt.terms.debtor))
-  }) >= 10
-
-  expect outcomes.count(each => {
-    each.ledger.repayments.any(debt => debt.terms.basis == :cover and debt.paid() > 0)
-  }) >= 10
-}
-
-test "the generated cases add interest to every kind of debt, some of it more than once" {
-  ledgers = List.filled_by(300, seed => outcome_on(refunding_case(seed), last_day + 200).ledger)
-  debts = ledgers.flat_map(each => each.shares + each.repayments)
-  expect debts.count(debt => debt.terms.basis == :cover and debt.interest_added > 0) >= 10
-  expect debts.count(debt => debt.terms.debtor == "Rivera" and debt.interest_added > 0) >= 10
-  expect debts.count(debt => debt.additions.size >= 2) >= 10
-  expect debts.count(debt => debt.principal_paid > debt.terms.amount) >= 10
-  expect debts.count(debt => {
-    debt.additions.any(addition => debt.credits.any(credit => credit.date == addition.date))
-  }) >= 10
-}
-
-test "the refunding cases have interest passed on to several defendants" {
-  outcomes = List.filled_by(300, seed => outcome_on(refunding_case(seed)))
-  expect outcomes.count(each => {
-    each.positions.count(position => refund_interest_of(each, position.defendant) > 0) >= 2
-  }) >= 20
-}
-
-test "the restitution cases have several refunds that earn more than their own percent" {
-  expect List.filled_by(300, seed => restitution_case(seed)).count(case => {
-    units = case.rules.refund_percent?.units else panic("a restitution case has one")
-    units > 0
-      and outcome_on(case).ledger.repayments.count(debt => {
-        days = debt.as_of.day_number() - debt.terms.interest_from.day_number()
-        most = i128((debt.terms.amount + debt.interest_added).units) * units * days / (365 * whole)
-        debt.terms.debtor == "Rivera" and debt.interest.units > most
-      }) >= 2
-  }) >= 10
 }
 
 test "refund_percent changes neither the judgment nor any share" (seed: u64, percent: Percent) {

@@ -1,8 +1,8 @@
 // Helpers that the tests share.
 import time { Date }
 import ./case { Case, Damages, Entry, Liability, Name, Payment, Rules, Ruling }
-import /judgment { recompute }
-import ./money { Amount, Percent }
+import /judgment { Outcome, recompute }
+import ./money { Amount, Money, Percent }
 import ./rates { Rate }
 import ./report
 
@@ -89,3 +89,9 @@ pub fn due_lines(case: Case, as_of: Str) -> List<Text> {
 }
 
 pub fn workings(case: Case, as_of: Str) -> Text { report.workings(recompute(case, date(as_of))) }
+
+pub fn refund_interest_of(outcome: Outcome, defendant: Str) -> Money {
+  outcome.ledger.repayments
+    .filter(debt => debt.terms.debtor == "Rivera" and debt.terms.creditor == defendant)
+    .sum(debt => debt.interest)
+}
