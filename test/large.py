@@ -6,6 +6,15 @@ import json
 import os
 import subprocess
 
+TRILLION = 1_000_000_000_000
+TRILLION_IN_CENTS = TRILLION * 100
+FIRST_DATE = "0000-01-01"
+LAST_DATE = "9999-12-31"
+CALENDAR_DAYS = 3_652_424
+
+# In cents, after it has earned 100% a year from the first date to the last.
+TRILLION_WITH_INTEREST = TRILLION_IN_CENTS + TRILLION_IN_CENTS * CALENDAR_DAYS // 365
+
 
 def statement(case, as_of):
     command = [os.environ["PROGRAM"], "-", "--as-of", as_of, "--workings"]
@@ -42,51 +51,46 @@ def day(number):
     return str(datetime.date(1990, 1, 1) + datetime.timedelta(days=number))
 
 
+def trillion_case(defendants, *, is_awarded, is_paid, percent=100, entry=None, **rules):
+    """A trillion may be awarded, and may be paid by City. All of it dates from the first date."""
+    award = {"category": "all", "amount": TRILLION, "interest_from": FIRST_DATE}
+    payment = {"date": FIRST_DATE, "from": "City", "to": "Rivera", "amount": TRILLION}
+    damages = [award] if is_awarded else []
+    payments = [payment] if is_paid else []
+    rates = [{"from": FIRST_DATE, "percent": percent}]
+    return case_of(defendants, damages, rates, payments, entry, **rules)
+
+
 def check_largest_amounts():
-    most = 1_000_000_000_000
-    first = "0000-01-01"
-    rates = [{"from": first, "percent": 100}]
-    interest = most * 100 * 3_652_424 // 365
-    damages = [{"category": "all", "amount": most, "interest_from": first}]
-    text = statement(case_of(["City"], damages, rates, []), "9999-12-31")
-    assert revised_cents(text, "The claimant is still owed") == most * 100 + interest
+    text = statement(trillion_case(["City"], is_awarded=True, is_paid=False), LAST_DATE)
+    assert revised_cents(text, "The claimant is still owed") == TRILLION_WITH_INTEREST
 
-    payments = [{"date": first, "from": "City", "to": "Rivera", "amount": most}]
-    text = statement(case_of(["City"], [], rates, payments), "9999-12-31")
-    assert revised_cents(text, "The claimant must return") == most * 100 + interest
+    text = statement(trillion_case(["City"], is_awarded=False, is_paid=True), LAST_DATE)
+    assert revised_cents(text, "The claimant must return") == TRILLION_WITH_INTEREST
 
-    no_interest = [{"from": first, "percent": 0}]
-    text = statement(case_of(["City"], [], no_interest, payments, refund_percent=100), "9999-12-31")
-    assert revised_cents(text, "The claimant must return") == most * 100 + interest
+    case = trillion_case(["City"], is_awarded=False, is_paid=True, percent=0, refund_percent=100)
+    text = statement(case, LAST_DATE)
+    assert revised_cents(text, "The claimant must return") == TRILLION_WITH_INTEREST
 
 
 def check_largest_held_amount(**rules):
     """City pays it all, and is cleared. The claimant keeps none of Acme's interest."""
-    most = 1_000_000_000_000
-    first = "0000-01-01"
-    damages = [{"category": "all", "amount": most, "interest_from": first}]
-    payments = [{"date": first, "from": "City", "to": "Rivera", "amount": most}]
-    rates = [{"from": first, "percent": 100}]
-    case = case_of(["City", "Acme"], damages, rates, payments, **rules)
+    case = trillion_case(["City", "Acme"], is_awarded=True, is_paid=True, **rules)
     case["not_sued"] = ["Driver"]
-    case["revised"] = {"damages": damages, "fault": {"Acme": 1, "Driver": 99}}
-    text = statement(case, "9999-12-31")
-    total = most * 100 + most * 100 * 3_652_424 // 365
-    assert revised_cents(text, "The claimant is still owed") == total
-    assert revised_cents(text, "The claimant must return") == total
+    case["revised"] = {**case["original"], "fault": {"Acme": 1, "Driver": 99}}
+    text = statement(case, LAST_DATE)
+    assert revised_cents(text, "The claimant is still owed") == TRILLION_WITH_INTEREST
+    assert revised_cents(text, "The claimant must return") == TRILLION_WITH_INTEREST
 
 
 def check_largest_addition():
     """A trillion is added at entry, and then both earn for the rest of the calendar."""
-    most = 1_000_000_000_000
-    first = "0000-01-01"
-    damages = [{"category": "all", "amount": most, "interest_from": first}]
-    rates = [{"from": first, "percent": 100}]
-    text = statement(case_of(["City"], damages, rates, [], {"date": "0000-12-31"}), "9999-12-31")
-    interest = 2 * most * 100 * (3_652_424 - 365) // 365
-    assert revised_cents(text, "Prejudgment interest") == most * 100
+    case = trillion_case(["City"], is_awarded=True, is_paid=False, entry={"date": "0000-12-31"})
+    text = statement(case, LAST_DATE)
+    interest = 2 * TRILLION_IN_CENTS * (CALENDAR_DAYS - 365) // 365
+    assert revised_cents(text, "Prejudgment interest") == TRILLION_IN_CENTS
     assert revised_cents(text, "Post-judgment interest") == interest
-    assert revised_cents(text, "The claimant is still owed") == 2 * most * 100 + interest
+    assert revised_cents(text, "The claimant is still owed") == 2 * TRILLION_IN_CENTS + interest
 
 
 def check_most_anniversaries():
