@@ -1,6 +1,6 @@
 import ./case { Settlement }
 import ./money { Amount }
-import ./samples { day, ruling, sample_case }
+import ./samples { day, due_lines, million_case, ruling, sample_case }
 
 fn first_category(case: Case) -> Category { Award(case, case.revised).categories[0] }
 
@@ -14,6 +14,11 @@ test "damages are divided by fault, and the claimant bears its own" {
 
   expect first_category(case).amounts() == [600, 300, 0]
   expect first_category(case).claimant_share == 100
+}
+
+test "a claimant with most of the fault still recovers the rest" {
+  case = million_case(["City"], [("City", 40), ("Rivera", 60)], :joint)
+  expect due_lines(case, "2023-01-01") == ["City owes Rivera 480,000.00"]
 }
 
 test "a tie over an odd cent goes against the claimant, and then the defendant listed first" {

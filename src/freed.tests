@@ -1,8 +1,8 @@
-// Where one payment frees the money of several defendants that had covered its payer's share.
+// Where a payment frees the money of defendants that had covered its payer's share.
 import ./case { Case, Damages }
 import /judgment { recompute }
 import ./money { Amount, Percent }
-import ./samples { date, due_lines, paid_at_once, paid_on }
+import ./samples { date, due_lines, paid_at_once, paid_on, with_pain }
 
 // Expects just those lines to be due, with `defendants` in either order.
 fn expect_dues(case: Case, as_of: Str, lines: [Text]) {
@@ -71,13 +71,72 @@ test "those liable for the fewest categories have their money applied first" {
     [("City", 50), ("Acme", 20), ("Bolt", 20), ("Dunn", 10)],
     [("Dunn", 290_000), ("Bolt", 600_000), ("City", 1_200_000)],
   )
-  case.revised.damages.push(Damages { ..case.revised.damages[0], category: "pain" })
-  case.original = case.revised
+  case = with_pain(case, 1_000_000)
   case.rules.liability_by_category["pain"] = :joint_at_least(20)
   expect_dues(case, "2023-01-01", [
     "Rivera must return to City 108,000.00",
     "Acme owes City 132,000.00",
     "Acme owes Bolt 240,000.00",
     "Acme owes Dunn 108,000.00",
+  ])
+}
+
+// There are two categories of 1,000,000.00, and only City is jointly liable for that one. City pays
+// 1,400,000.00 on 2021-01-01, which is 200,000.00 more than its shares.
+fn only_city_is_joint_for(category: Str) -> Case {
+  fault: List<(Text, Percent)> = [("City", 60), ("Acme", 20), ("Bolt", 20)]
+  var case = with_pain(paid_at_once(fault, [("City", 1_400_000)]), 1_000_000)
+  case.rules.liability_by_category[category] = :joint_above(50)
+  case
+}
+
+test "the order of one day's payments can decide whether the second is refunded" {
+  var case = only_city_is_joint_for("pain")
+  case.payments.push(paid_on("2021-01-01", "Acme", "Rivera", 600_000))
+  expect_dues(case, "2023-01-01", [
+    "Bolt owes Rivera 240,000.00",
+    "Rivera must return to Acme 240,000.00",
+    "Bolt owes City 240,000.00",
+  ])
+
+  case.payments.reverse()
+  expect_dues(case, "2023-01-01", ["Bolt owes City 240,000.00", "Bolt owes Acme 240,000.00"])
+}
+
+test "a defendant that pays its whole Collectible figure may still be liable for more" {
+  var case = only_city_is_joint_for("medical")
+  expect_dues(case, "2021-01-01", [
+    "Acme owes Rivera 300,000.00",
+    "Bolt owes Rivera 300,000.00",
+    "Acme owes City 100,000.00",
+    "Bolt owes City 100,000.00",
+  ])
+  expect recompute(case, date("2021-01-01")).revised.positions[1].collectible == 500_000
+
+  case.payments.push(paid_on("2021-01-01", "Acme", "Rivera", 500_000))
+  expect_dues(case, "2021-01-01", [
+    "Bolt owes Rivera 100,000.00",
+    "Bolt owes City 200,000.00",
+    "Bolt owes Acme 100,000.00",
+  ])
+  expect recompute(case, date("2021-01-01")).revised.positions[1].collectible == 100_000
+}
+
+test "names go by code point, so D10's refund arises and earns before D2's" {
+  (name, to_d2, to_other) =
+    each(("D10", "150,000.00", "180,000.00"), ("D3", "180,000.00", "150,000.00"))
+  var case = paid_at_once(
+    [("City", 30), ("Acme", 30), ("D2", 20), (name, 20)],
+    [("D2", 600_000), (name, 600_000), ("City", 450_000)],
+  )
+  case = with_pain(case, 500_000)
+  case.rules.liability_by_category["pain"] = :several
+  case.rules.refunds_earn_interest = false
+  expect_dues(case, "2023-01-01", [
+    "Acme owes Rivera 180,000.00",
+    "Rivera must return to D2 {to_d2}",
+    "Rivera must return to {name} {to_other}",
+    "Acme owes D2 180,000.00",
+    "Acme owes {name} 180,000.00",
   ])
 }

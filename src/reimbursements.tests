@@ -1,4 +1,4 @@
-// What a defendant is owed for paying other defendants' shares.
+// What a defendant is owed for paying other defendants, or their shares.
 import ./case { Case }
 import /judgment { recompute }
 import ./money { Amount, Money, Percent, Percentage, whole }
@@ -44,6 +44,29 @@ test "a day's covers are one debt in the workings, even if it's repaid in betwee
       Balance                   22,000.00
 
     """)
+}
+
+test "a reimbursement earns from the payment, even if the share wouldn't have earned yet" {
+  var case = paid_at_once([("City", 60), ("Acme", 40)], [("City", 1_000_000)])
+  case.revised.damages[0].interest_from = date("2023-01-01")
+  case.original = case.revised
+  expect due_lines(case, "2023-01-01") == ["Acme owes City 480,000.00"]
+}
+
+test "covers from different days are rounded down apart, and those of one day together" {
+  var case = paid_at_once([("City", 60), ("Acme", 40)], [("City", 600_000.09), ("City", 0.09)])
+  expect due_lines(case, "2023-01-01") == ["Acme owes Rivera 479,999.78", "Acme owes City 0.21"]
+  case.payments[1].date = date("2021-01-02")
+  expect due_lines(case, "2023-01-01") == ["Acme owes Rivera 479,999.80", "Acme owes City 0.20"]
+}
+
+test "money that one defendant paid through another is a reimbursement, and earns as one" {
+  var case = paid_at_once([("City", 60), ("Acme", 40)], [("City", 1_000_000)])
+  case.payments.insert(0, paid_on("2021-01-01", "Acme", "City", 400_000))
+  case.revised.damages[0].amount = 0
+  case.rules.refunds_earn_interest = false
+  expect due_lines(case, "2023-01-01")
+    == ["Rivera must return to City 1,000,000.00", "City owes Acme 480,000.00"]
 }
 
 // Each pays an equal share. The appeal moves half of the first half's fault to the rest.

@@ -67,6 +67,13 @@ pub fn paid_at_once(fault: [(Text, Percent)], checks: [(Text, Amount)]) -> Case 
   Case { ..joint_case(fault), payments }
 }
 
+// Gives both rulings a second category, "pain", with interest from the same day as their first.
+pub fn with_pain(take case: Case, amount: Amount) -> Case {
+  case.original.damages.push(Damages { ..case.original.damages[0], category: "pain", amount })
+  case.revised.damages.push(Damages { ..case.revised.damages[0], category: "pain", amount })
+  case
+}
+
 // Gives both rulings that entry.
 pub fn entered(case: Case, on: Str, percent: Percent? = none) -> Case {
   entry = Entry { date: date(on), percent }

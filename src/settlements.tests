@@ -18,3 +18,11 @@ test "each party's settlement is credited, even if another's is as much" {
   )
   expect due_lines(two, "2023-01-01") == ["City owes Rivera 840,000.00"]
 }
+
+test "one party's high settlement makes up for another's low one before it lowers a share" {
+  fault: List<(Text, Percent)> = [("City", 40), ("Dunn", 30), ("Eads", 30)]
+  var case = settled_case(fault, [("Dunn", 600_000), ("Eads", 0)])
+  expect due_lines(case, "2023-01-01") == ["City owes Rivera 480,000.00"]
+  case.settlements[1].amount = 100_000
+  expect due_lines(case, "2023-01-01") == ["City owes Rivera 360,000.00"]
+}
