@@ -84,12 +84,6 @@ spec fn is_paid_off_by(debt: Debt, date: Date) -> Bool {
   is_paid_off(debt) and every credit in debt.credits { credit.date <= date }
 }
 
-spec fn are_owed_to_claimant(shares: [Debt], context: Context) -> Bool {
-  every debt in shares {
-    debt.terms.creditor == context.case.claimant and is_defendant(debt.terms.debtor, context.case)
-  }
-}
-
 // Whether the debts show the funds to have been paid, and any new one has that basis.
 spec fn has_transferred(
   after: [Debt],
