@@ -42,41 +42,8 @@ spec fn has_added_all(ledger: Ledger, case: Case, ruling: Ruling, date: Date) ->
     }
 }
 
-// Whether all that time does to the debts has been done, up to that day's payments.
-spec fn is_brought_up_to(ledger: Ledger, context: Context, today: Date) -> Bool {
-  has_schedules(ledger, context)
-    and is_no_later_than(ledger, today)
-    and has_passed_on(ledger, context.case, context.ruling, today)
-    and has_added_interest(ledger, context.case, context.ruling, today)
-}
-
-// Whether each debt has the rates that the rules give it.
-spec fn has_schedules(ledger: Ledger, context: Context) -> Bool {
-  are_repayments(ledger.repayments, context) and every debt in ledger.shares {
-    debt.schedule == context.schedule and passed_on_to(debt) == 0
-  }
-}
-
-spec fn is_earlier_than(ledger: Ledger, date: Date) -> Bool {
-  (every debt in ledger.shares { debt.as_of < date })
-    and every debt in ledger.repayments { debt.as_of < date }
-}
-
-spec fn has_no_credits_from(debts: [Debt], date: Date) -> Bool {
-  every debt in debts {
-    every credit in debt.credits { credit.date < date }
-  }
-}
-
-// Whether the lists agree on all that happened before that day's payments.
-spec fn have_same_history(after: [Debt], before: [Debt], date: Date) -> Bool {
-  after.size >= before.size and every at, debt in after {
-    if at < before.size {
-      has_same_history(debt, before[at], date)
-    } else {
-      debt.terms.interest_from >= date and paid_or_added(debt, date) == 0
-    }
-  }
+spec fn have_only_added(after: [Debt], before: [Debt]) -> Bool {
+  after.size == before.size and every at, debt in after { has_only_added(debt, before[at]) }
 }
 
 proof fn nothing_is_added_at_first(ledger: Ledger, case: Case, ruling: Ruling) {
@@ -162,16 +129,6 @@ proof fn history_keeps_additions(
   }
 }
 
-proof fn past_is_same_history(after: [Debt], before: [Debt], today: Date, date: Date) {
-  require keeps_the_past(after, before, today), date <= today
-
-  claim have_same_history(after, before, date)
-
-  prove every at in 0..before.size { has_same_history(after[at], before[at], date) } by {
-    debt.paying_keeps_history(after[at], before[at], today, date)
-  }
-}
-
 proof fn paying_keeps_additions(
   after: Ledger,
   before: Ledger,
@@ -212,16 +169,6 @@ proof fn earning_keeps_additions(
   claim has_added_before(after, case, ruling, end)
 
   history_keeps_additions(after, before, case, ruling, end)
-}
-
-proof fn adding_is_same_history(after: [Debt], before: [Debt], today: Date, date: Date) {
-  require have_only_added(after, before), date < today, every debt in before { debt.as_of == today }
-
-  claim have_same_history(after, before, date)
-
-  prove every at, each in after { has_same_history(each, before[at], date) } by {
-    debt.adding_keeps_history(each, before[at], date)
-  }
 }
 
 proof fn adding_keeps_additions(

@@ -76,59 +76,6 @@ pub spec fn is_repayment(debt: Debt, case: Case) -> Bool {
       or rates.is_interest_free(debt.schedule) and passed_on_to(debt) == 0)
 }
 
-// Whether every debt's interest is just what its rates give, a day at a time.
-pub spec fn earns_the_rates(ledger: Ledger, case: Case, ruling: Ruling) -> Bool {
-  (every debt in ledger.shares {
-    debt.interest.units == daily_interest(debt, rates_under(case, ruling))
-  })
-    and every at, debt in ledger.repayments {
-      debt.interest.units
-        == if is_refund(debt, case) {
-          refund_interest_by(ledger, case, ruling, at, debt.as_of)
-        } else if is_earning_reimbursement(debt.terms, case) {
-          daily_interest(debt, rates_under(case, ruling))
-        } else {
-          0
-        }
-    }
-}
-
-// This doesn't call `schedule_for`, or a slip there would change the rule along with the code.
-spec fn is_earning_reimbursement(repayment: Terms, case: Case) -> Bool {
-  repayment.debtor != case.claimant
-    and repayment.creditor != case.claimant
-    and case.rules.reimbursements_earn_interest
-}
-
-proof fn schedules_give_the_rates(ledger: Ledger, context: Context, as_of: Date) {
-  require every debt in ledger.shares {
-    debt.schedule == context.schedule and passed_on_to(debt) == 0
-  }
-
-  require are_repayments(ledger.repayments, context),
-    has_passed_on(ledger, context.case, context.ruling, as_of)
-  require every debt in ledger.repayments { debt.as_of == as_of }
-
-  claim earns_the_rates(ledger, context.case, context.ruling)
-
-  prove every each in ledger.shares + ledger.repayments {
-    if each.schedule == context.schedule and passed_on_to(each) == 0 {
-      each.interest.units == daily_interest(each, rates_under(context.case, context.ruling))
-    }
-  } by {
-    debt.interest_is_daily(each, rates_under(context.case, context.ruling))
-  }
-
-  prove every at, each in ledger.repayments {
-    if is_refund(each, context.case) {
-      each.interest.units == refund_interest_by(ledger, context.case, context.ruling, at, as_of)
-    }
-  } by {
-    debt.interest_is_daily(each, refund_rates_under(context.case, context.ruling))
-    top_ups_without_a_percent(ledger, context.case, context.ruling, at, as_of)
-  }
-}
-
 // Whether the only change is that interest has run, or liable parties have paid.
 spec fn is_later(after: [Debt], before: [Debt], context: Context) -> Bool {
   after.size == before.size and every at, debt in after {
@@ -290,8 +237,4 @@ spec fn has_moved_no_cash(after: Ledger, before: Ledger, context: Context) -> Bo
       cash_dated(after.shares, party, date) + cash_dated(after.repayments, party, date)
         == cash_dated(before.shares, party, date) + cash_dated(before.repayments, party, date)
     }
-}
-
-spec fn have_only_added(after: [Debt], before: [Debt]) -> Bool {
-  after.size == before.size and every at, debt in after { has_only_added(debt, before[at]) }
 }

@@ -61,19 +61,6 @@ spec fn top_ups_by(ledger: Ledger, case: Case, ruling: Ruling, at: Int, until: D
   days_before(until.day_number()).sum(day => top_up_on_day(ledger, case, ruling, at, day))
 }
 
-// What a refund has earned by the date, at its own rates and in top-ups, rounded down once.
-spec fn refund_interest_by(
-  ledger: Ledger,
-  case: Case,
-  ruling: Ruling,
-  at: Int,
-  until: Date,
-) -> Int {
-  debt = ledger.repayments.get(at) else return 0
-  own = unrounded_by(debt, refund_rates_under(case, ruling), until)
-  (own + top_ups_by(ledger, case, ruling, at, until)) / (365 * 1_000_000)
-}
-
 // How much of a refund's principal is matched that day by what the earlier refunds leave of the
 // shares' principal.
 spec fn matched_on_day(ledger: Ledger, case: Case, at: Int, day: Int) -> Int {
@@ -147,26 +134,6 @@ spec fn has_passed_on(ledger: Ledger, case: Case, ruling: Ruling, until: Date) -
       } else {
         0
       }
-  }
-}
-
-// Whether the ledger shows nothing that happened after that date.
-spec fn is_no_later_than(ledger: Ledger, date: Date) -> Bool {
-  (every debt in ledger.shares { debt.as_of <= date })
-    and every debt in ledger.repayments { debt.as_of <= date and debt.terms.interest_from <= date }
-}
-
-// Whether nothing changed but on that date, which is when any new debts start.
-spec fn keeps_the_past(after: [Debt], before: [Debt], date: Date) -> Bool {
-  after.size >= before.size and every at, debt in after {
-    if at < before.size {
-      has_same_past(debt, before[at], date)
-    } else {
-      debt.terms.interest_from == date
-        and debt.as_of == date
-        and passed_on_to(debt) == 0
-        and debt.additions.is_empty()
-    }
   }
 }
 
