@@ -1,8 +1,8 @@
 // Rebuilds each debt under one ruling, and applies the payments to them again, in order.
-part ledger/additions, ledger/shares, ledger/top_ups
-part ledger/addition_specs, ledger/held_money_specs, ledger/history_specs, ledger/interest_specs
-part ledger/ledger_specs, ledger/repayment_specs, ledger/share_specs, ledger/top_up_lemmas
-part ledger/top_up_specs
+part ledger/additions, ledger/covers, ledger/shares, ledger/top_ups
+part ledger/addition_specs, ledger/cover_specs, ledger/held_money_specs, ledger/history_specs
+part ledger/interest_specs, ledger/ledger_specs, ledger/repayment_specs, ledger/share_specs
+part ledger/top_up_lemmas, ledger/top_up_specs
 
 import time { Date }
 import ./award { Award, is_award_of, is_jointly_liable, judgment_in, meets_joint_rule, total_of }
@@ -338,86 +338,6 @@ fn Ledger.apply_freed(edit self, context: Context, funds: Funds) {
   transfer(edit @repayments, context, left)
 }
 
-// Spreads the funds over the other defendants, in proportion to how much of their shares the payer
-// is liable for. Each then owes the payer what was paid for it. Returns how much of the funds that
-// took.
-fn Ledger.cover_others(edit self, context: Context, funds: Funds) -> NonNegative {
-  proved require is_paid_to_claimant(funds, context) and are_owed_to_claimant(@shares, context)
-  proved require funds.amount == 0 or has_paid_off(funds.from, @shares, funds.date)
-
-  claim has_applied(self, old self, context, funds.date, funds.from, funds.to, result.units)
-  claim result == funds.amount
-    or has_covered_all(funds.from, @shares, funds.date, context.case, context.ruling)
-
-  if funds.amount == 0 { return 0 }
-
-  defendants = context.case.defendants
-  limits = defendants.map(debtor => owed(@shares, context, funds, debtor))
-
-  portions = money.spread(funds.amount, limits)
-  dealings = dealings_of(@repayments, funds)
-  var covered: Money = 0
-  for at, portion in portions {
-    invariant covered.units == portions[..at].sum(part => part.units)
-    invariant every index, debtor in defendants {
-      total_payoff(@shares, context, funds, debtor, none)
-        == limits[index].units - if index < at { portions[index].units } else { 0 }
-    }
-
-    invariant every index in at..defendants.size {
-      finds_cover(dealings.covers, @repayments, funds, defendants[index])
-    }
-
-    invariant has_applied(self, old self, context, funds.date, funds.from, funds.to, covered.units)
-
-    if portion == 0 { continue }
-    spec unpaid = @shares
-    taken = @cover(context, funds.of(portion), defendants[at], dealings)
-    proof only_the_debtor_is_paid(@shares, unpaid, context, funds, portion, defendants[at])
-    prove taken == portion
-    covered += taken
-  }
-
-  prove if covered != funds.amount {
-    has_covered_all(funds.from, @shares, funds.date, context.case, context.ruling)
-  } by {
-    nothing_is_left_to_cover(@shares, context, funds)
-  }
-
-  covered
-}
-
-// Pays the debtor's shares, so that it owes the payer that much. Returns how much that took.
-fn Ledger.cover(
-  edit self,
-  context: Context,
-  funds: Funds,
-  debtor: Str,
-  dealings: Dealings,
-) -> NonNegative {
-  proved require is_paid_to_claimant(funds, context) and is_defendant(debtor, context.case)
-  proved require has_paid_off(funds.from, @shares, funds.date)
-  proved require finds_cover(dealings.covers, @repayments, funds, debtor)
-
-  claim has_applied(self, old self, context, funds.date, funds.from, funds.to, result.units)
-  claim result.units
-    == min(funds.amount.units, total_payoff(old @shares, context, funds, debtor, none))
-  claim total_payoff(@shares, context, funds, debtor, none)
-    == total_payoff(old @shares, context, funds, debtor, none) - result.units
-  claim every at, debt in @shares { debt.terms.debtor == debtor or debt == (old @shares)[at] }
-  claim every other: Text {
-    if other != debtor and finds_cover(dealings.covers, old @repayments, funds, other) {
-      finds_cover(dealings.covers, @repayments, funds, other)
-    }
-  }
-
-  taken = pay_down(edit @shares, context, funds, debtor)
-  paid = Funds { ..funds, to: debtor, amount: taken }
-  record_cover(edit @repayments, context, paid, dealings)
-  proof covering_keeps_grounds(self, old self, context, funds, paid)
-  taken
-}
-
 // Whether the party can be made to pay the debt.
 pub fn is_liable(rules: Rules, ruling: Ruling, party: Str, terms: Terms) -> Bool {
   party == terms.debtor
@@ -548,53 +468,6 @@ fn transfer(edit repayments: List<Debt>, context: Context, funds: Funds) {
   excess = funds.amount - pay_down(edit repayments, context, funds, funds.from)
   if excess > 0 {
     repayments.push(repayment_of(context, funds.of(excess), :overpayment))
-  }
-}
-
-// What `record_cover` needs to know of one payer's repayments. It's gathered once for all the
-// shares that the funds cover, since many joint defendants have too many debts to search for each.
-data Dealings {
-  creditors: Set<Text>,    // Those that the payer owes anything.
-  covers: Map<Text, Int>,  // The position of each debtor's cover from that day.
-}
-
-fn dealings_of(repayments: [Debt], funds: Funds) -> Dealings {
-  claim every debtor: Text { finds_cover(result.covers, repayments, funds, debtor) }
-
-  var creditors = Set<Text>(), covers = Map<Text, Int>()
-  for at, debt in repayments {
-    invariant every debtor: Text { finds_cover(covers, repayments[..at], funds, debtor) }
-
-    if debt.terms.debtor == funds.from and debt.balance() > 0 { creditors.add(debt.terms.creditor) }
-    if is_cover_by(debt.terms, funds.from, funds.date) { covers[debt.terms.debtor] = at }
-  }
-
-  Dealings { creditors, covers }
-}
-
-fn is_cover_by(terms: Terms, payer: Str, date: Date) -> Bool {
-  terms.basis is :cover and terms.interest_from == date and terms.creditor == payer
-}
-
-// The same as `transfer`, for funds that paid the payee's shares. A day's covers are one debt, so
-// that their interest is rounded down once.
-fn record_cover(edit repayments: List<Debt>, context: Context, funds: Funds, dealings: Dealings) {
-  proved require is_between_parties(funds.from, funds.to, context.case)
-  proved require finds_cover(dealings.covers, repayments, funds, funds.to)
-
-  claim has_transferred(repayments, old repayments, context, funds, :cover)
-
-  var excess = funds.amount
-  if dealings.creditors.has(funds.to) {
-    excess -= pay_down(edit repayments, context, funds, funds.from)
-  }
-
-  if excess == 0 { return }
-
-  if dealings.covers.get(funds.to) is some(at) {
-    repayments[at].enlarge(excess)
-  } else {
-    repayments.push(repayment_of(context, funds.of(excess), :cover))
   }
 }
 
