@@ -48,26 +48,6 @@ pub spec fn is_credited_when_paid(ledger: Ledger, payments: [Payment]) -> Bool {
   }
 }
 
-// Whether every cent paid on the debt came from a party that's liable for it. This doesn't call
-// `is_liable`, or a slip there would change the rule along with the code.
-pub spec fn is_fairly_paid(debt: Debt, case: Case, ruling: Ruling) -> Bool {
-  every credit in debt.credits {
-    credit.payer == debt.terms.debtor or match debt.terms.basis {
-      :share(category) => meets_joint_rule(case.rules, category, ruling.fault_of(credit.payer))
-      :cover | :overpayment => false
-    }
-  }
-}
-
-// Whether one is a defendant, and the other is the claimant or a defendant.
-pub spec fn is_between_parties(one: Str, other: Str, case: Case) -> Bool {
-  is_party(one, case) and is_party(other, case) and (one != case.claimant or other != case.claimant)
-}
-
-spec fn is_paid_to_claimant(funds: Funds, context: Context) -> Bool {
-  is_defendant(funds.from, context.case) and funds.to == context.case.claimant
-}
-
 // Whether the debt is between the parties, isn't a share, and can't add to what the claimant keeps.
 pub spec fn is_repayment(debt: Debt, case: Case) -> Bool {
   debt.terms.basis is not :share(_)

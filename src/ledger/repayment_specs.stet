@@ -28,14 +28,6 @@ spec fn has_grounds(repayment: Terms, shares: [Debt], case: Case, ruling: Ruling
   }
 }
 
-spec fn has_paid_off(defendant: Str, shares: [Debt], date: Date) -> Bool {
-  every debt in shares { debt.terms.debtor != defendant or is_paid_off_by(debt, date) }
-}
-
-spec fn is_paid_off_by(debt: Debt, date: Date) -> Bool {
-  is_paid_off(debt) and every credit in debt.credits { credit.date <= date }
-}
-
 // Whether the debts show the funds to have been paid, and any new one has that basis.
 spec fn has_transferred(
   after: [Debt],
@@ -66,29 +58,4 @@ spec fn adds_only(after: [Debt], before: [Debt], funds: Funds, basis: Basis) -> 
         }
     }
   }
-}
-
-// Whether something is due on a debt that `pay_down` would apply the funds to.
-spec fn has_due(debts: [Debt], context: Context, funds: Funds, debtor: Str, only: Basis?) -> Bool {
-  any debt in debts {
-    is_payable(debt.terms, context, funds, debtor, only) and not is_paid_off(debt)
-  }
-}
-
-// What it would take to pay off the debts that `pay_down` would apply the funds to.
-spec fn total_payoff(
-  debts: [Debt],
-  context: Context,
-  funds: Funds,
-  debtor: Str,
-  only: Basis?,
-) -> Int {
-  debts.sum(debt => {
-    if is_payable(debt.terms, context, funds, debtor, only) { payoff(debt, funds.date) } else { 0 }
-  })
-}
-
-// Whether nothing is due on that date on any of those parts of the debt.
-spec fn is_cleared(debt: Debt, parts: [Part], date: Date) -> Bool {
-  every part in parts { debt.as_of == date and debt.due(part) == 0 }
 }
