@@ -1,8 +1,10 @@
 // Rebuilds each debt under one ruling, and applies the payments to them again, in order.
-part ledger/additions, ledger/covers, ledger/freeing, ledger/payments, ledger/shares, ledger/top_ups
-part ledger/addition_specs, ledger/cover_specs, ledger/freeing_specs, ledger/held_money_specs
-part ledger/history_specs, ledger/interest_specs, ledger/ledger_specs, ledger/payment_specs
-part ledger/repayment_specs, ledger/share_specs, ledger/top_up_lemmas, ledger/top_up_specs
+part ledger/additions, ledger/covers, ledger/freeing, ledger/payments, ledger/repayments
+part ledger/shares, ledger/top_ups
+part ledger/addition_specs, ledger/cash_specs, ledger/cover_specs, ledger/freeing_specs
+part ledger/held_money_specs, ledger/history_specs, ledger/interest_specs, ledger/payment_specs
+part ledger/repayment_specs, ledger/share_specs, ledger/step_specs, ledger/top_up_lemmas
+part ledger/top_up_specs
 
 import time { Date }
 import ./award { Award, is_award_of, is_jointly_liable, judgment_in, meets_joint_rule, total_of }
@@ -158,38 +160,4 @@ fn Ledger.pass_time(edit self, context: Context, from: Date, until: Date) {
   spec added = self
   @pass_on_interest(context, today, until)
   proof earning_moves_no_cash(self, added, context)
-}
-
-// Repays what the payer owes the payee, who then owes the rest back.
-fn transfer(edit repayments: List<Debt>, context: Context, funds: Funds) {
-  proved require is_between_parties(funds.from, funds.to, context.case)
-
-  claim has_transferred(repayments, old repayments, context, funds, :overpayment)
-
-  excess = funds.amount - pay_down(edit repayments, context, funds, funds.from)
-  if excess > 0 {
-    repayments.push(repayment_of(context, funds.of(excess), :overpayment))
-  }
-}
-
-// Returns a debt for the payee to pay the funds back.
-fn repayment_of(context: Context, funds: Funds, basis: Basis) -> Debt {
-  terms = Terms {
-    debtor: funds.to,
-    creditor: funds.from,
-    basis,
-    amount: funds.amount,
-    interest_from: funds.date,
-  }
-
-  Debt(terms, schedule_for(context, terms), funds.date)
-}
-
-fn schedule_for(context: Context, repayment: Terms) -> Frozen<Schedule> {
-  if repayment.debtor == context.case.claimant { return context.refund_schedule }
-
-  // If the claimant returned too much, that money had been paid, so its interest has stopped.
-  earns_interest =
-    repayment.creditor != context.case.claimant and context.case.rules.reimbursements_earn_interest
-  if earns_interest { context.schedule } else { Frozen.of(Schedule([])) }
 }

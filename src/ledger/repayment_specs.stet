@@ -1,5 +1,28 @@
-// When money may be owed back, and not go to its payer's shares. None of this is compiled.
+// What a repayment is, when one may arise, and what recording one does. None of this is compiled.
 part of ledger
+
+// Whether the debt is between the parties, isn't a share, and can't add to what the claimant keeps.
+pub spec fn is_repayment(debt: Debt, case: Case) -> Bool {
+  debt.terms.basis is not :share(_)
+    and is_between_parties(debt.terms.debtor, debt.terms.creditor, case)
+    and (debt.terms.creditor != case.claimant
+      or rates.is_interest_free(debt.schedule) and passed_on_to(debt) == 0)
+}
+
+spec fn is_refund(repayment: Debt, case: Case) -> Bool { repayment.terms.debtor == case.claimant }
+
+spec fn are_repayments(debts: [Debt], context: Context) -> Bool {
+  every debt in debts {
+    is_repayment(debt, context.case)
+      and if is_refund(debt, context.case) {
+        debt.schedule == context.refund_schedule
+      } else if is_earning_reimbursement(debt.terms, context.case) {
+        debt.schedule == context.schedule
+      } else {
+        rates.is_interest_free(debt.schedule)
+      }
+  }
+}
 
 pub spec fn has_grounds_for_repayments(ledger: Ledger, case: Case, ruling: Ruling) -> Bool {
   every debt in ledger.repayments { has_grounds(debt.terms, ledger.shares, case, ruling) }

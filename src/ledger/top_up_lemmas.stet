@@ -2,32 +2,6 @@
 // compiled.
 part of ledger
 
-proof fn earning_moves_no_cash(after: Ledger, before: Ledger, context: Context) {
-  require after.shares == before.shares
-  require have_only_earned(after.repayments, before.repayments, context.case)
-
-  claim has_moved_no_cash(after, before, context)
-
-  prove every party: Text { cash_of(after, party) == cash_of(before, party) }
-  prove every party: Text, date: Date {
-    cash_dated(after.repayments, party, date) == cash_dated(before.repayments, party, date)
-  }
-}
-
-proof fn adding_moves_no_cash(after: Ledger, before: Ledger, context: Context) {
-  require have_only_added(after.shares, before.shares)
-  require have_only_added(after.repayments, before.repayments)
-
-  claim has_moved_no_cash(after, before, context)
-
-  prove is_later(after.shares, before.shares, context)
-  prove every party: Text { cash_of(after, party) == cash_of(before, party) }
-  prove every party: Text, date: Date {
-    cash_dated(after.shares, party, date) == cash_dated(before.shares, party, date)
-      and cash_dated(after.repayments, party, date) == cash_dated(before.repayments, party, date)
-  }
-}
-
 // An addition changes nothing about the days before it.
 proof fn adding_keeps_passed_on(
   after: Ledger,

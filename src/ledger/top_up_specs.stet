@@ -2,8 +2,6 @@
 // `Date.day_number` counts them.
 part of ledger
 
-spec fn is_refund(repayment: Debt, case: Case) -> Bool { repayment.terms.debtor == case.claimant }
-
 // The unpaid principal of the shares that earn interest on that day.
 spec fn owed_on_day(shares: [Debt], day: Int) -> Int { shares.sum(debt => principal_on(debt, day)) }
 

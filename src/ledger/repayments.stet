@@ -1,0 +1,36 @@
+// Records what's owed back: refunds, reimbursements, and what the claimant returned needlessly.
+part of ledger
+
+// Repays what the payer owes the payee, who then owes the rest back.
+fn transfer(edit repayments: List<Debt>, context: Context, funds: Funds) {
+  proved require is_between_parties(funds.from, funds.to, context.case)
+
+  claim has_transferred(repayments, old repayments, context, funds, :overpayment)
+
+  excess = funds.amount - pay_down(edit repayments, context, funds, funds.from)
+  if excess > 0 {
+    repayments.push(repayment_of(context, funds.of(excess), :overpayment))
+  }
+}
+
+// Returns a debt for the payee to pay the funds back.
+fn repayment_of(context: Context, funds: Funds, basis: Basis) -> Debt {
+  terms = Terms {
+    debtor: funds.to,
+    creditor: funds.from,
+    basis,
+    amount: funds.amount,
+    interest_from: funds.date,
+  }
+
+  Debt(terms, schedule_for(context, terms), funds.date)
+}
+
+fn schedule_for(context: Context, repayment: Terms) -> Frozen<Schedule> {
+  if repayment.debtor == context.case.claimant { return context.refund_schedule }
+
+  // If the claimant returned too much, that money had been paid, so its interest has stopped.
+  earns_interest =
+    repayment.creditor != context.case.claimant and context.case.rules.reimbursements_earn_interest
+  if earns_interest { context.schedule } else { Frozen.of(Schedule([])) }
+}

@@ -1,0 +1,90 @@
+// What one step may do to the whole ledger, whether it applies money or lets time pass, and then
+// the lemmas for that. None of this is compiled.
+part of ledger
+
+// Whether the only change is that interest has run, or liable parties have paid.
+spec fn is_later(after: [Debt], before: [Debt], context: Context) -> Bool {
+  after.size == before.size and every at, debt in after {
+    debt.terms == before[at].terms
+      and debt.schedule == before[at].schedule
+      and passed_on_to(debt) == passed_on_to(before[at])
+      and (not is_paid_off(before[at]) or is_paid_off(debt) and debt.credits == before[at].credits)
+      and (is_fairly_paid(debt, context.case, context.ruling)
+        or not is_fairly_paid(before[at], context.case, context.ruling))
+  }
+}
+
+// Whether the ledger went from `before` to `after` by payments on that day that keep the rules.
+spec fn has_only_paid(after: Ledger, before: Ledger, context: Context, paid_on: Date) -> Bool {
+  is_later(after.shares, before.shares, context)
+    and keeps_the_past(after.shares, before.shares, paid_on)
+    and keeps_the_past(after.repayments, before.repayments, paid_on)
+    and (are_repayments(after.repayments, context)
+      or not are_repayments(before.repayments, context))
+    and (has_grounds_for_repayments(after, context.case, context.ruling)
+      or not has_grounds_for_repayments(before, context.case, context.ruling))
+    and (has_one_cover_a_day(after.repayments) or not has_one_cover_a_day(before.repayments))
+}
+
+// Whether the ledger went from `before` to `after` by applying that many cents of the funds.
+spec fn has_applied(
+  after: Ledger,
+  before: Ledger,
+  context: Context,
+  paid_on: Date,
+  from: Str,
+  to: Str,
+  cents: Int,
+) -> Bool {
+  has_only_paid(after, before, context, paid_on)
+    and every party: Text {
+      cash_of(after, party) == cash_of(before, party) + cost_to(party, from, to, cents)
+    }
+    and every party: Text, date: Date {
+      cash_dated(after.shares, party, date) + cash_dated(after.repayments, party, date)
+        == cash_dated(before.shares, party, date)
+          + cash_dated(before.repayments, party, date)
+          + if date == paid_on { cost_to(party, from, to, cents) } else { 0 }
+    }
+}
+
+// Whether the ledger went from `before` to `after` with no payment.
+spec fn has_moved_no_cash(after: Ledger, before: Ledger, context: Context) -> Bool {
+  is_later(after.shares, before.shares, context)
+    and (are_repayments(after.repayments, context)
+      or not are_repayments(before.repayments, context))
+    and (has_grounds_for_repayments(after, context.case, context.ruling)
+      or not has_grounds_for_repayments(before, context.case, context.ruling))
+    and (has_one_cover_a_day(after.repayments) or not has_one_cover_a_day(before.repayments))
+    and (every party: Text { cash_of(after, party) == cash_of(before, party) })
+    and every party: Text, date: Date {
+      cash_dated(after.shares, party, date) + cash_dated(after.repayments, party, date)
+        == cash_dated(before.shares, party, date) + cash_dated(before.repayments, party, date)
+    }
+}
+
+proof fn earning_moves_no_cash(after: Ledger, before: Ledger, context: Context) {
+  require after.shares == before.shares
+  require have_only_earned(after.repayments, before.repayments, context.case)
+
+  claim has_moved_no_cash(after, before, context)
+
+  prove every party: Text { cash_of(after, party) == cash_of(before, party) }
+  prove every party: Text, date: Date {
+    cash_dated(after.repayments, party, date) == cash_dated(before.repayments, party, date)
+  }
+}
+
+proof fn adding_moves_no_cash(after: Ledger, before: Ledger, context: Context) {
+  require have_only_added(after.shares, before.shares)
+  require have_only_added(after.repayments, before.repayments)
+
+  claim has_moved_no_cash(after, before, context)
+
+  prove is_later(after.shares, before.shares, context)
+  prove every party: Text { cash_of(after, party) == cash_of(before, party) }
+  prove every party: Text, date: Date {
+    cash_dated(after.shares, party, date) == cash_dated(before.shares, party, date)
+      and cash_dated(after.repayments, party, date) == cash_dated(before.repayments, party, date)
+  }
+}
