@@ -53,23 +53,23 @@ spec fn has_covered_all(
 proof fn nothing_is_left_to_cover(shares: [Debt], context: Context, funds: Funds) {
   require is_paid_to_claimant(funds, context), are_owed_to_claimant(shares, context)
   require every debtor in context.case.defendants {
-    total_payoff(shares, context, funds, debtor, none) == 0
+    total_payoff(shares, context, funds.toward(debtor), funds.date) == 0
   }
 
   require every debt in shares {
-    not is_payable(debt.terms, context, funds, debt.terms.debtor, none) or debt.as_of <= funds.date
+    not is_selected(debt.terms, context, funds.toward(debt.terms.debtor))
+      or debt.as_of <= funds.date
   }
 
   claim has_covered_all(funds.from, shares, funds.date, context.case, context.ruling)
 }
 
-// What's left to pay off after `pay_down` has applied that portion of the funds.
+// Paying one debtor's shares leaves as much to pay on each other's.
 proof fn only_the_debtor_is_paid(
   after: [Debt],
   before: [Debt],
   context: Context,
   funds: Funds,
-  portion: NonNegative,
   debtor: Str,
 ) {
   require after.size == before.size and every at, debt in after {
@@ -78,14 +78,9 @@ proof fn only_the_debtor_is_paid(
 
   claim every other: Text {
     other == debtor
-      or total_payoff(after, context, funds, other, none)
-        == total_payoff(before, context, funds, other, none)
+      or total_payoff(after, context, funds.toward(other), funds.date)
+        == total_payoff(before, context, funds.toward(other), funds.date)
   }
-
-  claim total_payoff(after, context, funds.of(portion), debtor, none)
-    == total_payoff(after, context, funds, debtor, none)
-  claim total_payoff(before, context, funds.of(portion), debtor, none)
-    == total_payoff(before, context, funds, debtor, none)
 }
 
 // Something was due on a share that isn't the payer's own, so the payer is jointly liable for it.
@@ -98,7 +93,7 @@ proof fn covering_keeps_grounds(
 ) {
   require paid.from == funds.from, paid.to != context.case.claimant
   require has_paid_off(funds.from, before.shares, funds.date)
-  require paid.amount == 0 or has_due(before.shares, context, funds, paid.to, none)
+  require paid.amount == 0 or has_due(before.shares, context, funds.toward(paid.to))
   require is_later(after.shares, before.shares, context)
   require adds_only(after.repayments, before.repayments, paid, :cover)
 

@@ -15,7 +15,7 @@ fn Ledger.cover_others(edit self, context: Context, funds: Funds) -> NonNegative
   if funds.amount == 0 { return 0 }
 
   defendants = context.case.defendants
-  limits = defendants.map(debtor => owed(@shares, context, funds, debtor))
+  limits = defendants.map(debtor => owed(@shares, context, funds.toward(debtor), funds.date))
 
   portions = money.spread(funds.amount, limits)
   dealings = dealings_of(@repayments, funds)
@@ -23,7 +23,7 @@ fn Ledger.cover_others(edit self, context: Context, funds: Funds) -> NonNegative
   for at, portion in portions {
     invariant covered.units == portions[..at].sum(part => part.units)
     invariant every index, debtor in defendants {
-      total_payoff(@shares, context, funds, debtor, none)
+      total_payoff(@shares, context, funds.toward(debtor), funds.date)
         == limits[index].units - if index < at { portions[index].units } else { 0 }
     }
 
@@ -36,7 +36,7 @@ fn Ledger.cover_others(edit self, context: Context, funds: Funds) -> NonNegative
     if portion == 0 { continue }
     spec unpaid = @shares
     taken = @cover(context, funds.of(portion), defendants[at], dealings)
-    proof only_the_debtor_is_paid(@shares, unpaid, context, funds, portion, defendants[at])
+    proof only_the_debtor_is_paid(@shares, unpaid, context, funds, defendants[at])
     prove taken == portion
     covered += taken
   }
@@ -48,6 +48,11 @@ fn Ledger.cover_others(edit self, context: Context, funds: Funds) -> NonNegative
   }
 
   covered
+}
+
+// The debts of that debtor that the funds can go to.
+fn Funds.toward(self, debtor: Str) -> Selection {
+  Selection { payer: @from, debtor, creditor: @to }
 }
 
 // Pays the debtor's shares, so that it owes the payer that much. Returns how much that took.
@@ -64,9 +69,9 @@ fn Ledger.cover(
 
   claim has_applied(self, old self, context, funds.date, funds.from, funds.to, result.units)
   claim result.units
-    == min(funds.amount.units, total_payoff(old @shares, context, funds, debtor, none))
-  claim total_payoff(@shares, context, funds, debtor, none)
-    == total_payoff(old @shares, context, funds, debtor, none) - result.units
+    == min(funds.amount.units, total_payoff(old @shares, context, funds.toward(debtor), funds.date))
+  claim total_payoff(@shares, context, funds.toward(debtor), funds.date)
+    == total_payoff(old @shares, context, funds.toward(debtor), funds.date) - result.units
   claim every at, debt in @shares { debt.terms.debtor == debtor or debt == (old @shares)[at] }
   claim every other: Text {
     if other != debtor and finds_cover(dealings.covers, old @repayments, funds, other) {
@@ -74,7 +79,7 @@ fn Ledger.cover(
     }
   }
 
-  taken = pay_down(edit @shares, context, funds, debtor)
+  taken = pay_down(edit @shares, context, funds.toward(debtor), funds.date, funds.amount)
   paid = Funds { ..funds, to: debtor, amount: taken }
   record_cover(edit @repayments, context, paid, dealings)
   proof covering_keeps_grounds(self, old self, context, funds, paid)
@@ -116,7 +121,13 @@ fn record_cover(edit repayments: List<Debt>, context: Context, funds: Funds, dea
 
   var excess = funds.amount
   if dealings.creditors.has(funds.to) {
-    excess -= pay_down(edit repayments, context, funds, funds.from)
+    excess -= pay_down(
+      edit repayments,
+      context,
+      own_debts(funds.from, funds.to),
+      funds.date,
+      excess,
+    )
   }
 
   if excess == 0 { return }

@@ -14,7 +14,7 @@ fn Ledger.replace_covers(edit self, context: Context, funds: Funds) -> NonNegati
 
   defendants = context.case.defendants
   limits = defendants.map(creditor => {
-    owed(@repayments, context, Funds { ..funds, to: creditor }, funds.from, only: :cover)
+    owed(@repayments, context, own_debts(funds.from, creditor, only_covers: true), funds.date)
   })
 
   var offers = List<Funds>()
@@ -97,7 +97,8 @@ fn Ledger.free_together(edit self, context: Context, funds: Funds, offers: [Fund
 fn Ledger.repay_cover(edit self, context: Context, funds: Funds) -> NonNegative {
   claim has_applied(self, old self, context, funds.date, funds.from, funds.to, result.units)
 
-  pay_down(edit @repayments, context, funds, funds.from, only: :cover)
+  covers = own_debts(funds.from, funds.to, only_covers: true)
+  pay_down(edit @repayments, context, covers, funds.date, funds.amount)
 }
 
 // Money that a payment could free, and how much of that would pay debts to the claimant.
@@ -108,7 +109,10 @@ data Freed { offer: Funds, usable: NonNegative }
 fn Ledger.usable_parts(self, context: Context, offers: [Funds]) -> List<Freed> {
   claim result.size == offers.size and every at, part in result { part.offer == offers[at] }
 
-  own = offers.map(offer => min(offer.amount, owed(@repayments, context, offer, offer.from)))
+  own = offers.map(offer => {
+    min(offer.amount, owed(@repayments, context, own_debts(offer.from, offer.to), offer.date))
+  })
+
   left = List.filled_by(offers.size, at => offers[at].amount - own[at])
   first = offers[0]
   unpaid = @shares.sum(debt => {

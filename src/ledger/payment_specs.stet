@@ -29,23 +29,19 @@ spec fn is_paid_off_by(debt: Debt, date: Date) -> Bool {
   is_paid_off(debt) and every credit in debt.credits { credit.date <= date }
 }
 
-// Whether something is due on a debt that `pay_down` would apply the funds to.
-spec fn has_due(debts: [Debt], context: Context, funds: Funds, debtor: Str, only: Basis?) -> Bool {
+// Whether something is due on a selected debt.
+spec fn has_due(debts: [Debt], context: Context, selection: Selection) -> Bool {
   any debt in debts {
-    is_payable(debt.terms, context, funds, debtor, only) and not is_paid_off(debt)
+    is_selected(debt.terms, context, selection) and not is_paid_off(debt)
   }
 }
 
-// What it would take to pay off the debts that `pay_down` would apply the funds to.
-spec fn total_payoff(
-  debts: [Debt],
-  context: Context,
-  funds: Funds,
-  debtor: Str,
-  only: Basis?,
-) -> Int {
-  debts.sum(debt => {
-    if is_payable(debt.terms, context, funds, debtor, only) { payoff(debt, funds.date) } else { 0 }
+// What it would take to pay off the selected debts on that date.
+spec fn total_payoff(debts: [Debt], context: Context, selection: Selection, date: Date) -> Int {
+  debts.sum(debt => if is_selected(debt.terms, context, selection) {
+    payoff(debt, date)
+  } else {
+    0
   })
 }
 

@@ -42,8 +42,9 @@ fn Ledger.pay_own_debts(edit self, context: Context, funds: Funds) -> NonNegativ
   claim result == funds.amount or has_paid_off(funds.from, @shares, funds.date)
   claim has_applied(self, old self, context, funds.date, funds.from, funds.to, result.units)
 
-  taken = pay_down(edit @shares, context, funds, funds.from)
-  taken + pay_down(edit @repayments, context, funds.of(funds.amount - taken), funds.from)
+  own = own_debts(funds.from, funds.to)
+  taken = pay_down(edit @shares, context, own, funds.date, funds.amount)
+  taken + pay_down(edit @repayments, context, own, funds.date, funds.amount - taken)
 }
 
 // Whether the party can be made to pay the debt.
@@ -53,27 +54,29 @@ pub fn is_liable(rules: Rules, ruling: Ruling, party: Str, terms: Terms) -> Bool
       and is_jointly_liable(rules, category, ruling.fault_of(party))
 }
 
-// Whether the funds can go to the debt, when they're meant for what `debtor` owes their payee.
-fn is_payable(terms: Terms, context: Context, funds: Funds, debtor: Str, only: Basis?) -> Bool {
-  terms.debtor == debtor
-    and terms.creditor == funds.to
-    and (only is none or only == terms.basis)
-    and is_liable(context.case.rules, context.ruling, funds.from, terms)
+// Picks out the debts from `debtor` to `creditor` that `payer` can be made to pay.
+data Selection { payer: Str, debtor: Str, creditor: Str, only_covers: Bool = false }
+
+fn own_debts(debtor: Str, creditor: Str, only_covers: Bool = false) -> Selection {
+  Selection { payer: debtor, debtor, creditor, only_covers }
 }
 
-// Returns the most that `pay_down` could take.
-fn owed(debts: [Debt], context: Context, funds: Funds, debtor: Str, only: Basis? = none) -> Money {
-  claim result.units == total_payoff(debts, context, funds, debtor, only)
+fn is_selected(terms: Terms, context: Context, selection: Selection) -> Bool {
+  terms.debtor == selection.debtor
+    and terms.creditor == selection.creditor
+    and (not selection.only_covers or terms.basis is :cover)
+    and is_liable(context.case.rules, context.ruling, selection.payer, terms)
+}
+
+// Returns what it would take to pay off the selected debts on that date.
+fn owed(debts: [Debt], context: Context, selection: Selection, date: Date) -> Money {
+  claim result.units == total_payoff(debts, context, selection, date)
   claim every debt in debts {
-    not is_payable(debt.terms, context, funds, debtor, only) or debt.as_of <= funds.date
+    not is_selected(debt.terms, context, selection) or debt.as_of <= date
   }
 
   debts.sum(debt => {
-    if is_payable(debt.terms, context, funds, debtor, only) {
-      debt.balance_on(funds.date)
-    } else {
-      0
-    }
+    if is_selected(debt.terms, context, selection) { debt.balance_on(date) } else { 0 }
   })
 }
 
@@ -82,87 +85,91 @@ table parts_in(order: PaymentOrder) -> [Part; 2] {
   :principal_first => [:principal, :interest]
 }
 
-// Applies the funds to what `debtor` owes the payee, as far as the payer is liable for that, and
-// returns how much it took.
+// Pays up to that amount on the selected debts, and returns how much they took.
 fn pay_down(
   edit debts: List<Debt>,
   context: Context,
-  funds: Funds,
-  debtor: Str,
-  only: Basis? = none,
+  selection: Selection,
+  date: Date,
+  amount: NonNegative,
 ) -> NonNegative {
-  claim result <= funds.amount and is_later(debts, old debts, context)
-  claim has_moved(debts, old debts, funds.date, debtor, funds.to, result.units)
+  claim result <= amount and is_later(debts, old debts, context)
+  claim has_moved(debts, old debts, date, selection.debtor, selection.creditor, result.units)
 
-  claim total_payoff(debts, context, funds, debtor, only)
-    == total_payoff(old debts, context, funds, debtor, only) - result.units
-  claim result.units
-    == min(funds.amount.units, total_payoff(old debts, context, funds, debtor, only))
+  claim total_payoff(debts, context, selection, date)
+    == total_payoff(old debts, context, selection, date) - result.units
+  claim result.units == min(amount.units, total_payoff(old debts, context, selection, date))
   claim every at, debt in debts {
-    if is_payable(debt.terms, context, funds, debtor, only) {
-      debt.as_of == funds.date
+    if is_selected(debt.terms, context, selection) {
+      debt.as_of == date
     } else {
       debt == (old debts)[at]
     }
   }
 
   // It takes nothing unless something is due, and leaves nothing over until all is paid.
-  claim result == 0 or has_due(old debts, context, funds, debtor, only)
-  claim result == funds.amount or every debt in debts {
-    not is_payable(debt.terms, context, funds, debtor, only) or is_paid_off_by(debt, funds.date)
+  claim result == 0 or has_due(old debts, context, selection)
+  claim result == amount or every debt in debts {
+    not is_selected(debt.terms, context, selection) or is_paid_off_by(debt, date)
   }
 
-  var left = funds.amount
+  var left = amount
   parts = parts_in(context.case.rules.apply_payments)
   for round, part in parts {
-    invariant left <= funds.amount and is_later(debts, old debts, context)
-    invariant has_moved(debts, old debts, funds.date, debtor, funds.to, (funds.amount - left).units)
-    invariant left == funds.amount or has_due(old debts, context, funds, debtor, only)
-    invariant total_payoff(debts, context, funds, debtor, only)
-      == total_payoff(old debts, context, funds, debtor, only) - (funds.amount - left).units
+    invariant left <= amount and is_later(debts, old debts, context)
+    invariant has_moved(
+      debts,
+      old debts,
+      date,
+      selection.debtor,
+      selection.creditor,
+      (amount - left).units,
+    )
+    invariant left == amount or has_due(old debts, context, selection)
+    invariant total_payoff(debts, context, selection, date)
+      == total_payoff(old debts, context, selection, date) - (amount - left).units
     invariant every at, debt in debts {
-      if is_payable(debt.terms, context, funds, debtor, only) {
-        round == 0 or debt.as_of == funds.date
+      if is_selected(debt.terms, context, selection) {
+        round == 0 or debt.as_of == date
       } else {
         debt == (old debts)[at]
       }
     }
 
     invariant left == 0 or every debt in debts {
-      not is_payable(debt.terms, context, funds, debtor, only)
-        or is_cleared(debt, parts[..round], funds.date)
+      not is_selected(debt.terms, context, selection) or is_cleared(debt, parts[..round], date)
     }
 
     for at, edit debt in debts {
-      invariant left <= funds.amount and is_later(debts, old debts, context)
+      invariant left <= amount and is_later(debts, old debts, context)
       invariant has_moved(
         debts,
         old debts,
-        funds.date,
-        debtor,
-        funds.to,
-        (funds.amount - left).units,
+        date,
+        selection.debtor,
+        selection.creditor,
+        (amount - left).units,
       )
-      invariant total_payoff(debts, context, funds, debtor, only)
-        == total_payoff(old debts, context, funds, debtor, only) - (funds.amount - left).units
+      invariant total_payoff(debts, context, selection, date)
+        == total_payoff(old debts, context, selection, date) - (amount - left).units
       invariant every index, each in debts {
-        if is_payable(each.terms, context, funds, debtor, only) {
-          round == 0 and index >= at or each.as_of == funds.date
+        if is_selected(each.terms, context, selection) {
+          round == 0 and index >= at or each.as_of == date
         } else {
           each == (old debts)[index]
         }
       }
 
       invariant left == 0 or every index, each in debts {
-        not is_payable(each.terms, context, funds, debtor, only)
-          or is_cleared(each, parts[..if index < at { round + 1 } else { round }], funds.date)
+        not is_selected(each.terms, context, selection)
+          or is_cleared(each, parts[..if index < at { round + 1 } else { round }], date)
       }
 
-      if not is_payable(debt.terms, context, funds, debtor, only) { continue }
-      debt.advance(funds.date)
-      left -= debt.pay(funds.from, part, left)
+      if not is_selected(debt.terms, context, selection) { continue }
+      debt.advance(date)
+      left -= debt.pay(selection.payer, part, left)
     }
   }
 
-  funds.amount - left
+  amount - left
 }

@@ -7,7 +7,8 @@ fn transfer(edit repayments: List<Debt>, context: Context, funds: Funds) {
 
   claim has_transferred(repayments, old repayments, context, funds, :overpayment)
 
-  excess = funds.amount - pay_down(edit repayments, context, funds, funds.from)
+  own = own_debts(funds.from, funds.to)
+  excess = funds.amount - pay_down(edit repayments, context, own, funds.date, funds.amount)
   if excess > 0 {
     repayments.push(repayment_of(context, funds.of(excess), :overpayment))
   }
