@@ -1,6 +1,9 @@
 // Frees the money of the defendants that had covered a payer's shares.
 part of ledger
 
+// The most that one payment may free of `owner`'s money.
+data Offer { owner: Text, amount: NonNegative }
+
 // Where other defendants have covered the payer's share, the funds take the place of their money,
 // which is then applied again as theirs. Otherwise the payer could get a refund while they were
 // still paying for its share. Returns how much of the funds that took.
@@ -17,16 +20,17 @@ fn Ledger.replace_covers(edit self, context: Context, funds: Funds) -> NonNegati
     owed(@repayments, context, own_debts(funds.from, creditor, only_covers: true), funds.date)
   })
 
-  var offers = List<Funds>()
+  var offers = List<Offer>()
   for at, amount in money.spread(funds.amount, limits) {
-    invariant every offer in offers { is_offer_of(offer, funds, context) }
+    invariant every offer in offers { is_defendant(offer.owner, context.case) }
 
-    if amount > 0 { offers.push(Funds { ..funds, from: defendants[at], amount }) }
+    if amount > 0 { offers.push(Offer { owner: defendants[at], amount }) }
   }
 
-  offers.sort_by(offer => joint_category_count(context, offer.from))
+  // Those liable for the fewest categories go first, since their money can pay the fewest shares.
+  offers.sort_by(offer => joint_category_count(context, offer.owner))
   var replaced: Money = 0
-  for group in offers.chunks_by(offer => joint_category_count(context, offer.from)) {
+  for group in offers.chunks_by(offer => joint_category_count(context, offer.owner)) {
     invariant has_applied(self, old self, context, funds.date, funds.from, funds.to, replaced.units)
 
     replaced += @free_together(context, funds, group)
@@ -44,38 +48,34 @@ fn joint_category_count(context: Context, defendant: Str) -> Int {
   })
 }
 
-// Frees up to that much of the money of defendants that are jointly liable for the same categories,
-// and applies it again. Returns how much of the funds that took.
-fn Ledger.free_together(edit self, context: Context, funds: Funds, offers: [Funds]) -> NonNegative {
+// Frees the money of defendants that are jointly liable for the same categories, up to each one's
+// offer, and applies it again. Returns how much of the funds that took.
+fn Ledger.free_together(edit self, context: Context, funds: Funds, offers: [Offer]) -> NonNegative {
   proved require is_paid_to_claimant(funds, context) and are_owed_to_claimant(@shares, context)
-  proved require every offer in offers { is_offer_of(offer, funds, context) }
+  proved require every offer in offers { is_defendant(offer.owner, context.case) }
 
   claim has_applied(self, old self, context, funds.date, funds.from, funds.to, result.units)
 
-  var parts = @usable_parts(context, offers)
-  for at, part in parts {
-    invariant has_applied_with(self, old self, context, funds, 0, parts[..at])
+  usable = @usable_amounts(context, offers, funds.date)
 
-    @apply_freed(context, part.offer.of(part.usable))
-  }
-
-  // The rest would be refunded. While the payer is liable for an unpaid share, that would leave the
-  // share earning interest after the claimant had collected it.
+  // Whatever else is freed gets refunded. So it's held back if the payer is liable for a share that
+  // the owners can't pay, or that share would go on earning after the claimant had collected it.
   is_liable_for_more = @shares.any(debt => {
-    debt.balance() > 0 and is_liable(context.case.rules, context.ruling, funds.from, debt.terms)
+    not is_collectible(debt, context, offers[0].owner) and is_collectible(debt, context, funds.from)
   })
 
-  // Refunds arise in the order of the names. Each cover is repaid only now, to show as one credit.
-  parts.sort_by(part => part.offer.from[..])
-  var replaced: Money = 0
-  for at, part in parts {
-    invariant has_applied_with(self, old self, context, funds, replaced.units, parts[at..])
+  var replaced: Money = 0, leftovers = List<Funds>()
+  for at, offer in offers {
+    invariant has_applied_all_but(self, old self, context, funds, replaced.units, leftovers)
+    invariant every leftover in leftovers { is_freed_by(leftover, funds, context) }
 
-    amount = if is_liable_for_more { part.usable } else { part.offer.amount }
+    amount = if is_liable_for_more { usable[at] } else { offer.amount }
     spec before = self
-    taken = @repay_cover(context, Funds { ..funds, to: part.offer.from, amount })
+    taken = @repay_cover(context, Funds { ..funds, to: offer.owner, amount })
     spec repaid = self
-    @apply_freed(context, part.offer.of(taken - part.usable))
+    freed = Funds { ..funds, from: offer.owner, amount: taken }
+    @apply_freed(context, freed.of(usable[at]))
+    leftover = freed.of(taken - usable[at])
     proof one_more_is_freed(
       self,
       repaid,
@@ -85,12 +85,48 @@ fn Ledger.free_together(edit self, context: Context, funds: Funds, offers: [Fund
       funds,
       replaced.units,
       taken.units,
-      parts[at..],
+      leftovers,
+      leftover,
     )
+    leftovers.push(leftover)
     replaced += taken
   }
 
+  // The leftovers have no debt to pay, so they become refunds. Those arise in the order of the
+  // owners' names, since an earlier refund can earn more, and the order of `defendants` mustn't
+  // matter.
+  leftovers.sort_by(leftover => leftover.from[..])
+  for at, leftover in leftovers {
+    invariant has_applied_all_but(self, old self, context, funds, replaced.units, leftovers[at..])
+
+    @apply_freed(context, leftover)
+  }
+
   replaced
+}
+
+// Returns how much of each offer would pay debts to the claimant. Each goes to its owner's own
+// debts, and then they divide the unpaid shares in proportion to what each has left. The owners
+// have to be liable for the same unpaid shares.
+fn Ledger.usable_amounts(self, context: Context, offers: [Offer], date: Date) -> List<NonNegative> {
+  claim result.size == offers.size
+
+  for_own_debts = offers.map(offer => {
+    own = own_debts(offer.owner, context.case.claimant)
+    min(offer.amount, owed(@repayments, context, own, date))
+  })
+
+  left = List.filled_by(offers.size, at => offers[at].amount - for_own_debts[at])
+  unpaid = @shares.sum(debt => {
+    if is_collectible(debt, context, offers[0].owner) { debt.balance_on(date) } else { 0 }
+  })
+
+  for_shares = money.spread(unpaid, left)
+  List.filled_by(offers.size, at => for_own_debts[at] + for_shares[at])
+}
+
+fn is_collectible(share: Debt, context: Context, from: Str) -> Bool {
+  share.balance() > 0 and is_liable(context.case.rules, context.ruling, from, share.terms)
 }
 
 // Returns how much of the funds that took.
@@ -99,30 +135,6 @@ fn Ledger.repay_cover(edit self, context: Context, funds: Funds) -> NonNegative 
 
   covers = own_debts(funds.from, funds.to, only_covers: true)
   pay_down(edit @repayments, context, covers, funds.date, funds.amount)
-}
-
-// Money that a payment could free, and how much of that would pay debts to the claimant.
-data Freed { offer: Funds, usable: NonNegative }
-
-// Each offer goes to its owner's own debts, and then they divide the unpaid shares in proportion to
-// what each has left. Their owners have to be liable for the same unpaid shares.
-fn Ledger.usable_parts(self, context: Context, offers: [Funds]) -> List<Freed> {
-  claim result.size == offers.size and every at, part in result { part.offer == offers[at] }
-
-  own = offers.map(offer => {
-    min(offer.amount, owed(@repayments, context, own_debts(offer.from, offer.to), offer.date))
-  })
-
-  left = List.filled_by(offers.size, at => offers[at].amount - own[at])
-  first = offers[0]
-  unpaid = @shares.sum(debt => {
-    is_due =
-      debt.balance() > 0 and is_liable(context.case.rules, context.ruling, first.from, debt.terms)
-    if is_due { debt.balance_on(first.date) } else { 0 }
-  })
-
-  for_shares = money.spread(unpaid, left)
-  List.filled_by(offers.size, at => Freed { offer: offers[at], usable: own[at] + for_shares[at] })
 }
 
 // Applies freed money as a payment by its owner, except that it replaces no cover in turn.

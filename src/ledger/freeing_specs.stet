@@ -2,45 +2,44 @@
 // compiled.
 part of ledger
 
-// Whether it's a defendant's money that the funds could free.
-spec fn is_offer_of(offer: Funds, funds: Funds, context: Context) -> Bool {
-  is_paid_to_claimant(offer, context) and offer.date == funds.date
+// Whether it's a defendant's money that the funds could have freed.
+spec fn is_freed_by(freed: Funds, funds: Funds, context: Context) -> Bool {
+  is_paid_to_claimant(freed, context) and freed.date == funds.date
 }
 
-// The same, but the usable parts of `early` have been applied too, ahead of the funds that free
-// them.
-spec fn has_applied_with(
+// Whether that many cents of the funds have been applied, and all that they freed but `leftovers`.
+spec fn has_applied_all_but(
   after: Ledger,
   before: Ledger,
   context: Context,
   funds: Funds,
   cents: Int,
-  early: [Freed],
+  leftovers: [Funds],
 ) -> Bool {
   has_only_paid(after, before, context, funds.date)
     and every party: Text {
       cash_of(after, party)
         == cash_of(before, party)
           + cost_to(party, funds.from, funds.to, cents)
-          + usable_cost(early, party)
+          - cost_of(leftovers, party)
     }
     and every party: Text, date: Date {
       cash_dated(after.shares, party, date) + cash_dated(after.repayments, party, date)
         == cash_dated(before.shares, party, date)
           + cash_dated(before.repayments, party, date)
           + if date == funds.date {
-            cost_to(party, funds.from, funds.to, cents) + usable_cost(early, party)
+            cost_to(party, funds.from, funds.to, cents) - cost_of(leftovers, party)
           } else {
             0
           }
     }
 }
 
-spec fn usable_cost(parts: [Freed], party: Str) -> Int {
-  parts.sum(part => cost_to(party, part.offer.from, part.offer.to, part.usable.units))
+spec fn cost_of(leftovers: [Funds], party: Str) -> Int {
+  leftovers.sum(leftover => cost_to(party, leftover.from, leftover.to, leftover.amount.units))
 }
 
-// The first of `early` has that much of its cover repaid, and then the rest of that applied.
+// One more owner is repaid `taken`, and has all of that applied but `leftover`.
 proof fn one_more_is_freed(
   after: Ledger,
   repaid: Ledger,
@@ -50,22 +49,23 @@ proof fn one_more_is_freed(
   funds: Funds,
   cents: Int,
   taken: Int,
-  early: [Freed],
+  earlier: [Funds],
+  leftover: Funds,
 ) {
-  require early.size > 0, early[0].offer.to == funds.to
-  require has_applied_with(before, first, context, funds, cents, early)
-  require has_applied(repaid, before, context, funds.date, funds.from, early[0].offer.from, taken)
+  require leftover.to == funds.to
+  require has_applied_all_but(before, first, context, funds, cents, earlier)
+  require has_applied(repaid, before, context, funds.date, funds.from, leftover.from, taken)
   require has_applied(
     after,
     repaid,
     context,
     funds.date,
-    early[0].offer.from,
+    leftover.from,
     funds.to,
-    taken - early[0].usable.units,
+    taken - leftover.amount.units,
   )
 
-  claim has_applied_with(after, first, context, funds, cents + taken, early[1..])
+  claim has_applied_all_but(after, first, context, funds, cents + taken, earlier + [leftover])
 
   prove has_only_paid(repaid, first, context, funds.date)
   prove has_only_paid(after, first, context, funds.date)
