@@ -21,9 +21,9 @@ spec fn are_covers_of_one_day(one: Terms, other: Terms) -> Bool {
     and one.interest_from == other.interest_from
 }
 
-// Whether `covers` has the position of that debtor's cover by the funds, if it has one.
-spec fn finds_cover(covers: Map<Text, Int>, repayments: [Debt], funds: Funds, debtor: Str) -> Bool {
-  if covers.get(debtor) is some(at) {
+// Whether that's the position of the debtor's cover by the funds, or none if it has none.
+spec fn finds_cover(position: Int?, repayments: [Debt], funds: Funds, debtor: Str) -> Bool {
+  if position is some(at) {
     0 <= at < repayments.size
       and repayments[at].terms.debtor == debtor
       and is_cover_by(repayments[at].terms, funds.from, funds.date)

@@ -28,7 +28,7 @@ fn Ledger.cover_others(edit self, context: Context, funds: Funds) -> NonNegative
     }
 
     invariant every index in at..defendants.size {
-      finds_cover(dealings.covers, @repayments, funds, defendants[index])
+      finds_cover(dealings.covers.get(defendants[index]), @repayments, funds, defendants[index])
     }
 
     invariant has_applied(self, old self, context, funds.date, funds.from, funds.to, covered.units)
@@ -65,7 +65,7 @@ fn Ledger.cover(
 ) -> NonNegative {
   proved require is_paid_to_claimant(funds, context) and is_defendant(debtor, context.case)
   proved require has_paid_off(funds.from, @shares, funds.date)
-  proved require finds_cover(dealings.covers, @repayments, funds, debtor)
+  proved require finds_cover(dealings.covers.get(debtor), @repayments, funds, debtor)
 
   claim has_applied(self, old self, context, funds.date, funds.from, funds.to, result.units)
   claim result.units
@@ -74,19 +74,23 @@ fn Ledger.cover(
     == total_payoff(old @shares, context, funds.toward(debtor), funds.date) - result.units
   claim every at, debt in @shares { debt.terms.debtor == debtor or debt == (old @shares)[at] }
   claim every other: Text {
-    if other != debtor and finds_cover(dealings.covers, old @repayments, funds, other) {
-      finds_cover(dealings.covers, @repayments, funds, other)
+    if other != debtor and finds_cover(dealings.covers.get(other), old @repayments, funds, other) {
+      finds_cover(dealings.covers.get(other), @repayments, funds, other)
     }
   }
 
   taken = pay_down(edit @shares, context, funds.toward(debtor), funds.date, funds.amount)
   paid = Funds { ..funds, to: debtor, amount: taken }
-  record_cover(edit @repayments, context, paid, dealings)
+  owes_debtor = dealings.creditors.has(debtor)
+
+  // A day's covers are one debt, so that their interest is rounded down once.
+  todays_cover = dealings.covers.get(debtor)
+  transfer(edit @repayments, context, paid, :cover, todays_cover, owes_debtor)
   proof covering_keeps_grounds(self, old self, context, funds, paid)
   taken
 }
 
-// What `record_cover` needs to know of one payer's repayments. It's gathered once for all the
+// What `cover` needs to know of one payer's repayments. It's gathered once for all the
 // shares that the funds cover, since many joint defendants have too many debts to search for each.
 data Dealings {
   creditors: Set<Text>,    // Those that the payer owes anything.
@@ -94,11 +98,15 @@ data Dealings {
 }
 
 fn dealings_of(repayments: [Debt], funds: Funds) -> Dealings {
-  claim every debtor: Text { finds_cover(result.covers, repayments, funds, debtor) }
+  claim every debtor: Text {
+    finds_cover(result.covers.get(debtor), repayments, funds, debtor)
+  }
 
   var creditors = Set<Text>(), covers = Map<Text, Int>()
   for at, debt in repayments {
-    invariant every debtor: Text { finds_cover(covers, repayments[..at], funds, debtor) }
+    invariant every debtor: Text {
+      finds_cover(covers.get(debtor), repayments[..at], funds, debtor)
+    }
 
     if debt.terms.debtor == funds.from and debt.balance() > 0 { creditors.add(debt.terms.creditor) }
     if is_cover_by(debt.terms, funds.from, funds.date) { covers[debt.terms.debtor] = at }
@@ -109,32 +117,4 @@ fn dealings_of(repayments: [Debt], funds: Funds) -> Dealings {
 
 fn is_cover_by(terms: Terms, payer: Str, date: Date) -> Bool {
   terms.basis is :cover and terms.interest_from == date and terms.creditor == payer
-}
-
-// The same as `transfer`, for funds that paid the payee's shares. A day's covers are one debt, so
-// that their interest is rounded down once.
-fn record_cover(edit repayments: List<Debt>, context: Context, funds: Funds, dealings: Dealings) {
-  proved require is_between_parties(funds.from, funds.to, context.case)
-  proved require finds_cover(dealings.covers, repayments, funds, funds.to)
-
-  claim has_transferred(repayments, old repayments, context, funds, :cover)
-
-  var excess = funds.amount
-  if dealings.creditors.has(funds.to) {
-    excess -= pay_down(
-      edit repayments,
-      context,
-      own_debts(funds.from, funds.to),
-      funds.date,
-      excess,
-    )
-  }
-
-  if excess == 0 { return }
-
-  if dealings.covers.get(funds.to) is some(at) {
-    repayments[at].enlarge(excess)
-  } else {
-    repayments.push(repayment_of(context, funds.of(excess), :cover))
-  }
 }

@@ -147,5 +147,5 @@ fn Ledger.apply_freed(edit self, context: Context, funds: Funds) {
 
   var left = funds.of(funds.amount - @pay_own_debts(context, funds))
   left.amount -= @cover_others(context, left)
-  transfer(edit @repayments, context, left)
+  transfer(edit @repayments, context, left, :overpayment)
 }

@@ -24,7 +24,9 @@ fn Ledger.post(edit self, context: Context, payment: Payment) {
 
   Payment { date, from, to, amount } = payment
   var funds = Funds { date, from, to, amount }
-  if to != context.case.claimant { return transfer(edit @repayments, context, funds) }
+  if to != context.case.claimant {
+    return transfer(edit @repayments, context, funds, :overpayment)
+  }
 
   funds.amount -= @pay_own_debts(context, funds)
   funds.amount -= @replace_covers(context, funds)
@@ -32,7 +34,7 @@ fn Ledger.post(edit self, context: Context, payment: Payment) {
 
   // If anything is left, the payer is liable for nothing more, so no cover is held back this time.
   funds.amount -= @replace_covers(context, funds)
-  transfer(edit @repayments, context, funds)
+  transfer(edit @repayments, context, funds, :overpayment)
 }
 
 // Returns how much of the funds that took.
