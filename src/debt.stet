@@ -43,7 +43,7 @@ pub type Debt {
   // The unrounded interest on the principal that's been paid, less what the added principal would
   // have earned before it was added.
   stopped: i128 = 0,
-  passed_on: i128 = 0,  // The unrounded interest that it has had from `pass_on`.
+  top_ups: i128 = 0,  // The unrounded interest that it has had from `top_up`.
 }
   // Nobody pays more than is due, and no cent of interest is added twice, or both added and paid.
   claim 0 <= @principal_paid.units <= @terms.amount.units + @interest_added.units
@@ -68,15 +68,15 @@ pub type Debt {
       })
   claim @interest.units
     == (
-      @passed_on + @stopped
+      @top_ups + @stopped
         + (@terms.amount.units + @interest_added.units - @principal_paid.units) * accrual_of(
           @schedule, @terms.interest_from, @as_of,
         )
     ) / accrual_scale
 
-  claim @passed_on >= 0
+  claim @top_ups >= 0
   claim if rates.is_interest_free(@schedule) {
-    @stopped == 0 and @interest.units == @passed_on / accrual_scale
+    @stopped == 0 and @interest.units == @top_ups / accrual_scale
   }
 
 pub spec fn paid_toward(credit: Credit, part: Part) -> Int {
@@ -86,7 +86,7 @@ pub spec fn paid_toward(credit: Credit, part: Part) -> Int {
 // Returns a debt on which nothing has been paid by `as_of`.
 internal fn Debt.new(take terms: Terms, take schedule: Frozen<Schedule>, as_of: Date) -> Debt {
   claim result.terms == terms and result.as_of == as_of and result.credits.is_empty()
-  claim passed_on_to(result) == 0 and result.additions.is_empty()
+  claim top_ups_of(result) == 0 and result.additions.is_empty()
 
   interest = to_cents(exact_interest(terms.amount, schedule, terms.interest_from, as_of))
   Debt { terms, schedule, as_of, interest }
@@ -110,7 +110,7 @@ pub fn Debt.paid(self) -> Money { @principal_paid + @interest_paid }
 pub fn Debt.balance(self) -> Money { @due(:principal) + @due(:interest) }
 
 fn Debt.exact_interest_on(self, date: Date) -> i128 {
-  @passed_on + @stopped + exact_interest(@due(:principal), @schedule, @terms.interest_from, date)
+  @top_ups + @stopped + exact_interest(@due(:principal), @schedule, @terms.interest_from, date)
 }
 
 fn Debt.interest_on(self, date: Date) -> Money { to_cents(@exact_interest_on(date)) }
@@ -147,7 +147,7 @@ internal fn Debt.advance(edit self, date: Date) {
   claim @as_of == date and @terms == old @terms and @credits == old @credits
   claim if date == old @as_of or is_paid_off(old self) { @interest == old @interest }
   claim payoff(self, date) == payoff(old self, date)
-  claim passed_on_to(self) == passed_on_to(old self) and @additions == old @additions
+  claim top_ups_of(self) == top_ups_of(old self) and @additions == old @additions
 
   proof rates.accrual_grows(@schedule, @terms.interest_from, @as_of, date)
   @interest = @interest_on(date)
@@ -165,14 +165,14 @@ internal fn Debt.enlarge(edit self, amount: NonNegative) {
 }
 
 // Adds interest that the schedule doesn't give. It's unrounded, in cents times `accrual_scale`.
-internal fn Debt.pass_on(edit self, exact: i128) {
+internal fn Debt.top_up(edit self, exact: i128) {
   require exact >= 0
 
-  claim passed_on_to(self) == passed_on_to(old self) + exact
+  claim top_ups_of(self) == top_ups_of(old self) + exact
   claim has_only_earned(self, old self)
 
   @interest = to_cents(@exact_interest_on(@as_of) + exact)
-  @passed_on += exact
+  @top_ups += exact
 }
 
 // Makes its unpaid interest principal, from the day `as_of`. A fraction of a cent stays interest.

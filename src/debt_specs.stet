@@ -65,7 +65,7 @@ pub spec fn payoff(debt: Debt, date: Date) -> Int {
   until = if date < debt.as_of { debt.as_of } else { date }
   proof rates.accrual_grows(debt.schedule, debt.terms.interest_from, debt.as_of, until)
   principal = unpaid_principal(debt)
-  earned = debt.passed_on
+  earned = debt.top_ups
     + debt.stopped
     + principal * accrual_of(debt.schedule, debt.terms.interest_from, until)
   principal + earned / accrual_scale - debt.interest_paid.units - debt.interest_added.units
@@ -75,7 +75,7 @@ pub spec fn credited_on(debt: Debt, date: Date) -> Int {
   debt.credits.sum(credit => if credit.date == date { credit.amount.units } else { 0 })
 }
 
-pub spec fn passed_on_to(debt: Debt) -> Int { debt.passed_on }
+pub spec fn top_ups_of(debt: Debt) -> Int { debt.top_ups }
 
 // Whether the only change is to the interest.
 pub spec fn has_only_earned(after: Debt, before: Debt) -> Bool {
@@ -97,7 +97,7 @@ pub spec fn has_only_added(after: Debt, before: Debt) -> Bool {
     and after.interest == before.interest
     and after.interest_paid == before.interest_paid
     and after.principal_paid == before.principal_paid
-    and after.passed_on == before.passed_on
+    and after.top_ups == before.top_ups
     and has_same_additions_before(after, before, after.as_of)
     and every addition in after.additions {
       addition.date == after.as_of or before.additions.has(addition)
@@ -121,7 +121,7 @@ pub spec fn has_same_terms_before(after: Terms, before: Terms, date: Date) -> Bo
 // Whether the debt was only brought up to that date, and perhaps paid or enlarged on it.
 pub spec fn has_same_past(after: Debt, before: Debt, date: Date) -> Bool {
   has_same_terms_before(after.terms, before.terms, date)
-    and after.passed_on == before.passed_on
+    and after.top_ups == before.top_ups
     and after.additions == before.additions
     and (after.as_of == before.as_of or after.as_of == date)
     and credits_before(after.credits, date) == credits_before(before.credits, date)
@@ -233,9 +233,9 @@ pub proof fn interest_is_rounded_down(debt: Debt, rates: [Rate]) {
 pub proof fn interest_is_daily(debt: Debt, rates: [Rate]) {
   require follows_rates(debt.schedule, rates)
 
-  claim if passed_on_to(debt) == 0 { debt.interest.units == daily_interest(debt, rates) }
+  claim if top_ups_of(debt) == 0 { debt.interest.units == daily_interest(debt, rates) }
   claim debt.interest.units
-    == (unrounded_by(debt, rates, debt.as_of) + passed_on_to(debt)) / (365 * 1_000_000)
+    == (unrounded_by(debt, rates, debt.as_of) + top_ups_of(debt)) / (365 * 1_000_000)
 
   first = debt.terms.interest_from.day_number()
   end = debt.as_of.day_number()

@@ -40,7 +40,7 @@ test "the generated cases add interest to every kind of debt, some of it more th
   }) >= 10
 }
 
-test "the refunding cases have interest passed on to several defendants" {
+test "the refunding cases top up several defendants' refunds" {
   outcomes = List.filled_by(300, seed => outcome_on(refunding_case(seed)))
   expect outcomes.count(each => {
     each.positions.count(position => refund_interest_of(each, position.defendant) > 0) >= 2

@@ -16,7 +16,7 @@ import ./case {
 import ./debt {
   Basis, Debt, Part, Terms, credited_on, daily_interest, earned_by, has_only_added, has_only_earned,
   has_same_additions_before, has_same_history, has_same_past, has_same_terms_before, paid_or_added,
-  is_paid_off, passed_on_to, payoff, principal_on, unpaid_interest, unpaid_principal, unrounded_by,
+  is_paid_off, top_ups_of, payoff, principal_on, unpaid_interest, unpaid_principal, unrounded_by,
   unrounded_interest,
 }
 import ./money { Money, NonNegative }
@@ -96,8 +96,8 @@ internal fn Ledger.new(case: Case, ruling: Ruling, award: Award, as_of: Date) ->
     invariant every party: Text { cash_of(ledger, party) == paid_out(payments[..at], party) }
     invariant is_credited_when_paid(ledger, payments[..at])
 
-    // Interest is passed on before each payment, while the debts still show what was unpaid.
-    invariant has_passed_on(ledger, case, ruling, today) and is_no_later_than(ledger, today)
+    // Refunds are topped up before each payment, while the debts still show what was unpaid.
+    invariant is_topped_up(ledger, case, ruling, today) and is_no_later_than(ledger, today)
 
     // A day's additions come before its payments.
     invariant has_added_interest(ledger, case, ruling, today)
@@ -106,7 +106,7 @@ internal fn Ledger.new(case: Case, ruling: Ruling, award: Award, as_of: Date) ->
     today = payment.date
     spec unpaid = ledger
     ledger.post(context, payment)
-    proof past_stays_passed_on(ledger, unpaid, case, ruling, today)
+    proof paying_keeps_top_ups(ledger, unpaid, case, ruling, today)
     proof paying_keeps_additions(ledger, unpaid, case, ruling, today, today.day_number() + 1)
   }
 
@@ -147,7 +147,7 @@ fn Ledger.pass_time(edit self, context: Context, from: Date, until: Date) {
     invariant is_brought_up_to(self, context, today)
 
     spec earlier = self
-    @pass_on_interest(context, today, next)
+    @top_up_refunds(context, today, next)
     proof earning_moves_no_cash(self, earlier, context)
     proof earning_keeps_additions(self, earlier, context.case, context.ruling, next.day_number())
     today = next
@@ -158,6 +158,6 @@ fn Ledger.pass_time(edit self, context: Context, from: Date, until: Date) {
   spec end = until.day_number() + 1
   proof other_days_add_nothing(self, context.case, context.ruling, today, end)
   spec added = self
-  @pass_on_interest(context, today, until)
+  @top_up_refunds(context, today, until)
   proof earning_moves_no_cash(self, added, context)
 }

@@ -94,7 +94,7 @@ test "jointly liable defendants owe the whole award if the claimant released nob
 }
 
 // Whether refunds earn less in their own right than the revised shares do, at some rate.
-fn may_pass_on_interest(case: Case) -> Bool {
+fn may_top_up_refunds(case: Case) -> Bool {
   percent = case.rules.refund_percent else return not case.rules.refunds_earn_interest
   case.rates_for(case.revised).any(rate => rate.percent > percent)
 }
@@ -109,7 +109,7 @@ test "a severally liable defendant's bill ignores what the others pay" (seed: u6
     payments = case.payments.filter(each => each.from == name or each.to == name)
     alone = outcome_on(Case { ..case, payments })
     var expected = copy alone.positions[at]
-    if may_pass_on_interest(case) {
+    if may_top_up_refunds(case) {
       // The one exception: its refunds earn more while the others leave their shares unpaid.
       gain = refund_interest_of(outcome, name) - refund_interest_of(alone, name)
       balance = expected.owes - expected.refund - gain

@@ -96,7 +96,7 @@ proof fn history_decides_additions(
     prove every day in days_before(date.day_number()) {
       top_up_on_day(after, case, ruling, at, day) == top_up_on_day(before, case, ruling, at, day)
     } by {
-      same_principal_matches(after, before, case, ruling, at, day)
+      principal_decides_top_up(after, before, case, ruling, at, day)
     }
   }
 }

@@ -4,7 +4,7 @@ part of ledger
 // Adds every debt's unpaid interest to its principal.
 fn Ledger.add_interest(edit self, context: Context, today: Date) {
   proved require is_addition_day(context.case, context.ruling, today)
-  proved require has_passed_on(self, context.case, context.ruling, today)
+  proved require is_topped_up(self, context.case, context.ruling, today)
   proved require has_added_before(self, context.case, context.ruling, today.day_number())
   proved require has_schedules(self, context)
     and is_no_later_than(self, today)
@@ -14,7 +14,7 @@ fn Ledger.add_interest(edit self, context: Context, today: Date) {
 
   advance_all(edit @shares, context, today)
   advance_all(edit @repayments, context, today)
-  proof past_stays_passed_on(self, old self, context.case, context.ruling, today)
+  proof paying_keeps_top_ups(self, old self, context.case, context.ruling, today)
   proof paying_keeps_additions(
     self,
     old self,
@@ -28,7 +28,7 @@ fn Ledger.add_interest(edit self, context: Context, today: Date) {
   add_interest_to_all(edit @shares)
   add_interest_to_all(edit @repayments)
   proof adding_moves_no_cash(self, before, context)
-  proof adding_keeps_passed_on(self, before, context.case, context.ruling, today)
+  proof adding_keeps_top_ups(self, before, context.case, context.ruling, today)
   proof adding_keeps_additions(self, before, context.case, context.ruling, today)
   proof schedules_give_the_rates(self, context, today)
   proof today_is_added(self, context.case, context.ruling, today)

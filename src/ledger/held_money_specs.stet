@@ -13,7 +13,7 @@ pub spec fn keeps_no_interest_on_held_money(
   kept = ledger.shares.sum(debt => debt.interest.units)
     - ledger.repayments.sum(debt => interest_given_up(debt, case))
   kept * 365 * 1_000_000 <= days_before(as_of.day_number()).sum(day => {
-    lacking = owed_on_day(ledger.shares, day) - held_on_day(ledger.repayments, case, day)
+    lacking = earning_on_day(ledger.shares, day) - held_on_day(ledger.repayments, case, day)
     max(lacking, 0) * rate_on(rates_under(case, ruling), day)
   })
 }
@@ -38,9 +38,9 @@ proof fn held_money_earns_the_claimant_nothing(
   shares_earn_at_most(ledger.shares, case, ruling, as_of)
   refunds_earn_at_least(ledger, case, ruling, as_of, ledger.repayments.size)
   prove every day in days_before(as_of.day_number()) {
-    max(owed_on_day(ledger.shares, day) - held_on_day(ledger.repayments, case, day), 0)
+    max(earning_on_day(ledger.shares, day) - held_on_day(ledger.repayments, case, day), 0)
         * rate_on(rates_under(case, ruling), day)
-      >= owed_on_day(ledger.shares, day) * rate_on(rates_under(case, ruling), day)
+      >= earning_on_day(ledger.shares, day) * rate_on(rates_under(case, ruling), day)
         - all_earned(ledger, case, ruling, ledger.repayments.size, day)
   }
 }
@@ -52,7 +52,7 @@ proof fn shares_earn_at_most(shares: [Debt], case: Case, ruling: Ruling, as_of: 
 
   claim shares.sum(debt => debt.interest.units) * 365 * 1_000_000
     <= days_before(as_of.day_number())
-      .sum(day => owed_on_day(shares, day) * rate_on(rates_under(case, ruling), day))
+      .sum(day => earning_on_day(shares, day) * rate_on(rates_under(case, ruling), day))
 
   days = days_before(as_of.day_number())
   prove every each in shares {
@@ -66,7 +66,7 @@ proof fn shares_earn_at_most(shares: [Debt], case: Case, ruling: Ruling, as_of: 
     days,
     (each, day) => principal_on(each, day) * rate_on(rates_under(case, ruling), day),
     each => unrounded_interest(each, rates_under(case, ruling)),
-    day => owed_on_day(shares, day) * rate_on(rates_under(case, ruling), day),
+    day => earning_on_day(shares, day) * rate_on(rates_under(case, ruling), day),
   )
 }
 
@@ -77,7 +77,7 @@ spec fn all_earned(ledger: Ledger, case: Case, ruling: Ruling, count: Int, day: 
   held = held_on_day(ledger.repayments, case, day)
   rate = rate_on(rates_under(case, ruling), day)
   own = rate_on(refund_rates_under(case, ruling), day)
-  principal * own + top_up(principal, 0, held, owed_on_day(ledger.shares, day), rate, own)
+  principal * own + top_up(principal, 0, held, earning_on_day(ledger.shares, day), rate, own)
 }
 
 spec fn all_earned_by(ledger: Ledger, case: Case, ruling: Ruling, count: Int, until: Date) -> Int {

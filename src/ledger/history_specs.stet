@@ -6,7 +6,7 @@ part of ledger
 spec fn is_brought_up_to(ledger: Ledger, context: Context, today: Date) -> Bool {
   has_schedules(ledger, context)
     and is_no_later_than(ledger, today)
-    and has_passed_on(ledger, context.case, context.ruling, today)
+    and is_topped_up(ledger, context.case, context.ruling, today)
     and has_added_interest(ledger, context.case, context.ruling, today)
 }
 
@@ -35,7 +35,7 @@ spec fn keeps_the_past(after: [Debt], before: [Debt], date: Date) -> Bool {
     } else {
       debt.terms.interest_from == date
         and debt.as_of == date
-        and passed_on_to(debt) == 0
+        and top_ups_of(debt) == 0
         and debt.additions.is_empty()
     }
   }

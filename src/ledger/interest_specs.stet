@@ -41,24 +41,23 @@ spec fn is_earning_reimbursement(repayment: Terms, case: Case) -> Bool {
 
 // Whether each debt has the rates that the rules give it.
 spec fn has_schedules(ledger: Ledger, context: Context) -> Bool {
-  are_repayments(ledger.repayments, context) and every debt in ledger.shares {
-    debt.schedule == context.schedule and passed_on_to(debt) == 0
-  }
+  are_repayments(ledger.repayments, context)
+    and every debt in ledger.shares { debt.schedule == context.schedule and top_ups_of(debt) == 0 }
 }
 
 proof fn schedules_give_the_rates(ledger: Ledger, context: Context, as_of: Date) {
   require every debt in ledger.shares {
-    debt.schedule == context.schedule and passed_on_to(debt) == 0
+    debt.schedule == context.schedule and top_ups_of(debt) == 0
   }
 
   require are_repayments(ledger.repayments, context),
-    has_passed_on(ledger, context.case, context.ruling, as_of)
+    is_topped_up(ledger, context.case, context.ruling, as_of)
   require every debt in ledger.repayments { debt.as_of == as_of }
 
   claim earns_the_rates(ledger, context.case, context.ruling)
 
   prove every each in ledger.shares + ledger.repayments {
-    if each.schedule == context.schedule and passed_on_to(each) == 0 {
+    if each.schedule == context.schedule and top_ups_of(each) == 0 {
       each.interest.units == daily_interest(each, rates_under(context.case, context.ruling))
     }
   } by {

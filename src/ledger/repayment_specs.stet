@@ -6,7 +6,7 @@ pub spec fn is_repayment(debt: Debt, case: Case) -> Bool {
   debt.terms.basis is not :share(_)
     and is_between_parties(debt.terms.debtor, debt.terms.creditor, case)
     and (debt.terms.creditor != case.claimant
-      or rates.is_interest_free(debt.schedule) and passed_on_to(debt) == 0)
+      or rates.is_interest_free(debt.schedule) and top_ups_of(debt) == 0)
 }
 
 spec fn is_refund(repayment: Debt, case: Case) -> Bool { repayment.terms.debtor == case.claimant }

@@ -41,7 +41,7 @@ spec fn is_new_share(debt: Debt, context: Context, as_of: Date) -> Bool {
   debt.credits.is_empty()
     and debt.additions.is_empty()
     and debt.as_of == as_of
-    and passed_on_to(debt) == 0
+    and top_ups_of(debt) == 0
     and debt.schedule == context.schedule
     and is_awarded(debt.terms, context.case, context.ruling)
 }

@@ -7,7 +7,7 @@ spec fn is_later(after: [Debt], before: [Debt], context: Context) -> Bool {
   after.size == before.size and every at, debt in after {
     debt.terms == before[at].terms
       and debt.schedule == before[at].schedule
-      and passed_on_to(debt) == passed_on_to(before[at])
+      and top_ups_of(debt) == top_ups_of(before[at])
       and (not is_paid_off(before[at]) or is_paid_off(debt) and debt.credits == before[at].credits)
       and (is_fairly_paid(debt, context.case, context.ruling)
         or not is_fairly_paid(before[at], context.case, context.ruling))

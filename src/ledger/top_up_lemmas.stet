@@ -3,20 +3,20 @@
 part of ledger
 
 // An addition changes nothing about the days before it.
-proof fn adding_keeps_passed_on(
+proof fn adding_keeps_top_ups(
   after: Ledger,
   before: Ledger,
   case: Case,
   ruling: Ruling,
   date: Date,
 ) {
-  require has_passed_on(before, case, ruling, date)
+  require is_topped_up(before, case, ruling, date)
   require have_only_added(after.shares, before.shares)
   require have_only_added(after.repayments, before.repayments)
   require every debt in before.shares { debt.as_of == date }
   require every debt in before.repayments { debt.as_of == date }
 
-  claim has_passed_on(after, case, ruling, date)
+  claim is_topped_up(after, case, ruling, date)
 
   prove every at in 0..after.repayments.size {
     top_ups_by(after, case, ruling, at, date) == top_ups_by(before, case, ruling, at, date)
@@ -24,25 +24,25 @@ proof fn adding_keeps_passed_on(
     prove every day in days_before(date.day_number()) {
       top_up_on_day(after, case, ruling, at, day) == top_up_on_day(before, case, ruling, at, day)
     } by {
-      same_principal_matches(after, before, case, ruling, at, day)
+      principal_decides_top_up(after, before, case, ruling, at, day)
     }
   }
 }
 
 // A payment changes nothing about the days before it.
-proof fn past_stays_passed_on(
+proof fn paying_keeps_top_ups(
   after: Ledger,
   before: Ledger,
   case: Case,
   ruling: Ruling,
   date: Date,
 ) {
-  require has_passed_on(before, case, ruling, date), is_no_later_than(before, date)
+  require is_topped_up(before, case, ruling, date), is_no_later_than(before, date)
   require after.shares.size == before.shares.size
   require keeps_the_past(after.shares, before.shares, date)
   require keeps_the_past(after.repayments, before.repayments, date)
 
-  claim has_passed_on(after, case, ruling, date) and is_no_later_than(after, date)
+  claim is_topped_up(after, case, ruling, date) and is_no_later_than(after, date)
 
   prove every at in 0..after.repayments.size {
     top_ups_by(after, case, ruling, at, date) == top_ups_by(before, case, ruling, at, date)
@@ -56,7 +56,7 @@ proof fn past_stays_passed_on(
         debt.past_principal_stays(after.shares[index], each, date, day)
       }
 
-      same_principal_matches(after, before, case, ruling, at, day)
+      principal_decides_top_up(after, before, case, ruling, at, day)
     }
   }
 
@@ -65,7 +65,7 @@ proof fn past_stays_passed_on(
   }
 }
 
-proof fn same_principal_matches(
+proof fn principal_decides_top_up(
   after: Ledger,
   before: Ledger,
   case: Case,
@@ -89,7 +89,7 @@ proof fn same_principal_matches(
 
   claim top_up_on_day(after, case, ruling, at, day) == top_up_on_day(before, case, ruling, at, day)
 
-  prove owed_on_day(after.shares, day) == owed_on_day(before.shares, day)
+  prove earning_on_day(after.shares, day) == earning_on_day(before.shares, day)
 
   count = before.repayments.size
   prove held_on_day(after.repayments[..count], case, day)
@@ -102,7 +102,7 @@ proof fn same_principal_matches(
 }
 
 // While nothing is paid and no share starts to earn, each refund earns on the same principal.
-proof fn period_is_passed_on(
+proof fn period_is_topped_up(
   after: Ledger,
   before: Ledger,
   context: Context,
@@ -111,13 +111,13 @@ proof fn period_is_passed_on(
 ) {
   require may_be_topped_up(context.case), from <= until
   require has_steady_rates(context.case, context.ruling, from, until)
-  require has_passed_on(before, context.case, context.ruling, from), is_no_later_than(before, from)
+  require is_topped_up(before, context.case, context.ruling, from), is_no_later_than(before, from)
   require after.shares == before.shares, none_starts_between(before.shares, from, until)
   require have_only_earned(after.repayments, before.repayments, context.case)
   require every at, debt in after.repayments {
-    passed_on_to(debt)
-      == passed_on_to(before.repayments[at]) + top_up_for(
-        started_by(before.shares, from),
+    top_ups_of(debt)
+      == top_ups_of(before.repayments[at]) + top_up_for(
+        earning_principal_in(before.shares, from),
         before.repayments,
         at,
         context.case,
@@ -126,7 +126,7 @@ proof fn period_is_passed_on(
       )
   }
 
-  claim has_passed_on(after, context.case, context.ruling, until)
+  claim is_topped_up(after, context.case, context.ruling, until)
 
   case = context.case
   ruling = context.ruling
@@ -136,7 +136,7 @@ proof fn period_is_passed_on(
     prove every day in days_before(until.day_number()) {
       top_up_on_day(after, case, ruling, at, day) == top_up_on_day(before, case, ruling, at, day)
     } by {
-      same_principal_matches(after, before, case, ruling, at, day)
+      principal_decides_top_up(after, before, case, ruling, at, day)
     }
   }
 
@@ -160,7 +160,7 @@ spec fn top_up_between(
 ) -> Int {
   accrual = rates_between(rates_under(case, ruling), from.day_number(), until.day_number())
   own = rates_between(refund_rates_under(case, ruling), from.day_number(), until.day_number())
-  top_up_for(started_by(ledger.shares, from), ledger.repayments, at, case, accrual, own)
+  top_up_for(earning_principal_in(ledger.shares, from), ledger.repayments, at, case, accrual, own)
 }
 
 proof fn period_adds_up(
@@ -185,8 +185,8 @@ proof fn period_adds_up(
   is_fixed = case.rules.refunds_earn_interest
   rate = if is_fixed { rate_on(in_force, from.day_number()) } else { 1 }
   own = rate_on(own_rates, from.day_number())
-  limit = started_by(ledger.shares, from)
-  part = top_up_for(limit, ledger.repayments, at, case, rate, own)
+  earning = earning_principal_in(ledger.shares, from)
+  part = top_up_for(earning, ledger.repayments, at, case, rate, own)
   days = range_list(from.day_number(), until.day_number())
   prove every day in days {
     rate_on(in_force, day) == rate * multiple_on(case, ruling, day)
@@ -201,8 +201,8 @@ proof fn period_adds_up(
   prove every day in days {
     top_up_on_day(ledger, case, ruling, at, day) == part * multiple_on(case, ruling, day)
   } by {
-    same_part_is_matched(ledger, case, ruling, at, from, until, day)
-    top_up_scales(limit, ledger.repayments, at, case, rate, own, multiple_on(case, ruling, day))
+    present_debts_decide_top_up(ledger, case, ruling, at, from, until, day)
+    top_up_scales(earning, ledger.repayments, at, case, rate, own, multiple_on(case, ruling, day))
   }
 
   sum_scaled(days, rate, day => multiple_on(case, ruling, day), day => rate_on(in_force, day))
@@ -214,7 +214,7 @@ proof fn period_adds_up(
     day => top_up_on_day(ledger, case, ruling, at, day),
   )
   total = days.sum(day => multiple_on(case, ruling, day))
-  top_up_scales(limit, ledger.repayments, at, case, rate, own, total)
+  top_up_scales(earning, ledger.repayments, at, case, rate, own, total)
   prove days_before(until.day_number()) == days_before(from.day_number()) + days
 }
 
@@ -225,7 +225,7 @@ spec fn multiple_on(case: Case, ruling: Ruling, day: Int) -> Int {
 }
 
 proof fn top_up_scales(
-  limit: Int,
+  earning: Int,
   repayments: [Debt],
   at: Int,
   case: Case,
@@ -235,11 +235,11 @@ proof fn top_up_scales(
 ) {
   require times >= 0
 
-  claim top_up_for(limit, repayments, at, case, rate * times, own * times)
-    == top_up_for(limit, repayments, at, case, rate, own) * times
+  claim top_up_for(earning, repayments, at, case, rate * times, own * times)
+    == top_up_for(earning, repayments, at, case, rate, own) * times
 }
 
-proof fn same_part_is_matched(
+proof fn present_debts_decide_top_up(
   ledger: Ledger,
   case: Case,
   ruling: Ruling,
@@ -252,7 +252,7 @@ proof fn same_part_is_matched(
   require is_no_later_than(ledger, from), none_starts_between(ledger.shares, from, until)
 
   claim top_up_on_day(ledger, case, ruling, at, day) == top_up_for(
-    started_by(ledger.shares, from),
+    earning_principal_in(ledger.shares, from),
     ledger.repayments,
     at,
     case,
@@ -266,5 +266,5 @@ proof fn same_part_is_matched(
   }
 
   prove every each in ledger.repayments { principal_on(each, day) == unpaid_principal(each) }
-  prove owed_on_day(ledger.shares, day) == started_by(ledger.shares, from)
+  prove earning_on_day(ledger.shares, day) == earning_principal_in(ledger.shares, from)
 }

@@ -4,12 +4,12 @@ part of ledger
 
 // Where refunds earn less in their own right than the shares do on as much principal, gives them
 // the difference, or the claimant would keep interest on money that it holds.
-fn Ledger.pass_on_interest(edit self, context: Context, from: Date, until: Date) {
+fn Ledger.top_up_refunds(edit self, context: Context, from: Date, until: Date) {
   require from <= until
-  proved require has_passed_on(self, context.case, context.ruling, from)
+  proved require is_topped_up(self, context.case, context.ruling, from)
     and is_no_later_than(self, from)
 
-  claim has_passed_on(self, context.case, context.ruling, until) and is_no_later_than(self, until)
+  claim is_topped_up(self, context.case, context.ruling, until) and is_no_later_than(self, until)
   claim @shares == old @shares and have_only_earned(@repayments, old @repayments, context.case)
 
   rules = context.case.rules
@@ -17,7 +17,7 @@ fn Ledger.pass_on_interest(edit self, context: Context, from: Date, until: Date)
 
   var today = from
   while today < until {
-    invariant from <= today <= until and has_passed_on(self, context.case, context.ruling, today)
+    invariant from <= today <= until and is_topped_up(self, context.case, context.ruling, today)
 
     // Whether the refunds' percent is enough depends on each day's rate.
     var end = until
@@ -33,33 +33,34 @@ fn Ledger.pass_on_interest(edit self, context: Context, from: Date, until: Date)
     }
 
     spec before = self
-    limit = earning_principal(@shares, today)
+    earning = earning_principal(@shares, today)
     accrual = context.schedule.accrual(today, end)
     own_accrual = context.refund_schedule.accrual(today, end)
-    pass_to_refunds(edit @repayments, context, limit, accrual, own_accrual)
-    proof period_is_passed_on(self, before, context, today, end)
+    top_up_for_period(edit @repayments, context, earning, accrual, own_accrual)
+    proof period_is_topped_up(self, before, context, today, end)
     today = end
   }
 }
 
 fn earning_principal(shares: [Debt], date: Date) -> NonNegative {
-  claim result.units == started_by(shares, date)
+  claim result.units == earning_principal_in(shares, date)
 
   shares.sum(debt => if debt.terms.interest_from <= date { debt.due(:principal) } else { 0 })
 }
 
 fn held_principal(repayments: [Debt], case: Case) -> NonNegative {
-  claim result.units == held_in(repayments, case)
+  claim result.units == held_principal_in(repayments, case)
 
   repayments.sum(debt => if debt.terms.debtor == case.claimant { debt.due(:principal) } else { 0 })
 }
 
-// Makes up what the refunds earn in all by their own accrual to what `limit` earns by the shares'.
-// The oldest comes first, and none ends up with more than the shares' accrual on its principal.
-fn pass_to_refunds(
+// Makes up what the refunds earn in all by their own accrual to what the `earning` principal earns
+// by the shares'. The oldest comes first, and none ends up with more than the shares' accrual on
+// its principal.
+fn top_up_for_period(
   edit repayments: List<Debt>,
   context: Context,
-  limit: NonNegative,
+  earning: NonNegative,
   accrual: Int,
   own_accrual: Int,
 ) {
@@ -67,28 +68,31 @@ fn pass_to_refunds(
 
   claim have_only_earned(repayments, old repayments, context.case)
   claim every at, debt in repayments {
-    passed_on_to(debt)
-      == passed_on_to((old repayments)[at])
-        + top_up_for(limit.units, old repayments, at, context.case, accrual, own_accrual)
+    top_ups_of(debt)
+      == top_ups_of((old repayments)[at])
+        + top_up_for(earning.units, old repayments, at, context.case, accrual, own_accrual)
   }
 
   if accrual <= own_accrual { return }
 
-  var left = i128(limit.units) * accrual
+  var left = i128(earning.units) * accrual
   if own_accrual > 0 {
     left -= i128(held_principal(repayments, context.case).units) * own_accrual
   }
 
-  spec shortfall = limit.units * accrual - held_in(repayments, context.case) * own_accrual
+  spec shortfall =
+    earning.units * accrual - held_principal_in(repayments, context.case) * own_accrual
   for at, edit debt in repayments {
-    invariant max(left, 0)
-      == max(shortfall - held_in((old repayments)[..at], context.case) * (accrual - own_accrual), 0)
+    invariant max(left, 0) == max(
+      shortfall - held_principal_in((old repayments)[..at], context.case) * (accrual - own_accrual),
+      0,
+    )
     invariant have_only_earned(repayments, old repayments, context.case)
     invariant every index, each in repayments {
-      passed_on_to(each)
-        == passed_on_to((old repayments)[index])
+      top_ups_of(each)
+        == top_ups_of((old repayments)[index])
           + if index < at {
-            top_up_for(limit.units, old repayments, index, context.case, accrual, own_accrual)
+            top_up_for(earning.units, old repayments, index, context.case, accrual, own_accrual)
           } else {
             0
           }
@@ -96,7 +100,7 @@ fn pass_to_refunds(
 
     if left <= 0 or debt.terms.debtor != context.case.claimant { continue }
     interest = min(left, i128(debt.due(:principal).units) * (accrual - own_accrual))
-    debt.pass_on(interest)
+    debt.top_up(interest)
     left -= interest
   }
 }
