@@ -104,7 +104,7 @@ pub fn covering_case(seed: i128) -> Case {
 
 // Few of those have several refunds at once that earn only as the unpaid shares do. These often do,
 // since nobody is jointly liable for the first category.
-pub fn refunding_case(seed: i128) -> Case {
+pub fn interest_free_refunds_case(seed: i128) -> Case {
   var case = covering_case(seed)
   case.rules.liability = :several
   case.rules.refunds_earn_interest = false
@@ -113,8 +113,8 @@ pub fn refunding_case(seed: i128) -> Case {
 }
 
 // The same, but the refunds have a percent of their own, which is often below the shares'.
-pub fn restitution_case(seed: i128) -> Case {
-  var case = refunding_case(seed), dice = Dice.new(seed + 1)
+pub fn refund_percent_case(seed: i128) -> Case {
+  var case = interest_free_refunds_case(seed), dice = Dice.new(seed + 1)
   case.rules.refunds_earn_interest = true
   case.rules.refund_percent = Percentage.units(dice.percent().units / dice.pick([1, 3, 10]))
   case

@@ -1,5 +1,7 @@
 // Checks that the generated cases reach what the tests that use them are meant to try.
-import ./generated { generated_case, last_day, outcome_on, refunding_case, restitution_case }
+import ./generated {
+  generated_case, last_day, outcome_on, interest_free_refunds_case, refund_percent_case,
+}
 import ./money { whole }
 import ./samples { refund_interest_of }
 
@@ -29,7 +31,8 @@ test "the generated cases reach every kind of outcome" {
 }
 
 test "the generated cases add interest to every kind of debt, some of it more than once" {
-  ledgers = List.filled_by(300, seed => outcome_on(refunding_case(seed), last_day + 200).ledger)
+  ledgers =
+    List.filled_by(300, seed => outcome_on(interest_free_refunds_case(seed), last_day + 200).ledger)
   debts = ledgers.flat_map(each => each.shares + each.repayments)
   expect debts.count(debt => debt.terms.basis == :cover and debt.interest_added > 0) >= 10
   expect debts.count(debt => debt.terms.debtor == "Rivera" and debt.interest_added > 0) >= 10
@@ -40,16 +43,16 @@ test "the generated cases add interest to every kind of debt, some of it more th
   }) >= 10
 }
 
-test "the refunding cases top up several defendants' refunds" {
-  outcomes = List.filled_by(300, seed => outcome_on(refunding_case(seed)))
+test "the cases with interest-free refunds top up several defendants' refunds" {
+  outcomes = List.filled_by(300, seed => outcome_on(interest_free_refunds_case(seed)))
   expect outcomes.count(each => {
     each.positions.count(position => refund_interest_of(each, position.defendant) > 0) >= 2
   }) >= 20
 }
 
-test "the restitution cases have several refunds that earn more than their own percent" {
-  expect List.filled_by(300, seed => restitution_case(seed)).count(case => {
-    units = case.rules.refund_percent?.units else panic("a restitution case has one")
+test "the cases with a refund_percent have several refunds that earn more than it" {
+  expect List.filled_by(300, seed => refund_percent_case(seed)).count(case => {
+    units = case.rules.refund_percent?.units else panic("such a case has one")
     units > 0
       and outcome_on(case).ledger.repayments.count(debt => {
         days = debt.as_of.day_number() - debt.terms.interest_from.day_number()

@@ -2,7 +2,8 @@
 // a time, and calls nothing in the library.
 import ./case { Case, Entry, Payment, Ruling }
 import ./generated {
-  covering_case, freeing_case, generated_case, last_day, refunding_case, restitution_case,
+  covering_case, freeing_case, generated_case, last_day, interest_free_refunds_case,
+  refund_percent_case,
 }
 import /judgment { Outcome, recompute }
 import ./samples { day }
@@ -368,9 +369,9 @@ test "they match it where a payment frees several defendants' money" (seed: u64,
 }
 
 test "they match it where refunds earn only as the unpaid shares do" (seed: u64, days_later: u8) {
-  expect_to_match(refunding_case(seed), last_day + Int(days_later))
+  expect_to_match(interest_free_refunds_case(seed), last_day + Int(days_later))
 }
 
 test "they match it where several refunds earn a percent of their own" (seed: u64, days_later: u8) {
-  expect_to_match(restitution_case(seed), last_day + Int(days_later))
+  expect_to_match(refund_percent_case(seed), last_day + Int(days_later))
 }

@@ -2,8 +2,8 @@
 import random
 import ./case { AddInterest, Case, Name, Payment }
 import ./generated {
-  covering_case, freeing_case, generated_case, last_day, outcome_on, refunding_case,
-  restitution_case,
+  covering_case, freeing_case, generated_case, last_day, outcome_on, interest_free_refunds_case,
+  refund_percent_case,
 }
 import /judgment { Outcome, recompute }
 import ./money { Money, Percent }
@@ -14,8 +14,8 @@ fn each_kind_of_case(seed: u64) -> List<Case> {
     generated_case(seed),
     covering_case(seed),
     freeing_case(seed),
-    refunding_case(seed),
-    restitution_case(seed),
+    interest_free_refunds_case(seed),
+    refund_percent_case(seed),
   ]
 }
 
