@@ -148,12 +148,7 @@ proof fn later_credits_add_nothing(credits: [Credit], date: Date, day: Int) {
   claim principal_paid_by(credits_before(credits, date), day) == principal_paid_by(credits, day)
 }
 
-// The same as `daily_interest` before it's rounded, but added up over the whole calendar.
-pub spec fn unrounded_interest(debt: Debt, rates: [Rate]) -> Int {
-  days_before(debt.as_of.day_number()).sum(day => principal_on(debt, day) * rate_on(rates, day))
-}
-
-// What `unrounded_interest` was on that date.
+// What `daily_interest` was on that date before it's rounded, but added up over the whole calendar.
 pub spec fn unrounded_by(debt: Debt, rates: [Rate], date: Date) -> Int {
   days_before(date.day_number()).sum(day => principal_on(debt, day) * rate_on(rates, day))
 }
@@ -220,13 +215,13 @@ pub proof fn all_is_paid_or_added(debt: Debt) {
 }
 
 pub proof fn interest_is_rounded_down(debt: Debt, rates: [Rate]) {
-  claim daily_interest(debt, rates) == unrounded_interest(debt, rates) / (365 * 1_000_000)
-  claim unrounded_interest(debt, rates) >= 0
+  claim daily_interest(debt, rates) == unrounded_by(debt, rates, debt.as_of) / (365 * 1_000_000)
+  claim unrounded_by(debt, rates, debt.as_of) >= 0
 
   first = debt.terms.interest_from.day_number()
   end = debt.as_of.day_number()
   prove days_before(min(first, end)).sum(day => principal_on(debt, day) * rate_on(rates, day)) == 0
-  prove unrounded_interest(debt, rates)
+  prove unrounded_by(debt, rates, debt.as_of)
     == range_list(first, end).sum(day => principal_on(debt, day) * rate_on(rates, day))
 }
 

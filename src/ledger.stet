@@ -17,7 +17,6 @@ import ./debt {
   Basis, Debt, Part, Terms, credited_on, daily_interest, earned_by, has_only_added, has_only_earned,
   has_same_additions_before, has_same_history, has_same_past, has_same_terms_before, paid_or_added,
   is_paid_off, top_ups_of, payoff, principal_on, unpaid_interest, unpaid_principal, unrounded_by,
-  unrounded_interest,
 }
 import ./money { Money, NonNegative }
 import ./rates { Schedule, days_before, follows_rates, is_steady, rate_on, rates_between }

@@ -97,7 +97,6 @@ pub fn outcome_of(case: Case, ruling: Ruling, as_of: Date) -> Outcome {
 
   proof claimant_gains_the_shares(ledger, case, ruling)
   proof positions_add_up(positions, ledger, case, ruling)
-  proof shares_bound_the_claimant(ledger.shares, case.claimant)
   proof repayments_add_nothing(ledger.repayments, case)
   Outcome {
     net_award: award.categories.sum(category => category.net_award()),

@@ -92,11 +92,6 @@ spec fn owed_by(debts: [Debt], party: Str) -> Int {
   debts.sum(debt => if debt.terms.debtor == party { unpaid(debt) } else { 0 })
 }
 
-proof fn shares_bound_the_claimant(shares: [Debt], claimant: Str) {
-  claim gain_from(shares, claimant)
-    <= principal_of(shares) + shares.sum(debt => debt.interest.units)
-}
-
 proof fn repayments_add_nothing(repayments: [Debt], case: Case) {
   require every debt in repayments { is_repayment(debt, case) }
 

@@ -56,7 +56,7 @@ proof fn shares_earn_at_most(shares: [Debt], case: Case, ruling: Ruling, as_of: 
 
   days = days_before(as_of.day_number())
   prove every each in shares {
-    each.interest.units * 365_000_000 <= unrounded_interest(each, rates_under(case, ruling))
+    each.interest.units * 365_000_000 <= unrounded_by(each, rates_under(case, ruling), as_of)
   } by {
     debt.interest_is_rounded_down(each, rates_under(case, ruling))
   }
@@ -65,7 +65,7 @@ proof fn shares_earn_at_most(shares: [Debt], case: Case, ruling: Ruling, as_of: 
     shares,
     days,
     (each, day) => principal_on(each, day) * rate_on(rates_under(case, ruling), day),
-    each => unrounded_interest(each, rates_under(case, ruling)),
+    each => unrounded_by(each, rates_under(case, ruling), as_of),
     day => earning_on_day(shares, day) * rate_on(rates_under(case, ruling), day),
   )
 }
