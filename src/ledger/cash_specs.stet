@@ -35,17 +35,20 @@ spec fn cash_dated_on(debt: Debt, party: Str, date: Date) -> Int {
   cost_to(party, debt.terms.debtor, debt.terms.creditor, credited_on(debt, date) - taken_in)
 }
 
+spec fn cash_dated_of(ledger: Ledger, party: Str, date: Date) -> Int {
+  cash_dated(ledger.shares, party, date) + cash_dated(ledger.repayments, party, date)
+}
+
 // Whether the debts show each party's money on the very day that it was paid.
 pub spec fn is_credited_when_paid(ledger: Ledger, payments: [Payment]) -> Bool {
   every party: Text, date: Date {
-    cash_dated(ledger.shares, party, date) + cash_dated(ledger.repayments, party, date)
-      == payments.sum(payment => {
-        if payment.date == date {
-          cost_to(party, payment.from, payment.to, payment.amount.units)
-        } else {
-          0
-        }
-      })
+    cash_dated_of(ledger, party, date) == payments.sum(payment => {
+      if payment.date == date {
+        cost_to(party, payment.from, payment.to, payment.amount.units)
+      } else {
+        0
+      }
+    })
   }
 }
 
@@ -66,5 +69,16 @@ spec fn has_moved(
       cash_dated(after, party, date)
         == cash_dated(before, party, date)
           + if date == paid_on { cost_to(party, from, to, cents) } else { 0 }
+    }
+}
+
+// Whether the ledger shows each party to have paid out `cost` more, all of it on that day.
+spec fn has_cost(after: Ledger, before: Ledger, paid_on: Date, cost: fn(Str) -> Int) -> Bool {
+  (every party: Text {
+    cash_of(after, party) == cash_of(before, party) + cost(party)
+  })
+    and every party: Text, date: Date {
+      cash_dated_of(after, party, date)
+        == cash_dated_of(before, party, date) + if date == paid_on { cost(party) } else { 0 }
     }
 }

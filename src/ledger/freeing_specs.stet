@@ -17,22 +17,9 @@ spec fn has_applied_all_but(
   leftovers: [Funds],
 ) -> Bool {
   has_only_paid(after, before, context, funds.date)
-    and every party: Text {
-      cash_of(after, party)
-        == cash_of(before, party)
-          + cost_to(party, funds.from, funds.to, cents)
-          - cost_of(leftovers, party)
-    }
-    and every party: Text, date: Date {
-      cash_dated(after.shares, party, date) + cash_dated(after.repayments, party, date)
-        == cash_dated(before.shares, party, date)
-          + cash_dated(before.repayments, party, date)
-          + if date == funds.date {
-            cost_to(party, funds.from, funds.to, cents) - cost_of(leftovers, party)
-          } else {
-            0
-          }
-    }
+    and has_cost(after, before, funds.date, party => {
+      cost_to(party, funds.from, funds.to, cents) - cost_of(leftovers, party)
+    })
 }
 
 spec fn cost_of(leftovers: [Funds], party: Str) -> Int {

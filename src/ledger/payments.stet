@@ -46,6 +46,7 @@ fn Ledger.pay_own_debts(edit self, context: Context, funds: Funds) -> NonNegativ
 
   own = own_debts(funds.from, funds.to)
   taken = pay_down(edit @shares, context, own, funds.date, funds.amount)
+  prove has_applied(self, old self, context, funds.date, funds.from, funds.to, taken.units)
   taken + pay_down(edit @repayments, context, own, funds.date, funds.amount - taken)
 }
 

@@ -14,11 +14,10 @@ spec fn is_later(after: [Debt], before: [Debt], context: Context) -> Bool {
   }
 }
 
-// Whether the ledger went from `before` to `after` by payments on that day that keep the rules.
-spec fn has_only_paid(after: Ledger, before: Ledger, context: Context, paid_on: Date) -> Bool {
+// Whether the shares have only earned or been fairly paid, and each rule about the repayments that
+// held before still does.
+spec fn stays_sound(after: Ledger, before: Ledger, context: Context) -> Bool {
   is_later(after.shares, before.shares, context)
-    and keeps_the_past(after.shares, before.shares, paid_on)
-    and keeps_the_past(after.repayments, before.repayments, paid_on)
     and (are_repayments(after.repayments, context)
       or not are_repayments(before.repayments, context))
     and (has_grounds_for_repayments(after, context.case, context.ruling)
@@ -26,7 +25,14 @@ spec fn has_only_paid(after: Ledger, before: Ledger, context: Context, paid_on: 
     and (has_one_cover_a_day(after.repayments) or not has_one_cover_a_day(before.repayments))
 }
 
-// Whether the ledger went from `before` to `after` by applying that many cents of the funds.
+// Whether the ledger went from `before` to `after` by payments on that day that keep the rules.
+spec fn has_only_paid(after: Ledger, before: Ledger, context: Context, paid_on: Date) -> Bool {
+  stays_sound(after, before, context)
+    and keeps_the_past(after.shares, before.shares, paid_on)
+    and keeps_the_past(after.repayments, before.repayments, paid_on)
+}
+
+// Whether the ledger went from `before` to `after` by applying that many cents of a payment.
 spec fn has_applied(
   after: Ledger,
   before: Ledger,
@@ -37,30 +43,13 @@ spec fn has_applied(
   cents: Int,
 ) -> Bool {
   has_only_paid(after, before, context, paid_on)
-    and every party: Text {
-      cash_of(after, party) == cash_of(before, party) + cost_to(party, from, to, cents)
-    }
-    and every party: Text, date: Date {
-      cash_dated(after.shares, party, date) + cash_dated(after.repayments, party, date)
-        == cash_dated(before.shares, party, date)
-          + cash_dated(before.repayments, party, date)
-          + if date == paid_on { cost_to(party, from, to, cents) } else { 0 }
-    }
+    and has_cost(after, before, paid_on, party => cost_to(party, from, to, cents))
 }
 
-// Whether the ledger went from `before` to `after` with no payment.
+// Whether the ledger went from `before` to `after` with no payment. For a cost of 0, any day will
+// do.
 spec fn has_moved_no_cash(after: Ledger, before: Ledger, context: Context) -> Bool {
-  is_later(after.shares, before.shares, context)
-    and (are_repayments(after.repayments, context)
-      or not are_repayments(before.repayments, context))
-    and (has_grounds_for_repayments(after, context.case, context.ruling)
-      or not has_grounds_for_repayments(before, context.case, context.ruling))
-    and (has_one_cover_a_day(after.repayments) or not has_one_cover_a_day(before.repayments))
-    and (every party: Text { cash_of(after, party) == cash_of(before, party) })
-    and every party: Text, date: Date {
-      cash_dated(after.shares, party, date) + cash_dated(after.repayments, party, date)
-        == cash_dated(before.shares, party, date) + cash_dated(before.repayments, party, date)
-    }
+  stays_sound(after, before, context) and has_cost(after, before, opened, _ => 0)
 }
 
 proof fn earning_moves_no_cash(after: Ledger, before: Ledger, context: Context) {
