@@ -76,8 +76,8 @@ pub fn recompute(case: Case, as_of: Date) -> Statement fails Problem {
   case.validate(as_of)
   Statement {
     as_of,
-    revised: outcome_of(case, case.revised, as_of),
-    original: outcome_of(case, case.original, as_of),
+    revised: outcome_of(case, case.revised, :revised, as_of),
+    original: outcome_of(case, case.original, :original, as_of),
   }
 }
 

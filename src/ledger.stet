@@ -30,6 +30,7 @@ pub data Ledger {
 type Context {
   case: read Case,
   ruling: read Ruling,
+  stage: Stage,  // Which ruling that is, for a refusal to name.
   schedule: Frozen<Schedule>,
   refund_schedule: Frozen<Schedule>,  // What refunds earn in their own right.
 }
@@ -40,7 +41,13 @@ type Context {
 // Nothing has earned interest by the calendar's first day, so there's none to add on it.
 const opened = Date { year: 0, month: 1, day: 1 }
 
-internal fn Ledger.new(case: Case, ruling: Ruling, award: Award, as_of: Date) -> Ledger {
+internal fn Ledger.new(
+  case: Case,
+  ruling: Ruling,
+  stage: Stage,
+  award: Award,
+  as_of: Date,
+) -> Ledger {
   proved require is_valid(case, as_of) and is_valid_ruling(ruling, case)
   proved require is_award_of(award, case, ruling)
 
@@ -80,6 +87,7 @@ internal fn Ledger.new(case: Case, ruling: Ruling, award: Award, as_of: Date) ->
   context = Context {
     case,
     ruling,
+    stage,
     schedule: Frozen.of(Schedule(case.rates_for(ruling))),
     refund_schedule: Frozen.of(Schedule(case.refund_rates_for(ruling))),
   }

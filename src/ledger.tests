@@ -3,7 +3,7 @@ import ./samples { day, payment, ruling, sample_case }
 
 // Lists each debt that's still open on that day, with its principal and its interest.
 fn open_debts(case: Case, on: Int) -> List<Text> {
-  ledger = Ledger(case, case.revised, Award(case, case.revised), day(on))
+  ledger = Ledger(case, case.revised, :revised, Award(case, case.revised), day(on))
   (ledger.shares + ledger.repayments).filter(debt => debt.balance() > 0).map(debt => {
     "{debt.terms.debtor} to {debt.terms.creditor}: {debt.due(:principal)} + {debt.due(:interest)}"
   })

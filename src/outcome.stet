@@ -6,7 +6,7 @@ import ./award {
   Award, is_award_of, judgment_in, meets_joint_rule, owes_all_not_released, takes_off_no_more,
 }
 import ./case {
-  Case, Name, Problem, Ruling, has_valid_parties, is_addition_day, is_defendant, is_valid,
+  Case, Name, Problem, Ruling, Stage, has_valid_parties, is_addition_day, is_defendant, is_valid,
   is_valid_ruling, rates_under,
 }
 import ./debt { Debt, Terms, earned_by, simple_interest_by }
@@ -53,7 +53,7 @@ pub data Position {
 // What one defendant owes another.
 pub data Reimbursement { from: Text, to: Text, amount: Money }
 
-pub fn outcome_of(case: Case, ruling: Ruling, as_of: Date) -> Outcome {
+pub fn outcome_of(case: Case, ruling: Ruling, stage: Stage, as_of: Date) -> Outcome {
   proved require is_valid(case, as_of) and is_valid_ruling(ruling, case)
 
   claim if succeeds { keeps_within_award(result, case, ruling) }
@@ -78,7 +78,7 @@ pub fn outcome_of(case: Case, ruling: Ruling, as_of: Date) -> Outcome {
   claim if succeeds { each_bears_its_own(result, case) }
 
   award = Award(case, ruling)
-  ledger = Ledger(case, ruling, award, as_of)
+  ledger = Ledger(case, ruling, stage, award, as_of)
   require_rates(ledger.shares)
   require_rates(ledger.repayments)
   positions = case.defendants.map(defendant => position_of(case, ruling, ledger, defendant))

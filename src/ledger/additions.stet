@@ -43,8 +43,5 @@ fn add_interest_to_all(edit debts: List<Debt>) {
 // This is checked after each day's additions, or interest on them could overflow.
 fn Ledger.limit_added_interest(self, context: Context, today: Date) {
   added = @shares.sum(debt => debt.interest_added) + @repayments.sum(debt => debt.interest_added)
-  if added <= money.max_amount { return }
-
-  stage = if context.ruling == context.case.revised { Stage.revised } else { :original }
-  fail Problem.too_much_interest_added(stage, today)
+  if added > money.max_amount { fail Problem.too_much_interest_added(context.stage, today) }
 }
