@@ -3,6 +3,7 @@ part case_specs
 
 import json { Json }
 import time { Date }
+import ./calendar { first_date, first_day }
 import ./money { Amount, Money, Percent, Percentage }
 import ./rates { Rate, rate_on }
 
@@ -106,7 +107,9 @@ pub fn Case.refund_rates_for(self, ruling: Ruling) -> List<Rate> {
 
   if not @rules.refunds_earn_interest { return [] }
   percent = @rules.refund_percent else return @rates_for(ruling)
-  [Rate { from: Date { year: 0, month: 1, day: 1 }, percent }]
+
+  // It's in force on every day, so a refund needs no other rate, however early it arose.
+  [Rate { from: first_date, percent }]
 }
 
 // The first day after that one on which interest is added to principal under the ruling.

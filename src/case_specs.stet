@@ -115,12 +115,12 @@ pub spec fn refund_rates_under(case: Case, ruling: Ruling) -> [Rate] {
   opaque
   if not case.rules.refunds_earn_interest { return [] }
   percent = case.rules.refund_percent else return rates_under(case, ruling)
-  [Rate { from: Date { year: 0, month: 1, day: 1 }, percent }]
+  [Rate { from: first_date, percent }]
 }
 
 // Likewise for `refund_rates_under`, on every day of the calendar.
 pub proof fn refund_percent_replaces_the_rates(case: Case, ruling: Ruling, day: Int) {
-  require day >= -719_528
+  require day >= first_day
 
   claim rate_on(refund_rates_under(case, ruling), day)
     == if not case.rules.refunds_earn_interest {

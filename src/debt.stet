@@ -2,10 +2,9 @@
 part debt_specs
 
 import time { Date }
+import ./calendar { days_before, first_day }
 import ./money { Money, NonNegative }
-import ./rates {
-  Rate, Schedule, accrual_of, accrual_scale, days_before, follows_rates, rate_on, rates_between,
-}
+import ./rates { Rate, Schedule, accrual_of, accrual_scale, follows_rates, rate_on, rates_between }
 
 // Why a debt is owed.
 pub type Basis =

@@ -204,7 +204,7 @@ pub proof fn adding_keeps_history(after: Debt, before: Debt, date: Date) {
   claim has_same_history(after, before, date)
 
   day = date.day_number()
-  prove days_before(after.as_of.day_number())[day + 719_528] == day
+  prove days_before(after.as_of.day_number())[day - first_day] == day
   prove added_by(after.additions, day) == added_by(before.additions, day)
 }
 

@@ -8,6 +8,7 @@ part ledger/top_up_specs
 
 import time { Date }
 import ./award { Award, is_award_of, is_jointly_liable, judgment_in, meets_joint_rule, total_of }
+import ./calendar { days_before, first_date }
 import ./case {
   Case, Payment, PaymentOrder, Problem, Rules, Ruling, Stage, has_valid_parties, is_addition_day,
   is_defendant, is_party, is_valid, is_valid_ruling, rates_under, refund_percent_replaces_the_rates,
@@ -19,7 +20,7 @@ import ./debt {
   is_paid_off, top_ups_of, payoff, principal_on, unpaid_interest, unpaid_principal, unrounded_by,
 }
 import ./money { Money, NonNegative }
-import ./rates { Schedule, days_before, follows_rates, is_steady, rate_on, rates_between }
+import ./rates { Schedule, follows_rates, is_steady, rate_on, rates_between }
 
 pub data Ledger {
   shares: List<Debt>,      // What the ruling makes each defendant owe the claimant, oldest first.
@@ -37,9 +38,6 @@ type Context {
   claim has_valid_parties(@case) and is_valid_ruling(@ruling, @case)
   claim follows_rates(@schedule, rates_under(@case, @ruling))
   claim follows_rates(@refund_schedule, refund_rates_under(@case, @ruling))
-
-// Nothing has earned interest by the calendar's first day, so there's none to add on it.
-const opened = Date { year: 0, month: 1, day: 1 }
 
 internal fn Ledger.new(
   case: Case,
@@ -93,8 +91,11 @@ internal fn Ledger.new(
   }
 
   payments = case.payments.sorted_by(payment => payment.date)
-  var ledger = Ledger { shares: open_shares(context, award, opened), repayments: [] }
-  var today = opened
+
+  // It opens on the calendar's first day, which no payment or entry can be before. Nothing has
+  // earned interest by then, so there's none to add on that day.
+  var ledger = Ledger { shares: open_shares(context, award, first_date), repayments: [] }
+  var today = first_date
   spec at_first = ledger.shares
   proof nothing_is_added_at_first(ledger, case, ruling)
   for at, payment in payments {

@@ -3,6 +3,7 @@ part rates_specs
 
 import json { Json }
 import time { Date }
+import ./calendar { first_day, last_day }
 import ./money { Percent }
 
 // A yearly rate, which is in force from its date until the next rate's.
@@ -17,8 +18,6 @@ pub type Schedule { periods: List<Period> }
 
 // Principal times an accrual, divided by this, is interest. Every year counts as 365 days.
 pub const accrual_scale = money.whole * 365
-
-const last_day: time.DayNumber = 2_932_896  // 9999-12-31
 
 pub spec fn is_interest_free(schedule: Schedule) -> Bool { schedule.periods.is_empty() }
 

@@ -2,9 +2,6 @@
 // this is compiled. Days are counted as `Date.day_number` counts them.
 part of rates
 
-// Every day of the calendar before that one.
-pub spec fn days_before(end: Int) -> [Int] { range_list(-719_528, end) }
-
 // The rate on that day, in `Percent.units`. It's 0 before the first rate.
 pub spec fn rate_on(rates: [Rate], day: Int) -> Int {
   claim result >= 0
@@ -84,7 +81,7 @@ proof fn periods_follow_rates(schedule: Schedule, sorted: [Rate], rates: [Rate])
 
   if not rates.all_distinct(rate => rate.from) { return }
 
-  prove every day in -719_528..last_day {
+  prove every day in first_day..last_day {
     schedule.periods.sum(period => rate_of_period(period, day)) == rate_on(rates, day)
   } by {
     periods_give_the_rate(schedule.periods, sorted, rates, day)

@@ -50,7 +50,7 @@ proof fn nothing_is_added_at_first(ledger: Ledger, case: Case, ruling: Ruling) {
   require ledger.repayments.is_empty()
   require every debt in ledger.shares { debt.credits.is_empty() and debt.additions.is_empty() }
 
-  claim has_added_interest(ledger, case, ruling, opened)
+  claim has_added_interest(ledger, case, ruling, first_date)
 }
 
 proof fn history_decides_additions(

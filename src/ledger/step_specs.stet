@@ -49,7 +49,7 @@ spec fn has_applied(
 // Whether the ledger went from `before` to `after` with no payment. For a cost of 0, any day will
 // do.
 spec fn has_moved_no_cash(after: Ledger, before: Ledger, context: Context) -> Bool {
-  stays_sound(after, before, context) and has_cost(after, before, opened, _ => 0)
+  stays_sound(after, before, context) and has_cost(after, before, first_date, _ => 0)
 }
 
 proof fn earning_moves_no_cash(after: Ledger, before: Ledger, context: Context) {
