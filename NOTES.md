@@ -86,6 +86,8 @@ In all of these, interest that's been added to principal counts as principal.
   the order of two payments, even on one day, can decide whether the second is refunded.
 - A refund or a reimbursement is a new debt. So it earns interest on all that was paid, including
   any part that went to interest.
+- All that one defendant comes to owe another on one day, for paying its shares, is one debt. Debts
+  from different days stay apart, and each can lose a fraction of a cent.
 - A day's debt for paying another's shares keeps the place where it first arose, and grows even if
   it was repaid earlier that day. Each refund, and each sum paid directly, stays a debt of its own.
 - An overpayment stops the interest on another defendant's share only if its payer is jointly liable

@@ -1,41 +1,95 @@
 # Judgment Revised on Appeal
 
-A library, with a small command, that recomputes a partly paid court award after an appeal changes
-the damages or the shares of fault. It rebuilds each debt from its interest start date, applies the
-payments again, and shows what the claimant is still owed or must return, and what the defendants
-owe one another. Read the rules in [NOTES.md](NOTES.md) before you rely on a figure.
+This is a library, with a small command, that recomputes a partly paid court award after an appeal
+changes the damages or the division of fault. It rebuilds each debt from the day that its interest
+starts, and applies the payments again. It then shows what the claimant is still owed or must
+return, and what the defendants owe one another.
 
-## The command
+## A first case
 
-    stet build src/judgment/main.stet -o tmp/judgment
-    tmp/judgment examples/rivera.json --as-of 2027-01-07
+A case gives the parties, both rulings, the payments, the interest rates and the local rules. In
+this one, a court awarded Rivera 1,000,000, and City paid 550,000. The appeal then cut the damages
+to 600,000, and City's fault from 80% to 50%. It's saved as [examples/small.json](examples/small.json).
 
-In [that case](examples/rivera.json), the city had paid 800,000.00 when the appeal cut the damages
-for pain and suffering, and cut its fault from 60% to 35%. [The statement](examples/rivera.txt) begins:
+```json
+{
+  "claimant": "Rivera",
+  "defendants": ["City", "Acme"],
+  "original": {
+    "damages": [{"category": "injury", "amount": 1000000, "interest_from": "2021-01-01"}],
+    "fault": {"City": 80, "Acme": 20}
+  },
+  "revised": {
+    "damages": [{"category": "injury", "amount": 600000, "interest_from": "2021-01-01"}],
+    "fault": {"City": 50, "Acme": 50}
+  },
+  "payments": [{"date": "2022-01-01", "from": "City", "to": "Rivera", "amount": 550000}],
+  "rates": [{"from": "2021-01-01", "percent": 10}],
+  "rules": {"liability": "joint", "settlement_credit": "fault_share"}
+}
+```
 
-    Due on 2027-01-07 under the revised ruling
-      Acme Paving owes Rivera     372,269.58
-      Bolt Electric owes Rivera   159,544.10
-      Rivera must return to City  117,926.38
-      Acme Paving owes City       153,569.11
-      Bolt Electric owes City      77,686.43
+From this folder, build the command, and ask what's due on 2023-01-01:
 
-It goes on to compare the two rulings, and to list each defendant. There, "Collectible" is what the
-defendant owes, plus the others' unpaid shares that it's jointly liable for. `--workings` adds each
-debt's interest and payments. The command exits with 1 if it refuses the case, with 2 for a wrong
-option or a file that it can't read, and with 3 if it can't write the statement. A closed pipe ends
-it quietly with 141.
+```sh
+stet build src/judgment/main.stet -o tmp/judgment
+tmp/judgment examples/small.json --as-of 2023-01-01
+```
+
+It prints this statement:
+
+```text
+Due on 2023-01-01 under the revised ruling
+  Acme owes Rivera  121,000.00
+  Acme owes City    242,000.00
+
+The award
+                                   Original      Revised       Change
+  injury                       1,000,000.00   600,000.00  -400,000.00
+  Less the claimant's fault            0.00         0.00         0.00
+  Less credit for settlements          0.00         0.00         0.00
+  Judgment                     1,000,000.00   600,000.00  -400,000.00
+  Interest                       153,000.00    71,000.00   -82,000.00
+  Less payments received        -550,000.00  -550,000.00         0.00
+  Less interest on refunds             0.00         0.00         0.00
+  Less settlement surplus              0.00         0.00         0.00
+  The claimant is still owed     603,000.00   121,000.00  -482,000.00
+  The claimant must return             0.00         0.00         0.00
+
+Each defendant and the claimant, under the revised ruling
+        Fault       Share   Interest        Paid        Owes  Collectible
+  City    50%  300,000.00  30,000.00  550,000.00        0.00   121,000.00
+  Acme    50%  300,000.00  41,000.00        0.00  121,000.00   121,000.00
+```
+
+## Reading the statement
+
+- A **share** is the part of a category of damages that a ruling gives one defendant to bear. City
+  and Acme each have a share of 300,000, which had grown to 330,000 with interest when City paid.
+- A defendant is **jointly liable** if it can be made to pay the others' shares as well as its own.
+  Both are here, so the other 220,000 of City's payment went to Acme's share.
+- A **reimbursement** is what one defendant owes another that paid part of its share, or that paid
+  it directly. Acme owes City that 220,000, and a year's interest on it.
+- A **refund** is what the claimant must return to a defendant whose money had nothing left to pay.
+  Had City paid more than 660,000, the statement would say "Rivera must return to City".
+- **Collectible** is what the claimant can collect from a defendant: what it owes the claimant
+  itself, plus the others' unpaid shares that it's jointly liable for. City owes nothing itself, but
+  Rivera can collect the 121,000 that's left of Acme's share from either of them.
+
+Before you rely on a figure, read the warnings below, and the finer rules in [NOTES.md](NOTES.md).
+
+## Warnings
 
 **A defendant that pays its whole Collectible figure may still be liable for more.** If another
-defendant had paid part of its share, the payment goes to free that money first. That can then go to
-a category that the payer isn't jointly liable for, and leave unpaid a share that it is liable for.
+defendant had paid part of its share, the payment takes the place of that money before it goes to
+anyone else's share. The money that's freed can then go to a category that the payer isn't jointly
+liable for, and leave unpaid a share that it is liable for.
 
-### A payment that came back
-
-A case can't say why money came back. So a payment that the claimant hands back still stops
-interest, and still counts as paying any other defendants' shares that it went to. **If a payment
-bounced, leave out both it and its return,** or the claimant will come out short. Whenever the
-claimant paid a defendant more than it then had to return, this follows the "Due" section:
+**If a payment bounced, leave out both it and its return,** or the claimant will come out short. A
+case can't say why money came back. So a payment that the claimant hands back still stops interest,
+and still counts as paying any other defendants' shares that it went to. Whenever the claimant paid
+a defendant more than it then had to return, the excess is owed to it again, and this follows the
+"Due" section:
 
     Returned needlessly under the revised ruling
       Rivera to City on 2021-01-02  1,000,000.00
@@ -43,13 +97,53 @@ claimant paid a defendant more than it then had to return, this follows the "Due
 
 It has a line for each such payment's excess, in the order applied, even if that has been repaid.
 
-The library gives no warning of its own. These sums are the debts in the revised `Outcome`'s
-`ledger.repayments` whose `terms.creditor` is the claimant, in the same order. In their `terms`,
-`debtor` is the defendant, `interest_from` is the day of the return, and `amount` is the excess.
+## The command
+
+The command takes a case's file, or `-` for standard input, and the date of the statement in
+`--as-of`. With `--workings`, it also lists each debt with its interest and payments.
+
+It exits with 1 if it refuses the case, with 2 for a wrong option or a file that it can't read, and
+with 3 if it can't write the statement. A closed pipe ends it quietly with 141.
+
+## Writing a case
+
+A case has these fields. [examples/rivera.json](examples/rivera.json) uses most of them, with three
+defendants, two categories and a settlement. [Its statement](examples/rivera.txt) is as of 2027-01-07.
+
+| Field | Holds |
+|-|-|
+| `claimant`, `defendants` | Names, which have to be spelled the same way throughout. |
+| `not_sued` | Optional. The names of any who may be at fault, but were neither sued nor released, such as a driver who fled. |
+| `original`, `revised` | Each ruling's `damages`, with a `category`, an `amount` and an `interest_from` date, and its `fault` in percent, which adds up to 100. The claimant, parties that settled and those not sued may have fault. A category that was struck is listed as 0. |
+| `entry`, in a ruling | Optional. The `date` when its post-judgment interest starts, and optionally a `percent` that replaces `rates` from then on, for every debt under that ruling but a refund that earns `refund_percent`. Both rulings have one or neither does, and the revised one can't be earlier. If the appeal keeps the first date, give it in both. It may be after the statement. |
+| `settlements` | Optional. The `party` and `amount` of each settlement before the judgment. A settlement for 0 is a release like any other. A case that lists a party twice is refused, so give its total once. |
+| `payments` | Optional. Each one's `date`, `from`, `to` and `amount`. It may go to the claimant, back from the claimant, or between defendants. |
+| `rates` | Each yearly `percent`, and the date that it applies `from`. The list may be empty if both entries have a `percent`, and no debt that needs a rate starts before its entry. |
+| `rules` | The local rules, below. |
+
+### The local rules
+
+| Rule | Choices |
+|-|-|
+| `liability` | With `"several"`, each defendant is liable only for its own share, and with `"joint"`, each is jointly liable. With `{"joint_above": 50}` or `{"joint_at_least": 25}`, it's jointly liable only from that percent of fault. |
+| `liability_by_category` | Optional. Another of those for any category. |
+| `settlement_credit` | Says who bears the gap if a party settled for less than its share. With `"fault_share"`, the claimant does. With `"amount_paid"`, the jointly liable defendants do, or the claimant if there are none. |
+| `apply_payments` | Says what a payment goes to: `"interest_first"`, the default, or `"principal_first"`. |
+| `add_interest` | When each debt's unpaid interest is added to its principal, if the rulings have entries. `"at_entry"`, the default, adds it on the entry date. `"yearly"` adds it then and on each anniversary, and needs entries. February 29's falls on February 28 in other years. With `"never"`, interest stays simple. |
+| `refunds_earn_interest` | Whether what the claimant must return to defendants earns interest. True by default. If false, it still earns each day's rate, but only up to the unpaid principal of the shares that earn on that day. So that interest goes to the defendant whose money the claimant held. |
+| `refund_percent` | Optional. A yearly percent, such as `4`, that what the claimant must return to a defendant earns from the day that the refund arose, under both rulings. It takes the place of `rates` and of any entry's `percent`, and may be above or below them, with the one exception below. It's refused, even as 0, if `refunds_earn_interest` is false. |
+| `reimbursements_earn_interest` | Whether what defendants owe one another earns interest. True by default. |
+
+A low `refund_percent` never lets the claimant keep interest on money that it holds. On a day when
+it gives the refunds less in all than the unpaid shares earn on as much principal, they get the
+difference as a top-up. So beside an unpaid share of 240,000 at 10%, a refund of 704,000 earns
+28,160.00 a year at 4%, but 24,000.00 at 3%, and not 21,120.00.
+
+The defendants that are jointly liable for a category bear the fault of the parties not sued, in
+proportion to their own, under either `settlement_credit`. If there are none, the claimant bears it.
+The statement shows that as "Less the fault of parties not sued".
 
 ### A case with entries
-
-    tmp/judgment examples/entered.json --as-of 2024-01-01 --workings
 
 In [this case](examples/entered.json), the damages earn 10% from 2021-01-01, and the appeal cuts
 them from 1,000,000 to 600,000. Each ruling says when it was entered, and at what rate:
@@ -57,8 +151,12 @@ them from 1,000,000 to 600,000. Each ruling says when it was entered, and at wha
     "original": {..., "entry": {"date": "2022-01-01", "percent": 5}},
     "revised": {..., "entry": {"date": "2023-01-01", "percent": 4}},
 
-The unpaid interest is added to principal at entry, and the whole sum earns from then on. In
-[the statement](examples/entered.txt), "Interest" becomes two lines:
+The unpaid interest is added to principal at entry, and the whole sum earns from then on. Run it with
+its workings:
+
+    tmp/judgment examples/entered.json --as-of 2024-01-01 --workings
+
+In [the statement](examples/entered.txt), "Interest" becomes two lines:
 
                                        Original     Revised       Change
       Judgment                     1,000,000.00  600,000.00  -400,000.00
@@ -75,9 +173,6 @@ the column:
       Interest from 2021-01-01                                 148,800.00
       Added 120,000.00 of interest to principal on 2023-01-01        0.00
       Balance                                                  748,800.00
-
-The library gives `prejudgment_interest` and `post_judgment_interest` in an `Outcome`, and
-`additions` in each `Debt` of its `ledger`.
 
 ## The library
 
@@ -98,43 +193,17 @@ fn main() {
 }
 ```
 
-## A case
+The `Statement` that it returns has an `Outcome` for each ruling, whose `ledger` lists every debt.
+An `Outcome` also gives `prejudgment_interest` and `post_judgment_interest`, and each `Debt` gives
+its `additions` to principal. What the claimant bears for the parties not sued is `not_sued_share`,
+in an `Outcome` and in each `Category`.
 
-| Field | Holds |
-|-|-|
-| `claimant`, `defendants` | Names, which have to be spelled the same way throughout. |
-| `not_sued` | Optional. The names of any who may be at fault, but were neither sued nor released, such as a driver who fled. |
-| `original`, `revised` | Each ruling's `damages`, with a `category`, an `amount` and an `interest_from` date, and its `fault` in percent, which adds up to 100. The claimant, parties that settled and those not sued may have fault. A category that was struck is listed as 0. |
-| `entry`, in a ruling | Optional. The `date` when its post-judgment interest starts, and optionally a `percent` that replaces `rates` from then on, for every debt under that ruling but a refund that earns `refund_percent`. Both rulings have one or neither does, and the revised one can't be earlier. If the appeal keeps the first date, give it in both. It may be after the statement. |
-| `settlements` | Optional. The `party` and `amount` of each settlement before the judgment. A settlement for 0 is a release like any other. A case that lists a party twice is refused, so give its total once. |
-| `payments` | Optional. Each one's `date`, `from`, `to` and `amount`. It may go to the claimant, back from the claimant, or between defendants. |
-| `rates` | Each yearly `percent`, and the date that it applies `from`. The list may be empty if both entries have a `percent`, and no debt that needs a rate starts before its entry. |
-| `rules` | The local rules, below. |
+The library gives no warning of its own about money that was returned needlessly. Those sums are the
+debts in the revised `Outcome`'s `ledger.repayments` whose `terms.creditor` is the claimant, in the
+order that the command prints them. In their `terms`, `debtor` is the defendant, `interest_from` is
+the day of the return, and `amount` is the excess.
 
-| Rule | Choices |
-|-|-|
-| `liability` | `"several"`, `"joint"`, or joint only from some percent of fault: `{"joint_above": 50}` or `{"joint_at_least": 25}`. |
-| `liability_by_category` | Optional. Another of those for any category. |
-| `settlement_credit` | Says who bears the gap if a party settled for less than its share. With `"fault_share"`, the claimant does. With `"amount_paid"`, the jointly liable defendants do, or the claimant if there are none. |
-| `apply_payments` | `"interest_first"`, the default, or `"principal_first"`. |
-| `add_interest` | When each debt's unpaid interest is added to its principal, if the rulings have entries. `"at_entry"`, the default, adds it on the entry date. `"yearly"` adds it then and on each anniversary, and needs entries. February 29's falls on February 28 in other years. With `"never"`, interest stays simple. |
-| `refunds_earn_interest` | Whether what the claimant must return to defendants earns interest. True by default. If false, it still earns each day's rate, but only up to the unpaid principal of the shares that earn on that day. So that interest goes to the defendant whose money the claimant held. |
-| `refund_percent` | Optional. A yearly percent, such as `4`, that what the claimant must return to a defendant earns from the day that the refund arose, under both rulings. It takes the place of `rates` and of any entry's `percent`, and may be above or below them, with the one exception below. It's refused if `refunds_earn_interest` is false. |
-| `reimbursements_earn_interest` | Whether what defendants owe one another earns interest. True by default. |
-
-A low `refund_percent` never lets the claimant keep interest on money that it holds. On a day when
-it gives the refunds less in all than the unpaid shares earn on as much principal, they get the
-difference too. So beside an unpaid share of 240,000 at 10%, a refund of 704,000 earns 28,160.00 a
-year at 4%, but 24,000.00 at 3%, and not 21,120.00.
-
-The defendants that are jointly liable for a category bear the fault of the parties not sued, in
-proportion to their own, under either `settlement_credit`. If there are none, the claimant bears it.
-The statement shows that as "Less the fault of parties not sued", and the library gives it as
-`not_sued_share`, in an `Outcome` and in each `Category`.
-
-All that one defendant comes to owe another on one day, for paying its shares, is one debt in the
-workings and in the library's `ledger`, and its interest is rounded down once. Debts from different
-days stay apart, and each can lose a fraction of a cent.
+## Limits
 
 So that no sum can overflow, a rate is at most 100%, and the payments, the settlements and each
 ruling's damages each add up to at most a trillion. So does the interest that's added to principal
@@ -157,15 +226,28 @@ about a second, and 4,000 take about 25.
 
 ## What's proved
 
-These hold for both rulings, in every statement that `recompute` returns. The proofs start at
+All of this holds for both rulings, in every statement that `recompute` returns. The proofs start at
 a `Case` and stop at the `Statement`, so they don't cover reading JSON or printing.
 
-"The award" is the damages less the claimant's own fault. Each category is divided separately, in
-whole cents, so rounding can add a cent for each category to the award or to a defendant's total.
+### The three promises of [SPEC.md](SPEC.md)
 
-**The claimant**
-- What it has had, counting settlements, plus what it's still owed, less what it must return, is
-  never more than the award plus interest.
+1. **The claimant never keeps more than the revised award plus interest, to the cent.** What it
+   keeps is what it has had, counting settlements, plus what it's still owed, less what it must
+   return. The award is the damages less the claimant's own fault.
+2. **A defendant that's liable only for its own share is never charged another's.** Its share of a
+   category is no more than its percentage of those damages, rounded up to a cent, so it has none of
+   the fault of a party not sued. The ledger shows it paying no other defendant's share, and its
+   Collectible figure includes none.
+3. **Interest stops on any principal from the day it was paid.** Each day, a debt earns only on the
+   principal that's still unpaid. For each party and each day, the debts show exactly what it paid
+   less what it received. Which debt a payment goes to, and whether to interest or principal, is
+   only tested.
+
+Each category is divided separately, in whole cents, so rounding can add a cent for each category to
+the award or to a defendant's total.
+
+### The claimant
+
 - The defendants' shares make up all of a category but for three deductions. None is more than this,
   rounded up to a cent:
   - For the claimant's fault, its percentage.
@@ -178,10 +260,9 @@ whole cents, so rounding can add a cent for each category to the award or to a d
   interest, less the interest on refunds. The settlement money that it must return is exactly what's
   above the whole award.
 
-**Each defendant**
-- It has at most one share of each category. Where it's liable only for its own share, that's no
-  more than its percentage of the damages, rounded up to a cent. So it has none of the fault of a
-  party not sued.
+### Each defendant
+
+- It has at most one share of each category.
 - The ledger shows it paying only its own shares, and those that it's jointly liable for under the
   case's rules and thresholds.
 - Another defendant owes it money only if it paid that defendant directly, on the day that the debt
@@ -191,7 +272,7 @@ whole cents, so rounding can add a cent for each category to the award or to a d
   take the interest on refunds and reimbursements. That interest can make a share cost more when
   another defendant pays it, even for a defendant that's liable only for its own share.
 
-**Interest**
+### Interest
 
 Here a debt's principal includes the interest that's been added to it, from the day it was added.
 The rate is the case's, or from the entry date, any `percent` of that ruling's entry.
@@ -200,15 +281,15 @@ The rate is the case's, or from the entry date, any `percent` of that ruling's e
   that day times the principal that's still unpaid, on a 365-day year and rounded down once. Refunds
   and reimbursements earn it only if the rules say so, and money that the claimant returned
   needlessly earns none. No debt is credited with more than is due.
-- With `refunds_earn_interest` false, refunds still earn each day's rate, but only on as much of
-  their principal as matches the unpaid principal of the shares that earn on that day. They're
-  matched in the order that the ledger lists them.
+- With `refunds_earn_interest` false, refunds are still topped up to each day's rate, but on no more
+  principal in all than is unpaid on the shares that earn on that day. The top-ups go to them in the
+  order that the ledger lists them.
 - With `refund_percent`, refunds earn that in place of the rate, and no other debt does. On a day
-  when that's less in all than the day's rate on their matched principal, they also get exactly the
-  difference, in the same order. None ever earns more than the higher of the two rates.
+  when that's less in all than they'd get with `refunds_earn_interest` false, they're topped up by
+  exactly the difference, in the same order. None ever earns more than the higher of the two rates.
 - Under any rules, the claimant keeps no interest on money that it holds, beyond a cent for each
-  refund. After the interest on refunds, it keeps at most each day's rate on the shares' unpaid
-  principal that no refund matches.
+  refund. After the interest on refunds, it keeps at most each day's rate on as much of the shares'
+  unpaid principal as is above the refunds'.
 - Interest is added only on the days that `add_interest` says, so unpaid interest earns nothing
   until then. On each of those days up to the statement's, every debt has exactly this added: what
   it had earned by then, less the interest that was paid or added on earlier days.
@@ -216,12 +297,11 @@ The rate is the case's, or from the entry date, any `percent` of that ruling's e
   added and paid.
 - Prejudgment interest is exactly what the shares had earned by the entry, each rounded down, or all
   of their interest if the entry isn't before the statement. Post-judgment interest is the rest.
-- Money is credited on the day it was paid: for each party and each day, the debts show exactly what
-  it paid less what it received.
 - A defendant's money becomes a refund only once its own shares, and all that it's jointly liable
   for, are paid off. So they never earn interest while the claimant holds that refund.
 
-**The amounts due**
+### The amounts due
+
 - What a defendant owes the claimant, its refund and each reimbursement are exactly what's unpaid on
   the debts from that payer to that payee. None is left out or listed twice.
 - The defendants' amounts add up to `still_owed`, and with any settlement surplus, their refunds add
@@ -229,9 +309,11 @@ The rate is the case's, or from the entry date, any `percent` of that ruling's e
 - What the claimant can collect from a defendant is what it owes, plus just those unpaid shares of
   others that it's jointly liable for.
 
-It's also proved that the checks on a case's parties, settlements, fault, categories, payments,
-totals, entries, list of rates and `refund_percent` refuse just the cases that break one of the
-conditions in src/case_specs.stet.
+### Refusals
+
+The checks on a case's parties, settlements, fault, categories, payments, totals, entries, list of
+rates and `refund_percent` refuse just the cases that break one of the conditions in
+src/case_specs.stet.
 
 ## What's only tested
 
@@ -256,3 +338,14 @@ Every balance under both rulings is compared with a separate day-by-day model, o
 with up to 7 defendants, 6 categories and 36 payments, with and without entries. On the same kind of
 cases, the printed "Due" lines are read back and paid, and the amounts, rates and dates are
 stretched to their limits.
+
+## Working on the code
+
+A change has to pass `stet prove --thorough`, and then `stet test --thorough --scripts`.
+
+`recompute`, in judgment.stet, checks the case (src/case.stet). For each ruling, it then divides the
+damages (src/award.stet), applies the payments (src/ledger.stet) and adds up what's due
+(src/outcome.stet). The ledger has a part in src/ledger/ for each of its jobs. Files that end in
+_specs or _lemmas hold the terms and proofs for one subject, and aren't compiled.
+
+The tests share the helpers in src/samples.tests, and the generated cases in src/generated.tests.

@@ -2,10 +2,22 @@
 # Runs the built program, $PROGRAM, on the examples.
 set -eu
 
-examples=$(cd "$(dirname "$0")/../examples" && pwd)
+project=$(cd "$(dirname "$0")/.." && pwd)
+examples=$project/examples
 scratch=$(mktemp -d)
 trap 'rm -rf "$scratch"' EXIT
 cd "$scratch"
+
+# Prints README.md's block in that language.
+readme_block() {
+  sed -n '/^```'"$1"'$/,/^```$/{/^```/!p;}' "$project/README.md"
+}
+
+# README.md's first case runs as it's shown.
+readme_block json | diff "$examples/small.json" -
+arguments=$(readme_block sh | sed -n 's|^tmp/judgment ||p')
+(cd "$project" && "$PROGRAM" $arguments) > out
+readme_block text | diff - out
 
 "$PROGRAM" "$examples/rivera.json" --as-of 2027-01-07 > out
 diff "$examples/rivera.txt" out
