@@ -139,7 +139,7 @@ pub proof fn past_principal_stays(after: Debt, before: Debt, date: Date, day: In
 
   // Each side depends only on the earlier credits, which are the same.
   later_credits_add_nothing(after.credits, date, day)
-  later_credits_add_nothing(before.credits, date, day)
+  later_credits_add_nothing(before.credits, date, day)  // This is the other side.
 }
 
 proof fn later_credits_add_nothing(credits: [Credit], date: Date, day: Int) {

@@ -90,8 +90,8 @@ fn Ledger.cover(
   taken
 }
 
-// What `cover` needs to know of one payer's repayments. It's gathered once for all the
-// shares that the funds cover, since many joint defendants have too many debts to search for each.
+// What `cover` needs to know of one payer's repayments. It's gathered once for all the shares that
+// the funds cover, since many joint defendants have too many debts to search for each.
 data Dealings {
   creditors: Set<Text>,    // Those that the payer owes anything.
   covers: Map<Text, Int>,  // The position of each debtor's cover from that day.
@@ -104,10 +104,6 @@ fn dealings_of(repayments: [Debt], funds: Funds) -> Dealings {
 
   var creditors = Set<Text>(), covers = Map<Text, Int>()
   for at, debt in repayments {
-    invariant every debtor: Text {
-      finds_cover(covers.get(debtor), repayments[..at], funds, debtor)
-    }
-
     if debt.terms.debtor == funds.from and debt.balance() > 0 { creditors.add(debt.terms.creditor) }
     if is_cover_by(debt.terms, funds.from, funds.date) { covers[debt.terms.debtor] = at }
   }

@@ -66,6 +66,7 @@ fn Ledger.free_together(edit self, context: Context, funds: Funds, offers: [Offe
 
   var replaced: Money = 0, leftovers = List<Funds>()
   for at, offer in offers {
+    // Until its leftover is applied, an owner looks as if it had been paid that much.
     invariant has_applied_all_but(self, old self, context, funds, replaced.units, leftovers)
     invariant every leftover in leftovers { is_freed_by(leftover, funds, context) }
 

@@ -192,8 +192,6 @@ proof fn period_adds_up(
     rate_on(in_force, day) == rate * multiple_on(case, ruling, day)
       and rate_on(own_rates, day) == own * multiple_on(case, ruling, day)
   } by {
-    refund_percent_replaces_the_rates(case, ruling, day)
-
     // This is why a period ends where the rate changes, if refunds have a percent.
     if is_fixed { rates.steady_rate_stays(in_force, from, until, day) }
   }
