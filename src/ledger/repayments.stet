@@ -21,6 +21,8 @@ fn transfer(
 
   claim has_transferred(repayments, old repayments, context, funds, basis)
 
+  if funds.amount == 0 { return }
+
   var excess = funds.amount
   if may_owe_payee {
     own = own_debts(funds.from, funds.to)
