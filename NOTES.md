@@ -60,7 +60,8 @@ In all of these, interest that's been added to principal counts as principal.
 - Freed money is applied again as its owner's on that day, by steps 1, 3 and 5. It skips step 2, so
   a defendant can be due a refund while it still owes a reimbursement.
 - When one payment frees the money of several defendants, those jointly liable for the fewest
-  categories have theirs applied first. A category of 0 isn't counted, but one that's been paid is.
+  categories have theirs applied first. A struck category, which is listed as 0, isn't counted, but
+  one that's been paid is.
 - Those jointly liable for the same categories go together. Each pays its own debts to the claimant.
   Then they pay the unpaid shares in proportion to what each has left, and the rest is refunded.
   Their refunds arise in the order of their names, by code point, so "D10" comes before "D2", and

@@ -9,7 +9,8 @@ return, and what the defendants owe one another.
 
 A case gives the parties, both rulings, the payments, the interest rates and the local rules. In
 this one, a court awarded Rivera 1,000,000, and City paid 550,000. The appeal then cut the damages
-to 600,000, and City's fault from 80% to 50%. It's saved as [examples/small.json](examples/small.json).
+to 600,000, and City's fault from 80% to 50%. It's saved as
+[examples/small.json](examples/small.json).
 
 ```json
 {
@@ -67,7 +68,7 @@ Each defendant and the claimant, under the revised ruling
 - A **share** is the part of a category of damages that a ruling gives one defendant to bear. City
   and Acme each have a share of 300,000, which had grown to 330,000 with interest when City paid.
 - A defendant is **jointly liable** if it can be made to pay the others' shares as well as its own.
-  Both are here, so the other 220,000 of City's payment went to Acme's share.
+  In this case both are, so the other 220,000 of City's payment went to Acme's share.
 - A **reimbursement** is what one defendant owes another that paid part of its share, or that paid
   it directly. Acme owes City that 220,000, and a year's interest on it.
 - A **refund** is what the claimant must return to a defendant whose money had nothing left to pay.
@@ -108,7 +109,8 @@ with 3 if it can't write the statement. A closed pipe ends it quietly with 141.
 ## Writing a case
 
 A case has these fields. [examples/rivera.json](examples/rivera.json) uses most of them, with three
-defendants, two categories and a settlement. [Its statement](examples/rivera.txt) is as of 2027-01-07.
+defendants, two categories and a settlement. [Its statement](examples/rivera.txt) is as of
+2027-01-07.
 
 | Field | Holds |
 |-|-|
@@ -130,7 +132,7 @@ defendants, two categories and a settlement. [Its statement](examples/rivera.txt
 | `settlement_credit` | Says who bears the gap if a party settled for less than its share. With `"fault_share"`, the claimant does. With `"amount_paid"`, the jointly liable defendants do, or the claimant if there are none. |
 | `apply_payments` | Says what a payment goes to: `"interest_first"`, the default, or `"principal_first"`. |
 | `add_interest` | When each debt's unpaid interest is added to its principal, if the rulings have entries. `"at_entry"`, the default, adds it on the entry date. `"yearly"` adds it then and on each anniversary, and needs entries. February 29's falls on February 28 in other years. With `"never"`, interest stays simple. |
-| `refunds_earn_interest` | Whether what the claimant must return to defendants earns interest. True by default. If false, it still earns each day's rate, but only up to the unpaid principal of the shares that earn on that day. So that interest goes to the defendant whose money the claimant held. |
+| `refunds_earn_interest` | Whether what the claimant must return to defendants earns interest. True by default. If false, it still gets a top-up: each day's rate, but only up to the unpaid principal of the shares that earn on that day. So that interest goes to the defendant whose money the claimant held. |
 | `refund_percent` | Optional. A yearly percent, such as `4`, that what the claimant must return to a defendant earns from the day that the refund arose, under both rulings. It takes the place of `rates` and of any entry's `percent`, and may be above or below them, with the one exception below. It's refused, even as 0, if `refunds_earn_interest` is false. |
 | `reimbursements_earn_interest` | Whether what defendants owe one another earns interest. True by default. |
 
@@ -151,8 +153,8 @@ them from 1,000,000 to 600,000. Each ruling says when it was entered, and at wha
     "original": {..., "entry": {"date": "2022-01-01", "percent": 5}},
     "revised": {..., "entry": {"date": "2023-01-01", "percent": 4}},
 
-The unpaid interest is added to principal at entry, and the whole sum earns from then on. Run it with
-its workings:
+The unpaid interest is added to principal at entry, and the whole sum earns from then on. Run the
+case with its workings:
 
     tmp/judgment examples/entered.json --as-of 2024-01-01 --workings
 
@@ -207,7 +209,7 @@ the day of the return, and `amount` is the excess.
 
 So that no sum can overflow, a rate is at most 100%, and the payments, the settlements and each
 ruling's damages each add up to at most a trillion. So does the interest that's added to principal
-under each ruling, counting all its debts.
+under each ruling, counting all its debts, and even what was later paid.
 
 ## How long it takes
 
@@ -281,9 +283,9 @@ The rate is the case's, or from the entry date, any `percent` of that ruling's e
   that day times the principal that's still unpaid, on a 365-day year and rounded down once. Refunds
   and reimbursements earn it only if the rules say so, and money that the claimant returned
   needlessly earns none. No debt is credited with more than is due.
-- With `refunds_earn_interest` false, refunds are still topped up to each day's rate, but on no more
-  principal in all than is unpaid on the shares that earn on that day. The top-ups go to them in the
-  order that the ledger lists them.
+- With `refunds_earn_interest` false, refunds are still topped up to each day's rate, but only on as
+  much principal in all as is unpaid on the shares that earn on that day. The top-ups go to them in
+  the order that the ledger lists them.
 - With `refund_percent`, refunds earn that in place of the rate, and no other debt does. On a day
   when that's less in all than they'd get with `refunds_earn_interest` false, they're topped up by
   exactly the difference, in the same order. None ever earns more than the higher of the two rates.
@@ -317,22 +319,25 @@ src/case_specs.stet.
 
 ## What's only tested
 
-- The exact size of each share, of the credit for a settlement, and of what the claimant bears for
-  parties not sued. The proofs would allow a category to be divided wrongly among jointly liable
-  defendants, the wrong rule to be used for a settlement that's below its party's share, or one
-  that's above it to lower the shares before the part of the parties not sued.
-- Which debt a payment goes to, and whether to interest or principal. So the exact amount of each
-  refund and reimbursement is only tested, and so is the payer that a credit names, and that the
-  ledger lists the refunds in the order that they arose.
-- That the order of `defendants` changes no amount, except by rounding.
-- That `refund_percent` changes neither the judgment nor any share.
-- That paying what a statement says, in any order, closes the case.
-- That all of a payment up to its payer's Collectible figure comes off what the claimant is still
-  owed, and leads to no refund for anyone.
-- That a case is refused if interest would run before the first rate, or if more than a trillion
-  is added to principal, and that every other valid case gets a statement, with no overflow or panic.
-- Each position's `fault` and `paid`, reading JSON, and the printed statement, including its list
-  of what was returned needlessly.
+- The exact size of each share is only tested, and so are the credit for a settlement, and what the
+  claimant bears for parties not sued. The proofs would allow a category to be divided wrongly among
+  jointly liable defendants, the wrong rule to be used for a settlement that's below its party's
+  share, or one that's above it to lower the shares before the part of the parties not sued.
+- Only tests check which debt a payment goes to, and whether to interest or principal. So the exact
+  amount of each refund and reimbursement is only tested, and so is the payer that a credit names,
+  and that the ledger lists the refunds in the order that they arose.
+- Each position's `fault` and `paid` are only tested, and so are reading JSON and the printed
+  statement, including its list of what was returned needlessly.
+
+These rules are also tested, and not proved:
+
+- The order of `defendants` changes no amount, except by rounding.
+- `refund_percent` changes neither the judgment nor any share.
+- Paying what a statement says, in any order, closes the case.
+- All of a payment up to its payer's Collectible figure comes off what the claimant is still owed,
+  and leads to no refund for anyone.
+- A case is refused if interest would run before the first rate, or if more than a trillion is added
+  to principal. Every other valid case gets a statement, with no overflow or panic.
 
 Every balance under both rulings is compared with a separate day-by-day model, on generated cases
 with up to 7 defendants, 6 categories and 36 payments, with and without entries. On the same kind of
